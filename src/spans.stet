@@ -6,6 +6,8 @@ pub type Time = Int where 0 <= it <= 253_402_300_799
 // The time from `start` up to but not including `end`, so spans that only touch don't overlap.
 pub data Span { start: Time, end: Time } where start <= end, "a span can't end before it starts"
 
+pub const all_time = Span { start: 0, end: 253_402_300_799 }
+
 pub fn Span.length(self) -> Time { @end - @start }
 
 pub spec fn Span.has(self, time: Int) -> Bool { @start <= time < @end }
