@@ -28,6 +28,8 @@ pub data Family {
   // The birthdays that they'd like a call on, which may include the crew member's own.
   birthdays: List<Birthday>,
 }
+  where every i in 1..clock_changes.size { clock_changes[i - 1].at < clock_changes[i].at },
+    "a family's clock changes have to be in order of time"
 
 pub spec fn Family.offset_at(self, moment: Int) -> Int {
   match @clock_changes.find_last_where(change => change.at <= moment) {

@@ -1,4 +1,4 @@
-fn span(start: Time, end: Time) -> Span { Span { start, end } }
+import ./helpers { span }
 
 const day = Span { start: 10, end: 100 }
 

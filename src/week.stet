@@ -1,0 +1,118 @@
+// What the ground planner passes in, and the time that it leaves open for each request.
+
+import ./family { Family }
+import ./spans { Span, Time, covers }
+
+pub type ActivityKind = free | work | sleep
+pub data Activity { span: Span, kind: ActivityKind }
+
+pub data CrewMember {
+  // A call has to be in time that's marked free, and that isn't also marked as work or sleep.
+  timeline: List<Activity>,
+  // Whether their last call was dropped or never connected.
+  last_call_was_lost: Bool,
+  // When they last spoke to their family. Among equals, the longest wait goes first.
+  last_spoke: Time,
+}
+
+// A private room, with the times that are already taken in the master schedule.
+pub data Room { bookings: List<Span> }
+
+// What the link can spare for all calls together. Where figures overlap, the lowest counts, and
+// where there's none, nothing is spare.
+pub data Bandwidth { span: Span, kbps: u32 }
+
+pub type Mode = video | voice
+pub type Preference = video_or_voice | voice_only | video_only
+
+pub table Preference.allows(self, mode: Mode) -> Bool {
+  :voice_only | :video => false
+  :video_only | :voice => false
+  _           | _      => true
+}
+
+pub data Request {
+  // A position in the week's `crew`.
+  member: Size,
+  // A position in the week's `families`.
+  family: Size,
+  // How long the call is. It's never shortened to make it fit.
+  seconds: Time,
+  preference: Preference,
+} where seconds > 0, "a call has to last at least a second"
+
+// All that a plan depends on. Only `requests` and a family's clock changes have an order.
+pub data Week {
+  // The time to plan, which may be longer or shorter than a week.
+  period: Span,
+  crew: List<CrewMember>,
+  families: List<Family>,
+  // Each crew member's requests are in the order that they want them.
+  requests: List<Request>,
+  rooms: List<Room>,
+  // When a relay is in view.
+  coverage: List<Span>,
+  // When the link is down, even if a relay is in view.
+  outages: List<Span>,
+  bandwidth: List<Bandwidth>,
+  // What one video call needs.
+  video_kbps: u32,
+  // What one voice call needs.
+  voice_kbps: u32,
+  // The least number of seconds between a crew member's calls or backups to the same family.
+  spacing: Time,
+}
+  where video_kbps > 0 and voice_kbps > 0, "a call has to need some bandwidth",
+    every request in requests { request.member < crew.size },
+    "a request names a crew member who isn't listed",
+    every request in requests { request.family < families.size },
+    "a request names a family that isn't listed"
+
+pub spec fn CrewMember.is_free(self, time: Int) -> Bool {
+  (any activity in @timeline { activity.kind is :free and activity.span.has(time) })
+    and every activity in @timeline { activity.kind is :free or not activity.span.has(time) }
+}
+
+pub spec fn Week.has_link(self, time: Int) -> Bool {
+  covers(@coverage, time) and not covers(@outages, time)
+}
+
+// Both ends of the call that's asked for can talk.
+pub spec fn Week.can_both_talk(self, request: Int, time: Int) -> Bool {
+  0 <= request < @requests.size
+    and @period.has(time)
+    and @crew[@requests[request].member].is_free(time)
+    and @families[@requests[request].family].is_available(time)
+}
+
+fn CrewMember.free_in(self, period: Span) -> List<Span> {
+  claim every time: Int {
+    covers(result, time) == (period.has(time) and @is_free(time))
+  }
+
+  free = @timeline.filter(activity => activity.kind is :free).map(activity => activity.span)
+  busy = @timeline.filter(activity => activity.kind is not :free).map(activity => activity.span)
+  period.join(free, busy)
+}
+
+// Returns the time in which both ends of a request can talk.
+pub fn Week.shared_time(self, request: Size) -> List<Span> {
+  require request < @requests.size
+  claim every time: Int { covers(result, time) == @can_both_talk(request, time) }
+
+  asked = @requests[request]
+  @period.shared(
+    @crew[asked.member].free_in(@period),
+    @families[asked.family].available_in(@period),
+  )
+}
+
+// Returns the time in which both ends of a request can talk, and the link is up.
+pub fn Week.open_time(self, request: Size) -> List<Span> {
+  require request < @requests.size
+  claim every time: Int {
+    covers(result, time) == (@can_both_talk(request, time) and @has_link(time))
+  }
+
+  @period.shared(@shared_time(request), @period.join(@coverage, @outages))
+}
