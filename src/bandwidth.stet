@@ -1,0 +1,88 @@
+// Finds when the link can carry one more call.
+
+import ./calls { Call, can_spare, load, rate }
+import ./spans { Span, Time, covers }
+import ./week { Mode, Week }
+
+// Returns the time in which there's bandwidth for a call in `mode` on top of `calls`.
+pub fn spare_time(week: Week, calls: [Call], mode: Mode) -> List<Span> {
+  claim every time: Int {
+    covers(result, time)
+      == (week.period.has(time)
+        and can_spare(week, load(week, calls, time) + rate(week, mode), time))
+  }
+
+  var too_full = List<Span>(), start = week.period.start
+  while start < week.period.end {
+    invariant week.period.start <= start <= week.period.end
+    invariant every time: Int {
+      covers(too_full, time)
+        == (week.period.start <= time < start and any figure in week.bandwidth {
+          figure.span.has(time) and figure.kbps < load(week, calls, time) + rate(week, mode)
+        })
+    }
+
+    decreases week.period.end - start
+
+    steady = until_load_changes(calls, Span { start, end: week.period.end })
+    needed = kbps_in_use(week, calls, start) + kbps(week, mode)
+    prove every time: Int {
+      if steady.has(time) { load(week, calls, time) == load(week, calls, start) }
+    }
+
+    too_full.append(short_of(week, needed, steady))
+    start = steady.end
+  }
+
+  week.period.join(week.bandwidth.map(figure => figure.span), too_full)
+}
+
+fn kbps(week: Week, mode: Mode) -> u32 {
+  match mode {
+    :video => week.video_kbps
+    :voice => week.voice_kbps
+  }
+}
+
+fn kbps_in_use(week: Week, calls: [Call], time: Time) -> i128 {
+  claim result == load(week, calls, time)
+
+  calls.sum(
+    call => i128(if call.span.start <= time < call.span.end { kbps(week, call.mode) } else { 0 })
+  )
+}
+
+// Cuts `span` short where a call first begins or ends inside it.
+fn until_load_changes(calls: [Call], span: Span) -> Span {
+  require span.start < span.end
+  claim span.start == result.start < result.end <= span.end
+  claim every call in calls {
+    not result.start < call.span.start < result.end
+      and not result.start < call.span.end < result.end
+  }
+
+  var end = span.end
+  for call in calls {
+    if call.span.start > span.start { end = min(end, call.span.start) }
+    if call.span.end > span.start { end = min(end, call.span.end) }
+  }
+
+  Span { start: span.start, end }
+}
+
+// Returns the parts of `span` that have a figure below `needed`.
+fn short_of(week: Week, needed: i128, span: Span) -> List<Span> {
+  claim every time: Int {
+    covers(result, time)
+      == (span.has(time)
+        and any figure in week.bandwidth { figure.span.has(time) and figure.kbps < needed })
+  }
+
+  week.bandwidth
+    .filter(
+      figure => figure.span.start < span.end
+        and span.start < figure.span.end
+        and figure.kbps < needed
+    )
+    .map(figure => span.clip(figure.span.start, figure.span.end))
+}

@@ -1,0 +1,32 @@
+import ./helpers { span, week_of }
+import ./week { Bandwidth }
+
+fn call(mode: Mode, time: Span) -> Call {
+  Call { request: 0, member: 0, family: 0, room: 0, mode, span: time }
+}
+
+fn week_with(take bandwidth: List<Bandwidth>) -> Week { Week { ..week_of([]), bandwidth } }
+
+test "calls that overlap add up, and may use the very last kbps" {
+  week = week_with([Bandwidth { span: span(0, 100), kbps: 200 }])
+  calls = [call(:video, span(10, 40)), call(:voice, span(30, 60))]
+  expect spare_time(week, calls, :video) == [span(0, 30), span(40, 100)]
+  expect spare_time(week, calls, :voice) == [span(0, 100)]
+}
+
+test "the lowest of two figures counts, and time with no figure has nothing spare" {
+  week = week_with([
+    Bandwidth { span: span(20, 30), kbps: 99 },
+    Bandwidth { span: span(10, 50), kbps: 500 },
+    Bandwidth { span: span(50, 60), kbps: 100 },
+  ])
+
+  expect spare_time(week, [], :video) == [span(10, 20), span(30, 60)]
+  expect spare_time(week, [], :voice) == [span(10, 60)]
+}
+
+test "the largest rates don't overflow" {
+  var week = week_with([Bandwidth { span: span(0, 100), kbps: u32.max_value() }])
+  week.video_kbps = u32.max_value()
+  expect spare_time(week, [call(:video, span(0, 50))], :video) == [span(50, 100)]
+}
