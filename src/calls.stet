@@ -15,7 +15,7 @@ pub data Call {
   room: Size,
   mode: Mode,
   span: Span,
-}
+} where span.start < span.end
 
 pub spec fn rate(week: Week, mode: Mode) -> Int {
   if mode is :video { week.video_kbps } else { week.voice_kbps }
@@ -31,4 +31,42 @@ pub spec fn load(week: Week, calls: [Call], time: Int) -> Int {
 pub spec fn can_spare(week: Week, kbps: Int, time: Int) -> Bool {
   (any figure in week.bandwidth { figure.span.has(time) })
     and every figure in week.bandwidth { not figure.span.has(time) or kbps <= figure.kbps }
+}
+
+// The call is what its request asks for, and the week has a place for it, if other calls and
+// bandwidth are left aside.
+pub spec fn is_allowed(week: Week, call: Call) -> Bool {
+  call.request < week.requests.size
+    and call.member == week.requests[call.request].member
+    and call.family == week.requests[call.request].family
+    and call.span.end - call.span.start == week.requests[call.request].seconds
+    and week.requests[call.request].preference.allows(call.mode)
+    and call.room < week.rooms.size
+    and every time: Int {
+      if call.span.has(time) {
+        week.can_both_talk(call.request, time)
+          and week.has_link(time)
+          and not covers(week.rooms[call.room].bookings, time)
+      }
+    }
+}
+
+// The two calls need the same room or the same people at once, or are between the same people and
+// too close together.
+pub spec fn clash(week: Week, a: Call, b: Call) -> Bool {
+  gap = if a.member == b.member and a.family == b.family { week.spacing } else { 0 }
+  (a.room == b.room or a.member == b.member or a.family == b.family)
+    and a.span.start < b.span.end + gap
+    and b.span.start < a.span.end + gap
+}
+
+// The call could be added to `calls` without breaking a rule.
+pub spec fn fits(week: Week, calls: [Call], call: Call) -> Bool {
+  is_allowed(week, call)
+    and (every other in calls { not clash(week, other, call) })
+    and every time: Int {
+      if call.span.has(time) {
+        can_spare(week, load(week, calls, time) + rate(week, call.mode), time)
+      }
+    }
 }

@@ -16,10 +16,29 @@ pub spec fn covers(spans: [Span], time: Int) -> Bool {
   any span in spans { span.has(time) }
 }
 
+pub spec fn is_inside(span: Span, windows: [Span]) -> Bool {
+  every time: Int {
+    if span.has(time) { covers(windows, time) }
+  }
+}
+
 // The spans are in order, none is empty, and no two touch.
 pub spec fn are_apart(spans: [Span]) -> Bool {
   every j in 0..spans.size {
     spans[j].start < spans[j].end and every i in 0..j { spans[i].end < spans[j].start }
+  }
+}
+
+// Windows that are apart have a gap between them, so a span can't be inside two of them.
+pub proof fn is_in_one_window(span: Span, windows: [Span]) {
+  require are_apart(windows), is_inside(span, windows), span.start < span.end
+  claim any window in windows { window.start <= span.start and span.end <= window.end }
+
+  prove span.has(span.start) and covers(windows, span.start)
+
+  if windows.first_where(window => window.has(span.start)) is some(window) {
+    prove not covers(windows, window.end)
+    prove not span.has(window.end)
   }
 }
 

@@ -1,0 +1,148 @@
+// Finds the windows where a request fits, given the calls that are already booked.
+
+import ./bandwidth
+import ./calls { Call, can_spare, clash, fits, load, rate }
+import ./spans { Span, are_apart, covers }
+import ./week { Mode, Request, Week }
+
+// A week, along with what can be worked out once for each of its requests.
+pub type Finder { pub readonly week: read Week, open: List<List<Span>> }
+  claim @open.size == @week.requests.size
+  claim every request in 0..@open.size {
+    every time: Int {
+      covers(@open[request], time) == (@week.can_both_talk(request, time) and @week.has_link(time))
+    }
+  }
+
+pub fn Finder.new(week: Week) -> Finder {
+  claim identical(result.week, week)
+
+  Finder { week, open: List.filled_by(week.requests.size, request => week.open_time(request)) }
+}
+
+// Returns the best place for a request, or none if it fits nowhere.
+pub fn Finder.best(self, calls: [Call], request: Size) -> Call? {
+  require request < @week.requests.size
+  claim if result is some(call) { call.request == request and fits(@week, calls, call) }
+  claim if result is none {
+    every call: Call { call.request != request or not fits(@week, calls, call) }
+  }
+
+  @options(calls, request).min_by(call => (call.mode is :voice, call.span.start))
+}
+
+// Returns a call at the start of each window that's long enough, in each mode and room.
+fn Finder.options(self, calls: [Call], request: Size) -> List<Call> {
+  require request < @week.requests.size
+  claim every call in result { call.request == request and fits(@week, calls, call) }
+  claim if result.is_empty() {
+    every call: Call { call.request != request or not fits(@week, calls, call) }
+  }
+
+  @options_in(calls, request, :video) + @options_in(calls, request, :voice)
+}
+
+fn Finder.options_in(self, calls: [Call], request: Size, mode: Mode) -> List<Call> {
+  require request < @week.requests.size
+  claim every call in result { call.request == request and fits(@week, calls, call) }
+  claim if result.is_empty() {
+    every call: Call {
+      call.request != request or call.mode != mode or not fits(@week, calls, call)
+    }
+  }
+
+  asked = @week.requests[request]
+  var options = List<Call>()
+  if not asked.preference.allows(mode) { return options }
+
+  usable = @week.period.shared(@open[request], bandwidth.spare_time(@week, calls, mode))
+  for room in 0..@week.rooms.size {
+    invariant every call in options { call.request == request and fits(@week, calls, call) }
+    invariant if options.is_empty() {
+      every call: Call {
+        call.request != request
+          or call.mode != mode
+          or call.room >= room
+          or not fits(@week, calls, call)
+      }
+    }
+
+    taken = @week.rooms[room].bookings + held_against(@week, calls, request, room)
+    places = placements(@week.period.join(usable, taken), asked.seconds)
+    options.append(places.map(span => Call {
+      request,
+      member: asked.member,
+      family: asked.family,
+      room,
+      mode,
+      span,
+    }))
+  }
+
+  options
+}
+
+// Returns the time that `calls` take away from a request in one room.
+fn held_against(week: Week, calls: [Call], request: Size, room: Size) -> List<Span> {
+  require request < week.requests.size
+  claim every call: Call {
+    if call.member == week.requests[request].member
+        and call.family == week.requests[request].family
+        and call.room == room {
+      (any other in calls { clash(week, other, call) })
+        == (any time: Int { call.span.has(time) and covers(result, time) })
+    }
+  }
+
+  calls.map(other => held_by(week, other, week.requests[request], room))
+}
+
+// Returns the time that one call takes away from a request in one room, which may be empty.
+fn held_by(week: Week, other: Call, asked: Request, room: Size) -> Span {
+  claim every call: Call {
+    if call.member == asked.member and call.family == asked.family and call.room == room {
+      clash(week, other, call) == any time: Int { call.span.has(time) and result.has(time) }
+    }
+  }
+
+  (same_member, same_family) = (other.member == asked.member, other.family == asked.family)
+  if other.room != room and not same_member and not same_family { return Span { start: 0, end: 0 } }
+
+  gap = if same_member and same_family { week.spacing } else { 0 }
+  held = spans.all_time.clip(other.span.start - gap, other.span.end + gap)
+
+  // If two spans overlap at all, they overlap where the later one starts.
+  prove every call: Call {
+    first = max(call.span.start, held.start)
+    (call.span.start < other.span.end + gap and other.span.start < call.span.end + gap)
+      == (call.span.has(first) and held.has(first))
+  }
+
+  held
+}
+
+// Returns spans of the given length that are inside a window. There's at least one if any fits.
+fn placements(windows: [Span], seconds: spans.Time) -> List<Span> {
+  proved require are_apart(windows)
+  claim every span in result {
+    span.end - span.start == seconds and spans.is_inside(span, windows)
+  }
+
+  claim if result.is_empty() {
+    every span: Span {
+      if span.end - span.start == seconds > 0 { not spans.is_inside(span, windows) }
+    }
+  }
+
+  prove every span: Span {
+    if span.start < span.end and spans.is_inside(span, windows) {
+      any window in windows { window.start <= span.start and span.end <= window.end }
+    }
+  } by {
+    spans.is_in_one_window(span, windows)
+  }
+
+  windows
+    .filter(window => window.length() >= seconds)
+    .map(window => window.clip(window.start, window.start + seconds))
+}

@@ -1,0 +1,68 @@
+import ./helpers { asks, span, week_of }
+import ./week { Bandwidth, Room }
+
+// Returns the best place for the last request, after giving each earlier one its own best place.
+fn last_call(week: Week) -> Call? {
+  finder = Finder.new(week)
+  var calls = List<Call>()
+  for request in 0..week.requests.size { calls.push(try finder.best(calls, request)) }
+  calls.last()
+}
+
+test "a call takes the earliest window that's long enough" {
+  week = week_of([[span(50, 90), span(0, 9), span(20, 30)]])
+  expect last_call(week)?.span == span(20, 30)
+}
+
+test "a call can span a handover between relays, but not a gap" {
+  var week = week_of([[span(0, 10)]])
+  week.coverage = [span(0, 5), span(5, 10)]
+  expect last_call(week)?.span == span(0, 10)
+
+  week.coverage = [span(0, 5), span(6, 10)]
+  expect last_call(week) is none
+}
+
+test "a later video call beats an earlier voice call" {
+  var week = week_of([[span(0, 100)]])
+  week.bandwidth.push(Bandwidth { span: span(0, 50), kbps: 99 })
+  expect last_call(week) is some(call) and call.mode == :video and call.span == span(50, 60)
+
+  week.requests[0].preference = :voice_only
+  expect last_call(week) is some(voice) and voice.mode == :voice and voice.span == span(0, 10)
+}
+
+test "a call falls back to voice unless it has to be video" {
+  var week = week_of([[span(0, 100)]])
+  week.bandwidth[0].kbps = 99
+  expect last_call(week)?.mode == :voice
+
+  week.requests[0].preference = :video_only
+  expect last_call(week) is none
+}
+
+test "a call waits for the room, or takes another" {
+  var week = week_of([[span(0, 100)], [span(0, 100)]])
+  week.rooms[0].bookings = [span(15, 40)]
+  expect last_call(week)?.span == span(40, 50)
+
+  week.rooms.push(Room { bookings: [] })
+  expect last_call(week) is some(call) and call.room == 1 and call.span == span(0, 10)
+}
+
+test "a second room doesn't put a crew member or a family in two calls at once" {
+  var week = week_of([[span(0, 100)], [span(0, 100)]])
+  week.rooms.push(Room { bookings: [] })
+  week.requests[1] = each(asks(0, 1), asks(1, 0))
+  expect last_call(week)?.span == span(10, 20)
+}
+
+test "only calls between the same people are spaced out" {
+  var week = week_of([[span(0, 100)], [span(0, 100)]])
+  week.spacing = 30
+  week.requests[1] = asks(0, 0)
+  expect last_call(week)?.span == span(40, 50)
+
+  week.requests[1] = asks(0, 1)
+  expect last_call(week)?.span == span(10, 20)
+}
