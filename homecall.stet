@@ -5,10 +5,58 @@ pub module
 // A panic would stop the planner's C program, so every index and sum has to be proved.
 must only panic explicitly
 
+import ./src/calls { are_for_different_requests, are_safe, fits_nowhere, is_booked, is_first }
+import ./src/family
+import ./src/finder { Finder }
+import ./src/sharing
 import ./src/spans
+import ./src/week as input
+
+pub type Day = family.Day
+
+pub type Month = family.Month
+
+pub type Offset = family.Offset
 
 pub type Time = spans.Time
 pub type Span = spans.Span
+pub type Week = input.Week
+pub type CrewMember = input.CrewMember
+pub type Activity = input.Activity
+pub type ActivityKind = input.ActivityKind
+pub type Family = family.Family
+pub type ClockChange = family.ClockChange
+pub type Birthday = family.Birthday
+pub type Request = input.Request
+pub type Preference = input.Preference
+pub type Room = input.Room
+pub type Bandwidth = input.Bandwidth
+pub type Mode = input.Mode
+pub type Call = calls.Call
+
+pub data Plan {
+  // At most one for each request. Those for first requests come first.
+  calls: List<Call>,
+}
+
+// Plans the week's calls. It keeps nothing, and the same week always gives the same plan.
+export fn plan(week: Week) -> Plan {
+  claim are_safe(week, result.calls) and are_for_different_requests(result.calls)
+
+  // A request is only turned down if there's no place left for it.
+  claim every request in 0..week.requests.size {
+    is_booked(result.calls, request) or fits_nowhere(week, result.calls, request)
+  }
+
+  // A first request that has no call wouldn't fit even if all second calls were given up.
+  claim every request in 0..week.requests.size {
+    if is_first(week, request) and not is_booked(result.calls, request) {
+      fits_nowhere(week, result.calls.filter(call => is_first(week, call.request)), request)
+    }
+  }
+
+  Plan { calls: sharing.share(Finder.new(week)) }
+}
 
 // Returns the unbroken stretches of `period` in which a relay is in view and there's no outage, in
 // order. Passes that touch or overlap are joined, and may come in any order.

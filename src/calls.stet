@@ -70,3 +70,60 @@ pub spec fn fits(week: Week, calls: [Call], call: Call) -> Bool {
       }
     }
 }
+
+// The calls can all take place together.
+pub spec fn are_safe(week: Week, calls: [Call]) -> Bool {
+  (every call in calls { is_allowed(week, call) })
+    and (every j in 0..calls.size {
+      every i in 0..j { not clash(week, calls[i], calls[j]) }
+    })
+    and every time: Int {
+      load(week, calls, time) == 0 or can_spare(week, load(week, calls, time), time)
+    }
+}
+
+pub spec fn is_booked(calls: [Call], request: Int) -> Bool {
+  any call in calls { call.request == request }
+}
+
+pub spec fn are_for_different_requests(calls: [Call]) -> Bool {
+  every j in 0..calls.size {
+    every i in 0..j { calls[i].request != calls[j].request }
+  }
+}
+
+// No time, room or mode would let the request be added to `calls`.
+pub spec fn fits_nowhere(week: Week, calls: [Call], request: Int) -> Bool {
+  every call: Call { call.request != request or not fits(week, calls, call) }
+}
+
+// No earlier request is from the same crew member.
+pub spec fn is_first(week: Week, request: Int) -> Bool {
+  0 <= request < week.requests.size and every earlier in 0..request {
+    week.requests[earlier].member != week.requests[request].member
+  }
+}
+
+pub proof fn adding_is_safe(week: Week, calls: [Call], call: Call) {
+  require are_safe(week, calls), fits(week, calls, call)
+  claim are_safe(week, calls + [call])
+
+  prove every time: Int {
+    load(week, calls + [call], time)
+      == load(week, calls, time) + if call.span.has(time) { rate(week, call.mode) } else { 0 }
+  }
+}
+
+pub proof fn adding_opens_nothing(week: Week, calls: [Call], more: [Call]) {
+  claim every request: Int {
+    if fits_nowhere(week, calls, request) { fits_nowhere(week, calls + more, request) }
+  }
+
+  prove every time: Int {
+    load(week, calls + more, time) == load(week, calls, time) + load(week, more, time)
+  }
+
+  prove every call: Call {
+    if fits(week, calls + more, call) { fits(week, calls, call) }
+  }
+}

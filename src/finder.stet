@@ -1,7 +1,7 @@
-// Finds the windows where a request fits, given the calls that are already booked.
+// Finds the windows where a request fits, fits_nowhere, given the calls that are already booked.
 
 import ./bandwidth
-import ./calls { Call, can_spare, clash, fits, load, rate }
+import ./calls { Call, clash, fits, fits_nowhere }
 import ./spans { Span, are_apart, covers }
 import ./week { Mode, Request, Week }
 
@@ -24,9 +24,7 @@ pub fn Finder.new(week: Week) -> Finder {
 pub fn Finder.best(self, calls: [Call], request: Size) -> Call? {
   require request < @week.requests.size
   claim if result is some(call) { call.request == request and fits(@week, calls, call) }
-  claim if result is none {
-    every call: Call { call.request != request or not fits(@week, calls, call) }
-  }
+  claim if result is none { fits_nowhere(@week, calls, request) }
 
   @options(calls, request).min_by(call => (call.mode is :voice, call.span.start))
 }
@@ -35,9 +33,7 @@ pub fn Finder.best(self, calls: [Call], request: Size) -> Call? {
 fn Finder.options(self, calls: [Call], request: Size) -> List<Call> {
   require request < @week.requests.size
   claim every call in result { call.request == request and fits(@week, calls, call) }
-  claim if result.is_empty() {
-    every call: Call { call.request != request or not fits(@week, calls, call) }
-  }
+  claim if result.is_empty() { fits_nowhere(@week, calls, request) }
 
   @options_in(calls, request, :video) + @options_in(calls, request, :voice)
 }
