@@ -12,6 +12,8 @@ import ./src/sharing
 import ./src/spans
 import ./src/week as input
 
+pub type Rate = input.Rate
+
 pub type Day = family.Day
 
 pub type Month = family.Month

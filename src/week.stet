@@ -22,6 +22,9 @@ pub data Room { bookings: List<Span> }
 // where there's none, nothing is spare.
 pub data Bandwidth { span: Span, kbps: u32 }
 
+// The kilobits a second that one call needs.
+pub type Rate = u32 where it > 0
+
 pub type Mode = video | voice
 pub type Preference = video_or_voice | voice_only | video_only
 
@@ -56,14 +59,13 @@ pub data Week {
   outages: List<Span>,
   bandwidth: List<Bandwidth>,
   // What one video call needs.
-  video_kbps: u32,
+  video_kbps: Rate,
   // What one voice call needs.
-  voice_kbps: u32,
+  voice_kbps: Rate,
   // The least number of seconds between a crew member's calls or backups to the same family.
   spacing: Time,
 }
-  where video_kbps > 0 and voice_kbps > 0, "a call has to need some bandwidth",
-    every request in requests { request.member < crew.size },
+  where every request in requests { request.member < crew.size },
     "a request names a crew member who isn't listed",
     every request in requests { request.family < families.size },
     "a request names a family that isn't listed"

@@ -1,0 +1,106 @@
+// Tests what only a C caller can see: that values cross intact, and that bad input is refused.
+#include <stdio.h>
+#include <stdlib.h>
+#include <string.h>
+
+#include "homecall.h"
+
+#define LIST(array) {.data = (array), .size = sizeof(array) / sizeof *(array)}
+#define EXPECT(condition) expect(condition, #condition, __LINE__)
+
+static void expect(bool is_true, const char *what, int line) {
+  if (is_true) return;
+  fprintf(stderr, "tests.c:%d: failed: %s\n", line, what);
+  exit(1);
+}
+
+// One crew member, whose family is an hour ahead of UTC and then two.
+static homecall_Activity timeline[] = {
+  {.span = {0, 86400}, .kind = homecall_ActivityKind_free},
+  {.span = {0, 28800}, .kind = homecall_ActivityKind_sleep},
+};
+static homecall_CrewMember crew[] = {{.timeline = LIST(timeline)}};
+static homecall_Span available[] = {{30000, 40000}};
+static homecall_ClockChange changes[] = {{.at = 50000, .utc_offset = 7200}, {.at = 60000, .utc_offset = 3600}};
+static homecall_Birthday birthdays[] = {{.month = 2, .day = 29}};
+static homecall_Family families[] = {{
+  .available = LIST(available), .utc_offset = 3600, .clock_changes = LIST(changes), .birthdays = LIST(birthdays),
+}};
+static homecall_Request requests[] = {{.member = 0, .family = 0, .seconds = 1200}};
+static homecall_Room rooms[1];
+static homecall_Span coverage[] = {{29500, 50000}, {20000, 29500}};
+static homecall_Span outages[] = {{28900, 29000}};
+static homecall_Bandwidth bandwidth[] = {{.span = {0, 86400}, .kbps = 2000}};
+static homecall_Week week = {
+  .period = {0, 86400},
+  .crew = LIST(crew),
+  .families = LIST(families),
+  .requests = LIST(requests),
+  .rooms = LIST(rooms),
+  .coverage = LIST(coverage),
+  .outages = LIST(outages),
+  .bandwidth = LIST(bandwidth),
+  .video_kbps = 1500,
+  .voice_kbps = 64,
+};
+
+static void test_a_plan(void) {
+  homecall_Plan plan = homecall_plan(&week);
+  EXPECT(plan.calls.size == 1);
+  homecall_Call call = plan.calls.data[0];
+  EXPECT(call.span.start == 29000 && call.span.end == 30200 && call.mode == homecall_Mode_video);
+  homecall_drop_Plan(&plan);
+}
+
+static void test_a_week_with_nothing_in_it(void) {
+  homecall_Plan plan = homecall_plan(&(homecall_Week){.video_kbps = 1, .voice_kbps = 1});
+  EXPECT(plan.calls.size == 0);
+  homecall_drop_Plan(&plan);
+}
+
+static void test_usable_coverage(void) {
+  homecall_SpanList usable = homecall_usable_coverage(
+    &week.period, (homecall_SpanSlice)LIST(coverage), (homecall_SpanSlice)LIST(outages));
+  EXPECT(usable.size == 2);
+  EXPECT(usable.data[0].start == 20000 && usable.data[0].end == 28900);
+  EXPECT(usable.data[1].start == 29000 && usable.data[1].end == 50000);
+  homecall_drop_SpanList(&usable);
+}
+
+static bool is_refused(const char *reason) {
+  homecall_Heap heap = {0};
+  homecall_Plan plan;
+  bool has_stopped = homecall_try_plan(&heap, &week, &plan) != homecall_RETURNED;
+  homecall_free_heap(&heap);
+  if (has_stopped && !strstr(homecall_stopped(), reason)) fprintf(stderr, "%s\n", homecall_stopped());
+  return has_stopped && strstr(homecall_stopped(), reason);
+}
+
+// Changes one field of the week, expects a refusal that gives the reason, and changes it back.
+#define EXPECT_REFUSED(field, value, reason) \
+  do {                                       \
+    __typeof__(field) good = field;          \
+    field = value;                           \
+    EXPECT(is_refused(reason));              \
+    field = good;                            \
+  } while (0)
+
+static void test_bad_input(void) {
+  EXPECT_REFUSED(timeline[1].span.start, 30000, "valid Span");
+  EXPECT_REFUSED(timeline[1].kind, 3, "at the boundary");
+  EXPECT_REFUSED(outages[0].end, 1800000000000, "valid Time");  // Milliseconds, by mistake.
+  EXPECT_REFUSED(requests[0].member, 1, "request.member < crew.size");
+  EXPECT_REFUSED(requests[0].family, 1, "request.family < families.size");
+  EXPECT_REFUSED(requests[0].seconds, 0, "valid Request");
+  EXPECT_REFUSED(changes[1].at, 50000, "valid Family");
+  EXPECT_REFUSED(families[0].utc_offset, 86400, "valid Offset");
+  EXPECT_REFUSED(birthdays[0].day, 30, "valid Birthday");
+  EXPECT_REFUSED(week.voice_kbps, 0, "valid Rate");
+}
+
+int main(void) {
+  test_bad_input();
+  test_a_plan();
+  test_a_week_with_nothing_in_it();
+  test_usable_coverage();
+}
