@@ -6,8 +6,12 @@ import ./spans { Span, are_apart, covers }
 import ./week { Mode, Request, Week }
 
 // A week, along with what can be worked out once for each of its requests.
-pub type Finder { pub readonly week: read Week, open: List<List<Span>> }
-  claim @open.size == @week.requests.size
+pub type Finder {
+  pub readonly week: read Week,
+  open: List<List<Span>>,
+  birthdays: List<List<Span>>,
+}
+  claim @open.size == @week.requests.size and @birthdays.size == @week.requests.size
   claim every request in 0..@open.size {
     every time: Int {
       covers(@open[request], time) == (@week.can_both_talk(request, time) and @week.has_link(time))
@@ -17,7 +21,31 @@ pub type Finder { pub readonly week: read Week, open: List<List<Span>> }
 pub fn Finder.new(week: Week) -> Finder {
   claim identical(result.week, week)
 
-  Finder { week, open: List.filled_by(week.requests.size, request => week.open_time(request)) }
+  Finder {
+    week,
+    open: List.filled_by(week.requests.size, request => week.open_time(request)),
+    birthdays: week.requests.map(
+      request => week.families[request.family].birthdays_in(week.period)
+    ),
+  }
+}
+
+// Whether the request's family has a birthday in the week.
+pub fn Finder.has_birthday(self, request: Size) -> Bool {
+  require request < @week.requests.size
+
+  not @birthdays[request].is_empty()
+}
+
+// Scores how far a call falls short of what was hoped for, so the lowest is the best. A voice call
+// on a birthday beats video on another day.
+pub fn Finder.shortfall(self, call: Call) -> u8 {
+  require call.request < @week.requests.size
+
+  is_on_birthday = @birthdays[call.request].any(day => day.start <= call.span.start < day.end)
+  misses_birthday = @has_birthday(call.request) and not is_on_birthday
+  misses_video = call.mode is :voice and @week.requests[call.request].preference.allows(:video)
+  (if misses_birthday { 2 } else { 0 }) + (if misses_video { 1 } else { 0 })
 }
 
 // Returns the best place for a request, or none if it fits nowhere.
@@ -26,10 +54,10 @@ pub fn Finder.best(self, calls: [Call], request: Size) -> Call? {
   claim if result is some(call) { call.request == request and fits(@week, calls, call) }
   claim if result is none { fits_nowhere(@week, calls, request) }
 
-  @options(calls, request).min_by(call => (call.mode is :voice, call.span.start))
+  @options(calls, request).min_by(call => (@shortfall(call), call.span.start))
 }
 
-// Returns a call at the start of each window that's long enough, in each mode and room.
+// Returns the places that are worth comparing, in each mode and room.
 fn Finder.options(self, calls: [Call], request: Size) -> List<Call> {
   require request < @week.requests.size
   claim every call in result { call.request == request and fits(@week, calls, call) }
@@ -64,7 +92,7 @@ fn Finder.options_in(self, calls: [Call], request: Size, mode: Mode) -> List<Cal
     }
 
     taken = @week.rooms[room].bookings + held_against(@week, calls, request, room)
-    places = placements(@week.period.join(usable, taken), asked.seconds)
+    places = placements(@week.period.join(usable, taken), asked.seconds, @birthdays[request])
     options.append(places.map(span => Call {
       request,
       member: asked.member,
@@ -117,8 +145,8 @@ fn held_by(week: Week, other: Call, asked: Request, room: Size) -> Span {
   held
 }
 
-// Returns spans of the given length that are inside a window. There's at least one if any fits.
-fn placements(windows: [Span], seconds: spans.Time) -> List<Span> {
+// Returns spans of the given length that begin as a window opens, or as a birthday begins in one.
+fn placements(windows: [Span], seconds: spans.Time, birthdays: [Span]) -> List<Span> {
   proved require are_apart(windows)
   claim every span in result {
     span.end - span.start == seconds and spans.is_inside(span, windows)
@@ -138,7 +166,22 @@ fn placements(windows: [Span], seconds: spans.Time) -> List<Span> {
     spans.is_in_one_window(span, windows)
   }
 
-  windows
-    .filter(window => window.length() >= seconds)
-    .map(window => window.clip(window.start, window.start + seconds))
+  var places = List<Span>()
+  for at, window in windows {
+    invariant every span in places {
+      span.end - span.start == seconds and spans.is_inside(span, windows)
+    }
+
+    invariant if places.is_empty() {
+      every short in windows[..at] { short.length() < seconds }
+    }
+
+    if window.length() < seconds { continue }
+    latest = window.end - seconds
+    midnights = birthdays.map(day => day.start).filter(start => window.start < start <= latest)
+    places.push(Span { start: window.start, end: window.start + seconds })
+    places.append(midnights.map(start => Span { start, end: start + seconds }))
+  }
+
+  places
 }

@@ -1,3 +1,4 @@
+import ./family { Birthday }
 import ./helpers { asks, span, week_of }
 import ./week { Bandwidth, Room }
 
@@ -65,4 +66,19 @@ test "only calls between the same people are spaced out" {
 
   week.requests[1] = asks(0, 1)
   expect last_call(week)?.span == span(10, 20)
+}
+
+test "a call waits for the birthday, even inside one window and even if that costs it video" {
+  var week = week_of([[span(0, 100_000)]])
+  week.families[0].birthdays = [Birthday { month: 1, day: 2 }]
+  expect last_call(week) is some(call) and call.span.start == 86_400 and call.mode == :video
+
+  week.bandwidth.push(Bandwidth { span: span(86_000, 100_000), kbps: 99 })
+  expect last_call(week) is some(voice) and voice.span.start == 86_400 and voice.mode == :voice
+}
+
+test "a birthday with no window still gets a call on another day" {
+  var week = week_of([[span(0, 86_409)]])
+  week.families[0].birthdays = [Birthday { month: 1, day: 2 }]
+  expect last_call(week)?.span == span(0, 10)
 }

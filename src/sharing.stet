@@ -4,6 +4,7 @@ import ./calls as rules {
   Call, are_for_different_requests, are_safe, fits_nowhere, is_booked, is_first,
 }
 import ./finder { Finder }
+import ./spans { Time }
 import ./week { Week }
 
 // Returns calls for as many requests as fit. Every first request is settled before any other.
@@ -78,12 +79,48 @@ fn book_in_turn(finder: Finder, requests: [Size], edit calls: List<Call>) {
 
     decreases waiting.size
 
-    request = waiting.remove(0)
+    request = take_next(finder, calls, edit waiting)
     if calls.any(call => call.request == request) { continue }
     call = finder.best(calls, request) else continue
 
     proof rules.adding_is_safe(week, calls, call)
     proof rules.adding_opens_nothing(week, calls, [call])
     calls.push(call)
+  }
+}
+
+// Removes and returns the request whose turn is next.
+fn take_next(finder: Finder, calls: [Call], edit waiting: List<Size>) -> Size {
+  require not waiting.is_empty()
+  proved require every request in waiting { request < finder.week.requests.size }
+  claim any at in 0..(old waiting).size {
+    result == (old waiting)[at] and waiting == (old waiting).without(at)
+  }
+
+  next = waiting.find_min_by(request => turn(finder, calls, request)) else panic("it isn't empty")
+  waiting.remove(next)
+}
+
+// A request's place in line. The fields are compared in this order, and the lowest goes first.
+type Turn {
+  calls_held: Size,
+  has_no_birthday: Bool,
+  last_call_went_through: Bool,
+  last_spoke: Time,
+  request: Size,
+}
+
+Turn is Ordered
+
+fn turn(finder: Finder, calls: [Call], request: Size) -> Turn {
+  require request < finder.week.requests.size
+
+  member = finder.week.requests[request].member
+  Turn {
+    calls_held: calls.count(call => call.member == member),
+    has_no_birthday: not finder.has_birthday(request),
+    last_call_went_through: not finder.week.crew[member].last_call_was_lost,
+    last_spoke: finder.week.crew[member].last_spoke,
+    request,
   }
 }
