@@ -5,7 +5,10 @@ pub module
 // A panic would stop the planner's C program, so every index and sum has to be proved.
 must only panic explicitly
 
-import ./src/calls { are_for_different_requests, are_safe, fits_nowhere, is_booked, is_first }
+import ./src/backups
+import ./src/calls as rules {
+  are_for_different_requests, are_safe, backs_up, fits_nowhere, is_booked, is_first,
+}
 import ./src/family
 import ./src/finder { Finder }
 import ./src/sharing
@@ -34,16 +37,21 @@ pub type Preference = input.Preference
 pub type Room = input.Room
 pub type Bandwidth = input.Bandwidth
 pub type Mode = input.Mode
-pub type Call = calls.Call
+pub type Call = rules.Call
 
 pub data Plan {
   // At most one for each request. Those for first requests come first.
   calls: List<Call>,
+  // At most one for each call: a later time for the same request, in case the call is lost. Each
+  // has its own room and bandwidth, so any or all of them can be used.
+  backups: List<Call>,
 }
 
 // Plans the week's calls. It keeps nothing, and the same week always gives the same plan.
 export fn plan(week: Week) -> Plan {
-  claim are_safe(week, result.calls) and are_for_different_requests(result.calls)
+  claim are_safe(week, result.calls + result.backups)
+  claim are_for_different_requests(result.calls) and are_for_different_requests(result.backups)
+  claim every backup in result.backups { backs_up(backup, result.calls) }
 
   // A request is only turned down if there's no place left for it.
   claim every request in 0..week.requests.size {
@@ -57,7 +65,9 @@ export fn plan(week: Week) -> Plan {
     }
   }
 
-  Plan { calls: sharing.share(Finder.new(week)) }
+  finder = Finder.new(week)
+  calls = sharing.share(finder)
+  Plan { calls, backups: backups.hold(finder, calls) }
 }
 
 // Returns the unbroken stretches of `period` in which a relay is in view and there's no outage, in

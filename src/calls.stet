@@ -104,6 +104,13 @@ pub spec fn is_first(week: Week, request: Int) -> Bool {
   }
 }
 
+// `backup` is a later try at the same request as one of `calls`.
+pub spec fn backs_up(backup: Call, calls: [Call]) -> Bool {
+  any call in calls {
+    call.request == backup.request and call.span.end <= backup.span.start
+  }
+}
+
 pub proof fn adding_is_safe(week: Week, calls: [Call], call: Call) {
   require are_safe(week, calls), fits(week, calls, call)
   claim are_safe(week, calls + [call])

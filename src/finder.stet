@@ -1,8 +1,8 @@
 // Finds the windows where a request fits, fits_nowhere, given the calls that are already booked.
 
 import ./bandwidth
-import ./calls { Call, clash, fits, fits_nowhere }
-import ./spans { Span, are_apart, covers }
+import ./calls { Call, clash, fits }
+import ./spans { Span, all_time, are_apart, covers }
 import ./week { Mode, Request, Week }
 
 // A week, along with what can be worked out once for each of its requests.
@@ -48,30 +48,42 @@ pub fn Finder.shortfall(self, call: Call) -> u8 {
   (if misses_birthday { 2 } else { 0 }) + (if misses_video { 1 } else { 0 })
 }
 
-// Returns the best place for a request, or none if it fits nowhere.
-pub fn Finder.best(self, calls: [Call], request: Size) -> Call? {
+// Returns the best place for a request inside `within`, or none if it fits nowhere there.
+pub fn Finder.best(self, calls: [Call], request: Size, within: Span = all_time) -> Call? {
   require request < @week.requests.size
-  claim if result is some(call) { call.request == request and fits(@week, calls, call) }
-  claim if result is none { fits_nowhere(@week, calls, request) }
+  claim if result is some(call) { is_for(call, request, within) and fits(@week, calls, call) }
+  claim if result is none {
+    every call: Call {
+      not is_for(call, request, within) or not fits(@week, calls, call)
+    }
+  }
 
-  @options(calls, request).min_by(call => (@shortfall(call), call.span.start))
+  @options(calls, request, within).min_by(call => (@shortfall(call), call.span.start))
+}
+
+pub spec fn is_for(call: Call, request: Int, within: Span) -> Bool {
+  call.request == request and within.start <= call.span.start and call.span.end <= within.end
 }
 
 // Returns the places that are worth comparing, in each mode and room.
-fn Finder.options(self, calls: [Call], request: Size) -> List<Call> {
+fn Finder.options(self, calls: [Call], request: Size, within: Span) -> List<Call> {
   require request < @week.requests.size
-  claim every call in result { call.request == request and fits(@week, calls, call) }
-  claim if result.is_empty() { fits_nowhere(@week, calls, request) }
-
-  @options_in(calls, request, :video) + @options_in(calls, request, :voice)
-}
-
-fn Finder.options_in(self, calls: [Call], request: Size, mode: Mode) -> List<Call> {
-  require request < @week.requests.size
-  claim every call in result { call.request == request and fits(@week, calls, call) }
+  claim every call in result { is_for(call, request, within) and fits(@week, calls, call) }
   claim if result.is_empty() {
     every call: Call {
-      call.request != request or call.mode != mode or not fits(@week, calls, call)
+      not is_for(call, request, within) or not fits(@week, calls, call)
+    }
+  }
+
+  @options_in(calls, request, within, :video) + @options_in(calls, request, within, :voice)
+}
+
+fn Finder.options_in(self, calls: [Call], request: Size, within: Span, mode: Mode) -> List<Call> {
+  require request < @week.requests.size
+  claim every call in result { is_for(call, request, within) and fits(@week, calls, call) }
+  claim if result.is_empty() {
+    every call: Call {
+      not is_for(call, request, within) or call.mode != mode or not fits(@week, calls, call)
     }
   }
 
@@ -79,12 +91,12 @@ fn Finder.options_in(self, calls: [Call], request: Size, mode: Mode) -> List<Cal
   var options = List<Call>()
   if not asked.preference.allows(mode) { return options }
 
-  usable = @week.period.shared(@open[request], bandwidth.spare_time(@week, calls, mode))
+  usable = within.shared(@open[request], bandwidth.spare_time(@week, calls, mode))
   for room in 0..@week.rooms.size {
-    invariant every call in options { call.request == request and fits(@week, calls, call) }
+    invariant every call in options { is_for(call, request, within) and fits(@week, calls, call) }
     invariant if options.is_empty() {
       every call: Call {
-        call.request != request
+        not is_for(call, request, within)
           or call.mode != mode
           or call.room >= room
           or not fits(@week, calls, call)
@@ -92,7 +104,14 @@ fn Finder.options_in(self, calls: [Call], request: Size, mode: Mode) -> List<Cal
     }
 
     taken = @week.rooms[room].bookings + held_against(@week, calls, request, room)
-    places = placements(@week.period.join(usable, taken), asked.seconds, @birthdays[request])
+    places = placements(within.join(usable, taken), asked.seconds, @birthdays[request])
+    prove every span in places {
+      span.has(span.start)
+        and span.has(span.end - 1)
+        and within.has(span.start)
+        and within.has(span.end - 1)
+    }
+
     options.append(places.map(span => Call {
       request,
       member: asked.member,
@@ -133,7 +152,7 @@ fn held_by(week: Week, other: Call, asked: Request, room: Size) -> Span {
   if other.room != room and not same_member and not same_family { return Span { start: 0, end: 0 } }
 
   gap = if same_member and same_family { week.spacing } else { 0 }
-  held = spans.all_time.clip(other.span.start - gap, other.span.end + gap)
+  held = all_time.clip(other.span.start - gap, other.span.end + gap)
 
   // If two spans overlap at all, they overlap where the later one starts.
   prove every call: Call {

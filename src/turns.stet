@@ -1,31 +1,29 @@
 // Whose turn it is to choose a window.
 
-import ./calls as rules
-import ./finder
-import ./spans
+import ./calls as rules { Call, are_for_different_requests, are_safe, fits_nowhere, is_booked }
+import ./finder { Finder }
+import ./spans { Time }
 
 // Gives each of `requests` that has no call yet the best window that's left, if there is one.
-pub fn book_in_turn(finder: finder.Finder, requests: [Size], edit calls: List<rules.Call>) {
+pub fn book_in_turn(finder: Finder, requests: [Size], edit calls: List<Call>) {
   spec week = finder.week
   proved require every request in requests { request < week.requests.size }
-  proved require rules.are_safe(week, calls) and rules.are_for_different_requests(calls)
-  claim rules.are_safe(week, calls) and rules.are_for_different_requests(calls)
+  proved require are_safe(week, calls) and are_for_different_requests(calls)
+  claim are_safe(week, calls) and are_for_different_requests(calls)
   claim (old calls).is_prefix_of(calls)
   claim every i in (old calls).size..calls.size { requests.has(calls[i].request) }
   claim every request in requests {
-    rules.is_booked(calls, request) or rules.fits_nowhere(week, calls, request)
+    is_booked(calls, request) or fits_nowhere(week, calls, request)
   }
 
   var waiting = copy requests
   while not waiting.is_empty() {
-    invariant rules.are_safe(week, calls) and rules.are_for_different_requests(calls)
+    invariant are_safe(week, calls) and are_for_different_requests(calls)
     invariant (old calls).is_prefix_of(calls)
     invariant every i in (old calls).size..calls.size { requests.has(calls[i].request) }
     invariant every request in waiting { requests.has(request) }
     invariant every request in requests {
-      waiting.has(request)
-        or rules.is_booked(calls, request)
-        or rules.fits_nowhere(week, calls, request)
+      waiting.has(request) or is_booked(calls, request) or fits_nowhere(week, calls, request)
     }
 
     decreases waiting.size
@@ -41,7 +39,7 @@ pub fn book_in_turn(finder: finder.Finder, requests: [Size], edit calls: List<ru
 }
 
 // Removes and returns the request whose turn is next.
-fn take_next(finder: finder.Finder, calls: [rules.Call], edit waiting: List<Size>) -> Size {
+pub fn take_next(finder: Finder, calls: [Call], edit waiting: List<Size>) -> Size {
   require not waiting.is_empty()
   proved require every request in waiting { request < finder.week.requests.size }
   claim any at in 0..(old waiting).size {
@@ -57,13 +55,13 @@ type Turn {
   calls_held: Size,
   has_no_birthday: Bool,
   last_call_went_through: Bool,
-  last_spoke: spans.Time,
+  last_spoke: Time,
   request: Size,
 }
 
 Turn is Ordered
 
-fn turn(finder: finder.Finder, calls: [rules.Call], request: Size) -> Turn {
+fn turn(finder: Finder, calls: [Call], request: Size) -> Turn {
   require request < finder.week.requests.size
 
   member = finder.week.requests[request].member

@@ -49,6 +49,7 @@ static void test_a_plan(void) {
   EXPECT(plan.calls.size == 1);
   homecall_Call call = plan.calls.data[0];
   EXPECT(call.span.start == 29000 && call.span.end == 30200 && call.mode == homecall_Mode_video);
+  EXPECT(plan.backups.size == 1 && plan.backups.data[0].span.start == 30200);
   homecall_drop_Plan(&plan);
 }
 

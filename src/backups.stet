@@ -1,0 +1,42 @@
+// Holds a second time for each call, out of what's left once every call is booked.
+
+import ./calls as rules { Call, are_for_different_requests, are_safe, backs_up, is_booked }
+import ./finder { Finder }
+import ./spans { Span, all_time }
+import ./turns
+
+// Returns a later time for each call that has one left. Crew members take turns as they do for
+// calls, so everyone is offered one backup before anyone is offered two.
+pub fn hold(finder: Finder, calls: [Call]) -> List<Call> {
+  spec week = finder.week
+  proved require are_safe(week, calls) and are_for_different_requests(calls)
+  claim are_safe(week, calls + result) and are_for_different_requests(result)
+  claim every backup in result { backs_up(backup, calls) }
+
+  var backups = List<Call>(), held = copy calls, waiting = calls.map(call => call.request)
+  while not waiting.is_empty() {
+    invariant held == calls + backups
+    invariant are_safe(week, held) and are_for_different_requests(backups)
+    invariant every backup in backups { backs_up(backup, calls) }
+    invariant every request in waiting {
+      is_booked(calls, request) and not is_booked(backups, request)
+    }
+
+    invariant every j in 0..waiting.size {
+      every i in 0..j { waiting[i] != waiting[j] }
+    }
+
+    decreases waiting.size
+
+    request = turns.take_next(finder, backups, edit waiting)
+    call = calls.first_where(call => call.request == request) else panic("it came from a call")
+    afterward = Span { start: call.span.end, end: all_time.end }
+    backup = finder.best(held, request, afterward) else continue
+
+    proof rules.adding_is_safe(week, held, backup)
+    held.push(backup)
+    backups.push(backup)
+  }
+
+  backups
+}
