@@ -66,7 +66,7 @@ pub spec fn is_for(call: Call, request: Int, within: Span) -> Bool {
 }
 
 // Returns the places that are worth comparing, in each mode and room.
-fn Finder.options(self, calls: [Call], request: Size, within: Span) -> List<Call> {
+pub fn Finder.options(self, calls: [Call], request: Size, within: Span) -> List<Call> {
   require request < @week.requests.size
   claim every call in result { is_for(call, request, within) and fits(@week, calls, call) }
   claim if result.is_empty() {
@@ -164,7 +164,8 @@ fn held_by(week: Week, other: Call, asked: Request, room: Size) -> Span {
   held
 }
 
-// Returns spans of the given length that begin as a window opens, or as a birthday begins in one.
+// Returns spans of the given length at each end of a window, and where a birthday begins in one.
+// The late end is never a request's own choice, but it can leave room for someone else's call.
 fn placements(windows: [Span], seconds: spans.Time, birthdays: [Span]) -> List<Span> {
   proved require are_apart(windows)
   claim every span in result {
@@ -200,6 +201,7 @@ fn placements(windows: [Span], seconds: spans.Time, birthdays: [Span]) -> List<S
     midnights = birthdays.map(day => day.start).filter(start => window.start < start <= latest)
     places.push(Span { start: window.start, end: window.start + seconds })
     places.append(midnights.map(start => Span { start, end: start + seconds }))
+    if latest > window.start { places.push(Span { start: latest, end: window.end }) }
   }
 
   places

@@ -6,6 +6,7 @@ import ./calls as rules {
 import ./finder { Finder }
 import ./spans { Time }
 import ./week { Week }
+import ./moves
 import ./turns
 
 // Returns calls for as many requests as fit. Every first request is settled before any other.
@@ -23,7 +24,9 @@ pub fn share(finder: Finder) -> List<Call> {
   }
 
   (first_requests, later_requests) = split_requests(finder.week)
-  var calls = List<Call>()
+  var calls = arrange(finder, first_requests)
+
+  // A request that was turned down may fit after all, now that calls have moved.
   turns.book_in_turn(finder, first_requests, edit calls)
   spec first_calls = calls
   turns.book_in_turn(finder, later_requests, edit calls)
@@ -34,6 +37,26 @@ pub fn share(finder: Finder) -> List<Call> {
   prove later_calls.filter(call => is_first(week, call.request)) == []
   prove calls.filter(call => is_first(week, call.request)) == first_calls
   proof rules.adding_opens_nothing(week, first_calls, later_calls)
+  calls
+}
+
+// Accepts each request in turn, if the ones before it can be arranged to leave it a place. So an
+// accepted call may be moved, but is never lost to a less favored one.
+fn arrange(finder: Finder, requests: [Size]) -> List<Call> {
+  spec week = finder.week
+  proved require every request in requests { request < week.requests.size }
+  claim moves.is_sound(week, requests, result)
+
+  var accepted = List<Size>(), calls = List<Call>()
+  for request in turns.in_order(finder, requests) {
+    invariant moves.is_sound(week, accepted, calls)
+    invariant every earlier in accepted { requests.has(earlier) }
+
+    wanted = accepted + [request]
+    calls = moves.make_room(finder, wanted, calls) else continue
+    accepted = wanted
+  }
+
   calls
 }
 

@@ -62,3 +62,40 @@ test "later requests go first to whoever has the fewest calls" {
   week.requests = [asks(0, 0), asks(0, 0), asks(0, 0), asks(1, 2), asks(1, 1), asks(1, 1)]
   expect starts(week) == [0, 20, none, none, 10, 30]
 }
+
+test "a favored call moves out of another family's only window" {
+  var week = week_of([[span(0, 10), span(50, 60)], [span(0, 10)]])
+  week.crew[0].last_call_was_lost = true
+  week.requests.push(asks(0, 0))
+  expect starts(week) == [50, 0, none]
+}
+
+test "a chain of calls moves along" {
+  week = week_of([[span(0, 20)], [span(10, 30)], [span(20, 40)], [span(0, 10)]])
+  expect starts(week) == [10, 20, 30, 0]
+}
+
+test "two calls move for one that overlaps them both, and a third stays put" {
+  week = week_of([[span(0, 100)], [span(0, 100)], [span(0, 100)], [span(5, 15)]])
+  expect starts(week) == [30, 40, 20, 5]
+}
+
+test "video gives way to voice if that's the only way for both to call" {
+  var week = week_of([[span(0, 10)], [span(0, 10)]])
+  week.rooms.push(week.rooms[0])
+  week.bandwidth[0].kbps = 100
+  expect share(Finder.new(week)).map(call => call.mode) == [:voice, :voice]
+}
+
+test "a call takes the late end of its window, if the early end would spoil a birthday" {
+  var week = week_of([[span(100, 110), span(86_400, 86_415)], [span(86_402, 86_414)]])
+  week.families[0].birthdays = [Birthday { month: 1, day: 2 }]
+  week.requests[1].seconds = 4
+  expect starts(week) == [86_400, 86_410]
+}
+
+test "a favored call isn't given up for another" {
+  var week = week_of([[span(0, 15)], [span(0, 15)]])
+  week.crew[1].last_call_was_lost = true
+  expect starts(week) == [none, 0]
+}

@@ -38,6 +38,14 @@ pub fn book_in_turn(finder: Finder, requests: [Size], edit calls: List<Call>) {
   }
 }
 
+// Returns the requests in the order of their turns, if nobody has a call yet.
+pub fn in_order(finder: Finder, requests: [Size]) -> List<Size> {
+  proved require every request in requests { request < finder.week.requests.size }
+  claim is_permutation(result, requests)
+
+  requests.sorted_by(request => turn(finder, [], request))
+}
+
 // Removes and returns the request whose turn is next.
 pub fn take_next(finder: Finder, calls: [Call], edit waiting: List<Size>) -> Size {
   require not waiting.is_empty()

@@ -1,0 +1,113 @@
+// Books a first request, moving earlier ones out of its way if it has to. Without this, someone who
+// can call at any time could take the only window that another family has.
+
+import ./calls as rules { Call, are_for_different_requests, are_safe, is_booked }
+import ./finder { Finder }
+import ./spans { all_time }
+import ./turns
+import ./week { Week }
+
+// One arrangement that's being tried, in which some requests may have lost their calls.
+type Attempt {
+  // The calls that this attempt has forced in, and so won't move again.
+  pinned: List<Call>,
+  // Those, and the others that fit around them.
+  calls: List<Call>,
+}
+
+// Returns calls for all of `wanted`, or none if no way was found. `wanted` has the most favored
+// first, and `calls` has all but the last of them.
+//
+// The request that has no call is pinned in each of its windows, and whoever was there looks for
+// another. If one of those finds none, it's pinned in its turn. Each request is only pinned in one
+// round, so this doesn't try every arrangement, which could take exponential time.
+pub fn make_room(finder: Finder, wanted: [Size], calls: [Call]) -> List<Call>? {
+  spec week = finder.week
+  proved require every request in wanted { request < week.requests.size }
+  proved require is_sound(week, wanted, calls)
+  claim if result is some(moved) {
+    is_sound(week, wanted, moved) and every request in wanted { is_booked(moved, request) }
+  }
+
+  var start = Attempt { pinned: [], calls: copy calls }
+  turns.book_in_turn(finder, wanted, edit start.calls)
+
+  var attempts: List<Attempt> = [start], pinned_before = List<Size>()
+  while not attempts.is_empty() {
+    invariant every attempt in attempts { attempt.is_sound(week, wanted) }
+
+    finished = attempts.filter(attempt => wanted.all(request => attempt.has(request)))
+    if finished.min_by(attempt => attempt.shortfalls(finder, wanted)) is some(best) {
+      return best.calls
+    }
+
+    var next = List<Attempt>()
+    for attempt in attempts {
+      invariant every later in next { later.is_sound(week, wanted) }
+
+      stuck = wanted.first_where(request => not attempt.has(request)) else panic("none is finished")
+      if pinned_before.has(stuck) { continue }
+      pinned_before.push(stuck)
+      places = finder.options(attempt.pinned, stuck, all_time)
+      next.append(places.map(place => attempt.pin(finder, wanted, place)))
+    }
+
+    attempts = next
+  }
+
+  none
+}
+
+// The calls are safe together, and each is for a different one of `wanted`.
+pub spec fn is_sound(week: Week, wanted: [Size], calls: [Call]) -> Bool {
+  are_safe(week, calls)
+    and are_for_different_requests(calls)
+    and every call in calls { wanted.has(call.request) }
+}
+
+spec fn Attempt.is_sound(self, week: Week, wanted: [Size]) -> Bool {
+  is_sound(week, wanted, @pinned)
+    and is_sound(week, wanted, @calls)
+    and @pinned.is_prefix_of(@calls)
+}
+
+fn Attempt.has(self, request: Size) -> Bool { @calls.any(call => call.request == request) }
+
+// Lists the calls' shortfalls in the order of `wanted`, so that the most favored gives up the
+// least.
+fn Attempt.shortfalls(self, finder: Finder, wanted: [Size]) -> List<u8> {
+  proved require every call in @calls { call.request < finder.week.requests.size }
+
+  wanted.filter_map(
+    request => @calls
+      .first_where(call => call.request == request)
+      .map(call => finder.shortfall(call))
+  )
+}
+
+// Returns the attempt with `place` forced in. The other calls keep their times if they can do so
+// at no loss, and the rest choose again.
+fn Attempt.pin(self, finder: Finder, wanted: [Size], place: Call) -> Attempt {
+  spec week = finder.week
+  proved require every request in wanted { request < week.requests.size }
+  proved require @is_sound(week, wanted) and rules.fits(week, @pinned, place)
+  proved require wanted.has(place.request) and not is_booked(@calls, place.request)
+  claim result.is_sound(week, wanted)
+
+  proof rules.adding_is_safe(week, @pinned, place)
+  pinned = @pinned + [place]
+  var calls = copy pinned
+  for call in @calls {
+    invariant is_sound(week, wanted, calls) and pinned.is_prefix_of(calls)
+
+    if calls.any(other => other.request == call.request) { continue }
+    kept = finder.best(calls, call.request, call.span) else continue
+    if finder.shortfall(kept) > finder.shortfall(call) { continue }
+
+    proof rules.adding_is_safe(week, calls, kept)
+    calls.push(kept)
+  }
+
+  turns.book_in_turn(finder, wanted, edit calls)
+  Attempt { pinned, calls }
+}
