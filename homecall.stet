@@ -11,6 +11,7 @@ import ./src/calls as rules {
 }
 import ./src/family
 import ./src/finder { Finder }
+import ./src/misses
 import ./src/sharing
 import ./src/spans
 import ./src/week as input
@@ -38,6 +39,8 @@ pub type Room = input.Room
 pub type Bandwidth = input.Bandwidth
 pub type Mode = input.Mode
 pub type Call = rules.Call
+pub type Miss = misses.Miss
+pub type Reason = misses.Reason
 
 pub data Plan {
   // At most one for each request. Those for first requests come first.
@@ -45,6 +48,8 @@ pub data Plan {
   // At most one for each call: a later time for the same request, in case the call is lost. Each
   // has its own room and bandwidth, so any or all of them can be used.
   backups: List<Call>,
+  // The requests that got no call, in order.
+  misses: List<Miss>,
 }
 
 // Plans the week's calls. It keeps nothing, and the same week always gives the same plan.
@@ -52,6 +57,11 @@ export fn plan(week: Week) -> Plan {
   claim are_safe(week, result.calls + result.backups)
   claim are_for_different_requests(result.calls) and are_for_different_requests(result.backups)
   claim every backup in result.backups { backs_up(backup, result.calls) }
+
+  // Each request has either a call or a reason why not.
+  claim every request in 0..week.requests.size {
+    is_booked(result.calls, request) != any miss in result.misses { miss.request == request }
+  }
 
   // A request is only turned down if there's no place left for it.
   claim every request in 0..week.requests.size {
@@ -67,7 +77,7 @@ export fn plan(week: Week) -> Plan {
 
   finder = Finder.new(week)
   calls = sharing.share(finder)
-  Plan { calls, backups: backups.hold(finder, calls) }
+  Plan { calls, backups: backups.hold(finder, calls), misses: misses.explain(finder, calls) }
 }
 
 // Returns the unbroken stretches of `period` in which a relay is in view and there's no outage, in

@@ -53,6 +53,15 @@ static void test_a_plan(void) {
   homecall_drop_Plan(&plan);
 }
 
+static void test_a_miss(void) {
+  homecall_Week no_relays = week;
+  no_relays.coverage.size = 0;
+  homecall_Plan plan = homecall_plan(&no_relays);
+  EXPECT(plan.calls.size == 0 && plan.backups.size == 0 && plan.misses.size == 1);
+  EXPECT(plan.misses.data[0].request == 0 && plan.misses.data[0].reason == homecall_Reason_no_link);
+  homecall_drop_Plan(&plan);
+}
+
 static void test_a_week_with_nothing_in_it(void) {
   homecall_Plan plan = homecall_plan(&(homecall_Week){.video_kbps = 1, .voice_kbps = 1});
   EXPECT(plan.calls.size == 0);
@@ -102,6 +111,7 @@ static void test_bad_input(void) {
 int main(void) {
   test_bad_input();
   test_a_plan();
+  test_a_miss();
   test_a_week_with_nothing_in_it();
   test_usable_coverage();
 }
