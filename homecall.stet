@@ -13,7 +13,7 @@ import ./src/family
 import ./src/finder { Finder }
 import ./src/misses
 import ./src/sharing
-import ./src/spans
+import ./src/spans { covers, overlap }
 import ./src/week as input
 
 pub type Rate = input.Rate
@@ -54,7 +54,10 @@ pub data Plan {
 
 // Plans the week's calls. It keeps nothing, and the same week always gives the same plan.
 export fn plan(week: Week) -> Plan {
-  claim are_safe(week, result.calls + result.backups)
+  spec held = result.calls + result.backups
+
+  // Every call and backup follows the rules, even if all of them are used.
+  claim are_safe(week, held)
   claim are_for_different_requests(result.calls) and are_for_different_requests(result.backups)
   claim every backup in result.backups { backs_up(backup, result.calls) }
 
@@ -75,6 +78,38 @@ export fn plan(week: Week) -> Plan {
     }
   }
 
+  // The rest say what must never happen, without the rules' own definitions.
+
+  // Nobody is woken up or called away from work.
+  claim every call in held {
+    every activity in week.crew[call.member].timeline {
+      if activity.kind is :sleep | :work { not overlap(call.span, activity.span) }
+    }
+  }
+
+  // No call is cut off by an outage.
+  claim every call in held {
+    every outage in week.outages { not overlap(call.span, outage) }
+  }
+
+  // Nobody walks in on a call.
+  claim every call in held {
+    every booking in week.rooms[call.room].bookings { not overlap(call.span, booking) }
+  }
+
+  claim every j in 0..held.size {
+    every i in 0..j {
+      held[i].room != held[j].room or not overlap(held[i].span, held[j].span)
+    }
+  }
+
+  // The calls never take more than the link can spare.
+  claim every figure in week.bandwidth {
+    every time: Int {
+      if figure.span.has(time) { rules.load(week, held, time) <= figure.kbps }
+    }
+  }
+
   finder = Finder.new(week)
   calls = sharing.share(finder)
   Plan { calls, backups: backups.hold(finder, calls), misses: misses.explain(finder, calls) }
@@ -83,5 +118,12 @@ export fn plan(week: Week) -> Plan {
 // Returns the unbroken stretches of `period` in which a relay is in view and there's no outage, in
 // order. Passes that touch or overlap are joined, and may come in any order.
 export fn usable_coverage(period: Span, coverage: [Span], outages: [Span]) -> List<Span> {
+  claim every time: Int {
+    covers(result, time)
+      == (period.has(time) and covers(coverage, time) and not covers(outages, time))
+  }
+
+  claim spans.are_apart(result)
+
   period.join(coverage, outages)
 }

@@ -40,7 +40,8 @@ pub spec fn is_allowed(week: Week, call: Call) -> Bool {
     and call.member == week.requests[call.request].member
     and call.family == week.requests[call.request].family
     and call.span.end - call.span.start == week.requests[call.request].seconds
-    and week.requests[call.request].preference.allows(call.mode)
+    and week.requests[call.request].preference
+      != (if call.mode is :video { :voice_only } else { :video_only })
     and call.room < week.rooms.size
     and every time: Int {
       if call.span.has(time) {

@@ -16,6 +16,9 @@ pub spec fn covers(spans: [Span], time: Int) -> Bool {
   any span in spans { span.has(time) }
 }
 
+// The two spans have at least one second in common.
+pub spec fn overlap(a: Span, b: Span) -> Bool { max(a.start, b.start) < min(a.end, b.end) }
+
 pub spec fn is_inside(span: Span, windows: [Span]) -> Bool {
   every time: Int {
     if span.has(time) { covers(windows, time) }
@@ -27,6 +30,11 @@ pub spec fn are_apart(spans: [Span]) -> Bool {
   every j in 0..spans.size {
     spans[j].start < spans[j].end and every i in 0..j { spans[i].end < spans[j].start }
   }
+}
+
+pub proof fn overlap_has_a_second(a: Span, b: Span) {
+  about overlap
+  claim overlap(a, b) == (a.has(max(a.start, b.start)) and b.has(max(a.start, b.start)))
 }
 
 // Windows that are apart have a gap between them, so a span can't be inside two of them.
