@@ -1,0 +1,171 @@
+// The spec's rules, tried a second at a time on small, crowded weeks. It calls nothing of the
+// library's.
+
+import homecall {
+  Activity, Bandwidth, Birthday, Call, ClockChange, CrewMember, Family, Mode, Preference, Request,
+  Room, Span, Week,
+}
+import random
+
+// The weeks are 40 seconds long, around the midnight that begins January 2.
+const midnight = 86_400
+const period = Span { start: midnight - 20, end: midnight + 20 }
+
+fn some_span(edit rng: random.Rng, longest: Int) -> Span {
+  start = period.start - 4 + rng.below(40)
+  Span { start, end: start + rng.below(longest) }
+}
+
+fn some_spans(edit rng: random.Rng, most: Int, longest: Int) -> List<Span> {
+  List.filled_by(rng.below(most + 1), _ => some_span(edit rng, longest))
+}
+
+fn some_member(edit rng: random.Rng) -> CrewMember {
+  var timeline = some_spans(edit rng, 2, 8)
+    .map(span => Activity { span, kind: if span.start % 2 == 0 { :sleep } else { :work } })
+  for span in [
+    some_span(edit rng, 40),
+    Span { start: period.start, end: midnight + rng.below(30) },
+  ] {
+    timeline.push(Activity { span, kind: :free })
+  }
+
+  CrewMember { timeline, last_call_was_lost: rng.below(4) == 0, last_spoke: rng.below(2) }
+}
+
+fn some_family(edit rng: random.Rng) -> Family {
+  Family {
+    available: some_spans(edit rng, 2, 14) + [some_span(edit rng, 30)],
+    utc_offset: rng.below(7) - 3,
+    clock_changes: List.filled_by(rng.below(3), i => ClockChange {
+      at: period.start + 15 * i + rng.below(15),
+      utc_offset: rng.below(7) - 3,
+    }),
+    birthdays: if rng.below(3) == 0 { [Birthday { month: 1, day: 1 + rng.below(3) }] } else { [] },
+  }
+}
+
+pub fn some_week(seed: u64) -> Week {
+  var rng = random.new(seed)
+  people = 2 + rng.below(4)
+  requests = List.filled_by(people + rng.below(5), _ => {
+    member = rng.below(people)
+    Request {
+      member,
+      family: if rng.below(4) == 0 { rng.below(people) } else { member },
+      seconds: 2 + rng.below(6),
+      preference: if rng.below(2) == 0 { :video_or_voice } else { Preference.all[rng.below(3)] },
+    }
+  })
+
+  figures =
+    some_spans(edit rng, 3, 20) + [Span { start: period.start + rng.below(4), end: period.end }]
+  Week {
+    period,
+    crew: List.filled_by(people, _ => some_member(edit rng)),
+    families: List.filled_by(people, _ => some_family(edit rng)),
+    requests,
+    rooms: List.filled_by(1 + rng.below(2), _ => Room { bookings: some_spans(edit rng, 2, 6) }),
+    coverage: some_spans(edit rng, 4, 30)
+      + [Span { start: period.start, end: midnight + rng.below(20) }],
+    outages: some_spans(edit rng, 2, 4),
+    bandwidth: figures.map(span => Bandwidth { span, kbps: u32(1 + rng.below(7)) }),
+    video_kbps: 3,
+    voice_kbps: 1,
+    spacing: rng.below(6),
+  }
+}
+
+fn is_in(span: Span, time: Int) -> Bool { span.start <= time and time < span.end }
+
+fn local_time(family: Family, time: Int) -> Int {
+  var offset = family.utc_offset
+  for change in family.clock_changes {
+    if change.at <= time { offset = change.utc_offset }
+  }
+
+  time + offset
+}
+
+fn is_birthday(family: Family, time: Int) -> Bool {
+  family.birthdays.any(birthday => birthday.day == 1 + local_time(family, time) / 86_400)
+}
+
+fn is_second_fine(week: Week, others: [Call], call: Call, time: Int) -> Bool {
+  doing = week.crew[call.member].timeline.filter(activity => is_in(activity.span, time))
+  if doing.is_empty() or doing.any(activity => activity.kind != :free) { return false }
+
+  family = week.families[call.family]
+  if not family.available.any(span => is_in(span, local_time(family, time))) { return false }
+  if not week.coverage.any(span => is_in(span, time)) { return false }
+  if week.outages.any(span => is_in(span, time)) { return false }
+  if week.rooms[call.room].bookings.any(span => is_in(span, time)) { return false }
+
+  var needed = if call.mode == :video { week.video_kbps } else { week.voice_kbps }
+  for other in others {
+    is_same_pair = other.member == call.member and other.family == call.family
+    if is_same_pair and other.span.start - week.spacing <= time < other.span.end + week.spacing {
+      return false
+    }
+
+    if not is_in(other.span, time) { continue }
+    if other.room == call.room or other.member == call.member or other.family == call.family {
+      return false
+    }
+
+    needed += if other.mode == :video { week.video_kbps } else { week.voice_kbps }
+  }
+
+  figures = week.bandwidth.filter(figure => is_in(figure.span, time))
+  not figures.is_empty() and figures.all(figure => needed <= figure.kbps)
+}
+
+// Returns every call that could be added to `others` for a request.
+pub fn places(week: Week, others: [Call], request: Size) -> List<Call> {
+  asked = week.requests[request]
+  var found = List<Call>()
+  for mode in Mode.all {
+    if asked.preference == (if mode == :video { :voice_only } else { :video_only }) { continue }
+    for room in 0..week.rooms.size {
+      var run = 0
+      for time in period.start..period.end {
+        span = Span { start: time + 1 - asked.seconds, end: time + 1 }
+        call = Call { request, member: asked.member, family: asked.family, room, mode, span }
+        run = if is_second_fine(week, others, call, time) { run + 1 } else { 0 }
+        if run >= asked.seconds { found.push(call) }
+      }
+    }
+  }
+
+  found
+}
+
+// Being on a birthday matters most, and then video. Higher is better.
+pub fn quality(week: Week, call: Call) -> (Bool, Bool) {
+  (is_birthday(week.families[call.family], call.span.start), call.mode == :video)
+}
+
+// Returns each crew member's first request, with the most favored first.
+pub fn first_requests(week: Week) -> List<Size> {
+  var requests = List<Size>()
+  for member in 0..week.crew.size {
+    if week.requests.find_where(request => request.member == member) is some(i) { requests.push(i) }
+  }
+
+  requests.sorted_by(i => {
+    (member, family) = (week.crew[week.requests[i].member], week.families[week.requests[i].family])
+    var has_birthday = false
+    for time in period.start..period.end {
+      has_birthday = has_birthday or is_birthday(family, time)
+    }
+
+    (not has_birthday, not member.last_call_was_lost, member.last_spoke, i)
+  })
+}
+
+// Tries every arrangement, to see whether all of `requests` can be added to `calls`.
+pub fn can_all_fit(week: Week, calls: [Call], requests: [Size]) -> Bool {
+  request = requests.first() else return true
+  requests.all(later => not places(week, calls, later).is_empty())
+    and places(week, calls, request).any(call => can_all_fit(week, calls + [call], requests[1..]))
+}

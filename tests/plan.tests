@@ -1,0 +1,82 @@
+// Checks whole plans against the model.
+
+import homecall { Call, Week }
+import ./model { can_all_fit, first_requests, places, quality, some_week }
+
+fn has_call(calls: [Call], request: Size) -> Bool { calls.any(call => call.request == request) }
+
+fn check_plan(week: Week) {
+  plan = homecall.plan(week)
+  held = plan.calls + plan.backups
+
+  // Everything that's held follows the rules, given all the rest.
+  for i, call in held {
+    expect places(week, held[..i] + held[i + 1..], call.request).has(call)
+  }
+
+  for miss in plan.misses {
+    expect places(week, plan.calls, miss.request).is_empty()
+    expect (miss.reason == :taken) == not places(week, [], miss.request).is_empty()
+  }
+
+  // A call only goes without a backup if no later time is left.
+  for call in plan.calls.filter(call => not has_call(plan.backups, call.request)) {
+    expect places(week, held, call.request).all(place => place.span.start < call.span.end)
+  }
+
+  check_fairness(week, plan.calls)
+}
+
+fn check_fairness(week: Week, calls: [Call]) {
+  firsts = first_requests(week)
+  first_calls = calls.filter(call => firsts.has(call.request))
+  for request in firsts.filter(request => not has_call(calls, request)) {
+    expect places(week, first_calls, request).is_empty()
+  }
+
+  // Someone with no call at all couldn't have used the time of anyone's second call, for any
+  // request.
+  one_each = calls.filter(call => calls.first_where(other => other.member == call.member) == call)
+  for request, asked in week.requests {
+    if calls.any(call => call.member == asked.member) { continue }
+    expect places(week, one_each, request).is_empty()
+  }
+
+  // A first request is never turned down for the sake of less favored ones.
+  for i, request in firsts {
+    if has_call(calls, request) or places(week, [], request).is_empty() { continue }
+    expect firsts[..i].any(favored => has_call(calls, favored))
+  }
+}
+
+test "a plan agrees with the model" (seed: u64) { check_plan(some_week(seed)) }
+
+test "the plans for 3,000 fixed weeks agree with the model" {
+  set_time_limit(120s)
+  for seed in 0..3000 { check_plan(some_week(u64(seed))) }
+}
+
+test "a lone request gets the earliest of its best places" (seed: u64) {
+  var week = some_week(seed)
+  week.requests.truncate(1)
+  all = places(week, [], 0)
+  best = all.max_by(place => (quality(week, place), -place.span.start, -place.room))
+  expect homecall.plan(week).calls.first() == best
+}
+
+test "the order of timelines, passes, outages and figures doesn't matter" (seed: u64) {
+  week = some_week(seed)
+  var turned = copy week
+  for edit member in turned.crew { member.timeline.reverse() }
+  for edit family in turned.families { family.available.reverse() }
+  for edit room in turned.rooms { room.bookings.reverse() }
+  turned.coverage.reverse()
+  turned.outages.reverse()
+  turned.bandwidth.reverse()
+  expect homecall.plan(turned) == homecall.plan(week)
+}
+
+test "any week at all is planned without a panic" (week: Week) {
+  plan = homecall.plan(week)
+  expect plan.calls.size + plan.misses.size == week.requests.size
+}
