@@ -1,15 +1,32 @@
 // Finds when the link can carry one more call.
 
 import ./calls { Call, can_spare, load, rate }
-import ./spans { Span, Time, covers }
-import ./week { Mode, Week }
+import ./spans { Span, Time, are_apart, covers }
+import ./week { Bandwidth, Mode, Week }
 
-// Returns the time in which there's bandwidth for a call in `mode` on top of `calls`.
-pub fn spare_time(week: Week, calls: [Call], mode: Mode) -> List<Span> {
+// Returns the figures that say anything about `windows`.
+pub fn figures_for(figures: [Bandwidth], windows: [Span]) -> List<Bandwidth> {
+  proved require are_apart(windows)
+  claim agree(result, figures, windows)
+
+  figures.filter(figure => figure.span.meets(windows))
+}
+
+// Both lists have the same figures at any time in `windows`.
+pub spec fn agree(few: [Bandwidth], all: [Bandwidth], windows: [Span]) -> Bool {
+  (every figure in few { all.has(figure) }) and every figure in all {
+    every time: Int {
+      if figure.span.has(time) and covers(windows, time) { few.has(figure) }
+    }
+  }
+}
+
+// Returns the time in which `figures` leave bandwidth for a call in `mode` on top of `calls`.
+pub fn spare_time(week: Week, figures: [Bandwidth], calls: [Call], mode: Mode) -> List<Span> {
   claim every time: Int {
     covers(result, time)
       == (week.period.has(time)
-        and can_spare(week, load(week, calls, time) + rate(week, mode), time))
+        and can_spare(figures, load(week, calls, time) + rate(week, mode), time))
   }
 
   var too_full = List<Span>(), start = week.period.start
@@ -17,7 +34,7 @@ pub fn spare_time(week: Week, calls: [Call], mode: Mode) -> List<Span> {
     invariant week.period.start <= start <= week.period.end
     invariant every time: Int {
       covers(too_full, time)
-        == (week.period.start <= time < start and any figure in week.bandwidth {
+        == (week.period.start <= time < start and any figure in figures {
           figure.span.has(time) and figure.kbps < load(week, calls, time) + rate(week, mode)
         })
     }
@@ -30,11 +47,11 @@ pub fn spare_time(week: Week, calls: [Call], mode: Mode) -> List<Span> {
       if steady.has(time) { load(week, calls, time) == load(week, calls, start) }
     }
 
-    too_full.append(short_of(week, needed, steady))
+    too_full.append(short_of(figures, needed, steady))
     start = steady.end
   }
 
-  week.period.join(week.bandwidth.map(figure => figure.span), too_full)
+  week.period.join(figures.map(figure => figure.span), too_full)
 }
 
 fn kbps(week: Week, mode: Mode) -> u32 {
@@ -71,14 +88,14 @@ fn until_load_changes(calls: [Call], span: Span) -> Span {
 }
 
 // Returns the parts of `span` that have a figure below `needed`.
-fn short_of(week: Week, needed: i128, span: Span) -> List<Span> {
+fn short_of(figures: [Bandwidth], needed: i128, span: Span) -> List<Span> {
   claim every time: Int {
     covers(result, time)
       == (span.has(time)
-        and any figure in week.bandwidth { figure.span.has(time) and figure.kbps < needed })
+        and any figure in figures { figure.span.has(time) and figure.kbps < needed })
   }
 
-  week.bandwidth
+  figures
     .filter(
       figure => figure.span.start < span.end
         and span.start < figure.span.end

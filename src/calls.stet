@@ -2,7 +2,7 @@
 // them.
 
 import ./spans { Span, covers }
-import ./week { Mode, Week }
+import ./week { Bandwidth, Mode, Week }
 
 pub data Call {
   // A position in the week's `requests`.
@@ -28,9 +28,9 @@ pub spec fn load(week: Week, calls: [Call], time: Int) -> Int {
   calls.sum(call => if call.span.has(time) { rate(week, call.mode) } else { 0 })
 }
 
-pub spec fn can_spare(week: Week, kbps: Int, time: Int) -> Bool {
-  (any figure in week.bandwidth { figure.span.has(time) })
-    and every figure in week.bandwidth { not figure.span.has(time) or kbps <= figure.kbps }
+pub spec fn can_spare(figures: [Bandwidth], kbps: Int, time: Int) -> Bool {
+  (any figure in figures { figure.span.has(time) })
+    and every figure in figures { not figure.span.has(time) or kbps <= figure.kbps }
 }
 
 // The call is what its request asks for, and the week has a place for it, if other calls and
@@ -67,7 +67,7 @@ pub spec fn fits(week: Week, calls: [Call], call: Call) -> Bool {
     and (every other in calls { not clash(week, other, call) })
     and every time: Int {
       if call.span.has(time) {
-        can_spare(week, load(week, calls, time) + rate(week, call.mode), time)
+        can_spare(week.bandwidth, load(week, calls, time) + rate(week, call.mode), time)
       }
     }
 }
@@ -79,7 +79,7 @@ pub spec fn are_safe(week: Week, calls: [Call]) -> Bool {
       every i in 0..j { not clash(week, calls[i], calls[j]) }
     })
     and every time: Int {
-      load(week, calls, time) == 0 or can_spare(week, load(week, calls, time), time)
+      load(week, calls, time) == 0 or can_spare(week.bandwidth, load(week, calls, time), time)
     }
 }
 

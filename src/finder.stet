@@ -3,30 +3,43 @@
 import ./bandwidth
 import ./calls { Call, clash, fits }
 import ./spans { Span, all_time, are_apart, covers }
-import ./week { Mode, Request, Week }
+import ./week { Bandwidth, Mode, Request, Week }
 
-// A week, along with what can be worked out once for each of its requests.
-pub type Finder {
-  pub readonly week: read Week,
-  open: List<List<Span>>,
-  birthdays: List<List<Span>>,
+// What's worked out once for a request, since the search asks about it many times.
+type Prospect {
+  // When both ends can talk and the link is up.
+  open: List<Span>,
+  // The bandwidth figures for that time, which is usually a small part of the week.
+  figures: List<Bandwidth>,
+  birthdays: List<Span>,
 }
-  claim @open.size == @week.requests.size and @birthdays.size == @week.requests.size
-  claim every request in 0..@open.size {
-    every time: Int {
-      covers(@open[request], time) == (@week.can_both_talk(request, time) and @week.has_link(time))
-    }
+
+spec fn Prospect.is_right(self, week: Week, request: Int) -> Bool {
+  bandwidth.agree(@figures, week.bandwidth, @open) and every time: Int {
+    covers(@open, time) == (week.can_both_talk(request, time) and week.has_link(time))
   }
+}
+
+fn Prospect.new(week: Week, request: Size) -> Prospect {
+  require request < week.requests.size
+  claim result.is_right(week, request)
+
+  open = week.open_time(request)
+  figures = bandwidth.figures_for(week.bandwidth, open)
+  birthdays = week.families[week.requests[request].family].birthdays_in(week.period)
+  Prospect { open, figures, birthdays }
+}
+
+pub type Finder { pub readonly week: read Week, prospects: List<Prospect> }
+  claim @prospects.size == @week.requests.size
+  claim every request, prospect in @prospects { prospect.is_right(@week, request) }
 
 pub fn Finder.new(week: Week) -> Finder {
   claim identical(result.week, week)
 
   Finder {
     week,
-    open: List.filled_by(week.requests.size, request => week.open_time(request)),
-    birthdays: week.requests.map(
-      request => week.families[request.family].birthdays_in(week.period)
-    ),
+    prospects: List.filled_by(week.requests.size, request => Prospect.new(week, request)),
   }
 }
 
@@ -34,7 +47,7 @@ pub fn Finder.new(week: Week) -> Finder {
 pub fn Finder.has_birthday(self, request: Size) -> Bool {
   require request < @week.requests.size
 
-  not @birthdays[request].is_empty()
+  not @prospects[request].birthdays.is_empty()
 }
 
 // Scores how far a call falls short of what was hoped for, so the lowest is the best. A voice call
@@ -42,7 +55,8 @@ pub fn Finder.has_birthday(self, request: Size) -> Bool {
 pub fn Finder.shortfall(self, call: Call) -> u8 {
   require call.request < @week.requests.size
 
-  is_on_birthday = @birthdays[call.request].any(day => day.start <= call.span.start < day.end)
+  is_on_birthday =
+    @prospects[call.request].birthdays.any(day => day.start <= call.span.start < day.end)
   misses_birthday = @has_birthday(call.request) and not is_on_birthday
   misses_video = call.mode is :voice and @week.requests[call.request].preference.allows(:video)
   (if misses_birthday { 2 } else { 0 }) + (if misses_video { 1 } else { 0 })
@@ -91,7 +105,8 @@ fn Finder.options_in(self, calls: [Call], request: Size, within: Span, mode: Mod
   var options = List<Call>()
   if not asked.preference.allows(mode) { return options }
 
-  usable = within.shared(@open[request], bandwidth.spare_time(@week, calls, mode))
+  prospect = @prospects[request]
+  usable = within.shared(prospect.open, bandwidth.spare_time(@week, prospect.figures, calls, mode))
   for room in 0..@week.rooms.size {
     invariant every call in options { is_for(call, request, within) and fits(@week, calls, call) }
     invariant if options.is_empty() {
@@ -104,7 +119,7 @@ fn Finder.options_in(self, calls: [Call], request: Size, within: Span, mode: Mod
     }
 
     taken = @week.rooms[room].bookings + held_against(@week, calls, request, room)
-    places = placements(within.join(usable, taken), asked.seconds, @birthdays[request])
+    places = placements(within.join(usable, taken), asked.seconds, prospect.birthdays)
     prove every span in places {
       span.has(span.start)
         and span.has(span.end - 1)

@@ -1,6 +1,6 @@
 import ./family { Birthday }
 import ./helpers { asks, span, week_of }
-import ./week { Bandwidth, Room }
+import ./week { Room }
 
 // Returns the best place for the last request, after giving each earlier one its own best place.
 fn last_call(week: Week) -> Call? {

@@ -51,7 +51,7 @@ fn reason_for(finder: Finder, request: Size) -> Reason {
   if not has_window(open, asked.seconds) { return :no_link }
 
   can_be_carried = Mode.all.any(mode => {
-    usable = week.period.shared(open, bandwidth.spare_time(week, [], mode))
+    usable = week.period.shared(open, bandwidth.spare_time(week, week.bandwidth, [], mode))
     asked.preference.allows(mode) and has_window(usable, asked.seconds)
   })
 

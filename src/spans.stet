@@ -58,6 +58,17 @@ pub fn Span.clip(self, start: Int, end: Int) -> Span {
   Span { start: first, end: end.clamp(first, @end) }
 }
 
+// Returns false only if this span has no time in any of `windows`.
+pub fn Span.meets(self, windows: [Span]) -> Bool {
+  proved require are_apart(windows)
+  claim every time: Int {
+    if @has(time) and covers(windows, time) { result }
+  }
+
+  next = windows.partition_point(window => window.end <= @start)
+  windows.get(next) is some(window) and window.start < @end
+}
+
 // Returns the parts of this span that none of `spans` covers. They may overlap, in any order.
 pub fn Span.minus(self, spans: [Span]) -> List<Span> {
   claim every time: Int {

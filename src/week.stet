@@ -1,7 +1,7 @@
 // What the ground planner passes in, and the time that it leaves open for each request.
 
 import ./family { Family }
-import ./spans { Span, Time, covers }
+import ./spans { Span, Time, are_apart, covers }
 
 pub type ActivityKind = free | work | sleep
 pub data Activity { span: Span, kind: ActivityKind }
@@ -115,6 +115,8 @@ pub fn Week.open_time(self, request: Size) -> List<Span> {
   claim every time: Int {
     covers(result, time) == (@can_both_talk(request, time) and @has_link(time))
   }
+
+  claim are_apart(result)
 
   @period.shared(@shared_time(request), @period.join(@coverage, @outages))
 }
