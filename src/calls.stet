@@ -122,6 +122,15 @@ pub proof fn adding_is_safe(week: Week, calls: [Call], call: Call) {
   }
 }
 
+pub proof fn removing_is_safe(week: Week, calls: [Call], at: Size) {
+  require are_safe(week, calls), at < calls.size
+  claim are_safe(week, calls.without(at))
+
+  prove every time: Int {
+    load(week, calls.without(at), time) <= load(week, calls, time)
+  }
+}
+
 pub proof fn adding_opens_nothing(week: Week, calls: [Call], more: [Call]) {
   claim every request: Int {
     if fits_nowhere(week, calls, request) { fits_nowhere(week, calls + more, request) }

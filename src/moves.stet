@@ -58,6 +58,41 @@ pub fn make_room(finder: Finder, wanted: [Size], calls: [Call]) -> List<Call>? {
   none
 }
 
+// Moves calls into better windows that other moves have left empty, until none can gain.
+pub fn upgrade(finder: Finder, wanted: [Size], edit calls: List<Call>) {
+  spec week = finder.week
+  proved require is_sound(week, wanted, calls)
+  claim is_sound(week, wanted, calls)
+
+  // Each upgrade lowers a shortfall, so this ends.
+  while find_upgrade(finder, calls) is some((at, better)) {
+    invariant is_sound(week, wanted, calls)
+
+    proof rules.removing_is_safe(week, calls, at)
+    _ = calls.remove(at)
+    proof rules.adding_is_safe(week, calls, better)
+    calls.push(better)
+  }
+}
+
+// Returns the position of a call that has a better place, and that place.
+fn find_upgrade(finder: Finder, calls: [Call]) -> (Size, Call)? {
+  proved require every call in calls { call.request < finder.week.requests.size }
+  claim if result is some((at, better)) {
+    at < calls.size
+      and better.request == calls[at].request
+      and rules.fits(finder.week, calls.without(at), better)
+  }
+
+  for at, call in calls {
+    others = calls[..at] + calls[at + 1..]
+    best = finder.best(others, call.request) else panic("it fits where it is")
+    if finder.shortfall(best) < finder.shortfall(call) { return (at, best) }
+  }
+
+  none
+}
+
 // The calls are safe together, and each is for a different one of `wanted`.
 pub spec fn is_sound(week: Week, wanted: [Size], calls: [Call]) -> Bool {
   are_safe(week, calls)

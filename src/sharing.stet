@@ -57,6 +57,7 @@ fn arrange(finder: Finder, requests: [Size]) -> List<Call> {
     accepted = wanted
   }
 
+  moves.upgrade(finder, accepted, edit calls)
   calls
 }
 

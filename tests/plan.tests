@@ -19,6 +19,13 @@ fn check_plan(week: Week) {
     expect (miss.reason == :taken) == not places(week, [], miss.request).is_empty()
   }
 
+  // No call could be on a birthday, or on video, by moving to time that's left over.
+  for i, call in plan.calls {
+    others = plan.calls[..i] + plan.calls[i + 1..]
+    expect places(week, others, call.request)
+      .all(place => quality(week, place) <= quality(week, call))
+  }
+
   // A call only goes without a backup if no later time is left.
   for call in plan.calls.filter(call => not has_call(plan.backups, call.request)) {
     expect places(week, held, call.request).all(place => place.span.start < call.span.end)
@@ -79,4 +86,14 @@ test "the order of timelines, passes, outages and figures doesn't matter" (seed:
 test "any week at all is planned without a panic" (week: Week) {
   plan = homecall.plan(week)
   expect plan.calls.size + plan.misses.size == week.requests.size
+}
+
+test "two crew members and one room both get calls if any arrangement allows it" {
+  for seed in 0..3000 {
+    var week = some_week(u64(seed))
+    week.rooms.truncate(1)
+    week.requests = first_requests(week).first_items(2).map(request => week.requests[request])
+    everyone = List.filled_by(week.requests.size, request => Size(request))
+    expect homecall.plan(week).misses.is_empty() == can_all_fit(week, [], everyone)
+  }
 }
