@@ -12,5 +12,9 @@ compile() {
 compile tests
 dist/tests
 
+compile planner
+dist/planner > dist/planner.txt
+diff hosts/c/planner.expected dist/planner.txt
+
 compile large
 dist/large

@@ -1,0 +1,133 @@
+// A ground planner's program, which plans a weekend of calls for a crew of three and prints them.
+#define _DEFAULT_SOURCE
+#include <stdio.h>
+#include <time.h>
+
+#include "homecall.h"
+
+// Lends an array to the library. The capacity stays 0, which says that the memory is ours.
+#define LIST(array) {.data = (array), .size = sizeof(array) / sizeof *(array)}
+
+enum { MINUTE = 60, HOUR = 3600, SAT = 13, SUN = 14 };
+
+// A time in March 2027, on any clock.
+static int64_t at(int day, int hour, int minute) {
+  return timegm(&(struct tm){.tm_year = 127, .tm_mon = 2, .tm_mday = day, .tm_hour = hour, .tm_min = minute});
+}
+
+static homecall_Span hours(int day, int from, int to) { return (homecall_Span){at(day, from, 0), at(day, to, 0)}; }
+
+static const char *crew_names[] = {"Amara", "Kenji", "Lucia"};
+static const char *family_names[] = {"Houston", "Tsukuba", "Madrid", "Honolulu"};
+static const char *room_names[] = {"the cabin", "the cupola"};
+
+static const char *reasons[] = {
+  [homecall_Reason_no_shared_time] = "they're never free together for long enough",
+  [homecall_Reason_no_link] = "the link is down when they're free",
+  [homecall_Reason_no_bandwidth] = "there's too little bandwidth when they're free",
+  [homecall_Reason_no_room] = "the rooms are booked when they're free",
+  [homecall_Reason_taken] = "the time went to other calls",
+};
+
+static void print_time(const homecall_Call *call) {
+  char start[32];
+  strftime(start, sizeof start, "%a %H:%M:%S", gmtime(&(time_t){call->span.start}));
+  printf("%s UTC, %s in %s\n", start, call->mode == homecall_Mode_video ? "video" : "voice", room_names[call->room]);
+}
+
+static const homecall_Call *find(homecall_CallList calls, size_t request) {
+  for (size_t i = 0; i < calls.size; i++) {
+    if ((size_t)calls.data[i].request == request) return &calls.data[i];
+  }
+  return NULL;
+}
+
+static void print_plan(const homecall_Week *week, const homecall_Plan *plan) {
+  for (size_t i = 0; i < week->requests.size; i++) {
+    const homecall_Call *call = find(plan->calls, i), *backup = find(plan->backups, i);
+    if (!call) continue;
+    printf("%s calls %s: ", crew_names[call->member], family_names[call->family]);
+    print_time(call);
+    printf("  backup: ");
+    if (backup) print_time(backup);
+    else puts("none");
+  }
+
+  for (size_t i = 0; i < plan->misses.size; i++) {
+    homecall_Miss miss = plan->misses.data[i];
+    homecall_Request request = week->requests.data[miss.request];
+    printf("%s can't call %s: %s\n", crew_names[request.member], family_names[request.family], reasons[miss.reason]);
+  }
+}
+
+int main(void) {
+  homecall_Activity timeline[] = {
+    {.span = hours(SAT, 0, 6), .kind = homecall_ActivityKind_sleep},
+    {.span = hours(SAT, 7, 12), .kind = homecall_ActivityKind_work},
+    {.span = hours(SAT, 12, 15), .kind = homecall_ActivityKind_free},
+    {.span = hours(SAT, 22, 30), .kind = homecall_ActivityKind_sleep},
+    {.span = hours(SUN, 12, 16), .kind = homecall_ActivityKind_free},
+  };
+  homecall_CrewMember crew[] = {
+    {.timeline = LIST(timeline), .last_spoke = at(7, 15, 0)},
+    {.timeline = LIST(timeline), .last_spoke = at(1, 11, 0), .last_call_was_lost = true},
+    {.timeline = LIST(timeline), .last_spoke = at(6, 18, 0)},
+  };
+
+  // These are local times. Houston's clocks go forward on Sunday, which is also a birthday there.
+  homecall_Span awake[] = {hours(SAT, 8, 22), hours(SUN, 8, 22)};
+  homecall_ClockChange summer_time[] = {{.at = at(SUN, 8, 0), .utc_offset = -5 * HOUR}};
+  homecall_Birthday birthdays[] = {{.month = 3, .day = 14}};
+  homecall_Family families[] = {
+    {.available = LIST(awake), .utc_offset = -6 * HOUR, .clock_changes = LIST(summer_time), .birthdays = LIST(birthdays)},
+    {.available = LIST(awake), .utc_offset = 9 * HOUR},
+    {.available = LIST(awake), .utc_offset = 1 * HOUR},
+    {.available = LIST(awake), .utc_offset = -10 * HOUR},
+  };
+
+  homecall_Request requests[] = {
+    {.member = 0, .family = 0, .seconds = 30 * MINUTE, .preference = homecall_Preference_video_or_voice},
+    {.member = 0, .family = 3, .seconds = 15 * MINUTE, .preference = homecall_Preference_voice_only},
+    {.member = 1, .family = 1, .seconds = 30 * MINUTE, .preference = homecall_Preference_video_or_voice},
+    {.member = 2, .family = 2, .seconds = 20 * MINUTE, .preference = homecall_Preference_video_or_voice},
+    {.member = 2, .family = 2, .seconds = 20 * MINUTE, .preference = homecall_Preference_video_or_voice},
+  };
+
+  homecall_Span medical_conference[] = {hours(SAT, 12, 13)}, photography[] = {hours(SUN, 12, 16)};
+  homecall_Room rooms[] = {{.bookings = LIST(medical_conference)}, {.bookings = LIST(photography)}};
+
+  // Each 93-minute orbit has two passes that overlap, and then a gap.
+  homecall_Span coverage[62];
+  for (int orbit = 0; orbit < 31; orbit++) {
+    coverage[2 * orbit] = (homecall_Span){at(SAT, 0, 93 * orbit), at(SAT, 0, 93 * orbit + 42)};
+    coverage[2 * orbit + 1] = (homecall_Span){at(SAT, 0, 93 * orbit + 40), at(SAT, 0, 93 * orbit + 80)};
+  }
+  homecall_Span outages[] = {{at(SUN, 13, 0), at(SUN, 13, 20)}};
+
+  // A science downlink takes most of the bandwidth on Sunday afternoon.
+  homecall_Bandwidth bandwidth[] = {{.span = hours(SAT, 0, 48), .kbps = 2000}, {.span = hours(SUN, 14, 18), .kbps = 200}};
+
+  homecall_Week week = {
+    .period = hours(SAT, 0, 48),
+    .crew = LIST(crew),
+    .families = LIST(families),
+    .requests = LIST(requests),
+    .rooms = LIST(rooms),
+    .coverage = LIST(coverage),
+    .outages = LIST(outages),
+    .bandwidth = LIST(bandwidth),
+    .video_kbps = 1500,
+    .voice_kbps = 64,
+    .spacing = HOUR,
+  };
+
+  // This form reports bad input, where plain homecall_plan would abort the process.
+  homecall_Heap heap = {0};
+  homecall_Plan plan;
+  bool is_planned = homecall_try_plan(&heap, &week, &plan) == homecall_RETURNED;
+  if (is_planned) print_plan(&week, &plan);
+  else fprintf(stderr, "can't plan: %s\n", homecall_stopped());
+
+  homecall_free_heap(&heap);  // This frees the plan too.
+  return is_planned ? 0 : 1;
+}

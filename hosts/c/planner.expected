@@ -1,0 +1,9 @@
+Amara calls Houston: Sun 13:20:00 UTC, video in the cabin
+  backup: Sun 14:50:00 UTC, voice in the cabin
+Kenji calls Tsukuba: Sat 12:24:00 UTC, video in the cupola
+  backup: Sun 12:00:00 UTC, video in the cabin
+Lucia calls Madrid: Sat 12:54:00 UTC, video in the cupola
+  backup: Sun 12:30:00 UTC, video in the cabin
+Lucia calls Madrid: Sat 14:14:00 UTC, video in the cabin
+  backup: Sun 13:50:00 UTC, voice in the cabin
+Amara can't call Honolulu: they're never free together for long enough
