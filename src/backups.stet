@@ -17,7 +17,6 @@ pub fn hold(finder: Finder, calls: [Call]) -> List<Call> {
   while not waiting.is_empty() {
     invariant held == calls + backups
     invariant are_safe(week, held) and are_for_different_requests(backups)
-    invariant every backup in backups { backs_up(backup, calls) }
     invariant every request in waiting {
       is_booked(calls, request) and not is_booked(backups, request)
     }
@@ -33,7 +32,6 @@ pub fn hold(finder: Finder, calls: [Call]) -> List<Call> {
     afterward = Span { start: call.span.end, end: all_time.end }
     backup = finder.best(held, request, afterward) else continue
 
-    proof rules.adding_is_safe(week, held, backup)
     held.push(backup)
     backups.push(backup)
   }

@@ -43,6 +43,8 @@ pub fn spare_time(week: Week, figures: [Bandwidth], calls: [Call], mode: Mode) -
 
     steady = until_load_changes(calls, Span { start, end: week.period.end })
     needed = kbps_in_use(week, calls, start) + kbps(week, mode)
+
+    // No call begins or ends in the stretch, so one sum stands for all of it.
     prove every time: Int {
       if steady.has(time) { load(week, calls, time) == load(week, calls, start) }
     }

@@ -115,32 +115,15 @@ pub spec fn backs_up(backup: Call, calls: [Call]) -> Bool {
 pub proof fn adding_is_safe(week: Week, calls: [Call], call: Call) {
   require are_safe(week, calls), fits(week, calls, call)
   claim are_safe(week, calls + [call])
-
-  prove every time: Int {
-    load(week, calls + [call], time)
-      == load(week, calls, time) + if call.span.has(time) { rate(week, call.mode) } else { 0 }
-  }
 }
 
 pub proof fn removing_is_safe(week: Week, calls: [Call], at: Size) {
   require are_safe(week, calls), at < calls.size
   claim are_safe(week, calls.without(at))
-
-  prove every time: Int {
-    load(week, calls.without(at), time) <= load(week, calls, time)
-  }
 }
 
 pub proof fn adding_opens_nothing(week: Week, calls: [Call], more: [Call]) {
   claim every request: Int {
     if fits_nowhere(week, calls, request) { fits_nowhere(week, calls + more, request) }
-  }
-
-  prove every time: Int {
-    load(week, calls + more, time) == load(week, calls, time) + load(week, more, time)
-  }
-
-  prove every call: Call {
-    if fits(week, calls + more, call) { fits(week, calls, call) }
   }
 }

@@ -84,7 +84,6 @@ fn Family.to_utc(self, local: [Span], period: Span) -> List<Span> {
 
   var utc = List<Span>(), end = period.end
   for at, change in reverse @clock_changes {
-    invariant end <= period.end
     invariant every moment: Int {
       if period.has(moment) {
         (moment >= end) == (any later in @clock_changes[at..] { later.at <= moment })

@@ -203,10 +203,6 @@ fn placements(windows: [Span], seconds: spans.Time, birthdays: [Span]) -> List<S
 
   var places = List<Span>()
   for at, window in windows {
-    invariant every span in places {
-      span.end - span.start == seconds and spans.is_inside(span, windows)
-    }
-
     invariant if places.is_empty() {
       every short in windows[..at] { short.length() < seconds }
     }

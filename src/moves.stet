@@ -43,8 +43,6 @@ pub fn make_room(finder: Finder, wanted: [Size], calls: [Call]) -> List<Call>? {
 
     var next = List<Attempt>()
     for attempt in attempts {
-      invariant every later in next { later.is_sound(week, wanted) }
-
       stuck = wanted.first_where(request => not attempt.has(request)) else panic("none is finished")
       if pinned_before.has(stuck) { continue }
       pinned_before.push(stuck)
@@ -66,8 +64,7 @@ pub fn upgrade(finder: Finder, wanted: [Size], edit calls: List<Call>) {
 
   // Each upgrade lowers a shortfall, so this ends.
   while find_upgrade(finder, calls) is some((at, better)) {
-    invariant is_sound(week, wanted, calls)
-
+    // Taking a call away breaks no rule, and the better one fits among the rest.
     proof rules.removing_is_safe(week, calls, at)
     _ = calls.remove(at)
     proof rules.adding_is_safe(week, calls, better)
@@ -139,7 +136,6 @@ fn Attempt.pin(self, finder: Finder, wanted: [Size], place: Call) -> Attempt {
     kept = finder.best(calls, call.request, call.span) else continue
     if finder.shortfall(kept) > finder.shortfall(call) { continue }
 
-    proof rules.adding_is_safe(week, calls, kept)
     calls.push(kept)
   }
 

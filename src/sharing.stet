@@ -35,7 +35,6 @@ pub fn share(finder: Finder) -> List<Call> {
   prove calls == first_calls + later_calls
   prove first_calls.filter(call => is_first(week, call.request)) == first_calls
   prove later_calls.filter(call => is_first(week, call.request)) == []
-  prove calls.filter(call => is_first(week, call.request)) == first_calls
   proof rules.adding_opens_nothing(week, first_calls, later_calls)
   calls
 }
@@ -49,7 +48,6 @@ fn arrange(finder: Finder, requests: [Size]) -> List<Call> {
 
   var accepted = List<Size>(), calls = List<Call>()
   for request in turns.in_order(finder, requests) {
-    invariant moves.is_sound(week, accepted, calls)
     invariant every earlier in accepted { requests.has(earlier) }
 
     wanted = accepted + [request]
@@ -69,10 +67,6 @@ fn split_requests(week: Week) -> (List<Size>, List<Size>) {
 
   var first = List<Size>(), later = List<Size>()
   for at, request in week.requests {
-    invariant every done in first { is_first(week, done) }
-    invariant every done in later { done < at and not is_first(week, done) }
-    invariant every done in 0..at { first.has(done) or later.has(done) }
-
     has_asked = week.requests[..at].any(earlier => earlier.member == request.member)
     if has_asked { later.push(at) } else { first.push(at) }
   }

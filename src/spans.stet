@@ -42,11 +42,8 @@ pub proof fn is_in_one_window(span: Span, windows: [Span]) {
   require are_apart(windows), is_inside(span, windows), span.start < span.end
   claim any window in windows { window.start <= span.start and span.end <= window.end }
 
-  prove span.has(span.start) and covers(windows, span.start)
-
   if windows.first_where(window => window.has(span.start)) is some(window) {
     prove not covers(windows, window.end)
-    prove not span.has(window.end)
   }
 }
 

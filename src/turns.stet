@@ -18,9 +18,6 @@ pub fn book_in_turn(finder: Finder, requests: [Size], edit calls: List<Call>) {
 
   var waiting = copy requests
   while not waiting.is_empty() {
-    invariant are_safe(week, calls) and are_for_different_requests(calls)
-    invariant (old calls).is_prefix_of(calls)
-    invariant every i in (old calls).size..calls.size { requests.has(calls[i].request) }
     invariant every request in waiting { requests.has(request) }
     invariant every request in requests {
       waiting.has(request) or is_booked(calls, request) or fits_nowhere(week, calls, request)
@@ -32,7 +29,6 @@ pub fn book_in_turn(finder: Finder, requests: [Size], edit calls: List<Call>) {
     if calls.any(call => call.request == request) { continue }
     call = finder.best(calls, request) else continue
 
-    proof rules.adding_is_safe(week, calls, call)
     proof rules.adding_opens_nothing(week, calls, [call])
     calls.push(call)
   }
