@@ -44,7 +44,7 @@ pub data Request {
   preference: Preference,
 } where seconds > 0, "a call has to last at least a second"
 
-// All that a plan depends on. Only `requests` and a family's clock changes have an order.
+// All that a plan depends on. Any list of spans, activities or figures may be in any order.
 pub data Week {
   // The time to plan, which may be longer or shorter than a week.
   period: Span,
