@@ -68,9 +68,11 @@ For every week that's accepted, and for calls and backups together:
 - Each is as long as was asked, in a mode that was allowed, inside the crew member's free time and relay coverage, and inside the family's hours by their own clock.
 - None overlaps sleep, work, an outage, or another booking or call in its room. No crew member or family is in two at once, and those between the same people keep the spacing.
 - Together they never exceed the spare bandwidth, at any second.
-- A first request that got no call wouldn't fit anywhere, even if the calls for all later requests were given up.
+- A first request that got no call wouldn't fit anywhere beside the other first requests' calls, even if the calls for all later requests were given up.
 - Each request has either one call or a miss, and a miss means that it fits nowhere beside the plan's calls. A backup is later than its call.
 - `homecall_usable_coverage` gives exactly the covered time that has no outage, joined and in order.
+
+The proofs rely on what Stet's standard library says of itself, and on the C caller keeping to the header's rules.
 
 ## What's only tested
 
@@ -82,4 +84,4 @@ These are tested by examples, and most also against a second-by-second model on 
 
 The search for moves doesn't try every arrangement. In about 1 in 500 of those crowded weeks, it turned down a first request that some other arrangement had room for.
 
-hosts/c/large.c times it. A week for 7 crew takes about 1 ms, an overbooked one for 13 under 50 ms, and an overbooked one for 40 about 5 s.
+hosts/c/large.c times it. A week for 7 crew takes a few milliseconds, an overbooked one for 13 under 0.1 s, and an overbooked one for 40 about 5 s.
