@@ -13,6 +13,21 @@ Save this as example.c:
 #define LIST(array) {.data = (array), .size = sizeof(array) / sizeof *(array)}
 enum { HOUR = 3600 };
 
+static bool print_plan(const homecall_Week *week) {
+  homecall_Heap heap = {0};  // Each plan gets a new heap, since a freed one can't be used again.
+  homecall_Plan plan;
+  homecall_TryStatus status = homecall_try_plan(&heap, week, &plan);
+  if (status == homecall_RETURNED) {
+    for (size_t i = 0; i < plan.calls.size; i++) {
+      printf("A call at %d:00 UTC\n", (int)(plan.calls.data[i].span.start / HOUR % 24));
+    }
+  } else {
+    fprintf(stderr, "%s\n", status == homecall_HEAP_LOST ? "the heap was lost" : homecall_stopped());
+  }
+  homecall_free_heap(&heap);  // This frees the plan.
+  return status == homecall_RETURNED;
+}
+
 int main(void) {
   const int64_t day = 1799020800;  // 2027-01-04 00:00, in seconds since 1970
   homecall_Activity timeline[] = {{.span = {day + 17 * HOUR, day + 21 * HOUR}, .kind = homecall_ActivityKind_free}};
@@ -29,22 +44,22 @@ int main(void) {
     .bandwidth = LIST(bandwidth), .video_kbps = 1500, .voice_kbps = 64, .spacing = HOUR,
   };
 
-  homecall_Heap heap = {0};
-  homecall_Plan plan;
-  if (homecall_try_plan(&heap, &week, &plan) != homecall_RETURNED) {
-    fprintf(stderr, "%s\n", homecall_stopped());
-    return 1;
-  }
-  for (size_t i = 0; i < plan.calls.size; i++) {
-    printf("A call at %d:00 UTC\n", (int)((plan.calls.data[i].span.start - day) / HOUR));
-  }
-  homecall_free_heap(&heap);  // This frees the plan.
+  if (!print_plan(&week)) return 1;
+
+  // The link will be down for an hour, so plan again.
+  homecall_Span outages[] = {{day + 18 * HOUR, day + 19 * HOUR}};
+  week.outages = (homecall_SpanList)LIST(outages);
+  if (!print_plan(&week)) return 1;
 }
 ```
 ```sh
 stet release homecall.stet --lib c -o out
 cc -O2 -Iout example.c out/homecall_rt.c out/homecall_try.c out/libhomecall.a -pthread -o out/example
-out/example    # A call at 18:00 UTC
+out/example
+```
+```text
+A call at 18:00 UTC
+A call at 19:00 UTC
 ```
 
 hosts/c/planner.c is a fuller caller, which builds the same way, and hosts/c/planner.expected is what it prints. out/homecall.h describes every field.
@@ -52,6 +67,9 @@ hosts/c/planner.c is a fuller caller, which builds the same way, and hosts/c/pla
 - Times are whole seconds since 1970. A span includes its start and not its end. Only a family's `available` is in local time.
 - Leave `capacity` 0 in your own lists. The library only reads them.
 - Bad input, such as a span that ends before it starts, is refused with the rule that it broke. Use the `homecall_try_` forms, since the plain ones abort the process instead.
+- **A heap can't be used again once you've freed it, or once a call with it has stopped.** Each later call gives `homecall_HEAP_LOST`, and plans nothing, until you set the heap to `(homecall_Heap){0}`. To keep one heap for many plans, free each with `homecall_try_drop_Plan` instead.
+- A call that stops, as it does for bad input, frees everything in its heap, including earlier plans. So give a plan that you have to keep a heap of its own.
+- `homecall_stopped()` says why this thread's last stopped call did. After `homecall_HEAP_LOST`, it's NULL or an older call's reason, so look at the status first.
 - `homecall_usable_coverage` joins relay passes and takes out the outages, if that's all you need.
 
 ## How calls are chosen

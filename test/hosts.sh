@@ -5,16 +5,27 @@ set -eu
 stet build --lib c homecall.stet -o dist/c
 
 compile() {
-  cc -O2 -Wall -Wextra -Werror -Idist/c "hosts/c/$1.c" \
-    dist/c/homecall_rt.c dist/c/homecall_try.c dist/c/libhomecall.a -pthread -o "dist/$1"
+  cc -O2 -Wall -Wextra -Werror -Idist/c "$1" dist/c/homecall_rt.c dist/c/homecall_try.c \
+    dist/c/libhomecall.a -pthread -o "dist/$(basename "$1" .c)"
 }
 
-compile tests
+# Prints the README's block of code in the given language.
+from_readme() {
+  awk -v fence='```' -v language="$1" \
+    '$0 == fence { inside = 0 } inside; $0 == fence language { inside = 1 }' README.md
+}
+
+compile hosts/c/tests.c
 dist/tests
 
-compile planner
+from_readme c > dist/example.c
+compile dist/example.c
+dist/example > dist/example.txt
+from_readme text | diff - dist/example.txt
+
+compile hosts/c/planner.c
 dist/planner > dist/planner.txt
 diff hosts/c/planner.expected dist/planner.txt
 
-compile large
+compile hosts/c/large.c
 dist/large

@@ -121,7 +121,8 @@ int main(void) {
     .spacing = HOUR,
   };
 
-  // This form reports bad input, where plain homecall_plan would abort the process.
+  // This form reports bad input, where plain homecall_plan would abort the process. A program
+  // that plans again needs a new heap, since a freed one only gives homecall_HEAP_LOST.
   homecall_Heap heap = {0};
   homecall_Plan plan;
   bool is_planned = homecall_try_plan(&heap, &week, &plan) == homecall_RETURNED;

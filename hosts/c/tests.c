@@ -108,7 +108,72 @@ static void test_bad_input(void) {
   EXPECT_REFUSED(week.voice_kbps, 0, "valid Rate");
 }
 
+static bool is_the_usual_plan(const homecall_Plan *plan) {
+  return plan->calls.size == 1 && plan->calls.data[0].span.start == 29000;
+}
+
+// This has to run before any call has stopped, while homecall_stopped() is still NULL.
+static void test_a_freed_heap_is_lost_until_it_is_reset(void) {
+  homecall_Heap heap = {0};
+  homecall_Plan plan;
+  EXPECT(homecall_try_plan(&heap, &week, &plan) == homecall_RETURNED);
+  homecall_free_heap(&heap);
+  EXPECT(homecall_try_plan(&heap, &week, &plan) == homecall_HEAP_LOST);
+  EXPECT(homecall_stopped() == NULL);
+
+  heap = (homecall_Heap){0};
+  EXPECT(homecall_try_plan(&heap, &week, &plan) == homecall_RETURNED && is_the_usual_plan(&plan));
+  homecall_free_heap(&heap);
+}
+
+static void test_one_heap_serves_many_plans(void) {
+  homecall_Heap heap = {0};
+  homecall_Plan kept, plan;
+  EXPECT(homecall_try_plan(&heap, &week, &kept) == homecall_RETURNED);
+  for (int i = 0; i < 1000; i++) {
+    EXPECT(homecall_try_plan(&heap, &week, &plan) == homecall_RETURNED && is_the_usual_plan(&plan));
+    EXPECT(homecall_try_drop_Plan(&heap, &plan) == homecall_RETURNED);
+  }
+
+  EXPECT(is_the_usual_plan(&kept));
+  EXPECT(homecall_try_drop_Plan(&heap, &kept) == homecall_RETURNED);
+  EXPECT(heap.size == 0);
+  homecall_free_heap(&heap);
+}
+
+static void test_a_refusal_loses_its_own_heap_and_no_other(void) {
+  homecall_Heap heap = {0}, other = {0};
+  homecall_Plan kept, plan;
+  EXPECT(homecall_try_plan(&other, &week, &kept) == homecall_RETURNED);
+  EXPECT(homecall_try_plan(&heap, &week, &plan) == homecall_RETURNED);
+
+  homecall_Week bad = week;
+  bad.voice_kbps = 0;
+  EXPECT(homecall_try_plan(&heap, &bad, &plan) == homecall_PANICKED);
+  EXPECT(heap.size == 0);
+  EXPECT(homecall_try_plan(&heap, &week, &plan) == homecall_HEAP_LOST);
+  EXPECT(strstr(homecall_stopped(), "valid Rate"));  // This is still the refusal's reason.
+  EXPECT(is_the_usual_plan(&kept));
+
+  heap = (homecall_Heap){0};
+  EXPECT(homecall_try_plan(&heap, &week, &plan) == homecall_RETURNED && is_the_usual_plan(&plan));
+  homecall_free_heap(&heap);
+  homecall_free_heap(&other);
+}
+
+static void test_running_out_of_memory_gives_a_reason(void) {
+  homecall_Heap heap = {.limit = 1};
+  homecall_Plan plan;
+  EXPECT(homecall_try_plan(&heap, &week, &plan) == homecall_OUT_OF_MEMORY);
+  EXPECT(homecall_stopped() && strstr(homecall_stopped(), "Memory"));
+  homecall_free_heap(&heap);
+}
+
 int main(void) {
+  test_a_freed_heap_is_lost_until_it_is_reset();
+  test_one_heap_serves_many_plans();
+  test_a_refusal_loses_its_own_heap_and_no_other();
+  test_running_out_of_memory_gives_a_reason();
   test_bad_input();
   test_a_plan();
   test_a_miss();
