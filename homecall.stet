@@ -66,6 +66,12 @@ export fn plan(week: Week) -> Plan {
     is_booked(result.calls, request) != any miss in result.misses { miss.request == request }
   }
 
+  // Each miss names the first thing that's in the way, and they're in order.
+  claim every miss in result.misses { misses.is_explained(week, miss) }
+  claim every j in 0..result.misses.size {
+    every i in 0..j { result.misses[i].request < result.misses[j].request }
+  }
+
   // A request is only turned down if there's no place left for it.
   claim every request in 0..week.requests.size {
     is_booked(result.calls, request) or fits_nowhere(week, result.calls, request)

@@ -101,6 +101,7 @@ fn CrewMember.free_in(self, period: Span) -> List<Span> {
 pub fn Week.shared_time(self, request: Size) -> List<Span> {
   require request < @requests.size
   claim every time: Int { covers(result, time) == @can_both_talk(request, time) }
+  claim are_apart(result)
 
   asked = @requests[request]
   @period.shared(

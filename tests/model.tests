@@ -2,8 +2,8 @@
 // library's.
 
 import homecall {
-  Activity, Bandwidth, Birthday, Call, ClockChange, CrewMember, Family, Mode, Preference, Request,
-  Room, Span, Week,
+  Activity, Bandwidth, Birthday, Call, ClockChange, CrewMember, Family, Mode, Preference, Reason,
+  Request, Room, Span, Week,
 }
 import random
 
@@ -138,6 +138,22 @@ pub fn places(week: Week, others: [Call], request: Size) -> List<Call> {
   }
 
   found
+}
+
+// Clears one obstacle after another, from the last to the first, until the request fits.
+pub fn reason(week: Week, request: Size) -> Reason {
+  var eased = copy week
+  if not places(eased, [], request).is_empty() { return :taken }
+
+  eased.rooms = [Room { bookings: [] }]
+  if not places(eased, [], request).is_empty() { return :no_room }
+
+  eased.bandwidth = [Bandwidth { span: week.period, kbps: u32.max_value() }]
+  if not places(eased, [], request).is_empty() { return :no_bandwidth }
+
+  eased.coverage = [week.period]
+  eased.outages = []
+  if not places(eased, [], request).is_empty() { :no_link } else { :no_shared_time }
 }
 
 // Being on a birthday matters most, and then video. Higher is better.

@@ -1,7 +1,7 @@
 // Checks whole plans against the model.
 
-import homecall { Call, Week }
-import ./model { can_all_fit, first_requests, places, quality, some_week }
+import homecall { Call, Reason, Week }
+import ./model { can_all_fit, first_requests, places, quality, reason, some_week }
 
 fn has_call(calls: [Call], request: Size) -> Bool { calls.any(call => call.request == request) }
 
@@ -16,7 +16,7 @@ fn check_plan(week: Week) {
 
   for miss in plan.misses {
     expect places(week, plan.calls, miss.request).is_empty()
-    expect (miss.reason == :taken) == not places(week, [], miss.request).is_empty()
+    expect miss.reason == reason(week, miss.request)
   }
 
   // No call could be on a birthday, or on video, by moving to time that's left over.
@@ -61,6 +61,15 @@ test "a plan agrees with the model" (seed: u64) { check_plan(some_week(seed)) }
 test "the plans for 3,000 fixed weeks agree with the model" {
   set_time_limit(120s)
   for seed in 0..3000 { check_plan(some_week(u64(seed))) }
+}
+
+test "the fixed weeks give each of the five reasons" {
+  var reasons = Set<Reason>()
+  for seed in 0..300 {
+    for miss in homecall.plan(some_week(u64(seed))).misses { reasons.add(miss.reason) }
+  }
+
+  expect Reason.all.all(each_reason => reasons.has(each_reason))
 }
 
 test "a lone request gets the earliest of its best places" (seed: u64) {
