@@ -21,7 +21,7 @@
 - A call is never shortened, keeps one mode and one room throughout, and may start at any second.
 - An empty span is accepted, and has no effect.
 - A local hour that a clock change repeats is available both times, and one that it skips isn't available. Clock changes that are out of order are refused.
-- A request is favored if one of its family's birthdays falls in the period, by their clock, even if no window does. A call is on the birthday if it starts on it. February 29 is kept on the 28th in other years.
+- A request is favored if one of its family's birthdays falls in the period, by their clock, even if no window does. A call is on the birthday if it starts on it. February 29 is kept on the 28th in other years. A clock that shows a time before 1970, or the last second of 9999 or later, shows no birthday.
 - Ties go to the request that's listed first, and then to the room that's listed first.
 - `spacing` only separates calls and backups between the same crew member and the same family.
 - A backup may use another room or mode than its call. Everyone is offered one backup before anyone is offered two.

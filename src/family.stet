@@ -1,7 +1,7 @@
 // A family's availability and birthdays, and how their local times become UTC.
 
 import time { Date }
-import ./spans { Span, Time, covers }
+import ./spans { Span, Time, are_apart, covers }
 
 const seconds_per_day = 86_400
 
@@ -42,6 +42,22 @@ pub spec fn Family.is_available(self, moment: Int) -> Bool {
   covers(@available, moment + @offset_at(moment))
 }
 
+// The family's clock shows one of their birthdays.
+pub spec fn Family.is_birthday(self, moment: Int) -> Bool {
+  any birthday in @birthdays { birthday.is_at(moment + @offset_at(moment)) }
+}
+
+// It's this birthday when a clock shows `local`, in a year that a Time can be in.
+spec fn Birthday.is_at(self, local: Int) -> Bool {
+  0 <= local < 253_402_300_799 and @is_on(time.date_of_epoch_day(local / 86_400))
+}
+
+spec fn Birthday.is_on(self, date: Date) -> Bool {
+  date.month == @month
+    and date.day
+      == if @month == 2 and @day == 29 and not time.is_leap_year(date.year) { 28 } else { @day }
+}
+
 // Returns the parts of `period`, in UTC, in which the family can talk.
 pub fn Family.available_in(self, period: Span) -> List<Span> {
   claim every moment: Int {
@@ -53,25 +69,45 @@ pub fn Family.available_in(self, period: Span) -> List<Span> {
 
 // Returns the parts of `period`, in UTC, in which it's a birthday by the family's clock.
 pub fn Family.birthdays_in(self, period: Span) -> List<Span> {
+  claim every moment: Int {
+    covers(result, moment) == (period.has(moment) and @is_birthday(moment))
+  }
+
+  claim are_apart(result)
+
   var days = List<Span>()
 
   // Near the new year, the family's year may not be the year in UTC.
-  for year in year_of(period.start) - 1..=year_of(period.end) + 1 {
-    for birthday in @birthdays {
-      if birthday.local_day(year) is some(day) { days.push(day) }
+  (first, last) = (year_of(period.start) - 1, year_of(period.end) + 1)
+  for year in first..last + 1 {
+    invariant every local: Int {
+      covers(days, local)
+        == (first <= year_at(local) < year and any birthday in @birthdays { birthday.is_at(local) })
     }
+
+    days.append(@birthdays.map(birthday => birthday.local_day(year)))
+  }
+
+  prove every moment: Int {
+    if period.has(moment) { first <= year_at(moment + @offset_at(moment)) <= last }
   }
 
   period.join(@to_utc(days, period), [])
 }
 
+spec fn year_at(local: Int) -> Int { time.date_of_epoch_day(local / 86_400).year }
+
 fn year_of(moment: Time) -> time.Year { Date.from_day_number(moment / seconds_per_day).year }
 
-// Returns none for a year that a Time can't be in.
-fn Birthday.local_day(self, year: Int) -> Span? {
-  if not 1970 <= year <= 9999 { return none }
-  day = min(@day, time.days_in_month(year, @month))
-  start = (try Date.of(year, @month, day)).day_number() * seconds_per_day
+// Returns an empty span for a year that a Time can't be in.
+fn Birthday.local_day(self, year: Int) -> Span {
+  claim every local: Int {
+    result.has(local) == (year_at(local) == year and @is_at(local))
+  }
+
+  if not 1970 <= year <= 9999 { return Span { start: 0, end: 0 } }
+  date = Date { year, month: @month, day: min(@day, time.days_in_month(year, @month)) }
+  start = date.day_number() * seconds_per_day
   spans.all_time.clip(start, start + seconds_per_day)
 }
 

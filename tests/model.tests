@@ -76,6 +76,96 @@ pub fn some_week(seed: u64) -> Week {
   }
 }
 
+fn later(span: Span, seconds: Int) -> Span {
+  Span { start: span.start + seconds, end: span.end + seconds }
+}
+
+// Returns a day's number since 1970. Most are at the end of a year or of February.
+fn some_day(edit rng: random.Rng) -> Int {
+  year = rng.choice([1972, 2000, 2027, 2028, 2100, 9998, 1971 + rng.below(8028)]) else 2027
+  day_of_year = rng.choice([0, 58, 59, 60, rng.below(365)]) else 0
+  leap_days = (year - 1969) / 4 - (year - 1901) / 100 + (year - 1601) / 400
+  (year - 1970) * 365 + leap_days + day_of_year
+}
+
+// Returns the same week as `some_week`, but on any date and in real time zones. Most families reach
+// midnight during it, some from across the date line, and some clocks jump by an hour.
+pub fn some_dated_week(seed: u64) -> Week {
+  var week = some_week(seed), rng = random.new(~seed)
+  (day, zone) = (some_day(edit rng), some_zone(edit rng))
+  shift = day * 86_400 - zone - midnight
+
+  week.period = later(week.period, shift)
+  week.coverage = week.coverage.map(span => later(span, shift))
+  week.outages = week.outages.map(span => later(span, shift))
+  for edit figure in week.bandwidth { figure.span = later(figure.span, shift) }
+  for edit room in week.rooms {
+    room.bookings = room.bookings.map(span => later(span, shift))
+  }
+
+  for edit member in week.crew {
+    for edit activity in member.timeline { activity.span = later(activity.span, shift) }
+  }
+
+  across = if zone > 0 { zone - 86_400 } else { zone + 86_400 }
+  week.families = week.families.map(family => {
+    home = match rng.below(4) {
+      0 => some_zone(edit rng)
+      1 if zone.abs() > 2 * 3600 => across
+      else => zone
+    }
+
+    jump = 3600 * (rng.below(3) - 1)
+    Family {
+      available: family.available.map(span => later(span, shift + home))
+        + family.available.map(span => later(span, shift + home + jump)),
+      utc_offset: family.utc_offset + home,
+      clock_changes: family.clock_changes.map(change => ClockChange {
+        at: change.at + shift,
+        utc_offset: change.utc_offset + home + jump,
+      }),
+      birthdays: List.filled_by(rng.below(3), _ => some_birthday(edit rng, day)),
+    }
+  })
+
+  week
+}
+
+// Returns an offset from -12 to +14 hours, in quarters of an hour.
+fn some_zone(edit rng: random.Rng) -> Int { (rng.below(105) - 48) * 900 }
+
+fn some_birthday(edit rng: random.Rng, near: Int) -> Birthday {
+  if rng.below(5) == 0 { return Birthday { month: 2, day: 29 } }
+  birthdays_on(near - 2 + rng.below(4))[0]
+}
+
+fn is_leap(year: Int) -> Bool {
+  if year % 100 == 0 { year % 400 == 0 } else { year % 4 == 0 }
+}
+
+// Returns the birthdays that are kept on a day, by counting off years and months from 1970.
+fn birthdays_on(day: Int) -> List<Birthday> {
+  var year = 1970, left = day % 146_097  // The calendar repeats after 400 years.
+  while left >= 366 or (left == 365 and not is_leap(year)) {
+    left -= if is_leap(year) { 366 } else { 365 }
+    year += 1
+  }
+
+  lengths = [31, if is_leap(year) { 29 } else { 28 }, 31, 30, 31, 30, 31, 31, 30, 31, 30, 31]
+  var month = 1
+  while left >= lengths[month - 1] {
+    left -= lengths[month - 1]
+    month += 1
+  }
+
+  today = Birthday { month, day: left + 1 }
+  if today == Birthday { month: 2, day: 28 } and not is_leap(year) {
+    return [today, Birthday { month: 2, day: 29 }]
+  }
+
+  [today]
+}
+
 fn is_in(span: Span, time: Int) -> Bool { span.start <= time and time < span.end }
 
 fn local_time(family: Family, time: Int) -> Int {
@@ -88,7 +178,7 @@ fn local_time(family: Family, time: Int) -> Int {
 }
 
 fn is_birthday(family: Family, time: Int) -> Bool {
-  family.birthdays.any(birthday => birthday.day == 1 + local_time(family, time) / 86_400)
+  family.birthdays.any(birthday => birthdays_on(local_time(family, time) / 86_400).has(birthday))
 }
 
 fn is_second_fine(week: Week, others: [Call], call: Call, time: Int) -> Bool {
@@ -128,7 +218,7 @@ pub fn places(week: Week, others: [Call], request: Size) -> List<Call> {
     if asked.preference == (if mode == :video { :voice_only } else { :video_only }) { continue }
     for room in 0..week.rooms.size {
       var run = 0
-      for time in period.start..period.end {
+      for time in week.period.start..week.period.end {
         span = Span { start: time + 1 - asked.seconds, end: time + 1 }
         call = Call { request, member: asked.member, family: asked.family, room, mode, span }
         run = if is_second_fine(week, others, call, time) { run + 1 } else { 0 }
@@ -171,7 +261,7 @@ pub fn first_requests(week: Week) -> List<Size> {
   requests.sorted_by(i => {
     (member, family) = (week.crew[week.requests[i].member], week.families[week.requests[i].family])
     var has_birthday = false
-    for time in period.start..period.end {
+    for time in week.period.start..week.period.end {
       has_birthday = has_birthday or is_birthday(family, time)
     }
 
@@ -182,6 +272,6 @@ pub fn first_requests(week: Week) -> List<Size> {
 // Tries every arrangement, to see whether all of `requests` can be added to `calls`.
 pub fn can_all_fit(week: Week, calls: [Call], requests: [Size]) -> Bool {
   request = requests.first() else return true
-  requests.all(later => not places(week, calls, later).is_empty())
+  requests.all(other => not places(week, calls, other).is_empty())
     and places(week, calls, request).any(call => can_all_fit(week, calls + [call], requests[1..]))
 }

@@ -1,7 +1,7 @@
 // Checks whole plans against the model.
 
 import homecall { Call, Reason, Week }
-import ./model { can_all_fit, first_requests, places, quality, reason, some_week }
+import ./model { can_all_fit, first_requests, places, quality, reason, some_dated_week, some_week }
 
 fn has_call(calls: [Call], request: Size) -> Bool { calls.any(call => call.request == request) }
 
@@ -63,6 +63,15 @@ test "the plans for 3,000 fixed weeks agree with the model" {
   for seed in 0..3000 { check_plan(some_week(u64(seed))) }
 }
 
+test "a plan on any date and in any time zones agrees with the model" (seed: u64) {
+  check_plan(some_dated_week(seed))
+}
+
+test "the plans for 2,000 fixed weeks on other dates agree with the model" {
+  set_time_limit(120s)
+  for seed in 0..2000 { check_plan(some_dated_week(u64(seed))) }
+}
+
 test "the fixed weeks give each of the five reasons" {
   var reasons = Set<Reason>()
   for seed in 0..300 {
@@ -73,7 +82,7 @@ test "the fixed weeks give each of the five reasons" {
 }
 
 test "a lone request gets the earliest of its best places" (seed: u64) {
-  var week = some_week(seed)
+  var week = if each(false, true) { some_dated_week(seed) } else { some_week(seed) }
   week.requests.truncate(1)
   all = places(week, [], 0)
   best = all.max_by(place => (quality(week, place), -place.span.start, -place.room))
