@@ -1,7 +1,8 @@
-// Finds the windows where a request fits, fits_nowhere, given the calls that are already booked.
+// Finds the windows where a request fits, given the calls that are already booked.
 
 import ./bandwidth
-import ./calls { Call, clash, fits }
+import ./calls { Call, can_spare, clash, fits, is_allowed, load, rate }
+import ./favor { has_birthday, is_better, is_birthday, is_preferred }
 import ./spans { Span, all_time, are_apart, covers }
 import ./week { Bandwidth, Mode, Request, Week }
 
@@ -15,9 +16,12 @@ type Prospect {
 }
 
 spec fn Prospect.is_right(self, week: Week, request: Int) -> Bool {
-  bandwidth.agree(@figures, week.bandwidth, @open) and every time: Int {
-    covers(@open, time) == (week.can_both_talk(request, time) and week.has_link(time))
-  }
+  bandwidth.agree(@figures, week.bandwidth, @open)
+    and (every time: Int {
+      covers(@open, time) == (week.can_both_talk(request, time) and week.has_link(time))
+    })
+    and are_apart(@birthdays)
+    and every time: Int { covers(@birthdays, time) == is_birthday(week, request, time) }
 }
 
 fn Prospect.new(week: Week, request: Size) -> Prospect {
@@ -47,6 +51,9 @@ pub fn Finder.new(week: Week) -> Finder {
 pub fn Finder.has_birthday(self, request: Size) -> Bool {
   require request < @week.requests.size
 
+  claim result == has_birthday(@week, request)
+
+  prove every day in @prospects[request].birthdays { is_birthday(@week, request, day.start) }
   not @prospects[request].birthdays.is_empty()
 }
 
@@ -55,11 +62,31 @@ pub fn Finder.has_birthday(self, request: Size) -> Bool {
 pub fn Finder.shortfall(self, call: Call) -> u8 {
   require call.request < @week.requests.size
 
+  claim result == exact_shortfall(@week, call)
+
   is_on_birthday =
     @prospects[call.request].birthdays.any(day => day.start <= call.span.start < day.end)
   misses_birthday = @has_birthday(call.request) and not is_on_birthday
   misses_video = call.mode is :voice and @week.requests[call.request].preference.allows(:video)
   (if misses_birthday { 2 } else { 0 }) + (if misses_video { 1 } else { 0 })
+}
+
+pub spec fn exact_shortfall(week: Week, call: Call) -> Int {
+  misses_birthday =
+    has_birthday(week, call.request) and not is_birthday(week, call.request, call.span.start)
+  misses_video = call.mode is :voice
+    and week.requests.get(call.request) is some(asked)
+    and asked.preference != :voice_only
+  (if misses_birthday { 2 } else { 0 }) + (if misses_video { 1 } else { 0 })
+}
+
+// Shortfalls rank a request's places as the rules do.
+pub proof fn lower_is_better(week: Week, a: Call, b: Call) {
+  about exact_shortfall(week, a), exact_shortfall(week, b)
+
+  require a.request == b.request, is_allowed(week, a), is_allowed(week, b)
+
+  claim is_better(week, a, b) == (exact_shortfall(week, a) < exact_shortfall(week, b))
 }
 
 // Returns the best place for a request inside `within`, or none if it fits nowhere there.
@@ -72,11 +99,29 @@ pub fn Finder.best(self, calls: [Call], request: Size, within: Span = all_time) 
     }
   }
 
+  claim if result is some(best) {
+    every call: Call {
+      if is_for(call, request, within) and fits(@week, calls, call) {
+        not is_preferred(@week, call, best)
+      }
+    }
+  }
+
   @options(calls, request, within).min_by(call => (@shortfall(call), call.span.start))
 }
 
 pub spec fn is_for(call: Call, request: Int, within: Span) -> Bool {
   call.request == request and within.start <= call.span.start and call.span.end <= within.end
+}
+
+// One of `options` is in the call's mode, is no later, and is on a birthday if the call is.
+spec fn is_matched(week: Week, call: Call, options: [Call]) -> Bool {
+  any option in options {
+    option.mode == call.mode
+      and option.span.start <= call.span.start
+      and (is_birthday(week, call.request, option.span.start)
+        or not is_birthday(week, call.request, call.span.start))
+  }
 }
 
 // Returns the places that are worth comparing, in each mode and room.
@@ -89,15 +134,21 @@ pub fn Finder.options(self, calls: [Call], request: Size, within: Span) -> List<
     }
   }
 
+  claim every call: Call {
+    if is_for(call, request, within) and fits(@week, calls, call) {
+      is_matched(@week, call, result)
+    }
+  }
+
   @options_in(calls, request, within, :video) + @options_in(calls, request, within, :voice)
 }
 
 fn Finder.options_in(self, calls: [Call], request: Size, within: Span, mode: Mode) -> List<Call> {
   require request < @week.requests.size
   claim every call in result { is_for(call, request, within) and fits(@week, calls, call) }
-  claim if result.is_empty() {
-    every call: Call {
-      not is_for(call, request, within) or call.mode != mode or not fits(@week, calls, call)
+  claim every call: Call {
+    if is_for(call, request, within) and call.mode == mode and fits(@week, calls, call) {
+      is_matched(@week, call, result)
     }
   }
 
@@ -109,35 +160,73 @@ fn Finder.options_in(self, calls: [Call], request: Size, within: Span, mode: Mod
   usable = within.shared(prospect.open, bandwidth.spare_time(@week, prospect.figures, calls, mode))
   for room in 0..@week.rooms.size {
     invariant every call in options { is_for(call, request, within) and fits(@week, calls, call) }
-    invariant if options.is_empty() {
-      every call: Call {
-        not is_for(call, request, within)
-          or call.mode != mode
-          or call.room >= room
-          or not fits(@week, calls, call)
+    invariant every call: Call {
+      if is_for(call, request, within)
+          and call.mode == mode
+          and call.room < room
+          and fits(@week, calls, call) {
+        is_matched(@week, call, options)
       }
     }
 
-    taken = @week.rooms[room].bookings + held_against(@week, calls, request, room)
-    places = placements(within.join(usable, taken), asked.seconds, prospect.birthdays)
-    prove every span in places {
-      span.has(span.start)
-        and span.has(span.end - 1)
-        and within.has(span.start)
-        and within.has(span.end - 1)
-    }
-
-    options.append(places.map(span => Call {
-      request,
-      member: asked.member,
-      family: asked.family,
-      room,
-      mode,
-      span,
-    }))
+    options.append(@options_in_room(calls, request, within, mode, room, usable))
   }
 
   options
+}
+
+// `usable` is the time in `within` that would suit the call, if rooms and people were left aside.
+fn Finder.options_in_room(
+  self,
+  calls: [Call],
+  request: Size,
+  within: Span,
+  mode: Mode,
+  room: Size,
+  usable: [Span],
+) -> List<Call> {
+  require request < @week.requests.size and room < @week.rooms.size
+  proved require @week.requests[request].preference.allows(mode)
+  proved require every time: Int {
+    covers(usable, time)
+      == (within.has(time)
+        and @week.can_both_talk(request, time)
+        and @week.has_link(time)
+        and can_spare(@week.bandwidth, load(@week, calls, time) + rate(@week, mode), time))
+  }
+
+  claim every call in result { is_for(call, request, within) and fits(@week, calls, call) }
+  claim every call: Call {
+    if is_for(call, request, within)
+        and call.mode == mode
+        and call.room == room
+        and fits(@week, calls, call) {
+      is_matched(@week, call, result)
+    }
+  }
+
+  asked = @week.requests[request]
+  taken = @week.rooms[room].bookings + held_against(@week, calls, request, room)
+  windows = within.join(usable, taken)
+  places = placements(windows, asked.seconds, @prospects[request].birthdays)
+  prove every span in places {
+    span.has(span.start)
+      and span.has(span.end - 1)
+      and within.has(span.start)
+      and within.has(span.end - 1)
+  }
+
+  prove every call: Call {
+    if is_for(call, request, within)
+        and call.mode == mode
+        and call.room == room
+        and fits(@week, calls, call) {
+      spans.is_inside(call.span, windows)
+        and has_match(call.span, places, @prospects[request].birthdays)
+    }
+  }
+
+  places.map(span => Call { request, member: asked.member, family: asked.family, room, mode, span })
 }
 
 // Returns the time that `calls` take away from a request in one room.
@@ -187,9 +276,9 @@ fn placements(windows: [Span], seconds: spans.Time, birthdays: [Span]) -> List<S
     span.end - span.start == seconds and spans.is_inside(span, windows)
   }
 
-  claim if result.is_empty() {
-    every span: Span {
-      if span.end - span.start == seconds > 0 { not spans.is_inside(span, windows) }
+  claim every span: Span {
+    if span.end - span.start == seconds > 0 and spans.is_inside(span, windows) {
+      has_match(span, result, birthdays)
     }
   }
 
@@ -203,8 +292,11 @@ fn placements(windows: [Span], seconds: spans.Time, birthdays: [Span]) -> List<S
 
   var places = List<Span>()
   for at, window in windows {
-    invariant if places.is_empty() {
-      every short in windows[..at] { short.length() < seconds }
+    invariant every span: Span {
+      if span.end - span.start == seconds
+          and any done in windows[..at] { done.start <= span.start and span.end <= done.end } {
+        has_match(span, places, birthdays)
+      }
     }
 
     if window.length() < seconds { continue }
@@ -216,4 +308,12 @@ fn placements(windows: [Span], seconds: spans.Time, birthdays: [Span]) -> List<S
   }
 
   places
+}
+
+// One of `places` is no later than `span`, and starts on a birthday if that does.
+spec fn has_match(span: Span, places: [Span], birthdays: [Span]) -> Bool {
+  any place in places {
+    place.start <= span.start
+      and (covers(birthdays, place.start) or not covers(birthdays, span.start))
+  }
 }
