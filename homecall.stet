@@ -15,6 +15,7 @@ import ./src/misses
 import ./src/sharing
 import ./src/spans { covers, overlap }
 import ./src/week as input
+import ./src/favor
 
 pub type Rate = input.Rate
 
@@ -82,6 +83,11 @@ export fn plan(week: Week) -> Plan {
     if is_first(week, request) and not is_booked(result.calls, request) {
       fits_nowhere(week, result.calls.filter(call => is_first(week, call.request)), request)
     }
+  }
+
+  // Later requests take turns, and each gets the best window that's left.
+  claim every i, call in result.calls {
+    if not is_first(week, call.request) { favor.is_fair_second(week, result.calls[..i], call) }
   }
 
   // The rest say what must never happen, without the rules' own definitions.

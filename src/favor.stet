@@ -1,7 +1,7 @@
-// The rules for which window is best. The search is proved against these, and shares no code with
-// them.
+// The rules for which window is best, and whose turn it is to choose. The search is proved against
+// these, and shares no code with them.
 
-import ./calls { Call }
+import ./calls { Call, fits, fits_nowhere, is_booked, is_first }
 import ./week { Week }
 
 // It's a birthday in the period, for the family that the request names.
@@ -26,4 +26,56 @@ pub spec fn is_better(week: Week, a: Call, b: Call) -> Bool {
 // `a` is better than `b`, or as good and earlier.
 pub spec fn is_preferred(week: Week, a: Call, b: Call) -> Bool {
   is_better(week, a, b) or (not is_better(week, b, a) and a.span.start < b.span.start)
+}
+
+// Beside `others`, the call's request has no better place, and no earlier one that's as good. Only
+// places from the time `earliest` count.
+pub spec fn is_best_choice(week: Week, others: [Call], call: Call, earliest: Int) -> Bool {
+  every place: Call {
+    if place.request == call.request
+        and place.span.start >= earliest
+        and fits(week, others, place) {
+      not is_preferred(week, place, call)
+    }
+  }
+}
+
+// Request `a` is favored over `b`: for a birthday, a lost call, a longer wait, or being listed
+// first.
+pub spec fn is_favored(week: Week, a: Int, b: Int) -> Bool {
+  if not (0 <= a < week.requests.size and 0 <= b < week.requests.size) { return false }
+  if has_birthday(week, a) != has_birthday(week, b) { return has_birthday(week, a) }
+
+  (one, other) = (week.crew[week.requests[a].member], week.crew[week.requests[b].member])
+  if one.last_call_was_lost != other.last_call_was_lost { return one.last_call_was_lost }
+  if one.last_spoke != other.last_spoke { one.last_spoke < other.last_spoke } else { a < b }
+}
+
+// Request `a` is from someone who has fewer of `held`, or has as many and is favored.
+pub spec fn is_ahead(week: Week, held: [Call], a: Int, b: Int) -> Bool {
+  if not (0 <= a < week.requests.size and 0 <= b < week.requests.size) { return false }
+
+  ones = held.count(call => call.member == week.requests[a].member)
+  others = held.count(call => call.member == week.requests[b].member)
+  ones < others or (ones == others and is_favored(week, a, b))
+}
+
+// The call was its request's best choice after `earlier`, and any of `requests` that was ahead of
+// it in line had a call already, or had no place left.
+pub spec fn is_in_turn(week: Week, requests: [Size], earlier: [Call], call: Call) -> Bool {
+  is_best_choice(week, earlier, call, 0) and every request in requests {
+    if is_ahead(week, earlier, request, call.request) {
+      is_booked(earlier, request) or fits_nowhere(week, earlier, request)
+    }
+  }
+}
+
+// A call for a later request was its best choice after `earlier`. By then each first request, and
+// each other that was ahead of it in line, had a call or had no place left.
+pub spec fn is_fair_second(week: Week, earlier: [Call], call: Call) -> Bool {
+  is_best_choice(week, earlier, call, 0) and every request in 0..week.requests.size {
+    if is_first(week, request) or is_ahead(week, earlier, request, call.request) {
+      is_booked(earlier, request) or fits_nowhere(week, earlier, request)
+    }
+  }
 }

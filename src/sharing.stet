@@ -3,6 +3,7 @@
 import ./calls as rules {
   Call, are_for_different_requests, are_safe, fits_nowhere, is_booked, is_first,
 }
+import ./favor
 import ./finder { Finder }
 import ./spans { Time }
 import ./week { Week }
@@ -23,6 +24,10 @@ pub fn share(finder: Finder) -> List<Call> {
     }
   }
 
+  claim every i, call in result {
+    if not is_first(week, call.request) { favor.is_fair_second(week, result[..i], call) }
+  }
+
   (first_requests, later_requests) = split_requests(finder.week)
   var calls = arrange(finder, first_requests)
 
@@ -36,6 +41,13 @@ pub fn share(finder: Finder) -> List<Call> {
   prove first_calls.filter(call => is_first(week, call.request)) == first_calls
   prove later_calls.filter(call => is_first(week, call.request)) == []
   proof rules.adding_opens_nothing(week, first_calls, later_calls)
+  prove every i in first_calls.size..calls.size {
+    favor.is_fair_second(week, calls[..i], calls[i])
+  } by {
+    prove calls[..i] == first_calls + calls[first_calls.size..i]
+    rules.adding_opens_nothing(week, first_calls, calls[first_calls.size..i])
+  }
+
   calls
 }
 

@@ -1,6 +1,7 @@
 // Whose turn it is to choose a window.
 
 import ./calls as rules { Call, are_for_different_requests, are_safe, fits_nowhere, is_booked }
+import ./favor { is_ahead, is_favored, is_in_turn }
 import ./finder { Finder }
 import ./spans { Time }
 
@@ -15,6 +16,8 @@ pub fn book_in_turn(finder: Finder, requests: [Size], edit calls: List<Call>) {
   claim every request in requests {
     is_booked(calls, request) or fits_nowhere(week, calls, request)
   }
+
+  claim every i in (old calls).size..calls.size { is_in_turn(week, requests, calls[..i], calls[i]) }
 
   var waiting = copy requests
   while not waiting.is_empty() {
@@ -38,6 +41,9 @@ pub fn book_in_turn(finder: Finder, requests: [Size], edit calls: List<Call>) {
 pub fn in_order(finder: Finder, requests: [Size]) -> List<Size> {
   proved require every request in requests { request < finder.week.requests.size }
   claim is_permutation(result, requests)
+  claim every j in 0..result.size {
+    every i in 0..j { not is_favored(finder.week, result[j], result[i]) }
+  }
 
   requests.sorted_by(request => turn(finder, [], request))
 }
@@ -49,6 +55,8 @@ pub fn take_next(finder: Finder, calls: [Call], edit waiting: List<Size>) -> Siz
   claim any at in 0..(old waiting).size {
     result == (old waiting)[at] and waiting == (old waiting).without(at)
   }
+
+  claim every request in waiting { not is_ahead(finder.week, calls, request, result) }
 
   next = waiting.find_min_by(request => turn(finder, calls, request)) else panic("it isn't empty")
   waiting.remove(next)

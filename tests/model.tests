@@ -258,15 +258,46 @@ pub fn first_requests(week: Week) -> List<Size> {
     if week.requests.find_where(request => request.member == member) is some(i) { requests.push(i) }
   }
 
-  requests.sorted_by(i => {
-    (member, family) = (week.crew[week.requests[i].member], week.families[week.requests[i].family])
-    var has_birthday = false
-    for time in week.period.start..week.period.end {
-      has_birthday = has_birthday or is_birthday(family, time)
-    }
+  requests.sorted_by(request => rank(week, request))
+}
 
-    (not has_birthday, not member.last_call_was_lost, member.last_spoke, i)
-  })
+// The lowest is the most favored.
+fn rank(week: Week, request: Size) -> (Bool, Bool, Int, Int) {
+  asked = week.requests[request]
+  (member, family) = (week.crew[asked.member], week.families[asked.family])
+  var has_birthday = false
+  for time in week.period.start..week.period.end {
+    has_birthday = has_birthday or is_birthday(family, time)
+  }
+
+  (not has_birthday, not member.last_call_was_lost, member.last_spoke, request)
+}
+
+pub fn best_place(week: Week, choices: [Call]) -> Call? {
+  choices.max_by(place => (quality(week, place), -place.span.start, -place.room))
+}
+
+// Removes and returns the most favored request among those whose crew members have the fewest of
+// `held`.
+fn next_in_line(week: Week, held: [Call], edit waiting: List<Size>) -> Size? {
+  waiting.sort_by(
+    request => (
+      held.count(call => call.member == week.requests[request].member),
+      rank(week, request),
+    )
+  )
+
+  if waiting.is_empty() { none } else { waiting.remove(0) }
+}
+
+// Returns `calls`, and then what `requests` get by taking turns. Nothing is moved.
+pub fn take_turns(week: Week, calls: [Call], requests: [Size]) -> List<Call> {
+  var booked = copy calls, waiting = copy requests
+  while next_in_line(week, booked, edit waiting) is some(request) {
+    if best_place(week, places(week, booked, request)) is some(call) { booked.push(call) }
+  }
+
+  booked
 }
 
 // Tries every arrangement, to see whether all of `requests` can be added to `calls`.

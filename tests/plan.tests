@@ -1,7 +1,10 @@
 // Checks whole plans against the model.
 
 import homecall { Call, Reason, Week }
-import ./model { can_all_fit, first_requests, places, quality, reason, some_dated_week, some_week }
+import ./model {
+  best_place, take_turns, can_all_fit, first_requests, places, quality, reason, some_dated_week,
+  some_week,
+}
 
 fn has_call(calls: [Call], request: Size) -> Bool { calls.any(call => call.request == request) }
 
@@ -40,6 +43,15 @@ fn check_fairness(week: Week, calls: [Call]) {
   for request in firsts.filter(request => not has_call(calls, request)) {
     expect places(week, first_calls, request).is_empty()
   }
+
+  // If nobody has to move, the favored choose first, and each gets just what they chose.
+  unmoved = take_turns(week, [], firsts)
+  if firsts.all(request => has_call(unmoved, request) or places(week, [], request).is_empty()) {
+    expect first_calls == unmoved
+  }
+
+  later = List.filled_by(week.requests.size, i => Size(i)).filter(i => not firsts.has(i))
+  expect calls == take_turns(week, first_calls, later)
 
   // Someone with no call at all couldn't have used the time of anyone's second call, for any
   // request.
@@ -84,9 +96,7 @@ test "the fixed weeks give each of the five reasons" {
 test "a lone request gets the earliest of its best places" (seed: u64) {
   var week = if each(false, true) { some_dated_week(seed) } else { some_week(seed) }
   week.requests.truncate(1)
-  all = places(week, [], 0)
-  best = all.max_by(place => (quality(week, place), -place.span.start, -place.room))
-  expect homecall.plan(week).calls.first() == best
+  expect homecall.plan(week).calls.first() == best_place(week, places(week, [], 0))
 }
 
 test "the order of timelines, passes, outages and figures doesn't matter" (seed: u64) {
