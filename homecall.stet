@@ -90,6 +90,15 @@ export fn plan(week: Week) -> Plan {
     if not is_first(week, call.request) { favor.is_fair_second(week, result.calls[..i], call) }
   }
 
+  // A call only goes without a backup if no later time is left. Backups are given in turn too.
+  claim every call in result.calls {
+    is_booked(result.backups, call.request) or rules.has_no_later_place(week, held, call)
+  }
+
+  claim every i, backup in result.backups {
+    favor.is_fair_backup(week, result.calls, result.backups[..i], backup)
+  }
+
   // The rest say what must never happen, without the rules' own definitions.
 
   // Nobody is woken up or called away from work.

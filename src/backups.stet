@@ -1,6 +1,9 @@
 // Holds a second time for each call, out of what's left once every call is booked.
 
-import ./calls as rules { Call, are_for_different_requests, are_safe, backs_up, is_booked }
+import ./calls as rules {
+  Call, are_for_different_requests, are_safe, backs_up, has_no_later_place, is_booked,
+}
+import ./favor { is_fair_backup }
 import ./finder { Finder }
 import ./spans { Span, all_time }
 import ./turns
@@ -12,6 +15,11 @@ pub fn hold(finder: Finder, calls: [Call]) -> List<Call> {
   proved require are_safe(week, calls) and are_for_different_requests(calls)
   claim are_safe(week, calls + result) and are_for_different_requests(result)
   claim every backup in result { backs_up(backup, calls) }
+  claim every call in calls {
+    is_booked(result, call.request) or has_no_later_place(week, calls + result, call)
+  }
+
+  claim every i, backup in result { is_fair_backup(week, calls, result[..i], backup) }
 
   var backups = List<Call>(), held = copy calls, waiting = calls.map(call => call.request)
   while not waiting.is_empty() {
@@ -25,6 +33,13 @@ pub fn hold(finder: Finder, calls: [Call]) -> List<Call> {
       every i in 0..j { waiting[i] != waiting[j] }
     }
 
+    invariant every call in calls {
+      waiting.has(call.request)
+        or is_booked(backups, call.request)
+        or has_no_later_place(week, held, call)
+    }
+
+    invariant every i, backup in backups { is_fair_backup(week, calls, backups[..i], backup) }
     decreases waiting.size
 
     request = turns.take_next(finder, backups, edit waiting)
@@ -32,6 +47,8 @@ pub fn hold(finder: Finder, calls: [Call]) -> List<Call> {
     afterward = Span { start: call.span.end, end: all_time.end }
     backup = finder.best(held, request, afterward) else continue
 
+    prove is_fair_backup(week, calls, backups, backup)
+    proof rules.adding_opens_nothing(week, held, [backup])
     held.push(backup)
     backups.push(backup)
   }

@@ -112,6 +112,13 @@ pub spec fn backs_up(backup: Call, calls: [Call]) -> Bool {
   }
 }
 
+// No time after the call is left for its request, beside `held`.
+pub spec fn has_no_later_place(week: Week, held: [Call], call: Call) -> Bool {
+  every place: Call {
+    place.request != call.request or place.span.start < call.span.end or not fits(week, held, place)
+  }
+}
+
 pub proof fn adding_is_safe(week: Week, calls: [Call], call: Call) {
   require are_safe(week, calls), fits(week, calls, call)
   claim are_safe(week, calls + [call])
@@ -125,5 +132,9 @@ pub proof fn removing_is_safe(week: Week, calls: [Call], at: Size) {
 pub proof fn adding_opens_nothing(week: Week, calls: [Call], more: [Call]) {
   claim every request: Int {
     if fits_nowhere(week, calls, request) { fits_nowhere(week, calls + more, request) }
+  }
+
+  claim every call: Call {
+    if has_no_later_place(week, calls, call) { has_no_later_place(week, calls + more, call) }
   }
 }

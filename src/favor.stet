@@ -1,7 +1,7 @@
 // The rules for which window is best, and whose turn it is to choose. The search is proved against
 // these, and shares no code with them.
 
-import ./calls { Call, fits, fits_nowhere, is_booked, is_first }
+import ./calls { Call, fits, fits_nowhere, has_no_later_place, is_booked, is_first }
 import ./week { Week }
 
 // It's a birthday in the period, for the family that the request names.
@@ -77,5 +77,16 @@ pub spec fn is_fair_second(week: Week, earlier: [Call], call: Call) -> Bool {
     if is_first(week, request) or is_ahead(week, earlier, request, call.request) {
       is_booked(earlier, request) or fits_nowhere(week, earlier, request)
     }
+  }
+}
+
+// The backup was the best choice after its call, beside the calls and the `earlier` backups. Any
+// call that was ahead of it in line had a backup already, or had no later place left.
+pub spec fn is_fair_backup(week: Week, calls: [Call], earlier: [Call], backup: Call) -> Bool {
+  every call in calls {
+    (call.request != backup.request or is_best_choice(week, calls + earlier, backup, call.span.end))
+      and if is_ahead(week, earlier, call.request, backup.request) {
+        is_booked(earlier, call.request) or has_no_later_place(week, calls + earlier, call)
+      }
   }
 }

@@ -300,6 +300,19 @@ pub fn take_turns(week: Week, calls: [Call], requests: [Size]) -> List<Call> {
   booked
 }
 
+// Returns the backups that `calls` get by taking turns.
+pub fn backups_for(week: Week, calls: [Call]) -> List<Call> {
+  var backups = List<Call>(), waiting = calls.map(call => call.request)
+  while next_in_line(week, backups, edit waiting) is some(request) {
+    afterward = places(week, calls + backups, request).filter(
+      place => calls.all(call => call.request != request or call.span.end <= place.span.start)
+    )
+    if best_place(week, afterward) is some(backup) { backups.push(backup) }
+  }
+
+  backups
+}
+
 // Tries every arrangement, to see whether all of `requests` can be added to `calls`.
 pub fn can_all_fit(week: Week, calls: [Call], requests: [Size]) -> Bool {
   request = requests.first() else return true

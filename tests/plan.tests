@@ -2,8 +2,8 @@
 
 import homecall { Call, Reason, Week }
 import ./model {
-  best_place, take_turns, can_all_fit, first_requests, places, quality, reason, some_dated_week,
-  some_week,
+  backups_for, best_place, take_turns, can_all_fit, first_requests, places, quality, reason,
+  some_dated_week, some_week,
 }
 
 fn has_call(calls: [Call], request: Size) -> Bool { calls.any(call => call.request == request) }
@@ -34,6 +34,7 @@ fn check_plan(week: Week) {
     expect places(week, held, call.request).all(place => place.span.start < call.span.end)
   }
 
+  expect plan.backups == backups_for(week, plan.calls)
   check_fairness(week, plan.calls)
 }
 
