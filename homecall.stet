@@ -56,6 +56,7 @@ pub data Plan {
 // Plans the week's calls. It keeps nothing, and the same week always gives the same plan.
 export fn plan(week: Week) -> Plan {
   spec held = result.calls + result.backups
+  spec first_calls = result.calls.filter(call => is_first(week, call.request))
 
   // Every call and backup follows the rules, even if all of them are used.
   claim are_safe(week, held)
@@ -81,7 +82,14 @@ export fn plan(week: Week) -> Plan {
   // A first request that has no call wouldn't fit even if all second calls were given up.
   claim every request in 0..week.requests.size {
     if is_first(week, request) and not is_booked(result.calls, request) {
-      fits_nowhere(week, result.calls.filter(call => is_first(week, call.request)), request)
+      fits_nowhere(week, first_calls, request)
+    }
+  }
+
+  // Nor would it fit if the less favored first requests gave up their calls too.
+  claim every request in 0..week.requests.size {
+    if is_first(week, request) and not is_booked(result.calls, request) {
+      fits_nowhere(week, favor.favored_over(week, first_calls, request), request)
     }
   }
 

@@ -1,7 +1,10 @@
 // The rules for which window is best, and whose turn it is to choose. The search is proved against
 // these, and shares no code with them.
 
-import ./calls { Call, fits, fits_nowhere, has_no_later_place, is_booked, is_first }
+import ./calls {
+  Call, are_safe, are_for_different_requests, load, fits, fits_nowhere, has_no_later_place,
+  is_booked, is_first,
+}
 import ./week { Week }
 
 // It's a birthday in the period, for the family that the request names.
@@ -51,6 +54,11 @@ pub spec fn is_favored(week: Week, a: Int, b: Int) -> Bool {
   if one.last_spoke != other.last_spoke { one.last_spoke < other.last_spoke } else { a < b }
 }
 
+// Returns the calls whose requests are favored over `request`.
+pub spec fn favored_over(week: Week, calls: [Call], request: Int) -> [Call] {
+  calls.filter(call => is_favored(week, call.request, request))
+}
+
 // Request `a` is from someone who has fewer of `held`, or has as many and is favored.
 pub spec fn is_ahead(week: Week, held: [Call], a: Int, b: Int) -> Bool {
   if not (0 <= a < week.requests.size and 0 <= b < week.requests.size) { return false }
@@ -89,4 +97,13 @@ pub spec fn is_fair_backup(week: Week, calls: [Call], earlier: [Call], backup: C
         is_booked(earlier, call.request) or has_no_later_place(week, calls + earlier, call)
       }
   }
+}
+
+pub proof fn fewer_calls_are_no_obstacle(week: Week, calls: [Call], request: Int) {
+  spec favored = favored_over(week, calls, request)
+  claim if are_safe(week, calls) { are_safe(week, favored) }
+  claim if are_for_different_requests(calls) { are_for_different_requests(favored) }
+  claim if fits_nowhere(week, favored, request) { fits_nowhere(week, calls, request) }
+
+  prove every time: Int { load(week, favored, time) <= load(week, calls, time) }
 }

@@ -117,8 +117,7 @@ fn Attempt.shortfalls(self, finder: Finder, wanted: [Size]) -> List<u8> {
   )
 }
 
-// Returns the attempt with `place` forced in. The other calls keep their times if they can do so
-// at no loss, and the rest choose again.
+// Returns the attempt with `place` forced in.
 fn Attempt.pin(self, finder: Finder, wanted: [Size], place: Call) -> Attempt {
   spec week = finder.week
   proved require every request in wanted { request < week.requests.size }
@@ -128,8 +127,19 @@ fn Attempt.pin(self, finder: Finder, wanted: [Size], place: Call) -> Attempt {
 
   proof rules.adding_is_safe(week, @pinned, place)
   pinned = @pinned + [place]
+  Attempt { pinned, calls: fit_around(finder, wanted, pinned, @calls) }
+}
+
+// Returns `pinned`, and calls for the rest of `wanted` where they fit. Those in `before` keep their
+// times if they can do so at no loss, and the others choose again.
+pub fn fit_around(finder: Finder, wanted: [Size], pinned: [Call], before: [Call]) -> List<Call> {
+  spec week = finder.week
+  proved require every request in wanted { request < week.requests.size }
+  proved require is_sound(week, wanted, pinned) and is_sound(week, wanted, before)
+  claim is_sound(week, wanted, result) and pinned.is_prefix_of(result)
+
   var calls = copy pinned
-  for call in @calls {
+  for call in before {
     invariant is_sound(week, wanted, calls) and pinned.is_prefix_of(calls)
 
     if calls.any(other => other.request == call.request) { continue }
@@ -140,5 +150,5 @@ fn Attempt.pin(self, finder: Finder, wanted: [Size], place: Call) -> Attempt {
   }
 
   turns.book_in_turn(finder, wanted, edit calls)
-  Attempt { pinned, calls }
+  calls
 }

@@ -8,6 +8,7 @@ import ./finder { Finder }
 import ./spans { Time }
 import ./week { Week }
 import ./moves
+import ./redress
 import ./turns
 
 // Returns calls for as many requests as fit. Every first request is settled before any other.
@@ -24,15 +25,32 @@ pub fn share(finder: Finder) -> List<Call> {
     }
   }
 
+  claim every request in 0..week.requests.size {
+    if is_first(week, request) and not is_booked(result, request) {
+      fits_nowhere(
+        week,
+        favor.favored_over(week, result.filter(call => is_first(week, call.request)), request),
+        request,
+      )
+    }
+  }
+
   claim every i, call in result {
     if not is_first(week, call.request) { favor.is_fair_second(week, result[..i], call) }
   }
 
   (first_requests, later_requests) = split_requests(finder.week)
-  var calls = arrange(finder, first_requests)
+  order = turns.in_order(finder, first_requests)
+  var calls = arrange(finder, order)
 
   // A request that was turned down may fit after all, now that calls have moved.
-  turns.book_in_turn(finder, first_requests, edit calls)
+  redress.settle(finder, order, edit calls)
+  prove every request in first_requests {
+    is_booked(calls, request) or fits_nowhere(week, calls, request)
+  } by {
+    favor.fewer_calls_are_no_obstacle(week, calls, request)
+  }
+
   spec first_calls = calls
   turns.book_in_turn(finder, later_requests, edit calls)
 
@@ -59,7 +77,7 @@ fn arrange(finder: Finder, requests: [Size]) -> List<Call> {
   claim moves.is_sound(week, requests, result)
 
   var accepted = List<Size>(), calls = List<Call>()
-  for request in turns.in_order(finder, requests) {
+  for request in requests {
     invariant every earlier in accepted { requests.has(earlier) }
 
     wanted = accepted + [request]
@@ -67,7 +85,6 @@ fn arrange(finder: Finder, requests: [Size]) -> List<Call> {
     accepted = wanted
   }
 
-  moves.upgrade(finder, accepted, edit calls)
   calls
 }
 

@@ -99,3 +99,14 @@ test "a favored call isn't given up for another" {
   week.crew[1].last_call_was_lost = true
   expect starts(week) == [none, 0]
 }
+
+// The search for moves finds no room for request 2, but then makes some while it places request 3.
+test "a window that a move opens goes to the more favored of two who could use it" {
+  var week = week_of([[span(15, 27)], [span(28, 33)], [span(18, 32)], [span(23, 36)]])
+  for i, seconds in [7, 4, 7, 6] {
+    week.requests[i].seconds = seconds
+    week.requests[i].preference = :voice_only
+  }
+
+  expect starts(week) == [15, 29, 22, none]
+}

@@ -48,6 +48,14 @@ pub fn in_order(finder: Finder, requests: [Size]) -> List<Size> {
   requests.sorted_by(request => turn(finder, [], request))
 }
 
+// Whether request `a` goes before `b`, if nobody has a call yet.
+pub fn outranks(finder: Finder, a: Size, b: Size) -> Bool {
+  require a < finder.week.requests.size and b < finder.week.requests.size
+  claim result == is_favored(finder.week, a, b)
+
+  turn(finder, [], a) < turn(finder, [], b)
+}
+
 // Removes and returns the request whose turn is next.
 pub fn take_next(finder: Finder, calls: [Call], edit waiting: List<Size>) -> Size {
   require not waiting.is_empty()

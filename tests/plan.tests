@@ -64,8 +64,8 @@ fn check_fairness(week: Week, calls: [Call]) {
 
   // A first request is never turned down for the sake of less favored ones.
   for i, request in firsts {
-    if has_call(calls, request) or places(week, [], request).is_empty() { continue }
-    expect firsts[..i].any(favored => has_call(calls, favored))
+    if has_call(calls, request) { continue }
+    expect places(week, calls.filter(call => firsts[..i].has(call.request)), request).is_empty()
   }
 }
 
@@ -74,6 +74,10 @@ test "a plan agrees with the model" (seed: u64) { check_plan(some_week(seed)) }
 test "the plans for 3,000 fixed weeks agree with the model" {
   set_time_limit(120s)
   for seed in 0..3000 { check_plan(some_week(u64(seed))) }
+}
+
+test "the plan for a week that once passed over a favored request agrees with the model" {
+  check_plan(some_week(92_557))
 }
 
 test "a plan on any date and in any time zones agrees with the model" (seed: u64) {

@@ -1,0 +1,86 @@
+// Gives a call to a first request that was passed over. The search for moves can miss a way to fit
+// one in, and then come upon it while it makes room for a less favored one.
+
+import ./calls as rules {
+  Call, are_for_different_requests, are_safe, fits, fits_nowhere, is_booked,
+}
+import ./favor { favored_over, is_favored }
+import ./finder { Finder }
+import ./moves { is_sound }
+import ./turns
+import ./week { Week }
+
+// Upgrades calls and admits requests, until any of `order` that has no call wouldn't fit even if
+// all the less favored ones gave theirs up. `order` has the most favored first.
+pub fn settle(finder: Finder, order: [Size], edit calls: List<Call>) {
+  spec week = finder.week
+  proved require every request in order { request < week.requests.size }
+  proved require is_sound(week, order, calls)
+  claim is_sound(week, order, calls)
+  claim every request in order {
+    is_booked(calls, request) or fits_nowhere(week, favored_over(week, calls, request), request)
+  }
+
+  loop {
+    moves.upgrade(finder, order, edit calls)
+    place = find_passed_over(finder, order, calls) else return
+    calls = admit(finder, order, calls, place)
+  }
+}
+
+// Returns a place for the first of `order` that has no call, but fits beside the more favored
+// calls.
+fn find_passed_over(finder: Finder, order: [Size], calls: [Call]) -> Call? {
+  spec week = finder.week
+  proved require every request in order { request < week.requests.size }
+  proved require is_sound(week, order, calls)
+  claim if result is some(place) {
+    order.has(place.request)
+      and not is_booked(calls, place.request)
+      and fits(week, favored_over(week, calls, place.request), place)
+  }
+
+  claim if result is none {
+    every request in order {
+      is_booked(calls, request) or fits_nowhere(week, favored_over(week, calls, request), request)
+    }
+  }
+
+  for request in order {
+    if calls.any(call => call.request == request) { continue }
+    if finder.best(calls_above(finder, calls, request), request) is some(place) { return place }
+  }
+
+  none
+}
+
+// Returns `calls` with one for the request of `place`. If there's no room beside them all, it takes
+// `place`, and the less favored calls fit around it or are lost.
+fn admit(finder: Finder, order: [Size], calls: [Call], place: Call) -> List<Call> {
+  spec week = finder.week
+  spec favored = favored_over(week, calls, place.request)
+  proved require every request in order { request < week.requests.size }
+  proved require is_sound(week, order, calls) and fits(week, favored, place)
+  proved require order.has(place.request) and not is_booked(calls, place.request)
+  claim is_sound(week, order, result) and is_booked(result, place.request)
+  claim every call in calls {
+    if is_favored(week, call.request, place.request) { result.has(call) }
+  }
+
+  if finder.best(calls, place.request) is some(call) {
+    proof rules.adding_is_safe(week, calls, call)
+    return calls + [call]
+  }
+
+  proof favor.fewer_calls_are_no_obstacle(week, calls, place.request)
+  proof rules.adding_is_safe(week, favored, place)
+  moves.fit_around(finder, order, calls_above(finder, calls, place.request) + [place], calls)
+}
+
+fn calls_above(finder: Finder, calls: [Call], request: Size) -> List<Call> {
+  require request < finder.week.requests.size
+  proved require every call in calls { call.request < finder.week.requests.size }
+  claim result == favored_over(finder.week, calls, request)
+
+  calls.filter(call => turns.outranks(finder, call.request, request))
+}
