@@ -31,6 +31,19 @@ pub spec fn is_preferred(week: Week, a: Call, b: Call) -> Bool {
   is_better(week, a, b) or (not is_better(week, b, a) and a.span.start < b.span.start)
 }
 
+// None of the calls could be on a birthday, or on video, by moving to time that the others leave.
+pub spec fn cannot_gain(week: Week, calls: [Call]) -> Bool {
+  every at, call in calls { has_no_better_place(week, calls.without(at), call) }
+}
+
+pub spec fn has_no_better_place(week: Week, others: [Call], call: Call) -> Bool {
+  every place: Call {
+    if place.request == call.request and fits(week, others, place) {
+      not is_better(week, place, call)
+    }
+  }
+}
+
 // Beside `others`, the call's request has no better place, and no earlier one that's as good. Only
 // places from the time `earliest` count.
 pub spec fn is_best_choice(week: Week, others: [Call], call: Call, earliest: Int) -> Bool {

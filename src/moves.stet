@@ -2,6 +2,7 @@
 // can call at any time could take the only window that another family has.
 
 import ./calls as rules { Call, are_for_different_requests, are_safe, is_booked }
+import ./favor { cannot_gain, has_no_better_place }
 import ./finder { Finder }
 import ./spans { all_time }
 import ./turns
@@ -27,6 +28,11 @@ pub fn make_room(finder: Finder, wanted: [Size], calls: [Call]) -> List<Call>? {
   proved require is_sound(week, wanted, calls)
   claim if result is some(moved) {
     is_sound(week, wanted, moved) and every request in wanted { is_booked(moved, request) }
+  }
+
+  // No call is dropped.
+  claim if result is some(moved) {
+    every call in calls { is_booked(moved, call.request) }
   }
 
   var start = Attempt { pinned: [], calls: copy calls }
@@ -60,7 +66,8 @@ pub fn make_room(finder: Finder, wanted: [Size], calls: [Call]) -> List<Call>? {
 pub fn upgrade(finder: Finder, wanted: [Size], edit calls: List<Call>) {
   spec week = finder.week
   proved require is_sound(week, wanted, calls)
-  claim is_sound(week, wanted, calls)
+  claim is_sound(week, wanted, calls) and cannot_gain(week, calls)
+  claim every request: Int { is_booked(calls, request) == is_booked(old calls, request) }
 
   // Each upgrade lowers a shortfall, so this ends.
   while find_upgrade(finder, calls) is some((at, better)) {
@@ -74,7 +81,8 @@ pub fn upgrade(finder: Finder, wanted: [Size], edit calls: List<Call>) {
 
 // Returns the position of a call that has a better place, and that place.
 fn find_upgrade(finder: Finder, calls: [Call]) -> (Size, Call)? {
-  proved require every call in calls { call.request < finder.week.requests.size }
+  proved require are_safe(finder.week, calls)
+  claim if result is none { cannot_gain(finder.week, calls) }
   claim if result is some((at, better)) {
     at < calls.size
       and better.request == calls[at].request
@@ -82,6 +90,10 @@ fn find_upgrade(finder: Finder, calls: [Call]) -> (Size, Call)? {
   }
 
   for at, call in calls {
+    invariant every done in 0..at {
+      has_no_better_place(finder.week, calls.without(done), calls[done])
+    }
+
     others = calls[..at] + calls[at + 1..]
     best = finder.best(others, call.request) else panic("it fits where it is")
     if finder.shortfall(best) < finder.shortfall(call) { return (at, best) }

@@ -16,15 +16,29 @@ pub fn settle(finder: Finder, order: [Size], edit calls: List<Call>) {
   spec week = finder.week
   proved require every request in order { request < week.requests.size }
   proved require is_sound(week, order, calls)
-  claim is_sound(week, order, calls)
+  claim is_sound(week, order, calls) and favor.cannot_gain(week, calls)
+  claim only_gives_way(week, old calls, calls)
   claim every request in order {
     is_booked(calls, request) or fits_nowhere(week, favored_over(week, calls, request), request)
   }
 
   loop {
+    invariant only_gives_way(week, old calls, calls)
+
     moves.upgrade(finder, order, edit calls)
     place = find_passed_over(finder, order, calls) else return
-    calls = admit(finder, order, calls, place)
+    admitted = admit(finder, order, calls, place)
+    proof giving_way_adds_up(week, old calls, calls, admitted, place.request)
+    calls = admitted
+  }
+}
+
+// A request only loses its call if a more favored one gains one.
+spec fn only_gives_way(week: Week, before: [Call], after: [Call]) -> Bool {
+  every lost in before {
+    is_booked(after, lost.request) or any gained in after {
+      is_favored(week, gained.request, lost.request) and not is_booked(before, gained.request)
+    }
   }
 }
 
@@ -83,4 +97,28 @@ fn calls_above(finder: Finder, calls: [Call], request: Size) -> List<Call> {
   claim result == favored_over(finder.week, calls, request)
 
   calls.filter(call => turns.outranks(finder, call.request, request))
+}
+
+proof fn giving_way_adds_up(
+  week: Week,
+  start: [Call],
+  before: [Call],
+  after: [Call],
+  admitted: Size,
+) {
+  require admitted < week.requests.size
+  require every call in before { call.request < week.requests.size }
+  require only_gives_way(week, start, before)
+  require is_booked(after, admitted) and not is_booked(before, admitted)
+  require every call in before {
+    is_booked(after, call.request) or is_favored(week, admitted, call.request)
+  }
+
+  claim only_gives_way(week, start, after)
+
+  // If `admitted` had a call at the start, it gave that up for one that's more favored still.
+  prove any gained in after {
+    not is_booked(start, gained.request)
+      and (gained.request == admitted or is_favored(week, gained.request, admitted))
+  }
 }

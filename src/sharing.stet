@@ -35,6 +35,7 @@ pub fn share(finder: Finder) -> List<Call> {
     }
   }
 
+  claim favor.cannot_gain(week, result.filter(call => is_first(week, call.request)))
   claim every i, call in result {
     if not is_first(week, call.request) { favor.is_fair_second(week, result[..i], call) }
   }
@@ -75,6 +76,11 @@ fn arrange(finder: Finder, requests: [Size]) -> List<Call> {
   spec week = finder.week
   proved require every request in requests { request < week.requests.size }
   claim moves.is_sound(week, requests, result)
+  claim every moves.make_room(_, _, _) returned moved {
+    every request: Int {
+      if moved is some(calls) and is_booked(calls, request) { is_booked(result, request) }
+    }
+  }
 
   var accepted = List<Size>(), calls = List<Call>()
   for request in requests {
