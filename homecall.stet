@@ -2,8 +2,8 @@
 
 pub module
 
-// A panic would stop the planner's C program, so every index and sum has to be proved.
-must only panic explicitly
+// A panic would stop the planner's C program, so none may be reachable.
+must not panic
 
 import ./src/backups
 import ./src/calls as rules {
@@ -57,6 +57,8 @@ pub data Plan {
 export fn plan(week: Week) -> Plan {
   spec held = result.calls + result.backups
   spec first_calls = result.calls.filter(call => is_first(week, call.request))
+
+  claim terminates
 
   // Every call and backup follows the rules, even if all of them are used.
   claim are_safe(week, held)
@@ -156,6 +158,7 @@ export fn usable_coverage(period: Span, coverage: [Span], outages: [Span]) -> Li
   }
 
   claim spans.are_apart(result)
+  claim terminates
 
   period.join(coverage, outages)
 }

@@ -67,6 +67,13 @@ pub spec fn is_favored(week: Week, a: Int, b: Int) -> Bool {
   if one.last_spoke != other.last_spoke { one.last_spoke < other.last_spoke } else { a < b }
 }
 
+// The most favored request is first.
+pub spec fn is_in_order(week: Week, requests: [Size]) -> Bool {
+  every j in 0..requests.size {
+    every i in 0..j { not is_favored(week, requests[j], requests[i]) }
+  }
+}
+
 // Returns the calls whose requests are favored over `request`.
 pub spec fn favored_over(week: Week, calls: [Call], request: Int) -> [Call] {
   calls.filter(call => is_favored(week, call.request, request))

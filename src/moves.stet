@@ -3,7 +3,7 @@
 
 import ./calls as rules { Call, are_for_different_requests, are_safe, is_booked }
 import ./favor { cannot_gain, has_no_better_place }
-import ./finder { Finder }
+import ./finder { Finder, exact_shortfall }
 import ./spans { all_time }
 import ./turns
 import ./week { Week }
@@ -41,14 +41,20 @@ pub fn make_room(finder: Finder, wanted: [Size], calls: [Call]) -> List<Call>? {
   var attempts: List<Attempt> = [start], pinned_before = List<Size>()
   while not attempts.is_empty() {
     invariant every attempt in attempts { attempt.is_sound(week, wanted) }
+    decreases (wanted.count(request => not pinned_before.has(request)), attempts.size)
 
     finished = attempts.filter(attempt => wanted.all(request => attempt.has(request)))
     if finished.min_by(attempt => attempt.shortfalls(finder, wanted)) is some(best) {
       return best.calls
     }
 
+    spec unpinned = wanted.count(request => not pinned_before.has(request))
     var next = List<Attempt>()
     for attempt in attempts {
+      invariant wanted.count(request => not pinned_before.has(request)) <= unpinned
+      invariant next.is_empty()
+        or wanted.count(request => not pinned_before.has(request)) < unpinned
+
       stuck = wanted.first_where(request => not attempt.has(request)) else panic("none is finished")
       if pinned_before.has(stuck) { continue }
       pinned_before.push(stuck)
@@ -68,15 +74,31 @@ pub fn upgrade(finder: Finder, wanted: [Size], edit calls: List<Call>) {
   proved require is_sound(week, wanted, calls)
   claim is_sound(week, wanted, calls) and cannot_gain(week, calls)
   claim every request: Int { is_booked(calls, request) == is_booked(old calls, request) }
+  claim terminates
 
-  // Each upgrade lowers a shortfall, so this ends.
   while find_upgrade(finder, calls) is some((at, better)) {
+    invariant are_safe(week, calls)
+    decreases total_shortfall(week, calls)
+
+    proof upgrading_is_progress(week, calls, at, better)
+
     // Taking a call away breaks no rule, and the better one fits among the rest.
     proof rules.removing_is_safe(week, calls, at)
     _ = calls.remove(at)
     proof rules.adding_is_safe(week, calls, better)
     calls.push(better)
   }
+}
+
+spec fn total_shortfall(week: Week, calls: [Call]) -> Int {
+  claim result >= 0
+
+  calls.sum(call => exact_shortfall(week, call))
+}
+
+proof fn upgrading_is_progress(week: Week, calls: [Call], at: Size, better: Call) {
+  require at < calls.size and exact_shortfall(week, better) < exact_shortfall(week, calls[at])
+  claim total_shortfall(week, calls.without(at) + [better]) < total_shortfall(week, calls)
 }
 
 // Returns the position of a call that has a better place, and that place.
@@ -87,6 +109,7 @@ fn find_upgrade(finder: Finder, calls: [Call]) -> (Size, Call)? {
     at < calls.size
       and better.request == calls[at].request
       and rules.fits(finder.week, calls.without(at), better)
+      and exact_shortfall(finder.week, better) < exact_shortfall(finder.week, calls[at])
   }
 
   for at, call in calls {

@@ -4,7 +4,7 @@
 import ./calls as rules {
   Call, are_for_different_requests, are_safe, fits, fits_nowhere, is_booked,
 }
-import ./favor { favored_over, is_favored }
+import ./favor { favored_over, is_favored, is_in_order }
 import ./finder { Finder }
 import ./moves { is_sound }
 import ./turns
@@ -15,20 +15,26 @@ import ./week { Week }
 pub fn settle(finder: Finder, order: [Size], edit calls: List<Call>) {
   spec week = finder.week
   proved require every request in order { request < week.requests.size }
-  proved require is_sound(week, order, calls)
+  proved require is_in_order(week, order) and is_sound(week, order, calls)
   claim is_sound(week, order, calls) and favor.cannot_gain(week, calls)
   claim only_gives_way(week, old calls, calls)
+  claim terminates
   claim every request in order {
     is_booked(calls, request) or fits_nowhere(week, favored_over(week, calls, request), request)
   }
 
   loop {
     invariant only_gives_way(week, old calls, calls)
+    decreases unserved(order, calls)
 
+    spec before = calls
     moves.upgrade(finder, order, edit calls)
+    prove only_gives_way(week, old calls, calls)
     place = find_passed_over(finder, order, calls) else return
     admitted = admit(finder, order, calls, place)
     proof giving_way_adds_up(week, old calls, calls, admitted, place.request)
+    proof admitting_is_progress(week, order, before, admitted, place.request)
+    prove unserved(order, admitted) < unserved(order, before)
     calls = admitted
   }
 }
@@ -120,5 +126,42 @@ proof fn giving_way_adds_up(
   prove any gained in after {
     not is_booked(start, gained.request)
       and (gained.request == admitted or is_favored(week, gained.request, admitted))
+  }
+}
+
+// Reads the requests that have no call as the ones in a binary number. So a request outweighs all
+// the less favored ones together.
+spec fn unserved(order: [Size], calls: [Call]) -> Int {
+  claim result >= 0
+
+  last = order.last() else return 0
+  2 * unserved(order[..order.size - 1], calls) + (if is_booked(calls, last) { 0 } else { 1 })
+}
+
+proof fn admitting_is_progress(
+  week: Week,
+  order: [Size],
+  before: [Call],
+  after: [Call],
+  admitted: Size,
+) {
+  require is_in_order(week, order) and admitted < week.requests.size
+  require every request in order { request < week.requests.size }
+  require is_booked(after, admitted) and not is_booked(before, admitted)
+  require every request: Int {
+    if is_booked(before, request) and is_favored(week, request, admitted) {
+      is_booked(after, request)
+    }
+  }
+
+  claim if order.has(admitted) { unserved(order, after) < unserved(order, before) }
+  claim if every request in order { is_favored(week, request, admitted) } {
+    unserved(order, after) <= unserved(order, before)
+  }
+
+  decreases order.size
+
+  if not order.is_empty() {
+    admitting_is_progress(week, order[..order.size - 1], before, after, admitted)
   }
 }

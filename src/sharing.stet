@@ -75,6 +75,7 @@ pub fn share(finder: Finder) -> List<Call> {
 fn arrange(finder: Finder, requests: [Size]) -> List<Call> {
   spec week = finder.week
   proved require every request in requests { request < week.requests.size }
+  proved require favor.is_in_order(week, requests)
   claim moves.is_sound(week, requests, result)
   claim every moves.make_room(_, _, _) returned moved {
     every request: Int {

@@ -1,7 +1,7 @@
 // Whose turn it is to choose a window.
 
 import ./calls as rules { Call, are_for_different_requests, are_safe, fits_nowhere, is_booked }
-import ./favor { is_ahead, is_favored, is_in_turn }
+import ./favor { is_ahead, is_favored, is_in_order, is_in_turn }
 import ./finder { Finder }
 import ./spans { Time }
 
@@ -41,9 +41,7 @@ pub fn book_in_turn(finder: Finder, requests: [Size], edit calls: List<Call>) {
 pub fn in_order(finder: Finder, requests: [Size]) -> List<Size> {
   proved require every request in requests { request < finder.week.requests.size }
   claim is_permutation(result, requests)
-  claim every j in 0..result.size {
-    every i in 0..j { not is_favored(finder.week, result[j], result[i]) }
-  }
+  claim is_in_order(finder.week, result)
 
   requests.sorted_by(request => turn(finder, [], request))
 }
