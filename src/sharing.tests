@@ -110,3 +110,20 @@ test "a window that a move opens goes to the more favored of two who could use i
 
   expect starts(week) == [15, 29, 22, none]
 }
+
+test "if either of two calls could move, the less favored one gives up video" {
+  var week = week_of([[span(0, 10), span(50, 60)], [span(10, 20), span(50, 60)], [span(0, 20)]])
+  week.bandwidth.push(Bandwidth { span: span(50, 60), kbps: 10 })
+  expect starts(week) == [0, 50, 10]
+
+  week.crew[1].last_call_was_lost = true
+  expect starts(week) == [50, 10, 0]
+}
+
+test "a call that would drop to voice moves to a video window before the less favored choose" {
+  var week = week_of([[span(0, 10), span(50, 60)], [span(0, 10)], [span(50, 60), span(80, 90)]])
+  week.rooms.push(week.rooms[0])
+  week.bandwidth[0].kbps = 110
+  for request in 1..3 { week.requests[request].preference = :video_only }
+  expect starts(week) == [50, 0, 80]
+}

@@ -1,0 +1,44 @@
+import ./helpers { span, week_of }
+
+// Books each request that has a time in `given`, and returns when each call starts once that's
+// settled. The requests are listed with the most favored first.
+fn settled(week: Week, given: [Int?]) -> List<Int?> {
+  var calls = List<Call>()
+  for request, booked in given {
+    start = booked else continue
+    time = span(start, start + 10)
+    calls.push(Call {
+      request,
+      member: request,
+      family: request,
+      room: 0,
+      mode: :video,
+      span: time,
+    })
+  }
+
+  order = List.filled_by(given.size, request => Size(request))
+  settle(Finder.new(week), order, edit calls)
+  order.map(request => calls.first_where(call => call.request == request)?.span.start)
+}
+
+test "a request that fits beside all the calls costs nobody theirs" {
+  week = week_of([[span(0, 100)], [span(0, 10)]])
+  expect settled(week, [none, 0]) == [10, 0]
+}
+
+test "a less favored call that's in the way moves, and the others stay put" {
+  week = week_of([[span(0, 10)], [span(0, 100)], [span(0, 100)]])
+  expect settled(week, [none, 0, 50]) == [0, 10, 50]
+}
+
+test "a less favored call is lost if it can't move, and a more favored one never is" {
+  week = week_of([[span(0, 10)], [span(0, 10)]])
+  expect settled(week, [none, 0]) == [0, none]
+  expect settled(week, [0, none]) == [0, none]
+}
+
+test "a request that loses its call goes ahead of those that are less favored still" {
+  week = week_of([[span(0, 10)], [span(0, 20)], [span(10, 20)]])
+  expect settled(week, [none, 0, 10]) == [0, 10, none]
+}
