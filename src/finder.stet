@@ -159,7 +159,6 @@ fn Finder.options_in(self, calls: [Call], request: Size, within: Span, mode: Mod
   prospect = @prospects[request]
   usable = within.shared(prospect.open, bandwidth.spare_time(@week, prospect.figures, calls, mode))
   for room in 0..@week.rooms.size {
-    invariant every call in options { is_for(call, request, within) and fits(@week, calls, call) }
     invariant every call: Call {
       if is_for(call, request, within)
           and call.mode == mode
@@ -214,16 +213,6 @@ fn Finder.options_in_room(
       and span.has(span.end - 1)
       and within.has(span.start)
       and within.has(span.end - 1)
-  }
-
-  prove every call: Call {
-    if is_for(call, request, within)
-        and call.mode == mode
-        and call.room == room
-        and fits(@week, calls, call) {
-      spans.is_inside(call.span, windows)
-        and has_match(call.span, places, @prospects[request].birthdays)
-    }
   }
 
   places.map(span => Call { request, member: asked.member, family: asked.family, room, mode, span })

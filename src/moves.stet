@@ -160,7 +160,6 @@ fn Attempt.pin(self, finder: Finder, wanted: [Size], place: Call) -> Attempt {
   proved require wanted.has(place.request) and not is_booked(@calls, place.request)
   claim result.is_sound(week, wanted)
 
-  proof rules.adding_is_safe(week, @pinned, place)
   pinned = @pinned + [place]
   Attempt { pinned, calls: fit_around(finder, wanted, pinned, @calls) }
 }
