@@ -13,6 +13,10 @@
 4. Calls and backups together never need more than the spare bandwidth.
 5. Nobody gets a second call in a window that my first request could have used.
 6. My request is only turned down if there's no time left where it fits, and a backup never takes a call's place.
+7. My first request is never turned down while someone less favored has time that it could have used.
+8. My call has a backup if any later time is left.
+9. If I get no call, the reason that's given is the first thing that's in the way.
+10. Planning always ends, and input that's accepted never makes it panic.
 
 ## Other rules
 - Time that a timeline doesn't mark as free isn't free, and sleep or work wins where it overlaps free time.

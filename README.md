@@ -86,19 +86,34 @@ For every week that's accepted, and for calls and backups together:
 - Each is as long as was asked, in a mode that was allowed, inside the crew member's free time and relay coverage, and inside the family's hours by their own clock.
 - None overlaps sleep, work, an outage, or another booking or call in its room. No crew member or family is in two at once, and those between the same people keep the spacing.
 - Together they never exceed the spare bandwidth, at any second.
-- A first request that got no call wouldn't fit anywhere beside the other first requests' calls, even if the calls for all later requests were given up.
-- Each request has either one call or a miss, and a miss means that it fits nowhere beside the plan's calls. A backup is later than its call.
-- `homecall_usable_coverage` gives exactly the covered time that has no outage, joined and in order.
+- Each request has either one call or a miss, and a miss means that it fits nowhere beside the plan's calls. Its reason is the first thing that's in the way: shared time, the link, bandwidth, the rooms, and then other calls.
 
-The proofs rely on what Stet's standard library says of itself, and on the C caller keeping to the header's rules.
+About who gets what, where "favored" and "best" are as in steps 1 and 2 above:
+- A first request that got no call wouldn't fit anywhere, even if all later requests and all less favored first requests gave up their calls. That's with the more favored calls left where they are.
+- Once a first request is accepted, it only loses its call if a more favored request gains one. This is proved of the two steps that move calls, and not of the plan as a whole.
+- No first call could get onto a birthday or video by moving to time that the other first calls leave. So none misses those for the sake of a second call or a backup.
+- Later requests take turns, by fewest calls and then by favor. Each gets the best window that's left at its turn, and nobody who could use a turn is skipped.
+- A backup is later than its call, and a call only goes without one if no later time is left. Backups are given in turn too, by fewest backups and then by favor, and each is the best that's left.
+- A second is a birthday just when the family's own clock shows that date, with February 29 kept on the 28th in other years. That holds for clocks from 1970 to 9999.
+
+About the library's two functions:
+- `homecall_usable_coverage` gives exactly the covered time that has no outage, joined and in order.
+- Both end, and neither panics on input that it accepts. There's no proved limit on their time or memory, and running out of memory still aborts a plain form.
+
+The proofs rely on what Stet's standard library says of itself, including its calendar, and on the C caller keeping to the header's rules. The claims on `plan` are in homecall.stet, and most of their terms are defined in src/calls.stet and src/favor.stet.
 
 ## What's only tested
 
-These are tested by examples, and most also against a second-by-second model on thousands of small, crowded weeks:
-- Who is favored, which days are birthdays, and that a call gets the best window and mode that's left.
-- That moving calls makes room, that a backup is found if there is one, and which reason a miss gives.
-- That planning ends, and never reaches one of its three checks for a bug of its own.
-- The C interface. Its input is checked on every call.
+Whole plans are compared with a second-by-second model on thousands of small, crowded weeks, on dates up to the year 9998 and in real time zones. That checks most of the rules above again, and is the only check, beside examples, of these:
+- When no call has to move, each first request gets just the window that it would choose in order of favor, which is the earliest of its best.
+- A tie between rooms goes to the one that's listed first.
+- Moving calls makes room for a first request.
+
+These have only examples:
+- When calls do move, the more favored give up the least, and calls that aren't in the way stay put.
+- The C interface, including what happens to a heap, and the program at the top of this page.
+
+Input from C is checked at run time, on every call. Bad input aborts a plain form, and is refused by a `homecall_try_` form.
 
 The search for moves doesn't try every arrangement. In about 1 in 500 of those crowded weeks, it turned down a first request that some other arrangement had room for.
 

@@ -105,6 +105,7 @@ fn calls_above(finder: Finder, calls: [Call], request: Size) -> List<Call> {
   calls.filter(call => turns.outranks(finder, call.request, request))
 }
 
+// Admitting one more request keeps that rule, counted from the start.
 proof fn giving_way_adds_up(
   week: Week,
   start: [Call],

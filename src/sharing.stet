@@ -25,6 +25,7 @@ pub fn share(finder: Finder) -> List<Call> {
     }
   }
 
+  // No first request loses out to a less favored one.
   claim every request in 0..week.requests.size {
     if is_first(week, request) and not is_booked(result, request) {
       fits_nowhere(
@@ -77,6 +78,8 @@ fn arrange(finder: Finder, requests: [Size]) -> List<Call> {
   proved require every request in requests { request < week.requests.size }
   proved require favor.is_in_order(week, requests)
   claim moves.is_sound(week, requests, result)
+
+  // Whoever has a call after any one turn still has one at the end.
   claim every moves.make_room(_, _, _) returned moved {
     every request: Int {
       if moved is some(calls) and is_booked(calls, request) { is_booked(result, request) }
