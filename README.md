@@ -76,7 +76,7 @@ hosts/c/planner.c is a fuller caller, which builds the same way, and hosts/c/pla
 
 1. Each crew member's first request is settled before any other. Birthdays go first, then people whose last call was lost, and then the longest wait.
 2. A request takes its best window: on the birthday if there is one, then video before voice, and then the earliest.
-3. If a first request finds no window, earlier calls are moved to make room, but never dropped. If those moves open a window for a more favored request that was turned down, it gets that window, even at a less favored one's cost.
+3. If a first request finds no window, earlier calls are moved to make room, but never dropped for it. If those moves open a window for a more favored request that was turned down, it gets that window, even if a less favored one then loses its call.
 4. Later requests get what's left, starting with whoever has the fewest calls.
 5. Each call gets a later backup time if one is left. Backups hold their rooms and bandwidth, so all of them can be used.
 
