@@ -127,3 +127,11 @@ test "a call that would drop to voice moves to a video window before the less fa
   for request in 1..3 { week.requests[request].preference = :video_only }
   expect starts(week) == [50, 0, 80]
 }
+
+// All three only fit if request 2 is in the middle of its window, and request 0 at the end of its.
+test "a second call doesn't get time that a first request could have by shifting another call" {
+  var week = week_of([[span(90, 120)], [span(50, 100)], [span(60, 120)]])
+  week.requests.push(asks(1, 1))
+  for i, seconds in [20, 20, 30, 20] { week.requests[i].seconds = seconds }
+  expect starts(week) == [100, 50, 70, none]
+}
