@@ -76,6 +76,52 @@ pub fn some_week(seed: u64) -> Week {
   }
 }
 
+// Returns a week of 12 seconds, in which three to five crew members have so few windows that calls
+// often have to move. Each asks for two calls.
+pub fn some_tight_week(seed: u64) -> Week {
+  var rng = random.new(seed)
+  tight = Span { start: midnight - 6, end: midnight + 6 }
+  requests = List.filled_by(3 + rng.below(3), i => Request {
+    member: i,
+    family: i,
+    seconds: 1 + rng.below(3),
+    preference: if rng.below(4) == 0 { Preference.all[rng.below(3)] } else { :video_or_voice },
+  })
+
+  Week {
+    period: tight,
+    crew: requests.map(_ => CrewMember {
+      timeline: [Activity { span: tight, kind: :free }],
+      last_call_was_lost: rng.below(4) == 0,
+      last_spoke: rng.below(2),
+    }),
+    families: requests.map(request => Family {
+      available: List.filled_by(1 + rng.below(2), _ => {
+        start = tight.start + rng.below(9)
+        Span { start, end: start + request.seconds + rng.below(4) }
+      }),
+      utc_offset: 0,
+      clock_changes: [],
+      birthdays: if rng.below(4) == 0 {
+        [Birthday { month: 1, day: 1 + rng.below(2) }]
+      } else {
+        []
+      },
+    }),
+    requests: requests + requests,
+    rooms: List.filled_by(1 + rng.below(4) / 3, _ => Room { bookings: some_spans(edit rng, 2, 3) }),
+    coverage: [tight],
+    outages: [],
+    bandwidth: List.filled_by(4, i => Bandwidth {
+      span: Span { start: tight.start + 3 * i, end: tight.start + 3 * i + 3 },
+      kbps: u32(2 + rng.below(4)),
+    }),
+    video_kbps: 3,
+    voice_kbps: if rng.below(8) == 0 { u32(2 + rng.below(3)) } else { 1 },
+    spacing: 0,
+  }
+}
+
 fn later(span: Span, seconds: Int) -> Span {
   Span { start: span.start + seconds, end: span.end + seconds }
 }

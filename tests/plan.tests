@@ -3,7 +3,7 @@
 import homecall { Call, Reason, Week }
 import ./model {
   backups_for, best_place, take_turns, can_all_fit, first_requests, places, quality, reason,
-  some_dated_week, some_week,
+  some_dated_week, some_tight_week, some_week,
 }
 
 fn has_call(calls: [Call], request: Size) -> Bool { calls.any(call => call.request == request) }
@@ -66,6 +66,10 @@ fn check_fairness(week: Week, calls: [Call]) {
   for i, request in firsts {
     if has_call(calls, request) { continue }
     expect places(week, calls.filter(call => firsts[..i].has(call.request)), request).is_empty()
+
+    // Nor could the more favored calls have been arranged in any way that leaves it a place.
+    favored = firsts[..i].filter(other => has_call(calls, other))
+    expect not can_all_fit(week, [], [request] + favored)
   }
 }
 
@@ -87,6 +91,15 @@ test "a plan on any date and in any time zones agrees with the model" (seed: u64
 test "the plans for 2,000 fixed weeks on other dates agree with the model" {
   set_time_limit(120s)
   for seed in 0..2000 { check_plan(some_dated_week(u64(seed))) }
+}
+
+test "a plan for a tight week agrees with the model" (seed: u64) {
+  check_plan(some_tight_week(seed))
+}
+
+test "the plans for 5,000 fixed tight weeks agree with the model" {
+  set_time_limit(120s)
+  for seed in 0..5000 { check_plan(some_tight_week(u64(seed))) }
 }
 
 test "the fixed weeks give each of the five reasons" {
