@@ -107,7 +107,7 @@ The proofs rely on what Stet's standard library says of itself, including its ca
 Whole plans are compared with a second-by-second model on thousands of small, crowded weeks, on dates up to the year 9998 and in real time zones. That checks most of the rules above again, and is the only check, beside examples, of these:
 - When no call has to move, each first request gets just the window that it would choose in order of favor, which is the earliest of its best.
 - A tie between rooms goes to the one that's listed first.
-- Moving calls makes room for a first request.
+- A first request is only turned down if no arrangement of the more favored calls has room for it.
 
 These have only examples:
 - When calls do move, the more favored give up the least, and calls that aren't in the way stay put.
@@ -115,6 +115,6 @@ These have only examples:
 
 Input from C is checked at run time, on every call. Bad input aborts a plain form, and is refused by a `homecall_try_` form.
 
-The search for moves doesn't try every arrangement. In about 1 in 500 of those crowded weeks, it turned down a first request that some other arrangement had room for.
+A search for an arrangement gives up after 20,000 steps. That's enough to try every order of seven first requests in one room. With more of them in each other's way, or more rooms, it may turn one down as `taken` although some arrangement had room.
 
 hosts/c/large.c times it. A week for 7 crew takes a few milliseconds, an overbooked one for 13 under 0.1 s, and an overbooked one for 40 about 5 s.

@@ -124,7 +124,7 @@ spec fn is_matched(week: Week, call: Call, options: [Call]) -> Bool {
   }
 }
 
-// Returns the places that are worth comparing, in each mode and room.
+// Returns the places that are worth comparing, in order of mode, room and time.
 pub fn Finder.options(self, calls: [Call], request: Size, within: Span) -> List<Call> {
   require request < @week.requests.size
   claim every call in result { is_for(call, request, within) and fits(@week, calls, call) }

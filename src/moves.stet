@@ -1,9 +1,10 @@
 // Books a first request, moving earlier ones out of its way if it has to. Without this, someone who
 // can call at any time could take the only window that another family has.
 
-import ./calls as rules { Call, are_for_different_requests, are_safe, is_booked }
+import ./calls as rules { Call, are_safe, is_booked, is_sound }
 import ./favor { cannot_gain, has_no_better_place }
 import ./finder { Finder, exact_shortfall }
+import ./search
 import ./spans { all_time }
 import ./turns
 import ./week { Week }
@@ -21,7 +22,7 @@ type Attempt {
 //
 // The request that has no call is pinned in each of its windows, and whoever was there looks for
 // another. If one of those finds none, it's pinned in its turn. Each request is only pinned in one
-// round, so this doesn't try every arrangement, which could take exponential time.
+// round, which copes with a large crew but can miss a way. So `rearrange` has the last word.
 pub fn make_room(finder: Finder, wanted: [Size], calls: [Call]) -> List<Call>? {
   spec week = finder.week
   proved require every request in wanted { request < week.requests.size }
@@ -63,6 +64,35 @@ pub fn make_room(finder: Finder, wanted: [Size], calls: [Call]) -> List<Call>? {
     }
 
     attempts = next
+  }
+
+  newest = wanted.last() else panic("one of them has no call")
+  rearrange(finder, wanted, calls, newest)
+}
+
+// Returns calls for all of `wanted`, or none if there's no way or the search runs out of steps.
+//
+// The search starts with `need` alone, and only takes in the requests that it leaves without a
+// place. The other calls in `before` fit around those.
+fn rearrange(finder: Finder, wanted: [Size], before: [Call], need: Size) -> List<Call>? {
+  spec week = finder.week
+  proved require every request in wanted { request < week.requests.size }
+  proved require is_sound(week, wanted, before) and wanted.has(need)
+  claim if result is some(moved) {
+    is_sound(week, wanted, moved) and every request in wanted { is_booked(moved, request) }
+  }
+
+  var needs: List<Size> = [need], steps_left: Size = search.max_steps
+  while steps_left > 0 {
+    invariant every listed in needs { wanted.has(listed) }
+    decreases steps_left
+
+    steps_left -= 1
+    pinned = try search.fit_together(finder, needs, edit steps_left)
+    moved = fit_around(finder, wanted, pinned, before)
+    stuck = wanted.first_where(request => not moved.any(call => call.request == request))
+      else return moved
+    needs.push(stuck)
   }
 
   none
@@ -123,13 +153,6 @@ fn find_upgrade(finder: Finder, calls: [Call]) -> (Size, Call)? {
   }
 
   none
-}
-
-// The calls are safe together, and each is for a different one of `wanted`.
-pub spec fn is_sound(week: Week, wanted: [Size], calls: [Call]) -> Bool {
-  are_safe(week, calls)
-    and are_for_different_requests(calls)
-    and every call in calls { wanted.has(call.request) }
 }
 
 spec fn Attempt.is_sound(self, week: Week, wanted: [Size]) -> Bool {

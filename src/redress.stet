@@ -2,11 +2,11 @@
 // one in, and then come upon it while it makes room for a less favored one.
 
 import ./calls as rules {
-  Call, are_for_different_requests, are_safe, fits, fits_nowhere, is_booked,
+  Call, are_for_different_requests, are_safe, fits, fits_nowhere, is_booked, is_sound,
 }
 import ./favor { favored_over, is_favored, is_in_order }
 import ./finder { Finder }
-import ./moves { is_sound }
+import ./moves
 import ./turns
 import ./week { Week }
 

@@ -77,7 +77,7 @@ fn arrange(finder: Finder, requests: [Size]) -> List<Call> {
   spec week = finder.week
   proved require every request in requests { request < week.requests.size }
   proved require favor.is_in_order(week, requests)
-  claim moves.is_sound(week, requests, result)
+  claim rules.is_sound(week, requests, result)
 
   // Whoever has a call after any one turn still has one at the end.
   claim every moves.make_room(_, _, _) returned moved {
