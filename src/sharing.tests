@@ -135,3 +135,17 @@ test "a second call doesn't get time that a first request could have by shifting
   for i, seconds in [20, 20, 30, 20] { week.requests[i].seconds = seconds }
   expect starts(week) == [100, 50, 70, none]
 }
+
+// Request 0 has to move for request 2, and by then request 1 has the other good window.
+test "a favored call that's moved doesn't lose video to a less favored one" {
+  var week = week_of([[span(10, 40)], [span(0, 40)], [span(20, 30)]])
+  week.crew[0].last_call_was_lost = true
+  week.bandwidth.push(Bandwidth { span: span(0, 20), kbps: 10 })
+  expect starts(week) == [30, 0, 20]
+}
+
+test "a birthday call that's moved doesn't lose the day to someone who has no birthday" {
+  var week = week_of([[span(86_390, 86_420)], [span(86_410, 86_430)], [span(86_400, 86_410)]])
+  week.families[0].birthdays = [Birthday { month: 1, day: 2 }]
+  expect starts(week) == [86_410, 86_420, 86_400]
+}
