@@ -71,6 +71,16 @@ fn check_fairness(week: Week, calls: [Call]) {
     favored = firsts[..i].filter(other => has_call(calls, other))
     expect not can_all_fit(week, [], [request] + favored)
   }
+
+  // A first call only misses a birthday or video for less favored ones if one of them would
+  // otherwise have no call at all.
+  served = firsts.filter_map(request => calls.first_where(call => call.request == request))
+  for i, call in served {
+    less_favored = served[i + 1..].map(other => other.request)
+    better = places(week, served[..i], call.request)
+      .filter(place => quality(week, place) > quality(week, call))
+    expect better.all(place => not can_all_fit(week, served[..i] + [place], less_favored))
+  }
 }
 
 test "a plan agrees with the model" (seed: u64) { check_plan(some_week(seed)) }
