@@ -17,6 +17,7 @@
 8. My call has a backup if any later time is left.
 9. If I get no call, the reason that's given is the first thing that's in the way.
 10. Planning always ends, and input that's accepted never makes it panic.
+11. Unless a search runs out of steps, my first request gets a call if the more favored calls can be arranged to leave it room. And I only miss a birthday or video for someone less favored if that saves a first call.
 
 ## Other rules
 - Time that a timeline doesn't mark as free isn't free, and sleep or work wins where it overlaps free time.

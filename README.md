@@ -77,8 +77,9 @@ hosts/c/planner.c is a fuller caller, which builds the same way, and hosts/c/pla
 1. Each crew member's first request is settled before any other. Birthdays go first, then people whose last call was lost, and then the longest wait.
 2. A request takes its best window: on the birthday if there is one, then video before voice, and then the earliest.
 3. If a first request finds no window, earlier calls are moved to make room, but never dropped for it. If those moves open a window for a more favored request that was turned down, it gets that window, even if a less favored one then loses its call.
-4. Later requests get what's left, starting with whoever has the fewest calls.
-5. Each call gets a later backup time if one is left. Backups hold their rooms and bandwidth, so all of them can be used.
+4. In order of favor, a first call that's off its birthday or on voice gets a better window, if the less favored calls can all be moved to allow it.
+5. Later requests get what's left, starting with whoever has the fewest calls.
+6. Each call gets a later backup time if one is left. Backups hold their rooms and bandwidth, so all of them can be used.
 
 ## What's proved
 
@@ -108,6 +109,7 @@ Whole plans are compared with a second-by-second model on thousands of small, cr
 - When no call has to move, each first request gets just the window that it would choose in order of favor, which is the earliest of its best.
 - A tie between rooms goes to the one that's listed first.
 - A first request is only turned down if no arrangement of the more favored calls has room for it.
+- A first call only misses a birthday or video for less favored ones if one of them would otherwise have no call. That's with the more favored calls left where they are.
 
 These have only examples:
 - When calls do move, the more favored give up the least, and calls that aren't in the way stay put.
@@ -115,6 +117,6 @@ These have only examples:
 
 Input from C is checked at run time, on every call. Bad input aborts a plain form, and is refused by a `homecall_try_` form.
 
-A search for an arrangement gives up after 20,000 steps. That's enough to try every order of seven first requests in one room. With more of them in each other's way, or more rooms, it may turn one down as `taken` although some arrangement had room.
+A search for an arrangement gives up after 20,000 steps. That's enough to try every order of seven first requests in one room. With more of them in each other's way, or more rooms, it may turn one down as `taken` although some arrangement had room. A search that gives up may also leave a less favored call with the better window. The plan doesn't say when one has.
 
 hosts/c/large.c times it. A week for 7 crew takes a few milliseconds, an overbooked one for 13 under 0.1 s, and an overbooked one for 40 about 5 s.

@@ -4,7 +4,7 @@
 import ./calls as rules { Call, are_safe, is_booked, is_sound }
 import ./favor { cannot_gain, has_no_better_place }
 import ./finder { Finder, exact_shortfall }
-import ./search
+import ./search { Need }
 import ./spans { all_time }
 import ./turns
 import ./week { Week }
@@ -67,32 +67,40 @@ pub fn make_room(finder: Finder, wanted: [Size], calls: [Call]) -> List<Call>? {
   }
 
   newest = wanted.last() else panic("one of them has no call")
-  rearrange(finder, wanted, calls, newest)
+  rearrange(finder, wanted, [], calls, Need { request: newest })
 }
 
-// Returns calls for all of `wanted`, or none if there's no way or the search runs out of steps.
+// Returns calls for all of `wanted` that meet `need` and leave `fixed` alone, or none if there's no
+// way or the search runs out of steps.
 //
 // The search starts with `need` alone, and only takes in the requests that it leaves without a
 // place. The other calls in `before` fit around those.
-fn rearrange(finder: Finder, wanted: [Size], before: [Call], need: Size) -> List<Call>? {
+pub fn rearrange(
+  finder: Finder,
+  wanted: [Size],
+  fixed: [Call],
+  before: [Call],
+  need: Need,
+) -> List<Call>? {
   spec week = finder.week
   proved require every request in wanted { request < week.requests.size }
-  proved require is_sound(week, wanted, before) and wanted.has(need)
+  proved require is_sound(week, wanted, fixed) and is_sound(week, wanted, before)
+  proved require wanted.has(need.request)
   claim if result is some(moved) {
     is_sound(week, wanted, moved) and every request in wanted { is_booked(moved, request) }
   }
 
-  var needs: List<Size> = [need], steps_left: Size = search.max_steps
+  var needs: List<Need> = [need], steps_left: Size = search.max_steps
   while steps_left > 0 {
-    invariant every listed in needs { wanted.has(listed) }
+    invariant every listed in needs { wanted.has(listed.request) }
     decreases steps_left
 
     steps_left -= 1
-    pinned = try search.fit_together(finder, needs, edit steps_left)
+    pinned = try search.fit_together(finder, fixed, needs, edit steps_left)
     moved = fit_around(finder, wanted, pinned, before)
     stuck = wanted.first_where(request => not moved.any(call => call.request == request))
       else return moved
-    needs.push(stuck)
+    needs.push(Need { request: stuck })
   }
 
   none

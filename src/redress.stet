@@ -1,5 +1,6 @@
-// Gives a call to a first request that was passed over. The search for moves can miss a way to fit
-// one in, and then come upon it while it makes room for a less favored one.
+// Gives favored requests what moves have cost them. A call that was moved may have missed a good
+// window that a less favored one holds. And the search for moves can give up on fitting a request
+// in, and then come upon a way while it makes room for a less favored one.
 
 import ./calls as rules {
   Call, are_for_different_requests, are_safe, fits, fits_nowhere, is_booked, is_sound,
@@ -7,6 +8,7 @@ import ./calls as rules {
 import ./favor { favored_over, is_favored, is_in_order }
 import ./finder { Finder }
 import ./moves
+import ./search { Need }
 import ./turns
 import ./week { Week }
 
@@ -28,6 +30,9 @@ pub fn settle(finder: Finder, order: [Size], edit calls: List<Call>) {
     decreases unserved(order, calls)
 
     spec before = calls
+    reclaim(finder, order, edit calls)
+
+    // This only finds a window if one of those searches ran out of steps.
     moves.upgrade(finder, order, edit calls)
     prove only_gives_way(week, old calls, calls)
     place = find_passed_over(finder, order, calls) else return
@@ -46,6 +51,52 @@ spec fn only_gives_way(week: Week, before: [Call], after: [Call]) -> Bool {
       is_favored(week, gained.request, lost.request) and not is_booked(before, gained.request)
     }
   }
+}
+
+// Gives each call in turn its birthday or video, if the less favored calls can all be moved to
+// allow it.
+fn reclaim(finder: Finder, order: [Size], edit calls: List<Call>) {
+  spec week = finder.week
+  proved require every request in order { request < week.requests.size }
+  proved require is_sound(week, order, calls)
+  claim is_sound(week, order, calls)
+  claim every request: Int { is_booked(calls, request) == is_booked(old calls, request) }
+
+  served = order.filter(request => calls.any(call => call.request == request))
+  for request in served {
+    invariant is_sound(week, served, calls) and every listed in served { is_booked(calls, listed) }
+
+    calls = improve(finder, served, calls, request) else continue
+  }
+}
+
+// Returns `calls` with the best place that `request` can have beside the more favored ones, or none
+// if no better one was found.
+fn improve(finder: Finder, served: [Size], calls: [Call], request: Size) -> List<Call>? {
+  spec week = finder.week
+  proved require every listed in served { listed < week.requests.size and is_booked(calls, listed) }
+  proved require is_sound(week, served, calls) and served.has(request)
+  claim if result is some(moved) {
+    is_sound(week, served, moved) and every listed in served { is_booked(moved, listed) }
+  }
+
+  at = calls.find_where(call => call.request == request) else panic("it has a call")
+  others = calls[..at] + calls[at + 1..]
+  best_free = finder.best(others, request) else panic("it fits where it is")
+  favored = calls_above(finder, calls, request)
+
+  proof rules.removing_is_safe(week, calls, at)
+  proof rules.adding_is_safe(week, others, best_free)
+  proof favor.fewer_calls_are_no_obstacle(week, calls, request)
+  for max_shortfall in 0..finder.shortfall(calls[at]) {
+    // Nobody is moved if a free window is as good.
+    if finder.shortfall(best_free) <= max_shortfall { return others + [best_free] }
+
+    moved = moves.rearrange(finder, served, favored, calls, Need { request, max_shortfall })
+    if moved is not none { return moved }
+  }
+
+  none
 }
 
 // Returns a place for the first of `order` that has no call, but fits beside the more favored

@@ -1,24 +1,19 @@
 import ./helpers { span, week_of }
+import ./spans { Span }
+import ./week { Bandwidth }
 
 // Books each request that has a time in `given`, and returns when each call starts once that's
 // settled. The requests are listed with the most favored first.
 fn settled(week: Week, given: [Int?]) -> List<Int?> {
+  finder = Finder.new(week)
   var calls = List<Call>()
   for request, booked in given {
     start = booked else continue
-    time = span(start, start + 10)
-    calls.push(Call {
-      request,
-      member: request,
-      family: request,
-      room: 0,
-      mode: :video,
-      span: time,
-    })
+    calls.push(finder.best(calls, request, span(start, start + 10)) else panic("it has to fit"))
   }
 
   order = List.filled_by(given.size, request => Size(request))
-  settle(Finder.new(week), order, edit calls)
+  settle(finder, order, edit calls)
   order.map(request => calls.first_where(call => call.request == request)?.span.start)
 }
 
@@ -41,4 +36,20 @@ test "a less favored call is lost if it can't move, and a more favored one never
 test "a request that loses its call goes ahead of those that are less favored still" {
   week = week_of([[span(0, 10)], [span(0, 20)], [span(10, 20)]])
   expect settled(week, [none, 0, 10]) == [0, 10, none]
+}
+
+// There's only bandwidth for video from the 10th second.
+fn late_video(available: [List<Span>]) -> Week {
+  var week = week_of(available)
+  week.bandwidth.push(Bandwidth { span: span(0, 10), kbps: 10 })
+  week
+}
+
+test "a call takes video from a less favored one, unless that would be lost" {
+  expect settled(late_video([[span(0, 20)], [span(0, 20)]]), [0, 10]) == [10, 0]
+  expect settled(late_video([[span(0, 20)], [span(10, 20)]]), [0, 10]) == [0, 10]
+}
+
+test "a call takes a free video window before someone else's" {
+  expect settled(late_video([[span(0, 30)], [span(0, 20)]]), [0, 10]) == [20, 10]
 }

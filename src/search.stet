@@ -4,36 +4,46 @@
 // If calls fit together at all, they still do when each is moved as early as it can go. So it's
 // enough to try each order in which they could start, and to give each call its earliest place.
 
-import ./calls as rules { Call, fits, is_booked, is_sound }
+import ./calls as rules { Call, are_for_different_requests, are_safe, fits }
 import ./finder { Finder }
 import ./spans { Span, Time, all_time }
-import ./week { Mode }
+import ./week { Mode, Week }
 
 // A step looks for one request's places. This many can try every order of seven calls in one room.
 pub const max_steps = 20_000
 
+// A request that has to get a call. By default, any call will do.
+pub data Need { request: Size, max_shortfall: u8 = u8.max_value() }
+
 // Part of an arrangement. The calls that it still lacks will start no earlier than `reached`.
 type Draft { calls: List<Call>, reached: Time }
 
-// Returns calls for all of `needs`, or none if they don't fit together or the steps run out.
-pub fn fit_together(finder: Finder, needs: [Size], edit steps_left: Size) -> List<Call>? {
+// Returns `fixed` and calls for all of `needs`, or none if they don't fit together or the steps run
+// out.
+pub fn fit_together(
+  finder: Finder,
+  fixed: [Call],
+  needs: [Need],
+  edit steps_left: Size,
+) -> List<Call>? {
   spec week = finder.week
-  proved require every request in needs { request < week.requests.size }
-  claim if result is some(calls) { is_sound(week, needs, calls) }
+  proved require every need in needs { need.request < week.requests.size }
+  proved require are_safe(week, fixed) and are_for_different_requests(fixed)
+  claim if result is some(calls) { adds_safely(week, fixed, needs, calls) }
   claim steps_left <= old steps_left
 
-  var drafts: List<Draft> = [Draft { calls: [], reached: 0 }]
+  var drafts: List<Draft> = [Draft { calls: copy fixed, reached: 0 }]
   while drafts.pop() is some(draft) {
-    invariant every listed in drafts { is_sound(week, needs, listed.calls) }
+    invariant every listed in drafts { adds_safely(week, fixed, needs, listed.calls) }
     decreases steps_left
 
-    waiting = needs.filter(request => not draft.calls.any(call => call.request == request))
+    waiting = needs.filter(need => not draft.calls.any(call => call.request == need.request))
     if waiting.is_empty() { return draft.calls }
     if steps_left < waiting.size { return none }
     steps_left -= waiting.size
 
     for place in reverse draft.next_places(finder, waiting) {
-      invariant every listed in drafts { is_sound(week, needs, listed.calls) }
+      invariant every listed in drafts { adds_safely(week, fixed, needs, listed.calls) }
 
       proof rules.adding_is_safe(week, draft.calls, place)
       drafts.push(Draft { calls: draft.calls + [place], reached: place.span.start })
@@ -43,16 +53,26 @@ pub fn fit_together(finder: Finder, needs: [Size], edit steps_left: Size) -> Lis
   none
 }
 
+// The calls are safe together, and are `fixed` and then some for `needs`.
+spec fn adds_safely(week: Week, fixed: [Call], needs: [Need], calls: [Call]) -> Bool {
+  are_safe(week, calls)
+    and are_for_different_requests(calls)
+    and fixed.is_prefix_of(calls)
+    and every i in fixed.size..calls.size {
+      any need in needs { need.request == calls[i].request }
+    }
+}
+
 // Returns the calls that could start next. There are none if one of `waiting` has no place left.
-fn Draft.next_places(self, finder: Finder, waiting: [Size]) -> List<Call> {
-  proved require every request in waiting { request < finder.week.requests.size }
+fn Draft.next_places(self, finder: Finder, waiting: [Need]) -> List<Call> {
+  proved require every need in waiting { need.request < finder.week.requests.size }
   claim every place in result {
-    waiting.has(place.request) and fits(finder.week, @calls, place)
+    (any need in waiting { need.request == place.request }) and fits(finder.week, @calls, place)
   }
 
   var places = List<Call>()
-  for request in waiting {
-    found = @earliest_places(finder, request)
+  for need in waiting {
+    found = @earliest_places(finder, need)
     if found.is_empty() { return [] }
     places.append(found)
   }
@@ -61,15 +81,16 @@ fn Draft.next_places(self, finder: Finder, waiting: [Size]) -> List<Call> {
   places.filter(place => places.all(other => place.span.start < other.span.end))
 }
 
-// Returns the request's earliest place in each room and mode. It leaves out the mode that needs
-// more bandwidth, wherever the other can start as early.
-fn Draft.earliest_places(self, finder: Finder, request: Size) -> List<Call> {
-  require request < finder.week.requests.size
+// Returns the earliest place that meets the need in each room and mode. It leaves out the mode that
+// takes more bandwidth, wherever the other can start as early.
+fn Draft.earliest_places(self, finder: Finder, need: Need) -> List<Call> {
+  require need.request < finder.week.requests.size
   claim every place in result {
-    place.request == request and fits(finder.week, @calls, place)
+    place.request == need.request and fits(finder.week, @calls, place)
   }
 
-  var places = finder.options(@calls, request, Span { start: @reached, end: all_time.end })
+  var places = finder.options(@calls, need.request, Span { start: @reached, end: all_time.end })
+  places.retain(place => finder.shortfall(place) <= need.max_shortfall)
   places.dedup_by(place => (place.mode, place.room))
 
   lighter: Mode = if finder.week.voice_kbps <= finder.week.video_kbps { :voice } else { :video }

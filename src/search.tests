@@ -3,9 +3,9 @@ import ./helpers { span, week_of }
 // Returns when each call starts, in order of time, and how many steps the search left.
 fn searched(available: [List<Span>], steps: Size) -> (List<Time>?, Size) {
   week = week_of(available)
-  needs = List.filled_by(available.size, request => Size(request))
+  needs = List.filled_by(available.size, request => Need { request })
   var steps_left = steps
-  found = fit_together(Finder.new(week), needs, edit steps_left)
+  found = fit_together(Finder.new(week), [], needs, edit steps_left)
   (found.map(calls => calls.map(call => call.span.start)), steps_left)
 }
 
