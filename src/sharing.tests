@@ -1,3 +1,4 @@
+import random
 import ./family { Birthday }
 import ./helpers { asks, span, week_of }
 import ./week { Bandwidth }
@@ -148,4 +149,28 @@ test "a birthday call that's moved doesn't lose the day to someone who has no bi
   var week = week_of([[span(86_390, 86_420)], [span(86_410, 86_430)], [span(86_400, 86_410)]])
   week.families[0].birthdays = [Birthday { month: 1, day: 2 }]
   expect starts(week) == [86_410, 86_420, 86_400]
+}
+
+// Lays seven calls end to end in some order, and gives each family its own call's time and more.
+fn packed_week(seed: u64) -> Week {
+  var rng = random.new(seed), week = week_of(List.filled(7, [])), start = 100
+  var order = [0, 1, 2, 3, 4, 5, 6]
+  rng.shuffle(edit order)
+
+  week.coverage = []
+  for i in order {
+    end = start + 10 + rng.below(20)
+    week.requests[i].seconds = end - start
+    week.families[i].available = [span(start - rng.below(100), end + rng.below(100))]
+    week.coverage.push(span(start, end))
+    start = end + rng.below(2)
+  }
+
+  week
+}
+
+test "seven first requests that only just fit in one room all get calls" {
+  for seed in 0..300 {
+    expect starts(packed_week(u64(seed))).all(start => start is not none)
+  }
 }
