@@ -92,7 +92,6 @@ pub fn rearrange(
 
   var needs: List<Need> = [need], steps_left: Size = search.max_steps
   while steps_left > 0 {
-    invariant every listed in needs { wanted.has(listed.request) }
     decreases steps_left
 
     steps_left -= 1

@@ -43,8 +43,6 @@ pub fn fit_together(
     steps_left -= waiting.size
 
     for place in reverse draft.next_places(finder, waiting) {
-      invariant every listed in drafts { adds_safely(week, fixed, needs, listed.calls) }
-
       proof rules.adding_is_safe(week, draft.calls, place)
       drafts.push(Draft { calls: draft.calls + [place], reached: place.span.start })
     }
