@@ -1,10 +1,13 @@
 # Notes
 
 ## Open questions
-- **What is a "second call"?** Here a crew member's first request is the first of theirs in the list, and a second call is one for any later request, whichever comes earlier in the week. So a member who wins a contested window with their first request can still have another call at a time that the loser couldn't use. The other reading would make them give up their first choice for having asked twice.
+- **What is a "second call"?** Here a crew member's first request is the first of theirs in the list, and a second call is one for any later request, whichever comes earlier in the week. So a member who wins a contested window with their first request can still have another call at a time that the loser couldn't use. If that other call is earlier, then by the clock it's their second call that has the loser's only window. The other reading would make them give up their first choice for having asked twice, or else a call that's in nobody's way.
+- **If a first request can't be met, should the next one count as first?** Here it doesn't, so no call moves for it. Its crew member may get no call, while someone who could have moved gets two.
 - **Is there one private room?** The spec says "the private room", but calls can only combine if there are several. The caller lists the rooms, and may list just one.
-- **Does a birthday come before a lost call?** The spec favors both. Here the order is: both, a birthday, a lost call, neither.
+- **Does a birthday come before a lost call?** The spec favors both. Here the order is: both, a birthday, a lost call, neither. That holds even if no window is on the birthday, so someone can lose a second week running to a call on another day. A birthday could count only if it has a window.
 - **May a favored call be made worse so that someone else can call at all?** Here it may: it can be moved off its birthday or dropped to voice for another crew member's first request, but never for a second call or a backup.
+- **Should a favored call move, at no loss, so that someone else gets a birthday or video?** Here it keeps the earliest of its best windows, even if that's another family's only one on their birthday. Moving it would give more good calls, but leave less time for its backup.
+- **Is it all right for a search to give up?** Here it does after a fixed number of steps, and the plan doesn't say so. That can cost a first request its call or a better window, mostly when more than seven compete. The plan could report it, which changes the C interface, or the search could run on with no limit on its time.
 
 ## What must always hold
 1. No call or backup cuts into my sleep or work, or comes when my family isn't available by their own clock.

@@ -66,7 +66,7 @@ hosts/c/planner.c is a fuller caller, which builds the same way, and hosts/c/pla
 
 - Times are whole seconds since 1970. A span includes its start and not its end. Only a family's `available` is in local time.
 - Leave `capacity` 0 in your own lists. The library only reads them.
-- Bad input, such as a span that ends before it starts, is refused with the rule that it broke. Use the `homecall_try_` forms, since the plain ones abort the process instead.
+- Bad input, such as a span that ends before it starts, is refused with the rule that it broke. For a bad enum or bool, the reason is just "Where at the boundary". Use the `homecall_try_` forms, since the plain ones abort the process instead.
 - **A heap can't be used again once you've freed it, or once a call with it has stopped.** Each later call gives `homecall_HEAP_LOST`, and plans nothing, until you set the heap to `(homecall_Heap){0}`. To keep one heap for many plans, free each with `homecall_try_drop_Plan` instead.
 - A call that stops, as it does for bad input, frees everything in its heap, including earlier plans. So give a plan that you have to keep a heap of its own.
 - `homecall_stopped()` says why this thread's last stopped call did. After `homecall_HEAP_LOST`, it's NULL or an older call's reason, so look at the status first.
@@ -107,16 +107,16 @@ The proofs rely on what Stet's standard library says of itself, including its ca
 
 Whole plans are compared with a second-by-second model on thousands of small, crowded weeks, on dates up to the year 9998 and in real time zones. That checks most of the rules above again, and is the only check, beside examples, of these:
 - When no call has to move, each first request gets just the window that it would choose in order of favor, which is the earliest of its best.
-- A tie between rooms goes to the one that's listed first.
+- A tie between rooms goes to the one that's listed first, unless calls have had to move.
 - A first request is only turned down if no arrangement of the more favored calls has room for it.
 - A first call only misses a birthday or video for less favored ones if one of them would otherwise have no call. That's with the more favored calls left where they are.
 
 These have only examples:
-- When calls do move, the more favored give up the least, and calls that aren't in the way stay put.
+- When calls do move, those that aren't in the way stay put.
 - The C interface, including what happens to a heap, and the program at the top of this page.
 
-Input from C is checked at run time, on every call. Bad input aborts a plain form, and is refused by a `homecall_try_` form.
+Input from C is checked at run time, on every call. Bad input aborts a plain form, and is refused by a `homecall_try_` form. A list's pointer and size aren't checked, so a wrong one can crash either form.
 
 A search for an arrangement gives up after 20,000 steps. That's enough to try every order of seven first requests in one room. With more of them in each other's way, or more rooms, it may turn one down as `taken` although some arrangement had room. A search that gives up may also leave a less favored call with the better window. The plan doesn't say when one has.
 
-hosts/c/large.c times it. A week for 7 crew takes a few milliseconds, an overbooked one for 13 under 0.1 s, and an overbooked one for 40 about 5 s.
+hosts/c/large.c times it. Its week for 7 crew takes a few milliseconds, its overbooked one for 13 under 0.1 s, and its overbooked one for 40 about 7 s. Other weeks for 13 have taken 1 s. Time grows with the cube of the period's length, so plan a long one in parts: a year of weekly calls for 7 takes 3 s, and six months of daily ones 40 s.
