@@ -1,13 +1,7 @@
 # Notes
 
 ## Open questions
-- **What is a "second call"?** Here a crew member's first request is the first of theirs in the list, and a second call is one for any later request, whichever comes earlier in the week. So a member who wins a contested window with their first request can still have another call at a time that the loser couldn't use. If that other call is earlier, then by the clock it's their second call that has the loser's only window. The other reading would make them give up their first choice for having asked twice, or else a call that's in nobody's way.
 - **If a first request can't be met, should the next one count as first?** Here it doesn't, so no call moves for it. Its crew member may get no call, while someone who could have moved gets two.
-- **Is there one private room?** The spec says "the private room", but calls can only combine if there are several. The caller lists the rooms, and may list just one.
-- **Does a birthday come before a lost call?** The spec favors both. Here the order is: both, a birthday, a lost call, neither. That holds even if no window is on the birthday, so someone can lose a second week running to a call on another day. A birthday could count only if it has a window.
-- **May a favored call be made worse so that someone else can call at all?** Here it may: it can be moved off its birthday or dropped to voice for another crew member's first request, but never for a second call or a backup.
-- **Should a favored call move, at no loss, so that someone else gets a birthday or video?** Here it keeps the earliest of its best windows, even if that's another family's only one on their birthday. Moving it would give more good calls, but leave less time for its backup.
-- **Is it all right for a search to give up?** Here it does after a fixed number of steps, and the plan doesn't say so. That can cost a first request its call or a better window, mostly when more than seven compete. The plan could report it, which changes the C interface, or the search could run on with no limit on its time.
 
 ## What must always hold
 1. No call or backup cuts into my sleep or work, or comes when my family isn't available by their own clock.
@@ -20,16 +14,23 @@
 8. My call has a backup if any later time is left.
 9. If I get no call, the reason that's given is the first thing that's in the way.
 10. Planning always ends, and input that's accepted never makes it panic.
-11. Unless a search runs out of steps, my first request gets a call if the more favored calls can be arranged to leave it room. And I only miss a birthday or video for someone less favored if that saves a first call.
+11. If the plan lists no search that gave up, my first request only goes without a call when no arrangement of the more favored first calls has room for it.
+12. In such a plan, my first call only misses a birthday or video if having it would cost someone their first call, or a more favored call its birthday or video.
 
 ## Other rules
+- A second call is one for a later request, whichever is earlier by the clock.
+- The caller lists the rooms, and may list just one.
+- A favored call may be moved off its birthday or dropped to voice so that another first request gets a call.
+- Once it's settled who has a first call, each gets the best that it can, in order of favor. A more favored call may change its time or room for that, even if it loses its backup, but keeps its own birthday and video. Calls that aren't in the way stay put, and no call moves for a later request or a backup.
+- A search has a limit. The plan lists each first request for which one gave up, whether it sought a call or a better window, in order and once each. That doesn't change the reason for a miss.
 - Time that a timeline doesn't mark as free isn't free, and sleep or work wins where it overlaps free time.
 - Passes are joined only if they touch or overlap. A gap of one second is an outage.
 - Where bandwidth figures overlap, the lowest counts. Where there's none, nothing is spare.
 - A call is never shortened, keeps one mode and one room throughout, and may start at any second.
 - An empty span is accepted, and has no effect.
 - A local hour that a clock change repeats is available both times, and one that it skips isn't available. Clock changes that are out of order are refused.
-- A request is favored if one of its family's birthdays falls in the period, by their clock, even if no window does. A call is on the birthday if it starts on it. February 29 is kept on the 28th in other years. A clock that shows a time before 1970, or the last second of 9999 or later, shows no birthday.
+- A request is favored for a birthday only if it could start on one in an empty plan (the same week with no other call or backup), in any mode that it allows. That goes for first requests, later ones and backups. The order is: both favors, a birthday, a lost call, neither.
+- Birthdays go by the family's clock. A call is on the birthday if it starts on it. February 29 is kept on the 28th in other years. A clock that shows a time before 1970, or the last second of 9999 or later, shows no birthday.
 - Ties go to the request that's listed first, and then to the room that's listed first.
 - `spacing` only separates calls and backups between the same crew member and the same family.
 - A backup may use another room or mode than its call. Everyone is offered one backup before anyone is offered two.
