@@ -1,0 +1,78 @@
+// The owner's examples, in the week from Monday 2027-01-04.
+
+import homecall { Activity, Bandwidth, CrewMember, Family, Miss, Request, Room, Span, Week }
+
+const minute = 60
+const period = Span { start: 1_799_020_800, end: 1_799_020_800 + 7 * 86_400 }
+
+type Weekday = monday | tuesday | wednesday | thursday | friday
+
+fn at(day: Weekday, hour: Int, minutes: Int = 0) -> Int {
+  period.start + Int(day) * 86_400 + (hour * 60 + minutes) * minute
+}
+
+fn evening(day: Weekday) -> Span { Span { start: at(day, 18), end: at(day, 18, 30) } }
+
+// Each request is a crew member, and the evenings on which its own family is available. It's for 30
+// minutes in either mode. There's one room, and nothing else is in the way.
+fn week_of(requests: [(Size, List<Weekday>)]) -> Week {
+  member = CrewMember {
+    timeline: [Activity { span: period, kind: :free }],
+    last_call_was_lost: false,
+    last_spoke: 0,
+  }
+
+  Week {
+    period,
+    crew: List.filled(requests.size, member),
+    families: requests.map(((_, days)) => Family {
+      available: days.map(day => evening(day)),
+      utc_offset: 0,
+      clock_changes: [],
+      birthdays: [],
+    }),
+    requests: List.filled_by(requests.size, i => Request {
+      member: requests[i].0,
+      family: i,
+      seconds: 30 * minute,
+      preference: :video_or_voice,
+    }),
+    rooms: [Room { bookings: [] }],
+    coverage: [period],
+    outages: [],
+    bandwidth: [Bandwidth { span: period, kbps: 2000 }],
+    video_kbps: 1500,
+    voice_kbps: 64,
+    spacing: 0,
+  }
+}
+
+// Returns when each request's call starts, in the order of the requests.
+fn starts(week: Week) -> List<Int?> {
+  plan = homecall.plan(week)
+  List.filled_by(
+    week.requests.size,
+    i => plan.calls.first_where(call => call.request == i)?.span.start,
+  )
+}
+
+test "if a first family can't be reached, a crewmate moves for the next" {
+  week = week_of([(0, [:monday, :tuesday]), (0, [:wednesday]), (1, []), (1, [:monday])])
+  expect starts(week) == [at(:tuesday, 18), at(:wednesday, 18), none, at(:monday, 18)]
+  expect homecall.plan(week).misses == [Miss { request: 2, reason: :no_shared_time }]
+}
+
+test "if the room is booked for a first family's hours, a crewmate moves for the next" {
+  var week =
+    week_of([(0, [:monday, :tuesday]), (0, [:wednesday]), (1, [:thursday]), (1, [:monday])])
+  week.rooms[0].bookings = [evening(:thursday)]
+  expect starts(week) == [at(:tuesday, 18), at(:wednesday, 18), none, at(:monday, 18)]
+  expect homecall.plan(week).misses == [Miss { request: 2, reason: :no_room }]
+}
+
+test "a first request that's taken is still the first, so nobody moves for the next" {
+  week = week_of([(0, [:monday]), (1, [:tuesday, :wednesday]), (2, [:monday]), (2, [:tuesday])])
+  expect starts(week) == [at(:monday, 18), at(:tuesday, 18), none, none]
+  expect homecall.plan(week).misses
+    == [Miss { request: 2, reason: :taken }, Miss { request: 3, reason: :taken }]
+}
