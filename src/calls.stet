@@ -105,11 +105,14 @@ pub spec fn fits_nowhere(week: Week, calls: [Call], request: Int) -> Bool {
   every call: Call { call.request != request or not fits(week, calls, call) }
 }
 
-// No earlier request is from the same crew member.
+// It's the earliest of its crew member's requests that would fit in an empty plan.
 pub spec fn is_first(week: Week, request: Int) -> Bool {
-  0 <= request < week.requests.size and every earlier in 0..request {
-    week.requests[earlier].member != week.requests[request].member
-  }
+  0 <= request < week.requests.size
+    and not fits_nowhere(week, [], request)
+    and every earlier in 0..request {
+      week.requests[earlier].member != week.requests[request].member
+        or fits_nowhere(week, [], earlier)
+    }
 }
 
 // `backup` is a later try at the same request as one of `calls`.

@@ -297,11 +297,17 @@ pub fn quality(week: Week, call: Call) -> (Bool, Bool) {
   (is_birthday(week.families[call.family], call.span.start), call.mode == :video)
 }
 
-// Returns each crew member's first request, with the most favored first.
+// Returns the requests that would fit in an empty plan.
+pub fn possible_requests(week: Week) -> List<Size> {
+  List.filled_by(week.requests.size, i => Size(i)).filter(i => not places(week, [], i).is_empty())
+}
+
+// Returns the earliest possible request of each crew member, with the most favored first.
 pub fn first_requests(week: Week) -> List<Size> {
+  possible = possible_requests(week)
   var requests = List<Size>()
   for member in 0..week.crew.size {
-    if week.requests.find_where(request => request.member == member) is some(i) { requests.push(i) }
+    if possible.first_where(i => week.requests[i].member == member) is some(i) { requests.push(i) }
   }
 
   requests.sorted_by(request => rank(week, request))

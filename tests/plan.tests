@@ -2,8 +2,8 @@
 
 import homecall { Call, Reason, Week }
 import ./model {
-  backups_for, best_place, take_turns, can_all_fit, first_requests, places, quality, reason,
-  some_dated_week, some_tight_week, some_week,
+  backups_for, best_place, take_turns, can_all_fit, first_requests, places, possible_requests,
+  quality, reason, some_dated_week, some_tight_week, some_week,
 }
 
 fn has_call(calls: [Call], request: Size) -> Bool { calls.any(call => call.request == request) }
@@ -47,9 +47,7 @@ fn check_fairness(week: Week, calls: [Call]) {
 
   // If nobody has to move, the favored choose first, and each gets just what they chose.
   unmoved = take_turns(week, [], firsts)
-  if firsts.all(request => has_call(unmoved, request) or places(week, [], request).is_empty()) {
-    expect first_calls == unmoved
-  }
+  if firsts.all(request => has_call(unmoved, request)) { expect first_calls == unmoved }
 
   later = List.filled_by(week.requests.size, i => Size(i)).filter(i => not firsts.has(i))
   expect calls == take_turns(week, first_calls, later)
@@ -125,6 +123,20 @@ test "a lone request gets the earliest of its best places" (seed: u64) {
   var week = if each(false, true) { some_dated_week(seed) } else { some_week(seed) }
   week.requests.truncate(1)
   expect homecall.plan(week).calls.first() == best_place(week, places(week, [], 0))
+}
+
+// Plans the week with and without the requests that no plan could hold.
+fn check_impossible_requests(week: Week) {
+  possible = possible_requests(week)
+  without = homecall.plan(Week { ..week, requests: possible.map(i => week.requests[i]) })
+  plan = homecall.plan(week)
+  expect plan.calls == without.calls.map(call => Call { ..call, request: possible[call.request] })
+  expect plan.backups
+    == without.backups.map(call => Call { ..call, request: possible[call.request] })
+}
+
+test "asking for an impossible call changes nobody's calls or backups" (seed: u64) {
+  check_impossible_requests(if each(false, true) { some_dated_week(seed) } else { some_week(seed) })
 }
 
 test "the order of timelines, passes, outages and figures doesn't matter" (seed: u64) {
