@@ -1,7 +1,7 @@
 # Notes
 
 ## Open questions
-- **If a first request can't be met, should the next one count as first?** Here it doesn't, so no call moves for it. Its crew member may get no call, while someone who could have moved gets two.
+There are none.
 
 ## What must always hold
 1. No call or backup cuts into my sleep or work, or comes when my family isn't available by their own clock.
@@ -18,6 +18,7 @@
 12. In such a plan, my first call only misses a birthday or video if having it would cost someone their first call, or a more favored call its birthday or video.
 
 ## Other rules
+- A crew member's first request is the earliest of theirs in the list that would fit in an empty plan (the same week with no other call or backup). It's still their first if it's missed as `taken`. If none would fit, they have no first request.
 - A second call is one for a later request, whichever is earlier by the clock.
 - The caller lists the rooms, and may list just one.
 - A favored call may be moved off its birthday or dropped to voice so that another first request gets a call.
@@ -29,7 +30,7 @@
 - A call is never shortened, keeps one mode and one room throughout, and may start at any second.
 - An empty span is accepted, and has no effect.
 - A local hour that a clock change repeats is available both times, and one that it skips isn't available. Clock changes that are out of order are refused.
-- A request is favored for a birthday only if it could start on one in an empty plan (the same week with no other call or backup), in any mode that it allows. That goes for first requests, later ones and backups. The order is: both favors, a birthday, a lost call, neither.
+- A request is favored for a birthday only if it could start on one in an empty plan, in any mode that it allows. That goes for first requests, later ones and backups. The order is: both favors, a birthday, a lost call, neither.
 - Birthdays go by the family's clock. A call is on the birthday if it starts on it. February 29 is kept on the 28th in other years. A clock that shows a time before 1970, or the last second of 9999 or later, shows no birthday.
 - Ties go to the request that's listed first, and then to the room that's listed first.
 - `spacing` only separates calls and backups between the same crew member and the same family.

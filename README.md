@@ -74,7 +74,7 @@ hosts/c/planner.c is a fuller caller, which builds the same way, and hosts/c/pla
 
 ## How calls are chosen
 
-1. Each crew member's first request is settled before any other. Birthdays go first, then people whose last call was lost, and then the longest wait.
+1. Each crew member's first request is settled before any other. That's the earliest of theirs in the list that would fit in an empty plan. Birthdays go first, then people whose last call was lost, and then the longest wait.
 2. A request takes its best window: on the birthday if there is one, then video before voice, and then the earliest.
 3. If a first request finds no window, earlier calls are moved to make room, but never dropped for it. If those moves open a window for a more favored request that was turned down, it gets that window, even if a less favored one then loses its call.
 4. In order of favor, a first call that's off its birthday or on voice gets a better window, if the less favored calls can all be moved to allow it.
@@ -89,7 +89,7 @@ For every week that's accepted, and for calls and backups together:
 - Together they never exceed the spare bandwidth, at any second.
 - Each request has either one call or a miss, and a miss means that it fits nowhere beside the plan's calls. Its reason is the first thing that's in the way: shared time, the link, bandwidth, the rooms, and then other calls.
 
-About who gets what, where "favored" and "best" are as in steps 1 and 2 above:
+About who gets what, where "first", "favored" and "best" are as in steps 1 and 2 above:
 - A first request that got no call wouldn't fit anywhere, even if all later requests and all less favored first requests gave up their calls. That's with the more favored calls left where they are.
 - Once a first request is accepted, it only loses its call if a more favored request gains one. This is proved of the two steps that move calls, and not of the plan as a whole.
 - No first call could get onto a birthday or video by moving to time that the other first calls leave. So none misses those for the sake of a second call or a backup.

@@ -41,7 +41,7 @@ pub fn share(finder: Finder) -> List<Call> {
     if not is_first(week, call.request) { favor.is_fair_second(week, result[..i], call) }
   }
 
-  (first_requests, later_requests) = split_requests(finder.week)
+  (first_requests, later_requests) = split_requests(finder)
   order = turns.in_order(finder, first_requests)
   var calls = arrange(finder, order)
 
@@ -99,15 +99,23 @@ fn arrange(finder: Finder, requests: [Size]) -> List<Call> {
 }
 
 // Returns each crew member's first request, and then all the others.
-fn split_requests(week: Week) -> (List<Size>, List<Size>) {
+fn split_requests(finder: Finder) -> (List<Size>, List<Size>) {
+  spec week = finder.week
   claim every request in result.0 { is_first(week, request) }
   claim every request in result.1 { request < week.requests.size and not is_first(week, request) }
   claim every request in 0..week.requests.size { result.0.has(request) or result.1.has(request) }
 
   var first = List<Size>(), later = List<Size>()
-  for at, request in week.requests {
-    has_asked = week.requests[..at].any(earlier => earlier.member == request.member)
-    if has_asked { later.push(at) } else { first.push(at) }
+  requests = finder.week.requests
+  for at, request in requests {
+    invariant every earlier in first { earlier < at and is_first(week, earlier) }
+    invariant every earlier in 0..at {
+      fits_nowhere(week, [], earlier)
+        or any listed in first { requests[listed].member == requests[earlier].member }
+    }
+
+    has_first = first.any(earlier => requests[earlier].member == request.member)
+    if has_first or finder.best([], at) is none { later.push(at) } else { first.push(at) }
   }
 
   (first, later)
