@@ -14,8 +14,11 @@ pub spec fn is_birthday(week: Week, request: Int, time: Int) -> Bool {
     and week.families[week.requests[request].family].is_birthday(time)
 }
 
+// In an empty plan, the request's call could start on a birthday.
 pub spec fn has_birthday(week: Week, request: Int) -> Bool {
-  any time: Int { is_birthday(week, request, time) }
+  any call: Call {
+    call.request == request and fits(week, [], call) and is_birthday(week, request, call.span.start)
+  }
 }
 
 // Of two places for one request, `a` is on a birthday and `b` isn't, or else they're alike in that

@@ -1,7 +1,7 @@
 // Finds the windows where a request fits, given the calls that are already booked.
 
 import ./bandwidth
-import ./calls { Call, can_spare, clash, fits, is_allowed, load, rate }
+import ./calls { Call, can_spare, clash, fits, load, rate }
 import ./favor { has_birthday, is_better, is_birthday, is_preferred }
 import ./spans { Span, all_time, are_apart, covers }
 import ./week { Bandwidth, Mode, Request, Week }
@@ -34,27 +34,49 @@ fn Prospect.new(week: Week, request: Size) -> Prospect {
   Prospect { open, figures, birthdays }
 }
 
-pub type Finder { pub readonly week: read Week, prospects: List<Prospect> }
-  claim @prospects.size == @week.requests.size
+fn Prospect.is_birthday(self, time: spans.Time) -> Bool {
+  @birthdays.any(day => day.start <= time < day.end)
+}
+
+fn Prospect.can_start_on_birthday(self, week: Week, request: Size) -> Bool {
+  require request < week.requests.size
+  proved require @is_right(week, request)
+  claim result == has_birthday(week, request)
+
+  not @birthdays.is_empty()
+    and Mode.all.any(
+      mode => @options_in(week, [], request, all_time, mode)
+        .any(call => @is_birthday(call.span.start))
+    )
+}
+
+pub type Finder {
+  pub readonly week: read Week,
+  prospects: List<Prospect>,
+  birthday_favors: List<Bool>,
+}
+  claim @prospects.size == @week.requests.size and @birthday_favors.size == @week.requests.size
   claim every request, prospect in @prospects { prospect.is_right(@week, request) }
+  claim every request, is_favored in @birthday_favors { is_favored == has_birthday(@week, request) }
 
 pub fn Finder.new(week: Week) -> Finder {
   claim identical(result.week, week)
 
-  Finder {
-    week,
-    prospects: List.filled_by(week.requests.size, request => Prospect.new(week, request)),
-  }
+  prospects = List.filled_by(week.requests.size, request => Prospect.new(week, request))
+  birthday_favors = List.filled_by(
+    week.requests.size,
+    request => prospects[request].can_start_on_birthday(week, request),
+  )
+  Finder { week, prospects, birthday_favors }
 }
 
-// Whether the request's family has a birthday in the week.
+// Whether the request's call could start on a birthday, in an empty plan.
 pub fn Finder.has_birthday(self, request: Size) -> Bool {
   require request < @week.requests.size
 
   claim result == has_birthday(@week, request)
 
-  prove every day in @prospects[request].birthdays { is_birthday(@week, request, day.start) }
-  not @prospects[request].birthdays.is_empty()
+  @birthday_favors[request]
 }
 
 // Scores how far a call falls short of what was hoped for, so the lowest is the best. A voice call
@@ -64,8 +86,7 @@ pub fn Finder.shortfall(self, call: Call) -> u8 {
 
   claim result == exact_shortfall(@week, call)
 
-  is_on_birthday =
-    @prospects[call.request].birthdays.any(day => day.start <= call.span.start < day.end)
+  is_on_birthday = @prospects[call.request].is_birthday(call.span.start)
   misses_birthday = @has_birthday(call.request) and not is_on_birthday
   misses_video = call.mode is :voice and @week.requests[call.request].preference.allows(:video)
   (if misses_birthday { 2 } else { 0 }) + (if misses_video { 1 } else { 0 })
@@ -84,7 +105,7 @@ pub spec fn exact_shortfall(week: Week, call: Call) -> Int {
 pub proof fn lower_is_better(week: Week, a: Call, b: Call) {
   about exact_shortfall(week, a), exact_shortfall(week, b)
 
-  require a.request == b.request, is_allowed(week, a), is_allowed(week, b)
+  require a.request == b.request, fits(week, [], a), fits(week, [], b)
 
   claim is_better(week, a, b) == (exact_shortfall(week, a) < exact_shortfall(week, b))
 }
@@ -140,43 +161,53 @@ pub fn Finder.options(self, calls: [Call], request: Size, within: Span) -> List<
     }
   }
 
-  @options_in(calls, request, within, :video) + @options_in(calls, request, within, :voice)
+  prospect = @prospects[request]
+  prospect.options_in(@week, calls, request, within, :video)
+    + prospect.options_in(@week, calls, request, within, :voice)
 }
 
-fn Finder.options_in(self, calls: [Call], request: Size, within: Span, mode: Mode) -> List<Call> {
-  require request < @week.requests.size
-  claim every call in result { is_for(call, request, within) and fits(@week, calls, call) }
+fn Prospect.options_in(
+  self,
+  week: Week,
+  calls: [Call],
+  request: Size,
+  within: Span,
+  mode: Mode,
+) -> List<Call> {
+  require request < week.requests.size
+  proved require @is_right(week, request)
+  claim every call in result { is_for(call, request, within) and fits(week, calls, call) }
   claim every call: Call {
-    if is_for(call, request, within) and call.mode == mode and fits(@week, calls, call) {
-      is_matched(@week, call, result)
+    if is_for(call, request, within) and call.mode == mode and fits(week, calls, call) {
+      is_matched(week, call, result)
     }
   }
 
-  asked = @week.requests[request]
+  asked = week.requests[request]
   var options = List<Call>()
   if not asked.preference.allows(mode) { return options }
 
-  prospect = @prospects[request]
-  usable = within.shared(prospect.open, bandwidth.spare_time(@week, prospect.figures, calls, mode))
-  for room in 0..@week.rooms.size {
+  usable = within.shared(@open, bandwidth.spare_time(week, @figures, calls, mode))
+  for room in 0..week.rooms.size {
     invariant every call: Call {
       if is_for(call, request, within)
           and call.mode == mode
           and call.room < room
-          and fits(@week, calls, call) {
-        is_matched(@week, call, options)
+          and fits(week, calls, call) {
+        is_matched(week, call, options)
       }
     }
 
-    options.append(@options_in_room(calls, request, within, mode, room, usable))
+    options.append(@options_in_room(week, calls, request, within, mode, room, usable))
   }
 
   options
 }
 
 // `usable` is the time in `within` that would suit the call, if rooms and people were left aside.
-fn Finder.options_in_room(
+fn Prospect.options_in_room(
   self,
+  week: Week,
   calls: [Call],
   request: Size,
   within: Span,
@@ -184,30 +215,31 @@ fn Finder.options_in_room(
   room: Size,
   usable: [Span],
 ) -> List<Call> {
-  require request < @week.requests.size and room < @week.rooms.size
-  proved require @week.requests[request].preference.allows(mode)
+  require request < week.requests.size and room < week.rooms.size
+  proved require @is_right(week, request)
+  proved require week.requests[request].preference.allows(mode)
   proved require every time: Int {
     covers(usable, time)
       == (within.has(time)
-        and @week.can_both_talk(request, time)
-        and @week.has_link(time)
-        and can_spare(@week.bandwidth, load(@week, calls, time) + rate(@week, mode), time))
+        and week.can_both_talk(request, time)
+        and week.has_link(time)
+        and can_spare(week.bandwidth, load(week, calls, time) + rate(week, mode), time))
   }
 
-  claim every call in result { is_for(call, request, within) and fits(@week, calls, call) }
+  claim every call in result { is_for(call, request, within) and fits(week, calls, call) }
   claim every call: Call {
     if is_for(call, request, within)
         and call.mode == mode
         and call.room == room
-        and fits(@week, calls, call) {
-      is_matched(@week, call, result)
+        and fits(week, calls, call) {
+      is_matched(week, call, result)
     }
   }
 
-  asked = @week.requests[request]
-  taken = @week.rooms[room].bookings + held_against(@week, calls, request, room)
+  asked = week.requests[request]
+  taken = week.rooms[room].bookings + held_against(week, calls, request, room)
   windows = within.join(usable, taken)
-  places = placements(windows, asked.seconds, @prospects[request].birthdays)
+  places = placements(windows, asked.seconds, @birthdays)
   prove every span in places {
     span.has(span.start)
       and span.has(span.end - 1)

@@ -1,6 +1,8 @@
 // The owner's examples, in the week from Monday 2027-01-04.
 
-import homecall { Activity, Bandwidth, CrewMember, Family, Miss, Request, Room, Span, Week }
+import homecall {
+  Activity, Bandwidth, Birthday, CrewMember, Family, Miss, Request, Room, Span, Week,
+}
 
 const minute = 60
 const period = Span { start: 1_799_020_800, end: 1_799_020_800 + 7 * 86_400 }
@@ -75,4 +77,40 @@ test "a first request that's taken is still the first, so nobody moves for the n
   expect starts(week) == [at(:monday, 18), at(:tuesday, 18), none, none]
   expect homecall.plan(week).misses
     == [Miss { request: 2, reason: :taken }, Miss { request: 3, reason: :taken }]
+}
+
+// The first family has a birthday on Friday, and the second crew member's last call was lost.
+fn birthday_or_lost_call(first: [Weekday], second: [Weekday]) -> Week {
+  var week = week_of([(0, first), (1, second)])
+  week.families[0].birthdays = [Birthday { month: 1, day: 8 }]
+  week.crew[1].last_call_was_lost = true
+  week
+}
+
+test "a lost call beats a birthday on which the family isn't available" {
+  week = birthday_or_lost_call([:monday], [:monday])
+  expect starts(week) == [none, at(:monday, 18)]
+  expect homecall.plan(week).misses == [Miss { request: 0, reason: :taken }]
+}
+
+test "a lost call beats a birthday that an outage rules out" {
+  var week = birthday_or_lost_call([:monday, :friday], [:monday])
+  week.outages = [Span { start: at(:friday, 18, 10), end: at(:friday, 18, 11) }]
+  expect starts(week) == [none, at(:monday, 18)]
+  expect homecall.plan(week).misses == [Miss { request: 0, reason: :taken }]
+}
+
+test "a birthday that has a window beats a lost call" {
+  expect starts(birthday_or_lost_call([:friday], [:friday])) == [at(:friday, 18), none]
+}
+
+test "a birthday that only has bandwidth for voice counts if the request allows voice" {
+  var week = birthday_or_lost_call([:friday], [:friday])
+  week.bandwidth.push(Bandwidth { span: evening(:friday), kbps: 200 })
+  expect starts(week) == [at(:friday, 18), none]
+
+  week.families[0].available.push(evening(:monday))
+  week.families[1].available = [evening(:monday)]
+  week.requests[0].preference = :video_only
+  expect starts(week) == [none, at(:monday, 18)]
 }

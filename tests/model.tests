@@ -317,11 +317,8 @@ pub fn first_requests(week: Week) -> List<Size> {
 fn rank(week: Week, request: Size) -> (Bool, Bool, Int, Int) {
   asked = week.requests[request]
   (member, family) = (week.crew[asked.member], week.families[asked.family])
-  var has_birthday = false
-  for time in week.period.start..week.period.end {
-    has_birthday = has_birthday or is_birthday(family, time)
-  }
-
+  has_birthday = not family.birthdays.is_empty()
+    and places(week, [], request).any(place => is_birthday(family, place.span.start))
   (not has_birthday, not member.last_call_was_lost, member.last_spoke, request)
 }
 
