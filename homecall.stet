@@ -52,6 +52,9 @@ pub data Plan {
   backups: List<Call>,
   // The requests that got no call, in order.
   misses: List<Miss>,
+  // The positions of the first requests for which a search gave up, whether it sought a call or a
+  // better window. They're in order, and each is there once.
+  gave_up: List<Size>,
 }
 
 // Plans the week's calls. It keeps nothing, and the same week always gives the same plan.
@@ -113,6 +116,10 @@ export fn plan(week: Week) -> Plan {
     favor.is_fair_backup(week, result.calls, result.backups[..i], backup)
   }
 
+  // Searches are only listed for first requests, in order and each once.
+  claim every request in result.gave_up { is_first(week, request) }
+  claim rules.is_rising(result.gave_up)
+
   // The rest say what must never happen, without the rules' own definitions.
 
   // Nobody is woken up or called away from work.
@@ -146,8 +153,13 @@ export fn plan(week: Week) -> Plan {
   }
 
   finder = Finder.new(week)
-  calls = sharing.share(finder)
-  Plan { calls, backups: backups.hold(finder, calls), misses: misses.explain(finder, calls) }
+  sharing.Shares { calls, gave_up } = sharing.share(finder)
+  Plan {
+    calls,
+    backups: backups.hold(finder, calls),
+    misses: misses.explain(finder, calls),
+    gave_up,
+  }
 }
 
 // Returns the unbroken stretches of `period` in which a relay is in view and there's no outage, in

@@ -5,7 +5,8 @@ import ./week { Bandwidth, Week }
 // Returns each backup's request and when it starts.
 fn backups_in(week: Week) -> List<(Int, Int)> {
   finder = Finder.new(week)
-  hold(finder, sharing.share(finder)).map(backup => (Int(backup.request), Int(backup.span.start)))
+  hold(finder, sharing.share(finder).calls)
+    .map(backup => (Int(backup.request), Int(backup.span.start)))
 }
 
 test "a backup comes after its call, and keeps the spacing" {

@@ -115,6 +115,13 @@ pub spec fn is_first(week: Week, request: Int) -> Bool {
     }
 }
 
+// The positions are in order, and none is there twice.
+pub spec fn is_rising(requests: [Size]) -> Bool {
+  every j in 0..requests.size {
+    every i in 0..j { requests[i] < requests[j] }
+  }
+}
+
 // `backup` is a later try at the same request as one of `calls`.
 pub spec fn backs_up(backup: Call, calls: [Call]) -> Bool {
   any call in calls {

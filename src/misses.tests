@@ -4,7 +4,7 @@ import ./week { Bandwidth, Week }
 
 fn misses_in(week: Week) -> List<Miss> {
   finder = Finder.new(week)
-  explain(finder, sharing.share(finder))
+  explain(finder, sharing.share(finder).calls)
 }
 
 test "the reason is the first thing that's in the way" {

@@ -4,7 +4,7 @@
 import ./calls as rules { Call, are_safe, is_booked, is_sound }
 import ./favor { cannot_gain, has_no_better_place }
 import ./finder { Finder, exact_shortfall }
-import ./search { Need }
+import ./search { Limit, Need }
 import ./spans { all_time }
 import ./turns
 import ./week { Week }
@@ -23,7 +23,7 @@ type Attempt {
 // The request that has no call is pinned in each of its windows, and whoever was there looks for
 // another. If one of those finds none, it's pinned in its turn. Each request is only pinned in one
 // round, which copes with a large crew but can miss a way. So `rearrange` has the last word.
-pub fn make_room(finder: Finder, wanted: [Size], calls: [Call]) -> List<Call>? {
+pub fn make_room(finder: Finder, wanted: [Size], calls: [Call], edit limit: Limit) -> List<Call>? {
   spec week = finder.week
   proved require every request in wanted { request < week.requests.size }
   proved require is_sound(week, wanted, calls)
@@ -67,11 +67,11 @@ pub fn make_room(finder: Finder, wanted: [Size], calls: [Call]) -> List<Call>? {
   }
 
   newest = wanted.last() else panic("one of them has no call")
-  rearrange(finder, wanted, [], calls, Need { request: newest })
+  rearrange(finder, wanted, [], calls, Need { request: newest }, edit limit)
 }
 
 // Returns calls for all of `wanted` that meet `need` and leave `fixed` alone, or none if there's no
-// way or the search runs out of steps.
+// way or the search runs out of steps. If they run out, `limit` records the request of `need`.
 //
 // The search starts with `need` alone, and only takes in the requests that it leaves without a
 // place. The other calls in `before` fit around those.
@@ -81,6 +81,7 @@ pub fn rearrange(
   fixed: [Call],
   before: [Call],
   need: Need,
+  edit limit: Limit,
 ) -> List<Call>? {
   spec week = finder.week
   proved require every request in wanted { request < week.requests.size }
@@ -90,18 +91,20 @@ pub fn rearrange(
     is_sound(week, wanted, moved) and every request in wanted { is_booked(moved, request) }
   }
 
-  var needs: List<Need> = [need], steps_left: Size = search.max_steps
+  var needs: List<Need> = [need], steps_left = limit.steps
   while steps_left > 0 {
     decreases steps_left
 
     steps_left -= 1
-    pinned = try search.fit_together(finder, fixed, needs, edit steps_left)
+    found = search.fit_together(finder, fixed, needs, edit steps_left) catch _ { break }
+    pinned = try found
     moved = fit_around(finder, wanted, pinned, before)
     stuck = wanted.first_where(request => not moved.any(call => call.request == request))
       else return moved
     needs.push(Need { request: stuck })
   }
 
+  limit.reached_by.push(need.request)
   none
 }
 

@@ -8,13 +8,13 @@ import ./calls as rules {
 import ./favor { favored_over, is_favored, is_in_order }
 import ./finder { Finder }
 import ./moves
-import ./search { Need }
+import ./search { Limit, Need }
 import ./turns
 import ./week { Week }
 
 // Upgrades calls and admits requests, until any of `order` that has no call wouldn't fit even if
 // all the less favored ones gave theirs up. `order` has the most favored first.
-pub fn settle(finder: Finder, order: [Size], edit calls: List<Call>) {
+pub fn settle(finder: Finder, order: [Size], edit calls: List<Call>, edit limit: Limit) {
   spec week = finder.week
   proved require every request in order { request < week.requests.size }
   proved require is_in_order(week, order) and is_sound(week, order, calls)
@@ -30,7 +30,7 @@ pub fn settle(finder: Finder, order: [Size], edit calls: List<Call>) {
     decreases unserved(order, calls)
 
     spec before = calls
-    reclaim(finder, order, edit calls)
+    reclaim(finder, order, edit calls, edit limit)
 
     // This only finds a window if one of those searches ran out of steps.
     moves.upgrade(finder, order, edit calls)
@@ -55,7 +55,7 @@ spec fn only_gives_way(week: Week, before: [Call], after: [Call]) -> Bool {
 
 // Gives each call in turn its birthday or video, if the less favored calls can all be moved to
 // allow it.
-fn reclaim(finder: Finder, order: [Size], edit calls: List<Call>) {
+fn reclaim(finder: Finder, order: [Size], edit calls: List<Call>, edit limit: Limit) {
   spec week = finder.week
   proved require every request in order { request < week.requests.size }
   proved require is_sound(week, order, calls)
@@ -66,13 +66,19 @@ fn reclaim(finder: Finder, order: [Size], edit calls: List<Call>) {
   for request in served {
     invariant is_sound(week, served, calls) and every listed in served { is_booked(calls, listed) }
 
-    calls = improve(finder, served, calls, request) else continue
+    calls = improve(finder, served, calls, request, edit limit) else continue
   }
 }
 
 // Returns `calls` with the best place that `request` can have beside the more favored ones, or none
 // if no better one was found.
-fn improve(finder: Finder, served: [Size], calls: [Call], request: Size) -> List<Call>? {
+fn improve(
+  finder: Finder,
+  served: [Size],
+  calls: [Call],
+  request: Size,
+  edit limit: Limit,
+) -> List<Call>? {
   spec week = finder.week
   proved require every listed in served { listed < week.requests.size and is_booked(calls, listed) }
   proved require is_sound(week, served, calls) and served.has(request)
@@ -92,7 +98,8 @@ fn improve(finder: Finder, served: [Size], calls: [Call], request: Size) -> List
     // Nobody is moved if a free window is as good.
     if finder.shortfall(best_free) <= max_shortfall { return others + [best_free] }
 
-    moved = moves.rearrange(finder, served, favored, calls, Need { request, max_shortfall })
+    moved =
+      moves.rearrange(finder, served, favored, calls, Need { request, max_shortfall }, edit limit)
     if moved is not none { return moved }
   }
 

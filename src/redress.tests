@@ -13,7 +13,8 @@ fn settled(week: Week, given: [Int?]) -> List<Int?> {
   }
 
   order = List.filled_by(given.size, request => Size(request))
-  settle(finder, order, edit calls)
+  var limit = Limit {}
+  settle(finder, order, edit calls, edit limit)
   order.map(request => calls.first_where(call => call.request == request)?.span.start)
 }
 

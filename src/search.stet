@@ -12,14 +12,19 @@ import ./week { Mode, Week }
 // A step looks for one request's places. This many can try every order of seven calls in one room.
 pub const max_steps = 20_000
 
+// The steps that each search may take, and the requests for which one has run out of them.
+pub data Limit { steps: Size = max_steps, reached_by: List<Size> = [] }
+
+pub data OutOfSteps {}
+
 // A request that has to get a call. By default, any call will do.
 pub data Need { request: Size, max_shortfall: u8 = u8.max_value() }
 
 // Part of an arrangement. The calls that it still lacks will start no earlier than `reached`.
 type Draft { calls: List<Call>, reached: Time }
 
-// Returns `fixed` and calls for all of `needs`, or none if they don't fit together or the steps run
-// out.
+// Returns `fixed` and calls for all of `needs`, or none if they don't fit together. It fails if the
+// steps run out before it can tell.
 pub fn fit_together(
   finder: Finder,
   fixed: [Call],
@@ -29,7 +34,7 @@ pub fn fit_together(
   spec week = finder.week
   proved require every need in needs { need.request < week.requests.size }
   proved require are_safe(week, fixed) and are_for_different_requests(fixed)
-  claim if result is some(calls) { adds_safely(week, fixed, needs, calls) }
+  claim if succeeds and result is some(calls) { adds_safely(week, fixed, needs, calls) }
   claim steps_left <= old steps_left
 
   var drafts: List<Draft> = [Draft { calls: copy fixed, reached: 0 }]
@@ -39,7 +44,7 @@ pub fn fit_together(
 
     waiting = needs.filter(need => not draft.calls.any(call => call.request == need.request))
     if waiting.is_empty() { return draft.calls }
-    if steps_left < waiting.size { return none }
+    if steps_left < waiting.size { fail OutOfSteps {} }
     steps_left -= waiting.size
 
     for place in reverse draft.next_places(finder, waiting) {

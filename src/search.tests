@@ -17,7 +17,13 @@ test "a call may have to be in the middle of its window" {
 
 test "the search gives up when its steps run out" {
   expect searched(List.filled(3, [span(0, 30)]), 6).0 == [0, 10, 20]
-  expect searched(List.filled(3, [span(0, 30)]), 5).0 is none
+  expect searched(List.filled(3, [span(0, 30)]), 5) fails OutOfSteps {}
+}
+
+test "a search that finds no way with its very last step hasn't given up" {
+  (_, spare) = searched(List.filled(3, [span(0, 29)]), 100)
+  expect searched(List.filled(3, [span(0, 29)]), 100 - spare) == (none, 0)
+  expect searched(List.filled(3, [span(0, 29)]), 99 - spare) fails OutOfSteps {}
 }
 
 test "every order of seven calls in one room is tried, with steps to spare" {

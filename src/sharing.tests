@@ -5,7 +5,7 @@ import ./week { Bandwidth }
 
 // Returns when each request's call starts, in the order of the requests.
 fn starts(week: Week) -> List<Int?> {
-  calls = share(Finder.new(week))
+  calls = share(Finder.new(week)).calls
   List.filled_by(week.requests.size, i => calls.first_where(call => call.request == i)?.span.start)
 }
 
@@ -85,7 +85,7 @@ test "video gives way to voice if that's the only way for both to call" {
   var week = week_of([[span(0, 10)], [span(0, 10)]])
   week.rooms.push(week.rooms[0])
   week.bandwidth[0].kbps = 100
-  expect share(Finder.new(week)).map(call => call.mode) == [:voice, :voice]
+  expect share(Finder.new(week)).calls.map(call => call.mode) == [:voice, :voice]
 }
 
 test "a call takes the late end of its window, if the early end would spoil a birthday" {
@@ -173,4 +173,19 @@ test "seven first requests that only just fit in one room all get calls" {
   for seed in 0..300 {
     expect starts(packed_week(u64(seed))).all(start => start is not none)
   }
+}
+
+test "a request is listed if the search for its call gives up" {
+  week = week_of([[span(0, 10)], [span(0, 10)], [span(50, 60)]])
+  expect share(Finder.new(week), 1).gave_up == [1]
+  expect share(Finder.new(week)).gave_up.is_empty()
+}
+
+// Request 1 goes first, and searches twice: for its birthday with video, and then without.
+test "requests are listed in order and once each, if searches for better windows give up" {
+  var week = week_of([[span(50, 60)], [span(0, 10), span(86_400, 86_410)], [span(86_400, 86_410)]])
+  week.families[1].birthdays = [Birthday { month: 1, day: 2 }]
+  week.bandwidth.push(Bandwidth { span: span(0, 60), kbps: 10 })
+  shares = share(Finder.new(week), 1)
+  expect shares.calls.size == 3 and shares.gave_up == [0, 1]
 }

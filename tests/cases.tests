@@ -49,9 +49,10 @@ fn week_of(requests: [(Size, List<Weekday>)]) -> Week {
   }
 }
 
-// Returns when each request's call starts, in the order of the requests.
+// Returns when each request's call starts, in the order of the requests. No search may give up.
 fn starts(week: Week) -> List<Int?> {
   plan = homecall.plan(week)
+  expect plan.gave_up.is_empty()
   List.filled_by(
     week.requests.size,
     i => plan.calls.first_where(call => call.request == i)?.span.start,
@@ -113,4 +114,30 @@ test "a birthday that only has bandwidth for voice counts if the request allows 
   week.families[1].available = [evening(:monday)]
   week.requests[0].preference = :video_only
   expect starts(week) == [none, at(:monday, 18)]
+}
+
+// Each crew member asks for a call of one of `lengths`, in minutes, and every family has `hours`.
+fn crowded_week(lengths: [Int], hours: [Span]) -> Week {
+  var week = week_of(List.filled_by(lengths.size, member => (Size(member), List<Weekday>())))
+  for edit family in week.families { family.available = hours }
+  for i, length in lengths { week.requests[i].seconds = length * minute }
+  week
+}
+
+// They fit as 45 + 40 + 45, 40 + 30 + 25 and 35 + 30.
+test "eight calls that only just fit are all booked, or the plan says that it gave up" {
+  hours = [
+    Span { start: at(:monday, 18), end: at(:monday, 20, 10) },
+    Span { start: at(:monday, 20, 15), end: at(:monday, 21, 50) },
+    Span { start: at(:monday, 21, 55), end: at(:monday, 23) },
+  ]
+  plan = homecall.plan(crowded_week([35, 30, 25, 45, 40, 40, 45, 30], hours))
+  expect plan.misses.is_empty()
+    or (plan.misses == [Miss { request: 7, reason: :taken }] and plan.gave_up == [7])
+}
+
+test "seven calls that can't all fit don't make the search give up" {
+  hours = Span { start: at(:monday, 18), end: at(:monday, 21, 29) }
+  plan = homecall.plan(crowded_week(List.filled(7, 30), [hours]))
+  expect plan.misses == [Miss { request: 6, reason: :taken }] and plan.gave_up.is_empty()
 }

@@ -1,6 +1,8 @@
 // Checks whole plans against the model.
 
 import homecall { Call, Reason, Week }
+import /src/finder { Finder }
+import /src/sharing
 import ./model {
   backups_for, best_place, take_turns, can_all_fit, first_requests, places, possible_requests,
   quality, reason, some_dated_week, some_tight_week, some_week,
@@ -36,6 +38,10 @@ fn check_plan(week: Week) {
 
   expect plan.backups == backups_for(week, plan.calls)
   check_fairness(week, plan.calls)
+
+  // These weeks are small enough to search in full.
+  expect plan.gave_up.is_empty()
+  check_searches(week, plan.calls)
 }
 
 fn check_fairness(week: Week, calls: [Call]) {
@@ -64,8 +70,16 @@ fn check_fairness(week: Week, calls: [Call]) {
   for i, request in firsts {
     if has_call(calls, request) { continue }
     expect places(week, calls.filter(call => firsts[..i].has(call.request)), request).is_empty()
+  }
+}
 
-    // Nor could the more favored calls have been arranged in any way that leaves it a place.
+// Checks what has to hold if no search gave up.
+fn check_searches(week: Week, calls: [Call]) {
+  firsts = first_requests(week)
+
+  // A first request is only turned down if no arrangement of the more favored calls has room.
+  for i, request in firsts {
+    if has_call(calls, request) { continue }
     favored = firsts[..i].filter(other => has_call(calls, other))
     expect not can_all_fit(week, [], [request] + favored)
   }
@@ -108,6 +122,24 @@ test "a plan for a tight week agrees with the model" (seed: u64) {
 test "the plans for 5,000 fixed tight weeks agree with the model" {
   set_time_limit(120s)
   for seed in 0..5000 { check_plan(some_tight_week(u64(seed))) }
+}
+
+// Returns whether a search gave up.
+fn check_short_searches(week: Week, max_steps: Size) -> Bool {
+  shares = sharing.share(Finder.new(week), max_steps)
+  check_fairness(week, shares.calls)
+  if shares.gave_up.is_empty() { check_searches(week, shares.calls) }
+  not shares.gave_up.is_empty()
+}
+
+test "searches that have few steps find all that the model does, or say that they gave up" {
+  set_time_limit(120s)
+  var cut_short = 0
+  for seed in 0..3000 {
+    if check_short_searches(some_tight_week(u64(seed)), seed % 30) { cut_short += 1 }
+  }
+
+  expect 500 < cut_short < 2500
 }
 
 test "the fixed weeks give each of the five reasons" {
