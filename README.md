@@ -1,6 +1,6 @@
 # homecall
 
-A library for C that finds private times for a spacecraft's crew to call their families. You pass in the crew's timelines, relay coverage, spare bandwidth, the private rooms, and each family's hours and clock offsets. It returns calls, a backup time for each, and a reason for each request that didn't fit. It keeps no state and does no input or output, so the master schedule stays yours.
+A library for C that finds private times for a spacecraft's crew to call their families. You pass in the crew's timelines, relay coverage, spare bandwidth, the private rooms, and each family's hours and clock offsets. It returns calls, a backup time for each, a reason for each request that didn't fit, and a list of any that its search gave up on. It keeps no state and does no input or output, so the master schedule stays yours.
 
 ## Using it
 
@@ -81,6 +81,15 @@ hosts/c/planner.c is a fuller caller, which builds the same way, and hosts/c/pla
 5. Later requests get what's left, starting with whoever has the fewest calls.
 6. Each call gets a later backup time if one is left. Backups hold their rooms and bandwidth, so all of them can be used.
 
+## When a search gives up
+
+Finding an arrangement can take exponential time, so each search stops after 20,000 steps. That's enough to try every order of seven first requests in one room. The plan's `gave_up` lists the first requests for which a search stopped, by their positions in `requests`. The plan is safe to use either way.
+
+- **If the list is empty,** a first request that's `taken` has no room however the more favored first calls are arranged, and you can tell the family so.
+- **If a listed request has no call,** its reason is still `taken`, but that only means that no time was found. Look by hand before you tell the family that there's none.
+- **If a listed request has a call** that's off its birthday or on voice, there may be a better window for it.
+- What one request gets affects the others, so while the list isn't empty, a first request that isn't on it may have missed out too. Start with the listed ones.
+
 ## What's proved
 
 For every week that's accepted, and for calls and backups together:
@@ -116,7 +125,5 @@ These have only examples:
 - The C interface, including what happens to a heap, and the program at the top of this page.
 
 Input from C is checked at run time, on every call. Bad input aborts a plain form, and is refused by a `homecall_try_` form. A list's pointer and size aren't checked, so a wrong one can crash either form.
-
-A search for an arrangement gives up after 20,000 steps. That's enough to try every order of seven first requests in one room. With more of them in each other's way, or more rooms, it may turn one down as `taken` although some arrangement had room. A search that gives up may also leave a less favored call with the better window. The plan doesn't say when one has.
 
 hosts/c/large.c times it. Its week for 7 crew takes a few milliseconds, its overbooked one for 13 under 0.1 s, and its overbooked one for 40 about 7 s. Other weeks for 13 have taken 1 s. Time grows with the cube of the period's length, so plan a long one in parts: a year of weekly calls for 7 takes 3 s, and six months of daily ones 40 s.

@@ -27,5 +27,13 @@ compile hosts/c/planner.c
 dist/planner > dist/planner.txt
 diff hosts/c/planner.expected dist/planner.txt
 
+compile hosts/c/planner_gave_up.c
+dist/planner_gave_up > dist/planner_gave_up.txt
+diff - dist/planner_gave_up.txt <<'END'
+The search gave up on these requests, so check them by hand:
+  request 0, from Amara to Honolulu
+  request 2, from Lucia to Houston
+END
+
 compile hosts/c/large.c
 dist/large

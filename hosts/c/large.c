@@ -91,8 +91,9 @@ int main(void) {
     homecall_Week week = make_week(scenarios[i]);  // This is left for the process's end to free.
     clock_t began = clock();
     homecall_Plan plan = homecall_plan(&week);
-    printf("%s: %zu calls, %zu backups and %zu misses in %.0f ms\n", scenarios[i].name, plan.calls.size,
-      plan.backups.size, plan.misses.size, 1000.0 * (clock() - began) / CLOCKS_PER_SEC);
+    printf("%s: %zu calls, %zu backups, %zu misses and %zu given up on in %.0f ms\n", scenarios[i].name,
+      plan.calls.size, plan.backups.size, plan.misses.size, plan.gave_up.size,
+      1000.0 * (clock() - began) / CLOCKS_PER_SEC);
     fflush(stdout);
     if (!is_sound(&week, &plan)) return 1;
     homecall_drop_Plan(&plan);

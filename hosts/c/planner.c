@@ -58,6 +58,13 @@ static void print_plan(const homecall_Week *week, const homecall_Plan *plan) {
     homecall_Request request = week->requests.data[miss.request];
     printf("%s can't call %s: %s\n", crew_names[request.member], family_names[request.family], reasons[miss.reason]);
   }
+
+  if (plan->gave_up.size > 0) puts("The search gave up on these requests, so check them by hand:");
+  for (size_t i = 0; i < plan->gave_up.size; i++) {
+    int64_t position = plan->gave_up.data[i];
+    homecall_Request request = week->requests.data[position];
+    printf("  request %lld, from %s to %s\n", (long long)position, crew_names[request.member], family_names[request.family]);
+  }
 }
 
 int main(void) {

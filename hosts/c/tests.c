@@ -50,6 +50,7 @@ static void test_a_plan(void) {
   homecall_Call call = plan.calls.data[0];
   EXPECT(call.span.start == 29000 && call.span.end == 30200 && call.mode == homecall_Mode_video);
   EXPECT(plan.backups.size == 1 && plan.backups.data[0].span.start == 30200);
+  EXPECT(plan.gave_up.size == 0);
   homecall_drop_Plan(&plan);
 }
 
@@ -59,6 +60,27 @@ static void test_a_miss(void) {
   homecall_Plan plan = homecall_plan(&no_relays);
   EXPECT(plan.calls.size == 0 && plan.backups.size == 0 && plan.misses.size == 1);
   EXPECT(plan.misses.data[0].request == 0 && plan.misses.data[0].reason == homecall_Reason_no_link);
+  homecall_drop_Plan(&plan);
+}
+
+// Twenty calls of different lengths are a second too long for their window, in any order.
+static void test_a_search_that_gives_up(void) {
+  homecall_CrewMember many[20];
+  homecall_Request asked[20];
+  homecall_Span window[] = {{30000, 30000 - 1}};
+  for (int i = 0; i < 20; i++) {
+    many[i] = crew[0];
+    asked[i] = (homecall_Request){.member = i, .seconds = 100 + i};
+    window[0].end += asked[i].seconds;
+  }
+
+  homecall_Week crowded = week;
+  crowded.crew = (homecall_CrewMemberList)LIST(many);
+  crowded.requests = (homecall_RequestList)LIST(asked);
+  crowded.coverage = (homecall_SpanList)LIST(window);
+  homecall_Plan plan = homecall_plan(&crowded);
+  EXPECT(plan.misses.size == 1 && plan.misses.data[0].reason == homecall_Reason_taken);
+  EXPECT(plan.gave_up.size == 1 && plan.gave_up.data[0] == 19);
   homecall_drop_Plan(&plan);
 }
 
@@ -177,6 +199,7 @@ int main(void) {
   test_bad_input();
   test_a_plan();
   test_a_miss();
+  test_a_search_that_gives_up();
   test_a_week_with_nothing_in_it();
   test_usable_coverage();
 }
