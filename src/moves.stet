@@ -67,29 +67,34 @@ pub fn make_room(finder: Finder, wanted: [Size], calls: [Call], edit limit: Limi
   }
 
   newest = wanted.last() else panic("one of them has no call")
-  rearrange(finder, wanted, [], calls, Need { request: newest }, edit limit)
+  rearrange(finder, wanted, calls, Need { request: newest }, edit limit)
 }
 
-// Returns calls for all of `wanted` that meet `need` and leave `fixed` alone, or none if there's no
-// way or the search runs out of steps. If they run out, `limit` records the request of `need`.
+// Returns calls for all of `wanted` that meet `need`, or none if there's no way or the search runs
+// out of steps. If they run out, `limit` records the request of `need`. The calls in `fixed` are
+// left alone, and those in `protected` may move, but not to anything worse.
 //
-// The search starts with `need` alone, and only takes in the requests that it leaves without a
-// place. The other calls in `before` fit around those.
+// The search starts with `need` alone, and only takes in the requests that it leaves without a good
+// enough place. The other calls in `before` fit around those.
 pub fn rearrange(
   finder: Finder,
   wanted: [Size],
-  fixed: [Call],
   before: [Call],
   need: Need,
   edit limit: Limit,
+  fixed: [Call] = [],
+  protected: [Call] = [],
 ) -> List<Call>? {
   spec week = finder.week
   proved require every request in wanted { request < week.requests.size }
   proved require is_sound(week, wanted, fixed) and is_sound(week, wanted, before)
-  proved require wanted.has(need.request)
+  proved require is_sound(week, wanted, protected) and wanted.has(need.request)
   claim if result is some(moved) {
     is_sound(week, wanted, moved) and every request in wanted { is_booked(moved, request) }
   }
+
+  claim if result is some(moved) { are_no_worse(week, fixed, moved) }
+  claim if result is some(moved) { are_no_worse(week, protected, moved) }
 
   var needs: List<Need> = [need], steps_left = limit.steps
   while steps_left > 0 {
@@ -97,15 +102,44 @@ pub fn rearrange(
 
     steps_left -= 1
     found = search.fit_together(finder, fixed, needs, edit steps_left) catch _ { break }
-    pinned = try found
-    moved = fit_around(finder, wanted, pinned, before)
-    stuck = wanted.first_where(request => not moved.any(call => call.request == request))
-      else return moved
-    needs.push(Need { request: stuck })
+    moved = fit_around(finder, wanted, try found, before)
+    needs.push(find_unmet(finder, wanted, protected, moved) else return moved)
   }
 
   limit.reached_by.push(need.request)
   none
+}
+
+// Returns the need of a request that `moved` leaves with no call, or with a worse one than it has
+// in `protected`.
+fn find_unmet(finder: Finder, wanted: [Size], protected: [Call], moved: [Call]) -> Need? {
+  spec week = finder.week
+  proved require is_sound(week, wanted, protected) and is_sound(week, wanted, moved)
+  claim if result is some(need) { wanted.has(need.request) }
+  claim if result is none {
+    are_no_worse(week, protected, moved) and every request in wanted { is_booked(moved, request) }
+  }
+
+  for was in protected {
+    max_shortfall = finder.shortfall(was)
+    if not moved.any(
+      call => call.request == was.request and finder.shortfall(call) <= max_shortfall
+    ) {
+      return Need { request: was.request, max_shortfall }
+    }
+  }
+
+  request = try wanted.first_where(request => not moved.any(call => call.request == request))
+  Need { request }
+}
+
+// Each of `before` has a call in `after` that's at least as good.
+pub spec fn are_no_worse(week: Week, before: [Call], after: [Call]) -> Bool {
+  every was in before {
+    any call in after {
+      call.request == was.request and exact_shortfall(week, call) <= exact_shortfall(week, was)
+    }
+  }
 }
 
 // Moves calls into better windows that other moves have left empty, until none can gain.

@@ -53,8 +53,8 @@ spec fn only_gives_way(week: Week, before: [Call], after: [Call]) -> Bool {
   }
 }
 
-// Gives each call in turn its birthday or video, if the less favored calls can all be moved to
-// allow it.
+// Gives each call in turn its birthday or video, if the other calls can be moved to allow it at no
+// loss to the more favored ones.
 fn reclaim(finder: Finder, order: [Size], edit calls: List<Call>, edit limit: Limit) {
   spec week = finder.week
   proved require every request in order { request < week.requests.size }
@@ -70,8 +70,8 @@ fn reclaim(finder: Finder, order: [Size], edit calls: List<Call>, edit limit: Li
   }
 }
 
-// Returns `calls` with the best place that `request` can have beside the more favored ones, or none
-// if no better one was found.
+// Returns `calls` with the best place that `request` can have at no loss to the more favored ones,
+// or none if no better one was found.
 fn improve(
   finder: Finder,
   served: [Size],
@@ -86,6 +86,10 @@ fn improve(
     is_sound(week, served, moved) and every listed in served { is_booked(moved, listed) }
   }
 
+  claim if result is some(moved) {
+    moves.are_no_worse(week, favored_over(week, calls, request), moved)
+  }
+
   at = calls.find_where(call => call.request == request) else panic("it has a call")
   others = calls[..at] + calls[at + 1..]
   best_free = finder.best(others, request) else panic("it fits where it is")
@@ -98,8 +102,13 @@ fn improve(
     // Nobody is moved if a free window is as good.
     if finder.shortfall(best_free) <= max_shortfall { return others + [best_free] }
 
-    moved =
-      moves.rearrange(finder, served, favored, calls, Need { request, max_shortfall }, edit limit)
+    // The more favored calls only move if it isn't enough for the others to.
+    need = Need { request, max_shortfall }
+    var moved = moves.rearrange(finder, served, calls, need, edit limit, fixed: favored)
+    if moved is none and not favored.is_empty() {
+      moved = moves.rearrange(finder, served, calls, need, edit limit, protected: favored)
+    }
+
     if moved is not none { return moved }
   }
 

@@ -54,3 +54,13 @@ test "a call takes video from a less favored one, unless that would be lost" {
 test "a call takes a free video window before someone else's" {
   expect settled(late_video([[span(0, 30)], [span(0, 20)]]), [0, 10]) == [20, 10]
 }
+
+test "a less favored call moves before a more favored one does" {
+  week = late_video([[span(10, 20), span(50, 60)], [span(0, 30)], [span(20, 30), span(60, 70)]])
+  expect settled(week, [10, 0, 20]) == [10, 20, 60]
+}
+
+test "a more favored call can take a less favored one's video, to keep its own as it moves" {
+  week = late_video([[span(10, 30)], [span(0, 20)], [span(0, 10), span(20, 30)]])
+  expect settled(week, [10, 0, 20]) == [20, 10, 0]
+}

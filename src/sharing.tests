@@ -189,3 +189,10 @@ test "requests are listed in order and once each, if searches for better windows
   shares = share(Finder.new(week), 1)
   expect shares.calls.size == 3 and shares.gave_up == [0, 1]
 }
+
+test "no call moves so that a later request has video" {
+  var week = week_of([[span(10, 30)], [span(50, 60)], [span(0, 20)]])
+  week.requests[2].member = 1
+  week.bandwidth.push(Bandwidth { span: span(0, 10), kbps: 10 })
+  expect starts(week) == [10, 50, 0]
+}

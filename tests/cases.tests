@@ -1,7 +1,7 @@
 // The owner's examples, in the week from Monday 2027-01-04.
 
 import homecall {
-  Activity, Bandwidth, Birthday, CrewMember, Family, Miss, Request, Room, Span, Week,
+  Activity, Bandwidth, Birthday, CrewMember, Family, Miss, Mode, Request, Room, Span, Week,
 }
 
 const minute = 60
@@ -114,6 +114,30 @@ test "a birthday that only has bandwidth for voice counts if the request allows 
   week.families[1].available = [evening(:monday)]
   week.requests[0].preference = :video_only
   expect starts(week) == [none, at(:monday, 18)]
+}
+
+fn modes(week: Week) -> List<Mode> {
+  homecall.plan(week).calls.sorted_by(call => call.request).map(call => call.mode)
+}
+
+test "a favored call moves so that another has video, unless it would lose its own" {
+  var week = week_of([(0, [:tuesday, :wednesday]), (1, [:monday, :tuesday])])
+  week.crew[0].last_call_was_lost = true
+  week.bandwidth.push(Bandwidth { span: evening(:monday), kbps: 200 })
+  expect starts(week) == [at(:wednesday, 18), at(:tuesday, 18)]
+  expect modes(week) == [:video, :video]
+
+  week.bandwidth.push(Bandwidth { span: evening(:wednesday), kbps: 200 })
+  expect starts(week) == [at(:tuesday, 18), at(:monday, 18)]
+  expect modes(week) == [:video, :voice]
+}
+
+test "a birthday call moves later in the day so that another has the birthday too" {
+  var week = week_of([(0, []), (1, [:monday, :tuesday])])
+  week.families[0].available = [Span { start: at(:tuesday, 18), end: at(:tuesday, 19) }]
+  for edit family in week.families { family.birthdays = [Birthday { month: 1, day: 5 }] }
+  expect starts(week) == [at(:tuesday, 18, 30), at(:tuesday, 18)]
+  expect homecall.plan(week).backups.is_empty()
 }
 
 // Each crew member asks for a call of one of `lengths`, in minutes, and every family has `hours`.

@@ -362,9 +362,21 @@ pub fn backups_for(week: Week, calls: [Call]) -> List<Call> {
   backups
 }
 
-// Tries every arrangement, to see whether all of `requests` can be added to `calls`.
-pub fn can_all_fit(week: Week, calls: [Call], requests: [Size]) -> Bool {
+// Tries every arrangement, to see whether all of `requests` can be added to `calls`. One that has a
+// call in `favored` has to keep that call's birthday and video.
+pub fn can_all_fit(week: Week, calls: [Call], requests: [Size], favored: [Call] = []) -> Bool {
   request = requests.first() else return true
-  requests.all(other => not places(week, calls, other).is_empty())
-    and places(week, calls, request).any(call => can_all_fit(week, calls + [call], requests[1..]))
+  requests.all(other => not places_at_no_loss(week, calls, other, favored).is_empty())
+    and places_at_no_loss(week, calls, request, favored)
+      .any(call => can_all_fit(week, calls + [call], requests[1..], favored))
+}
+
+fn places_at_no_loss(week: Week, calls: [Call], request: Size, favored: [Call]) -> List<Call> {
+  found = places(week, calls, request)
+  was = favored.first_where(call => call.request == request) else return found
+  (had_birthday, had_video) = quality(week, was)
+  found.filter(place => {
+    (has_birthday, has_video) = quality(week, place)
+    (has_birthday or not had_birthday) and (has_video or not had_video)
+  })
 }

@@ -51,9 +51,15 @@ fn check_fairness(week: Week, calls: [Call]) {
     expect places(week, first_calls, request).is_empty()
   }
 
-  // If nobody has to move, the favored choose first, and each gets just what they chose.
+  // If nobody has to move, the favored choose first, and each gets just what they chose. Calls
+  // only move so that someone gets a call, a birthday or video.
   unmoved = take_turns(week, [], firsts)
-  if firsts.all(request => has_call(unmoved, request)) { expect first_calls == unmoved }
+  has_gain = first_calls.any(
+    call => unmoved.any(
+      was => was.request == call.request and quality(week, was) < quality(week, call)
+    )
+  )
+  if unmoved.size == firsts.size and not has_gain { expect first_calls == unmoved }
 
   later = List.filled_by(week.requests.size, i => Size(i)).filter(i => not firsts.has(i))
   expect calls == take_turns(week, first_calls, later)
@@ -84,14 +90,14 @@ fn check_searches(week: Week, calls: [Call]) {
     expect not can_all_fit(week, [], [request] + favored)
   }
 
-  // A first call only misses a birthday or video for less favored ones if one of them would
-  // otherwise have no call at all.
+  // A first call only misses a birthday or video if having it would cost someone their first call,
+  // or a more favored call its birthday or video.
   served = firsts.filter_map(request => calls.first_where(call => call.request == request))
   for i, call in served {
-    less_favored = served[i + 1..].map(other => other.request)
-    better = places(week, served[..i], call.request)
-      .filter(place => quality(week, place) > quality(week, call))
-    expect better.all(place => not can_all_fit(week, served[..i] + [place], less_favored))
+    others = (served[..i] + served[i + 1..]).map(other => other.request)
+    better =
+      places(week, [], call.request).filter(place => quality(week, place) > quality(week, call))
+    expect better.all(place => not can_all_fit(week, [place], others, served[..i]))
   }
 }
 
