@@ -77,7 +77,7 @@ hosts/c/planner.c is a fuller caller, which builds the same way, and hosts/c/pla
 1. Each crew member's first request is settled before any other. That's the earliest of theirs in the list that would fit in an empty plan. Birthdays go first, then people whose last call was lost, and then the longest wait. A birthday only counts if the call could start on it in an empty plan.
 2. A request takes its best window: on the birthday if there is one, then video before voice, and then the earliest.
 3. If a first request finds no window, earlier calls are moved to make room, but never dropped for it. If those moves open a window for a more favored request that was turned down, it gets that window, even if a less favored one then loses its call.
-4. In order of favor, a first call that's off its birthday or on voice gets a better window, if the other first calls can be moved to allow it and no more favored one loses its own birthday or video. A more favored call only moves if moving the less favored ones isn't enough, and that can cost it its backup.
+4. In order of favor, a first call that's off its birthday or on voice gets a better window, if the other first calls can be moved to allow it and no more favored one loses its own birthday or video. A more favored call only moves if moving the less favored ones isn't enough, and that can cost it its backup. Calls that aren't in the way stay put.
 5. Later requests get what's left, starting with whoever has the fewest calls. No call moves for one, or for a backup.
 6. Each call gets a later backup time if one is left. Backups hold their rooms and bandwidth, so all of them can be used.
 

@@ -1,5 +1,5 @@
-// Gives favored requests what moves have cost them. A call that was moved may have missed a good
-// window that a less favored one holds. And the search for moves can give up on fitting a request
+// Gives first requests what they're due once all have had a turn. A call may have missed a good
+// window that another could do without. And the search for moves can give up on fitting a request
 // in, and then come upon a way while it makes room for a less favored one.
 
 import ./calls as rules {
@@ -10,6 +10,7 @@ import ./finder { Finder }
 import ./moves
 import ./search { Limit, Need }
 import ./turns
+import ./undo
 import ./week { Week }
 
 // Upgrades calls and admits requests, until any of `order` that has no call wouldn't fit even if
@@ -34,7 +35,7 @@ pub fn settle(finder: Finder, order: [Size], edit calls: List<Call>, edit limit:
 
     // This only finds a window if one of those searches ran out of steps.
     moves.upgrade(finder, order, edit calls)
-    prove only_gives_way(week, old calls, calls)
+    proof moving_costs_no_call(week, old calls, before, calls)
     place = find_passed_over(finder, order, calls) else return
     admitted = admit(finder, order, calls, place)
     proof giving_way_adds_up(week, old calls, calls, admitted, place.request)
@@ -63,11 +64,16 @@ fn reclaim(finder: Finder, order: [Size], edit calls: List<Call>, edit limit: Li
   claim every request: Int { is_booked(calls, request) == is_booked(old calls, request) }
 
   served = order.filter(request => calls.any(call => call.request == request))
+  settled = calls
   for request in served {
     invariant is_sound(week, served, calls) and every listed in served { is_booked(calls, listed) }
 
-    calls = improve(finder, served, calls, request, edit limit) else continue
+    moved = improve(finder, served, calls, request, edit limit) else continue
+    calls = undo.put_back(finder, served, calls, moved)
   }
+
+  // A call may have made way for one that has since moved on.
+  calls = undo.put_back(finder, served, settled, calls)
 }
 
 // Returns `calls` with the best place that `request` can have at no loss to the more favored ones,
@@ -100,7 +106,10 @@ fn improve(
   proof favor.fewer_calls_are_no_obstacle(week, calls, request)
   for max_shortfall in 0..finder.shortfall(calls[at]) {
     // Nobody is moved if a free window is as good.
-    if finder.shortfall(best_free) <= max_shortfall { return others + [best_free] }
+    if finder.shortfall(best_free) <= max_shortfall {
+      prove every call in favored { (others + [best_free]).has(call) }
+      return others + [best_free]
+    }
 
     // The more favored calls only move if it isn't enough for the others to.
     need = Need { request, max_shortfall }
@@ -170,6 +179,15 @@ fn calls_above(finder: Finder, calls: [Call], request: Size) -> List<Call> {
   claim result == favored_over(finder.week, calls, request)
 
   calls.filter(call => turns.outranks(finder, call.request, request))
+}
+
+// Moving calls keeps that rule, if the same requests have them.
+proof fn moving_costs_no_call(week: Week, start: [Call], before: [Call], after: [Call]) {
+  require only_gives_way(week, start, before)
+  require every request: Int { is_booked(after, request) == is_booked(before, request) }
+  claim only_gives_way(week, start, after)
+
+  prove every call in before { is_booked(after, call.request) }
 }
 
 // Admitting one more request keeps that rule, counted from the start.

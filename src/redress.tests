@@ -1,10 +1,10 @@
 import ./helpers { span, week_of }
 import ./spans { Span }
-import ./week { Bandwidth }
+import ./week { Bandwidth, Room }
 
-// Books each request that has a time in `given`, and returns when each call starts once that's
-// settled. The requests are listed with the most favored first.
-fn settled(week: Week, given: [Int?]) -> List<Int?> {
+// Books each request that has a time in `given`, and returns each one's call once that's settled.
+// The requests are listed with the most favored first.
+fn settled_calls(week: Week, given: [Int?]) -> List<Call?> {
   finder = Finder.new(week)
   var calls = List<Call>()
   for request, booked in given {
@@ -15,7 +15,12 @@ fn settled(week: Week, given: [Int?]) -> List<Int?> {
   order = List.filled_by(given.size, request => Size(request))
   var limit = Limit {}
   settle(finder, order, edit calls, edit limit)
-  order.map(request => calls.first_where(call => call.request == request)?.span.start)
+  order.map(request => calls.first_where(call => call.request == request))
+}
+
+// Returns when each of those calls starts.
+fn settled(week: Week, given: [Int?]) -> List<Int?> {
+  settled_calls(week, given).map(call => call?.span.start)
 }
 
 test "a request that fits beside all the calls costs nobody theirs" {
@@ -63,4 +68,13 @@ test "a less favored call moves before a more favored one does" {
 test "a more favored call can take a less favored one's video, to keep its own as it moves" {
   week = late_video([[span(10, 30)], [span(0, 20)], [span(0, 10), span(20, 30)]])
   expect settled(week, [10, 0, 20]) == [20, 10, 0]
+}
+
+// Request 1 gains video in the second room. Then request 0 leaves the first, for request 2.
+test "a call that has gained keeps its room when others move" {
+  var week = late_video([[span(15, 25), span(50, 60)], [span(0, 20)], [span(0, 10), span(20, 30)]])
+  week.rooms.push(Room { bookings: [span(20, 30)] })
+  week.bandwidth[1].kbps = 20
+  expect settled(week, [15, 0, 0]) == [50, 10, 20]
+  expect settled_calls(week, [15, 0, 0]).map(call => call?.room) == [0, 1, 0]
 }

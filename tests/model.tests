@@ -380,3 +380,20 @@ fn places_at_no_loss(week: Week, calls: [Call], request: Size, favored: [Call]) 
     (has_birthday or not had_birthday) and (has_video or not had_video)
   })
 }
+
+// Tries every set of the calls that have moved since `before`, to see whether they could return
+// together at no loss.
+pub fn can_any_go_back(week: Week, before: [Call], calls: [Call]) -> Bool {
+  var sets: List<List<Call>> = [[]]
+  for call in calls {
+    was = before.first_where(was => was.request == call.request) else panic("it had a call")
+    if was != call and quality(week, was) >= quality(week, call) {
+      sets.append(sets.map(set => set + [was]))
+    }
+  }
+
+  sets[1..].any(set => {
+    tried = set + calls.filter(call => set.all(was => was.request != call.request))
+    set.all(was => places(week, tried.filter(call => call != was), was.request).has(was))
+  })
+}

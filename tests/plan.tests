@@ -4,8 +4,8 @@ import homecall { Call, Reason, Week }
 import /src/finder { Finder }
 import /src/sharing
 import ./model {
-  backups_for, best_place, take_turns, can_all_fit, first_requests, places, possible_requests,
-  quality, reason, some_dated_week, some_tight_week, some_week,
+  backups_for, best_place, take_turns, can_all_fit, can_any_go_back, first_requests, places,
+  possible_requests, quality, reason, some_dated_week, some_tight_week, some_week,
 }
 
 fn has_call(calls: [Call], request: Size) -> Bool { calls.any(call => call.request == request) }
@@ -99,6 +99,10 @@ fn check_searches(week: Week, calls: [Call]) {
       places(week, [], call.request).filter(place => quality(week, place) > quality(week, call))
     expect better.all(place => not can_all_fit(week, [place], others, served[..i]))
   }
+
+  // Calls that aren't in the way of that stay put.
+  unmoved = take_turns(week, [], firsts)
+  if unmoved.size == firsts.size { expect not can_any_go_back(week, unmoved, served) }
 }
 
 test "a plan agrees with the model" (seed: u64) { check_plan(some_week(seed)) }
@@ -110,6 +114,10 @@ test "the plans for 3,000 fixed weeks agree with the model" {
 
 test "the plan for a week that once passed over a favored request agrees with the model" {
   check_plan(some_week(92_557))
+}
+
+test "the plan for a week in which a call makes way for one that moves on agrees with the model" {
+  check_plan(some_tight_week(12_189))
 }
 
 test "a plan on any date and in any time zones agrees with the model" (seed: u64) {
@@ -128,6 +136,16 @@ test "a plan for a tight week agrees with the model" (seed: u64) {
 test "the plans for 5,000 fixed tight weeks agree with the model" {
   set_time_limit(120s)
   for seed in 0..5000 { check_plan(some_tight_week(u64(seed))) }
+}
+
+// In the last week, a call is kept from going back by one that doesn't go back itself.
+test "the plans for fixed tight weeks with two more rooms agree with the model" {
+  set_time_limit(120s)
+  for seed in List.filled_by(1000, i => i) + [52_486] {
+    var week = some_tight_week(u64(seed))
+    week.rooms.append([week.rooms[0], week.rooms[0]])
+    check_plan(week)
+  }
 }
 
 // Returns whether a search gave up.
