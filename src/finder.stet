@@ -8,20 +8,32 @@ import ./week { Bandwidth, Mode, Request, Week }
 
 // What's worked out once for a request, since the search asks about it many times.
 type Prospect {
-  // When both ends can talk and the link is up.
-  open: List<Span>,
-  // The bandwidth figures for that time, which is usually a small part of the week.
+  // When both ends can talk and the link could carry their call alone, in each mode.
+  video_time: List<Span>,
+  voice_time: List<Span>,
+  // The bandwidth figures for when they can talk, which is usually a small part of the week.
   figures: List<Bandwidth>,
   birthdays: List<Span>,
 }
 
 spec fn Prospect.is_right(self, week: Week, request: Int) -> Bool {
-  bandwidth.agree(@figures, week.bandwidth, @open)
+  (every time: Int {
+    covers(@video_time, time) == is_usable(week, [], request, :video, time)
+  })
     and (every time: Int {
-      covers(@open, time) == (week.can_both_talk(request, time) and week.has_link(time))
+      covers(@voice_time, time) == is_usable(week, [], request, :voice, time)
     })
+    and bandwidth.agree(@figures, week.bandwidth, @video_time)
+    and bandwidth.agree(@figures, week.bandwidth, @voice_time)
     and are_apart(@birthdays)
     and every time: Int { covers(@birthdays, time) == is_birthday(week, request, time) }
+}
+
+// Both ends can talk, and the link can carry their call in `mode` on top of `calls`.
+spec fn is_usable(week: Week, calls: [Call], request: Int, mode: Mode, time: Int) -> Bool {
+  week.can_both_talk(request, time)
+    and week.has_link(time)
+    and can_spare(week.bandwidth, load(week, calls, time) + rate(week, mode), time)
 }
 
 fn Prospect.new(week: Week, request: Size) -> Prospect {
@@ -31,7 +43,40 @@ fn Prospect.new(week: Week, request: Size) -> Prospect {
   open = week.open_time(request)
   figures = bandwidth.figures_for(week.bandwidth, open)
   birthdays = week.families[week.requests[request].family].birthdays_in(week.period)
-  Prospect { open, figures, birthdays }
+  video_time = week.period.shared(open, bandwidth.spare_time(week, figures, [], :video))
+  voice_time = week.period.shared(open, bandwidth.spare_time(week, figures, [], :voice))
+  Prospect { video_time, voice_time, figures, birthdays }
+}
+
+// Returns the time in `within` that would suit a call, if rooms and people were left aside. A
+// search asks at every step, so this only works through the figures that meet one of `calls`.
+fn Prospect.usable_time(
+  self,
+  week: Week,
+  calls: [Call],
+  request: Size,
+  within: Span,
+  mode: Mode,
+) -> List<Span> {
+  proved require @is_right(week, request)
+  claim every time: Int {
+    covers(result, time) == (within.has(time) and is_usable(week, calls, request, mode, time))
+  }
+
+  alone = if mode is :video { @video_time } else { @voice_time }
+  busy = within.shared(alone, calls.map(call => call.span))
+  prove every time: Int {
+    if within.has(time) and covers(alone, time) and not covers(busy, time) {
+      load(week, calls, time) == 0
+    }
+  }
+
+  if busy.is_empty() { return within.join(alone, []) }
+
+  figures = bandwidth.figures_for(@figures, busy)
+  prove bandwidth.agree(figures, week.bandwidth, busy)
+  spare = bandwidth.spare_time(week, figures, calls, mode)
+  within.join(alone, within.join(busy, spare))
 }
 
 fn Prospect.is_birthday(self, time: spans.Time) -> Bool {
@@ -187,7 +232,7 @@ fn Prospect.options_in(
   var options = List<Call>()
   if not asked.preference.allows(mode) { return options }
 
-  usable = within.shared(@open, bandwidth.spare_time(week, @figures, calls, mode))
+  usable = @usable_time(week, calls, request, within, mode)
   for room in 0..week.rooms.size {
     invariant every call: Call {
       if is_for(call, request, within)
@@ -219,11 +264,7 @@ fn Prospect.options_in_room(
   proved require @is_right(week, request)
   proved require week.requests[request].preference.allows(mode)
   proved require every time: Int {
-    covers(usable, time)
-      == (within.has(time)
-        and week.can_both_talk(request, time)
-        and week.has_link(time)
-        and can_spare(week.bandwidth, load(week, calls, time) + rate(week, mode), time))
+    covers(usable, time) == (within.has(time) and is_usable(week, calls, request, mode, time))
   }
 
   claim every call in result { is_for(call, request, within) and fits(week, calls, call) }
