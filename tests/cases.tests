@@ -165,3 +165,15 @@ test "seven calls that can't all fit don't make the search give up" {
   plan = homecall.plan(crowded_week(List.filled(7, 30), [hours]))
   expect plan.misses == [Miss { request: 6, reason: :taken }] and plan.gave_up.is_empty()
 }
+
+test "seven calls that can't all have video don't make the search give up" {
+  var week =
+    crowded_week(List.filled(7, 30), [Span { start: at(:monday, 18), end: at(:monday, 23) }])
+  week.bandwidth.push(Bandwidth {
+    span: Span { start: at(:monday, 21, 29), end: period.end },
+    kbps: 200,
+  })
+
+  expect modes(week) == List.filled(6, Mode.video) + [Mode.voice]
+  expect homecall.plan(week).gave_up.is_empty()
+}
