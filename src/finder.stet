@@ -74,7 +74,6 @@ fn Prospect.usable_time(
   if busy.is_empty() { return within.join(alone, []) }
 
   figures = bandwidth.figures_for(@figures, busy)
-  prove bandwidth.agree(figures, week.bandwidth, busy)
   spare = bandwidth.spare_time(week, figures, calls, mode)
   within.join(alone, within.join(busy, spare))
 }

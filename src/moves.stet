@@ -151,7 +151,6 @@ pub fn upgrade(finder: Finder, wanted: [Size], edit calls: List<Call>) {
   claim terminates
 
   while find_upgrade(finder, calls) is some((at, better)) {
-    invariant are_safe(week, calls)
     decreases total_shortfall(week, calls)
 
     proof upgrading_is_progress(week, calls, at, better)

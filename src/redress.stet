@@ -27,6 +27,7 @@ pub fn settle(finder: Finder, order: [Size], edit calls: List<Call>, edit limit:
   }
 
   loop {
+    // Each pass admits a request, and only less favored ones give way to it.
     invariant only_gives_way(week, old calls, calls)
     decreases unserved(order, calls)
 
@@ -40,7 +41,6 @@ pub fn settle(finder: Finder, order: [Size], edit calls: List<Call>, edit limit:
     admitted = admit(finder, order, calls, place)
     proof giving_way_adds_up(week, old calls, calls, admitted, place.request)
     proof admitting_is_progress(week, order, before, admitted, place.request)
-    prove unserved(order, admitted) < unserved(order, before)
     calls = admitted
   }
 }

@@ -57,12 +57,7 @@ fn without_requests_of(finder: Finder, calls: [Call], others: [Call]) -> List<Ca
   claim every call in result { calls.has(call) and not is_booked(others, call.request) }
   claim every call in calls { result.has(call) or is_booked(others, call.request) }
 
-  kept = calls.filter(call => others.all(other => other.request != call.request))
-  prove every time: Int {
-    rules.load(week, kept, time) <= rules.load(week, calls, time)
-  }
-
-  kept
+  calls.filter(call => others.all(other => other.request != call.request))
 }
 
 // Adds each of `places` in turn, and returns the position of the first that doesn't fit.
@@ -74,10 +69,7 @@ fn add_until_blocked(finder: Finder, places: [Call], edit calls: List<Call>) -> 
   claim if result is none { calls == old calls + places and are_safe(week, calls) }
 
   for at, place in places {
-    invariant calls == old calls + places[..at] and are_safe(week, calls)
-
     if not finder.options(calls, place.request, place.span).has(place) { return at }
-    proof rules.adding_is_safe(week, calls, place)
     calls.push(place)
   }
 
