@@ -74,7 +74,7 @@ hosts/c/planner.c is a fuller caller, which builds the same way, and hosts/c/pla
 
 ## How calls are chosen
 
-1. Each crew member's first request is settled before any other. That's the earliest of theirs in the list that would fit in an empty plan. Birthdays go first, then people whose last call was lost, and then the longest wait. A birthday only counts if the call could start on it in an empty plan.
+1. Each crew member's first request is settled before any other. That's the earliest of theirs in the list that would fit in an empty plan, with no other call or backup. Birthdays go first, then people whose last call was lost, and then the longest wait. A birthday only counts if the call could start on it in an empty plan.
 2. A request takes its best window: on the birthday if there is one, then video before voice, and then the earliest.
 3. If a first request finds no window, earlier calls are moved to make room, but never dropped for it. If those moves open a window for a more favored request that was turned down, it gets that window, even if a less favored one then loses its call.
 4. In order of favor, a first call that's off its birthday or on voice gets a better window, if the other first calls can be moved to allow it and no more favored one loses its own birthday or video. A more favored call only moves if moving the less favored ones isn't enough, and that can cost it its backup. Calls that aren't in the way stay put.
@@ -83,7 +83,7 @@ hosts/c/planner.c is a fuller caller, which builds the same way, and hosts/c/pla
 
 ## When a search gives up
 
-Finding an arrangement can take exponential time, so each search stops after 20,000 steps. That's enough to try every order of seven first requests in one room. The plan's `gave_up` lists the first requests for which a search stopped, by their positions in `requests`. The plan is safe to use either way.
+Finding an arrangement can take exponential time, so each search stops after 20,000 steps. That's enough to try every order of seven first requests in one room, but often not for an overbooked week for 13, and sometimes not for seven with more rooms. The plan's `gave_up` lists the first requests for which a search stopped, by their positions in `requests`. The plan is safe to use either way.
 
 - **If the list is empty,** a first request that's `taken` has no room however the more favored first calls are arranged, and you can tell the family so.
 - **If a listed request has no call,** its reason is still `taken`, but that only means that no time was found. Look by hand before you tell the family that there's none.
@@ -102,6 +102,8 @@ About who gets what, where "first", "favored" and "best" are as in steps 1 and 2
 - A first request that got no call wouldn't fit anywhere, even if all later requests and all less favored first requests gave up their calls. That's with the more favored calls left where they are.
 - Once a first request is accepted, it only loses its call if a more favored request gains one. This is proved of the two steps that move calls, and not of the plan as a whole.
 - No first call could get onto a birthday or video by moving to time that the other first calls leave. So none misses those for the sake of a second call or a backup.
+- When a first call is moved to a better window in step 4, every first call is kept, and no more favored one is made worse. This is proved of each such move, and not of the plan as a whole.
+- `gave_up` has only first requests, in order and each once. That it has all that it should is only tested.
 - Later requests take turns, by fewest calls and then by favor. Each gets the best window that's left at its turn, and nobody who could use a turn is skipped.
 - A backup is later than its call, and a call only goes without one if no later time is left. Backups are given in turn too, by fewest backups and then by favor, and each is the best that's left.
 - A second is a birthday just when the family's own clock shows that date, with February 29 kept on the 28th in other years. That holds for clocks from 1970 to 9999.
@@ -117,13 +119,17 @@ The proofs rely on what Stet's standard library says of itself, including its ca
 Whole plans are compared with a second-by-second model on thousands of small, crowded weeks, on dates up to the year 9998 and in real time zones. That checks most of the rules above again, and is the only check, beside examples, of these:
 - When no call has to move, each first request gets just the window that it would choose in order of favor, which is the earliest of its best.
 - A tie between rooms goes to the one that's listed first, unless calls have had to move.
-- A first request is only turned down if no arrangement of the more favored calls has room for it.
-- A first call only misses a birthday or video for less favored ones if one of them would otherwise have no call. That's with the more favored calls left where they are.
+- If `gave_up` is empty, a first request is only turned down if no arrangement of the more favored calls has room for it.
+- If it's empty, a first call only misses a birthday or video if having it would cost someone their first call, or a more favored call its birthday or video. A birthday on voice counts as better than video on another day. Both of these rules are also tried with searches that are cut short after a few steps.
+- No call that moved in step 4 could go back at no loss, alone or with others. That's checked in weeks where nobody moved in step 3.
+- Asking for a call that no plan could hold changes nobody's calls or backups.
 
 These have only examples:
-- When calls do move, those that aren't in the way stay put.
+- In step 4, the less favored calls move before a more favored one does.
+- A request is listed in `gave_up` under its own position.
+- In step 3, calls that aren't in the way usually stay put, though one may change its time or room when it needn't.
 - The C interface, including what happens to a heap, and the program at the top of this page.
 
 Input from C is checked at run time, on every call. Bad input aborts a plain form, and is refused by a `homecall_try_` form. A list's pointer and size aren't checked, so a wrong one can crash either form.
 
-hosts/c/large.c times it. Its week for 7 crew takes a few milliseconds, its overbooked one for 13 under 0.1 s, and its overbooked one for 40 about 7 s. Other weeks for 13 have taken 1 s. Time grows with the cube of the period's length, so plan a long one in parts: a year of weekly calls for 7 takes 3 s, and six months of daily ones 40 s.
+hosts/c/large.c times it. Its week for 7 crew takes a few milliseconds, its overbooked one for 13 about 0.3 s, and its overbooked one for 40 about 7 s. Other weeks have taken 0.1 s for 7 crew who compete for video, and 3 s for 13 with a bandwidth figure for each minute. Time grows with the cube of the period's length, so plan a long one in parts: a year of weekly calls for 7 takes 2 s, and six months of daily ones 40 s.
