@@ -1,24 +1,29 @@
 # Notes
 
 ## Open questions
-- **Should calls that aren't in the way also stay put when others move so that a first request gets a call?** Here that's only promised of moves for a birthday or video. A move for a call can shift another, or change its room, when it needn't. The same undoing could follow those moves too, which would change some plans.
+- **Should a first request give way if its crew member has already made a second call?** The ticket has made calls count for turns, but settles first calls by favor, as today. So here it doesn't give way, and that crew member can have two calls while a less favored one has none.
 
 ## What must always hold
+A promised call that began before now, and wasn't lost, is "made". It's returned whatever the week now says, so rules 1 to 5 are about every other call and backup, counting what the made calls hold.
+
 1. No call or backup cuts into my sleep or work, or comes when my family isn't available by their own clock.
 2. No call or backup runs into an outage or a gap in relay coverage.
 3. Nobody else has the room while I'm in it, and I'm never in two calls at once.
 4. Calls and backups together never need more than the spare bandwidth.
 5. Nobody gets a second call in a window that my first request could have used.
 6. My request is only turned down if there's no time left where it fits, and a backup never takes a call's place.
-7. My first request is never turned down while someone less favored has time that it could have used.
-8. My call has a backup if any later time is left.
+7. My first request is never turned down while someone less favored has time that it could have used, unless their call is made, or is a first call that's kept as promised.
+8. My call has a backup if any later time is left, unless it has ended.
 9. If I get no call, the reason that's given is the first thing that's in the way.
 10. Planning always ends, and input that's accepted never makes it panic.
-11. If the plan lists no search that gave up, my first request only goes without a call when no arrangement of the more favored first calls has room for it.
-12. In such a plan, my first call only misses a birthday or video if having it would cost someone their first call, or a more favored call its birthday or video.
+11. If the plan lists no search that gave up, my first request only goes without a call when no arrangement of the more favored first calls has room for it, around the made calls and the kept first calls.
+12. In such a plan, my first call only misses a birthday or video if having it would cost someone their first call, or a more favored call its birthday or video. That's around whatever is made, kept or a fallback, and isn't promised of those calls themselves.
+13. Nothing new starts before now.
+14. My promised first call is never moved or dropped if it still fits beside the made calls and the more favored kept ones.
+15. Planning again with nothing changed, and the last plan as the promises, changes no call or backup.
 
 ## Other rules
-- An empty plan is the same week with no other call or backup. A first request that's missed as `taken` is still its crew member's first. Someone with no request that would fit in an empty plan has no first request.
+- An empty plan is the same week from now on, with no other call or backup, not even a made one. But a made call's request always counts as fitting it. A first request that's missed as `taken` is still its crew member's first. Someone with no request that would fit in an empty plan has no first request.
 - A second call is one for a later request, whichever is earlier by the clock.
 - The caller lists the rooms, and may list just one.
 - A favored call may be moved off its birthday or dropped to voice so that another first request gets a call.
@@ -34,4 +39,10 @@
 - Ties go to the request that's listed first, and then to the room that's listed first.
 - `spacing` only separates calls and backups between the same crew member and the same family.
 - A backup may use another room or mode than its call. Everyone is offered one backup before anyone is offered two.
-- Each plan starts afresh. To plan around calls that are already fixed, pass them in as work and room bookings, take them out of the spare bandwidth, and leave out their requests.
+- A call that isn't promised may change its time or room when it needn't, as calls move so that a first request gets one.
+- A call that starts exactly now hasn't begun, and one that ends exactly now has ended.
+- A promise doesn't fit if its request now asks for another length, or rules out its mode. Its start can still be a fallback.
+- A fallback at the promised start tries video in each room before voice in any. The promised room goes first, and then the others as they're listed.
+- A made call takes the bandwidth that the week now gives for its mode.
+- A made call's request only has the birthday favor, for its backup, if it could still start on the birthday.
+- A call may be listed as lost twice. Its favor goes to all of its crew member's requests.
