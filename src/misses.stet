@@ -8,7 +8,7 @@ import ./week { Mode, Week }
 
 // The first of these that leaves no window long enough for a request.
 pub type Reason =
-  // The crew member's free time and the family's hours don't overlap for long enough.
+  // The crew member's free time and the family's hours don't overlap for long enough, from now on.
   | no_shared_time
   // They do, but the link isn't up for long enough then.
   | no_link

@@ -196,3 +196,12 @@ test "no call moves so that a later request has video" {
   week.bandwidth.push(Bandwidth { span: span(0, 10), kbps: 10 })
   expect starts(week) == [10, 50, 0]
 }
+
+test "a request whose time has passed isn't the first, and a birthday that's over is no favor" {
+  var week = week_of([[span(0, 10), span(86_400, 86_410)], [span(0, 10)], [span(86_400, 86_410)]])
+  week.requests[2].member = 1
+  week.families[0].birthdays = [new_year]
+  week.crew[1].last_call_was_lost = true
+  week.now = 86_400
+  expect starts(week) == [none, none, 86_400]
+}

@@ -64,6 +64,8 @@ pub data Week {
   voice_kbps: Rate,
   // The least number of seconds between a crew member's calls or backups to the same family.
   spacing: Time,
+  // The present time. Nothing new starts before it.
+  now: Time = 0,
 }
   where every request in requests { request.member < crew.size },
     "a request names a crew member who isn't listed",
@@ -79,10 +81,11 @@ pub spec fn Week.has_link(self, time: Int) -> Bool {
   covers(@coverage, time) and not covers(@outages, time)
 }
 
-// Both ends of the call that's asked for can talk.
+// Both ends of the call that's asked for can talk, and it isn't too late.
 pub spec fn Week.can_both_talk(self, request: Int, time: Int) -> Bool {
   0 <= request < @requests.size
     and @period.has(time)
+    and time >= @now
     and @crew[@requests[request].member].is_free(time)
     and @families[@requests[request].family].is_available(time)
 }
@@ -104,10 +107,8 @@ pub fn Week.shared_time(self, request: Size) -> List<Span> {
   claim are_apart(result)
 
   asked = @requests[request]
-  @period.shared(
-    @crew[asked.member].free_in(@period),
-    @families[asked.family].available_in(@period),
-  )
+  @period.clip(@now, @period.end)
+    .shared(@crew[asked.member].free_in(@period), @families[asked.family].available_in(@period))
 }
 
 // Returns the time in which both ends of a request can talk, and the link is up.

@@ -20,3 +20,12 @@ test "an empty timeline has no free time" {
   week.crew[0].timeline = []
   expect week.open_time(0).is_empty()
 }
+
+test "time before now isn't shared" {
+  var week = week_of([[span(20, 90)]])
+  week.now = 30
+  expect week.shared_time(0) == [span(30, 90)]
+
+  week.now = each(90, week.period.end + 1)
+  expect week.shared_time(0).is_empty()
+}

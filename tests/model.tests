@@ -228,6 +228,8 @@ fn is_birthday(family: Family, time: Int) -> Bool {
 }
 
 fn is_second_fine(week: Week, others: [Call], call: Call, time: Int) -> Bool {
+  if time < week.now { return false }
+
   doing = week.crew[call.member].timeline.filter(activity => is_in(activity.span, time))
   if doing.is_empty() or doing.any(activity => activity.kind != :free) { return false }
 

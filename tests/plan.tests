@@ -148,6 +148,11 @@ test "the plans for fixed tight weeks with two more rooms agree with the model" 
   }
 }
 
+test "a plan that's made partway through its week agrees with the model" (seed: u64) {
+  week = some_week(seed)
+  check_plan(Week { ..week, now: week.period.start + Int(seed % 45) })
+}
+
 // Returns whether a search gave up.
 fn check_short_searches(week: Week, max_steps: Size) -> Bool {
   shares = sharing.share(Finder.new(week), max_steps)
