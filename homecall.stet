@@ -12,6 +12,7 @@ import ./src/calls as rules {
 import ./src/family
 import ./src/finder { Finder }
 import ./src/misses
+import ./src/refusals
 import ./src/sharing
 import ./src/spans { covers, overlap }
 import ./src/week as input
@@ -59,6 +60,18 @@ pub data Plan {
 
 // Plans the week's calls. It keeps nothing, and the same week always gives the same plan.
 export fn plan(week: Week) -> Plan {
+  require refusals.name_listed_requests(week.promised_calls, week)
+  require refusals.name_listed_requests(week.promised_backups, week)
+  require refusals.name_listed_rooms(week.promised_calls, week)
+  require refusals.name_listed_rooms(week.promised_backups, week)
+  require refusals.name_their_requests_people(week.promised_calls, week)
+  require refusals.name_their_requests_people(week.promised_backups, week)
+  require refusals.name_no_request_twice(week.promised_calls)
+  require refusals.name_no_request_twice(week.promised_backups)
+  require refusals.backups_have_calls(week)
+  require refusals.lost_calls_were_promised(week)
+  require refusals.lost_calls_began_before_now(week)
+
   spec held = result.calls + result.backups
   spec first_calls = result.calls.filter(call => is_first(week, call.request))
 

@@ -65,8 +65,10 @@ pub spec fn is_favored(week: Week, a: Int, b: Int) -> Bool {
   if not (0 <= a < week.requests.size and 0 <= b < week.requests.size) { return false }
   if has_birthday(week, a) != has_birthday(week, b) { return has_birthday(week, a) }
 
+  a_is_owed = week.is_owed_a_call(week.requests[a].member)
+  if a_is_owed != week.is_owed_a_call(week.requests[b].member) { return a_is_owed }
+
   (one, other) = (week.crew[week.requests[a].member], week.crew[week.requests[b].member])
-  if one.last_call_was_lost != other.last_call_was_lost { return one.last_call_was_lost }
   if one.last_spoke != other.last_spoke { one.last_spoke < other.last_spoke } else { a < b }
 }
 

@@ -1,6 +1,7 @@
 // What the tests share.
 
 import time
+import ./calls { Call }
 import ./family { Family }
 import ./spans { Span, Time }
 import ./week { Activity, Bandwidth, CrewMember, Request, Room, Week }
@@ -24,6 +25,12 @@ pub fn family_free(take available: List<Span>) -> Family {
 
 pub fn asks(member: Size, family: Size) -> Request {
   Request { member, family, seconds: 10, preference: :video_or_voice }
+}
+
+// Ten seconds of video in the first room.
+pub fn call_at(week: Week, request: Size, start: Time) -> Call {
+  Request { member, family, .. } = week.requests[request]
+  Call { request, member, family, room: 0, mode: :video, span: span(start, start + 10) }
 }
 
 // A week in which each crew member asks for ten seconds with their own family, who are available

@@ -1,6 +1,6 @@
 import random
 import ./family { Birthday }
-import ./helpers { asks, span, week_of }
+import ./helpers { asks, call_at, span, week_of }
 import ./week { Bandwidth }
 
 // Returns when each request's call starts, in the order of the requests.
@@ -204,4 +204,13 @@ test "a request whose time has passed isn't the first, and a birthday that's ove
   week.crew[1].last_call_was_lost = true
   week.now = 86_400
   expect starts(week) == [none, none, 86_400]
+}
+
+test "a lost call gives its crew member the favor, for their other requests too" {
+  var week = week_of([[span(50, 60)], [span(50, 60)], [span(0, 10)]])
+  week.requests[2].member = 1
+  week.promised_calls = [call_at(week, 2, 0)]
+  week.lost = [2]
+  week.now = 5
+  expect starts(week) == [none, 50, none]
 }

@@ -86,7 +86,7 @@ fn turn(finder: Finder, calls: [Call], request: Size) -> Turn {
   Turn {
     calls_held: calls.count(call => call.member == member),
     has_no_birthday: not finder.has_birthday(request),
-    last_call_went_through: not finder.week.crew[member].last_call_was_lost,
+    last_call_went_through: not finder.week.has_lost_a_call(member),
     last_spoke: finder.week.crew[member].last_spoke,
     request,
   }

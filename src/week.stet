@@ -1,5 +1,6 @@
 // What the ground planner passes in, and the time that it leaves open for each request.
 
+import ./calls { Call }
 import ./family { Family }
 import ./spans { Span, Time, are_apart, covers }
 
@@ -66,6 +67,11 @@ pub data Week {
   spacing: Time,
   // The present time. Nothing new starts before it.
   now: Time = 0,
+  // An earlier plan's calls and backups, in any order. Its requests have to keep their positions.
+  promised_calls: List<Call> = [],
+  promised_backups: List<Call> = [],
+  // The positions in `requests` of those whose promised calls began, and were lost.
+  lost: List<Size> = [],
 }
   where every request in requests { request.member < crew.size },
     "a request names a crew member who isn't listed",
@@ -75,6 +81,21 @@ pub data Week {
 pub spec fn CrewMember.is_free(self, time: Int) -> Bool {
   (any activity in @timeline { activity.kind is :free and activity.span.has(time) })
     and every activity in @timeline { activity.kind is :free or not activity.span.has(time) }
+}
+
+// The crew member has the favor for a lost call.
+pub spec fn Week.is_owed_a_call(self, member: Int) -> Bool {
+  (@crew.get(member) is some(listed) and listed.last_call_was_lost) or any request in @lost {
+    @requests.get(request) is some(asked) and asked.member == member
+  }
+}
+
+pub fn Week.has_lost_a_call(self, member: Size) -> Bool {
+  require member < @crew.size
+  claim result == @is_owed_a_call(member)
+
+  @crew[member].last_call_was_lost
+    or @lost.any(request => @requests.get(request) is some(asked) and asked.member == member)
 }
 
 pub spec fn Week.has_link(self, time: Int) -> Bool {

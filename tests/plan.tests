@@ -212,7 +212,28 @@ test "the order of timelines, passes, outages and figures doesn't matter" (seed:
   expect homecall.plan(turned) == homecall.plan(week)
 }
 
-test "any week at all is planned without a panic" (week: Week) {
+// Makes promises acceptable, and leaves their times and modes as they were drawn.
+fn acceptable(week: Week, promises: [Call]) -> List<Call> {
+  if week.rooms.is_empty() { return [] }
+
+  List.filled_by(min(promises.size, week.requests.size), request => Call {
+    ..promises[request],
+    request,
+    member: week.requests[request].member,
+    family: week.requests[request].family,
+    room: promises[request].room % week.rooms.size,
+  })
+}
+
+test "any week at all is planned without a panic" (drawn: Week) {
+  var week = copy drawn
+  week.promised_calls = acceptable(week, drawn.promised_calls)
+  week.promised_backups =
+    acceptable(week, drawn.promised_backups.first_items(week.promised_calls.size))
+  week.lost = week.promised_calls
+    .filter(call => call.span.start < week.now and drawn.lost.has(call.request))
+    .map(call => call.request)
+
   plan = homecall.plan(week)
   expect plan.calls.size + plan.misses.size == week.requests.size
 }

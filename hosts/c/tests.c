@@ -130,6 +130,47 @@ static void test_bad_input(void) {
   EXPECT_REFUSED(week.voice_kbps, 0, "valid Rate");
 }
 
+// The request is for Monday to Thursday at 18:00, and was promised Monday with a backup on Wednesday.
+static void test_bad_promises(void) {
+  enum { MONDAY = 1799020800, DAY = 86400, EVENING = MONDAY + 18 * 3600, LENGTH = 1800 };
+  homecall_Span period[] = {{MONDAY, MONDAY + 7 * DAY}}, evenings[4];
+  for (int i = 0; i < 4; i++) evenings[i] = (homecall_Span){EVENING + i * DAY, EVENING + i * DAY + LENGTH};
+  homecall_Activity always[] = {{.span = period[0], .kind = homecall_ActivityKind_free}};
+  homecall_CrewMember two_members[] = {{.timeline = LIST(always)}, {.timeline = LIST(always)}};
+  homecall_Family two_families[] = {{.available = LIST(evenings)}, {.available = LIST(evenings)}};
+  homecall_Request asked[] = {{.seconds = LENGTH}};
+  homecall_Bandwidth spare[] = {{.span = period[0], .kbps = 2000}};
+  homecall_Call calls[] = {{.span = evenings[0]}, {.span = evenings[0]}};
+  homecall_Call backups[] = {{.span = evenings[2]}, {.span = evenings[3]}};
+  int64_t lost[] = {0};
+
+  homecall_Week usual = week;
+  week = (homecall_Week){
+    .period = period[0], .crew = LIST(two_members), .families = LIST(two_families), .requests = LIST(asked),
+    .rooms = LIST(rooms), .coverage = LIST(period), .bandwidth = LIST(spare), .video_kbps = 1500, .voice_kbps = 64,
+    .now = MONDAY, .promised_calls = {.data = calls, .size = 1}, .promised_backups = {.data = backups, .size = 1},
+  };
+  EXPECT(!is_refused(""));
+  EXPECT_REFUSED(calls[0].request, 1, "name_listed_requests(week.promised_calls");
+  EXPECT_REFUSED(backups[0].request, 1, "name_listed_requests(week.promised_backups");
+  EXPECT_REFUSED(calls[0].room, 1, "name_listed_rooms(week.promised_calls");
+  EXPECT_REFUSED(backups[0].room, 1, "name_listed_rooms(week.promised_backups");
+  EXPECT_REFUSED(calls[0].member, 1, "name_their_requests_people(week.promised_calls");
+  EXPECT_REFUSED(calls[0].family, 1, "name_their_requests_people(week.promised_calls");
+  EXPECT_REFUSED(backups[0].member, 1, "name_their_requests_people(week.promised_backups");
+  EXPECT_REFUSED(backups[0].family, 1, "name_their_requests_people(week.promised_backups");
+  EXPECT_REFUSED(week.promised_calls.size, 2, "name_no_request_twice(week.promised_calls");
+  EXPECT_REFUSED(week.promised_backups.size, 2, "name_no_request_twice(week.promised_backups");
+  EXPECT_REFUSED(week.promised_calls.size, 0, "backups_have_calls");
+
+  week.lost = (homecall_IntList)LIST(lost);
+  week.now = EVENING + 1;
+  EXPECT(!is_refused(""));
+  EXPECT_REFUSED(week.now, EVENING, "lost_calls_began_before_now");
+  EXPECT_REFUSED(lost[0], 1, "lost_calls_were_promised");
+  week = usual;
+}
+
 static bool is_the_usual_plan(const homecall_Plan *plan) {
   return plan->calls.size == 1 && plan->calls.data[0].span.start == 29000;
 }
@@ -197,6 +238,7 @@ int main(void) {
   test_a_refusal_loses_its_own_heap_and_no_other();
   test_running_out_of_memory_gives_a_reason();
   test_bad_input();
+  test_bad_promises();
   test_a_plan();
   test_a_miss();
   test_a_search_that_gives_up();
