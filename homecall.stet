@@ -113,7 +113,7 @@ export fn plan(week: Week) -> Plan {
   }
 
   // No first call misses a birthday or video for the sake of a second call or a backup.
-  claim favor.cannot_gain(week, first_calls)
+  claim favor.cannot_gain(week, [], first_calls)
 
   // Later requests take turns, and each gets the best window that's left.
   claim every i, call in result.calls {

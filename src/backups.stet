@@ -12,6 +12,7 @@ import ./turns
 // calls, so everyone is offered one backup before anyone is offered two.
 pub fn hold(finder: Finder, calls: [Call]) -> List<Call> {
   spec week = finder.week
+  proved require finder.standing.is_empty()
   proved require are_safe(week, calls) and are_for_different_requests(calls)
   claim are_safe(week, calls + result) and are_for_different_requests(result)
   claim every backup in result { backs_up(backup, calls) }

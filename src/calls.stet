@@ -93,13 +93,6 @@ pub spec fn are_for_different_requests(calls: [Call]) -> Bool {
   }
 }
 
-// The calls are safe together, and each is for a different one of `wanted`.
-pub spec fn is_sound(week: Week, wanted: [Size], calls: [Call]) -> Bool {
-  are_safe(week, calls)
-    and are_for_different_requests(calls)
-    and every call in calls { wanted.has(call.request) }
-}
-
 // No time, room or mode would let the request be added to `calls`.
 pub spec fn fits_nowhere(week: Week, calls: [Call], request: Int) -> Bool {
   every call: Call { call.request != request or not fits(week, calls, call) }

@@ -34,9 +34,12 @@ pub spec fn is_preferred(week: Week, a: Call, b: Call) -> Bool {
   is_better(week, a, b) or (not is_better(week, b, a) and a.span.start < b.span.start)
 }
 
-// None of the calls could be on a birthday, or on video, by moving to time that the others leave.
-pub spec fn cannot_gain(week: Week, calls: [Call]) -> Bool {
-  every at, call in calls { has_no_better_place(week, calls.without(at), call) }
+// None of `calls` could be on a birthday, or on video, by moving to time that the others and the
+// `standing` ones leave.
+pub spec fn cannot_gain(week: Week, standing: [Call], calls: [Call]) -> Bool {
+  every at, call in calls {
+    has_no_better_place(week, standing + calls.without(at), call)
+  }
 }
 
 pub spec fn has_no_better_place(week: Week, others: [Call], call: Call) -> Bool {

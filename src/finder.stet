@@ -1,7 +1,9 @@
 // Finds the windows where a request fits, given the calls that are already booked.
 
 import ./bandwidth
-import ./calls { Call, can_spare, clash, fits, load, rate }
+import ./calls {
+  Call, are_for_different_requests, are_safe, can_spare, clash, fits, is_allowed, load, rate,
+}
 import ./favor { has_birthday, is_better, is_birthday, is_preferred }
 import ./spans { Span, all_time, are_apart, covers }
 import ./week { Bandwidth, Mode, Request, Week }
@@ -96,22 +98,61 @@ fn Prospect.can_start_on_birthday(self, week: Week, request: Size) -> Bool {
 
 pub type Finder {
   pub readonly week: read Week,
-  prospects: List<Prospect>,
+  // Calls that can't be moved. Every place that's found is beside these too.
+  pub readonly standing: List<Call>,
+  prospects: Frozen<List<Prospect>>,
   birthday_favors: List<Bool>,
 }
-  claim @prospects.size == @week.requests.size and @birthday_favors.size == @week.requests.size
-  claim every request, prospect in @prospects { prospect.is_right(@week, request) }
+  claim are_safe(@week, @standing)
+  claim @prospects.value.size == @week.requests.size
+    and @birthday_favors.size == @week.requests.size
+  claim every request, prospect in @prospects.value { prospect.is_right(@week, request) }
   claim every request, is_favored in @birthday_favors { is_favored == has_birthday(@week, request) }
 
 pub fn Finder.new(week: Week) -> Finder {
-  claim identical(result.week, week)
+  claim identical(result.week, week) and result.standing == []
 
   prospects = List.filled_by(week.requests.size, request => Prospect.new(week, request))
   birthday_favors = List.filled_by(
     week.requests.size,
     request => prospects[request].can_start_on_birthday(week, request),
   )
-  Finder { week, prospects, birthday_favors }
+  Finder { week, standing: [], prospects: Frozen.of(prospects), birthday_favors }
+}
+
+// Returns a finder for the time that `calls` leave. Favor still goes by an empty plan.
+pub fn Finder.around(self, calls: [Call]) -> Finder {
+  proved require are_safe(@week, @standing + calls)
+  claim identical(result.week, @week) and result.standing == @standing + calls
+
+  Finder { ..self, standing: @standing + calls }
+}
+
+// The call could be added to `calls` and the standing ones.
+pub spec fn Finder.fits(self, calls: [Call], call: Call) -> Bool {
+  fits(@week, @standing + calls, call)
+}
+
+// The calls can all take place, beside the standing ones.
+pub spec fn Finder.are_safe(self, calls: [Call]) -> Bool {
+  are_safe(@week, @standing + calls) and every call in calls { is_allowed(@week, call) }
+}
+
+// The calls are safe, and each is for a different one of `wanted`.
+pub spec fn Finder.is_sound(self, wanted: [Size], calls: [Call]) -> Bool {
+  @are_safe(calls)
+    and are_for_different_requests(calls)
+    and every call in calls { wanted.has(call.request) }
+}
+
+pub proof fn Finder.adding_is_safe(self, calls: [Call], call: Call) {
+  require @are_safe(calls), @fits(calls, call)
+  claim @are_safe(calls + [call])
+}
+
+pub proof fn Finder.removing_is_safe(self, calls: [Call], at: Size) {
+  require @are_safe(calls), at < calls.size
+  claim @are_safe(calls.without(at)) and @fits(calls.without(at), calls[at])
 }
 
 // Whether the request's call could start on a birthday, in an empty plan.
@@ -130,7 +171,7 @@ pub fn Finder.shortfall(self, call: Call) -> u8 {
 
   claim result == exact_shortfall(@week, call)
 
-  is_on_birthday = @prospects[call.request].is_birthday(call.span.start)
+  is_on_birthday = @prospects.value[call.request].is_birthday(call.span.start)
   misses_birthday = @has_birthday(call.request) and not is_on_birthday
   misses_video = call.mode is :voice and @week.requests[call.request].preference.allows(:video)
   (if misses_birthday { 2 } else { 0 }) + (if misses_video { 1 } else { 0 })
@@ -157,16 +198,14 @@ pub proof fn lower_is_better(week: Week, a: Call, b: Call) {
 // Returns the best place for a request inside `within`, or none if it fits nowhere there.
 pub fn Finder.best(self, calls: [Call], request: Size, within: Span = all_time) -> Call? {
   require request < @week.requests.size
-  claim if result is some(call) { is_for(call, request, within) and fits(@week, calls, call) }
+  claim if result is some(call) { is_for(call, request, within) and @fits(calls, call) }
   claim if result is none {
-    every call: Call {
-      not is_for(call, request, within) or not fits(@week, calls, call)
-    }
+    every call: Call { not is_for(call, request, within) or not @fits(calls, call) }
   }
 
   claim if result is some(best) {
     every call: Call {
-      if is_for(call, request, within) and fits(@week, calls, call) {
+      if is_for(call, request, within) and @fits(calls, call) {
         not is_preferred(@week, call, best)
       }
     }
@@ -192,22 +231,18 @@ spec fn is_matched(week: Week, call: Call, options: [Call]) -> Bool {
 // Returns the places that are worth comparing, in order of mode, room and time.
 pub fn Finder.options(self, calls: [Call], request: Size, within: Span) -> List<Call> {
   require request < @week.requests.size
-  claim every call in result { is_for(call, request, within) and fits(@week, calls, call) }
+  claim every call in result { is_for(call, request, within) and @fits(calls, call) }
   claim if result.is_empty() {
-    every call: Call {
-      not is_for(call, request, within) or not fits(@week, calls, call)
-    }
+    every call: Call { not is_for(call, request, within) or not @fits(calls, call) }
   }
 
   claim every call: Call {
-    if is_for(call, request, within) and fits(@week, calls, call) {
-      is_matched(@week, call, result)
-    }
+    if is_for(call, request, within) and @fits(calls, call) { is_matched(@week, call, result) }
   }
 
-  prospect = @prospects[request]
-  prospect.options_in(@week, calls, request, within, :video)
-    + prospect.options_in(@week, calls, request, within, :voice)
+  (prospect, others) = (@prospects.value[request], @standing + calls)
+  prospect.options_in(@week, others, request, within, :video)
+    + prospect.options_in(@week, others, request, within, :voice)
 }
 
 fn Prospect.options_in(

@@ -78,6 +78,7 @@ spec fn lasts_as_asked(week: Week, request: Int, span: Span) -> Bool {
 
 // Returns a miss for each request that has no call, in the order of the requests.
 pub fn explain(finder: Finder, calls: [Call]) -> List<Miss> {
+  proved require finder.standing.is_empty()
   claim every request in 0..finder.week.requests.size {
     is_booked(calls, request) != any miss in result { miss.request == request }
   }
@@ -100,6 +101,7 @@ pub fn explain(finder: Finder, calls: [Call]) -> List<Miss> {
 
 fn reason_for(finder: Finder, request: Size) -> Reason {
   require request < finder.week.requests.size
+  proved require finder.standing.is_empty()
   claim is_explained(finder.week, Miss { request, reason: result })
 
   week = finder.week

@@ -1,7 +1,7 @@
 // Books a first request, moving earlier ones out of its way if it has to. Without this, someone who
 // can call at any time could take the only window that another family has.
 
-import ./calls as rules { Call, are_safe, is_booked, is_sound }
+import ./calls as rules { Call, are_safe, is_booked }
 import ./favor { cannot_gain, has_no_better_place }
 import ./finder { Finder, exact_shortfall }
 import ./search { Limit, Need }
@@ -26,9 +26,9 @@ type Attempt {
 pub fn make_room(finder: Finder, wanted: [Size], calls: [Call], edit limit: Limit) -> List<Call>? {
   spec week = finder.week
   proved require every request in wanted { request < week.requests.size }
-  proved require is_sound(week, wanted, calls)
+  proved require finder.is_sound(wanted, calls)
   claim if result is some(moved) {
-    is_sound(week, wanted, moved) and every request in wanted { is_booked(moved, request) }
+    finder.is_sound(wanted, moved) and every request in wanted { is_booked(moved, request) }
   }
 
   // No call is dropped.
@@ -41,7 +41,7 @@ pub fn make_room(finder: Finder, wanted: [Size], calls: [Call], edit limit: Limi
 
   var attempts: List<Attempt> = [start], pinned_before = List<Size>()
   while not attempts.is_empty() {
-    invariant every attempt in attempts { attempt.is_sound(week, wanted) }
+    invariant every attempt in attempts { attempt.is_sound(finder, wanted) }
     decreases (wanted.count(request => not pinned_before.has(request)), attempts.size)
 
     finished = attempts.filter(attempt => wanted.all(request => attempt.has(request)))
@@ -87,10 +87,10 @@ pub fn rearrange(
 ) -> List<Call>? {
   spec week = finder.week
   proved require every request in wanted { request < week.requests.size }
-  proved require is_sound(week, wanted, fixed) and is_sound(week, wanted, before)
-  proved require is_sound(week, wanted, protected) and wanted.has(need.request)
+  proved require finder.is_sound(wanted, fixed) and finder.is_sound(wanted, before)
+  proved require finder.is_sound(wanted, protected) and wanted.has(need.request)
   claim if result is some(moved) {
-    is_sound(week, wanted, moved) and every request in wanted { is_booked(moved, request) }
+    finder.is_sound(wanted, moved) and every request in wanted { is_booked(moved, request) }
   }
 
   claim if result is some(moved) { are_no_worse(week, fixed, moved) }
@@ -114,7 +114,7 @@ pub fn rearrange(
 // in `protected`.
 fn find_unmet(finder: Finder, wanted: [Size], protected: [Call], moved: [Call]) -> Need? {
   spec week = finder.week
-  proved require is_sound(week, wanted, protected) and is_sound(week, wanted, moved)
+  proved require finder.is_sound(wanted, protected) and finder.is_sound(wanted, moved)
   claim if result is some(need) { wanted.has(need.request) }
   claim if result is none {
     are_no_worse(week, protected, moved) and every request in wanted { is_booked(moved, request) }
@@ -145,8 +145,8 @@ pub spec fn are_no_worse(week: Week, before: [Call], after: [Call]) -> Bool {
 // Moves calls into better windows that other moves have left empty, until none can gain.
 pub fn upgrade(finder: Finder, wanted: [Size], edit calls: List<Call>) {
   spec week = finder.week
-  proved require is_sound(week, wanted, calls)
-  claim is_sound(week, wanted, calls) and cannot_gain(week, calls)
+  proved require finder.is_sound(wanted, calls)
+  claim finder.is_sound(wanted, calls) and cannot_gain(week, finder.standing, calls)
   claim every request: Int { is_booked(calls, request) == is_booked(old calls, request) }
   claim terminates
 
@@ -156,9 +156,9 @@ pub fn upgrade(finder: Finder, wanted: [Size], edit calls: List<Call>) {
     proof upgrading_is_progress(week, calls, at, better)
 
     // Taking a call away breaks no rule, and the better one fits among the rest.
-    proof rules.removing_is_safe(week, calls, at)
+    proof finder.removing_is_safe(calls, at)
     _ = calls.remove(at)
-    proof rules.adding_is_safe(week, calls, better)
+    proof finder.adding_is_safe(calls, better)
     calls.push(better)
   }
 }
@@ -176,18 +176,18 @@ proof fn upgrading_is_progress(week: Week, calls: [Call], at: Size, better: Call
 
 // Returns the position of a call that has a better place, and that place.
 fn find_upgrade(finder: Finder, calls: [Call]) -> (Size, Call)? {
-  proved require are_safe(finder.week, calls)
-  claim if result is none { cannot_gain(finder.week, calls) }
+  proved require finder.are_safe(calls)
+  claim if result is none { cannot_gain(finder.week, finder.standing, calls) }
   claim if result is some((at, better)) {
     at < calls.size
       and better.request == calls[at].request
-      and rules.fits(finder.week, calls.without(at), better)
+      and finder.fits(calls.without(at), better)
       and exact_shortfall(finder.week, better) < exact_shortfall(finder.week, calls[at])
   }
 
   for at, call in calls {
     invariant every done in 0..at {
-      has_no_better_place(finder.week, calls.without(done), calls[done])
+      has_no_better_place(finder.week, finder.standing + calls.without(done), calls[done])
     }
 
     others = calls[..at] + calls[at + 1..]
@@ -198,9 +198,9 @@ fn find_upgrade(finder: Finder, calls: [Call]) -> (Size, Call)? {
   none
 }
 
-spec fn Attempt.is_sound(self, week: Week, wanted: [Size]) -> Bool {
-  is_sound(week, wanted, @pinned)
-    and is_sound(week, wanted, @calls)
+spec fn Attempt.is_sound(self, finder: Finder, wanted: [Size]) -> Bool {
+  finder.is_sound(wanted, @pinned)
+    and finder.is_sound(wanted, @calls)
     and @pinned.is_prefix_of(@calls)
 }
 
@@ -222,9 +222,9 @@ fn Attempt.shortfalls(self, finder: Finder, wanted: [Size]) -> List<u8> {
 fn Attempt.pin(self, finder: Finder, wanted: [Size], place: Call) -> Attempt {
   spec week = finder.week
   proved require every request in wanted { request < week.requests.size }
-  proved require @is_sound(week, wanted) and rules.fits(week, @pinned, place)
+  proved require @is_sound(finder, wanted) and finder.fits(@pinned, place)
   proved require wanted.has(place.request) and not is_booked(@calls, place.request)
-  claim result.is_sound(week, wanted)
+  claim result.is_sound(finder, wanted)
 
   pinned = @pinned + [place]
   Attempt { pinned, calls: fit_around(finder, wanted, pinned, @calls) }
@@ -235,12 +235,12 @@ fn Attempt.pin(self, finder: Finder, wanted: [Size], place: Call) -> Attempt {
 pub fn fit_around(finder: Finder, wanted: [Size], pinned: [Call], before: [Call]) -> List<Call> {
   spec week = finder.week
   proved require every request in wanted { request < week.requests.size }
-  proved require is_sound(week, wanted, pinned) and is_sound(week, wanted, before)
-  claim is_sound(week, wanted, result) and pinned.is_prefix_of(result)
+  proved require finder.is_sound(wanted, pinned) and finder.is_sound(wanted, before)
+  claim finder.is_sound(wanted, result) and pinned.is_prefix_of(result)
 
   var calls = copy pinned
   for call in before {
-    invariant is_sound(week, wanted, calls) and pinned.is_prefix_of(calls)
+    invariant finder.is_sound(wanted, calls) and pinned.is_prefix_of(calls)
 
     if calls.any(other => other.request == call.request) { continue }
     kept = finder.best(calls, call.request, call.span) else continue

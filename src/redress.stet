@@ -3,7 +3,7 @@
 // in, and then come upon a way while it makes room for a less favored one.
 
 import ./calls as rules {
-  Call, are_for_different_requests, are_safe, fits, fits_nowhere, is_booked, is_sound,
+  Call, are_for_different_requests, are_safe, fits, fits_nowhere, is_booked,
 }
 import ./favor { favored_over, is_favored, is_in_order }
 import ./finder { Finder }
@@ -18,12 +18,13 @@ import ./week { Week }
 pub fn settle(finder: Finder, order: [Size], edit calls: List<Call>, edit limit: Limit) {
   spec week = finder.week
   proved require every request in order { request < week.requests.size }
-  proved require is_in_order(week, order) and is_sound(week, order, calls)
-  claim is_sound(week, order, calls) and favor.cannot_gain(week, calls)
+  proved require is_in_order(week, order) and finder.is_sound(order, calls)
+  claim finder.is_sound(order, calls) and favor.cannot_gain(week, finder.standing, calls)
   claim only_gives_way(week, old calls, calls)
   claim terminates
   claim every request in order {
-    is_booked(calls, request) or fits_nowhere(week, favored_over(week, calls, request), request)
+    is_booked(calls, request)
+      or fits_nowhere(week, finder.standing + favored_over(week, calls, request), request)
   }
 
   loop {
@@ -59,14 +60,14 @@ spec fn only_gives_way(week: Week, before: [Call], after: [Call]) -> Bool {
 fn reclaim(finder: Finder, order: [Size], edit calls: List<Call>, edit limit: Limit) {
   spec week = finder.week
   proved require every request in order { request < week.requests.size }
-  proved require is_sound(week, order, calls)
-  claim is_sound(week, order, calls)
+  proved require finder.is_sound(order, calls)
+  claim finder.is_sound(order, calls)
   claim every request: Int { is_booked(calls, request) == is_booked(old calls, request) }
 
   served = order.filter(request => calls.any(call => call.request == request))
   settled = calls
   for request in served {
-    invariant is_sound(week, served, calls) and every listed in served { is_booked(calls, listed) }
+    invariant finder.is_sound(served, calls) and every listed in served { is_booked(calls, listed) }
 
     moved = improve(finder, served, calls, request, edit limit) else continue
     calls = undo.put_back(finder, served, calls, moved)
@@ -87,9 +88,9 @@ fn improve(
 ) -> List<Call>? {
   spec week = finder.week
   proved require every listed in served { listed < week.requests.size and is_booked(calls, listed) }
-  proved require is_sound(week, served, calls) and served.has(request)
+  proved require finder.is_sound(served, calls) and served.has(request)
   claim if result is some(moved) {
-    is_sound(week, served, moved) and every listed in served { is_booked(moved, listed) }
+    finder.is_sound(served, moved) and every listed in served { is_booked(moved, listed) }
   }
 
   claim if result is some(moved) {
@@ -101,8 +102,8 @@ fn improve(
   best_free = finder.best(others, request) else panic("it fits where it is")
   favored = calls_above(finder, calls, request)
 
-  proof rules.removing_is_safe(week, calls, at)
-  proof rules.adding_is_safe(week, others, best_free)
+  proof finder.removing_is_safe(calls, at)
+  proof finder.adding_is_safe(others, best_free)
   proof favor.fewer_calls_are_no_obstacle(week, calls, request)
   for max_shortfall in 0..finder.shortfall(calls[at]) {
     // Nobody is moved if a free window is as good.
@@ -129,16 +130,17 @@ fn improve(
 fn find_passed_over(finder: Finder, order: [Size], calls: [Call]) -> Call? {
   spec week = finder.week
   proved require every request in order { request < week.requests.size }
-  proved require is_sound(week, order, calls)
+  proved require finder.is_sound(order, calls)
   claim if result is some(place) {
     order.has(place.request)
       and not is_booked(calls, place.request)
-      and fits(week, favored_over(week, calls, place.request), place)
+      and finder.fits(favored_over(week, calls, place.request), place)
   }
 
   claim if result is none {
     every request in order {
-      is_booked(calls, request) or fits_nowhere(week, favored_over(week, calls, request), request)
+      is_booked(calls, request)
+        or fits_nowhere(week, finder.standing + favored_over(week, calls, request), request)
     }
   }
 
@@ -156,20 +158,20 @@ fn admit(finder: Finder, order: [Size], calls: [Call], place: Call) -> List<Call
   spec week = finder.week
   spec favored = favored_over(week, calls, place.request)
   proved require every request in order { request < week.requests.size }
-  proved require is_sound(week, order, calls) and fits(week, favored, place)
+  proved require finder.is_sound(order, calls) and finder.fits(favored, place)
   proved require order.has(place.request) and not is_booked(calls, place.request)
-  claim is_sound(week, order, result) and is_booked(result, place.request)
+  claim finder.is_sound(order, result) and is_booked(result, place.request)
   claim every call in calls {
     if is_favored(week, call.request, place.request) { result.has(call) }
   }
 
   if finder.best(calls, place.request) is some(call) {
-    proof rules.adding_is_safe(week, calls, call)
+    proof finder.adding_is_safe(calls, call)
     return calls + [call]
   }
 
   proof favor.fewer_calls_are_no_obstacle(week, calls, place.request)
-  proof rules.adding_is_safe(week, favored, place)
+  proof finder.adding_is_safe(favored, place)
   moves.fit_around(finder, order, calls_above(finder, calls, place.request) + [place], calls)
 }
 

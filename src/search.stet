@@ -33,13 +33,13 @@ pub fn fit_together(
 ) -> List<Call>? {
   spec week = finder.week
   proved require every need in needs { need.request < week.requests.size }
-  proved require are_safe(week, fixed) and are_for_different_requests(fixed)
-  claim if succeeds and result is some(calls) { adds_safely(week, fixed, needs, calls) }
+  proved require finder.are_safe(fixed) and are_for_different_requests(fixed)
+  claim if succeeds and result is some(calls) { adds_safely(finder, fixed, needs, calls) }
   claim steps_left <= old steps_left
 
   var drafts: List<Draft> = [Draft { calls: copy fixed, reached: 0 }]
   while drafts.pop() is some(draft) {
-    invariant every listed in drafts { adds_safely(week, fixed, needs, listed.calls) }
+    invariant every listed in drafts { adds_safely(finder, fixed, needs, listed.calls) }
     decreases steps_left
 
     waiting = needs.filter(need => not draft.calls.any(call => call.request == need.request))
@@ -48,7 +48,7 @@ pub fn fit_together(
     steps_left -= waiting.size
 
     for place in reverse draft.next_places(finder, waiting) {
-      proof rules.adding_is_safe(week, draft.calls, place)
+      proof finder.adding_is_safe(draft.calls, place)
       drafts.push(Draft { calls: draft.calls + [place], reached: place.span.start })
     }
   }
@@ -57,8 +57,8 @@ pub fn fit_together(
 }
 
 // The calls are safe together, and are `fixed` and then some for `needs`.
-spec fn adds_safely(week: Week, fixed: [Call], needs: [Need], calls: [Call]) -> Bool {
-  are_safe(week, calls)
+spec fn adds_safely(finder: Finder, fixed: [Call], needs: [Need], calls: [Call]) -> Bool {
+  finder.are_safe(calls)
     and are_for_different_requests(calls)
     and fixed.is_prefix_of(calls)
     and every i in fixed.size..calls.size {
@@ -70,7 +70,7 @@ spec fn adds_safely(week: Week, fixed: [Call], needs: [Need], calls: [Call]) -> 
 fn Draft.next_places(self, finder: Finder, waiting: [Need]) -> List<Call> {
   proved require every need in waiting { need.request < finder.week.requests.size }
   claim every place in result {
-    (any need in waiting { need.request == place.request }) and fits(finder.week, @calls, place)
+    (any need in waiting { need.request == place.request }) and finder.fits(@calls, place)
   }
 
   var places = List<Call>()
@@ -88,9 +88,7 @@ fn Draft.next_places(self, finder: Finder, waiting: [Need]) -> List<Call> {
 // takes more bandwidth, wherever the other can start as early.
 fn Draft.earliest_places(self, finder: Finder, need: Need) -> List<Call> {
   require need.request < finder.week.requests.size
-  claim every place in result {
-    place.request == need.request and fits(finder.week, @calls, place)
-  }
+  claim every place in result { place.request == need.request and finder.fits(@calls, place) }
 
   var places = finder.options(@calls, need.request, Span { start: @reached, end: all_time.end })
   places.retain(place => finder.shortfall(place) <= need.max_shortfall)

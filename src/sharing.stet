@@ -21,6 +21,7 @@ pub data Shares {
 // Returns calls for as many requests as fit. Every first request is settled before any other.
 pub fn share(finder: Finder, max_steps: Size = search.max_steps) -> Shares {
   spec week = finder.week
+  proved require finder.standing.is_empty()
   claim are_safe(week, result.calls) and are_for_different_requests(result.calls)
   claim every request in 0..week.requests.size {
     is_booked(result.calls, request) or fits_nowhere(week, result.calls, request)
@@ -47,7 +48,11 @@ pub fn share(finder: Finder, max_steps: Size = search.max_steps) -> Shares {
     }
   }
 
-  claim favor.cannot_gain(week, result.calls.filter(call => is_first(week, call.request)))
+  claim favor.cannot_gain(
+    week,
+    finder.standing,
+    result.calls.filter(call => is_first(week, call.request)),
+  )
   claim every i, call in result.calls {
     if not is_first(week, call.request) { favor.is_fair_second(week, result.calls[..i], call) }
   }
@@ -92,7 +97,7 @@ fn arrange(finder: Finder, requests: [Size], edit limit: Limit) -> List<Call> {
   spec week = finder.week
   proved require every request in requests { request < week.requests.size }
   proved require favor.is_in_order(week, requests)
-  claim rules.is_sound(week, requests, result)
+  claim finder.is_sound(requests, result)
 
   // Whoever has a call after any one turn still has one at the end.
   claim every moves.make_room(_, _, _, _) returned moved {
@@ -116,6 +121,7 @@ fn arrange(finder: Finder, requests: [Size], edit limit: Limit) -> List<Call> {
 // Returns each crew member's first request, and then all the others.
 fn split_requests(finder: Finder) -> (List<Size>, List<Size>) {
   spec week = finder.week
+  proved require finder.standing.is_empty()
   claim is_rising(result.0) and every request in result.0 { is_first(week, request) }
   claim every request in result.1 { request < week.requests.size and not is_first(week, request) }
   claim every request in 0..week.requests.size { result.0.has(request) or result.1.has(request) }

@@ -8,22 +8,31 @@ import ./spans { Time }
 // Gives each of `requests` that has no call yet the best window that's left, if there is one.
 pub fn book_in_turn(finder: Finder, requests: [Size], edit calls: List<Call>) {
   spec week = finder.week
+  spec standing = finder.standing
   proved require every request in requests { request < week.requests.size }
-  proved require are_safe(week, calls) and are_for_different_requests(calls)
-  claim are_safe(week, calls) and are_for_different_requests(calls)
+  proved require are_safe(week, standing + calls) and are_for_different_requests(calls)
+  claim are_safe(week, standing + calls) and are_for_different_requests(calls)
   claim (old calls).is_prefix_of(calls)
-  claim every i in (old calls).size..calls.size { requests.has(calls[i].request) }
-  claim every request in requests {
-    is_booked(calls, request) or fits_nowhere(week, calls, request)
+  claim every i in (old calls).size..calls.size {
+    requests.has(calls[i].request) and rules.is_allowed(week, calls[i])
   }
 
-  claim every i in (old calls).size..calls.size { is_in_turn(week, requests, calls[..i], calls[i]) }
+  claim every request in requests {
+    is_booked(calls, request) or fits_nowhere(week, standing + calls, request)
+  }
+
+  // Standing calls take no part in the turns.
+  claim if standing.is_empty() {
+    every i in (old calls).size..calls.size { is_in_turn(week, requests, calls[..i], calls[i]) }
+  }
 
   var waiting = copy requests
   while not waiting.is_empty() {
     invariant every request in waiting { requests.has(request) }
     invariant every request in requests {
-      waiting.has(request) or is_booked(calls, request) or fits_nowhere(week, calls, request)
+      waiting.has(request)
+        or is_booked(calls, request)
+        or fits_nowhere(week, standing + calls, request)
     }
 
     decreases waiting.size
@@ -32,7 +41,7 @@ pub fn book_in_turn(finder: Finder, requests: [Size], edit calls: List<Call>) {
     if calls.any(call => call.request == request) { continue }
     call = finder.best(calls, request) else continue
 
-    proof rules.adding_opens_nothing(week, calls, [call])
+    proof rules.adding_opens_nothing(week, standing + calls, [call])
     calls.push(call)
   }
 }

@@ -1,7 +1,7 @@
 // Undoes moves that turn out not to be needed. A search puts each call that it takes in at its
 // earliest place, whether or not that call ends up in anyone's way.
 
-import ./calls as rules { Call, are_for_different_requests, are_safe, is_booked, is_sound }
+import ./calls as rules { Call, are_for_different_requests, are_safe, is_booked }
 import ./finder { Finder, exact_shortfall }
 import ./moves { are_no_worse }
 
@@ -9,8 +9,8 @@ import ./moves { are_no_worse }
 // or is in the way of one that has.
 pub fn put_back(finder: Finder, wanted: [Size], before: [Call], moved: [Call]) -> List<Call> {
   spec week = finder.week
-  proved require is_sound(week, wanted, before) and is_sound(week, wanted, moved)
-  claim is_sound(week, wanted, result) and are_no_worse(week, moved, result)
+  proved require finder.is_sound(wanted, before) and finder.is_sound(wanted, moved)
+  claim finder.is_sound(wanted, result) and are_no_worse(week, moved, result)
 
   var calls = put_back_together(finder, wanted, before, moved)
 
@@ -23,8 +23,8 @@ pub fn put_back(finder: Finder, wanted: [Size], before: [Call], moved: [Call]) -
 // It leaves out one that's blocked, and tries again, until the rest fit.
 fn put_back_together(finder: Finder, wanted: [Size], before: [Call], moved: [Call]) -> List<Call> {
   spec week = finder.week
-  proved require is_sound(week, wanted, before) and is_sound(week, wanted, moved)
-  claim is_sound(week, wanted, result) and are_no_worse(week, moved, result)
+  proved require finder.is_sound(wanted, before) and finder.is_sound(wanted, moved)
+  claim finder.is_sound(wanted, result) and are_no_worse(week, moved, result)
 
   var returning = before.filter(
     was => not moved.has(was)
@@ -52,8 +52,8 @@ fn put_back_together(finder: Finder, wanted: [Size], before: [Call], moved: [Cal
 // Returns `calls`, less those whose requests are among `others`.
 fn without_requests_of(finder: Finder, calls: [Call], others: [Call]) -> List<Call> {
   spec week = finder.week
-  proved require are_safe(week, calls) and are_for_different_requests(calls)
-  claim are_safe(week, result) and are_for_different_requests(result)
+  proved require finder.are_safe(calls) and are_for_different_requests(calls)
+  claim finder.are_safe(result) and are_for_different_requests(result)
   claim every call in result { calls.has(call) and not is_booked(others, call.request) }
   claim every call in calls { result.has(call) or is_booked(others, call.request) }
 
@@ -64,9 +64,9 @@ fn without_requests_of(finder: Finder, calls: [Call], others: [Call]) -> List<Ca
 fn add_until_blocked(finder: Finder, places: [Call], edit calls: List<Call>) -> Size? {
   spec week = finder.week
   proved require every place in places { place.request < week.requests.size }
-  proved require are_safe(week, calls)
+  proved require finder.are_safe(calls)
   claim if result is some(at) { at < places.size }
-  claim if result is none { calls == old calls + places and are_safe(week, calls) }
+  claim if result is none { calls == old calls + places and finder.are_safe(calls) }
 
   for at, place in places {
     if not finder.options(calls, place.request, place.span).has(place) { return at }
