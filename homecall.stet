@@ -7,7 +7,7 @@ must not panic
 
 import ./src/backups
 import ./src/calls as rules {
-  are_for_different_requests, are_safe, backs_up, fits_nowhere, is_booked, is_first,
+  are_for_different_requests, are_safe, backs_up, fits_nowhere, is_booked, is_first, is_made,
 }
 import ./src/family
 import ./src/finder { Finder }
@@ -45,8 +45,8 @@ pub type Miss = misses.Miss
 pub type Reason = misses.Reason
 
 pub data Plan {
-  // At most one for each request. Those for first requests come first, and then the rest in the
-  // order of their turns.
+  // At most one for each request. Those for first requests come first, then the other made calls,
+  // and then the rest in the order of their turns.
   calls: List<Call>,
   // At most one for each call: a later time for the same request, in case the call is lost. Each
   // has its own room and bandwidth, so any or all of them can be used.
@@ -73,11 +73,18 @@ export fn plan(week: Week) -> Plan {
   require refusals.lost_calls_began_before_now(week)
 
   spec held = result.calls + result.backups
-  spec first_calls = result.calls.filter(call => is_first(week, call.request))
 
   claim terminates
 
-  // Every call and backup follows the rules, even if all of them are used.
+  // A made call is returned as it was, and nothing else starts before now.
+  claim every call in week.promised_calls {
+    if is_made(week, call) { result.calls.has(call) }
+  }
+
+  claim every call in result.calls { is_made(week, call) or call.span.start >= week.now }
+  claim every backup in result.backups { backup.span.start >= week.now }
+
+  // Every other call and backup follows the rules, even if all of them are used.
   claim are_safe(week, held)
   claim are_for_different_requests(result.calls) and are_for_different_requests(result.backups)
   claim every backup in result.backups { backs_up(backup, result.calls) }
@@ -98,31 +105,41 @@ export fn plan(week: Week) -> Plan {
     is_booked(result.calls, request) or fits_nowhere(week, result.calls, request)
   }
 
-  // A first request that has no call wouldn't fit even if all second calls were given up.
+  // A first request that has no call wouldn't fit even if all second calls were given up, but for
+  // the made ones.
   claim every request in 0..week.requests.size {
     if is_first(week, request) and not is_booked(result.calls, request) {
-      fits_nowhere(week, first_calls, request)
+      fits_nowhere(week, favor.made_or_first(week, result.calls), request)
     }
   }
 
   // Nor would it fit if the less favored first requests gave up their calls too.
   claim every request in 0..week.requests.size {
     if is_first(week, request) and not is_booked(result.calls, request) {
-      fits_nowhere(week, favor.favored_over(week, first_calls, request), request)
+      fits_nowhere(week, favor.ahead_of_first(week, result.calls, request), request)
     }
   }
 
   // No first call misses a birthday or video for the sake of a second call or a backup.
-  claim favor.cannot_gain(week, [], first_calls)
+  claim favor.first_calls_cannot_gain(week, result.calls)
 
   // Later requests take turns, and each gets the best window that's left.
   claim every i, call in result.calls {
-    if not is_first(week, call.request) { favor.is_fair_second(week, result.calls[..i], call) }
+    if not is_first(week, call.request) and not favor.is_carried_over(week, call) {
+      favor.is_fair_second(week, result.calls[..i], call)
+    }
   }
 
-  // A call only goes without a backup if no later time is left. Backups are given in turn too.
+  // A call that has ended has no backup. Any other only goes without one if no later time is left.
+  // Backups are given in turn too.
   claim every call in result.calls {
-    is_booked(result.backups, call.request) or rules.has_no_later_place(week, held, call)
+    if call.span.end <= week.now { not is_booked(result.backups, call.request) }
+  }
+
+  claim every call in result.calls {
+    call.span.end <= week.now
+      or is_booked(result.backups, call.request)
+      or rules.has_no_later_place(week, held, call)
   }
 
   claim every i, backup in result.backups {
@@ -133,35 +150,41 @@ export fn plan(week: Week) -> Plan {
   claim every request in result.gave_up { is_first(week, request) }
   claim rules.is_rising(result.gave_up)
 
-  // The rest say what must never happen, without the rules' own definitions.
+  // The rest say what must never happen, without the rules' own definitions. It's too late to
+  // change a call that has begun.
+  spec to_come = held.filter(call => call.span.start >= week.now)
 
   // Nobody is woken up or called away from work.
-  claim every call in held {
+  claim every call in to_come {
     every activity in week.crew[call.member].timeline {
       if activity.kind is :sleep | :work { not overlap(call.span, activity.span) }
     }
   }
 
   // No call is cut off by an outage.
-  claim every call in held {
+  claim every call in to_come {
     every outage in week.outages { not overlap(call.span, outage) }
   }
 
   // Nobody walks in on a call.
-  claim every call in held {
+  claim every call in to_come {
     every booking in week.rooms[call.room].bookings { not overlap(call.span, booking) }
   }
 
   claim every j in 0..held.size {
     every i in 0..j {
-      held[i].room != held[j].room or not overlap(held[i].span, held[j].span)
+      if held[i].span.start >= week.now or held[j].span.start >= week.now {
+        held[i].room != held[j].room or not overlap(held[i].span, held[j].span)
+      }
     }
   }
 
-  // The calls never take more than the link can spare.
+  // While any call to come is under way, all of them together take no more than the link can spare.
   claim every figure in week.bandwidth {
     every time: Int {
-      if figure.span.has(time) { rules.load(week, held, time) <= figure.kbps }
+      if figure.span.has(time) and any call in to_come { call.span.has(time) } {
+        rules.load(week, held, time) <= figure.kbps
+      }
     }
   }
 

@@ -8,21 +8,30 @@ import ./finder { Finder }
 import ./spans { Span, all_time }
 import ./turns
 
-// Returns a later time for each call that has one left. Crew members take turns as they do for
-// calls, so everyone is offered one backup before anyone is offered two.
+// Returns a later time for each call that hasn't ended, if it has one left. Crew members take turns
+// as they do for calls, so everyone is offered one backup before anyone is offered two.
 pub fn hold(finder: Finder, calls: [Call]) -> List<Call> {
   spec week = finder.week
   proved require finder.standing.is_empty()
+  proved require every call in calls { call.request < week.requests.size }
   proved require are_safe(week, calls) and are_for_different_requests(calls)
   claim are_safe(week, calls + result) and are_for_different_requests(result)
   claim every backup in result { backs_up(backup, calls) }
+  claim every backup in result { rules.is_allowed(week, backup) }
   claim every call in calls {
-    is_booked(result, call.request) or has_no_later_place(week, calls + result, call)
+    if call.span.end <= week.now { not is_booked(result, call.request) }
+  }
+
+  claim every call in calls {
+    call.span.end <= week.now
+      or is_booked(result, call.request)
+      or has_no_later_place(week, calls + result, call)
   }
 
   claim every i, backup in result { is_fair_backup(week, calls, result[..i], backup) }
 
-  var backups = List<Call>(), held = copy calls, waiting = calls.map(call => call.request)
+  var backups = List<Call>(), held = copy calls
+  var waiting = calls.filter(call => call.span.end > finder.week.now).map(call => call.request)
   while not waiting.is_empty() {
     invariant held == calls + backups
     invariant are_safe(week, held) and are_for_different_requests(backups)
@@ -35,7 +44,8 @@ pub fn hold(finder: Finder, calls: [Call]) -> List<Call> {
     }
 
     invariant every call in calls {
-      waiting.has(call.request)
+      call.span.end <= week.now
+        or waiting.has(call.request)
         or is_booked(backups, call.request)
         or has_no_later_place(week, held, call)
     }

@@ -1,4 +1,4 @@
-import ./helpers { asks, span, week_of }
+import ./helpers { asks, call_at, span, week_of }
 import ./sharing
 import ./week { Bandwidth, Week }
 
@@ -37,4 +37,11 @@ test "everyone gets one backup before anyone gets two" {
   var week = week_of([[span(0, 50)], [span(0, 50)]])
   week.requests = [asks(0, 0), asks(0, 0), asks(1, 1)]
   expect backups_in(week) == [(0, 30), (2, 40)]
+}
+
+test "a made call has a backup until it ends" {
+  var week = week_of([[span(0, 100)]])
+  week.promised_calls = [call_at(week, 0, 0)]
+  expect backups_in(Week { ..week, now: 9 }) == [(0, 10)]
+  expect backups_in(Week { ..week, now: 10 }).is_empty()
 }

@@ -72,15 +72,36 @@ pub spec fn fits(week: Week, calls: [Call], call: Call) -> Bool {
     }
 }
 
-// The calls can all take place together.
+// The call was promised, began before now and wasn't lost.
+pub spec fn is_made(week: Week, call: Call) -> Bool {
+  call.span.start < week.now and week.promised_calls.has(call) and not week.lost.has(call.request)
+}
+
+// The calls can all take place together. Nothing is asked of a made one, but the others have to
+// leave it what it holds.
 pub spec fn are_safe(week: Week, calls: [Call]) -> Bool {
-  (every call in calls { is_allowed(week, call) })
+  (every call in calls { is_made(week, call) or is_allowed(week, call) })
     and (every j in 0..calls.size {
-      every i in 0..j { not clash(week, calls[i], calls[j]) }
+      every i in 0..j {
+        (is_made(week, calls[i]) and is_made(week, calls[j])) or not clash(week, calls[i], calls[j])
+      }
     })
     and every time: Int {
-      load(week, calls, time) == 0 or can_spare(week.bandwidth, load(week, calls, time), time)
+      not is_in_new_call(week, calls, time)
+        or can_spare(week.bandwidth, load(week, calls, time), time)
     }
+}
+
+// One of the calls that isn't made is under way.
+pub spec fn is_in_new_call(week: Week, calls: [Call], time: Int) -> Bool {
+  any call in calls { call.span.has(time) and not is_made(week, call) }
+}
+
+// No request has two promised calls or two backups, and the calls' requests are listed.
+pub spec fn has_sound_promises(week: Week) -> Bool {
+  are_for_different_requests(week.promised_calls)
+    and are_for_different_requests(week.promised_backups)
+    and every call in week.promised_calls { call.request < week.requests.size }
 }
 
 pub spec fn is_booked(calls: [Call], request: Int) -> Bool {
@@ -98,14 +119,17 @@ pub spec fn fits_nowhere(week: Week, calls: [Call], request: Int) -> Bool {
   every call: Call { call.request != request or not fits(week, calls, call) }
 }
 
-// It's the earliest of its crew member's requests that would fit in an empty plan.
+// The request would fit in an empty plan, or counts as fitting because its call is made.
+pub spec fn is_possible(week: Week, request: Int) -> Bool {
+  not fits_nowhere(week, [], request)
+    or any call in week.promised_calls { call.request == request and is_made(week, call) }
+}
+
+// It's the earliest of its crew member's requests that's possible.
 pub spec fn is_first(week: Week, request: Int) -> Bool {
-  0 <= request < week.requests.size
-    and not fits_nowhere(week, [], request)
-    and every earlier in 0..request {
-      week.requests[earlier].member != week.requests[request].member
-        or fits_nowhere(week, [], earlier)
-    }
+  0 <= request < week.requests.size and is_possible(week, request) and every earlier in 0..request {
+    week.requests[earlier].member != week.requests[request].member or not is_possible(week, earlier)
+  }
 }
 
 // The positions are in order, and none is there twice.

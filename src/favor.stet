@@ -3,7 +3,7 @@
 
 import ./calls {
   Call, are_safe, are_for_different_requests, load, fits, fits_nowhere, has_no_later_place,
-  is_booked, is_first,
+  is_booked, is_first, is_made,
 }
 import ./week { Week }
 
@@ -87,6 +87,40 @@ pub spec fn favored_over(week: Week, calls: [Call], request: Int) -> [Call] {
   calls.filter(call => is_favored(week, call.request, request))
 }
 
+// Returns the made calls, and those for first requests.
+pub spec fn made_or_first(week: Week, calls: [Call]) -> [Call] {
+  calls.filter(call => is_made(week, call) or is_first(week, call.request))
+}
+
+// Returns the calls that a first request has to leave alone: those that are made, and the first
+// calls that are more favored.
+pub spec fn ahead_of_first(week: Week, calls: [Call], request: Int) -> [Call] {
+  calls.filter(
+    call => is_made(week, call)
+      or (is_first(week, call.request) and is_favored(week, call.request, request))
+  )
+}
+
+// The call's place wasn't chosen in this plan.
+pub spec fn is_carried_over(week: Week, call: Call) -> Bool { is_made(week, call) }
+
+// No first call could be on a birthday, or on video, by moving to time that's left by the other
+// first calls and those that are carried over. That isn't asked of one that's carried over itself.
+pub spec fn first_calls_cannot_gain(week: Week, calls: [Call]) -> Bool {
+  every call in calls {
+    if is_first(week, call.request) and not is_carried_over(week, call) {
+      has_no_better_place(week, beside_first(week, calls, call), call)
+    }
+  }
+}
+
+pub spec fn beside_first(week: Week, calls: [Call], call: Call) -> [Call] {
+  calls.filter(
+    other => other.request != call.request
+      and (is_first(week, other.request) or week.promised_calls.has(other))
+  )
+}
+
 // Request `a` is from someone who has fewer of `held`, or has as many and is favored.
 pub spec fn is_ahead(week: Week, held: [Call], a: Int, b: Int) -> Bool {
   if not (0 <= a < week.requests.size and 0 <= b < week.requests.size) { return false }
@@ -117,12 +151,14 @@ pub spec fn is_fair_second(week: Week, earlier: [Call], call: Call) -> Bool {
 }
 
 // The backup was the best choice after its call, beside the calls and the `earlier` backups. Any
-// call that was ahead of it in line had a backup already, or had no later place left.
+// call that was ahead of it in line had ended, had a backup already, or had no later place left.
 pub spec fn is_fair_backup(week: Week, calls: [Call], earlier: [Call], backup: Call) -> Bool {
   every call in calls {
     (call.request != backup.request or is_best_choice(week, calls + earlier, backup, call.span.end))
       and if is_ahead(week, earlier, call.request, backup.request) {
-        is_booked(earlier, call.request) or has_no_later_place(week, calls + earlier, call)
+        call.span.end <= week.now
+          or is_booked(earlier, call.request)
+          or has_no_later_place(week, calls + earlier, call)
       }
   }
 }

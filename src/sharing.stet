@@ -1,13 +1,14 @@
 // Decides who gets which window.
 
 import ./calls as rules {
-  Call, are_for_different_requests, are_safe, fits_nowhere, is_booked, is_first, is_rising,
+  Call, are_for_different_requests, are_safe, fits_nowhere, is_booked, is_first, is_made, is_rising,
 }
 import ./favor
 import ./finder { Finder }
 import ./spans { Time }
 import ./week { Week }
 import ./moves
+import ./promises
 import ./redress
 import ./search { Limit }
 import ./turns
@@ -21,74 +22,60 @@ pub data Shares {
 // Returns calls for as many requests as fit. Every first request is settled before any other.
 pub fn share(finder: Finder, max_steps: Size = search.max_steps) -> Shares {
   spec week = finder.week
-  proved require finder.standing.is_empty()
+  proved require finder.standing.is_empty() and rules.has_sound_promises(week)
   claim are_safe(week, result.calls) and are_for_different_requests(result.calls)
   claim every request in 0..week.requests.size {
     is_booked(result.calls, request) or fits_nowhere(week, result.calls, request)
   }
 
+  claim every call in result.calls { call.request < week.requests.size }
+  claim every call in week.promised_calls {
+    if is_made(week, call) { result.calls.has(call) }
+  }
+
   claim every request in 0..week.requests.size {
     if is_first(week, request) and not is_booked(result.calls, request) {
-      fits_nowhere(week, result.calls.filter(call => is_first(week, call.request)), request)
+      fits_nowhere(week, favor.made_or_first(week, result.calls), request)
     }
   }
 
   // No first request loses out to a less favored one.
   claim every request in 0..week.requests.size {
     if is_first(week, request) and not is_booked(result.calls, request) {
-      fits_nowhere(
-        week,
-        favor.favored_over(
-          week,
-          result.calls.filter(call => is_first(week, call.request)),
-          request,
-        ),
-        request,
-      )
+      fits_nowhere(week, favor.ahead_of_first(week, result.calls, request), request)
     }
   }
 
-  claim favor.cannot_gain(
-    week,
-    finder.standing,
-    result.calls.filter(call => is_first(week, call.request)),
-  )
+  claim favor.first_calls_cannot_gain(week, result.calls)
   claim every i, call in result.calls {
-    if not is_first(week, call.request) { favor.is_fair_second(week, result.calls[..i], call) }
+    if not is_first(week, call.request) and not favor.is_carried_over(week, call) {
+      favor.is_fair_second(week, result.calls[..i], call)
+    }
   }
 
   claim every request in result.gave_up { is_first(week, request) }
   claim is_rising(result.gave_up)
 
-  (first_requests, later_requests) = split_requests(finder)
-  order = turns.in_order(finder, first_requests)
+  made = promises.made_calls(finder.week)
+  (first_requests, later_requests) = split_requests(finder, made)
   var limit = Limit { steps: max_steps }
+  settled = settle_first_requests(finder.around(made), first_requests, edit limit)
+
+  var calls = settled.filter(call => first_requests.has(call.request))
+    + settled.filter(call => not first_requests.has(call.request))
+  turns.book_in_turn(finder, later_requests, edit calls)
+  Shares { calls, gave_up: first_requests.filter(request => limit.reached_by.has(request)) }
+}
+
+// Returns the standing calls, and calls for as many of the other first requests as fit.
+fn settle_first_requests(finder: Finder, first_requests: [Size], edit limit: Limit) -> List<Call> {
+  waiting = first_requests.filter(request => finder.standing.all(call => call.request != request))
+  order = turns.in_order(finder, waiting)
   var calls = arrange(finder, order, edit limit)
 
   // A request that was turned down may fit after all, now that calls have moved.
   redress.settle(finder, order, edit calls, edit limit)
-  prove every request in first_requests {
-    is_booked(calls, request) or fits_nowhere(week, calls, request)
-  } by {
-    favor.fewer_calls_are_no_obstacle(week, calls, request)
-  }
-
-  spec first_calls = calls
-  turns.book_in_turn(finder, later_requests, edit calls)
-
-  spec later_calls = calls[first_calls.size..]
-  prove calls == first_calls + later_calls
-  prove first_calls.filter(call => is_first(week, call.request)) == first_calls
-  prove later_calls.filter(call => is_first(week, call.request)) == []
-  proof rules.adding_opens_nothing(week, first_calls, later_calls)
-  prove every i in first_calls.size..calls.size {
-    favor.is_fair_second(week, calls[..i], calls[i])
-  } by {
-    prove calls[..i] == first_calls + calls[first_calls.size..i]
-    rules.adding_opens_nothing(week, first_calls, calls[first_calls.size..i])
-  }
-
-  Shares { calls, gave_up: first_requests.filter(request => limit.reached_by.has(request)) }
+  finder.standing + calls
 }
 
 // Accepts each request in turn, if the ones before it can be arranged to leave it a place. So an
@@ -119,9 +106,10 @@ fn arrange(finder: Finder, requests: [Size], edit limit: Limit) -> List<Call> {
 }
 
 // Returns each crew member's first request, and then all the others.
-fn split_requests(finder: Finder) -> (List<Size>, List<Size>) {
+fn split_requests(finder: Finder, made: [Call]) -> (List<Size>, List<Size>) {
   spec week = finder.week
   proved require finder.standing.is_empty()
+  proved require every call: Call { made.has(call) == is_made(week, call) }
   claim is_rising(result.0) and every request in result.0 { is_first(week, request) }
   claim every request in result.1 { request < week.requests.size and not is_first(week, request) }
   claim every request in 0..week.requests.size { result.0.has(request) or result.1.has(request) }
@@ -131,12 +119,16 @@ fn split_requests(finder: Finder) -> (List<Size>, List<Size>) {
   for at, request in requests {
     invariant every earlier in first { earlier < at and is_first(week, earlier) }
     invariant every earlier in 0..at {
-      fits_nowhere(week, [], earlier)
+      not rules.is_possible(week, earlier)
         or any listed in first { requests[listed].member == requests[earlier].member }
     }
 
     has_first = first.any(earlier => requests[earlier].member == request.member)
-    if has_first or finder.best([], at) is none { later.push(at) } else { first.push(at) }
+    if not has_first and (made.any(call => call.request == at) or finder.best([], at) is not none) {
+      first.push(at)
+    } else {
+      later.push(at)
+    }
   }
 
   (first, later)

@@ -7,17 +7,17 @@ import homecall {
 const minute = 60
 const period = Span { start: 1_799_020_800, end: 1_799_020_800 + 7 * 86_400 }
 
-type Weekday = monday | tuesday | wednesday | thursday | friday
+pub type Weekday = monday | tuesday | wednesday | thursday | friday
 
-fn at(day: Weekday, hour: Int, minutes: Int = 0) -> Int {
+pub fn at(day: Weekday, hour: Int, minutes: Int = 0) -> Int {
   period.start + Int(day) * 86_400 + (hour * 60 + minutes) * minute
 }
 
-fn evening(day: Weekday) -> Span { Span { start: at(day, 18), end: at(day, 18, 30) } }
+pub fn evening(day: Weekday) -> Span { Span { start: at(day, 18), end: at(day, 18, 30) } }
 
 // Each request is a crew member, and the evenings on which its own family is available. It's for 30
 // minutes in either mode. There's one room, and nothing else is in the way.
-fn week_of(requests: [(Size, List<Weekday>)]) -> Week {
+pub fn week_of(requests: [(Size, List<Weekday>)]) -> Week {
   member = CrewMember {
     timeline: [Activity { span: period, kind: :free }],
     last_call_was_lost: false,

@@ -1,0 +1,51 @@
+import ./finder { Finder }
+import ./helpers { asks, call_at, span, week_of }
+import ./sharing
+
+// Returns each request's call, in the order of the requests.
+fn calls_in(week: Week) -> List<Call?> {
+  calls = sharing.share(Finder.new(week)).calls
+  List.filled_by(week.requests.size, i => calls.first_where(call => call.request == i))
+}
+
+fn starts(week: Week) -> List<Int?> { calls_in(week).map(call => call?.span.start) }
+
+test "a call that starts exactly now isn't made" {
+  var week = week_of([[span(50, 60)]])
+  week.promised_calls = [call_at(week, 0, 20)]
+  expect starts(Week { ..week, now: 20 }) == [50]
+  expect starts(Week { ..week, now: 21 }) == [20]
+}
+
+test "a made call holds its bandwidth until it ends, even if that's more than is spare" {
+  var week = week_of([[], [span(0, 30)]])
+  week.rooms.push(week.rooms[0])
+  week.bandwidth[0].kbps = each(u32(10), u32(109))
+  week.promised_calls = [call_at(week, 0, 0)]
+  week.now = 1
+  expect starts(week) == [0, 10]
+}
+
+test "made calls that clash are both returned" {
+  var week = week_of([[], [], [span(0, 30)]])
+  week.promised_calls = [call_at(week, 0, 0), call_at(week, 1, 3)]
+  week.now = 5
+  expect starts(week) == [0, 3, 13]
+}
+
+test "a made call's request stays the first, so nobody moves for the next" {
+  var week = week_of([[], [span(20, 40)], [span(20, 30)]])
+  week.requests[2].member = 0
+  week.promised_calls = [call_at(week, 0, 0)]
+  week.now = 15
+  expect starts(week) == [0, 20, none]
+}
+
+test "a made second call counts for turns, but not against its crew member's first request" {
+  var week = week_of([[span(20, 50)], [span(20, 50)]])
+  week.requests = [asks(0, 0), asks(0, 0), asks(0, 0), asks(1, 1), asks(1, 1)]
+  week.promised_calls = [call_at(week, 1, 0)]
+  week.now = 15
+  expect starts(week) == [20, 0, none, 30, 40]
+  expect sharing.share(Finder.new(week)).calls.map(call => call.request) == [0, 3, 1, 4]
+}

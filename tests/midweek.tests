@@ -1,0 +1,63 @@
+// The owner's examples of planning again, in the week from Monday 2027-01-04.
+
+import homecall { Bandwidth, Call, Miss, Request, Span, Week }
+import ./cases { Weekday, at, evening, week_of }
+
+// Half an hour of video in the first room.
+fn call_at(week: Week, request: Size, start: Int) -> Call {
+  Request { member, family, .. } = week.requests[request]
+  Call { request, member, family, room: 0, mode: :video, span: Span { start, end: start + 1800 } }
+}
+
+fn call_on(week: Week, request: Size, day: Weekday) -> Call { call_at(week, request, at(day, 18)) }
+
+// Returns the plan, with its calls in the order of their requests. No search may give up.
+fn planned(week: Week) -> homecall.Plan {
+  var plan = homecall.plan(week)
+  expect plan.gave_up.is_empty()
+  plan.calls.sort_by(call => call.request)
+  plan
+}
+
+// The request is for any day from Monday to Thursday, and was promised Monday with a backup on
+// Wednesday.
+fn promised_monday() -> Week {
+  var week = week_of([(0, [:monday, :tuesday, :wednesday, :thursday])])
+  week.promised_calls = [call_on(week, 0, :monday)]
+  week.promised_backups = [call_on(week, 0, :wednesday)]
+  week
+}
+
+test "a call that has ended is returned with no backup, whatever the week now says" {
+  var week = promised_monday()
+  week.now = at(:tuesday, 0)
+  if each(false, true) { week.outages = [evening(:monday)] }
+  plan = planned(week)
+  expect plan.calls == week.promised_calls and plan.backups.is_empty()
+}
+
+// Both requests are for the same family, and the first was promised 18:00, which has passed.
+fn asked_twice() -> Week {
+  var week = week_of([(0, [])])
+  week.spacing = 3600
+  week.families[0].available = [Span { start: at(:monday, 18), end: at(:monday, 21) }]
+  week.requests.push(week.requests[0])
+  week.promised_calls = [call_on(week, 0, :monday)]
+  week.now = at(:monday, 18, 40)
+  week
+}
+
+test "a made call counts for spacing" {
+  week = asked_twice()
+  plan = planned(week)
+  expect plan.calls == [call_on(week, 0, :monday), call_at(week, 1, at(:monday, 19, 30))]
+  expect plan.backups.is_empty()
+}
+
+test "a lost call holds nothing" {
+  week = Week { ..asked_twice(), lost: [0] }
+  plan = planned(week)
+  expect plan.calls
+    == [call_at(week, 0, at(:monday, 18, 40)), call_at(week, 1, at(:monday, 20, 10))]
+  expect plan.backups.is_empty()
+}
