@@ -9,6 +9,7 @@ import ./src/backups
 import ./src/calls as rules {
   are_for_different_requests, are_safe, backs_up, fits_nowhere, is_booked, is_first, is_made,
 }
+import ./src/changes
 import ./src/family
 import ./src/finder { Finder }
 import ./src/misses
@@ -56,6 +57,9 @@ pub data Plan {
   // The positions of the first requests for which a search gave up, whether it sought a call or a
   // better window. They're in order, and each is there once.
   gave_up: List<Size>,
+  // The positions of the requests whose promised call or backup wasn't kept, in order and each
+  // once. A backup that's freed because its made call has ended doesn't count.
+  changes: List<Size>,
 }
 
 // Plans the week's calls. It keeps nothing, and the same week always gives the same plan.
@@ -89,6 +93,16 @@ export fn plan(week: Week) -> Plan {
   claim are_for_different_requests(result.calls) and are_for_different_requests(result.backups)
   claim every backup in result.backups { backs_up(backup, result.calls) }
 
+  // A promised first call is kept if it still fits beside the made calls and the more favored kept
+  // ones.
+  claim favor.keeps_first_promises(week, result.calls)
+
+  // The changes are just the requests whose promises weren't kept.
+  claim rules.is_rising(result.changes)
+  claim every request: Size {
+    result.changes.has(request) == changes.is_changed(week, result.calls, result.backups, request)
+  }
+
   // Each request has either a call or a reason why not.
   claim every request in 0..week.requests.size {
     is_booked(result.calls, request) != any miss in result.misses { miss.request == request }
@@ -113,7 +127,8 @@ export fn plan(week: Week) -> Plan {
     }
   }
 
-  // Nor would it fit if the less favored first requests gave up their calls too.
+  // Nor would it fit if the less favored first requests gave up their calls too, but for the kept
+  // ones.
   claim every request in 0..week.requests.size {
     if is_first(week, request) and not is_booked(result.calls, request) {
       fits_nowhere(week, favor.ahead_of_first(week, result.calls, request), request)
@@ -190,11 +205,13 @@ export fn plan(week: Week) -> Plan {
 
   finder = Finder.new(week)
   sharing.Shares { calls, gave_up } = sharing.share(finder)
+  later_times = backups.hold(finder, calls)
   Plan {
     calls,
-    backups: backups.hold(finder, calls),
+    backups: later_times,
     misses: misses.explain(finder, calls),
     gave_up,
+    changes: changes.list(week, calls, later_times),
   }
 }
 

@@ -93,16 +93,37 @@ pub spec fn made_or_first(week: Week, calls: [Call]) -> [Call] {
 }
 
 // Returns the calls that a first request has to leave alone: those that are made, and the first
-// calls that are more favored.
+// calls that are kept or more favored.
 pub spec fn ahead_of_first(week: Week, calls: [Call], request: Int) -> [Call] {
   calls.filter(
     call => is_made(week, call)
-      or (is_first(week, call.request) and is_favored(week, call.request, request))
+      or (is_first(week, call.request)
+        and (week.promised_calls.has(call) or is_favored(week, call.request, request)))
   )
 }
 
+// Returns the calls that a promised first call has to fit beside: those that are made, and the kept
+// first calls that are more favored.
+pub spec fn ahead_of_promise(week: Week, calls: [Call], request: Int) -> [Call] {
+  calls.filter(
+    call => is_made(week, call)
+      or (is_first(week, call.request)
+        and week.promised_calls.has(call)
+        and is_favored(week, call.request, request))
+  )
+}
+
+// Each promised first call is among `calls`, if it fits beside those that are ahead of it.
+pub spec fn keeps_first_promises(week: Week, calls: [Call]) -> Bool {
+  every promise in week.promised_calls {
+    if is_first(week, promise.request) and not calls.has(promise) {
+      not fits(week, ahead_of_promise(week, calls, promise.request), promise)
+    }
+  }
+}
+
 // The call's place wasn't chosen in this plan.
-pub spec fn is_carried_over(week: Week, call: Call) -> Bool { is_made(week, call) }
+pub spec fn is_carried_over(week: Week, call: Call) -> Bool { week.promised_calls.has(call) }
 
 // No first call could be on a birthday, or on video, by moving to time that's left by the other
 // first calls and those that are carried over. That isn't asked of one that's carried over itself.

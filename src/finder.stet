@@ -214,14 +214,24 @@ pub fn Finder.best(self, calls: [Call], request: Size, within: Span = all_time) 
   @options(calls, request, within).min_by(call => (@shortfall(call), call.span.start))
 }
 
+// Whether the call fits just as it is.
+pub fn Finder.can_add(self, calls: [Call], call: Call) -> Bool {
+  require call.request < @week.requests.size
+  claim result == @fits(calls, call)
+
+  @options(calls, call.request, call.span).has(call)
+}
+
 pub spec fn is_for(call: Call, request: Int, within: Span) -> Bool {
   call.request == request and within.start <= call.span.start and call.span.end <= within.end
 }
 
-// One of `options` is in the call's mode, is no later, and is on a birthday if the call is.
+// One of `options` is in the call's mode and room, is no later, and is on a birthday if the call
+// is.
 spec fn is_matched(week: Week, call: Call, options: [Call]) -> Bool {
   any option in options {
     option.mode == call.mode
+      and option.room == call.room
       and option.span.start <= call.span.start
       and (is_birthday(week, call.request, option.span.start)
         or not is_birthday(week, call.request, call.span.start))

@@ -1,6 +1,9 @@
 // Keeps what an earlier plan promised, as far as the week still allows.
 
-import ./calls as rules { Call, are_for_different_requests, is_made }
+import ./calls as rules { Call, are_for_different_requests, is_booked, is_made }
+import ./favor
+import ./finder { Finder }
+import ./turns
 import ./week { Week }
 
 // Returns the promised calls that began before now, and weren't lost.
@@ -10,4 +13,30 @@ pub fn made_calls(week: Week) -> List<Call> {
   claim are_for_different_requests(result)
 
   week.promised_calls.filter(call => call.span.start < week.now and not week.lost.has(call.request))
+}
+
+// Returns the promised calls for `requests` that still fit, taken in order of favor.
+pub fn keep_first_calls(finder: Finder, requests: [Size]) -> List<Call> {
+  spec week = finder.week
+  proved require every request in requests { request < week.requests.size }
+  proved require rules.has_sound_promises(week)
+  claim finder.is_sound(requests, result)
+  claim every call in result { week.promised_calls.has(call) }
+  claim every promise in week.promised_calls {
+    if requests.has(promise.request) and not result.has(promise) {
+      not finder.fits(favor.favored_over(week, result, promise.request), promise)
+    }
+  }
+
+  var kept = List<Call>()
+  for request in turns.in_order(finder, requests) {
+    promise = call_for(finder.week.promised_calls, request) else continue
+    if finder.can_add(kept, promise) { kept.push(promise) }
+  }
+
+  kept
+}
+
+pub fn call_for(calls: [Call], request: Size) -> Call? {
+  calls.first_where(call => call.request == request)
 }

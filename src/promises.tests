@@ -49,3 +49,19 @@ test "a made second call counts for turns, but not against its crew member's fir
   expect starts(week) == [20, 0, none, 30, 40]
   expect sharing.share(Finder.new(week)).calls.map(call => call.request) == [0, 3, 1, 4]
 }
+
+test "a promise is kept even if a better window has opened" {
+  var week = week_of([[span(0, 100)]])
+  week.rooms.push(week.rooms[0])
+  week.promised_calls = [Call { ..call_at(week, 0, 33), room: 1, mode: :voice }]
+  expect calls_in(week) == [week.promised_calls[0]]
+}
+
+test "of two promises that no longer fit together, the more favored is kept" {
+  var week = week_of([[span(0, 100)], [span(0, 100)]])
+  week.promised_calls = [call_at(week, 0, 50), call_at(week, 1, 55)]
+  expect starts(week) == [50, 0]
+
+  week.crew[1].last_call_was_lost = true
+  expect starts(week) == [0, 55]
+}

@@ -46,6 +46,7 @@ pub fn share(finder: Finder, max_steps: Size = search.max_steps) -> Shares {
     }
   }
 
+  claim favor.keeps_first_promises(week, result.calls)
   claim favor.first_calls_cannot_gain(week, result.calls)
   claim every i, call in result.calls {
     if not is_first(week, call.request) and not favor.is_carried_over(week, call) {
@@ -59,7 +60,8 @@ pub fn share(finder: Finder, max_steps: Size = search.max_steps) -> Shares {
   made = promises.made_calls(finder.week)
   (first_requests, later_requests) = split_requests(finder, made)
   var limit = Limit { steps: max_steps }
-  settled = settle_first_requests(finder.around(made), first_requests, edit limit)
+  kept = promises.keep_first_calls(finder.around(made), first_requests)
+  settled = settle_first_requests(finder.around(made + kept), first_requests, edit limit)
 
   var calls = settled.filter(call => first_requests.has(call.request))
     + settled.filter(call => not first_requests.has(call.request))

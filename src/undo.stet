@@ -69,7 +69,7 @@ fn add_until_blocked(finder: Finder, places: [Call], edit calls: List<Call>) -> 
   claim if result is none { calls == old calls + places and finder.are_safe(calls) }
 
   for at, place in places {
-    if not finder.options(calls, place.request, place.span).has(place) { return at }
+    if not finder.can_add(calls, place) { return at }
     calls.push(place)
   }
 

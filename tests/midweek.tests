@@ -19,6 +19,32 @@ fn planned(week: Week) -> homecall.Plan {
   plan
 }
 
+// The first crew member's last call was lost, and Monday, which they were promised, has an outage.
+fn favored_but_displaced() -> Week {
+  var week = week_of([(0, [:monday, :tuesday]), (1, [:tuesday, :wednesday])])
+  week.crew[0].last_call_was_lost = true
+  week.promised_calls = [call_on(week, 0, :monday)]
+  week.outages = [evening(:monday)]
+  week
+}
+
+test "an outage only moves the call that it touches" {
+  var week = favored_but_displaced()
+  week.promised_calls.push(call_on(week, 1, :wednesday))
+  plan = planned(week)
+  expect plan.calls == [call_on(week, 0, :tuesday), call_on(week, 1, :wednesday)]
+  expect plan.backups.is_empty() and plan.changes == [0]
+}
+
+test "a kept first call doesn't move, even so that a more favored request gets a call" {
+  var week = favored_but_displaced()
+  week.promised_calls.push(call_on(week, 1, :tuesday))
+  week.promised_backups = [call_on(week, 1, :wednesday)]
+  plan = planned(week)
+  expect plan.calls == [call_on(week, 1, :tuesday)] and plan.backups == week.promised_backups
+  expect plan.misses == [Miss { request: 0, reason: :taken }] and plan.changes == [0]
+}
+
 // The request is for any day from Monday to Thursday, and was promised Monday with a backup on
 // Wednesday.
 fn promised_monday() -> Week {
@@ -33,7 +59,7 @@ test "a call that has ended is returned with no backup, whatever the week now sa
   week.now = at(:tuesday, 0)
   if each(false, true) { week.outages = [evening(:monday)] }
   plan = planned(week)
-  expect plan.calls == week.promised_calls and plan.backups.is_empty()
+  expect plan.calls == week.promised_calls and plan.backups.is_empty() and plan.changes.is_empty()
 }
 
 // Both requests are for the same family, and the first was promised 18:00, which has passed.
@@ -51,7 +77,7 @@ test "a made call counts for spacing" {
   week = asked_twice()
   plan = planned(week)
   expect plan.calls == [call_on(week, 0, :monday), call_at(week, 1, at(:monday, 19, 30))]
-  expect plan.backups.is_empty()
+  expect plan.backups.is_empty() and plan.changes.is_empty()
 }
 
 test "a lost call holds nothing" {
@@ -59,5 +85,5 @@ test "a lost call holds nothing" {
   plan = planned(week)
   expect plan.calls
     == [call_at(week, 0, at(:monday, 18, 40)), call_at(week, 1, at(:monday, 20, 10))]
-  expect plan.backups.is_empty()
+  expect plan.backups.is_empty() and plan.changes == [0]
 }

@@ -1,0 +1,38 @@
+// Tells the planner whose promises weren't kept.
+
+import ./calls { Call, is_made, is_rising }
+import ./week { Week }
+
+// The request's promised call or backup isn't in the plan. A backup doesn't count if its made call
+// has ended.
+pub spec fn is_changed(week: Week, calls: [Call], backups: [Call], request: Int) -> Bool {
+  (any promise in week.promised_calls { promise.request == request and not calls.has(promise) })
+    or ((any promise in week.promised_backups {
+      promise.request == request and not backups.has(promise)
+    })
+      and not any call in week.promised_calls {
+        call.request == request and is_made(week, call) and call.span.end <= week.now
+      })
+}
+
+pub fn list(week: Week, calls: [Call], backups: [Call]) -> List<Size> {
+  proved require every call in week.promised_calls {
+    if is_made(week, call) { calls.has(call) }
+  }
+
+  proved require every call in calls { is_made(week, call) or call.span.start >= week.now }
+  claim is_rising(result)
+  claim every request: Size {
+    result.has(request)
+      == (request < week.requests.size and is_changed(week, calls, backups, request))
+  }
+
+  ended = calls.filter(call => call.span.end <= week.now)
+  broken = week.promised_calls.filter(call => not calls.has(call)) + week.promised_backups.filter(
+    backup => not backups.has(backup) and ended.all(call => call.request != backup.request)
+  )
+
+  List
+    .filled_by(week.requests.size, request => Size(request))
+    .filter(request => broken.any(promise => promise.request == request))
+}
