@@ -145,6 +145,13 @@ pub spec fn Finder.is_sound(self, wanted: [Size], calls: [Call]) -> Bool {
     and every call in calls { wanted.has(call.request) }
 }
 
+// They'd be sound if `more` stood too.
+pub spec fn Finder.is_sound_beside(self, more: [Call], wanted: [Size], calls: [Call]) -> Bool {
+  are_safe(@week, @standing + more + calls)
+    and are_for_different_requests(calls)
+    and every call in calls { wanted.has(call.request) and is_allowed(@week, call) }
+}
+
 pub proof fn Finder.adding_is_safe(self, calls: [Call], call: Call) {
   require @are_safe(calls), @fits(calls, call)
   claim @are_safe(calls + [call])

@@ -2,7 +2,7 @@
 // can call at any time could take the only window that another family has.
 
 import ./calls as rules { Call, are_safe, is_booked }
-import ./favor { cannot_gain, has_no_better_place }
+import ./favor { cannot_gain, has_no_better_place, is_in_order }
 import ./finder { Finder, exact_shortfall }
 import ./search { Limit, Need }
 import ./spans { all_time }
@@ -17,8 +17,35 @@ type Attempt {
   calls: List<Call>,
 }
 
+// Accepts each request in turn, if the ones before it can be arranged to leave it a place. So an
+// accepted call may be moved, but is never lost to a less favored one.
+pub fn arrange(finder: Finder, requests: [Size], edit limit: Limit) -> List<Call> {
+  spec week = finder.week
+  proved require every request in requests { request < week.requests.size }
+  proved require is_in_order(week, requests)
+  claim finder.is_sound(requests, result)
+
+  // Whoever has a call after any one turn still has one at the end.
+  claim every make_room(_, _, _, _) returned moved {
+    every request: Int {
+      if moved is some(calls) and is_booked(calls, request) { is_booked(result, request) }
+    }
+  }
+
+  var accepted = List<Size>(), calls = List<Call>()
+  for request in requests {
+    invariant every earlier in accepted { requests.has(earlier) }
+
+    wanted = accepted + [request]
+    calls = make_room(finder, wanted, calls, edit limit) else continue
+    accepted = wanted
+  }
+
+  calls
+}
+
 // Returns calls for all of `wanted`, or none if no way was found. `wanted` has the most favored
-// first, and `calls` has all but the last of them.
+// first, and `calls` has some of them. If the search gives up, `limit` records one that it lacks.
 //
 // The request that has no call is pinned in each of its windows, and whoever was there looks for
 // another. If one of those finds none, it's pinned in its turn. Each request is only pinned in one
@@ -66,8 +93,9 @@ pub fn make_room(finder: Finder, wanted: [Size], calls: [Call], edit limit: Limi
     attempts = next
   }
 
-  newest = wanted.last() else panic("one of them has no call")
-  rearrange(finder, wanted, calls, Need { request: newest }, edit limit)
+  request = wanted.first_where(request => calls.all(call => call.request != request))
+    else panic("one of them has no call")
+  rearrange(finder, wanted, calls, Need { request }, edit limit)
 }
 
 // Returns calls for all of `wanted` that meet `need`, or none if there's no way or the search runs
@@ -235,7 +263,8 @@ fn Attempt.pin(self, finder: Finder, wanted: [Size], place: Call) -> Attempt {
 pub fn fit_around(finder: Finder, wanted: [Size], pinned: [Call], before: [Call]) -> List<Call> {
   spec week = finder.week
   proved require every request in wanted { request < week.requests.size }
-  proved require finder.is_sound(wanted, pinned) and finder.is_sound(wanted, before)
+  proved require finder.is_sound(wanted, pinned)
+  proved require every call in before { wanted.has(call.request) }
   claim finder.is_sound(wanted, result) and pinned.is_prefix_of(result)
 
   var calls = copy pinned
@@ -251,4 +280,29 @@ pub fn fit_around(finder: Finder, wanted: [Size], pinned: [Call], before: [Call]
 
   turns.book_in_turn(finder, wanted, edit calls)
   calls
+}
+
+// Returns calls for all of `wanted` beside `place`, or none if that doesn't fit or no way was
+// found. Those in `calls` stay where they can.
+pub fn make_way(
+  finder: Finder,
+  wanted: [Size],
+  calls: [Call],
+  place: Call,
+  edit limit: Limit,
+) -> List<Call>? {
+  spec week = finder.week
+  proved require every request in wanted { request < week.requests.size }
+  proved require place.request < week.requests.size
+  claim if result is some(moved) {
+    finder.fits([], place)
+      and finder.is_sound_beside([place], wanted, moved)
+      and every request in wanted { is_booked(moved, request) }
+  }
+
+  if not finder.can_add([], place) { return none }
+
+  left = finder.around([place])
+  before = calls.filter(call => wanted.has(call.request))
+  make_room(left, wanted, fit_around(left, wanted, [], before), edit limit)
 }

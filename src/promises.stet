@@ -3,6 +3,8 @@
 import ./calls as rules { Call, are_for_different_requests, is_booked, is_made }
 import ./favor
 import ./finder { Finder }
+import ./moves
+import ./search { Limit }
 import ./turns
 import ./week { Week }
 
@@ -32,6 +34,40 @@ pub fn keep_first_calls(finder: Finder, requests: [Size]) -> List<Call> {
   for request in turns.in_order(finder, requests) {
     promise = call_for(finder.week.promised_calls, request) else continue
     if finder.can_add(kept, promise) { kept.push(promise) }
+  }
+
+  kept
+}
+
+// Returns the promised calls for `requests` that still fit, taken in turn, provided that each of
+// `served` can still have a call. It moves `first_calls`, which are theirs, out of the way.
+pub fn keep_second_calls(
+  finder: Finder,
+  requests: [Size],
+  served: [Size],
+  edit first_calls: List<Call>,
+  edit limit: Limit,
+) -> List<Call> {
+  spec week = finder.week
+  proved require every request in requests { request < week.requests.size }
+  proved require every request in served { request < week.requests.size }
+  proved require rules.has_sound_promises(week) and finder.is_sound(served, first_calls)
+  proved require every request in served { is_booked(first_calls, request) }
+  claim finder.is_sound(requests, result) and finder.is_sound_beside(result, served, first_calls)
+  claim every call in result { week.promised_calls.has(call) }
+  claim every request in served { is_booked(first_calls, request) }
+
+  promised = finder.week.promised_calls
+  var kept = List<Call>()
+  var waiting = requests.filter(request => call_for(promised, request) is not none)
+  while not waiting.is_empty() {
+    decreases waiting.size
+
+    request = turns.take_next(finder, finder.standing + first_calls + kept, edit waiting)
+    promise = call_for(promised, request) else panic("only those with promises are waiting")
+    first_calls =
+      moves.make_way(finder.around(kept), served, first_calls, promise, edit limit) else continue
+    kept.push(promise)
   }
 
   kept

@@ -65,3 +65,27 @@ test "of two promises that no longer fit together, the more favored is kept" {
   week.crew[1].last_call_was_lost = true
   expect starts(week) == [0, 55]
 }
+
+test "of two promised second calls, the one that's kept is for whoever has fewer calls" {
+  var week = week_of([[span(0, 20), span(50, 70)], [span(20, 30), span(50, 70)]])
+  week.requests = [asks(0, 0), asks(0, 0), asks(0, 0), asks(1, 1), asks(1, 1)]
+  week.promised_calls = [call_at(week, 1, 10), call_at(week, 2, 55), call_at(week, 4, 56)]
+  expect starts(week) == [0, 10, none, 20, 56]
+}
+
+// Request 1 can only make way by taking request 0's time, and that one has to move too.
+test "first calls move along so that a promised second call is kept" {
+  var week = week_of([[span(0, 10), span(50, 60)], [span(0, 20)], [span(90, 100)], [span(10, 20)]])
+  week.requests[3].member = 2
+  week.promised_calls = [call_at(week, 3, 10)]
+  expect starts(week) == [50, 0, 90, 10]
+}
+
+test "if the search for room beside a promise gives up, the first calls win and one is listed" {
+  var week = week_of([[span(50, 60)], [span(0, 10)], [span(90, 100)], [span(0, 10)]])
+  week.requests[3].member = 0
+  week.promised_calls = [call_at(week, 3, 0)]
+  shares = sharing.share(Finder.new(week), 1)
+  expect shares.calls.map(call => call.request) == [0, 1, 2] and shares.gave_up == [1]
+  expect sharing.share(Finder.new(week)).gave_up.is_empty()
+}

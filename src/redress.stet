@@ -8,18 +8,29 @@ import ./calls as rules {
 import ./favor { favored_over, is_favored, is_in_order }
 import ./finder { Finder }
 import ./moves
+import ./promises
 import ./search { Limit, Need }
 import ./turns
 import ./undo
 import ./week { Week }
 
 // Upgrades calls and admits requests, until any of `order` that has no call wouldn't fit even if
-// all the less favored ones gave theirs up. `order` has the most favored first.
-pub fn settle(finder: Finder, order: [Size], edit calls: List<Call>, edit limit: Limit) {
+// all the less favored ones gave theirs up. `order` has the most favored first. It returns the
+// promised calls for `later` that it has kept beside them, which never cost one of `order` its
+// call.
+pub fn settle(
+  finder: Finder,
+  order: [Size],
+  later: [Size],
+  edit calls: List<Call>,
+  edit limit: Limit,
+) -> List<Call> {
   spec week = finder.week
   proved require every request in order { request < week.requests.size }
   proved require is_in_order(week, order) and finder.is_sound(order, calls)
-  claim finder.is_sound(order, calls) and favor.cannot_gain(week, finder.standing, calls)
+  proved require every request in later { request < week.requests.size }
+  proved require rules.has_sound_promises(week)
+  claim are_placed(finder, order, later, calls, result)
   claim only_gives_way(week, old calls, calls)
   claim terminates
   claim every request in order {
@@ -33,17 +44,73 @@ pub fn settle(finder: Finder, order: [Size], edit calls: List<Call>, edit limit:
     decreases unserved(order, calls)
 
     spec before = calls
-    reclaim(finder, order, edit calls, edit limit)
-
-    // This only finds a window if one of those searches ran out of steps.
-    moves.upgrade(finder, order, edit calls)
+    seconds = choose_windows(finder, order, later, edit calls, edit limit)
     proof moving_costs_no_call(week, old calls, before, calls)
-    place = find_passed_over(finder, order, calls) else return
+    place = find_passed_over(finder, order, calls) else return seconds
     admitted = admit(finder, order, calls, place)
     proof giving_way_adds_up(week, old calls, calls, admitted, place.request)
     proof admitting_is_progress(week, order, before, admitted, place.request)
     calls = admitted
   }
+}
+
+// The calls are sound beside `seconds`, which are promised calls for `later`, and none could gain
+// by moving.
+pub spec fn are_placed(
+  finder: Finder,
+  order: [Size],
+  later: [Size],
+  calls: [Call],
+  seconds: [Call],
+) -> Bool {
+  finder.is_sound(later, seconds)
+    and (every call in seconds { finder.week.promised_calls.has(call) })
+    and finder.is_sound_beside(seconds, order, calls)
+    and favor.cannot_gain(finder.week, finder.standing + seconds, calls)
+}
+
+// Settles where each of `calls` goes, and returns the promised calls for `later` that are kept.
+// Promises come before anyone's choice of window.
+fn choose_windows(
+  finder: Finder,
+  order: [Size],
+  later: [Size],
+  edit calls: List<Call>,
+  edit limit: Limit,
+) -> List<Call> {
+  spec week = finder.week
+  proved require every request in order { request < week.requests.size }
+  proved require every request in later { request < week.requests.size }
+  proved require is_in_order(week, order) and finder.is_sound(order, calls)
+  proved require rules.has_sound_promises(week)
+  claim finder.is_sound(order, calls) and are_placed(finder, order, later, calls, result)
+  claim every request: Int { is_booked(calls, request) == is_booked(old calls, request) }
+
+  served = order.filter(request => calls.any(call => call.request == request))
+  seconds = promises.keep_second_calls(finder, later, served, edit calls, edit limit)
+  left = finder.around(seconds)
+  if not seconds.is_empty() { choose_again(left, served, edit calls, edit limit) }
+
+  reclaim(left, served, edit calls, edit limit)
+
+  // This only finds a window if one of those searches ran out of steps.
+  moves.upgrade(left, served, edit calls)
+  seconds
+}
+
+// Lets calls that were only moved aside choose from what's left. They stay as they are if a search
+// gives up, since that would lose one of them.
+fn choose_again(finder: Finder, served: [Size], edit calls: List<Call>, edit limit: Limit) {
+  spec week = finder.week
+  proved require every request in served {
+    request < week.requests.size and is_booked(calls, request)
+  }
+
+  proved require is_in_order(week, served) and finder.is_sound(served, calls)
+  claim finder.is_sound(served, calls) and every request in served { is_booked(calls, request) }
+
+  chosen = moves.arrange(finder, served, edit limit)
+  if served.all(request => chosen.any(call => call.request == request)) { calls = chosen }
 }
 
 // A request only loses its call if a more favored one gains one.

@@ -14,7 +14,7 @@ fn settled_calls(week: Week, given: [Int?]) -> List<Call?> {
 
   order = List.filled_by(given.size, request => Size(request))
   var limit = Limit {}
-  settle(finder, order, edit calls, edit limit)
+  _ = settle(finder, order, [], edit calls, edit limit)
   order.map(request => calls.first_where(call => call.request == request))
 }
 

@@ -61,7 +61,8 @@ pub fn share(finder: Finder, max_steps: Size = search.max_steps) -> Shares {
   (first_requests, later_requests) = split_requests(finder, made)
   var limit = Limit { steps: max_steps }
   kept = promises.keep_first_calls(finder.around(made), first_requests)
-  settled = settle_first_requests(finder.around(made + kept), first_requests, edit limit)
+  settled =
+    settle_first_requests(finder.around(made + kept), first_requests, later_requests, edit limit)
 
   var calls = settled.filter(call => first_requests.has(call.request))
     + settled.filter(call => not first_requests.has(call.request))
@@ -69,42 +70,21 @@ pub fn share(finder: Finder, max_steps: Size = search.max_steps) -> Shares {
   Shares { calls, gave_up: first_requests.filter(request => limit.reached_by.has(request)) }
 }
 
-// Returns the standing calls, and calls for as many of the other first requests as fit.
-fn settle_first_requests(finder: Finder, first_requests: [Size], edit limit: Limit) -> List<Call> {
+// Returns the standing calls, calls for as many of the other first requests as fit, and the
+// promised second calls that those leave room for.
+fn settle_first_requests(
+  finder: Finder,
+  first_requests: [Size],
+  later_requests: [Size],
+  edit limit: Limit,
+) -> List<Call> {
   waiting = first_requests.filter(request => finder.standing.all(call => call.request != request))
   order = turns.in_order(finder, waiting)
-  var calls = arrange(finder, order, edit limit)
+  var calls = moves.arrange(finder, order, edit limit)
 
   // A request that was turned down may fit after all, now that calls have moved.
-  redress.settle(finder, order, edit calls, edit limit)
-  finder.standing + calls
-}
-
-// Accepts each request in turn, if the ones before it can be arranged to leave it a place. So an
-// accepted call may be moved, but is never lost to a less favored one.
-fn arrange(finder: Finder, requests: [Size], edit limit: Limit) -> List<Call> {
-  spec week = finder.week
-  proved require every request in requests { request < week.requests.size }
-  proved require favor.is_in_order(week, requests)
-  claim finder.is_sound(requests, result)
-
-  // Whoever has a call after any one turn still has one at the end.
-  claim every moves.make_room(_, _, _, _) returned moved {
-    every request: Int {
-      if moved is some(calls) and is_booked(calls, request) { is_booked(result, request) }
-    }
-  }
-
-  var accepted = List<Size>(), calls = List<Call>()
-  for request in requests {
-    invariant every earlier in accepted { requests.has(earlier) }
-
-    wanted = accepted + [request]
-    calls = moves.make_room(finder, wanted, calls, edit limit) else continue
-    accepted = wanted
-  }
-
-  calls
+  seconds = redress.settle(finder, order, later_requests, edit calls, edit limit)
+  finder.standing + calls + seconds
 }
 
 // Returns each crew member's first request, and then all the others.

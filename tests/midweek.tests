@@ -87,3 +87,34 @@ test "a lost call holds nothing" {
     == [call_at(week, 0, at(:monday, 18, 40)), call_at(week, 1, at(:monday, 20, 10))]
   expect plan.backups.is_empty() and plan.changes == [0]
 }
+
+// The second crew member was promised Friday, and a second call on Tuesday. The first was promised
+// Monday, which has an outage.
+fn second_call_in_the_way() -> Week {
+  var week = week_of([(0, [:monday, :tuesday]), (1, [:friday]), (1, [:tuesday])])
+  week.promised_calls = [
+    call_on(week, 0, :monday),
+    call_on(week, 1, :friday),
+    call_on(week, 2, :tuesday),
+  ]
+  week.outages = [evening(:monday)]
+  week
+}
+
+test "a promised second call gives way so that someone has a first call" {
+  week = second_call_in_the_way()
+  plan = planned(week)
+  expect plan.calls == [call_on(week, 0, :tuesday), call_on(week, 1, :friday)]
+  expect plan.misses == [Miss { request: 2, reason: :taken }]
+  expect plan.backups.is_empty() and plan.changes == [0, 2]
+}
+
+test "a promised second call doesn't give way so that someone has video" {
+  var week = second_call_in_the_way()
+  week.families[0].available.push(evening(:wednesday))
+  week.bandwidth.push(Bandwidth { span: evening(:wednesday), kbps: 200 })
+  plan = planned(week)
+  expect plan.calls[0] == Call { ..call_on(week, 0, :wednesday), mode: :voice }
+  expect plan.calls[1..] == week.promised_calls[1..]
+  expect plan.backups.is_empty() and plan.changes == [0]
+}
