@@ -122,8 +122,17 @@ pub spec fn keeps_first_promises(week: Week, calls: [Call]) -> Bool {
   }
 }
 
-// The call's place wasn't chosen in this plan.
-pub spec fn is_carried_over(week: Week, call: Call) -> Bool { week.promised_calls.has(call) }
+// The call starts when its request was promised, or is its promised backup.
+pub spec fn is_fallback(week: Week, call: Call) -> Bool {
+  week.promised_backups.has(call) or any promise in week.promised_calls {
+    promise.request == call.request and promise.span.start == call.span.start
+  }
+}
+
+// The call is made, kept or a fallback.
+pub spec fn is_carried_over(week: Week, call: Call) -> Bool {
+  week.promised_calls.has(call) or is_fallback(week, call)
+}
 
 // No first call could be on a birthday, or on video, by moving to time that's left by the other
 // first calls and those that are carried over. That isn't asked of one that's carried over itself.

@@ -5,6 +5,7 @@
 import ./calls as rules {
   Call, are_for_different_requests, are_safe, fits, fits_nowhere, is_booked,
 }
+import ./fallbacks
 import ./favor { favored_over, is_favored, is_in_order }
 import ./finder { Finder }
 import ./moves
@@ -54,8 +55,8 @@ pub fn settle(
   }
 }
 
-// The calls are sound beside `seconds`, which are promised calls for `later`, and none could gain
-// by moving.
+// The calls are sound beside `seconds`, which are promised calls for `later`, and none but a
+// fallback could gain by moving.
 pub spec fn are_placed(
   finder: Finder,
   order: [Size],
@@ -66,11 +67,18 @@ pub spec fn are_placed(
   finder.is_sound(later, seconds)
     and (every call in seconds { finder.week.promised_calls.has(call) })
     and finder.is_sound_beside(seconds, order, calls)
-    and favor.cannot_gain(finder.week, finder.standing + seconds, calls)
+    and every call in calls {
+      favor.is_fallback(finder.week, call)
+        or favor.has_no_better_place(
+          finder.week,
+          finder.standing + seconds + calls.filter(other => other.request != call.request),
+          call,
+        )
+    }
 }
 
 // Settles where each of `calls` goes, and returns the promised calls for `later` that are kept.
-// Promises come before anyone's choice of window.
+// Promises and then fallbacks come before anyone's choice of window.
 fn choose_windows(
   finder: Finder,
   order: [Size],
@@ -88,13 +96,19 @@ fn choose_windows(
 
   served = order.filter(request => calls.any(call => call.request == request))
   seconds = promises.keep_second_calls(finder, later, served, edit calls, edit limit)
-  left = finder.around(seconds)
-  if not seconds.is_empty() { choose_again(left, served, edit calls, edit limit) }
+  taken = fallbacks.take_for_first_calls(finder.around(seconds), served, edit calls, edit limit)
 
-  reclaim(left, served, edit calls, edit limit)
+  left = finder.around(seconds + taken)
+  others = order.filter(request => calls.any(call => call.request == request))
+  if not (seconds.is_empty() and taken.is_empty()) {
+    choose_again(left, others, edit calls, edit limit)
+  }
+
+  reclaim(left, others, edit calls, edit limit)
 
   // This only finds a window if one of those searches ran out of steps.
-  moves.upgrade(left, served, edit calls)
+  moves.upgrade(left, others, edit calls)
+  calls = taken + calls
   seconds
 }
 

@@ -3,6 +3,7 @@
 import ./calls as rules {
   Call, are_for_different_requests, are_safe, fits_nowhere, is_booked, is_first, is_made, is_rising,
 }
+import ./fallbacks
 import ./favor
 import ./finder { Finder }
 import ./spans { Time }
@@ -66,6 +67,7 @@ pub fn share(finder: Finder, max_steps: Size = search.max_steps) -> Shares {
 
   var calls = settled.filter(call => first_requests.has(call.request))
     + settled.filter(call => not first_requests.has(call.request))
+  fallbacks.book_in_turn(finder, later_requests, edit calls)
   turns.book_in_turn(finder, later_requests, edit calls)
   Shares { calls, gave_up: first_requests.filter(request => limit.reached_by.has(request)) }
 }

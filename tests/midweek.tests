@@ -62,6 +62,32 @@ test "a call that has ended is returned with no backup, whatever the week now sa
   expect plan.calls == week.promised_calls and plan.backups.is_empty() and plan.changes.is_empty()
 }
 
+test "a lost call takes up its backup, and gets another" {
+  week = Week { ..promised_monday(), now: at(:tuesday, 0), lost: [0] }
+  plan = planned(week)
+  expect plan.calls == [call_on(week, 0, :wednesday)]
+  expect plan.backups == [call_on(week, 0, :thursday)] and plan.changes == [0]
+}
+
+test "a call whose room is booked takes up its backup" {
+  var week = promised_monday()
+  week.rooms[0].bookings = [evening(:monday)]
+  plan = planned(week)
+  expect plan.calls == [call_on(week, 0, :wednesday)]
+  expect plan.backups == [call_on(week, 0, :thursday)] and plan.changes == [0]
+}
+
+test "a backup isn't taken up if that would cost someone their first call" {
+  var week = week_of([(0, [:monday, :wednesday, :thursday]), (1, [:tuesday, :wednesday])])
+  week.crew[0].last_call_was_lost = true
+  week.promised_calls = [call_on(week, 0, :monday), call_on(week, 1, :tuesday)]
+  week.promised_backups = [call_on(week, 0, :wednesday)]
+  week.outages = [evening(:monday), evening(:tuesday)]
+  plan = planned(week)
+  expect plan.calls == [call_on(week, 0, :thursday), call_on(week, 1, :wednesday)]
+  expect plan.backups.is_empty() and plan.changes == [0, 1]
+}
+
 // Both requests are for the same family, and the first was promised 18:00, which has passed.
 fn asked_twice() -> Week {
   var week = week_of([(0, [])])
