@@ -158,8 +158,12 @@ export fn plan(week: Week) -> Plan {
   }
 
   claim every i, backup in result.backups {
-    favor.is_fair_backup(week, result.calls, result.backups[..i], backup)
+    week.promised_backups.has(backup)
+      or favor.is_fair_backup(week, result.calls, result.backups[..i], backup)
   }
+
+  // A promised backup only gives way to a call, or to another that was promised.
+  claim favor.keeps_promised_backups(week, result.calls, result.backups)
 
   // Searches are only listed for first requests, in order and each once.
   claim every request in result.gave_up { is_first(week, request) }

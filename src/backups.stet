@@ -5,14 +5,16 @@ import ./calls as rules {
 }
 import ./favor { is_fair_backup }
 import ./finder { Finder }
+import ./promises { call_for }
 import ./spans { Span, all_time }
 import ./turns
 
 // Returns a later time for each call that hasn't ended, if it has one left. Crew members take turns
-// as they do for calls, so everyone is offered one backup before anyone is offered two.
+// as they do for calls, so everyone is offered one backup before anyone is offered two. But those
+// that were promised come before any that weren't.
 pub fn hold(finder: Finder, calls: [Call]) -> List<Call> {
   spec week = finder.week
-  proved require finder.standing.is_empty()
+  proved require finder.standing.is_empty() and rules.has_sound_promises(week)
   proved require every call in calls { call.request < week.requests.size }
   proved require are_safe(week, calls) and are_for_different_requests(calls)
   claim are_safe(week, calls + result) and are_for_different_requests(result)
@@ -28,10 +30,15 @@ pub fn hold(finder: Finder, calls: [Call]) -> List<Call> {
       or has_no_later_place(week, calls + result, call)
   }
 
-  claim every i, backup in result { is_fair_backup(week, calls, result[..i], backup) }
+  claim favor.keeps_promised_backups(week, calls, result)
+  claim every i, backup in result {
+    week.promised_backups.has(backup) or is_fair_backup(week, calls, result[..i], backup)
+  }
 
-  var backups = List<Call>(), held = copy calls
-  var waiting = calls.filter(call => call.span.end > finder.week.now).map(call => call.request)
+  unfinished = calls.filter(call => call.span.end > finder.week.now)
+  var backups = keep_promised(finder, calls, unfinished), held = calls + backups
+  var waiting =
+    unfinished.map(call => call.request).filter(request => call_for(backups, request) is none)
   while not waiting.is_empty() {
     invariant held == calls + backups
     invariant are_safe(week, held) and are_for_different_requests(backups)
@@ -50,11 +57,14 @@ pub fn hold(finder: Finder, calls: [Call]) -> List<Call> {
         or has_no_later_place(week, held, call)
     }
 
-    invariant every i, backup in backups { is_fair_backup(week, calls, backups[..i], backup) }
+    invariant every i, backup in backups {
+      week.promised_backups.has(backup) or is_fair_backup(week, calls, backups[..i], backup)
+    }
+
     decreases waiting.size
 
     request = turns.take_next(finder, backups, edit waiting)
-    call = calls.first_where(call => call.request == request) else panic("it came from a call")
+    call = call_for(calls, request) else panic("it came from a call")
     afterward = Span { start: call.span.end, end: all_time.end }
     backup = finder.best(held, request, afterward) else continue
 
@@ -65,4 +75,41 @@ pub fn hold(finder: Finder, calls: [Call]) -> List<Call> {
   }
 
   backups
+}
+
+// Returns the promised backups for `unfinished` that still fit after their calls, taken in turn.
+fn keep_promised(finder: Finder, calls: [Call], unfinished: [Call]) -> List<Call> {
+  spec week = finder.week
+  proved require finder.standing.is_empty() and rules.has_sound_promises(week)
+  proved require every call in unfinished { call.request < week.requests.size }
+  proved require are_safe(week, calls) and are_for_different_requests(unfinished)
+  claim are_safe(week, calls + result) and are_for_different_requests(result)
+  claim every backup in result {
+    week.promised_backups.has(backup)
+      and rules.is_allowed(week, backup)
+      and backs_up(backup, unfinished)
+  }
+
+  claim every promise in week.promised_backups {
+    result.has(promise)
+      or not backs_up(promise, unfinished)
+      or not rules.fits(week, calls + result, promise)
+  }
+
+  promised = finder.week.promised_backups.filter(
+    promise => unfinished.any(
+      call => call.request == promise.request and call.span.end <= promise.span.start
+    )
+  )
+
+  var kept = List<Call>(), waiting = promised.map(promise => promise.request)
+  while not waiting.is_empty() {
+    decreases waiting.size
+
+    request = turns.take_next(finder, kept, edit waiting)
+    promise = call_for(promised, request) else panic("it came from a promise")
+    if finder.can_add(calls + kept, promise) { kept.push(promise) }
+  }
+
+  kept
 }

@@ -45,3 +45,25 @@ test "a made call has a backup until it ends" {
   expect backups_in(Week { ..week, now: 9 }) == [(0, 10)]
   expect backups_in(Week { ..week, now: 10 }).is_empty()
 }
+
+test "a promised backup comes before a more favored call's new one" {
+  var week = week_of([[span(0, 30)], [span(0, 30)]])
+  week.promised_calls = [call_at(week, 1, 10)]
+  week.promised_backups = [call_at(week, 1, 20)]
+  expect backups_in(week) == [(1, 20)]
+}
+
+test "a promised backup isn't kept if its call now comes after it" {
+  var week = week_of([[span(0, 100)]])
+  week.promised_calls = [call_at(week, 0, 50)]
+  week.promised_backups = [call_at(week, 0, 20)]
+  expect backups_in(week) == [(0, 60)]
+}
+
+test "everyone keeps one promised backup before anyone keeps two" {
+  var week = week_of([[span(0, 50)], [span(0, 50)]])
+  week.requests = [asks(0, 0), asks(0, 0), asks(1, 1)]
+  week.promised_calls = [call_at(week, 0, 0), call_at(week, 1, 10), call_at(week, 2, 20)]
+  week.promised_backups = [call_at(week, 0, 30), call_at(week, 1, 40), call_at(week, 2, 40)]
+  expect backups_in(week) == [(0, 30), (2, 40)]
+}

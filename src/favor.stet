@@ -193,6 +193,19 @@ pub spec fn is_fair_backup(week: Week, calls: [Call], earlier: [Call], backup: C
   }
 }
 
+// Each promised backup is among `backups`, if it follows a call that hasn't ended, and fits beside
+// the calls and the other backups that were promised.
+pub spec fn keeps_promised_backups(week: Week, calls: [Call], backups: [Call]) -> Bool {
+  kept = backups.filter(backup => week.promised_backups.has(backup))
+  every promise in week.promised_backups {
+    if any call in calls {
+      call.request == promise.request and week.now < call.span.end <= promise.span.start
+    } {
+      backups.has(promise) or not fits(week, calls + kept, promise)
+    }
+  }
+}
+
 pub proof fn fewer_calls_are_no_obstacle(week: Week, calls: [Call], request: Int) {
   spec favored = favored_over(week, calls, request)
   claim if are_safe(week, calls) { are_safe(week, favored) }

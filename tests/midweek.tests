@@ -1,6 +1,6 @@
 // The owner's examples of planning again, in the week from Monday 2027-01-04.
 
-import homecall { Bandwidth, Call, Miss, Request, Span, Week }
+import homecall { Bandwidth, Call, Miss, Request, Room, Span, Week }
 import ./cases { Weekday, at, evening, week_of }
 
 // Half an hour of video in the first room.
@@ -69,7 +69,23 @@ test "a lost call takes up its backup, and gets another" {
   expect plan.backups == [call_on(week, 0, :thursday)] and plan.changes == [0]
 }
 
-test "a call whose room is booked takes up its backup" {
+test "a call that's short of bandwidth keeps its start by voice, and keeps its backup" {
+  var week = promised_monday()
+  week.bandwidth.push(Bandwidth { span: evening(:monday), kbps: 200 })
+  plan = planned(week)
+  expect plan.calls == [Call { ..call_on(week, 0, :monday), mode: :voice }]
+  expect plan.backups == week.promised_backups and plan.changes == [0]
+}
+
+test "a call whose room is booked keeps its start in another, and keeps its backup" {
+  var week = promised_monday()
+  week.rooms = [Room { bookings: [evening(:monday)] }, Room { bookings: [] }]
+  plan = planned(week)
+  expect plan.calls == [Call { ..call_on(week, 0, :monday), room: 1 }]
+  expect plan.backups == week.promised_backups and plan.changes == [0]
+}
+
+test "a call whose only room is booked takes up its backup" {
   var week = promised_monday()
   week.rooms[0].bookings = [evening(:monday)]
   plan = planned(week)
@@ -86,6 +102,21 @@ test "a backup isn't taken up if that would cost someone their first call" {
   plan = planned(week)
   expect plan.calls == [call_on(week, 0, :thursday), call_on(week, 1, :wednesday)]
   expect plan.backups.is_empty() and plan.changes == [0, 1]
+}
+
+test "a call that's under way keeps its room and its backup, and earlier time isn't shared" {
+  var week = week_of([(0, []), (1, []), (2, [])])
+  for i, end in [at(:monday, 20), at(:monday, 19), at(:monday, 18, 30)] {
+    week.families[i].available = [Span { start: at(:monday, 18), end }]
+  }
+
+  week.promised_calls = [call_on(week, 0, :monday)]
+  week.promised_backups = [call_at(week, 0, at(:monday, 19, 30))]
+  week.now = at(:monday, 18, 10)
+  plan = planned(week)
+  expect plan.calls == [call_on(week, 0, :monday), call_at(week, 1, at(:monday, 18, 30))]
+  expect plan.backups == week.promised_backups and plan.changes.is_empty()
+  expect plan.misses == [Miss { request: 2, reason: :no_shared_time }]
 }
 
 // Both requests are for the same family, and the first was promised 18:00, which has passed.
