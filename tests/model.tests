@@ -278,6 +278,32 @@ pub fn places(week: Week, others: [Call], request: Size) -> List<Call> {
   found
 }
 
+pub fn fits(week: Week, others: [Call], call: Call) -> Bool {
+  places(week, others, call.request).has(call)
+}
+
+pub fn call_for(calls: [Call], request: Size) -> Call? {
+  calls.first_where(call => call.request == request)
+}
+
+pub fn requests_of(calls: [Call]) -> List<Size> { calls.map(call => call.request) }
+
+pub fn made_calls(week: Week) -> List<Call> {
+  week.promised_calls.filter(
+    call => not (week.now <= call.span.start or week.lost.has(call.request))
+  )
+}
+
+// Returns a request's fallbacks that fit beside `others`, with the one that it wants most first.
+pub fn fallbacks(week: Week, others: [Call], request: Size) -> List<Call> {
+  promise = call_for(week.promised_calls, request) else return []
+  found = places(week, others, request)
+  found
+      .filter(place => place.span.start == promise.span.start)
+      .sorted_by(place => (place.mode != :video, place.room != promise.room, place.room))
+    + found.filter(place => week.promised_backups.has(place))
+}
+
 // Clears one obstacle after another, from the last to the first, until the request fits.
 pub fn reason(week: Week, request: Size) -> Reason {
   var eased = copy week
@@ -299,9 +325,11 @@ pub fn quality(week: Week, call: Call) -> (Bool, Bool) {
   (is_birthday(week.families[call.family], call.span.start), call.mode == :video)
 }
 
-// Returns the requests that would fit in an empty plan.
+// Returns the requests that would fit in an empty plan, or whose calls are made.
 pub fn possible_requests(week: Week) -> List<Size> {
-  List.filled_by(week.requests.size, i => Size(i)).filter(i => not places(week, [], i).is_empty())
+  List
+    .filled_by(week.requests.size, i => Size(i))
+    .filter(i => not places(week, [], i).is_empty() or call_for(made_calls(week), i) is not none)
 }
 
 // Returns the earliest possible request of each crew member, with the most favored first.
@@ -321,7 +349,9 @@ fn rank(week: Week, request: Size) -> (Bool, Bool, Int, Int) {
   (member, family) = (week.crew[asked.member], week.families[asked.family])
   has_birthday = not family.birthdays.is_empty()
     and places(week, [], request).any(place => is_birthday(family, place.span.start))
-  (not has_birthday, not member.last_call_was_lost, member.last_spoke, request)
+  has_lost = member.last_call_was_lost
+    or week.promised_calls.any(call => call.member == asked.member and week.lost.has(call.request))
+  (not has_birthday, not has_lost, member.last_spoke, request)
 }
 
 pub fn best_place(week: Week, choices: [Call]) -> Call? {
@@ -329,11 +359,11 @@ pub fn best_place(week: Week, choices: [Call]) -> Call? {
 }
 
 // Removes and returns the most favored request among those whose crew members have the fewest of
-// `held`.
-fn next_in_line(week: Week, held: [Call], edit waiting: List<Size>) -> Size? {
+// the requests in `held`.
+pub fn next_in_line(week: Week, held: [Size], edit waiting: List<Size>) -> Size? {
   waiting.sort_by(
     request => (
-      held.count(call => call.member == week.requests[request].member),
+      held.count(other => week.requests[other].member == week.requests[request].member),
       rank(week, request),
     )
   )
@@ -344,21 +374,28 @@ fn next_in_line(week: Week, held: [Call], edit waiting: List<Size>) -> Size? {
 // Returns `calls`, and then what `requests` get by taking turns. Nothing is moved.
 pub fn take_turns(week: Week, calls: [Call], requests: [Size]) -> List<Call> {
   var booked = copy calls, waiting = copy requests
-  while next_in_line(week, booked, edit waiting) is some(request) {
+  while next_in_line(week, requests_of(booked), edit waiting) is some(request) {
     if best_place(week, places(week, booked, request)) is some(call) { booked.push(call) }
   }
 
   booked
 }
 
-// Returns the backups that `calls` get by taking turns.
+// Returns the backups that `calls` get by taking turns, first to keep promised ones and then to
+// choose.
 pub fn backups_for(week: Week, calls: [Call]) -> List<Call> {
-  var backups = List<Call>(), waiting = calls.map(call => call.request)
-  while next_in_line(week, backups, edit waiting) is some(request) {
-    afterward = places(week, calls + backups, request).filter(
-      place => calls.all(call => call.request != request or call.span.end <= place.span.start)
+  var backups = List<Call>()
+  for is_keeping in [true, false] {
+    var waiting = requests_of(
+      calls.filter(call => week.now < call.span.end and call_for(backups, call.request) is none)
     )
-    if best_place(week, afterward) is some(backup) { backups.push(backup) }
+    while next_in_line(week, requests_of(backups), edit waiting) is some(request) {
+      var afterward = places(week, calls + backups, request).filter(
+        place => calls.all(call => call.request != request or call.span.end <= place.span.start)
+      )
+      if is_keeping { afterward.retain(place => week.promised_backups.has(place)) }
+      if best_place(week, afterward) is some(backup) { backups.push(backup) }
+    }
   }
 
   backups

@@ -1,0 +1,246 @@
+// Checks plans that have promises against the model, in the order of the ticket's steps.
+
+import homecall { Bandwidth, Call, Mode, Span, Week }
+import random
+import /src/backups
+import /src/finder { Finder }
+import /src/sharing
+import ./model {
+  backups_for, call_for, can_all_fit, can_any_go_back, fallbacks, first_requests, fits, made_calls,
+  next_in_line, places, quality, reason, requests_of, some_dated_week, some_tight_week, some_week,
+  take_turns,
+}
+
+fn some_moment(edit rng: random.Rng, week: Week) -> Span {
+  start = week.period.start + rng.below(week.period.end - week.period.start)
+  Span { start, end: start + 1 + rng.below(3) }
+}
+
+// Changes one thing about the week.
+fn disturb(edit rng: random.Rng, edit week: Week) {
+  span = some_moment(edit rng, week)
+  request = rng.below(week.requests.size)
+  match rng.below(8) {
+    0 | 1 => week.outages.push(span)
+    2 => week.rooms[rng.below(week.rooms.size)].bookings.push(span)
+    3 => week.bandwidth.push(Bandwidth { span, kbps: u32(1 + rng.below(3)) })
+    4 => week.requests[request].seconds = 1 + rng.below(4)
+    5 => week.families[week.requests[request].family].available.push(span)
+    6 => week.crew[week.requests[request].member].last_call_was_lost = true
+    else => week.outages = []
+  }
+}
+
+// Returns the week with its own plan as the promises, after some time has passed and a few things
+// have changed. In some, the promises are nudged so that they clash or make no sense.
+fn later_in(start: Week, seed: u64) -> Week {
+  var week = copy start, rng = random.new(seed +% 1)
+  plan = homecall.plan(week)
+  is_nudged = rng.below(3) == 0
+  week.promised_calls =
+    plan.calls.map(call => if is_nudged { nudged(edit rng, call) } else { call })
+  week.promised_backups =
+    plan.backups.map(call => if is_nudged { nudged(edit rng, call) } else { call })
+  rng.shuffle(edit week.promised_calls)
+  rng.shuffle(edit week.promised_backups)
+
+  if rng.below(2) == 0 {
+    week.now = min(some_moment(edit rng, week).start, some_moment(edit rng, week).start)
+  }
+
+  for call in copy week.promised_calls {
+    if call.span.start < week.now and rng.below(2) == 0 { week.lost.push(call.request) }
+  }
+
+  for _ in 0..rng.below(5) { disturb(edit rng, edit week) }
+  week
+}
+
+fn nudged(edit rng: random.Rng, call: Call) -> Call {
+  by = rng.below(7) - 3
+  span = Span { start: call.span.start + by, end: call.span.end + by }
+  Call { ..call, span, mode: if rng.below(4) == 0 { Mode.voice } else { call.mode } }
+}
+
+fn in_order(calls: [Call]) -> List<Call> { calls.sorted_by(call => call.request) }
+
+fn later_requests(week: Week, firsts: [Size]) -> List<Size> {
+  List.filled_by(week.requests.size, i => Size(i)).filter(i => not firsts.has(i))
+}
+
+// Steps 1 to 4. It returns the calls that are made, kept or a first call's fallback, and the other
+// first requests that get calls.
+fn carried_over(week: Week, firsts: [Size]) -> (List<Call>, List<Size>) {
+  var fixed = made_calls(week)
+  for request in firsts {
+    promise = call_for(week.promised_calls, request) else continue
+    if fits(week, fixed, promise) { fixed.push(promise) }
+  }
+
+  var served = List<Size>()
+  for request in firsts.filter(request => call_for(fixed, request) is none) {
+    if can_all_fit(week, fixed, [request] + served) { served.push(request) }
+  }
+
+  var waiting = later_requests(week, firsts)
+  while next_in_line(week, requests_of(fixed) + served, edit waiting) is some(request) {
+    promise = call_for(week.promised_calls, request) else continue
+    if fits(week, fixed, promise) and can_all_fit(week, fixed + [promise], served) {
+      fixed.push(promise)
+    }
+  }
+
+  for request in copy served {
+    others = served.filter(other => other != request)
+    place = fallbacks(week, fixed, request)
+        .first_where(place => can_all_fit(week, fixed + [place], others))
+      else continue
+    fixed.push(place)
+    served = others
+  }
+
+  (fixed, served)
+}
+
+// Step 5, by the rules for a plan that has no promises.
+fn check_windows(week: Week, fixed: [Call], chosen: [Call]) {
+  for i, call in chosen {
+    others = requests_of(chosen[..i] + chosen[i + 1..])
+    better =
+      places(week, fixed, call.request).filter(place => quality(week, place) > quality(week, call))
+    expect better.all(place => not can_all_fit(week, fixed + [place], others, chosen[..i]))
+  }
+
+  var unmoved = List<Call>()
+  for call in chosen {
+    unmoved = take_turns(week, fixed + unmoved, [call.request])[fixed.size..]
+  }
+
+  if unmoved.size < chosen.size { return }
+
+  expect not can_any_go_back(week, fixed + unmoved, fixed + chosen)
+  if chosen.map(call => quality(week, call)) == unmoved.map(call => quality(week, call)) {
+    expect chosen == unmoved
+  }
+}
+
+// Checks the calls against steps 1 to 6, which they have to follow if no search gave up.
+fn check_steps(week: Week, calls: [Call]) {
+  firsts = first_requests(week)
+  (fixed, served) = carried_over(week, firsts)
+  chosen = served.filter_map(request => call_for(calls, request))
+  expect chosen.size == served.size
+  check_windows(week, fixed, chosen)
+
+  var expected = fixed + chosen
+  var waiting = later_requests(week, firsts).filter(request => call_for(fixed, request) is none)
+  var rest = List<Size>()
+  while next_in_line(week, requests_of(expected), edit waiting) is some(request) {
+    match fallbacks(week, expected, request).first() {
+      some(place) => expected.push(place)
+      none => rest.push(request)
+    }
+  }
+
+  expect in_order(calls) == in_order(take_turns(week, expected, rest))
+}
+
+// Checks the ticket's three rules, which have to hold even if a search gave up.
+fn check_musts(week: Week, calls: [Call], held_back: [Call]) {
+  (made, firsts) = (made_calls(week), first_requests(week))
+  var kept = copy made
+  for request in firsts {
+    promise = call_for(week.promised_calls, request) else continue
+    if fits(week, kept, promise) { kept.push(promise) }
+  }
+
+  expect kept.all(call => calls.has(call))
+
+  again =
+    homecall.plan(Week { ..week, promised_calls: calls, promised_backups: held_back, lost: [] })
+  expect in_order(again.calls) == in_order(calls) and in_order(again.backups) == in_order(held_back)
+  expect again.changes.is_empty()
+
+  held = calls + held_back
+  for i, call in held {
+    expect made.has(call) or fits(week, held[..i] + held[i + 1..], call)
+  }
+
+  for i, request in firsts {
+    if call_for(calls, request) is not none { continue }
+    ahead = calls.filter(call => kept.has(call) or firsts[..i].has(call.request))
+    expect places(week, ahead, request).is_empty()
+  }
+}
+
+fn check_plan(week: Week) {
+  plan = homecall.plan(week)
+  expect plan.gave_up.is_empty()
+  check_musts(week, plan.calls, plan.backups)
+  check_steps(week, plan.calls)
+  expect plan.backups == backups_for(week, plan.calls)
+  expect plan.misses.all(miss => miss.reason == reason(week, miss.request))
+
+  firsts = first_requests(week)
+  expect plan.calls.map(call => not firsts.has(call.request)).is_sorted()
+
+  var changes = List<Size>()
+  for request in 0..week.requests.size {
+    (call, backup) =
+      (call_for(week.promised_calls, request), call_for(week.promised_backups, request))
+    promise = call else continue
+    has_ended = made_calls(week).has(promise) and promise.span.end <= week.now
+    if call != call_for(plan.calls, request)
+        or (backup is not none and not has_ended and backup != call_for(plan.backups, request)) {
+      changes.push(request)
+    }
+  }
+
+  expect plan.changes == changes
+}
+
+// Half of these have a second room.
+fn tight_week(seed: u64) -> Week {
+  var week = some_tight_week(seed)
+  if seed % 2 == 0 { week.rooms.push(week.rooms[0]) }
+  week
+}
+
+test "planning again agrees with the model" (seed: u64) {
+  week = match each(0..3) {
+    0 => some_week(seed)
+    1 => some_dated_week(seed)
+    else => tight_week(seed)
+  }
+
+  check_plan(later_in(week, seed))
+}
+
+test "planning 3,000 fixed weeks again agrees with the model" {
+  set_time_limit(120s)
+  for seed in 0..3000 { check_plan(later_in(some_week(u64(seed)), u64(seed))) }
+}
+
+test "planning 5,000 fixed tight weeks again agrees with the model" {
+  set_time_limit(120s)
+  for seed in 0..5000 { check_plan(later_in(tight_week(u64(seed)), u64(seed))) }
+}
+
+// Returns whether a search gave up.
+fn check_short_searches(week: Week, max_steps: Size) -> Bool {
+  finder = Finder.new(week)
+  shares = sharing.share(finder, max_steps)
+  check_musts(week, shares.calls, backups.hold(finder, shares.calls))
+  if shares.gave_up.is_empty() { check_steps(week, shares.calls) }
+  not shares.gave_up.is_empty()
+}
+
+test "searches that have few steps keep the promises that the model does, or say that they gave up" {
+  set_time_limit(120s)
+  var cut_short = 0
+  for seed in 0..5000 {
+    if check_short_searches(later_in(tight_week(u64(seed)), u64(seed)), seed % 7) { cut_short += 1 }
+  }
+
+  expect 500 < cut_short < 4500
+}
