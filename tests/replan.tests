@@ -244,3 +244,13 @@ test "searches that have few steps keep the promises that the model does, or say
 
   expect 500 < cut_short < 4500
 }
+
+test "first calls aren't lost if a search gives up as they choose again" {
+  seed = u64(each(11_048, 25_968, 32_397))
+  expect check_short_searches(later_in(tight_week(seed), seed), 1)
+}
+
+test "a kept second call gives way if moves open a window for a request that was given up on" {
+  seed = u64(each(32_559, 96_656, 159_221))
+  expect check_short_searches(later_in(tight_week(seed), seed), 1)
+}
