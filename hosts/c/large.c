@@ -1,4 +1,5 @@
-// Plans weeks of a real size and beyond, checks the results and says how long each took.
+// Plans weeks of a real size and beyond, and plans them again after outages. It checks the results,
+// and says how long each took.
 #include <stdio.h>
 #include <stdlib.h>
 #include <time.h>
@@ -78,6 +79,17 @@ static bool is_sound(const homecall_Week *week, const homecall_Plan *plan) {
   return plan->calls.size > 0 && plan->calls.size + plan->misses.size == week->requests.size;
 }
 
+static homecall_Plan timed_plan(const char *name, const homecall_Week *week) {
+  clock_t began = clock();
+  homecall_Plan plan = homecall_plan(week);
+  printf("%s: %zu calls, %zu backups, %zu misses, %zu given up on and %zu changes in %.0f ms\n", name,
+    plan.calls.size, plan.backups.size, plan.misses.size, plan.gave_up.size, plan.changes.size,
+    1000.0 * (clock() - began) / CLOCKS_PER_SEC);
+  fflush(stdout);
+  if (!is_sound(week, &plan)) exit(1);
+  return plan;
+}
+
 int main(void) {
   const Scenario scenarios[] = {
     {"an ordinary week", 7, 7, 1, 3, 7, 180, 15 * MINUTE},
@@ -89,13 +101,21 @@ int main(void) {
 
   for (size_t i = 0; i < sizeof scenarios / sizeof *scenarios; i++) {
     homecall_Week week = make_week(scenarios[i]);  // This is left for the process's end to free.
-    clock_t began = clock();
-    homecall_Plan plan = homecall_plan(&week);
-    printf("%s: %zu calls, %zu backups, %zu misses and %zu given up on in %.0f ms\n", scenarios[i].name,
-      plan.calls.size, plan.backups.size, plan.misses.size, plan.gave_up.size,
-      1000.0 * (clock() - began) / CLOCKS_PER_SEC);
-    fflush(stdout);
-    if (!is_sound(&week, &plan)) return 1;
+    homecall_Plan plan = timed_plan(scenarios[i].name, &week);
+
+    week.promised_calls = (homecall_CallList){.data = plan.calls.data, .size = plan.calls.size};
+    week.promised_backups = (homecall_CallList){.data = plan.backups.data, .size = plan.backups.size};
+    homecall_Plan same = timed_plan("  again, with nothing changed", &week);
+    if (same.changes.size > 0 || same.calls.size != plan.calls.size || same.backups.size != plan.backups.size) return 1;
+
+    for (size_t j = 0; j < plan.calls.size; j += 3) {
+      PUSH(week.outages, plan.calls.data[j].span.start, plan.calls.data[j].span.start + MINUTE);
+    }
+    homecall_Plan changed = timed_plan("  again, with an outage in every third call", &week);
+    if (changed.changes.size < plan.calls.size / 3) return 1;
+
+    homecall_drop_Plan(&changed);
+    homecall_drop_Plan(&same);
     homecall_drop_Plan(&plan);
   }
 }

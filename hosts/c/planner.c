@@ -1,4 +1,5 @@
 // A ground planner's program, which plans a weekend of calls for a crew of three and prints them.
+// Then the schedule changes, so it plans again and says whom to tell.
 #define _DEFAULT_SOURCE
 #include <stdio.h>
 #include <time.h>
@@ -67,6 +68,32 @@ static void print_plan(const homecall_Week *week, const homecall_Plan *plan) {
   }
 }
 
+static void print_change(const char *what, const homecall_Call *was, const homecall_Call *is) {
+  if (!was) return;
+  if (is && is->span.start == was->span.start && is->span.end == was->span.end && is->room == was->room &&
+      is->mode == was->mode) return;
+
+  printf("  the %s was ", what);
+  print_time(was);
+  printf("    and is now ");
+  if (is) print_time(is);
+  else puts("off");
+}
+
+static void print_changes(const homecall_Week *week, const homecall_Plan *plan) {
+  if (plan->changes.size == 0) puts("Every promise was kept.");
+  for (size_t i = 0; i < plan->changes.size; i++) {
+    size_t position = plan->changes.data[i];
+    homecall_Request request = week->requests.data[position];
+    printf("Tell %s and %s:\n", crew_names[request.member], family_names[request.family]);
+    print_change("call", find(week->promised_calls, position), find(plan->calls, position));
+    print_change("backup", find(week->promised_backups, position), find(plan->backups, position));
+  }
+}
+
+// Lends one of an earlier plan's lists back to the library.
+static homecall_CallList lend(homecall_CallList calls) { return (homecall_CallList){.data = calls.data, .size = calls.size}; }
+
 int main(void) {
   homecall_Activity timeline[] = {
     {.span = hours(SAT, 0, 6), .kind = homecall_ActivityKind_sleep},
@@ -128,14 +155,34 @@ int main(void) {
     .spacing = HOUR,
   };
 
-  // This form reports bad input, where plain homecall_plan would abort the process. A program
-  // that plans again needs a new heap, since a freed one only gives homecall_HEAP_LOST.
-  homecall_Heap heap = {0};
-  homecall_Plan plan;
-  bool is_planned = homecall_try_plan(&heap, &week, &plan) == homecall_RETURNED;
-  if (is_planned) print_plan(&week, &plan);
-  else fprintf(stderr, "can't plan: %s\n", homecall_stopped());
+  // This form reports bad input, where plain homecall_plan would abort the process. A refusal frees
+  // all that's in its heap, so each plan has its own.
+  homecall_Heap first_heap = {0}, second_heap = {0};
+  homecall_Plan first, second;
+  bool is_planned = homecall_try_plan(&first_heap, &week, &first) == homecall_RETURNED;
+  if (is_planned) {
+    print_plan(&week, &first);
 
-  homecall_free_heap(&heap);  // This frees the plan too.
+    // Kenji's call dropped, and another downlink now takes most of the bandwidth from 14:00.
+    int64_t lost[] = {2};
+    homecall_Bandwidth less[] = {bandwidth[0], bandwidth[1], {.span = hours(SAT, 14, 15), .kbps = 200}};
+    week.now = at(SAT, 13, 0);
+    week.lost = (homecall_IntList)LIST(lost);
+    week.bandwidth = (homecall_BandwidthList)LIST(less);
+    week.promised_calls = lend(first.calls);
+    week.promised_backups = lend(first.backups);
+    is_planned = homecall_try_plan(&second_heap, &week, &second) == homecall_RETURNED;
+  }
+
+  if (is_planned) {
+    puts("\nPlanned again on Saturday at 13:00 UTC:");
+    print_plan(&week, &second);
+    print_changes(&week, &second);
+  } else {
+    fprintf(stderr, "can't plan: %s\n", homecall_stopped());
+  }
+
+  homecall_free_heap(&first_heap);  // These free the plans too.
+  homecall_free_heap(&second_heap);
   return is_planned ? 0 : 1;
 }

@@ -7,3 +7,22 @@ Lucia calls Madrid: Sat 12:54:00 UTC, video in the cupola
 Lucia calls Madrid: Sat 14:14:00 UTC, video in the cabin
   backup: Sun 13:50:00 UTC, voice in the cabin
 Amara can't call Honolulu: they're never free together for long enough
+
+Planned again on Saturday at 13:00 UTC:
+Amara calls Houston: Sun 13:20:00 UTC, video in the cabin
+  backup: Sun 14:50:00 UTC, voice in the cabin
+Kenji calls Tsukuba: Sun 12:00:00 UTC, video in the cabin
+  backup: none
+Lucia calls Madrid: Sat 12:54:00 UTC, video in the cupola
+  backup: Sun 12:30:00 UTC, video in the cabin
+Lucia calls Madrid: Sat 14:14:00 UTC, voice in the cabin
+  backup: Sun 13:50:00 UTC, voice in the cabin
+Amara can't call Honolulu: they're never free together for long enough
+Tell Kenji and Tsukuba:
+  the call was Sat 12:24:00 UTC, video in the cupola
+    and is now Sun 12:00:00 UTC, video in the cabin
+  the backup was Sun 12:00:00 UTC, video in the cabin
+    and is now off
+Tell Lucia and Madrid:
+  the call was Sat 14:14:00 UTC, video in the cabin
+    and is now Sat 14:14:00 UTC, voice in the cabin
