@@ -102,13 +102,17 @@ fn keep_promised(finder: Finder, calls: [Call], unfinished: [Call]) -> List<Call
     )
   )
 
-  var kept = List<Call>(), waiting = promised.map(promise => promise.request)
+  var kept = List<Call>(), held = copy calls, waiting = promised.map(promise => promise.request)
   while not waiting.is_empty() {
+    invariant held == calls + kept
     decreases waiting.size
 
     request = turns.take_next(finder, kept, edit waiting)
     promise = call_for(promised, request) else panic("it came from a promise")
-    if finder.can_add(calls + kept, promise) { kept.push(promise) }
+    if not finder.can_add(held, promise) { continue }
+
+    held.push(promise)
+    kept.push(promise)
   }
 
   kept

@@ -60,14 +60,18 @@ pub fn keep_second_calls(
   promised = finder.week.promised_calls
   var kept = List<Call>()
   var waiting = requests.filter(request => call_for(promised, request) is not none)
+
+  // Turns only go by who has calls, so it doesn't matter that these may since have moved.
+  var counted = finder.standing + first_calls
   while not waiting.is_empty() {
     decreases waiting.size
 
-    request = turns.take_next(finder, finder.standing + first_calls + kept, edit waiting)
+    request = turns.take_next(finder, counted, edit waiting)
     promise = call_for(promised, request) else panic("only those with promises are waiting")
     first_calls =
       moves.make_way(finder.around(kept), served, first_calls, promise, edit limit) else continue
     kept.push(promise)
+    counted.push(promise)
   }
 
   kept

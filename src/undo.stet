@@ -51,7 +51,6 @@ fn put_back_together(finder: Finder, wanted: [Size], before: [Call], moved: [Cal
 
 // Returns `calls`, less those whose requests are among `others`.
 fn without_requests_of(finder: Finder, calls: [Call], others: [Call]) -> List<Call> {
-  spec week = finder.week
   proved require finder.are_safe(calls) and are_for_different_requests(calls)
   claim finder.are_safe(result) and are_for_different_requests(result)
   claim every call in result { calls.has(call) and not is_booked(others, call.request) }

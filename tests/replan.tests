@@ -247,7 +247,12 @@ test "searches that have few steps keep the promises that the model does, or say
 
 test "first calls aren't lost if a search gives up as they choose again" {
   seed = u64(each(11_048, 25_968, 32_397))
-  expect check_short_searches(later_in(tight_week(seed), seed), 1)
+  week = later_in(tight_week(seed), seed)
+  expect check_short_searches(week, 1)
+
+  calls = sharing.share(Finder.new(week), 1).calls
+  (_, served) = carried_over(week, first_requests(week))
+  expect served.all(request => call_for(calls, request) is not none)
 }
 
 test "a kept second call gives way if moves open a window for a request that was given up on" {
