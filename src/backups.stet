@@ -37,13 +37,19 @@ pub fn hold(finder: Finder, calls: [Call]) -> List<Call> {
 
   unfinished = calls.filter(call => call.span.end > finder.week.now)
   var backups = keep_promised(finder, calls, unfinished), held = calls + backups
+  spec kept = backups
   var waiting =
     unfinished.map(call => call.request).filter(request => call_for(backups, request) is none)
   while not waiting.is_empty() {
     invariant held == calls + backups
     invariant are_safe(week, held) and are_for_different_requests(backups)
     invariant every request in waiting {
-      is_booked(calls, request) and not is_booked(backups, request)
+      is_booked(unfinished, request) and not is_booked(backups, request)
+    }
+
+    invariant kept.is_prefix_of(backups)
+    invariant every backup in backups {
+      backs_up(backup, unfinished) and rules.is_allowed(week, backup)
     }
 
     invariant every j in 0..waiting.size {
@@ -74,6 +80,12 @@ pub fn hold(finder: Finder, calls: [Call]) -> List<Call> {
     backups.push(backup)
   }
 
+  spec promised = backups.filter(backup => week.promised_backups.has(backup))
+  prove backups == kept + backups[kept.size..]
+  prove kept.filter(backup => week.promised_backups.has(backup)) == kept
+  spec more = backups[kept.size..].filter(backup => week.promised_backups.has(backup))
+  prove calls + promised == calls + kept + more
+  proof rules.adding_opens_nothing(week, calls + kept, more)
   backups
 }
 
@@ -104,13 +116,23 @@ fn keep_promised(finder: Finder, calls: [Call], unfinished: [Call]) -> List<Call
 
   var kept = List<Call>(), held = copy calls, waiting = promised.map(promise => promise.request)
   while not waiting.is_empty() {
-    invariant held == calls + kept
+    invariant held == calls + kept and are_safe(week, held) and are_for_different_requests(kept)
+    invariant every request in waiting { is_booked(promised, request) }
+    invariant every backup in kept { promised.has(backup) and rules.is_allowed(week, backup) }
+    invariant every promise in promised {
+      waiting.has(promise.request) or kept.has(promise) or not rules.fits(week, held, promise)
+    }
+
     decreases waiting.size
 
     request = turns.take_next(finder, kept, edit waiting)
     promise = call_for(promised, request) else panic("it came from a promise")
+    prove every other in promised { other.request != request or other == promise }
     if not finder.can_add(held, promise) { continue }
 
+    proof rules.clashes_with_itself(week, held, promise)
+    proof rules.adding_is_safe(week, held, promise)
+    proof rules.adding_opens_nothing(week, held, [promise])
     held.push(promise)
     kept.push(promise)
   }

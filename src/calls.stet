@@ -153,6 +153,20 @@ pub spec fn has_no_later_place(week: Week, held: [Call], call: Call) -> Bool {
   }
 }
 
+pub proof fn is_not_past(week: Week, call: Call) {
+  about is_allowed(week, call)
+  claim if is_allowed(week, call) { call.span.start >= week.now }
+
+  prove call.span.has(call.span.start)
+}
+
+pub proof fn clashes_with_itself(week: Week, calls: [Call], call: Call) {
+  require fits(week, calls, call)
+  claim not calls.has(call)
+
+  prove clash(week, call, call)
+}
+
 pub proof fn adding_is_safe(week: Week, calls: [Call], call: Call) {
   require are_safe(week, calls), fits(week, calls, call)
   claim are_safe(week, calls + [call])
@@ -161,9 +175,79 @@ pub proof fn adding_is_safe(week: Week, calls: [Call], call: Call) {
 pub proof fn removing_is_safe(week: Week, calls: [Call], at: Size) {
   require are_safe(week, calls), at < calls.size
   claim are_safe(week, calls.without(at))
+  claim if is_allowed(week, calls[at]) { fits(week, calls.without(at), calls[at]) }
+
+  prove if is_allowed(week, calls[at]) { not is_made(week, calls[at]) } by {
+    is_not_past(week, calls[at])
+  }
+
+  prove every time: Int {
+    load(week, calls, time)
+      == load(week, calls.without(at), time)
+        + if calls[at].span.has(time) { rate(week, calls[at].mode) } else { 0 }
+  }
+
+  prove every time: Int {
+    if calls[at].span.has(time) and not is_made(week, calls[at]) {
+      is_in_new_call(week, calls, time)
+    }
+  }
+}
+
+// `few` has some of `many`, in any order.
+pub spec fn is_part_of(few: [Call], many: [Call]) -> Bool {
+  are_for_different_requests(few) and every call in few { many.has(call) }
+}
+
+proof fn part_is_lighter(week: Week, few: [Call], many: [Call]) {
+  require is_part_of(few, many)
+  claim every time: Int { load(week, few, time) <= load(week, many, time) }
+  decreases few.size
+
+  if few.last() is some(last) and many.find(last) is some(at) {
+    part_is_lighter(week, few[..few.size - 1], many.without(at))
+    prove every time: Int {
+      load(week, many, time)
+        == load(week, many.without(at), time)
+          + if last.span.has(time) { rate(week, last.mode) } else { 0 }
+    }
+
+    prove every time: Int {
+      load(week, few, time)
+        == load(week, few[..few.size - 1], time)
+          + if last.span.has(time) { rate(week, last.mode) } else { 0 }
+    }
+  }
+}
+
+pub proof fn part_is_no_obstacle(week: Week, few: [Call], many: [Call]) {
+  require is_part_of(few, many)
+  claim if are_safe(week, many) { are_safe(week, few) }
+  claim every call: Call {
+    if fits(week, many, call) { fits(week, few, call) }
+  }
+
+  claim every request: Int {
+    if fits_nowhere(week, few, request) { fits_nowhere(week, many, request) }
+  }
+
+  part_is_lighter(week, few, many)
+}
+
+pub proof fn leaving_out_is_safe(week: Week, before: [Call], left_out: [Call], after: [Call]) {
+  require are_safe(week, before + left_out + after)
+  claim are_safe(week, before + after) and are_safe(week, before + left_out)
+
+  prove every time: Int {
+    load(week, before + after, time) <= load(week, before + left_out + after, time)
+  }
 }
 
 pub proof fn adding_opens_nothing(week: Week, calls: [Call], more: [Call]) {
+  claim every call: Call {
+    if fits(week, calls + more, call) { fits(week, calls, call) }
+  }
+
   claim every request: Int {
     if fits_nowhere(week, calls, request) { fits_nowhere(week, calls + more, request) }
   }

@@ -10,35 +10,76 @@ import ./spans { Span, Time }
 import ./turns
 import ./week { Mode, Week }
 
-// Returns a fallback for each of `served` in order, if it has one that lets the rest still have
-// calls. It leaves just the calls for the rest in `calls`, and moves them out of the way.
+// Returns a fallback for each of `order` that has one of `calls`, if it has one that lets the rest
+// still have theirs. It leaves just the rest in `calls`, and moves them out of the way.
 pub fn take_for_first_calls(
   finder: Finder,
-  served: [Size],
+  order: [Size],
   edit calls: List<Call>,
   edit limit: Limit,
 ) -> List<Call> {
   spec week = finder.week
-  proved require every request in served {
-    request < week.requests.size and is_booked(calls, request)
+  proved require every request in order { request < week.requests.size }
+  proved require finder.is_sound(order, calls)
+  claim finder.is_sound(order, result + calls) and finder.is_sound_beside(result, order, calls)
+  claim are_safe(week, finder.standing + result)
+  claim every call in result { is_fallback(week, call) }
+  claim every request: Int {
+    (is_booked(result, request) or is_booked(calls, request)) == is_booked(old calls, request)
   }
 
-  proved require finder.is_sound(served, calls)
-  claim finder.is_sound(served, result + calls)
-  claim every call in result { is_fallback(week, call) }
-  claim every request in served { is_booked(result + calls, request) }
+  claim every call in result { not is_booked(calls, call.request) }
 
   var taken = List<Call>()
-  for request in served {
-    others = served.filter(other => other != request and calls.any(call => call.request == other))
-    for place in places_for(finder.week, request) {
-      calls = moves.make_way(finder.around(taken), others, calls, place, edit limit) else continue
-      taken.push(place)
-      break
+  for request in order {
+    invariant finder.is_sound(order, taken) and finder.is_sound_beside(taken, order, calls)
+    invariant every call in taken {
+      is_fallback(week, call) and not is_booked(calls, call.request)
     }
+
+    invariant every listed: Int {
+      (is_booked(taken, listed) or is_booked(calls, listed)) == is_booked(old calls, listed)
+    }
+
+    if call_for(calls, request) is none { continue }
+    others = order.filter(other => other != request and calls.any(call => call.request == other))
+    (place, moved) =
+      find_fallback(finder.around(taken), request, others, calls, edit limit) else continue
+
+    proof finder.adding_is_safe(taken, place)
+    taken.push(place)
+    calls = moved
   }
 
   taken
+}
+
+// Returns the first of a request's fallbacks that leaves room for `others`, and their calls.
+fn find_fallback(
+  finder: Finder,
+  request: Size,
+  others: [Size],
+  calls: [Call],
+  edit limit: Limit,
+) -> (Call, List<Call>)? {
+  spec week = finder.week
+  proved require request < week.requests.size
+    and every other in others { other < week.requests.size }
+  claim if result is some((place, moved)) {
+    place.request == request
+      and is_fallback(week, place)
+      and finder.fits([], place)
+      and finder.is_sound_beside([place], others, moved)
+      and every other in others { is_booked(moved, other) }
+  }
+
+  for place in places_for(finder.week, request) {
+    if moves.make_way(finder, others, calls, place, edit limit) is some(moved) {
+      return (place, moved)
+    }
+  }
+
+  none
 }
 
 // Gives each of `requests` that has no call a fallback in turn, if one fits. No call moves for it.
@@ -53,16 +94,26 @@ pub fn book_in_turn(finder: Finder, requests: [Size], edit calls: List<Call>) {
     requests.has(calls[i].request) and is_fallback(week, calls[i])
   }
 
-  var waiting = requests.filter(
-    request => call_for(calls, request) is none
-      and call_for(finder.week.promised_calls, request) is not none
-  )
+  var waiting =
+    requests.filter(request => call_for(finder.week.promised_calls, request) is not none)
   while not waiting.is_empty() {
+    invariant every request in waiting { requests.has(request) }
+    invariant are_safe(week, calls) and are_for_different_requests(calls)
+    invariant (old calls).is_prefix_of(calls)
+    invariant every i in (old calls).size..calls.size {
+      requests.has(calls[i].request) and is_fallback(week, calls[i])
+    }
+
     decreases waiting.size
 
     request = turns.take_next(finder, calls, edit waiting)
-    places = places_for(finder.week, request)
-    calls.push(places.first_where(place => finder.can_add(calls, place)) else continue)
+    if call_for(calls, request) is not none { continue }
+    for place in places_for(finder.week, request) {
+      if not finder.can_add(calls, place) { continue }
+      proof rules.adding_is_safe(week, calls, place)
+      calls.push(place)
+      break
+    }
   }
 }
 

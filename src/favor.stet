@@ -102,6 +102,15 @@ pub spec fn ahead_of_first(week: Week, calls: [Call], request: Int) -> [Call] {
   )
 }
 
+// A first request that has no call fits nowhere beside the calls that are ahead of it.
+pub spec fn passes_over_nobody(week: Week, calls: [Call]) -> Bool {
+  every request in 0..week.requests.size {
+    if is_first(week, request) and not is_booked(calls, request) {
+      fits_nowhere(week, ahead_of_first(week, calls, request), request)
+    }
+  }
+}
+
 // Returns the calls that a promised first call has to fit beside: those that are made, and the kept
 // first calls that are more favored.
 pub spec fn ahead_of_promise(week: Week, calls: [Call], request: Int) -> [Call] {
@@ -206,11 +215,23 @@ pub spec fn keeps_promised_backups(week: Week, calls: [Call], backups: [Call]) -
   }
 }
 
-pub proof fn fewer_calls_are_no_obstacle(week: Week, calls: [Call], request: Int) {
+pub proof fn fewer_calls_are_no_obstacle(
+  week: Week,
+  standing: [Call],
+  calls: [Call],
+  request: Int,
+) {
   spec favored = favored_over(week, calls, request)
-  claim if are_safe(week, calls) { are_safe(week, favored) }
+  claim if are_safe(week, standing + calls) { are_safe(week, standing + favored) }
   claim if are_for_different_requests(calls) { are_for_different_requests(favored) }
-  claim if fits_nowhere(week, favored, request) { fits_nowhere(week, calls, request) }
+  claim every call: Call {
+    if fits(week, standing + calls, call) { fits(week, standing + favored, call) }
+  }
 
   prove every time: Int { load(week, favored, time) <= load(week, calls, time) }
+  prove every time: Int {
+    load(week, standing + favored, time) <= load(week, standing + calls, time)
+  }
+
+  prove every call in standing + favored { (standing + calls).has(call) }
 }

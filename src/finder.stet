@@ -1,7 +1,7 @@
 // Finds the windows where a request fits, given the calls that are already booked.
 
 import ./bandwidth
-import ./calls {
+import ./calls as rules {
   Call, are_for_different_requests, are_safe, can_spare, clash, fits, is_allowed, load, rate,
 }
 import ./favor { has_birthday, is_better, is_birthday, is_preferred }
@@ -160,6 +160,9 @@ pub proof fn Finder.adding_is_safe(self, calls: [Call], call: Call) {
 pub proof fn Finder.removing_is_safe(self, calls: [Call], at: Size) {
   require @are_safe(calls), at < calls.size
   claim @are_safe(calls.without(at)) and @fits(calls.without(at), calls[at])
+
+  rules.removing_is_safe(@week, @standing + calls, @standing.size + at)
+  prove (@standing + calls).without(@standing.size + at) == @standing + calls.without(at)
 }
 
 // Whether the request's call could start on a birthday, in an empty plan.

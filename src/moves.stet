@@ -63,6 +63,9 @@ pub fn make_room(finder: Finder, wanted: [Size], calls: [Call], edit limit: Limi
     every call in calls { is_booked(moved, call.request) }
   }
 
+  lacking =
+    wanted.first_where(request => calls.all(call => call.request != request)) else return copy calls
+
   var start = Attempt { pinned: [], calls: copy calls }
   turns.book_in_turn(finder, wanted, edit start.calls)
 
@@ -93,9 +96,7 @@ pub fn make_room(finder: Finder, wanted: [Size], calls: [Call], edit limit: Limi
     attempts = next
   }
 
-  request = wanted.first_where(request => calls.all(call => call.request != request))
-    else panic("one of them has no call")
-  rearrange(finder, wanted, calls, Need { request }, edit limit)
+  rearrange(finder, wanted, calls, Need { request: lacking }, edit limit)
 }
 
 // Returns calls for all of `wanted` that meet `need`, or none if there's no way or the search runs

@@ -31,9 +31,52 @@ pub fn keep_first_calls(finder: Finder, requests: [Size]) -> List<Call> {
   }
 
   var kept = List<Call>()
-  for request in turns.in_order(finder, requests) {
+  order = turns.in_order(finder, requests)
+  for at, request in order {
+    invariant finder.is_sound(requests, kept)
+    invariant every call in kept {
+      week.promised_calls.has(call) and order[..at].has(call.request)
+    }
+
+    invariant every promise in week.promised_calls {
+      if order[..at].has(promise.request) and not kept.has(promise) {
+        not finder.fits(favor.favored_over(week, kept, promise.request), promise)
+      }
+    }
+
     promise = call_for(finder.week.promised_calls, request) else continue
-    if finder.can_add(kept, promise) { kept.push(promise) }
+    prove every other in week.promised_calls { other.request != request or other == promise }
+    if not finder.can_add(kept, promise) {
+      // All that were kept so far are more favored.
+      prove if not kept.has(promise) { favor.favored_over(week, kept, request) == kept } by {
+        prove every call in kept {
+          call.request != request and not favor.is_favored(week, request, call.request)
+        }
+
+        prove every call in kept { favor.is_favored(week, call.request, request) }
+      }
+
+      continue
+    }
+
+    proof rules.clashes_with_itself(week, finder.standing + kept, promise)
+    proof finder.adding_is_safe(kept, promise)
+    prove every other: Call {
+      if finder.fits(favor.favored_over(week, kept + [promise], other.request), other) {
+        finder.fits(favor.favored_over(week, kept, other.request), other)
+      }
+    } by {
+      spec more = favor.favored_over(week, [promise], other.request)
+      prove finder.standing + favor.favored_over(week, kept + [promise], other.request)
+        == finder.standing + favor.favored_over(week, kept, other.request) + more
+      rules.adding_opens_nothing(
+        week,
+        finder.standing + favor.favored_over(week, kept, other.request),
+        more,
+      )
+    }
+
+    kept.push(promise)
   }
 
   kept
@@ -64,12 +107,19 @@ pub fn keep_second_calls(
   // Turns only go by who has calls, so it doesn't matter that these may since have moved.
   var counted = finder.standing + first_calls
   while not waiting.is_empty() {
+    invariant every request in waiting { requests.has(request) and is_booked(promised, request) }
+    invariant finder.is_sound(requests, kept) and every call in kept { promised.has(call) }
+    invariant finder.is_sound_beside(kept, served, first_calls)
+    invariant every request in served { is_booked(first_calls, request) }
     decreases waiting.size
 
     request = turns.take_next(finder, counted, edit waiting)
     promise = call_for(promised, request) else panic("only those with promises are waiting")
     first_calls =
       moves.make_way(finder.around(kept), served, first_calls, promise, edit limit) else continue
+
+    proof rules.clashes_with_itself(week, finder.standing + kept, promise)
+    proof finder.adding_is_safe(kept, promise)
     kept.push(promise)
     counted.push(promise)
   }

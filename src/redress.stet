@@ -67,11 +67,11 @@ pub spec fn are_placed(
   finder.is_sound(later, seconds)
     and (every call in seconds { finder.week.promised_calls.has(call) })
     and finder.is_sound_beside(seconds, order, calls)
-    and every call in calls {
+    and every at, call in calls {
       favor.is_fallback(finder.week, call)
         or favor.has_no_better_place(
           finder.week,
-          finder.standing + seconds + calls.filter(other => other.request != call.request),
+          finder.standing + seconds + calls.without(at),
           call,
         )
     }
@@ -96,10 +96,16 @@ fn choose_windows(
 
   served = order.filter(request => calls.any(call => call.request == request))
   seconds = promises.keep_second_calls(finder, later, served, edit calls, edit limit)
-  taken = fallbacks.take_for_first_calls(finder.around(seconds), served, edit calls, edit limit)
+  prove finder.is_sound_beside(seconds, order, calls)
+  prove every request: Int { is_booked(calls, request) == is_booked(old calls, request) }
+  taken = fallbacks.take_for_first_calls(finder.around(seconds), order, edit calls, edit limit)
 
   left = finder.around(seconds + taken)
   others = order.filter(request => calls.any(call => call.request == request))
+  spec rest = calls
+  prove left.standing == finder.standing + seconds + taken
+  prove left.is_sound(others, calls)
+  prove is_in_order(week, others)
   if not (seconds.is_empty() and taken.is_empty()) {
     choose_again(left, others, edit calls, edit limit)
   }
@@ -108,6 +114,8 @@ fn choose_windows(
 
   // This only finds a window if one of those searches ran out of steps.
   moves.upgrade(left, others, edit calls)
+  prove every request: Int { is_booked(calls, request) == is_booked(rest, request) }
+  proof fallbacks_join_in(finder, order, later, seconds, taken, calls)
   calls = taken + calls
   seconds
 }
@@ -180,12 +188,13 @@ fn improve(
 
   at = calls.find_where(call => call.request == request) else panic("it has a call")
   others = calls[..at] + calls[at + 1..]
+  proof finder.removing_is_safe(calls, at)
+  prove finder.fits(others, calls[at])
   best_free = finder.best(others, request) else panic("it fits where it is")
   favored = calls_above(finder, calls, request)
 
-  proof finder.removing_is_safe(calls, at)
   proof finder.adding_is_safe(others, best_free)
-  proof favor.fewer_calls_are_no_obstacle(week, calls, request)
+  proof favor.fewer_calls_are_no_obstacle(week, finder.standing, calls, request)
   for max_shortfall in 0..finder.shortfall(calls[at]) {
     // Nobody is moved if a free window is as good.
     if finder.shortfall(best_free) <= max_shortfall {
@@ -251,7 +260,7 @@ fn admit(finder: Finder, order: [Size], calls: [Call], place: Call) -> List<Call
     return calls + [call]
   }
 
-  proof favor.fewer_calls_are_no_obstacle(week, calls, place.request)
+  proof favor.fewer_calls_are_no_obstacle(week, finder.standing, calls, place.request)
   proof finder.adding_is_safe(favored, place)
   moves.fit_around(finder, order, calls_above(finder, calls, place.request) + [place], calls)
 }
@@ -262,6 +271,45 @@ fn calls_above(finder: Finder, calls: [Call], request: Size) -> List<Call> {
   claim result == favored_over(finder.week, calls, request)
 
   calls.filter(call => turns.outranks(finder, call.request, request))
+}
+
+proof fn fallbacks_join_in(
+  finder: Finder,
+  order: [Size],
+  later: [Size],
+  seconds: [Call],
+  taken: [Call],
+  rest: [Call],
+) {
+  spec week = finder.week
+
+  require finder.is_sound(later, seconds), every call in seconds { week.promised_calls.has(call) }
+  require are_safe(week, finder.standing + seconds + taken + rest)
+  require are_for_different_requests(taken), are_for_different_requests(rest)
+  require every call in taken {
+    order.has(call.request)
+      and rules.is_allowed(week, call)
+      and favor.is_fallback(week, call)
+      and not is_booked(rest, call.request)
+  }
+
+  require every call in rest { order.has(call.request) and rules.is_allowed(week, call) }
+  require favor.cannot_gain(week, finder.standing + seconds + taken, rest)
+
+  claim finder.is_sound(order, taken + rest)
+  claim are_placed(finder, order, later, taken + rest, seconds)
+
+  rules.leaving_out_is_safe(week, finder.standing, seconds, taken + rest)
+  prove every at in taken.size..taken.size + rest.size {
+    favor.has_no_better_place(
+      week,
+      finder.standing + seconds + (taken + rest).without(at),
+      (taken + rest)[at],
+    )
+  } by {
+    prove finder.standing + seconds + (taken + rest).without(at)
+      == finder.standing + seconds + taken + rest.without(at - taken.size)
+  }
 }
 
 // Moving calls keeps that rule, if the same requests have them.

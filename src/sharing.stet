@@ -41,11 +41,7 @@ pub fn share(finder: Finder, max_steps: Size = search.max_steps) -> Shares {
   }
 
   // No first request loses out to a less favored one.
-  claim every request in 0..week.requests.size {
-    if is_first(week, request) and not is_booked(result.calls, request) {
-      fits_nowhere(week, favor.ahead_of_first(week, result.calls, request), request)
-    }
-  }
+  claim favor.passes_over_nobody(week, result.calls)
 
   claim favor.keeps_first_promises(week, result.calls)
   claim favor.first_calls_cannot_gain(week, result.calls)
@@ -61,32 +57,155 @@ pub fn share(finder: Finder, max_steps: Size = search.max_steps) -> Shares {
   made = promises.made_calls(finder.week)
   (first_requests, later_requests) = split_requests(finder, made)
   var limit = Limit { steps: max_steps }
-  kept = promises.keep_first_calls(finder.around(made), first_requests)
+  standing = add_kept_calls(finder, made, first_requests)
   settled =
-    settle_first_requests(finder.around(made + kept), first_requests, later_requests, edit limit)
+    settle_first_requests(finder.around(standing), first_requests, later_requests, edit limit)
 
-  var calls = settled.filter(call => first_requests.has(call.request))
-    + settled.filter(call => not first_requests.has(call.request))
+  var calls = with_first_calls_first(settled, first_requests)
+  proof rules.part_is_no_obstacle(week, calls, settled)
   fallbacks.book_in_turn(finder, later_requests, edit calls)
+
+  spec carried = calls
+  prove every call in settled { carried.has(call) }
+  prove every call in carried {
+    if is_first(week, call.request) { settled.has(call) } else { favor.is_carried_over(week, call) }
+  }
+
   turns.book_in_turn(finder, later_requests, edit calls)
+
+  prove every call in settled { calls.has(call) }
+  prove every call in calls {
+    if is_first(week, call.request) { settled.has(call) }
+  }
+
+  proof later_calls_change_nothing(week, settled, calls)
+  proof unmet_requests_fit_nowhere(week, calls)
+  prove every i in carried.size..calls.size {
+    favor.is_fair_second(week, calls[..i], calls[i])
+  } by {
+    prove every call in settled { calls[..i].has(call) }
+    later_calls_change_nothing(week, settled, calls[..i])
+    unmet_requests_fit_nowhere(week, calls[..i])
+  }
+
   Shares { calls, gave_up: first_requests.filter(request => limit.reached_by.has(request)) }
 }
 
-// Returns the standing calls, calls for as many of the other first requests as fit, and the
-// promised second calls that those leave room for.
+// Returns the made calls, and the promised first calls that are kept beside them.
+fn add_kept_calls(finder: Finder, made: [Call], first_requests: [Size]) -> List<Call> {
+  spec week = finder.week
+  proved require finder.standing.is_empty() and rules.has_sound_promises(week)
+  proved require are_for_different_requests(made)
+    and every call: Call { made.has(call) == is_made(week, call) }
+  proved require every request: Size { first_requests.has(request) == is_first(week, request) }
+  claim are_safe(week, result) and are_made_or_kept(week, result)
+  claim every call in made { result.has(call) }
+
+  prove every call in made { is_made(week, call) }
+  kept = promises.keep_first_calls(finder.around(made), first_requests)
+
+  prove every call in kept { not made.has(call) }
+  prove are_for_different_requests(made + kept)
+  prove every promise in week.promised_calls {
+    if is_first(week, promise.request) and not (made + kept).has(promise) {
+      not rules.fits(week, favor.ahead_of_promise(week, made + kept, promise.request), promise)
+    }
+  } by {
+    spec favored = favor.favored_over(week, kept, promise.request)
+    prove first_requests.has(promise.request) and not kept.has(promise)
+    prove favor.ahead_of_promise(week, made, promise.request) == made
+    prove every call in kept {
+      not is_made(week, call) and is_first(week, call.request) and week.promised_calls.has(call)
+    }
+
+    filter_same(
+      kept,
+      call => is_made(week, call)
+        or (is_first(week, call.request)
+          and week.promised_calls.has(call)
+          and favor.is_favored(week, call.request, promise.request)),
+      call => favor.is_favored(week, call.request, promise.request),
+    )
+    prove favor.ahead_of_promise(week, kept, promise.request) == favored
+    prove favor.ahead_of_promise(week, made + kept, promise.request) == made + favored
+  }
+
+  made + kept
+}
+
+// The calls are made or are promised first calls, and no other of those could be kept.
+spec fn are_made_or_kept(week: Week, calls: [Call]) -> Bool {
+  are_for_different_requests(calls)
+    and favor.keeps_first_promises(week, calls)
+    and every call in calls {
+      week.promised_calls.has(call) and (is_made(week, call) or is_first(week, call.request))
+    }
+}
+
+// Returns the standing calls, the promised second calls that are kept, and calls for as many of the
+// other first requests as fit.
 fn settle_first_requests(
   finder: Finder,
   first_requests: [Size],
   later_requests: [Size],
   edit limit: Limit,
 ) -> List<Call> {
-  waiting = first_requests.filter(request => finder.standing.all(call => call.request != request))
-  order = turns.in_order(finder, waiting)
+  spec week = finder.week
+  proved require rules.has_sound_promises(week) and are_made_or_kept(week, finder.standing)
+  proved require every request: Size { first_requests.has(request) == is_first(week, request) }
+  proved require every request in later_requests {
+    request < week.requests.size and not is_first(week, request)
+  }
+
+  claim are_safe(week, result) and are_for_different_requests(result) and are_fair(week, result)
+  claim every call in finder.standing { result.has(call) }
+  claim every call in result {
+    is_first(week, call.request) or week.promised_calls.has(call)
+  }
+
+  order = turns.in_order(finder, without_calls(first_requests, finder.standing))
+  later = without_calls(later_requests, finder.standing)
+  prove every request: Size {
+    order.has(request) == (is_first(week, request) and not is_booked(finder.standing, request))
+  }
+
   var calls = moves.arrange(finder, order, edit limit)
 
   // A request that was turned down may fit after all, now that calls have moved.
-  seconds = redress.settle(finder, order, later_requests, edit calls, edit limit)
-  finder.standing + calls + seconds
+  seconds = redress.settle(finder, order, later, edit calls, edit limit)
+
+  prove every call in seconds {
+    not is_first(week, call.request) and not is_booked(finder.standing, call.request)
+  }
+
+  prove every call in calls {
+    is_first(week, call.request) and not is_booked(finder.standing, call.request)
+  }
+
+  proof joining_keeps_requests_apart(finder.standing, seconds)
+  proof joining_keeps_requests_apart(finder.standing + seconds, calls)
+  proof promises_stay_kept(week, finder.standing, finder.standing + seconds + calls)
+  proof nobody_is_passed_over(week, finder.standing, seconds, calls)
+  proof nobody_can_gain(week, finder.standing + seconds, calls)
+  finder.standing + seconds + calls
+}
+
+fn without_calls(requests: [Size], calls: [Call]) -> List<Size> {
+  claim every request: Size {
+    result.has(request) == (requests.has(request) and not is_booked(calls, request))
+  }
+
+  requests.filter(request => calls.all(call => call.request != request))
+}
+
+fn with_first_calls_first(calls: [Call], first_requests: [Size]) -> List<Call> {
+  proved require are_for_different_requests(calls)
+  claim rules.is_part_of(result, calls) and every call in calls { result.has(call) }
+
+  first = calls.filter(call => first_requests.has(call.request))
+  later = calls.filter(call => not first_requests.has(call.request))
+  proof joining_keeps_requests_apart(first, later)
+  first + later
 }
 
 // Returns each crew member's first request, and then all the others.
@@ -116,4 +235,142 @@ fn split_requests(finder: Finder, made: [Call]) -> (List<Size>, List<Size>) {
   }
 
   (first, later)
+}
+
+// The calls give each first request what it's due.
+spec fn are_fair(week: Week, calls: [Call]) -> Bool {
+  favor.keeps_first_promises(week, calls)
+    and favor.passes_over_nobody(week, calls)
+    and favor.first_calls_cannot_gain(week, calls)
+}
+
+proof fn joining_keeps_requests_apart(a: [Call], b: [Call]) {
+  require are_for_different_requests(a), are_for_different_requests(b)
+  require every call in b { not is_booked(a, call.request) }
+  claim are_for_different_requests(a + b)
+}
+
+proof fn promises_stay_kept(week: Week, few: [Call], many: [Call]) {
+  require rules.is_part_of(few, many), favor.keeps_first_promises(week, few)
+  claim favor.keeps_first_promises(week, many)
+
+  prove every promise in week.promised_calls {
+    if rules.fits(week, favor.ahead_of_promise(week, many, promise.request), promise) {
+      rules.fits(week, favor.ahead_of_promise(week, few, promise.request), promise)
+    }
+  } by {
+    rules.part_is_no_obstacle(
+      week,
+      favor.ahead_of_promise(week, few, promise.request),
+      favor.ahead_of_promise(week, many, promise.request),
+    )
+  }
+}
+
+proof fn nobody_is_passed_over(week: Week, standing: [Call], seconds: [Call], calls: [Call]) {
+  spec all = standing + seconds + calls
+
+  require are_made_or_kept(week, standing), are_for_different_requests(calls)
+  require every call in calls {
+    is_first(week, call.request) and not is_booked(standing, call.request)
+  }
+
+  require every request in 0..week.requests.size {
+    if is_first(week, request)
+        and not is_booked(standing, request)
+        and not is_booked(calls, request) {
+      fits_nowhere(week, standing + favor.favored_over(week, calls, request), request)
+    }
+  }
+
+  claim favor.passes_over_nobody(week, all)
+
+  prove every request in 0..week.requests.size {
+    if fits_nowhere(week, standing + favor.favored_over(week, calls, request), request) {
+      fits_nowhere(week, favor.ahead_of_first(week, all, request), request)
+    }
+  } by {
+    spec favored = favor.favored_over(week, calls, request)
+    joining_keeps_requests_apart(standing, favored)
+    prove every call in standing { favor.ahead_of_first(week, all, request).has(call) }
+    prove every call in favored { favor.ahead_of_first(week, all, request).has(call) }
+    rules.part_is_no_obstacle(week, standing + favored, favor.ahead_of_first(week, all, request))
+  }
+}
+
+proof fn nobody_can_gain(week: Week, promised: [Call], calls: [Call]) {
+  spec all = promised + calls
+
+  require are_for_different_requests(all)
+  require every call in promised { week.promised_calls.has(call) }
+  require every call in calls { is_first(week, call.request) }
+  require every at, call in calls {
+    favor.is_fallback(week, call)
+      or favor.has_no_better_place(week, promised + calls.without(at), call)
+  }
+
+  claim favor.first_calls_cannot_gain(week, all)
+
+  prove every at, call in calls {
+    if not favor.is_fallback(week, call) {
+      favor.has_no_better_place(week, favor.beside_first(week, all, call), call)
+    }
+  } by {
+    spec others = all.without(promised.size + at)
+    prove others == promised + calls.without(at)
+    prove all[promised.size + at] == call
+    prove every other in others { all.has(other) and other.request != call.request }
+    rules.part_is_no_obstacle(week, others, favor.beside_first(week, all, call))
+  }
+}
+
+proof fn later_calls_change_nothing(week: Week, few: [Call], many: [Call]) {
+  require rules.is_part_of(few, many), are_fair(week, few)
+  require every call in many {
+    if is_first(week, call.request) { few.has(call) }
+  }
+
+  claim are_fair(week, many)
+
+  promises_stay_kept(week, few, many)
+  prove every request in 0..week.requests.size {
+    if fits_nowhere(week, favor.ahead_of_first(week, few, request), request) {
+      fits_nowhere(week, favor.ahead_of_first(week, many, request), request)
+    }
+  } by {
+    rules.part_is_no_obstacle(
+      week,
+      favor.ahead_of_first(week, few, request),
+      favor.ahead_of_first(week, many, request),
+    )
+  }
+
+  prove every call in few {
+    if favor.has_no_better_place(week, favor.beside_first(week, few, call), call) {
+      favor.has_no_better_place(week, favor.beside_first(week, many, call), call)
+    }
+  } by {
+    rules.part_is_no_obstacle(
+      week,
+      favor.beside_first(week, few, call),
+      favor.beside_first(week, many, call),
+    )
+  }
+}
+
+proof fn unmet_requests_fit_nowhere(week: Week, calls: [Call]) {
+  require are_for_different_requests(calls), favor.passes_over_nobody(week, calls)
+  claim every request in 0..week.requests.size {
+    if is_first(week, request) and not is_booked(calls, request) {
+      fits_nowhere(week, favor.made_or_first(week, calls), request)
+        and fits_nowhere(week, calls, request)
+    }
+  } by {
+    rules.part_is_no_obstacle(
+      week,
+      favor.ahead_of_first(week, calls, request),
+      favor.made_or_first(week, calls),
+    )
+    rules.part_is_no_obstacle(week, favor.made_or_first(week, calls), calls)
+  }
 }
