@@ -97,6 +97,9 @@ export fn plan(week: Week) -> Plan {
   // ones.
   claim favor.keeps_first_promises(week, result.calls)
 
+  // A promised second call that still fits only gives way if there's a new first call to arrange.
+  claim favor.keeps_second_promises(week, result.calls)
+
   // The changes are just the requests whose promises weren't kept.
   claim rules.is_rising(result.changes)
   claim every request: Size {
@@ -210,6 +213,7 @@ export fn plan(week: Week) -> Plan {
   finder = Finder.new(week)
   sharing.Shares { calls, gave_up } = sharing.share(finder)
   later_times = backups.hold(finder, calls)
+  proof rules.calls_to_come_do_no_harm(week, calls + later_times)
   Plan {
     calls,
     backups: later_times,

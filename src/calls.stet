@@ -1,7 +1,7 @@
 // The rules that calls have to follow. The search is proved against these, and shares no code with
 // them.
 
-import ./spans { Span, covers }
+import ./spans { Span, covers, overlap }
 import ./week { Bandwidth, Mode, Week }
 
 pub data Call {
@@ -172,8 +172,8 @@ pub proof fn adding_is_safe(week: Week, calls: [Call], call: Call) {
   claim are_safe(week, calls + [call])
 }
 
-pub proof fn removing_is_safe(week: Week, calls: [Call], at: Size) {
-  require are_safe(week, calls), at < calls.size
+pub proof fn removing_is_safe(week: Week, calls: [Call], at: Int) {
+  require are_safe(week, calls), 0 <= at < calls.size
   claim are_safe(week, calls.without(at))
   claim if is_allowed(week, calls[at]) { fits(week, calls.without(at), calls[at]) }
 
@@ -199,12 +199,12 @@ pub spec fn is_part_of(few: [Call], many: [Call]) -> Bool {
   are_for_different_requests(few) and every call in few { many.has(call) }
 }
 
-proof fn part_is_lighter(week: Week, few: [Call], many: [Call]) {
+pub proof fn part_is_lighter(week: Week, few: [Call], many: [Call]) {
   require is_part_of(few, many)
   claim every time: Int { load(week, few, time) <= load(week, many, time) }
   decreases few.size
 
-  if few.last() is some(last) and many.find(last) is some(at) {
+  if few.last() is some(last) and many.find_where(call => call == last) is some(at) {
     part_is_lighter(week, few[..few.size - 1], many.without(at))
     prove every time: Int {
       load(week, many, time)
@@ -255,4 +255,47 @@ pub proof fn adding_opens_nothing(week: Week, calls: [Call], more: [Call]) {
   claim every call: Call {
     if has_no_later_place(week, calls, call) { has_no_later_place(week, calls + more, call) }
   }
+}
+
+// A call that isn't made fits beside any of the others that it's safe with.
+pub proof fn fits_beside_the_rest(week: Week, all: [Call], others: [Call], call: Call) {
+  require are_safe(week, all), all.has(call), not is_made(week, call)
+  require is_part_of(others, all), not others.has(call)
+  claim fits(week, others, call)
+
+  if all.find_where(other => other == call) is some(at) {
+    removing_is_safe(week, all, at)
+    part_is_no_obstacle(week, others, all.without(at))
+  }
+}
+
+pub proof fn calls_to_come_do_no_harm(week: Week, calls: [Call]) {
+  spec to_come = calls.filter(call => call.span.start >= week.now)
+
+  require are_safe(week, calls)
+
+  claim every call in to_come { is_allowed(week, call) }
+  claim every call in to_come {
+    every activity in week.crew[call.member].timeline {
+      if activity.kind is :sleep | :work { not overlap(call.span, activity.span) }
+    }
+  }
+
+  claim every call in to_come {
+    every outage in week.outages { not overlap(call.span, outage) }
+  }
+
+  claim every call in to_come {
+    every booking in week.rooms[call.room].bookings { not overlap(call.span, booking) }
+  }
+
+  claim every figure in week.bandwidth {
+    every time: Int {
+      if figure.span.has(time) and any call in to_come { call.span.has(time) } {
+        load(week, calls, time) <= figure.kbps
+      }
+    }
+  }
+
+  prove every call in to_come { is_allowed(week, call) }
 }

@@ -131,6 +131,27 @@ pub spec fn keeps_first_promises(week: Week, calls: [Call]) -> Bool {
   }
 }
 
+// Returns the calls that are made or kept.
+pub spec fn kept_calls(week: Week, calls: [Call]) -> [Call] {
+  calls.filter(call => week.promised_calls.has(call))
+}
+
+// If all the first calls are made or kept, so is each promised second call that fits beside those
+// that are.
+pub spec fn keeps_second_promises(week: Week, calls: [Call]) -> Bool {
+  if every call in calls {
+    week.promised_calls.has(call) or not is_first(week, call.request)
+  } {
+    every promise in week.promised_calls {
+      is_first(week, promise.request)
+        or calls.has(promise)
+        or not fits(week, kept_calls(week, calls), promise)
+    }
+  } else {
+    true
+  }
+}
+
 // The call starts when its request was promised, or is its promised backup.
 pub spec fn is_fallback(week: Week, call: Call) -> Bool {
   week.promised_backups.has(call) or any promise in week.promised_calls {

@@ -63,6 +63,8 @@ pub fn make_room(finder: Finder, wanted: [Size], calls: [Call], edit limit: Limi
     every call in calls { is_booked(moved, call.request) }
   }
 
+  claim if every request in wanted { is_booked(calls, request) } { result is not none }
+
   lacking =
     wanted.first_where(request => calls.all(call => call.request != request)) else return copy calls
 
@@ -300,6 +302,8 @@ pub fn make_way(
       and finder.is_sound_beside([place], wanted, moved)
       and every request in wanted { is_booked(moved, request) }
   }
+
+  claim if wanted.is_empty() and finder.fits([], place) { result is not none }
 
   if not finder.can_add([], place) { return none }
 

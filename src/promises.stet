@@ -99,6 +99,7 @@ pub fn keep_second_calls(
   claim finder.is_sound(requests, result) and finder.is_sound_beside(result, served, first_calls)
   claim every call in result { week.promised_calls.has(call) }
   claim every request in served { is_booked(first_calls, request) }
+  claim if served.is_empty() { keeps_all_that_fit(finder, requests, result) }
 
   promised = finder.week.promised_calls
   var kept = List<Call>()
@@ -111,20 +112,36 @@ pub fn keep_second_calls(
     invariant finder.is_sound(requests, kept) and every call in kept { promised.has(call) }
     invariant finder.is_sound_beside(kept, served, first_calls)
     invariant every request in served { is_booked(first_calls, request) }
+    invariant if served.is_empty() {
+      every promise in promised {
+        if requests.has(promise.request) {
+          waiting.has(promise.request) or kept.has(promise) or not finder.fits(kept, promise)
+        }
+      }
+    }
+
     decreases waiting.size
 
     request = turns.take_next(finder, counted, edit waiting)
     promise = call_for(promised, request) else panic("only those with promises are waiting")
+    prove every other in promised { other.request != request or other == promise }
     first_calls =
       moves.make_way(finder.around(kept), served, first_calls, promise, edit limit) else continue
 
     proof rules.clashes_with_itself(week, finder.standing + kept, promise)
     proof finder.adding_is_safe(kept, promise)
+    proof rules.adding_opens_nothing(week, finder.standing + kept, [promise])
     kept.push(promise)
     counted.push(promise)
   }
 
   kept
+}
+
+pub spec fn keeps_all_that_fit(finder: Finder, requests: [Size], kept: [Call]) -> Bool {
+  every promise in finder.week.promised_calls {
+    if requests.has(promise.request) { kept.has(promise) or not finder.fits(kept, promise) }
+  }
 }
 
 pub fn call_for(calls: [Call], request: Size) -> Call? {

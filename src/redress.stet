@@ -32,6 +32,7 @@ pub fn settle(
   proved require every request in later { request < week.requests.size }
   proved require rules.has_sound_promises(week)
   claim are_placed(finder, order, later, calls, result)
+  claim if calls.is_empty() { promises.keeps_all_that_fit(finder, later, result) }
   claim only_gives_way(week, old calls, calls)
   claim terminates
   claim every request in order {
@@ -92,6 +93,7 @@ fn choose_windows(
   proved require is_in_order(week, order) and finder.is_sound(order, calls)
   proved require rules.has_sound_promises(week)
   claim finder.is_sound(order, calls) and are_placed(finder, order, later, calls, result)
+  claim if calls.is_empty() { promises.keeps_all_that_fit(finder, later, result) }
   claim every request: Int { is_booked(calls, request) == is_booked(old calls, request) }
 
   served = order.filter(request => calls.any(call => call.request == request))
@@ -117,6 +119,11 @@ fn choose_windows(
   prove every request: Int { is_booked(calls, request) == is_booked(rest, request) }
   proof fallbacks_join_in(finder, order, later, seconds, taken, calls)
   calls = taken + calls
+  prove every request in served { is_booked(calls, request) }
+  prove if calls.is_empty() { served.is_empty() } by {
+    if not served.is_empty() { prove is_booked(calls, served[0]) }
+  }
+
   seconds
 }
 

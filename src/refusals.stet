@@ -40,3 +40,18 @@ pub fn lost_calls_were_promised(week: Week) -> Bool {
 pub fn lost_calls_began_before_now(week: Week) -> Bool {
   week.promised_calls.all(call => call.span.start < week.now or not week.lost.has(call.request))
 }
+
+// All that `plan` requires.
+pub spec fn are_acceptable(week: Week) -> Bool {
+  name_listed_requests(week.promised_calls, week)
+    and name_listed_requests(week.promised_backups, week)
+    and name_listed_rooms(week.promised_calls, week)
+    and name_listed_rooms(week.promised_backups, week)
+    and name_their_requests_people(week.promised_calls, week)
+    and name_their_requests_people(week.promised_backups, week)
+    and name_no_request_twice(week.promised_calls)
+    and name_no_request_twice(week.promised_backups)
+    and backups_have_calls(week)
+    and lost_calls_were_promised(week)
+    and lost_calls_began_before_now(week)
+}

@@ -1,5 +1,7 @@
 // Decides who gets which window.
 
+part proofs/sharing
+
 import ./calls as rules {
   Call, are_for_different_requests, are_safe, fits_nowhere, is_booked, is_first, is_made, is_rising,
 }
@@ -44,6 +46,7 @@ pub fn share(finder: Finder, max_steps: Size = search.max_steps) -> Shares {
   claim favor.passes_over_nobody(week, result.calls)
 
   claim favor.keeps_first_promises(week, result.calls)
+  claim favor.keeps_second_promises(week, result.calls)
   claim favor.first_calls_cannot_gain(week, result.calls)
   claim every i, call in result.calls {
     if not is_first(week, call.request) and not favor.is_carried_over(week, call) {
@@ -60,6 +63,12 @@ pub fn share(finder: Finder, max_steps: Size = search.max_steps) -> Shares {
   standing = add_kept_calls(finder, made, first_requests)
   settled =
     settle_first_requests(finder.around(standing), first_requests, later_requests, edit limit)
+
+  prove every call in week.promised_calls {
+    if is_made(week, call) { settled.has(call) }
+  } by {
+    prove made.has(call) and standing.has(call)
+  }
 
   var calls = with_first_calls_first(settled, first_requests)
   proof rules.part_is_no_obstacle(week, calls, settled)
@@ -153,8 +162,8 @@ fn settle_first_requests(
   spec week = finder.week
   proved require rules.has_sound_promises(week) and are_made_or_kept(week, finder.standing)
   proved require every request: Size { first_requests.has(request) == is_first(week, request) }
-  proved require every request in later_requests {
-    request < week.requests.size and not is_first(week, request)
+  proved require every request: Size {
+    later_requests.has(request) == (request < week.requests.size and not is_first(week, request))
   }
 
   claim are_safe(week, result) and are_for_different_requests(result) and are_fair(week, result)
@@ -185,6 +194,11 @@ fn settle_first_requests(
   proof joining_keeps_requests_apart(finder.standing, seconds)
   proof joining_keeps_requests_apart(finder.standing + seconds, calls)
   proof promises_stay_kept(week, finder.standing, finder.standing + seconds + calls)
+  prove every promise in week.promised_calls {
+    is_first(week, promise.request) or later.has(promise.request) or finder.standing.has(promise)
+  }
+
+  proof second_promises_are_kept(week, finder.standing, seconds, calls)
   proof nobody_is_passed_over(week, finder.standing, seconds, calls)
   proof nobody_can_gain(week, finder.standing + seconds, calls)
   finder.standing + seconds + calls
@@ -240,137 +254,7 @@ fn split_requests(finder: Finder, made: [Call]) -> (List<Size>, List<Size>) {
 // The calls give each first request what it's due.
 spec fn are_fair(week: Week, calls: [Call]) -> Bool {
   favor.keeps_first_promises(week, calls)
+    and favor.keeps_second_promises(week, calls)
     and favor.passes_over_nobody(week, calls)
     and favor.first_calls_cannot_gain(week, calls)
-}
-
-proof fn joining_keeps_requests_apart(a: [Call], b: [Call]) {
-  require are_for_different_requests(a), are_for_different_requests(b)
-  require every call in b { not is_booked(a, call.request) }
-  claim are_for_different_requests(a + b)
-}
-
-proof fn promises_stay_kept(week: Week, few: [Call], many: [Call]) {
-  require rules.is_part_of(few, many), favor.keeps_first_promises(week, few)
-  claim favor.keeps_first_promises(week, many)
-
-  prove every promise in week.promised_calls {
-    if rules.fits(week, favor.ahead_of_promise(week, many, promise.request), promise) {
-      rules.fits(week, favor.ahead_of_promise(week, few, promise.request), promise)
-    }
-  } by {
-    rules.part_is_no_obstacle(
-      week,
-      favor.ahead_of_promise(week, few, promise.request),
-      favor.ahead_of_promise(week, many, promise.request),
-    )
-  }
-}
-
-proof fn nobody_is_passed_over(week: Week, standing: [Call], seconds: [Call], calls: [Call]) {
-  spec all = standing + seconds + calls
-
-  require are_made_or_kept(week, standing), are_for_different_requests(calls)
-  require every call in calls {
-    is_first(week, call.request) and not is_booked(standing, call.request)
-  }
-
-  require every request in 0..week.requests.size {
-    if is_first(week, request)
-        and not is_booked(standing, request)
-        and not is_booked(calls, request) {
-      fits_nowhere(week, standing + favor.favored_over(week, calls, request), request)
-    }
-  }
-
-  claim favor.passes_over_nobody(week, all)
-
-  prove every request in 0..week.requests.size {
-    if fits_nowhere(week, standing + favor.favored_over(week, calls, request), request) {
-      fits_nowhere(week, favor.ahead_of_first(week, all, request), request)
-    }
-  } by {
-    spec favored = favor.favored_over(week, calls, request)
-    joining_keeps_requests_apart(standing, favored)
-    prove every call in standing { favor.ahead_of_first(week, all, request).has(call) }
-    prove every call in favored { favor.ahead_of_first(week, all, request).has(call) }
-    rules.part_is_no_obstacle(week, standing + favored, favor.ahead_of_first(week, all, request))
-  }
-}
-
-proof fn nobody_can_gain(week: Week, promised: [Call], calls: [Call]) {
-  spec all = promised + calls
-
-  require are_for_different_requests(all)
-  require every call in promised { week.promised_calls.has(call) }
-  require every call in calls { is_first(week, call.request) }
-  require every at, call in calls {
-    favor.is_fallback(week, call)
-      or favor.has_no_better_place(week, promised + calls.without(at), call)
-  }
-
-  claim favor.first_calls_cannot_gain(week, all)
-
-  prove every at, call in calls {
-    if not favor.is_fallback(week, call) {
-      favor.has_no_better_place(week, favor.beside_first(week, all, call), call)
-    }
-  } by {
-    spec others = all.without(promised.size + at)
-    prove others == promised + calls.without(at)
-    prove all[promised.size + at] == call
-    prove every other in others { all.has(other) and other.request != call.request }
-    rules.part_is_no_obstacle(week, others, favor.beside_first(week, all, call))
-  }
-}
-
-proof fn later_calls_change_nothing(week: Week, few: [Call], many: [Call]) {
-  require rules.is_part_of(few, many), are_fair(week, few)
-  require every call in many {
-    if is_first(week, call.request) { few.has(call) }
-  }
-
-  claim are_fair(week, many)
-
-  promises_stay_kept(week, few, many)
-  prove every request in 0..week.requests.size {
-    if fits_nowhere(week, favor.ahead_of_first(week, few, request), request) {
-      fits_nowhere(week, favor.ahead_of_first(week, many, request), request)
-    }
-  } by {
-    rules.part_is_no_obstacle(
-      week,
-      favor.ahead_of_first(week, few, request),
-      favor.ahead_of_first(week, many, request),
-    )
-  }
-
-  prove every call in few {
-    if favor.has_no_better_place(week, favor.beside_first(week, few, call), call) {
-      favor.has_no_better_place(week, favor.beside_first(week, many, call), call)
-    }
-  } by {
-    rules.part_is_no_obstacle(
-      week,
-      favor.beside_first(week, few, call),
-      favor.beside_first(week, many, call),
-    )
-  }
-}
-
-proof fn unmet_requests_fit_nowhere(week: Week, calls: [Call]) {
-  require are_for_different_requests(calls), favor.passes_over_nobody(week, calls)
-  claim every request in 0..week.requests.size {
-    if is_first(week, request) and not is_booked(calls, request) {
-      fits_nowhere(week, favor.made_or_first(week, calls), request)
-        and fits_nowhere(week, calls, request)
-    }
-  } by {
-    rules.part_is_no_obstacle(
-      week,
-      favor.ahead_of_first(week, calls, request),
-      favor.made_or_first(week, calls),
-    )
-    rules.part_is_no_obstacle(week, favor.made_or_first(week, calls), calls)
-  }
 }

@@ -1,0 +1,262 @@
+// What's proved about two plans together.
+
+// This covers what `plan` requires, so it shows that the second week is accepted.
+must not panic
+
+import ./homecall
+import ./src/calls as rules {
+  Call, are_for_different_requests, are_safe, backs_up, fits, fits_nowhere, has_no_later_place,
+  is_booked, is_first, is_made, is_part_of,
+}
+import ./src/favor
+import ./src/refusals
+import ./src/week { Week }
+
+// Planning again with nothing changed, and the last plan as the promises, is accepted and changes
+// no call or backup. That holds even if a search gave up, or a lost call's favor has lapsed.
+pub fn plan_twice(week: Week) -> (homecall.Plan, homecall.Plan) {
+  proved require refusals.are_acceptable(week)
+  claim have_the_same(result.0.calls, result.1.calls)
+  claim have_the_same(result.0.backups, result.1.backups)
+  claim result.1.changes.is_empty()
+
+  first = homecall.plan(week)
+  again = Week { ..week, promised_calls: first.calls, promised_backups: first.backups, lost: [] }
+  proof is_acceptable(week, again)
+  second = homecall.plan(again)
+
+  proof nothing_else_differs(week, again)
+  proof first_calls_stay(again, second.calls)
+  proof later_calls_stay(again, second.calls)
+  proof backups_stay(again, second.calls, second.backups)
+  prove if second.changes.first() is some(request) { not second.changes.has(request) }
+  (first, second)
+}
+
+spec fn have_the_same(a: [Call], b: [Call]) -> Bool {
+  (every call in a { b.has(call) }) and every call in b { a.has(call) }
+}
+
+// `again` is `week` with other promises, of which the same ones are made.
+spec fn follows(week: Week, again: Week) -> Bool {
+  identical(again, Week {
+    ..week,
+    promised_calls: again.promised_calls,
+    promised_backups: again.promised_backups,
+    lost: [],
+  })
+    and (every call in week.promised_calls {
+      if is_made(week, call) { again.promised_calls.has(call) }
+    })
+    and every call in again.promised_calls { is_made(week, call) or call.span.start >= week.now }
+}
+
+// The calls and backups are safe, and leave nothing over for anyone.
+spec fn is_full(week: Week, calls: [Call], backups: [Call]) -> Bool {
+  are_safe(week, calls + backups)
+    and are_for_different_requests(calls)
+    and are_for_different_requests(backups)
+    and (every backup in backups { backs_up(backup, calls) and backup.span.start >= week.now })
+    and (every request in 0..week.requests.size {
+      is_booked(calls, request) or fits_nowhere(week, calls, request)
+    })
+    and (every request in 0..week.requests.size {
+      if is_first(week, request) and not is_booked(calls, request) {
+        fits_nowhere(week, favor.made_or_first(week, calls), request)
+      }
+    })
+    and every call in calls {
+      if call.span.end <= week.now {
+        not is_booked(backups, call.request)
+      } else {
+        is_booked(backups, call.request) or has_no_later_place(week, calls + backups, call)
+      }
+    }
+}
+
+proof fn is_acceptable(week: Week, again: Week) {
+  require refusals.are_acceptable(week), follows(week, again)
+  require is_full(week, again.promised_calls, again.promised_backups)
+  claim refusals.are_acceptable(again)
+
+  prove every call in again.promised_calls {
+    (again.promised_calls + again.promised_backups).has(call)
+  }
+
+  prove every call in again.promised_backups {
+    (again.promised_calls + again.promised_backups).has(call)
+  }
+
+  prove every call in again.promised_backups { rules.is_allowed(week, call) }
+  prove every call in again.promised_calls {
+    week.promised_calls.has(call) or rules.is_allowed(week, call)
+  }
+}
+
+proof fn nothing_else_differs(week: Week, again: Week) {
+  spec calls = again.promised_calls
+  spec held = calls + again.promised_backups
+
+  require follows(week, again), is_full(week, calls, again.promised_backups)
+
+  claim is_full(again, calls, again.promised_backups)
+
+  prove every call: Call { is_made(again, call) == is_made(week, call) }
+  the_same_calls_fit(week, again, [])
+  the_same_calls_fit(week, again, calls)
+  the_same_calls_fit(week, again, held)
+  the_same_calls_fit(week, again, favor.made_or_first(week, calls))
+  prove every request: Int {
+    rules.is_possible(again, request) == rules.is_possible(week, request)
+  }
+
+  prove every request: Int { is_first(again, request) == is_first(week, request) }
+  filter_same(
+    calls,
+    call => is_made(again, call) or is_first(again, call.request),
+    call => is_made(week, call) or is_first(week, call.request),
+  )
+  prove favor.made_or_first(again, calls) == favor.made_or_first(week, calls)
+  prove are_safe(again, held)
+}
+
+proof fn the_same_calls_fit(week: Week, again: Week, calls: [Call]) {
+  require follows(week, again)
+  claim every call: Call {
+    rules.is_allowed(again, call) == rules.is_allowed(week, call)
+  }
+
+  claim every time: Int {
+    rules.load(again, calls, time) == rules.load(week, calls, time)
+  }
+
+  claim every call: Call { fits(again, calls, call) == fits(week, calls, call) }
+}
+
+proof fn first_calls_stay(week: Week, calls: [Call]) {
+  spec promised = week.promised_calls
+
+  require is_full(week, promised, week.promised_backups)
+  require are_safe(week, calls), are_for_different_requests(calls)
+  require every call in promised {
+    if is_made(week, call) { calls.has(call) }
+  }
+
+  require favor.keeps_first_promises(week, calls)
+
+  claim every call in promised {
+    if is_first(week, call.request) { calls.has(call) }
+  }
+
+  claim every call in calls {
+    if is_first(week, call.request) { promised.has(call) }
+  }
+
+  rules.leaving_out_is_safe(week, promised, week.promised_backups, [])
+  prove every call in promised {
+    if is_first(week, call.request) { calls.has(call) }
+  } by {
+    if not calls.has(call) {
+      rules.fits_beside_the_rest(
+        week,
+        promised,
+        favor.ahead_of_promise(week, calls, call.request),
+        call,
+      )
+    }
+  }
+
+  prove every call in calls {
+    if is_first(week, call.request) { promised.has(call) }
+  } by {
+    if not promised.has(call) {
+      prove not is_booked(promised, call.request)
+      rules.fits_beside_the_rest(week, calls, favor.made_or_first(week, promised), call)
+    }
+  }
+}
+
+proof fn later_calls_stay(week: Week, calls: [Call]) {
+  spec promised = week.promised_calls
+
+  require is_full(week, promised, week.promised_backups)
+  require are_safe(week, calls), are_for_different_requests(calls)
+  require every call in promised {
+    if is_made(week, call) or is_first(week, call.request) { calls.has(call) }
+  }
+
+  require every call in calls {
+    if is_first(week, call.request) { promised.has(call) }
+  }
+
+  require favor.keeps_second_promises(week, calls)
+
+  claim have_the_same(promised, calls)
+
+  rules.leaving_out_is_safe(week, promised, week.promised_backups, [])
+  prove every call in promised { calls.has(call) } by {
+    if not calls.has(call) {
+      rules.fits_beside_the_rest(week, promised, favor.kept_calls(week, calls), call)
+    }
+  }
+
+  prove every call in calls { promised.has(call) } by {
+    if not promised.has(call) {
+      prove not is_booked(promised, call.request)
+      rules.fits_beside_the_rest(week, calls, promised, call)
+    }
+  }
+}
+
+proof fn backups_stay(week: Week, calls: [Call], backups: [Call]) {
+  spec promised = week.promised_backups
+
+  require is_full(week, week.promised_calls, promised), is_full(week, calls, backups)
+  require have_the_same(week.promised_calls, calls)
+  require favor.keeps_promised_backups(week, calls, backups)
+
+  claim have_the_same(promised, backups)
+
+  spec kept = backups.filter(backup => promised.has(backup))
+  prove every backup in promised { backups.has(backup) } by {
+    if not backups.has(backup) {
+      backup_fits_beside_the_rest(week, week.promised_calls, promised, calls, kept, backup)
+    }
+  }
+
+  prove every backup in backups { promised.has(backup) } by {
+    if not promised.has(backup) {
+      prove not is_booked(promised, backup.request)
+      backup_fits_beside_the_rest(week, calls, backups, week.promised_calls, promised, backup)
+    }
+  }
+}
+
+proof fn backup_fits_beside_the_rest(
+  week: Week,
+  calls: [Call],
+  backups: [Call],
+  some_calls: [Call],
+  some_backups: [Call],
+  backup: Call,
+) {
+  require are_safe(week, calls + backups), backups.has(backup), backup.span.start >= week.now
+  require is_part_of(some_calls, calls),
+    is_part_of(some_backups, backups),
+    not some_backups.has(backup)
+  claim fits(week, some_calls + some_backups, backup)
+
+  if backups.find_where(other => other == backup) is some(at) {
+    rules.removing_is_safe(week, calls + backups, calls.size + at)
+    prove (calls + backups).without(calls.size + at) == calls + backups.without(at)
+    prove fits(week, calls + backups.without(at), backup)
+    rules.part_is_lighter(week, some_calls, calls)
+    rules.part_is_lighter(week, some_backups, backups.without(at))
+    prove every time: Int {
+      rules.load(week, some_calls + some_backups, time)
+        <= rules.load(week, calls + backups.without(at), time)
+    }
+
+    prove every call in some_calls + some_backups { (calls + backups.without(at)).has(call) }
+  }
+}

@@ -1,0 +1,196 @@
+// Each step of sharing is proved of the calls that it's given. These lemmas show that what it
+// settled still holds once the calls have been joined, reordered and added to.
+
+part of sharing
+
+proof fn joining_keeps_requests_apart(a: [Call], b: [Call]) {
+  require are_for_different_requests(a), are_for_different_requests(b)
+  require every call in b { not is_booked(a, call.request) }
+  claim are_for_different_requests(a + b)
+}
+
+proof fn promises_stay_kept(week: Week, few: [Call], many: [Call]) {
+  require rules.is_part_of(few, many), favor.keeps_first_promises(week, few)
+  claim favor.keeps_first_promises(week, many)
+
+  prove every promise in week.promised_calls {
+    if rules.fits(week, favor.ahead_of_promise(week, many, promise.request), promise) {
+      rules.fits(week, favor.ahead_of_promise(week, few, promise.request), promise)
+    }
+  } by {
+    rules.part_is_no_obstacle(
+      week,
+      favor.ahead_of_promise(week, few, promise.request),
+      favor.ahead_of_promise(week, many, promise.request),
+    )
+  }
+}
+
+proof fn second_promises_are_kept(week: Week, standing: [Call], seconds: [Call], calls: [Call]) {
+  spec all = standing + seconds + calls
+
+  require are_made_or_kept(week, standing),
+    are_safe(week, all),
+    are_for_different_requests(standing + seconds)
+  require every call in seconds { week.promised_calls.has(call) }
+  require every call in calls {
+    is_first(week, call.request)
+      and rules.is_allowed(week, call)
+      and not is_booked(standing, call.request)
+  }
+
+  require if calls.is_empty() {
+    every promise in week.promised_calls {
+      is_first(week, promise.request)
+        or all.has(promise)
+        or not rules.fits(week, standing + seconds, promise)
+    }
+  }
+
+  claim favor.keeps_second_promises(week, all)
+
+  // A first call that was arranged can't be as it was promised, or it would have been kept.
+  if calls.first() is some(call) {
+    spec ahead = favor.ahead_of_promise(week, standing, call.request)
+    prove all.has(call) and not is_made(week, call) and not standing.has(call)
+    prove are_for_different_requests(ahead)
+    prove every other in ahead { standing.has(other) and all.has(other) }
+    rules.fits_beside_the_rest(week, all, ahead, call)
+    prove not week.promised_calls.has(call)
+  } else {
+    rules.part_is_no_obstacle(week, standing + seconds, favor.kept_calls(week, all))
+  }
+}
+
+proof fn nobody_is_passed_over(week: Week, standing: [Call], seconds: [Call], calls: [Call]) {
+  spec all = standing + seconds + calls
+
+  require are_made_or_kept(week, standing), are_for_different_requests(calls)
+  require every call in calls {
+    is_first(week, call.request) and not is_booked(standing, call.request)
+  }
+
+  require every request in 0..week.requests.size {
+    if is_first(week, request)
+        and not is_booked(standing, request)
+        and not is_booked(calls, request) {
+      fits_nowhere(week, standing + favor.favored_over(week, calls, request), request)
+    }
+  }
+
+  claim favor.passes_over_nobody(week, all)
+
+  prove every request in 0..week.requests.size {
+    if fits_nowhere(week, standing + favor.favored_over(week, calls, request), request) {
+      fits_nowhere(week, favor.ahead_of_first(week, all, request), request)
+    }
+  } by {
+    spec favored = favor.favored_over(week, calls, request)
+    joining_keeps_requests_apart(standing, favored)
+    prove every call in standing { favor.ahead_of_first(week, all, request).has(call) }
+    prove every call in favored { favor.ahead_of_first(week, all, request).has(call) }
+    rules.part_is_no_obstacle(week, standing + favored, favor.ahead_of_first(week, all, request))
+  }
+}
+
+proof fn nobody_can_gain(week: Week, promised: [Call], calls: [Call]) {
+  spec all = promised + calls
+
+  require are_for_different_requests(all)
+  require every call in promised { week.promised_calls.has(call) }
+  require every call in calls { is_first(week, call.request) }
+  require every at, call in calls {
+    favor.is_fallback(week, call)
+      or favor.has_no_better_place(week, promised + calls.without(at), call)
+  }
+
+  claim favor.first_calls_cannot_gain(week, all)
+
+  prove every at, call in calls {
+    if not favor.is_fallback(week, call) {
+      favor.has_no_better_place(week, favor.beside_first(week, all, call), call)
+    }
+  } by {
+    spec others = all.without(promised.size + at)
+    prove others == promised + calls.without(at)
+    prove all[promised.size + at] == call
+    prove every other in others { all.has(other) and other.request != call.request }
+    rules.part_is_no_obstacle(week, others, favor.beside_first(week, all, call))
+  }
+}
+
+proof fn later_calls_change_nothing(week: Week, few: [Call], many: [Call]) {
+  require rules.is_part_of(few, many), are_fair(week, few)
+  require every call in many {
+    if is_first(week, call.request) { few.has(call) }
+  }
+
+  claim are_fair(week, many)
+
+  promises_stay_kept(week, few, many)
+  second_promises_stay_kept(week, few, many)
+  still_nobody_is_passed_over(week, few, many)
+  still_nobody_can_gain(week, few, many)
+}
+
+proof fn second_promises_stay_kept(week: Week, few: [Call], many: [Call]) {
+  require rules.is_part_of(few, many), favor.keeps_second_promises(week, few)
+  claim favor.keeps_second_promises(week, many)
+
+  rules.part_is_no_obstacle(week, favor.kept_calls(week, few), favor.kept_calls(week, many))
+}
+
+proof fn still_nobody_is_passed_over(week: Week, few: [Call], many: [Call]) {
+  require rules.is_part_of(few, many), favor.passes_over_nobody(week, few)
+  claim favor.passes_over_nobody(week, many)
+
+  prove every request in 0..week.requests.size {
+    if fits_nowhere(week, favor.ahead_of_first(week, few, request), request) {
+      fits_nowhere(week, favor.ahead_of_first(week, many, request), request)
+    }
+  } by {
+    rules.part_is_no_obstacle(
+      week,
+      favor.ahead_of_first(week, few, request),
+      favor.ahead_of_first(week, many, request),
+    )
+  }
+}
+
+proof fn still_nobody_can_gain(week: Week, few: [Call], many: [Call]) {
+  require rules.is_part_of(few, many), favor.first_calls_cannot_gain(week, few)
+  require every call in many {
+    if is_first(week, call.request) { few.has(call) }
+  }
+
+  claim favor.first_calls_cannot_gain(week, many)
+
+  prove every call in few {
+    if favor.has_no_better_place(week, favor.beside_first(week, few, call), call) {
+      favor.has_no_better_place(week, favor.beside_first(week, many, call), call)
+    }
+  } by {
+    rules.part_is_no_obstacle(
+      week,
+      favor.beside_first(week, few, call),
+      favor.beside_first(week, many, call),
+    )
+  }
+}
+
+proof fn unmet_requests_fit_nowhere(week: Week, calls: [Call]) {
+  require are_for_different_requests(calls), favor.passes_over_nobody(week, calls)
+  claim every request in 0..week.requests.size {
+    if is_first(week, request) and not is_booked(calls, request) {
+      fits_nowhere(week, favor.made_or_first(week, calls), request)
+        and fits_nowhere(week, calls, request)
+    }
+  } by {
+    rules.part_is_no_obstacle(
+      week,
+      favor.ahead_of_first(week, calls, request),
+      favor.made_or_first(week, calls),
+    )
+    rules.part_is_no_obstacle(week, favor.made_or_first(week, calls), calls)
+  }
+}
