@@ -20,9 +20,14 @@ pub fn plan_twice(week: Week) -> (homecall.Plan, homecall.Plan) {
   claim have_the_same(result.0.backups, result.1.backups)
   claim result.1.changes.is_empty()
 
+  // allow(slow-guard): This function is only proved, and never run.
   first = homecall.plan(week)
   again = Week { ..week, promised_calls: first.calls, promised_backups: first.backups, lost: [] }
+
+  // A plan's calls and backups are always acceptable as promises.
   proof is_acceptable(week, again)
+
+  // allow(slow-guard): This function is only proved, and never run.
   second = homecall.plan(again)
 
   proof nothing_else_differs(week, again)
@@ -116,8 +121,6 @@ proof fn nothing_else_differs(week: Week, again: Week) {
     call => is_made(again, call) or is_first(again, call.request),
     call => is_made(week, call) or is_first(week, call.request),
   )
-  prove favor.made_or_first(again, calls) == favor.made_or_first(week, calls)
-  prove are_safe(again, held)
 }
 
 proof fn the_same_calls_fit(week: Week, again: Week, calls: [Call]) {
@@ -201,10 +204,7 @@ proof fn later_calls_stay(week: Week, calls: [Call]) {
   }
 
   prove every call in calls { promised.has(call) } by {
-    if not promised.has(call) {
-      prove not is_booked(promised, call.request)
-      rules.fits_beside_the_rest(week, calls, promised, call)
-    }
+    if not promised.has(call) { prove not is_booked(promised, call.request) }
   }
 }
 
@@ -248,15 +248,11 @@ proof fn backup_fits_beside_the_rest(
 
   if backups.find_where(other => other == backup) is some(at) {
     rules.removing_is_safe(week, calls + backups, calls.size + at)
-    prove (calls + backups).without(calls.size + at) == calls + backups.without(at)
-    prove fits(week, calls + backups.without(at), backup)
     rules.part_is_lighter(week, some_calls, calls)
     rules.part_is_lighter(week, some_backups, backups.without(at))
     prove every time: Int {
       rules.load(week, some_calls + some_backups, time)
         <= rules.load(week, calls + backups.without(at), time)
     }
-
-    prove every call in some_calls + some_backups { (calls + backups.without(at)).has(call) }
   }
 }

@@ -47,7 +47,6 @@ pub fn hold(finder: Finder, calls: [Call]) -> List<Call> {
       is_booked(unfinished, request) and not is_booked(backups, request)
     }
 
-    invariant kept.is_prefix_of(backups)
     invariant every backup in backups {
       backs_up(backup, unfinished) and rules.is_allowed(week, backup)
     }
@@ -61,10 +60,6 @@ pub fn hold(finder: Finder, calls: [Call]) -> List<Call> {
         or waiting.has(call.request)
         or is_booked(backups, call.request)
         or has_no_later_place(week, held, call)
-    }
-
-    invariant every i, backup in backups {
-      week.promised_backups.has(backup) or is_fair_backup(week, calls, backups[..i], backup)
     }
 
     decreases waiting.size
@@ -117,7 +112,6 @@ fn keep_promised(finder: Finder, calls: [Call], unfinished: [Call]) -> List<Call
   var kept = List<Call>(), held = copy calls, waiting = promised.map(promise => promise.request)
   while not waiting.is_empty() {
     invariant held == calls + kept and are_safe(week, held) and are_for_different_requests(kept)
-    invariant every request in waiting { is_booked(promised, request) }
     invariant every backup in kept { promised.has(backup) and rules.is_allowed(week, backup) }
     invariant every promise in promised {
       waiting.has(promise.request) or kept.has(promise) or not rules.fits(week, held, promise)

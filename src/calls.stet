@@ -163,8 +163,6 @@ pub proof fn is_not_past(week: Week, call: Call) {
 pub proof fn clashes_with_itself(week: Week, calls: [Call], call: Call) {
   require fits(week, calls, call)
   claim not calls.has(call)
-
-  prove clash(week, call, call)
 }
 
 pub proof fn adding_is_safe(week: Week, calls: [Call], call: Call) {
@@ -176,22 +174,6 @@ pub proof fn removing_is_safe(week: Week, calls: [Call], at: Int) {
   require are_safe(week, calls), 0 <= at < calls.size
   claim are_safe(week, calls.without(at))
   claim if is_allowed(week, calls[at]) { fits(week, calls.without(at), calls[at]) }
-
-  prove if is_allowed(week, calls[at]) { not is_made(week, calls[at]) } by {
-    is_not_past(week, calls[at])
-  }
-
-  prove every time: Int {
-    load(week, calls, time)
-      == load(week, calls.without(at), time)
-        + if calls[at].span.has(time) { rate(week, calls[at].mode) } else { 0 }
-  }
-
-  prove every time: Int {
-    if calls[at].span.has(time) and not is_made(week, calls[at]) {
-      is_in_new_call(week, calls, time)
-    }
-  }
 }
 
 // `few` has some of `many`, in any order.
@@ -206,17 +188,6 @@ pub proof fn part_is_lighter(week: Week, few: [Call], many: [Call]) {
 
   if few.last() is some(last) and many.find_where(call => call == last) is some(at) {
     part_is_lighter(week, few[..few.size - 1], many.without(at))
-    prove every time: Int {
-      load(week, many, time)
-        == load(week, many.without(at), time)
-          + if last.span.has(time) { rate(week, last.mode) } else { 0 }
-    }
-
-    prove every time: Int {
-      load(week, few, time)
-        == load(week, few[..few.size - 1], time)
-          + if last.span.has(time) { rate(week, last.mode) } else { 0 }
-    }
   }
 }
 
@@ -296,6 +267,4 @@ pub proof fn calls_to_come_do_no_harm(week: Week, calls: [Call]) {
       }
     }
   }
-
-  prove every call in to_come { is_allowed(week, call) }
 }

@@ -98,12 +98,6 @@ pub fn book_in_turn(finder: Finder, requests: [Size], edit calls: List<Call>) {
     requests.filter(request => call_for(finder.week.promised_calls, request) is not none)
   while not waiting.is_empty() {
     invariant every request in waiting { requests.has(request) }
-    invariant are_safe(week, calls) and are_for_different_requests(calls)
-    invariant (old calls).is_prefix_of(calls)
-    invariant every i in (old calls).size..calls.size {
-      requests.has(calls[i].request) and is_fallback(week, calls[i])
-    }
-
     decreases waiting.size
 
     request = turns.take_next(finder, calls, edit waiting)

@@ -249,7 +249,6 @@ pub proof fn fewer_calls_are_no_obstacle(
     if fits(week, standing + calls, call) { fits(week, standing + favored, call) }
   }
 
-  prove every time: Int { load(week, favored, time) <= load(week, calls, time) }
   prove every time: Int {
     load(week, standing + favored, time) <= load(week, standing + calls, time)
   }

@@ -162,7 +162,6 @@ pub proof fn Finder.removing_is_safe(self, calls: [Call], at: Size) {
   claim @are_safe(calls.without(at)) and @fits(calls.without(at), calls[at])
 
   rules.removing_is_safe(@week, @standing + calls, @standing.size + at)
-  prove (@standing + calls).without(@standing.size + at) == @standing + calls.without(at)
 }
 
 // Whether the request's call could start on a birthday, in an empty plan.

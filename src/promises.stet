@@ -110,8 +110,6 @@ pub fn keep_second_calls(
   while not waiting.is_empty() {
     invariant every request in waiting { requests.has(request) and is_booked(promised, request) }
     invariant finder.is_sound(requests, kept) and every call in kept { promised.has(call) }
-    invariant finder.is_sound_beside(kept, served, first_calls)
-    invariant every request in served { is_booked(first_calls, request) }
     invariant if served.is_empty() {
       every promise in promised {
         if requests.has(promise.request) {

@@ -307,16 +307,6 @@ proof fn fallbacks_join_in(
   claim are_placed(finder, order, later, taken + rest, seconds)
 
   rules.leaving_out_is_safe(week, finder.standing, seconds, taken + rest)
-  prove every at in taken.size..taken.size + rest.size {
-    favor.has_no_better_place(
-      week,
-      finder.standing + seconds + (taken + rest).without(at),
-      (taken + rest)[at],
-    )
-  } by {
-    prove finder.standing + seconds + (taken + rest).without(at)
-      == finder.standing + seconds + taken + rest.without(at - taken.size)
-  }
 }
 
 // Moving calls keeps that rule, if the same requests have them.

@@ -66,8 +66,6 @@ pub fn share(finder: Finder, max_steps: Size = search.max_steps) -> Shares {
 
   prove every call in week.promised_calls {
     if is_made(week, call) { settled.has(call) }
-  } by {
-    prove made.has(call) and standing.has(call)
   }
 
   var calls = with_first_calls_first(settled, first_requests)
@@ -75,17 +73,11 @@ pub fn share(finder: Finder, max_steps: Size = search.max_steps) -> Shares {
   fallbacks.book_in_turn(finder, later_requests, edit calls)
 
   spec carried = calls
-  prove every call in settled { carried.has(call) }
   prove every call in carried {
     if is_first(week, call.request) { settled.has(call) } else { favor.is_carried_over(week, call) }
   }
 
   turns.book_in_turn(finder, later_requests, edit calls)
-
-  prove every call in settled { calls.has(call) }
-  prove every call in calls {
-    if is_first(week, call.request) { settled.has(call) }
-  }
 
   proof later_calls_change_nothing(week, settled, calls)
   proof unmet_requests_fit_nowhere(week, calls)
@@ -174,30 +166,16 @@ fn settle_first_requests(
 
   order = turns.in_order(finder, without_calls(first_requests, finder.standing))
   later = without_calls(later_requests, finder.standing)
-  prove every request: Size {
-    order.has(request) == (is_first(week, request) and not is_booked(finder.standing, request))
-  }
-
   var calls = moves.arrange(finder, order, edit limit)
 
   // A request that was turned down may fit after all, now that calls have moved.
   seconds = redress.settle(finder, order, later, edit calls, edit limit)
 
-  prove every call in seconds {
-    not is_first(week, call.request) and not is_booked(finder.standing, call.request)
-  }
-
   prove every call in calls {
     is_first(week, call.request) and not is_booked(finder.standing, call.request)
   }
 
-  proof joining_keeps_requests_apart(finder.standing, seconds)
-  proof joining_keeps_requests_apart(finder.standing + seconds, calls)
   proof promises_stay_kept(week, finder.standing, finder.standing + seconds + calls)
-  prove every promise in week.promised_calls {
-    is_first(week, promise.request) or later.has(promise.request) or finder.standing.has(promise)
-  }
-
   proof second_promises_are_kept(week, finder.standing, seconds, calls)
   proof nobody_is_passed_over(week, finder.standing, seconds, calls)
   proof nobody_can_gain(week, finder.standing + seconds, calls)
@@ -218,7 +196,6 @@ fn with_first_calls_first(calls: [Call], first_requests: [Size]) -> List<Call> {
 
   first = calls.filter(call => first_requests.has(call.request))
   later = calls.filter(call => not first_requests.has(call.request))
-  proof joining_keeps_requests_apart(first, later)
   first + later
 }
 

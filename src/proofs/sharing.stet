@@ -112,9 +112,6 @@ proof fn nobody_can_gain(week: Week, promised: [Call], calls: [Call]) {
     }
   } by {
     spec others = all.without(promised.size + at)
-    prove others == promised + calls.without(at)
-    prove all[promised.size + at] == call
-    prove every other in others { all.has(other) and other.request != call.request }
     rules.part_is_no_obstacle(week, others, favor.beside_first(week, all, call))
   }
 }
