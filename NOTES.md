@@ -23,7 +23,7 @@ A promised call that began before now, and wasn't lost, is "made". It's returned
 15. Planning again with nothing changed, and the last plan as the promises, changes no call or backup.
 
 ## Other rules
-- An empty plan is the same week from now on, with no other call or backup, not even a made one. But a made call's request always counts as fitting it. A first request that's missed as `taken` is still its crew member's first. Someone with no request that would fit in an empty plan has no first request.
+- An empty plan is the same week from now on, with no other call or backup, not even a made one. A first request that's missed as `taken` is still its crew member's first. Someone with no request that would fit in an empty plan has no first request.
 - A second call is one for a later request, whichever is earlier by the clock.
 - The caller lists the rooms, and may list just one.
 - A favored call may be moved off its birthday or dropped to voice so that another first request gets a call.
@@ -42,7 +42,7 @@ A promised call that began before now, and wasn't lost, is "made". It's returned
 - A call that isn't promised may change its time or room when it needn't, as calls move so that a first request gets one.
 - A call that starts exactly now hasn't begun, and one that ends exactly now has ended.
 - A promise doesn't fit if its request now asks for another length, or rules out its mode. Its start can still be a fallback.
-- A fallback at the promised start tries video in each room before voice in any. The promised room goes first, and then the others as they're listed.
+- A fallback at the promised start tries video in each room before voice in any, even if voice was promised. After its own room, it tries the others as they're listed.
 - A made call takes the bandwidth that the week now gives for its mode.
 - A made call's request only has the birthday favor, for its backup, if it could still start on the birthday.
 - A call may be listed as lost twice. Its favor goes to all of its crew member's requests.

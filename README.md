@@ -1,6 +1,6 @@
 # homecall
 
-A library for C that finds private times for a spacecraft's crew to call their families. You pass in the crew's timelines, relay coverage, spare bandwidth, the private rooms, and each family's hours and clock offsets. It returns calls, a backup time for each, a reason for each request that didn't fit, and a list of any that its search gave up on. It keeps no state and does no input or output, so the master schedule stays yours.
+A library for C that finds private times for a spacecraft's crew to call their families. You pass in the crew's timelines, relay coverage, spare bandwidth, the private rooms, and each family's hours and clock offsets. It returns calls, a backup time for each, a reason for each request that didn't fit, and a list of any that its search gave up on. In midweek you can pass an earlier plan back in, and it keeps what it can of that and lists the changes. It keeps no state and does no input or output, so the master schedule stays yours.
 
 ## Using it
 
@@ -62,7 +62,7 @@ A call at 18:00 UTC
 A call at 19:00 UTC
 ```
 
-hosts/c/planner.c is a fuller caller, which builds the same way, and hosts/c/planner.expected is what it prints. out/homecall.h describes every field.
+hosts/c/planner.c is a fuller caller, which builds the same way and plans again in midweek, and hosts/c/planner.expected is what it prints. out/homecall.h describes every field.
 
 - Times are whole seconds since 1970. A span includes its start and not its end. Only a family's `available` is in local time.
 - Leave `capacity` 0 in your own lists. The library only reads them.
@@ -74,6 +74,8 @@ hosts/c/planner.c is a fuller caller, which builds the same way, and hosts/c/pla
 
 ## How calls are chosen
 
+With no promises, a plan is made like this.
+
 1. Each crew member's first request is settled before any other. That's the earliest of theirs in the list that would fit in an empty plan, with no other call or backup. Birthdays go first, then people whose last call was lost, and then the longest wait. A birthday only counts if the call could start on it in an empty plan.
 2. A request takes its best window: on the birthday if there is one, then video before voice, and then the earliest.
 3. If a first request finds no window, earlier calls are moved to make room, but never dropped for it. If those moves open a window for a more favored request that was turned down, it gets that window, even if a less favored one then loses its call.
@@ -81,38 +83,79 @@ hosts/c/planner.c is a fuller caller, which builds the same way, and hosts/c/pla
 5. Later requests get what's left, starting with whoever has the fewest calls. No call moves for one, or for a backup.
 6. Each call gets a later backup time if one is left. Backups hold their rooms and bandwidth, so all of them can be used.
 
+## Planning again
+
+Keep the requests in their positions, and set these fields of the week. Left as zero, they have no effect.
+
+- `now` is the present time. Nothing new starts before it, and earlier time counts as not shared.
+- `promised_calls` and `promised_backups` are the last plan's `calls` and `backups`.
+- `lost` has the positions of the requests whose promised calls began and were lost. Those calls hold nothing, and their crew members have the favor for a lost call. Clear it once the new plan becomes the promises, and set `last_call_was_lost` if the favor should last.
+
+A promised call that began before now, and wasn't lost, is *made*. It's returned unchanged, whatever the week now says. It holds its room, people and bandwidth until it ends, and then has no backup. It counts for spacing and turns, and its request counts as fitting an empty plan.
+
+To *keep* a promise is to keep its time, room and mode, even if a better window has opened. A *fallback* is the promised start in any mode and room (video first, then its own room), or else the promised backup exactly. The rest of the plan follows in this order:
+
+- Promised first calls that still fit are kept, in order of favor.
+- Who else gets a first call is settled as above, around the made and kept calls.
+- Promised second calls that still fit are kept in turn, if all those first calls can still be arranged. So they give way for a call, but never for a birthday or video.
+- In order of favor, each of those first calls takes a fallback, if the others can still be arranged. The others then get their best windows in what's left.
+- Later requests without calls take fallbacks in turn, and then the rest are served as above.
+- Promised backups that still fit after their calls are kept in turn, and then others are given.
+
+The plan's `changes` says whom to tell. It lists the requests whose promised call or backup wasn't kept, by position and each once. A backup that's freed because its made call has ended doesn't count, and nor does a call or backup that's new.
+
+Promises that make no sense are refused, and `homecall_stopped()` names the check that failed:
+
+| Check | It refuses |
+|-|-|
+| `name_listed_requests`, `name_listed_rooms` | a promise whose request or room isn't listed |
+| `name_their_requests_people` | a promise whose crew member or family isn't its request's |
+| `name_no_request_twice` | two promised calls, or two backups, for one request |
+| `backups_have_calls` | a backup without a call |
+| `lost_calls_were_promised`, `lost_calls_began_before_now` | a lost call that wasn't promised, or didn't begin before now |
+
 ## When a search gives up
 
 Finding an arrangement can take exponential time, so each search stops after 20,000 steps. That's enough to try every order of seven first requests in one room, but often not for an overbooked week for 13, and sometimes not for seven with more rooms. The plan's `gave_up` lists the first requests for which a search stopped, by their positions in `requests`. The plan is safe to use either way.
 
-- **If the list is empty,** a first request that's `taken` has no room however the more favored first calls are arranged, and you can tell the family so.
+- **If the list is empty,** a first request that's `taken` has no room however the more favored first calls are arranged around the made calls and the kept first calls, and you can tell the family so.
 - **If a listed request has no call,** its reason is still `taken`, but that only means that no time was found. Look by hand before you tell the family that there's none.
 - **If a listed request has a call** that's off its birthday or on voice, there may be a better window for it.
+- **If a search for room beside a promised second call or a fallback gives up,** the first calls win, and one of them is listed. That promise might have been kept.
 - What one request gets affects the others, so while the list isn't empty, a first request that isn't on it may have missed out too. Start with the listed ones.
 
 ## What's proved
 
-For every week that's accepted, and for calls and backups together:
-- Each is as long as was asked, in a mode that was allowed, inside the crew member's free time and relay coverage, and inside the family's hours by their own clock.
+For every week that's accepted, and for calls and backups together. The first three points are about all but the made calls, and count what those hold.
+- Each starts no earlier than now, and is as long as was asked, in a mode that was allowed, inside the crew member's free time and relay coverage, and inside the family's hours by their own clock.
 - None overlaps sleep, work, an outage, or another booking or call in its room. No crew member or family is in two at once, and those between the same people keep the spacing.
-- Together they never exceed the spare bandwidth, at any second.
+- Together they never exceed the spare bandwidth, at any second that one of them is under way.
 - Each request has either one call or a miss, and a miss means that it fits nowhere beside the plan's calls. Its reason is the first thing that's in the way: shared time, the link, bandwidth, the rooms, and then other calls.
 
 About who gets what, where "first", "favored" and "best" are as in steps 1 and 2 above:
-- A first request that got no call wouldn't fit anywhere, even if all later requests and all less favored first requests gave up their calls. That's with the more favored calls left where they are.
+- A first request that got no call wouldn't fit anywhere, even if all later requests and all less favored first requests gave up their calls. That's with the made calls, and the first calls that are kept or more favored, left where they are.
 - Once a first request is accepted, it only loses its call if a more favored request gains one. This is proved of the two steps that move calls, and not of the plan as a whole.
-- No first call could get onto a birthday or video by moving to time that the other first calls leave. So none misses those for the sake of a second call or a backup.
+- No first call could get onto a birthday or video by moving to time that the other first calls leave. So none misses those for the sake of a backup, or of a second call that isn't made or kept. This leaves out a call that's made, kept or a fallback.
 - When a first call is moved to a better window in step 4, every first call is kept, and no more favored one is made worse. This is proved of each such move, and not of the plan as a whole.
 - `gave_up` has only first requests, in order and each once. That it has all that it should is only tested.
-- Later requests take turns, by fewest calls and then by favor. Each gets the best window that's left at its turn, and nobody who could use a turn is skipped.
-- A backup is later than its call, and a call only goes without one if no later time is left. Backups are given in turn too, by fewest backups and then by favor, and each is the best that's left.
+- Later requests take turns, by fewest calls and then by favor. Each gets the best window that's left at its turn, and nobody who could use a turn is skipped. This leaves out those calls too.
+- A backup is later than its call, and a call only goes without one if it has ended or no later time is left. Backups that weren't promised are given in turn too, by fewest backups and then by favor, and each is the best that's left.
 - A second is a birthday just when the family's own clock shows that date, with February 29 kept on the 28th in other years. That holds for clocks from 1970 to 9999.
+
+About promises:
+- A made call is returned unchanged, and has no backup once it has ended.
+- A promised first call is kept if it still fits beside the made calls and the more favored kept ones.
+- A promised second call that fits beside the made and kept calls is kept, if there's no new first call to arrange. When it gives way to one is only tested.
+- Keeping second calls and taking fallbacks costs no first request its call, even if a search gives up. This is proved of those steps, and not of the plan as a whole.
+- A promised backup is kept if it follows a call that hasn't ended, and fits beside the calls and the other kept backups.
+- `changes` has just the requests whose promises weren't kept, in order and each once.
+- Planning again with nothing changed, the last plan as the promises and `lost` cleared, is accepted. It gives the same calls and backups, though perhaps in another order, and lists no changes. That holds even if a search gave up.
 
 About the library's two functions:
 - `homecall_usable_coverage` gives exactly the covered time that has no outage, joined and in order.
 - Both end, and neither panics on input that it accepts. There's no proved limit on their time or memory, and running out of memory still aborts a plain form.
 
-The proofs rely on what Stet's standard library says of itself, including its calendar, and on the C caller keeping to the header's rules. The claims on `plan` are in homecall.stet, and most of their terms are defined in src/calls.stet and src/favor.stet.
+The proofs rely on what Stet's standard library says of itself, including its calendar, and on the C caller keeping to the header's rules. The claims on `plan` are in homecall.stet, the one on planning twice is in proved.stet, and most of their terms are defined in src/calls.stet and src/favor.stet.
 
 ## What's only tested
 
@@ -124,7 +167,14 @@ Whole plans are compared with a second-by-second model on thousands of small, cr
 - No call that moved in step 4 could go back at no loss, alone or with others. That's checked in weeks where nobody moved in step 3.
 - Asking for a call that no plan could hold changes nobody's calls or backups.
 
+Those weeks are also planned again, after time has passed, calls are lost and things have changed, and with promises that clash. That checks the rules on first calls and their windows around whatever is made, kept or a fallback, and is the only check, beside examples, of these:
+- If `gave_up` is empty, a promised second call or a first call's fallback only gives way if the first calls can't be arranged around it.
+- Which fallback a request takes, and the order in which second calls, fallbacks and promised backups have their turns.
+- Calls for first requests are listed before the others.
+
 These have only examples:
+- If a search for room beside a promise gives up, one of the first calls is listed.
+- Each kind of bad promise is refused, with its reason.
 - In step 4, the less favored calls move before a more favored one does.
 - A request is listed in `gave_up` under its own position.
 - In step 3, calls that aren't in the way usually stay put, though one may change its time or room when it needn't.
@@ -132,4 +182,4 @@ These have only examples:
 
 Input from C is checked at run time, on every call. Bad input aborts a plain form, and is refused by a `homecall_try_` form. A list's pointer and size aren't checked, so a wrong one can crash either form.
 
-hosts/c/large.c times it. Its week for 7 crew takes a few milliseconds, its overbooked one for 13 about 0.3 s, and its overbooked one for 40 about 7 s. Other weeks have taken 0.1 s for 7 crew who compete for video, and 3 s for 13 with a bandwidth figure for each minute. Time grows with the cube of the period's length, so plan a long one in parts: a year of weekly calls for 7 takes 2 s, and six months of daily ones 40 s.
+hosts/c/large.c times it. Its week for 7 crew takes a few milliseconds to plan or to plan again, its overbooked one for 13 about 0.3 s, and its overbooked one for 40 about 7 s. Other weeks have taken 0.1 s for 7 crew who compete for video, and 3 s for 13 with a bandwidth figure for each minute. Planning again is usually quicker than the first time, but has taken 0.2 s for a tight week for 7 in which every first call was disturbed. Time grows with the cube of the period's length, so plan a long one in parts: a year of weekly calls for 7 takes 2 s, and six months of daily ones 40 s.

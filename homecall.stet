@@ -54,8 +54,8 @@ pub data Plan {
   backups: List<Call>,
   // The requests that got no call, in order.
   misses: List<Miss>,
-  // The positions of the first requests for which a search gave up, whether it sought a call or a
-  // better window. They're in order, and each is there once.
+  // The positions of the first requests for which a search gave up, whether it sought a call, a
+  // better window or room beside a promise. They're in order, and each is there once.
   gave_up: List<Size>,
   // The positions of the requests whose promised call or backup wasn't kept, in order and each
   // once. A backup that's freed because its made call has ended doesn't count.
