@@ -1,10 +1,11 @@
 # Notes
 
 ## Open questions
-- **Should a first request give way if its crew member has already made a second call?** The ticket has made calls count for turns, but settles first calls by favor, as today. So here it doesn't give way, and that crew member can have two calls while a less favored one has none.
+- **Should bandwidth end overtime?** The ticket's list leaves it out, but then calls that ran over could need more than is spare, which SPEC.md and rule 4 forbid. So here a hard stop also comes when the link can't carry the call in its mode, beside the other calls, their overtime and the backups.
+- **Whose overtime goes first, if there isn't enough for all?** The ticket doesn't say. Here it's the more favored request's, whether its call is a first or a second one. That also settles two made calls that end together and share a room, crew member or family, where the ticket's list would let both go on, against rule 3.
 
 ## What must always hold
-A promised call that began before now, and wasn't lost, is "made". It's returned whatever the week now says, so rules 1 to 5 are about every other call and backup, counting what the made calls hold.
+A promised call that began before now, and wasn't lost, is "made". It's returned whatever the week now says, so rules 1 to 5 are about every other call and backup, counting what the made calls hold. Rules 1 to 4 hold in overtime too, even a made call's, and even if every call goes on until its hard stop.
 
 1. No call or backup cuts into my sleep or work, or comes when my family isn't available by their own clock.
 2. No call or backup runs into an outage or a gap in relay coverage.
@@ -21,10 +22,13 @@ A promised call that began before now, and wasn't lost, is "made". It's returned
 13. Nothing new starts before now.
 14. My promised first call is never moved or dropped if it still fits beside the made calls and the more favored kept ones.
 15. Planning again with nothing changed, and the last plan as the promises, changes no call or backup.
+16. Overtime changes nobody's call or backup, nor anything else in a plan but its hard stops.
+17. My hard stop is never before my call's booked end, nor more than the overtime after it.
 
 ## Other rules
 - An empty plan is the same week from now on, with no other call or backup, not even a made one. A first request that's missed as `taken` is still its crew member's first. Someone with no request that would fit in an empty plan has no first request.
 - A second call is one for a later request, whichever is earlier by the clock.
+- A first request doesn't give way because its crew member has made a second call.
 - The caller lists the rooms, and may list just one.
 - A favored call may be moved off its birthday or dropped to voice so that another first request gets a call.
 - A request is listed as given up on if any search for it gave up, even if it got its call or its window afterward.
@@ -46,3 +50,4 @@ A promised call that began before now, and wasn't lost, is "made". It's returned
 - A made call takes the bandwidth that the week now gives for its mode.
 - A made call's request only has the birthday favor, for its backup, if it could still start on the birthday.
 - A call may be listed as lost twice. Its favor goes to all of its crew member's requests.
+- Only the period's end stops overtime. A made call that's under way before the period begins may still run over.
