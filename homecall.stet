@@ -13,6 +13,7 @@ import ./src/changes
 import ./src/family
 import ./src/finder { Finder }
 import ./src/misses
+import ./src/overtime
 import ./src/refusals
 import ./src/sharing
 import ./src/spans { covers, overlap }
@@ -60,6 +61,9 @@ pub data Plan {
   // The positions of the requests whose promised call or backup wasn't kept, in order and each
   // once. A backup that's freed because its made call has ended doesn't count.
   changes: List<Size>,
+  // When each of `calls` has to hang up, in the same order. It's from the call's booked end to the
+  // week's `overtime` after that. These aren't promises, and the next plan may move them.
+  hard_stops: List<Time>,
 }
 
 // Plans the week's calls. It keeps nothing, and the same week always gives the same plan.
@@ -220,6 +224,7 @@ export fn plan(week: Week) -> Plan {
     misses: misses.explain(finder, calls),
     gave_up,
     changes: changes.list(week, calls, later_times),
+    hard_stops: overtime.hard_stops(week, calls, later_times),
   }
 }
 

@@ -72,6 +72,8 @@ pub data Week {
   promised_backups: List<Call> = [],
   // The positions in `requests` of those whose promised calls began, and were lost.
   lost: List<Size> = [],
+  // The most seconds that a call may go on after its booked end. It only affects hard stops.
+  overtime: Time = 0,
 }
   where every request in requests { request.member < crew.size },
     "a request names a crew member who isn't listed",
@@ -111,7 +113,7 @@ pub spec fn Week.can_both_talk(self, request: Int, time: Int) -> Bool {
     and @families[@requests[request].family].is_available(time)
 }
 
-fn CrewMember.free_in(self, period: Span) -> List<Span> {
+pub fn CrewMember.free_in(self, period: Span) -> List<Span> {
   claim every time: Int {
     covers(result, time) == (period.has(time) and @is_free(time))
   }

@@ -4,7 +4,7 @@ import homecall { Bandwidth, Call, Miss, Request, Room, Span, Week }
 import ./cases { Weekday, at, evening, week_of }
 
 // Half an hour of video in the first room.
-fn call_at(week: Week, request: Size, start: Int) -> Call {
+pub fn call_at(week: Week, request: Size, start: Int) -> Call {
   Request { member, family, .. } = week.requests[request]
   Call { request, member, family, room: 0, mode: :video, span: Span { start, end: start + 1800 } }
 }

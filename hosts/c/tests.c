@@ -51,6 +51,16 @@ static void test_a_plan(void) {
   EXPECT(call.span.start == 29000 && call.span.end == 30200 && call.mode == homecall_Mode_video);
   EXPECT(plan.backups.size == 1 && plan.backups.data[0].span.start == 30200);
   EXPECT(plan.gave_up.size == 0);
+  EXPECT(plan.hard_stops.size == 1 && plan.hard_stops.data[0] == 30200);
+  homecall_drop_Plan(&plan);
+}
+
+static void test_overtime(void) {
+  homecall_Week relaxed = week;
+  relaxed.spacing = 900;
+  relaxed.overtime = 600;
+  homecall_Plan plan = homecall_plan(&relaxed);
+  EXPECT(plan.hard_stops.size == 1 && plan.hard_stops.data[0] == 30800);
   homecall_drop_Plan(&plan);
 }
 
@@ -128,6 +138,8 @@ static void test_bad_input(void) {
   EXPECT_REFUSED(families[0].utc_offset, 86400, "valid Offset");
   EXPECT_REFUSED(birthdays[0].day, 30, "valid Birthday");
   EXPECT_REFUSED(week.voice_kbps, 0, "valid Rate");
+  EXPECT_REFUSED(week.overtime, -1, "valid Time");
+  EXPECT_REFUSED(week.overtime, 253402300800, "valid Time");
 }
 
 // The request is for Monday to Thursday at 18:00, and was promised Monday with a backup on Wednesday.
@@ -240,6 +252,7 @@ int main(void) {
   test_bad_input();
   test_bad_promises();
   test_a_plan();
+  test_overtime();
   test_a_miss();
   test_a_search_that_gives_up();
   test_a_week_with_nothing_in_it();
