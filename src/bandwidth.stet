@@ -21,27 +21,33 @@ pub spec fn agree(few: [Bandwidth], all: [Bandwidth], windows: [Span]) -> Bool {
   }
 }
 
-// Returns the time in which `figures` leave bandwidth for a call in `mode` on top of `calls`.
-pub fn spare_time(week: Week, figures: [Bandwidth], calls: [Call], mode: Mode) -> List<Span> {
+// Returns the parts of `within` where `figures` leave bandwidth for a call in `mode` on top of
+// `calls`.
+pub fn spare_time(
+  week: Week,
+  figures: [Bandwidth],
+  calls: [Call],
+  within: Span,
+  mode: Mode,
+) -> List<Span> {
   claim every time: Int {
     covers(result, time)
-      == (week.period.has(time)
-        and can_spare(figures, load(week, calls, time) + rate(week, mode), time))
+      == (within.has(time) and can_spare(figures, load(week, calls, time) + rate(week, mode), time))
   }
 
-  var too_full = List<Span>(), start = week.period.start
-  while start < week.period.end {
-    invariant week.period.start <= start <= week.period.end
+  var too_full = List<Span>(), start = within.start
+  while start < within.end {
+    invariant within.start <= start <= within.end
     invariant every time: Int {
       covers(too_full, time)
-        == (week.period.start <= time < start and any figure in figures {
+        == (within.start <= time < start and any figure in figures {
           figure.span.has(time) and figure.kbps < load(week, calls, time) + rate(week, mode)
         })
     }
 
-    decreases week.period.end - start
+    decreases within.end - start
 
-    steady = until_load_changes(calls, Span { start, end: week.period.end })
+    steady = until_load_changes(calls, Span { start, end: within.end })
     needed = kbps_in_use(week, calls, start) + kbps(week, mode)
 
     // No call begins or ends in the stretch, so one sum stands for all of it.
@@ -53,7 +59,7 @@ pub fn spare_time(week: Week, figures: [Bandwidth], calls: [Call], mode: Mode) -
     start = steady.end
   }
 
-  week.period.join(figures.map(figure => figure.span), too_full)
+  within.join(figures.map(figure => figure.span), too_full)
 }
 
 fn kbps(week: Week, mode: Mode) -> u32 {

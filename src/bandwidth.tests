@@ -9,8 +9,9 @@ fn week_with(take bandwidth: List<Bandwidth>) -> Week { Week { ..week_of([]), ba
 test "calls that overlap add up, and may use the very last kbps" {
   week = week_with([Bandwidth { span: span(0, 100), kbps: 200 }])
   calls = [call(:video, span(10, 40)), call(:voice, span(30, 60))]
-  expect spare_time(week, week.bandwidth, calls, :video) == [span(0, 30), span(40, 100)]
-  expect spare_time(week, week.bandwidth, calls, :voice) == [span(0, 100)]
+  expect spare_time(week, week.bandwidth, calls, week.period, :video)
+    == [span(0, 30), span(40, 100)]
+  expect spare_time(week, week.bandwidth, calls, week.period, :voice) == [span(0, 100)]
 }
 
 test "the lowest of two figures counts, and time with no figure has nothing spare" {
@@ -20,14 +21,21 @@ test "the lowest of two figures counts, and time with no figure has nothing spar
     Bandwidth { span: span(50, 60), kbps: 100 },
   ])
 
-  expect spare_time(week, week.bandwidth, [], :video) == [span(10, 20), span(30, 60)]
-  expect spare_time(week, week.bandwidth, [], :voice) == [span(10, 60)]
+  expect spare_time(week, week.bandwidth, [], week.period, :video) == [span(10, 20), span(30, 60)]
+  expect spare_time(week, week.bandwidth, [], week.period, :voice) == [span(10, 60)]
+}
+
+test "only the time that's asked about is returned, even if it's outside the period" {
+  week = Week { ..week_with([Bandwidth { span: span(0, 100), kbps: 100 }]), period: span(50, 100) }
+  expect spare_time(week, week.bandwidth, [call(:video, span(0, 20))], span(10, 30), :video)
+    == [span(20, 30)]
 }
 
 test "the largest rates don't overflow" {
   var week = week_with([Bandwidth { span: span(0, 100), kbps: u32.max_value() }])
   week.video_kbps = u32.max_value()
-  expect spare_time(week, week.bandwidth, [call(:video, span(0, 50))], :video) == [span(50, 100)]
+  expect spare_time(week, week.bandwidth, [call(:video, span(0, 50))], week.period, :video)
+    == [span(50, 100)]
 }
 
 test "only the figures that meet a window are kept" {

@@ -45,8 +45,10 @@ fn Prospect.new(week: Week, request: Size) -> Prospect {
   open = week.open_time(request)
   figures = bandwidth.figures_for(week.bandwidth, open)
   birthdays = week.families[week.requests[request].family].birthdays_in(week.period)
-  video_time = week.period.shared(open, bandwidth.spare_time(week, figures, [], :video))
-  voice_time = week.period.shared(open, bandwidth.spare_time(week, figures, [], :voice))
+  video_time =
+    week.period.shared(open, bandwidth.spare_time(week, figures, [], week.period, :video))
+  voice_time =
+    week.period.shared(open, bandwidth.spare_time(week, figures, [], week.period, :voice))
   Prospect { video_time, voice_time, figures, birthdays }
 }
 
@@ -76,7 +78,7 @@ fn Prospect.usable_time(
   if busy.is_empty() { return within.join(alone, []) }
 
   figures = bandwidth.figures_for(@figures, busy)
-  spare = bandwidth.spare_time(week, figures, calls, mode)
+  spare = bandwidth.spare_time(week, figures, calls, week.period, mode)
   within.join(alone, within.join(busy, spare))
 }
 

@@ -127,7 +127,8 @@ fn can_carry(week: Week, request: Size, open: [Span], mode: Mode) -> Bool {
   claim result == has_bandwidth_for(week, request, mode)
 
   asked = week.requests[request]
-  usable = week.period.shared(open, bandwidth.spare_time(week, week.bandwidth, [], mode))
+  usable =
+    week.period.shared(open, bandwidth.spare_time(week, week.bandwidth, [], week.period, mode))
   asked.preference.allows(mode) and has_window(usable, asked.seconds)
 }
 
