@@ -224,7 +224,7 @@ export fn plan(week: Week) -> Plan {
     misses: misses.explain(finder, calls),
     gave_up,
     changes: changes.list(week, calls, later_times),
-    hard_stops: overtime.hard_stops(week, calls, later_times),
+    hard_stops: overtime.hard_stops(finder, calls, later_times),
   }
 }
 

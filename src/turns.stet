@@ -55,6 +55,11 @@ pub fn in_order(finder: Finder, requests: [Size]) -> List<Size> {
   requests.sorted_by(request => turn(finder, [], request))
 }
 
+// Returns the calls' positions, starting with the one whose request is the most favored.
+pub fn positions_in_order(finder: Finder, calls: [Call]) -> List<Size> {
+  List.filled_by(calls.size, at => Size(at)).sorted_by(at => turn(finder, [], calls[at].request))
+}
+
 // Whether request `a` goes before `b`, if nobody has a call yet.
 pub fn outranks(finder: Finder, a: Size, b: Size) -> Bool {
   require a < finder.week.requests.size and b < finder.week.requests.size

@@ -1,6 +1,7 @@
-// The owner's examples of hard stops, on Monday 2027-01-04.
+// The owner's examples of hard stops, on Monday 2027-01-04, and then some cases that those leave
+// out.
 
-import homecall { Activity, Call, ClockChange, Room, Span, Time, Week }
+import homecall { Activity, Bandwidth, Birthday, Call, ClockChange, Room, Span, Time, Week }
 import ./cases { week_of }
 import ./midweek { call_at }
 
@@ -127,4 +128,77 @@ test "a made call gets a new hard stop until its booked end has come, and that's
   expect planned(week).hard_stops == [at(18, 40)]
   expect planned(Week { ..week, outages: [from(at(18, 32))] }).hard_stops == [at(18, 32)]
   expect planned(Week { ..week, now: at(18, each(30, 35)) }).hard_stops == [at(18, 30)]
+}
+
+test "overtime ends when the link can't carry the call in its own mode" {
+  var week = week_with([])
+  week.bandwidth.push(Bandwidth { span: from(at(18, 34)), kbps: 1500 })
+  expect planned(week).hard_stops == [at(18, 40)]
+
+  week.bandwidth[1].kbps = 1499
+  expect planned(week).hard_stops == [at(18, 34)]
+}
+
+test "overtime ends where the bandwidth figures do" {
+  var week = week_with([])
+  week.bandwidth[0].span.end = at(18, 31)
+  expect planned(week).hard_stops == [at(18, 31)]
+}
+
+test "overtime leaves a call or a backup in another room its bandwidth" {
+  var times: List<Span> = [span(at(18, 35), at(19, 5))]
+  if each(false, true) { times.push(span(at(17, 0), at(17, 30))) }
+  var week = Week { ..week_with([times]), rooms: two_rooms() }
+  week.bandwidth[0].kbps = 2999
+  expect planned(week).hard_stops[0] == at(18, 35)
+}
+
+// Both calls are from 18:00 to 18:30, and from 18:33 there's only bandwidth for one.
+fn side_by_side() -> Week {
+  var week = Week { ..week_with([[span(at(18, 0), at(18, 45))]]), rooms: two_rooms() }
+  week.bandwidth.push(Bandwidth { span: from(at(18, 33)), kbps: 2999 })
+  week
+}
+
+test "two calls run over together for as long as there's bandwidth for both" {
+  expect planned(side_by_side()).hard_stops == [at(18, 40), at(18, 33)]
+}
+
+fn stop_for(plan: homecall.Plan, request: Size) -> Time? {
+  plan.calls.find_where(call => call.request == request).map(i => plan.hard_stops[i])
+}
+
+test "the more favored request's call goes on longer, even if it's a second call" {
+  var week = side_by_side()
+  if each(false, true) {
+    week.crew[1].last_call_was_lost = true
+  } else {
+    week.families[1].birthdays = [Birthday { month: 1, day: 4 }]
+  }
+
+  week.families.push(homecall.Family { ..week.families[0], available: [cases.evening(:friday)] })
+  week.requests.insert(1, homecall.Request { ..week.requests[1], family: 2 })
+  plan = homecall.plan(week)
+  expect stop_for(plan, 0) == at(18, 33) and stop_for(plan, 2) == at(18, 40)
+}
+
+test "of two made calls that end together in one room, only the more favored goes on" {
+  var week = Week { ..week_with([[span(at(18, 0), at(18, 45))]]), now: at(18, 10) }
+  week.promised_calls = [call_at(week, 1, at(18, 0)), call_at(week, 0, at(18, 0))]
+  plan = homecall.plan(week)
+  expect stop_for(plan, 0) == at(18, 40) and stop_for(plan, 1) == at(18, 30)
+}
+
+test "a made call may run over before the period begins, but not after it's over" {
+  var week = Week { ..week_with([]), now: at(18, 10) }
+  week.promised_calls = [call_at(week, 0, at(18, 0))]
+  expect planned(Week { ..week, period: from(at(19, 0)) }).hard_stops == [at(18, 40)]
+  expect planned(Week { ..week, period: span(at(0, 0), at(18, 20)) }).hard_stops == [at(18, 30)]
+}
+
+test "planning again during a call's overtime can give its room to someone else" {
+  var week = Week { ..week_with([[span(at(18, 32), at(19, 2))]]), now: at(18, 32) }
+  week.promised_calls = [call_at(week, 0, at(18, 0))]
+  plan = planned(week)
+  expect plan.calls[1] == call_at(week, 1, at(18, 32)) and plan.hard_stops[0] == at(18, 30)
 }
