@@ -401,6 +401,34 @@ pub fn backups_for(week: Week, calls: [Call]) -> List<Call> {
   backups
 }
 
+// Whether a call could go on at `time`, when spacing doesn't count.
+pub fn can_run_over(week: Week, others: [Call], call: Call, time: Int) -> Bool {
+  time < week.period.end and is_second_fine(Week { ..week, spacing: 0 }, others, call, time)
+}
+
+// Returns the call as it would be if it went on for as long as it may beside `others`.
+pub fn run_over(week: Week, others: [Call], call: Call) -> Call {
+  var longer = call
+  while week.now < call.span.end
+      and longer.span.end < call.span.end + week.overtime
+      and can_run_over(week, others, call, longer.span.end) {
+    longer.span.end += 1
+  }
+
+  longer
+}
+
+// Returns the calls' hard stops, if they run over in order of favor.
+pub fn hard_stops(week: Week, calls: [Call], backups: [Call]) -> List<Int> {
+  var longer = copy calls
+  for call in calls.sorted_by(call => rank(week, call.request)) {
+    i = calls.find(call) else panic("it's one of them")
+    longer[i] = run_over(week, longer[..i] + longer[i + 1..] + backups, call)
+  }
+
+  longer.map(call => Int(call.span.end))
+}
+
 // Tries every arrangement, to see whether all of `requests` can be added to `calls`. One that has a
 // call in `favored` has to keep that call's birthday and video.
 pub fn can_all_fit(week: Week, calls: [Call], requests: [Size], favored: [Call] = []) -> Bool {

@@ -225,7 +225,7 @@ fn acceptable(week: Week, promises: [Call]) -> List<Call> {
   })
 }
 
-test "any week at all is planned without a panic" (drawn: Week) {
+test "any week at all is planned without a panic, and the same without its overtime" (drawn: Week) {
   var week = copy drawn
   week.promised_calls = acceptable(week, drawn.promised_calls)
   week.promised_backups =
@@ -236,6 +236,8 @@ test "any week at all is planned without a panic" (drawn: Week) {
 
   plan = homecall.plan(week)
   expect plan.calls.size + plan.misses.size == week.requests.size
+  expect homecall.plan(Week { ..week, overtime: 0 })
+    == homecall.Plan { ..plan, hard_stops: plan.calls.map(call => call.span.end) }
 }
 
 test "two crew members and one room both get calls if any arrangement allows it" {

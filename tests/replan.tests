@@ -33,7 +33,7 @@ fn disturb(edit rng: random.Rng, edit week: Week) {
 
 // Returns the week with its own plan as the promises, after some time has passed and a few things
 // have changed. In some, the promises are nudged so that they clash or make no sense.
-fn later_in(start: Week, seed: u64) -> Week {
+pub fn later_in(start: Week, seed: u64) -> Week {
   var week = copy start, rng = random.new(seed +% 1)
   plan = homecall.plan(week)
   is_nudged = rng.below(3) == 0
@@ -200,7 +200,7 @@ fn check_plan(week: Week) {
 }
 
 // Half of these have a second room.
-fn tight_week(seed: u64) -> Week {
+pub fn tight_week(seed: u64) -> Week {
   var week = some_tight_week(seed)
   if seed % 2 == 0 { week.rooms.push(week.rooms[0]) }
   week
