@@ -27,7 +27,9 @@ typedef struct {
 
 static homecall_Week make_week(Scenario scenario) {
   int64_t end = START + (int64_t)scenario.days * DAY;
-  homecall_Week week = {.period = {START, end}, .video_kbps = 1500, .voice_kbps = 64, .spacing = HOUR};
+  homecall_Week week = {
+    .period = {START, end}, .video_kbps = 1500, .voice_kbps = 64, .spacing = HOUR, .overtime = 10 * MINUTE,
+  };
 
   for (int i = 0; i < scenario.crew; i++) {
     homecall_CrewMember member = {.last_call_was_lost = i % 5 == 4, .last_spoke = START - i % 3 * DAY};
@@ -66,14 +68,21 @@ static homecall_Week make_week(Scenario scenario) {
 
 static bool overlap(homecall_Span a, homecall_Span b) { return a.start < b.end && b.start < a.end; }
 
+static homecall_Span until_hard_stop(const homecall_Plan *plan, size_t i) {
+  return (homecall_Span){plan->calls.data[i].span.start, plan->hard_stops.data[i]};
+}
+
 static bool is_sound(const homecall_Week *week, const homecall_Plan *plan) {
+  if (plan->hard_stops.size != plan->calls.size) return false;
   for (size_t i = 0; i < plan->calls.size; i++) {
     homecall_Call call = plan->calls.data[i];
+    homecall_Span longest = until_hard_stop(plan, i);
+    if (longest.end < call.span.end || longest.end > call.span.end + week->overtime) return false;
     for (size_t j = 0; j < week->outages.size; j++) {
-      if (overlap(call.span, week->outages.data[j])) return false;
+      if (overlap(longest, week->outages.data[j])) return false;
     }
     for (size_t j = 0; j < i; j++) {
-      if (call.room == plan->calls.data[j].room && overlap(call.span, plan->calls.data[j].span)) return false;
+      if (call.room == plan->calls.data[j].room && overlap(longest, until_hard_stop(plan, j))) return false;
     }
   }
   return plan->calls.size > 0 && plan->calls.size + plan->misses.size == week->requests.size;

@@ -30,10 +30,15 @@ static const char *reasons[] = {
   [homecall_Reason_taken] = "the time went to other calls",
 };
 
+static void print_moment(time_t moment) {
+  char text[32];
+  strftime(text, sizeof text, "%a %H:%M:%S", gmtime(&moment));
+  printf("%s UTC", text);
+}
+
 static void print_time(const homecall_Call *call) {
-  char start[32];
-  strftime(start, sizeof start, "%a %H:%M:%S", gmtime(&(time_t){call->span.start}));
-  printf("%s UTC, %s in %s\n", start, call->mode == homecall_Mode_video ? "video" : "voice", room_names[call->room]);
+  print_moment(call->span.start);
+  printf(", %s in %s\n", call->mode == homecall_Mode_video ? "video" : "voice", room_names[call->room]);
 }
 
 static const homecall_Call *find(homecall_CallList calls, size_t request) {
@@ -49,7 +54,9 @@ static void print_plan(const homecall_Week *week, const homecall_Plan *plan) {
     if (!call) continue;
     printf("%s calls %s: ", crew_names[call->member], family_names[call->family]);
     print_time(call);
-    printf("  backup: ");
+    printf("  hard stop: ");
+    print_moment(plan->hard_stops.data[call - plan->calls.data]);
+    printf("\n  backup: ");
     if (backup) print_time(backup);
     else puts("none");
   }
@@ -153,6 +160,7 @@ int main(void) {
     .video_kbps = 1500,
     .voice_kbps = 64,
     .spacing = HOUR,
+    .overtime = 10 * MINUTE,
   };
 
   // This form reports bad input, where plain homecall_plan would abort the process. A refusal frees
