@@ -176,6 +176,23 @@ export fn plan(week: Week) -> Plan {
   claim every request in result.gave_up { is_first(week, request) }
   claim rules.is_rising(result.gave_up)
 
+  // Each call has a hard stop, within the overtime. For one that has ended, that's its booked end.
+  claim result.hard_stops.size == result.calls.size
+  claim every i, call in result.calls {
+    call.span.end <= result.hard_stops[i] <= call.span.end + week.overtime
+  }
+
+  claim every i, call in result.calls {
+    if call.span.end <= week.now { result.hard_stops[i] == call.span.end }
+  }
+
+  // All the calls can go on until their hard stops, beside the backups, and none any longer.
+  spec longest = overtime.at_longest(result.calls, result.hard_stops) + result.backups
+  claim overtime.is_safe(week, result.calls, longest)
+  claim every i, call in result.calls {
+    overtime.has_to_stop(week, longest, call, result.hard_stops[i])
+  }
+
   // The rest say what must never happen, without the rules' own definitions. It's too late to
   // change a call that has begun.
   spec to_come = held.filter(call => call.span.start >= week.now)
@@ -210,6 +227,33 @@ export fn plan(week: Week) -> Plan {
     every time: Int {
       if figure.span.has(time) and any call in to_come { call.span.has(time) } {
         rules.load(week, held, time) <= figure.kbps
+      }
+    }
+  }
+
+  // Nobody's goodbye runs into their sleep or work, an outage, or anyone else's use of the room.
+  claim every i, call in result.calls {
+    every time: Int {
+      if call.span.end <= time < result.hard_stops[i] {
+        (every activity in week.crew[call.member].timeline {
+          activity.kind is :free or not activity.span.has(time)
+        })
+          and not covers(week.outages, time)
+          and not covers(week.rooms[call.room].bookings, time)
+          and every j, other in longest {
+            j == i or other.room != call.room or not other.span.has(time)
+          }
+      }
+    }
+  }
+
+  // Nor does it overload the link, even if everyone else runs over too.
+  claim every i, call in result.calls {
+    every figure in week.bandwidth {
+      every time: Int {
+        if call.span.end <= time < result.hard_stops[i] and figure.span.has(time) {
+          rules.load(week, longest, time) <= figure.kbps
+        }
       }
     }
   }

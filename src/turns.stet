@@ -57,6 +57,12 @@ pub fn in_order(finder: Finder, requests: [Size]) -> List<Size> {
 
 // Returns the calls' positions, starting with the one whose request is the most favored.
 pub fn positions_in_order(finder: Finder, calls: [Call]) -> List<Size> {
+  proved require every call in calls { call.request < finder.week.requests.size }
+  claim every at: Size { result.has(at) == (at < calls.size) }
+  claim every j in 0..result.size {
+    every i in 0..j { result[i] != result[j] }
+  }
+
   List.filled_by(calls.size, at => Size(at)).sorted_by(at => turn(finder, [], calls[at].request))
 }
 
