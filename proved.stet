@@ -83,19 +83,6 @@ proof fn is_acceptable(week: Week, again: Week) {
   require refusals.are_acceptable(week), follows(week, again)
   require is_full(week, again.promised_calls, again.promised_backups)
   claim refusals.are_acceptable(again)
-
-  prove every call in again.promised_calls {
-    (again.promised_calls + again.promised_backups).has(call)
-  }
-
-  prove every call in again.promised_backups {
-    (again.promised_calls + again.promised_backups).has(call)
-  }
-
-  prove every call in again.promised_backups { rules.is_allowed(week, call) }
-  prove every call in again.promised_calls {
-    week.promised_calls.has(call) or rules.is_allowed(week, call)
-  }
 }
 
 proof fn nothing_else_differs(week: Week, again: Week) {

@@ -91,11 +91,11 @@ pub fn hard_stops(finder: Finder, calls: [Call], backups: [Call]) -> List<Time> 
         and (held[i] == call or (order[..done].has(i) and call.span.end > week.now))
     }
 
+    // Those that have had their turns are safe together, and still couldn't go on any longer.
     invariant is_safe(week, calls, held)
     invariant every i in order[..done] { has_to_stop(week, held, calls[i], held[i].span.end) }
 
     stop = hard_stop(finder.week, held, calls[at])
-    prove held[at] == calls[at]
     spec before = held
     proof running_over_is_safe(week, calls, held, at, stop)
     held[at].span.end = stop
@@ -187,11 +187,5 @@ proof fn running_over_is_safe(week: Week, calls: [Call], held: [Call], at: Size,
     every time: Int {
       if can_go_on(week, after, call, time) { can_go_on(week, held, call, time) }
     }
-  }
-
-  prove every time: Int {
-    load(week, after, time)
-      == load(week, held, time)
-        + (if calls[at].span.end <= time < stop { rate(week, calls[at].mode) } else { 0 })
   }
 }

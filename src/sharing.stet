@@ -84,7 +84,6 @@ pub fn share(finder: Finder, max_steps: Size = search.max_steps) -> Shares {
   prove every i in carried.size..calls.size {
     favor.is_fair_second(week, calls[..i], calls[i])
   } by {
-    prove every call in settled { calls[..i].has(call) }
     later_calls_change_nothing(week, settled, calls[..i])
     unmet_requests_fit_nowhere(week, calls[..i])
   }
