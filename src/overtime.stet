@@ -124,11 +124,12 @@ fn hard_stop(week: Week, held: [Call], call: Call) -> Time {
   if end <= week.now or latest <= end { return end }
 
   extra = Span { start: end, end: latest }
-  spare = bandwidth.spare_time(week, week.bandwidth, held, extra, call.mode)
-  first_blocked(
-    extra,
-    closed_time(week, call, extra) + held_by_rivals(held, call) + extra.minus(spare),
-  )
+  blocked = closed_time(week, call, extra) + held_by_rivals(held, call)
+
+  // Bandwidth takes the longest to work out, so it's only done for the time that's left.
+  open = Span { start: end, end: first_blocked(extra, blocked) }
+  spare = bandwidth.spare_time(week, week.bandwidth, held, open, call.mode)
+  first_blocked(open, open.minus(spare))
 }
 
 // Returns spans that cover the parts of `within` that the week itself rules out for the call.
