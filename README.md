@@ -1,6 +1,6 @@
 # homecall
 
-A library for C that finds private times for a spacecraft's crew to call their families. You pass in the crew's timelines, relay coverage, spare bandwidth, the private rooms, and each family's hours and clock offsets. It returns calls, a backup time for each, a reason for each request that didn't fit, and a list of any that its search gave up on. In midweek you can pass an earlier plan back in, and it keeps what it can of that and lists the changes. It keeps no state and does no input or output, so the master schedule stays yours.
+A library for C that finds private times for a spacecraft's crew to call their families. You pass in the crew's timelines, relay coverage, spare bandwidth, the private rooms, and each family's hours and clock offsets. It returns calls, a backup time and a hard stop for each, a reason for each request that didn't fit, and a list of any that its search gave up on. In midweek you can pass an earlier plan back in, and it keeps what it can of that and lists the changes. It keeps no state and does no input or output, so the master schedule stays yours.
 
 ## Using it
 
@@ -114,6 +114,24 @@ Promises that make no sense are refused, and `homecall_stopped()` names the chec
 | `backups_have_calls` | a backup without a call |
 | `lost_calls_were_promised`, `lost_calls_began_before_now` | a lost call that wasn't promised, or didn't begin before now |
 
+## Running over
+
+Set the week's `overtime` to the most seconds that a call may run over. Left as zero, there's none. The plan's `hard_stops` says when each call has to hang up, in the order of `calls`. Overtime changes nothing else in the plan.
+
+Every call may go on until its hard stop, in its own room and mode. That's its booked end plus the overtime, or the first moment from its booked end on at which one of these happens, if that's sooner:
+
+- The period is over, the crew member isn't free, or the family isn't available.
+- There's an outage, or no relay coverage.
+- Its room is booked.
+- Another call or any backup, including its own, needs its room, crew member or family.
+- The link can't spare its bandwidth, beside the other calls and the backups.
+
+Calls take their overtime in order of favor, as in step 1, whether they're first or second calls. So if there's only bandwidth for one of two to go on, the less favored one stops. Spacing goes by booked times, and doesn't shorten overtime. Backups have no hard stops.
+
+Hard stops aren't promises. Each plan works them out afresh, even for a call that's under way, and one that moves isn't in `changes`.
+
+**A plan doesn't know that a call is running over.** Once a call's booked end has come, it counts as ended, and that end is its hard stop. So if you plan again during its overtime, its room, people and bandwidth may go to another call at once.
+
 ## When a search gives up
 
 Finding an arrangement can take exponential time, so each search stops after 20,000 steps. That's enough to try every order of seven first requests in one room, but often not for an overbooked week for 13, and sometimes not for seven with more rooms. The plan's `gave_up` lists the first requests for which a search stopped, by their positions in `requests`. The plan is safe to use either way.
@@ -151,6 +169,11 @@ About promises:
 - `changes` has just the requests whose promises weren't kept, in order and each once.
 - Planning again with nothing changed, the last plan as the promises and `lost` cleared, is accepted. It gives the same calls and backups, though perhaps in another order, and lists no changes. That holds even if a search gave up.
 
+About hard stops, including those of made calls:
+- Each call has one. It's never before the booked end, nor more than the overtime after it, and it's the booked end if that has come.
+- Even if every call goes on until its hard stop and every backup is used, nothing on the list above happens in anyone's overtime. So overtime never runs into sleep, work, an outage or another use of the room, and never exceeds the spare bandwidth.
+- A call that hasn't ended only gets less than the full overtime if something on that list happens at its hard stop, counting the other calls' overtime. Whose overtime goes first is only tested.
+
 About the library's two functions:
 - `homecall_usable_coverage` gives exactly the covered time that has no outage, joined and in order.
 - Both end, and neither panics on input that it accepts. There's no proved limit on their time or memory, and running out of memory still aborts a plain form.
@@ -172,6 +195,10 @@ Those weeks are also planned again, after time has passed, calls are lost and th
 - Which fallback a request takes, and the order in which second calls, fallbacks and promised backups have their turns.
 - Calls for first requests are listed before the others.
 
+Both kinds of week are also planned with overtime, which is the only check, beside examples, of these:
+- Overtime changes nothing in a plan but its hard stops. That's also tried on weeks that are drawn freely.
+- Calls take their overtime in order of favor.
+
 These have only examples:
 - If a search for room beside a promise gives up, one of the first calls is listed.
 - Each kind of bad promise is refused, with its reason.
@@ -182,4 +209,4 @@ These have only examples:
 
 Input from C is checked at run time, on every call. Bad input aborts a plain form, and is refused by a `homecall_try_` form. A list's pointer and size aren't checked, so a wrong one can crash either form.
 
-hosts/c/large.c times it. Its week for 7 crew takes a few milliseconds to plan or to plan again, its overbooked one for 13 about 0.3 s, and its overbooked one for 40 about 7 s. Other weeks have taken 0.1 s for 7 crew who compete for video, and 3 s for 13 with a bandwidth figure for each minute. Planning again is usually quicker than the first time, but has taken 0.2 s for a tight week for 7 in which every first call was disturbed. Time grows with the cube of the period's length, so plan a long one in parts: a year of weekly calls for 7 takes 2 s, and six months of daily ones 40 s.
+hosts/c/large.c times it, with ten minutes of overtime. Its week for 7 crew takes a few milliseconds to plan or to plan again, its overbooked one for 13 about 0.3 s, and its overbooked one for 40 about 7 s. Other weeks have taken 0.1 s for 7 crew who compete for video, and 3 s for 13 with a bandwidth figure for each minute. Planning again is usually quicker than the first time, but has taken 0.2 s for a tight week for 7 in which every first call was disturbed. Time grows with the cube of the period's length, so plan a long one in parts: a year of weekly calls for 7 takes 2 s, and six months of daily ones 40 s.
