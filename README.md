@@ -144,21 +144,23 @@ Finding an arrangement can take exponential time, so each search stops after 20,
 
 ## What's proved
 
-For every week that's accepted, and for calls and backups together. The first three points are about all but the made calls, and count what those hold.
+These hold for every week that's accepted. But a made call's booked time isn't checked again, so the plan doesn't warn you if it now runs into sleep, an outage or a booking.
+
+About all the other calls and the backups, even if every backup is used, and counting what the made calls hold:
 - Each starts no earlier than now, and is as long as was asked, in a mode that was allowed, inside the crew member's free time and relay coverage, and inside the family's hours by their own clock.
 - None overlaps sleep, work, an outage, or another booking or call in its room. No crew member or family is in two at once, and those between the same people keep the spacing.
 - Together they never exceed the spare bandwidth, at any second that one of them is under way.
-- Each request has either one call or a miss, and a miss means that it fits nowhere beside the plan's calls. Its reason is the first thing that's in the way: shared time, the link, bandwidth, the rooms, and then other calls.
 
-About who gets what, where "first", "favored" and "best" are as in steps 1 and 2 above:
-- A first request that got no call wouldn't fit anywhere, even if all later requests and all less favored first requests gave up their calls. That's with the made calls, and the first calls that are kept or more favored, left where they are.
+About who gets what. The steps are those of "How calls are chosen". A better window is one on a birthday, or if that's the same, one on video.
+- Each request has either one call or a miss, and a miss means that it fits nowhere beside the plan's calls. Its reason is the first thing that's in the way: shared time, the link, bandwidth, the rooms, and then other calls.
+- A first request that got no call wouldn't fit anywhere, even if all later requests and all less favored first requests gave up their calls. Made calls, kept first calls and more favored first calls stay where they are for this. That moving the more favored ones wouldn't help is only tested.
 - Once a first request is accepted, it only loses its call if a more favored request gains one. This is proved of the two steps that move calls, and not of the plan as a whole.
-- No first call could get onto a birthday or video by moving to time that the other first calls leave. So none misses those for the sake of a backup, or of a second call that isn't made or kept. This leaves out a call that's made, kept or a fallback.
-- When a first call is moved to a better window in step 4, every first call is kept, and no more favored one is made worse. This is proved of each such move, and not of the plan as a whole.
+- No first call has a better window in the time that's left by the other first calls and the made and kept calls. So none misses a birthday or video for the sake of a backup or a new second call. This isn't promised of a call that's made, kept or a fallback.
+- When a first call is moved to a better window in step 4, nobody loses their first call, and no more favored one is made worse. This is proved of each such move, and not of the plan as a whole.
 - `gave_up` has only first requests, in order and each once. That it has all that it should is only tested.
-- Later requests take turns, by fewest calls and then by favor. Each gets the best window that's left at its turn, and nobody who could use a turn is skipped. This leaves out those calls too.
+- Later requests take turns, by fewest calls and then by favor. Each gets the best window that's left at its turn, and nobody who could use a turn is skipped. This isn't promised of a call that's made, kept or a fallback.
 - A backup is later than its call, and a call only goes without one if it has ended or no later time is left. Backups that weren't promised are given in turn too, by fewest backups and then by favor, and each is the best that's left.
-- A second is a birthday just when the family's own clock shows that date, with February 29 kept on the 28th in other years. That holds for clocks from 1970 to 9999.
+- It's a birthday exactly when the family's own clock shows that date, with February 29 kept on the 28th in other years. That holds for clocks from 1970 to 9999.
 
 About promises:
 - A made call is returned unchanged, and has no backup once it has ended.
@@ -166,12 +168,12 @@ About promises:
 - A promised second call that fits beside the made and kept calls is kept, if there's no new first call to arrange. When it gives way to one is only tested.
 - Keeping second calls and taking fallbacks costs no first request its call, even if a search gives up. This is proved of those steps, and not of the plan as a whole.
 - A promised backup is kept if it follows a call that hasn't ended, and fits beside the calls and the other kept backups.
-- `changes` has just the requests whose promises weren't kept, in order and each once.
-- Planning again with nothing changed, the last plan as the promises and `lost` cleared, is accepted. It gives the same calls and backups, though perhaps in another order, and lists no changes. That holds even if a search gave up.
+- `changes` has exactly the requests that "Planning again" says it lists.
+- If you pass the last plan back as the promises, clear `lost` and change nothing else, not even `now`, you get the same calls and backups, and no changes. That holds even if a search gave up. They may come in another order, and hard stops may move once a lost call's favor is gone.
 
 About hard stops, including those of made calls:
 - Each call has one. It's never before the booked end, nor more than the overtime after it, and it's the booked end if that has come.
-- Even if every call goes on until its hard stop and every backup is used, nothing on the list above happens in anyone's overtime. So overtime never runs into sleep, work, an outage or another use of the room, and never exceeds the spare bandwidth.
+- Even if every call goes on until its hard stop and every backup is used, nothing on the list in "Running over" happens in anyone's overtime. So overtime never runs into sleep, work, an outage or another use of the room, and never exceeds the spare bandwidth.
 - A call that hasn't ended only gets less than the full overtime if something on that list happens at its hard stop, counting the other calls' overtime. Whose overtime goes first is only tested.
 
 About the library's two functions:
