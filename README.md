@@ -153,7 +153,7 @@ About all the other calls and the backups, even if every backup is used, and cou
 
 About who gets what. The steps are those of "How calls are chosen". A better window is one on a birthday, or if that's the same, one on video.
 - Each request has either one call or a miss, and a miss means that it fits nowhere beside the plan's calls. Its reason is the first thing that's in the way: shared time, the link, bandwidth, the rooms, and then other calls.
-- A first request that got no call wouldn't fit anywhere, even if all later requests and all less favored first requests gave up their calls. Made calls, kept first calls and more favored first calls stay where they are for this. That moving the more favored ones wouldn't help is only tested.
+- A first request that got no call wouldn't fit anywhere, even if all later requests and all less favored first requests gave up their calls. Made calls, kept first calls and more favored first calls stay where they are for this. That moving the more favored ones wouldn't help is only tested, and only holds if `gave_up` is empty.
 - Once a first request is accepted, it only loses its call if a more favored request gains one. This is proved of the two steps that move calls, and not of the plan as a whole.
 - No first call has a better window in the time that's left by the other first calls and the made and kept calls. So none misses a birthday or video for the sake of a backup or a new second call. This isn't promised of a call that's made, kept or a fallback.
 - When a first call is moved to a better window in step 4, nobody loses their first call, and no more favored one is made worse. This is proved of each such move, and not of the plan as a whole.
