@@ -1,8 +1,7 @@
 # Notes
 
 ## Open questions
-- **Should bandwidth end overtime?** The ticket's list leaves it out, but then calls that ran over could need more than is spare, which SPEC.md and rule 4 forbid. So here a hard stop also comes when the link can't carry the call in its mode, beside the other calls, their overtime and the backups.
-- **Whose overtime goes first, if there isn't enough for all?** The ticket doesn't say. Here it's the more favored request's, whether its call is a first or a second one. That also settles two made calls that end together and share a room, crew member or family, where the ticket's list would let both go on, against rule 3.
+None.
 
 ## What must always hold
 A promised call that began before now, and wasn't lost, is "made". It's returned whatever the week now says, so rules 1 to 5 are about every other call and backup, counting what the made calls hold. Rules 1 to 4 hold in overtime too, even a made call's, and even if every call goes on until its hard stop.
@@ -51,3 +50,4 @@ A promised call that began before now, and wasn't lost, is "made". It's returned
 - A made call's request only has the birthday favor, for its backup, if it could still start on the birthday.
 - A call may be listed as lost twice. Its favor goes to all of its crew member's requests.
 - Only the period's end stops overtime. A made call that's under way before the period begins may still run over.
+- Of two made calls that end together and share a room, crew member or family, the more favored has its overtime first.
