@@ -9,10 +9,12 @@ pub fn call_at(week: Week, request: Size, start: Int) -> Call {
   Call { request, member, family, room: 0, mode: :video, span: Span { start, end: start + 1800 } }
 }
 
-fn call_on(week: Week, request: Size, day: Weekday) -> Call { call_at(week, request, at(day, 18)) }
+pub fn call_on(week: Week, request: Size, day: Weekday) -> Call {
+  call_at(week, request, at(day, 18))
+}
 
 // Returns the plan, with its calls in the order of their requests. No search may give up.
-fn planned(week: Week) -> homecall.Plan {
+pub fn planned(week: Week) -> homecall.Plan {
   var plan = homecall.plan(week)
   expect plan.gave_up.is_empty()
   plan.calls.sort_by(call => call.request)

@@ -1,0 +1,68 @@
+// The owner's examples of planning again while a lost call's backup is under way.
+
+import homecall { Call, Room, Span, Week }
+import ./cases { at, week_of }
+import ./midweek { call_at, call_on, planned }
+
+// A was promised Monday with a backup at 19:00, and that call was lost. It's now 19:10, which is
+// when B's family becomes available.
+fn during_the_backup() -> Week {
+  var week = week_of([(0, [:monday, :tuesday]), (1, [])])
+  week.bandwidth[0].kbps = 4000
+  week.families[0].available.push(Span { start: at(:monday, 19), end: at(:monday, 19, 30) })
+  week.families[1].available = [Span { start: at(:monday, 19, 10), end: at(:monday, 20) }]
+  week.promised_calls = [call_on(week, 0, :monday)]
+  week.promised_backups = [call_at(week, 0, at(:monday, 19))]
+  week.lost = [0]
+  week.now = at(:monday, 19, 10)
+  week
+}
+
+test "a lost call's backup keeps its room from its start to its last second" {
+  now = each(at(:monday, 19), at(:monday, 19, 10), at(:monday, 19, 30) - 1)
+  week = Week { ..during_the_backup(), now }
+  plan = planned(week)
+  expect plan.calls == [call_at(week, 0, at(:monday, 19)), call_at(week, 1, at(:monday, 19, 30))]
+  expect plan.backups == [call_on(week, 0, :tuesday)] and plan.changes == [0]
+}
+
+test "a backup that's left out of the promises isn't in use" {
+  week = Week { ..during_the_backup(), promised_backups: [] }
+  expect planned(week).calls == [call_on(week, 0, :tuesday), call_at(week, 1, week.now)]
+}
+
+test "a lost call's backup that has ended isn't taken as made" {
+  week = Week { ..during_the_backup(), now: at(:monday, 19, 30) }
+  expect planned(week).calls == [call_on(week, 0, :tuesday), call_at(week, 1, week.now)]
+}
+
+test "a backup isn't in use if its call wasn't lost" {
+  week = Week { ..during_the_backup(), lost: [] }
+  plan = planned(week)
+  expect plan.calls == [call_on(week, 0, :monday), call_at(week, 1, week.now)]
+  expect plan.changes.is_empty()
+}
+
+test "a backup that's in use keeps its bandwidth" {
+  var week = during_the_backup()
+  week.rooms.push(Room { bookings: [] })
+  week.bandwidth[0].kbps = 1500
+  expect planned(week).calls == week.promised_backups + [call_at(week, 1, at(:monday, 19, 30))]
+}
+
+test "a backup that's in use is returned whatever the week now says, and may run over" {
+  var week = during_the_backup()
+  week.requests.truncate(1)
+  week.families[0].available = [Span { start: at(:monday, 19, 30), end: at(:monday, 19, 35) }]
+  week.overtime = 600
+  plan = planned(week)
+  expect plan.calls == week.promised_backups and plan.hard_stops == [at(:monday, 19, 35)]
+  expect plan.backups.is_empty() and plan.changes == [0]
+}
+
+test "someone who is using their backup still has the favor for a lost call" {
+  var week = during_the_backup()
+  week.crew[0].last_spoke = 1
+  week.families[1].available.push(cases.evening(:tuesday))
+  expect planned(week).backups == [call_on(week, 0, :tuesday)]
+}
