@@ -231,6 +231,16 @@ export fn plan(week: Week) -> Plan {
     }
   }
 
+  // Nobody is given the room of a lost call's backup that's under way. It's one of the calls, so
+  // the claims on bandwidth and overtime count it too.
+  claim every backup in week.promised_backups {
+    if week.lost.has(backup.request) and backup.span.start < week.now < backup.span.end {
+      result.calls.has(backup) and result.changes.has(backup.request) and every call in to_come {
+        call.room != backup.room or not overlap(call.span, backup.span)
+      }
+    }
+  }
+
   // Nobody's goodbye runs into their sleep or work, an outage, or anyone else's use of the room.
   claim every i, call in result.calls {
     every time: Int {

@@ -289,9 +289,13 @@ pub fn call_for(calls: [Call], request: Size) -> Call? {
 pub fn requests_of(calls: [Call]) -> List<Size> { calls.map(call => call.request) }
 
 pub fn made_calls(week: Week) -> List<Call> {
-  week.promised_calls.filter(
-    call => not (week.now <= call.span.start or week.lost.has(call.request))
-  )
+  week.promised_calls
+    .filter_map(call => {
+      if not week.lost.has(call.request) { return call }
+      backup = try call_for(week.promised_backups, call.request)
+      if is_in(backup.span, week.now) { backup } else { none }
+    })
+    .filter(call => call.span.start < week.now)
 }
 
 // Returns a request's fallbacks that fit beside `others`, with the one that it wants most first.

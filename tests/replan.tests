@@ -226,6 +226,24 @@ test "planning 5,000 fixed tight weeks again agrees with the model" {
   for seed in 0..5000 { check_plan(later_in(tight_week(u64(seed)), u64(seed))) }
 }
 
+test "planning again agrees with the model, at each second of a lost call's backup" {
+  set_time_limit(120s)
+  var in_use = 0
+  for seed in 0..600 {
+    start = if seed % 3 == 0 { tight_week(u64(seed)) } else { some_week(u64(seed)) }
+    var week = later_in(start, u64(seed))
+    backup = week.promised_backups.first() else continue
+    for now in backup.span.start..=backup.span.end {
+      week.now = now
+      week.lost = requests_of(week.promised_calls.filter(call => call.span.start < now))
+      check_plan(week)
+      if made_calls(week).has(backup) { in_use += 1 }
+    }
+  }
+
+  expect in_use > 500
+}
+
 // Returns whether a search gave up.
 fn check_short_searches(week: Week, max_steps: Size) -> Bool {
   finder = Finder.new(week)
