@@ -4,7 +4,7 @@
 None.
 
 ## What must always hold
-A promised call that began before now, and wasn't lost, is "made". It's returned whatever the week now says, so rules 1 to 5 are about every other call and backup, counting what the made calls hold. Rules 1 to 4 hold in overtime too, even a made call's, and even if every call goes on until its hard stop.
+A promised call that began before now, and wasn't lost, is "made". So is a lost call's promised backup that began before now and hasn't ended. A made call is returned whatever the week now says, so rules 1 to 5 are about every other call and backup, counting what the made calls hold. Rules 1 to 4 hold in overtime too, even a made call's, and even if every call goes on until its hard stop.
 
 1. No call or backup cuts into my sleep or work, or comes when my family isn't available by their own clock.
 2. No call or backup runs into an outage or a gap in relay coverage.
@@ -23,6 +23,7 @@ A promised call that began before now, and wasn't lost, is "made". It's returned
 15. Planning again with nothing changed, and the last plan as the promises, changes no call or backup.
 16. Overtime changes nobody's call or backup, nor anything else in a plan but its hard stops.
 17. My hard stop is never before my call's booked end, nor more than the overtime after it.
+18. While I'm using my lost call's backup, nobody is given its room or bandwidth.
 
 ## Other rules
 - An empty plan is the same week from now on, with no other call or backup, not even a made one. A first request that's missed as `taken` is still its crew member's first. Someone with no request that would fit in an empty plan has no first request.

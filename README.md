@@ -93,6 +93,11 @@ Keep the requests in their positions, and set these fields of the week. Left as 
 
 A promised call that began before now, and wasn't lost, is *made*. It's returned unchanged, whatever the week now says. It holds its room, people and bandwidth until it ends, and then has no backup. It counts for spacing and turns, and its request counts as fitting an empty plan.
 
+If a lost call's promised backup began before now and hasn't ended, it's taken as in use, and is that request's made call. The request is listed in `changes`, and keeps the favor for a lost call. **The input can't show whether a backup was taken up,** so:
+
+- If it wasn't, leave it out of `promised_backups`. Otherwise it counts as their call while it lasts, and they aren't given another.
+- If it was used and has ended, pass it as the promised call in place of the lost one, and leave the request out of `lost`. Otherwise the call is planned again.
+
 To *keep* a promise is to keep its time, room and mode, even if a better window has opened. A *fallback* is the promised start in any mode and room (video first, then its own room), or else the promised backup exactly. The rest of the plan follows in this order:
 
 - Promised first calls that still fit are kept, in order of favor.
@@ -164,6 +169,7 @@ About who gets what. The steps are those of "How calls are chosen". A better win
 
 About promises:
 - A made call is returned unchanged, and has no backup once it has ended.
+- A lost call's backup that's in use is returned as a made call, and its request is listed as changed. Nobody is given its room or bandwidth.
 - A promised first call is kept if it still fits beside the made calls and the more favored kept ones.
 - A promised second call that fits beside the made and kept calls is kept, if there's no new first call to arrange. When it gives way to one is only tested.
 - Keeping second calls and taking fallbacks costs no first request its call, even if a search gives up. This is proved of those steps, and not of the plan as a whole.

@@ -85,7 +85,7 @@ export fn plan(week: Week) -> Plan {
   claim terminates
 
   // A made call is returned as it was, and nothing else starts before now.
-  claim every call in week.promised_calls {
+  claim every call: Call {
     if is_made(week, call) { result.calls.has(call) }
   }
 

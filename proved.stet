@@ -50,7 +50,7 @@ spec fn follows(week: Week, again: Week) -> Bool {
     promised_backups: again.promised_backups,
     lost: [],
   })
-    and (every call in week.promised_calls {
+    and (every call: Call {
       if is_made(week, call) { again.promised_calls.has(call) }
     })
     and every call in again.promised_calls { is_made(week, call) or call.span.start >= week.now }

@@ -72,9 +72,19 @@ pub spec fn fits(week: Week, calls: [Call], call: Call) -> Bool {
     }
 }
 
-// The call was promised, began before now and wasn't lost.
+// The call began before now. Either it was promised and wasn't lost, or it's a lost call's promised
+// backup and hasn't ended.
 pub spec fn is_made(week: Week, call: Call) -> Bool {
-  call.span.start < week.now and week.promised_calls.has(call) and not week.lost.has(call.request)
+  call.span.start < week.now
+    and if week.lost.has(call.request) {
+      week.promised_backups.has(call) and week.now < call.span.end
+    } else {
+      week.promised_calls.has(call)
+    }
+}
+
+pub spec fn is_made_or_kept(week: Week, call: Call) -> Bool {
+  is_made(week, call) or week.promised_calls.has(call)
 }
 
 // The calls can all take place together. Nothing is asked of a made one, but the others have to
@@ -97,11 +107,16 @@ pub spec fn is_in_new_call(week: Week, calls: [Call], time: Int) -> Bool {
   any call in calls { call.span.has(time) and not is_made(week, call) }
 }
 
-// No request has two promised calls or two backups, and the calls' requests are listed.
+// No request has two promised calls or two backups, their requests are listed, and any lost call
+// has begun.
 pub spec fn has_sound_promises(week: Week) -> Bool {
   are_for_different_requests(week.promised_calls)
     and are_for_different_requests(week.promised_backups)
-    and every call in week.promised_calls { call.request < week.requests.size }
+    and (every call in week.promised_calls { call.request < week.requests.size })
+    and (every backup in week.promised_backups { backup.request < week.requests.size })
+    and every call in week.promised_calls {
+      call.span.start < week.now or not week.lost.has(call.request)
+    }
 }
 
 pub spec fn is_booked(calls: [Call], request: Int) -> Bool {
@@ -122,7 +137,7 @@ pub spec fn fits_nowhere(week: Week, calls: [Call], request: Int) -> Bool {
 // The request would fit in an empty plan, or counts as fitting because its call is made.
 pub spec fn is_possible(week: Week, request: Int) -> Bool {
   not fits_nowhere(week, [], request)
-    or any call in week.promised_calls { call.request == request and is_made(week, call) }
+    or any call: Call { call.request == request and is_made(week, call) }
 }
 
 // It's the earliest of its crew member's requests that's possible.

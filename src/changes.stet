@@ -16,7 +16,7 @@ pub spec fn is_changed(week: Week, calls: [Call], backups: [Call], request: Int)
 }
 
 pub fn list(week: Week, calls: [Call], backups: [Call]) -> List<Size> {
-  proved require every call in week.promised_calls {
+  proved require every call: Call {
     if is_made(week, call) { calls.has(call) }
   }
 

@@ -3,7 +3,7 @@
 
 import ./calls {
   Call, are_safe, are_for_different_requests, load, fits, fits_nowhere, has_no_later_place,
-  is_booked, is_first, is_made,
+  is_booked, is_first, is_made, is_made_or_kept,
 }
 import ./week { Week }
 
@@ -133,14 +133,14 @@ pub spec fn keeps_first_promises(week: Week, calls: [Call]) -> Bool {
 
 // Returns the calls that are made or kept.
 pub spec fn kept_calls(week: Week, calls: [Call]) -> [Call] {
-  calls.filter(call => week.promised_calls.has(call))
+  calls.filter(call => is_made_or_kept(week, call))
 }
 
 // If all the first calls are made or kept, so is each promised second call that fits beside those
 // that are.
 pub spec fn keeps_second_promises(week: Week, calls: [Call]) -> Bool {
   if every call in calls {
-    week.promised_calls.has(call) or not is_first(week, call.request)
+    is_made_or_kept(week, call) or not is_first(week, call.request)
   } {
     every promise in week.promised_calls {
       is_first(week, promise.request)
@@ -161,7 +161,7 @@ pub spec fn is_fallback(week: Week, call: Call) -> Bool {
 
 // The call is made, kept or a fallback.
 pub spec fn is_carried_over(week: Week, call: Call) -> Bool {
-  week.promised_calls.has(call) or is_fallback(week, call)
+  is_made_or_kept(week, call) or is_fallback(week, call)
 }
 
 // No first call could be on a birthday, or on video, by moving to time that's left by the other
@@ -177,7 +177,7 @@ pub spec fn first_calls_cannot_gain(week: Week, calls: [Call]) -> Bool {
 pub spec fn beside_first(week: Week, calls: [Call], call: Call) -> [Call] {
   calls.filter(
     other => other.request != call.request
-      and (is_first(week, other.request) or week.promised_calls.has(other))
+      and (is_first(week, other.request) or is_made_or_kept(week, other))
   )
 }
 

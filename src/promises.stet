@@ -8,13 +8,20 @@ import ./search { Limit }
 import ./turns
 import ./week { Week }
 
-// Returns the promised calls that began before now, and weren't lost.
+// Returns the promised calls that began before now and weren't lost, and the backups that are in
+// use for those that were.
 pub fn made_calls(week: Week) -> List<Call> {
   proved require rules.has_sound_promises(week)
   claim every call: Call { result.has(call) == is_made(week, call) }
   claim are_for_different_requests(result)
 
-  week.promised_calls.filter(call => call.span.start < week.now and not week.lost.has(call.request))
+  begun = week.promised_calls.filter(
+    call => call.span.start < week.now and not week.lost.has(call.request)
+  )
+  in_use = week.promised_backups.filter(
+    backup => backup.span.start < week.now < backup.span.end and week.lost.has(backup.request)
+  )
+  begun + in_use
 }
 
 // Returns the promised calls for `requests` that still fit, taken in order of favor.

@@ -32,7 +32,7 @@ pub fn share(finder: Finder, max_steps: Size = search.max_steps) -> Shares {
   }
 
   claim every call in result.calls { call.request < week.requests.size }
-  claim every call in week.promised_calls {
+  claim every call: Call {
     if is_made(week, call) { result.calls.has(call) }
   }
 
@@ -64,7 +64,7 @@ pub fn share(finder: Finder, max_steps: Size = search.max_steps) -> Shares {
   settled =
     settle_first_requests(finder.around(standing), first_requests, later_requests, edit limit)
 
-  prove every call in week.promised_calls {
+  prove every call: Call {
     if is_made(week, call) { settled.has(call) }
   }
 
@@ -138,7 +138,7 @@ spec fn are_made_or_kept(week: Week, calls: [Call]) -> Bool {
   are_for_different_requests(calls)
     and favor.keeps_first_promises(week, calls)
     and every call in calls {
-      week.promised_calls.has(call) and (is_made(week, call) or is_first(week, call.request))
+      is_made(week, call) or (is_first(week, call.request) and week.promised_calls.has(call))
     }
 }
 
@@ -160,7 +160,7 @@ fn settle_first_requests(
   claim are_safe(week, result) and are_for_different_requests(result) and are_fair(week, result)
   claim every call in finder.standing { result.has(call) }
   claim every call in result {
-    is_first(week, call.request) or week.promised_calls.has(call)
+    is_first(week, call.request) or rules.is_made_or_kept(week, call)
   }
 
   order = turns.in_order(finder, without_calls(first_requests, finder.standing))

@@ -70,7 +70,9 @@ pub data Week {
   // An earlier plan's calls and backups, in any order. Its requests have to keep their positions.
   promised_calls: List<Call> = [],
   promised_backups: List<Call> = [],
-  // The positions in `requests` of those whose promised calls began, and were lost.
+  // The positions in `requests` of those whose promised calls began, and were lost. A lost call's
+  // backup that's under way is taken as in use, so leave it out of the promises if it isn't. If it
+  // was used and has ended, pass it as the promised call, and don't list that as lost.
   lost: List<Size> = [],
   // The most seconds that a call may go on after its booked end. It only affects hard stops.
   overtime: Time = 0,

@@ -229,7 +229,7 @@ test "planning 5,000 fixed tight weeks again agrees with the model" {
 test "planning again agrees with the model, at each second of a lost call's backup" {
   set_time_limit(120s)
   var in_use = 0
-  for seed in 0..600 {
+  for seed in 0..700 {
     start = if seed % 3 == 0 { tight_week(u64(seed)) } else { some_week(u64(seed)) }
     var week = later_in(start, u64(seed))
     backup = week.promised_backups.first() else continue

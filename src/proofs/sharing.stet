@@ -97,7 +97,7 @@ proof fn nobody_can_gain(week: Week, promised: [Call], calls: [Call]) {
   spec all = promised + calls
 
   require are_for_different_requests(all)
-  require every call in promised { week.promised_calls.has(call) }
+  require every call in promised { rules.is_made_or_kept(week, call) }
   require every call in calls { is_first(week, call.request) }
   require every at, call in calls {
     favor.is_fallback(week, call)
