@@ -101,6 +101,10 @@ export fn plan(week: Week) -> Plan {
   // ones.
   claim favor.keeps_first_promises(week, result.calls)
 
+  // If that leaves someone with no call, their promise never gives way to a new call while none of
+  // their earlier requests has room. Such a stand-in counts as a kept first call below.
+  claim favor.keeps_stand_ins(week, result.calls)
+
   // A promised second call that still fits only gives way if there's a new first call to arrange.
   claim favor.keeps_second_promises(week, result.calls)
 

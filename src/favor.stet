@@ -131,6 +131,49 @@ pub spec fn keeps_first_promises(week: Week, calls: [Call]) -> Bool {
   }
 }
 
+// The call is made, or is as its first request was promised.
+pub spec fn is_firm(week: Week, call: Call) -> Bool {
+  is_made(week, call) or (is_first(week, call.request) and week.promised_calls.has(call))
+}
+
+pub spec fn firm_calls(week: Week, calls: [Call]) -> [Call] {
+  calls.filter(call => is_firm(week, call))
+}
+
+// The request's crew member has none of `calls`, and no earlier request that has room beside them.
+pub spec fn is_next_choice(week: Week, calls: [Call], request: Int) -> Bool {
+  0 <= request < week.requests.size
+    and (every call in calls { call.member != week.requests[request].member })
+    and every earlier in 0..request {
+      week.requests[earlier].member != week.requests[request].member
+        or fits_nowhere(week, calls, earlier)
+    }
+}
+
+// The call was promised, and is for its crew member's next choice beside the firm ones among
+// `calls`. If it's kept, it counts as a kept first call.
+pub spec fn is_stand_in(week: Week, calls: [Call], call: Call) -> Bool {
+  week.promised_calls.has(call) and is_next_choice(week, firm_calls(week, calls), call.request)
+}
+
+// Returns the calls that a stand-in has to fit beside: the firm ones, and the more favored
+// stand-ins.
+pub spec fn ahead_of_stand_in(week: Week, calls: [Call], request: Int) -> [Call] {
+  calls.filter(
+    call => is_firm(week, call)
+      or (is_stand_in(week, calls, call) and is_favored(week, call.request, request))
+  )
+}
+
+// Each stand-in is among `calls`, if it fits beside those that are ahead of it.
+pub spec fn keeps_stand_ins(week: Week, calls: [Call]) -> Bool {
+  every promise in week.promised_calls {
+    if is_stand_in(week, calls, promise) and not calls.has(promise) {
+      not fits(week, ahead_of_stand_in(week, calls, promise.request), promise)
+    }
+  }
+}
+
 // Returns the calls that are made or kept.
 pub spec fn kept_calls(week: Week, calls: [Call]) -> [Call] {
   calls.filter(call => is_made_or_kept(week, call))

@@ -68,16 +68,39 @@ fn later_requests(week: Week, firsts: [Size]) -> List<Size> {
   List.filled_by(week.requests.size, i => Size(i)).filter(i => not firsts.has(i))
 }
 
+// Returns `calls`, and the promised calls for `requests` that fit in turn.
+fn with_kept(week: Week, calls: [Call], requests: [Size]) -> List<Call> {
+  var kept = copy calls, waiting = copy requests
+  while next_in_line(week, [], edit waiting) is some(request) {
+    promise = call_for(week.promised_calls, request) else continue
+    if fits(week, kept, promise) { kept.push(promise) }
+  }
+
+  kept
+}
+
+// Returns the promises for later requests that count as kept first calls.
+fn stand_ins(week: Week, firsts: [Size]) -> List<Call> {
+  kept = with_kept(week, made_calls(week), firsts)
+  var seen = kept.map(call => call.member), requests = List<Size>()
+  for request, asked in week.requests {
+    if seen.has(asked.member) or places(week, kept, request).is_empty() { continue }
+    seen.push(asked.member)
+    requests.push(request)
+  }
+
+  with_kept(week, kept, requests)[kept.size..]
+}
+
+// Step 1. It returns the made calls and the kept first calls.
+fn made_and_kept(week: Week, firsts: [Size]) -> List<Call> {
+  with_kept(week, made_calls(week), firsts) + stand_ins(week, firsts)
+}
+
 // Steps 1 to 4. It returns the calls that are made, kept or a first call's fallback, and the other
 // first requests that get calls.
 fn carried_over(week: Week, firsts: [Size]) -> (List<Call>, List<Size>) {
-  var fixed = made_calls(week)
-  for request in firsts {
-    promise = call_for(week.promised_calls, request) else continue
-    if fits(week, fixed, promise) { fixed.push(promise) }
-  }
-
-  var served = List<Size>()
+  var fixed = made_and_kept(week, firsts), served = List<Size>()
   for request in firsts.filter(request => call_for(fixed, request) is none) {
     if can_all_fit(week, fixed, [request] + served) { served.push(request) }
   }
@@ -148,12 +171,7 @@ fn check_steps(week: Week, calls: [Call]) {
 // Checks the ticket's three rules, which have to hold even if a search gave up.
 fn check_musts(week: Week, calls: [Call], held_back: [Call]) {
   (made, firsts) = (made_calls(week), first_requests(week))
-  var kept = copy made
-  for request in firsts {
-    promise = call_for(week.promised_calls, request) else continue
-    if fits(week, kept, promise) { kept.push(promise) }
-  }
-
+  kept = made_and_kept(week, firsts)
   expect kept.all(call => calls.has(call))
 
   again =
@@ -182,7 +200,8 @@ fn check_plan(week: Week) {
   expect plan.misses.all(miss => miss.reason == reason(week, miss.request))
 
   firsts = first_requests(week)
-  expect plan.calls.map(call => not firsts.has(call.request)).is_sorted()
+  listed_first = firsts + requests_of(stand_ins(week, firsts))
+  expect plan.calls.map(call => not listed_first.has(call.request)).is_sorted()
 
   var changes = List<Size>()
   for request in 0..week.requests.size {
@@ -242,6 +261,35 @@ test "planning again agrees with the model, at each second of a lost call's back
   }
 
   expect in_use > 500
+}
+
+// Returns a week whose promises were made while about half of its requests were impossible. Each
+// crew member's first request is a longer call, and their second is to another family.
+fn opened_up(seed: u64) -> Week {
+  var start = tight_week(seed), rng = random.new(~seed)
+  people = start.crew.size
+  for i in 0..people {
+    start.requests[i].seconds += rng.below(3)
+    start.requests[people + i].family = rng.below(people)
+  }
+
+  requests = start.requests
+  for edit request in start.requests {
+    if rng.below(2) == 0 { request.seconds = start.period.end - start.period.start + 1 }
+  }
+
+  Week { ..later_in(start, seed), requests }
+}
+
+test "planning again once more requests are possible agrees with the model" (seed: u64) {
+  check_plan(opened_up(seed))
+}
+
+test "planning 5,000 fixed weeks again once more requests are possible agrees with the model" {
+  set_time_limit(120s)
+  weeks = List.filled_by(5000, seed => opened_up(u64(seed)))
+  expect weeks.count(week => not stand_ins(week, first_requests(week)).is_empty()) > 200
+  for week in weeks { check_plan(week) }
 }
 
 // Returns whether a search gave up.
