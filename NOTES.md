@@ -1,10 +1,12 @@
 # Notes
 
 ## Open questions
-None.
+- **Should my promise be kept if someone's stand-in takes my earlier request's only room?** Say that A's earlier request has room beside the made calls and the kept calls for first requests, and then D's stand-in takes that room. The ticket finds everyone's request before it keeps any, so here A's promise is still a second call, and can give way to a new one. Rule 19 is read to match. If stand-ins were counted there too, A's promise would be kept, at the cost of that new first call.
 
 ## What must always hold
 A promised call that began before now, and wasn't lost, is "made". So is a lost call's promised backup that began before now and hasn't ended. A made call is returned whatever the week now says, so rules 1 to 5 are about every other call and backup, counting what the made calls hold. Rules 1 to 4 hold in overtime too, even a made call's, and even if every call goes on until its hard stop.
+
+A "stand-in" is a promise for a later request that's kept in place of a first call, as README.md describes. It counts as a kept first call, and not as a second call.
 
 1. No call or backup cuts into my sleep or work, or comes when my family isn't available by their own clock.
 2. No call or backup runs into an outage or a gap in relay coverage.
@@ -24,6 +26,7 @@ A promised call that began before now, and wasn't lost, is "made". So is a lost 
 16. Overtime changes nobody's call or backup, nor anything else in a plan but its hard stops.
 17. My hard stop is never before my call's booked end, nor more than the overtime after it.
 18. While I'm using my lost call's backup, nobody is given its room or bandwidth.
+19. My only promised call, if it still fits, never gives way to a new call while none of my earlier requests has room beside the made calls and the kept calls for first requests.
 
 ## Other rules
 - An empty plan is the same week from now on, with no other call or backup, not even a made one. A first request that's missed as `taken` is still its crew member's first. Someone with no request that would fit in an empty plan has no first request.

@@ -101,11 +101,14 @@ If a lost call's promised backup began before now and hasn't ended, it's taken a
 To *keep* a promise is to keep its time, room and mode, even if a better window has opened. A *fallback* is the promised start in any mode and room (video first, then its own room), or else the promised backup exactly. The rest of the plan follows in this order:
 
 - Promised first calls that still fit are kept, in order of favor.
+- For each crew member who then has no made or kept call, the earliest-listed of their requests that has any room beside those calls is found. Then, in order of favor, each such request's promised call is kept, if it has one that still fits. This *stand-in* counts as a kept first call from here on, and not as a second call.
 - Who else gets a first call is settled as above, around the made and kept calls.
 - Promised second calls that still fit are kept in turn, if all those first calls can still be arranged. So they give way for a call, but never for a birthday or video.
 - In order of favor, each of those first calls takes a fallback, if the others can still be arranged. The others then get their best windows in what's left.
 - Later requests without calls take fallbacks in turn, and then the rest are served as above.
 - Promised backups that still fit after their calls are kept in turn, and then others are given.
+
+**This can still leave someone who had a promise with no call.** If an earlier request of theirs has room when stand-ins are found, their promise is a second call. That room may then go to someone else, and the promise may give way too.
 
 The plan's `changes` says whom to tell. It lists the requests whose promised call or backup wasn't kept, by position and each once. A backup that's freed because its made call has ended doesn't count, and nor does a call or backup that's new.
 
@@ -171,6 +174,7 @@ About promises:
 - A made call is returned unchanged, and has no backup once it has ended.
 - A lost call's backup that's in use is returned as a made call, and its request is listed as changed. Nobody is given its room or bandwidth.
 - A promised first call is kept if it still fits beside the made calls and the more favored kept ones.
+- If that leaves someone with no call, and none of their earlier requests has room beside those calls, their promise is kept if it fits beside those and the more favored stand-ins. So it never gives way to a new call.
 - A promised second call that fits beside the made and kept calls is kept, if there's no new first call to arrange. When it gives way to one is only tested.
 - Keeping second calls and taking fallbacks costs no first request its call, even if a search gives up. This is proved of those steps, and not of the plan as a whole.
 - A promised backup is kept if it follows a call that hasn't ended, and fits beside the calls and the other kept backups.
@@ -201,7 +205,7 @@ Whole plans are compared with a second-by-second model on thousands of small, cr
 Those weeks are also planned again, after time has passed, calls are lost and things have changed, and with promises that clash. That checks the rules on first calls and their windows around whatever is made, kept or a fallback, and is the only check, beside examples, of these:
 - If `gave_up` is empty, a promised second call or a first call's fallback only gives way if the first calls can't be arranged around it.
 - Which fallback a request takes, and the order in which second calls, fallbacks and promised backups have their turns.
-- Calls for first requests are listed before the others.
+- Calls for first requests and stand-ins are listed before the others.
 
 Both kinds of week are also planned with overtime, which is the only check, beside examples, of these:
 - Overtime changes nothing in a plan but its hard stops. That's also tried on weeks that are drawn freely.

@@ -47,8 +47,8 @@ pub type Miss = misses.Miss
 pub type Reason = misses.Reason
 
 pub data Plan {
-  // At most one for each request. Those for first requests come first, then the other made and kept
-  // calls, and then the rest in the order of their turns.
+  // At most one for each request. Those for first requests and the promises that stand in for them
+  // come first, then the other made and kept calls, and then the rest in the order of their turns.
   calls: List<Call>,
   // At most one for each call: a later time for the same request, in case the call is lost. Each
   // has its own room and bandwidth, so any or all of them can be used.

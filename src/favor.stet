@@ -87,18 +87,20 @@ pub spec fn favored_over(week: Week, calls: [Call], request: Int) -> [Call] {
   calls.filter(call => is_favored(week, call.request, request))
 }
 
-// Returns the made calls, and those for first requests.
+// Returns the made calls, those for first requests, and the stand-ins.
 pub spec fn made_or_first(week: Week, calls: [Call]) -> [Call] {
-  calls.filter(call => is_made(week, call) or is_first(week, call.request))
+  calls.filter(
+    call => is_made(week, call) or is_first(week, call.request) or is_stand_in(week, calls, call)
+  )
 }
 
-// Returns the calls that a first request has to leave alone: those that are made, and the first
-// calls that are kept or more favored.
+// Returns the calls that a first request has to leave alone: the firm ones, the stand-ins, and the
+// first calls that are more favored.
 pub spec fn ahead_of_first(week: Week, calls: [Call], request: Int) -> [Call] {
   calls.filter(
-    call => is_made(week, call)
-      or (is_first(week, call.request)
-        and (week.promised_calls.has(call) or is_favored(week, call.request, request)))
+    call => is_firm(week, call)
+      or is_stand_in(week, calls, call)
+      or (is_first(week, call.request) and is_favored(week, call.request, request))
   )
 }
 

@@ -1,6 +1,6 @@
 // Keeps what an earlier plan promised, as far as the week still allows.
 
-import ./calls as rules { Call, are_for_different_requests, is_booked, is_made }
+import ./calls as rules { Call, are_for_different_requests, fits_nowhere, is_booked, is_made }
 import ./favor
 import ./finder { Finder }
 import ./moves
@@ -87,6 +87,26 @@ pub fn keep_first_calls(finder: Finder, requests: [Size]) -> List<Call> {
   }
 
   kept
+}
+
+// Returns the earliest request that has any room, for each crew member who has no standing call.
+pub fn next_choices(finder: Finder) -> List<Size> {
+  spec week = finder.week
+  claim every request: Size {
+    result.has(request)
+      == (favor.is_next_choice(week, finder.standing, request)
+        and not fits_nowhere(week, finder.standing, request))
+  }
+
+  var choices = List<Size>()
+  requests = finder.week.requests
+  for at, request in requests {
+    if finder.standing.any(call => call.member == request.member) { continue }
+    if choices.any(earlier => requests[earlier].member == request.member) { continue }
+    if finder.best([], at) is not none { choices.push(at) }
+  }
+
+  choices
 }
 
 // Returns the promised calls for `requests` that still fit, taken in turn, provided that each of

@@ -46,6 +46,7 @@ pub fn share(finder: Finder, max_steps: Size = search.max_steps) -> Shares {
   claim favor.passes_over_nobody(week, result.calls)
 
   claim favor.keeps_first_promises(week, result.calls)
+  claim favor.keeps_stand_ins(week, result.calls)
   claim favor.keeps_second_promises(week, result.calls)
   claim favor.first_calls_cannot_gain(week, result.calls)
   claim every i, call in result.calls {
@@ -60,7 +61,9 @@ pub fn share(finder: Finder, max_steps: Size = search.max_steps) -> Shares {
   made = promises.made_calls(finder.week)
   (first_requests, later_requests) = split_requests(finder, made)
   var limit = Limit { steps: max_steps }
-  standing = add_kept_calls(finder, made, first_requests)
+  firm = add_kept_calls(finder, made, first_requests)
+  stand_ins = keep_stand_ins(finder.around(firm))
+  standing = firm + stand_ins
   settled =
     settle_first_requests(finder.around(standing), first_requests, later_requests, edit limit)
 
@@ -68,7 +71,7 @@ pub fn share(finder: Finder, max_steps: Size = search.max_steps) -> Shares {
     if is_made(week, call) { settled.has(call) }
   }
 
-  var calls = with_first_calls_first(settled, first_requests)
+  var calls = with_first_calls_first(settled, first_requests + stand_ins.map(call => call.request))
   proof rules.part_is_no_obstacle(week, calls, settled)
   fallbacks.book_in_turn(finder, later_requests, edit calls)
 
@@ -98,7 +101,7 @@ fn add_kept_calls(finder: Finder, made: [Call], first_requests: [Size]) -> List<
   proved require are_for_different_requests(made)
     and every call: Call { made.has(call) == is_made(week, call) }
   proved require every request: Size { first_requests.has(request) == is_first(week, request) }
-  claim are_safe(week, result) and are_made_or_kept(week, result)
+  claim are_safe(week, result) and are_firm(week, result)
   claim every call in made { result.has(call) }
 
   prove every call in made { is_made(week, call) }
@@ -134,11 +137,30 @@ fn add_kept_calls(finder: Finder, made: [Call], first_requests: [Size]) -> List<
 }
 
 // The calls are made or are promised first calls, and no other of those could be kept.
+spec fn are_firm(week: Week, calls: [Call]) -> Bool {
+  are_for_different_requests(calls)
+    and favor.keeps_first_promises(week, calls)
+    and every call in calls { favor.is_firm(week, call) }
+}
+
+// Returns the promised calls that are kept in place of a first call, for crew members who have no
+// standing call and no room for an earlier request.
+fn keep_stand_ins(finder: Finder) -> List<Call> {
+  spec week = finder.week
+  spec firm = finder.standing
+  proved require rules.has_sound_promises(week) and are_firm(week, firm)
+  claim are_safe(week, firm + result) and are_made_or_kept(week, firm + result)
+
+  promises.keep_first_calls(finder, promises.next_choices(finder))
+}
+
+// The calls are firm or are stand-ins, and no other of those could be kept.
 spec fn are_made_or_kept(week: Week, calls: [Call]) -> Bool {
   are_for_different_requests(calls)
     and favor.keeps_first_promises(week, calls)
+    and favor.keeps_stand_ins(week, calls)
     and every call in calls {
-      is_made(week, call) or (is_first(week, call.request) and week.promised_calls.has(call))
+      favor.is_firm(week, call) or favor.is_stand_in(week, calls, call)
     }
 }
 
@@ -230,6 +252,7 @@ fn split_requests(finder: Finder, made: [Call]) -> (List<Size>, List<Size>) {
 // The calls give each first request what it's due.
 spec fn are_fair(week: Week, calls: [Call]) -> Bool {
   favor.keeps_first_promises(week, calls)
+    and favor.keeps_stand_ins(week, calls)
     and favor.keeps_second_promises(week, calls)
     and favor.passes_over_nobody(week, calls)
     and favor.first_calls_cannot_gain(week, calls)
