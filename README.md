@@ -91,6 +91,11 @@ Keep the requests in their positions, and set these fields of the week. Left as 
 - `promised_calls` and `promised_backups` are the last plan's `calls` and `backups`.
 - `lost` has the positions of the requests whose promised calls began and were lost. Those calls hold nothing, and their crew members have the favor for a lost call. Clear it once the new plan becomes the promises, and set `last_call_was_lost` if the favor should last.
 
+**Leave the promised calls and backups out of the bookings, the timelines and the bandwidth figures,** even once they're in your master schedule. The library counts what they hold, and can't tell their entries from anyone else's. Otherwise:
+
+- A promise clashes with its own booking, or with its own time if that's no longer marked as free. It's moved, or else canceled, which for a call is a miss such as `no_room` or `no_shared_time`. Its request is listed in `changes`.
+- Its bandwidth counts twice, so it or another call may be dropped to voice, moved or canceled.
+
 A promised call that began before now, and wasn't lost, is *made*. It's returned unchanged, whatever the week now says. It holds its room, people and bandwidth until it ends, and then has no backup. It counts for spacing and turns, and its request counts as fitting an empty plan.
 
 If a lost call's promised backup began before now and hasn't ended, it's taken as in use, and is that request's made call. The request is listed in `changes`, and keeps the favor for a lost call. **The input can't show whether a backup was taken up,** so:

@@ -8,7 +8,9 @@ pub type ActivityKind = free | work | sleep
 pub data Activity { span: Span, kind: ActivityKind }
 
 pub data CrewMember {
-  // A call has to be in time that's marked free, and that isn't also marked as work or sleep.
+  // A call has to be in time that's marked free, and that isn't also marked as work or sleep. Leave
+  // the promised calls and backups out, so that their time is still free. Otherwise they no longer
+  // fit, and are moved or canceled.
   timeline: List<Activity>,
   // Whether their last call was dropped or never connected.
   last_call_was_lost: Bool,
@@ -16,11 +18,14 @@ pub data CrewMember {
   last_spoke: Time,
 }
 
-// A private room, with the times that are already taken in the master schedule.
+// A private room, with the times that are already taken in the master schedule. Leave the promised
+// calls and backups out. A booking may be anyone's, so they would clash with their own, and be
+// moved or canceled.
 pub data Room { bookings: List<Span> }
 
 // What the link can spare for all calls together. Where figures overlap, the lowest counts, and
-// where there's none, nothing is spare.
+// where there's none, nothing is spare. Don't subtract what the promised calls and backups need. It
+// would count twice, so they or other calls could be dropped to voice, moved or canceled.
 pub data Bandwidth { span: Span, kbps: u32 }
 
 // The kilobits a second that one call needs.
@@ -68,6 +73,7 @@ pub data Week {
   // The present time. Nothing new starts before it.
   now: Time = 0,
   // An earlier plan's calls and backups, in any order. Its requests have to keep their positions.
+  // Leave them out of the rooms' bookings, the timelines and the bandwidth figures.
   promised_calls: List<Call> = [],
   promised_backups: List<Call> = [],
   // The positions in `requests` of those whose promised calls began, and were lost. A lost call's

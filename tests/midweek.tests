@@ -1,6 +1,6 @@
 // The owner's examples of planning again, in the week from Monday 2027-01-04.
 
-import homecall { Bandwidth, Call, Miss, Request, Room, Span, Week }
+import homecall { Activity, Bandwidth, Call, Miss, Reason, Request, Room, Span, Week }
 import ./cases { Weekday, at, evening, week_of }
 
 // Half an hour of video in the first room.
@@ -176,4 +176,21 @@ test "a promised second call doesn't give way so that someone has video" {
   expect plan.calls[0] == Call { ..call_on(week, 0, :wednesday), mode: :voice }
   expect plan.calls[1..] == week.promised_calls[1..]
   expect plan.backups.is_empty() and plan.changes == [0]
+}
+
+test "a promise that's put in the master schedule clashes with its own entry" {
+  var week = week_of([(0, [:monday])])
+  week.bandwidth[0].kbps = 4000
+  week.promised_calls = [call_on(week, 0, :monday)]
+
+  span = evening(:monday)
+  reason = each(Reason.no_room, Reason.no_shared_time, Reason.no_bandwidth)
+  match reason {
+    :no_room => week.rooms[0].bookings.push(span)
+    :no_shared_time => week.crew[0].timeline.push(Activity { span, kind: :work })
+    else => week.bandwidth.push(Bandwidth { span, kbps: 0 })
+  }
+
+  plan = planned(week)
+  expect plan.misses == [Miss { request: 0, reason }] and plan.changes == [0]
 }
