@@ -147,7 +147,7 @@ Hard stops aren't promises. Each plan works them out afresh, even for a call tha
 
 ## When a search gives up
 
-Finding an arrangement can take exponential time, so each search stops after 20,000 steps. That's enough to try every order of seven first requests in one room, but often not for an overbooked week for 13, and sometimes not for seven with more rooms. The plan's `gave_up` lists the first requests for which a search stopped, by their positions in `requests`. The plan is safe to use either way.
+Finding an arrangement can take exponential time, so each search stops after 20,000 steps. That's enough to try every order of seven first requests in one room. If the link carries only one of their calls at a time, more empty rooms take no more steps, and serve the same people. It's often not enough for an overbooked week for 13, and sometimes not for seven whose calls can overlap in several rooms. The plan's `gave_up` lists the first requests for which a search stopped, by their positions in `requests`. The plan is safe to use either way.
 
 - **If the list is empty,** a first request that's `taken` has no room however the more favored first calls are arranged around the made calls and the kept first calls, and you can tell the family so.
 - **If a listed request has no call,** its reason is still `taken`, but that only means that no time was found. Look by hand before you tell the family that there's none.
@@ -215,6 +215,8 @@ Those weeks are also planned again, after time has passed, calls are lost and th
 Both kinds of week are also planned with overtime, which is the only check, beside examples, of these:
 - Overtime changes nothing in a plan but its hard stops. That's also tried on weeks that are drawn freely.
 - Calls take their overtime in order of favor.
+
+Full evenings for seven are drawn, on links that carry one call at a time. That's the only check that several empty rooms give the same plan as one, and that a search only gives up there if it would with one.
 
 These have only examples:
 - If a search for room beside a promise gives up, one of the first calls is listed.

@@ -62,7 +62,7 @@ pub fn spare_time(
   within.join(figures.map(figure => figure.span), too_full)
 }
 
-fn kbps(week: Week, mode: Mode) -> u32 {
+pub fn kbps(week: Week, mode: Mode) -> u32 {
   match mode {
     :video => week.video_kbps
     :voice => week.voice_kbps

@@ -233,6 +233,14 @@ pub fn Finder.can_add(self, calls: [Call], call: Call) -> Bool {
   @options(calls, call.request, call.span).has(call)
 }
 
+// Whether the link could carry another call in `mode` at any time during `call`, which has to fit.
+pub fn Finder.can_share_link(self, calls: [Call], call: Call, mode: Mode) -> Bool {
+  require call.request < @week.requests.size
+
+  figures = bandwidth.figures_for(@prospects.value[call.request].figures, [call.span])
+  not bandwidth.spare_time(@week, figures, @standing + calls + [call], call.span, mode).is_empty()
+}
+
 pub spec fn is_for(call: Call, request: Int, within: Span) -> Bool {
   call.request == request and within.start <= call.span.start and call.span.end <= within.end
 }

@@ -4,12 +4,14 @@
 // If calls fit together at all, they still do when each is moved as early as it can go. So it's
 // enough to try each order in which they could start, and to give each call its earliest place.
 
+import ./bandwidth
 import ./calls as rules { Call, are_for_different_requests, are_safe, fits }
 import ./finder { Finder }
 import ./spans { Span, Time, all_time }
 import ./week { Mode, Week }
 
-// A step looks for one request's places. This many can try every order of seven calls in one room.
+// A step looks for one request's places. This many can try every order of seven calls in one room,
+// or in any rooms if the link only carries one at a time.
 pub const max_steps = 20_000
 
 // The steps that each search may take, and the requests for which one has run out of them.
@@ -81,7 +83,31 @@ fn Draft.next_places(self, finder: Finder, waiting: [Need]) -> List<Call> {
   }
 
   // If another call could be over before this one starts, that one may as well go first.
-  places.filter(place => places.all(other => place.span.start < other.span.end))
+  soon = places.filter(place => places.all(other => place.span.start < other.span.end))
+
+  // A call's room only matters to calls that overlap it. If none can, one room is enough to try.
+  var next = List<Call>()
+  for rooms in soon.chunks_by(place => (place.request, place.mode)) {
+    if rooms.size > 1
+        and rooms.min_by(place => place.span.start) is some(earliest)
+        and @fills_link(finder, earliest, places) {
+      next.push(earliest)
+    } else {
+      next.extend(rooms)
+    }
+  }
+
+  next
+}
+
+// Whether `place` would leave too little bandwidth, throughout, for any mode that the other
+// requests have among `places`.
+fn Draft.fills_link(self, finder: Finder, place: Call, places: [Call]) -> Bool {
+  require place.request < finder.week.requests.size
+
+  others = places.filter(other => other.request != place.request)
+  lightest = others.min_by(other => bandwidth.kbps(finder.week, other.mode)) else return false
+  not finder.can_share_link(@calls, place, lightest.mode)
 }
 
 // Returns the earliest place that meets the need in each room and mode. It leaves out the mode that
