@@ -37,3 +37,6 @@ END
 
 compile hosts/c/large.c
 dist/large
+
+compile hosts/c/long_schedule.c
+dist/long_schedule

@@ -127,4 +127,5 @@ int main(void) {
     homecall_drop_Plan(&same);
     homecall_drop_Plan(&plan);
   }
+  return 0;
 }
