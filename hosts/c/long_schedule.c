@@ -19,6 +19,24 @@ static void add_bookings(homecall_Week *week, int64_t first, bool is_sorted) {
   }
 }
 
+// Fills every other list of spans for those days too, from the last day to the first.
+static void add_the_rest(homecall_Week *week, int64_t first) {
+  for (int64_t midnight = first + (OTHER_DAYS - 1) * DAY; midnight >= first; midnight -= DAY) {
+    for (size_t i = 0; i < week->families.size; i++) {
+      PUSH(week->families.data[i].available, midnight + 8 * HOUR, midnight + 20 * HOUR);
+    }
+    for (int64_t at = midnight; at < midnight + DAY; at += 2 * HOUR) {
+      for (size_t i = 0; i < week->crew.size; i++) {
+        PUSH(week->crew.data[i].timeline, {at, at + HOUR}, homecall_ActivityKind_work);
+        PUSH(week->crew.data[i].timeline, {at + HOUR, at + 2 * HOUR}, homecall_ActivityKind_free);
+      }
+      PUSH(week->coverage, at, at + 85 * MINUTE);
+      PUSH(week->outages, at + 44 * MINUTE, at + 45 * MINUTE);
+      PUSH(week->bandwidth, {at, at + 2 * HOUR}, 1700);
+    }
+  }
+}
+
 static bool are_same_calls(homecall_CallList a, homecall_CallList b) {
   if (a.size != b.size) return false;
   for (size_t i = 0; i < a.size; i++) {
@@ -72,6 +90,9 @@ int main(void) {
         add_bookings(&week, first, is_sorted);
         expect_no_effect(is_sorted ? "    sorted bookings" : "    unsorted bookings", &week, &usual, usual_time);
       }
+
+      add_the_rest(&week, first);
+      expect_no_effect("    the whole schedule", &week, &usual, usual_time);
     }
     homecall_drop_Plan(&usual);
   }
