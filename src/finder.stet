@@ -13,8 +13,10 @@ type Prospect {
   // When both ends can talk and the link could carry their call alone, in each mode.
   video_time: List<Span>,
   voice_time: List<Span>,
-  // The bandwidth figures for when they can talk, which is usually a small part of the week.
+  // The bandwidth figures and each room's bookings for when they can talk, which is usually a small
+  // part of what the caller passed.
   figures: List<Bandwidth>,
+  bookings: List<List<Span>>,
   birthdays: List<Span>,
 }
 
@@ -27,6 +29,14 @@ spec fn Prospect.is_right(self, week: Week, request: Int) -> Bool {
     })
     and bandwidth.agree(@figures, week.bandwidth, @video_time)
     and bandwidth.agree(@figures, week.bandwidth, @voice_time)
+    and @bookings.size == week.rooms.size
+    and (every room, booked in @bookings {
+      every time: Int {
+        if week.can_both_talk(request, time) and week.has_link(time) {
+          covers(booked, time) == covers(week.rooms[room].bookings, time)
+        }
+      }
+    })
     and are_apart(@birthdays)
     and every time: Int { covers(@birthdays, time) == is_birthday(week, request, time) }
 }
@@ -44,12 +54,13 @@ fn Prospect.new(week: Week, request: Size) -> Prospect {
 
   open = week.open_time(request)
   figures = bandwidth.figures_for(week.bandwidth, open)
+  bookings = week.rooms.map(room => room.bookings_for(open))
   birthdays = week.families[week.requests[request].family].birthdays_in(week.period)
   video_time =
     week.period.shared(open, bandwidth.spare_time(week, figures, [], week.period, :video))
   voice_time =
     week.period.shared(open, bandwidth.spare_time(week, figures, [], week.period, :voice))
-  Prospect { video_time, voice_time, figures, birthdays }
+  Prospect { video_time, voice_time, figures, bookings, birthdays }
 }
 
 // Returns the time in `within` that would suit a call, if rooms and people were left aside. A
@@ -341,7 +352,7 @@ fn Prospect.options_in_room(
   }
 
   asked = week.requests[request]
-  taken = week.rooms[room].bookings + held_against(week, calls, request, room)
+  taken = @bookings[room] + held_against(week, calls, request, room)
   windows = within.join(usable, taken)
   places = placements(windows, asked.seconds, @birthdays)
   prove every span in places {

@@ -131,6 +131,16 @@ pub fn CrewMember.free_in(self, period: Span) -> List<Span> {
   period.join(free, busy)
 }
 
+// Returns the bookings that say anything about `windows`.
+pub fn Room.bookings_for(self, windows: [Span]) -> List<Span> {
+  proved require are_apart(windows)
+  claim every time: Int {
+    if covers(windows, time) { covers(result, time) == covers(@bookings, time) }
+  }
+
+  @bookings.filter(booking => booking.meets(windows))
+}
+
 // Returns the time in which both ends of a request can talk.
 pub fn Week.shared_time(self, request: Size) -> List<Span> {
   require request < @requests.size
