@@ -103,11 +103,43 @@ proof fn nothing_else_differs(week: Week, again: Week) {
   }
 
   prove every request: Int { is_first(again, request) == is_first(week, request) }
-  filter_same(
-    calls,
-    call => is_made(again, call) or is_first(again, call.request),
-    call => is_made(week, call) or is_first(week, call.request),
+  stand_ins_still_count(week, again)
+  rules.part_is_no_obstacle(
+    again,
+    favor.made_or_first(week, calls),
+    favor.made_or_first(again, calls),
   )
+}
+
+// There are more firm calls the second time, but none is for someone who had a stand-in.
+proof fn stand_ins_still_count(week: Week, again: Week) {
+  spec calls = again.promised_calls
+  spec firm = favor.firm_calls(week, calls)
+
+  require follows(week, again), are_safe(week, calls), are_for_different_requests(calls)
+  require every call: Call { is_made(again, call) == is_made(week, call) }
+  require every request: Int { is_first(again, request) == is_first(week, request) }
+
+  claim every call in calls {
+    if favor.is_stand_in(week, calls, call)
+        and not is_made(week, call)
+        and not is_first(week, call.request) {
+      favor.is_stand_in(again, calls, call)
+    }
+  }
+
+  the_same_calls_fit(week, again, firm)
+  rules.part_is_no_obstacle(again, firm, favor.firm_calls(again, calls))
+  prove every call in calls {
+    if not firm.has(call) {
+      fits(week, firm, call) and rules.is_possible(week, call.request)
+    }
+  } by {
+    if not firm.has(call) {
+      rules.fits_beside_the_rest(week, calls, firm, call)
+      rules.fits_beside_the_rest(week, calls, [], call)
+    }
+  }
 }
 
 proof fn the_same_calls_fit(week: Week, again: Week, calls: [Call]) {
@@ -132,7 +164,9 @@ proof fn first_calls_stay(week: Week, calls: [Call]) {
     if is_made(week, call) { calls.has(call) }
   }
 
-  require favor.keeps_first_promises(week, calls)
+  require week.lost.is_empty(),
+    favor.keeps_first_promises(week, calls),
+    favor.keeps_stand_ins(week, calls)
 
   claim every call in promised {
     if is_first(week, call.request) { calls.has(call) }
@@ -151,6 +185,20 @@ proof fn first_calls_stay(week: Week, calls: [Call]) {
         week,
         promised,
         favor.ahead_of_promise(week, calls, call.request),
+        call,
+      )
+    }
+  }
+
+  favor.stand_ins_are_the_same(week, promised, calls)
+  prove every call in promised {
+    if favor.is_stand_in(week, promised, call) { calls.has(call) }
+  } by {
+    if not calls.has(call) {
+      rules.fits_beside_the_rest(
+        week,
+        promised,
+        favor.ahead_of_stand_in(week, calls, call.request),
         call,
       )
     }
@@ -179,7 +227,7 @@ proof fn later_calls_stay(week: Week, calls: [Call]) {
     if is_first(week, call.request) { promised.has(call) }
   }
 
-  require favor.keeps_second_promises(week, calls)
+  require week.lost.is_empty(), favor.keeps_second_promises(week, calls)
 
   claim have_the_same(promised, calls)
 

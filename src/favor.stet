@@ -3,7 +3,7 @@
 
 import ./calls {
   Call, are_safe, are_for_different_requests, load, fits, fits_nowhere, has_no_later_place,
-  is_booked, is_first, is_made, is_made_or_kept,
+  is_booked, is_first, is_made, is_made_or_kept, part_is_no_obstacle,
 }
 import ./week { Week }
 
@@ -299,4 +299,21 @@ pub proof fn fewer_calls_are_no_obstacle(
   }
 
   prove every call in standing + favored { (standing + calls).has(call) }
+}
+
+// Which promises are stand-ins only depends on the firm calls.
+pub proof fn stand_ins_are_the_same(week: Week, a: [Call], b: [Call]) {
+  require are_for_different_requests(a), are_for_different_requests(b)
+  require every call: Call {
+    if is_firm(week, call) { a.has(call) == b.has(call) }
+  }
+
+  claim have_the_same_stand_ins(week, a, b)
+
+  part_is_no_obstacle(week, firm_calls(week, a), firm_calls(week, b))
+  part_is_no_obstacle(week, firm_calls(week, b), firm_calls(week, a))
+}
+
+pub spec fn have_the_same_stand_ins(week: Week, a: [Call], b: [Call]) -> Bool {
+  every call: Call { is_stand_in(week, a, call) == is_stand_in(week, b, call) }
 }

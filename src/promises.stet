@@ -101,6 +101,19 @@ pub fn next_choices(finder: Finder) -> List<Size> {
   var choices = List<Size>()
   requests = finder.week.requests
   for at, request in requests {
+    invariant every earlier: Size {
+      choices.has(earlier)
+        == (earlier < at
+          and favor.is_next_choice(week, finder.standing, earlier)
+          and not fits_nowhere(week, finder.standing, earlier))
+    }
+
+    invariant every earlier in 0..at {
+      fits_nowhere(week, finder.standing, earlier)
+        or (any call in finder.standing { call.member == requests[earlier].member })
+        or any listed in choices { requests[listed].member == requests[earlier].member }
+    }
+
     if finder.standing.any(call => call.member == request.member) { continue }
     if choices.any(earlier => requests[earlier].member == request.member) { continue }
     if finder.best([], at) is not none { choices.push(at) }

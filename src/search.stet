@@ -84,13 +84,22 @@ fn Draft.next_places(self, finder: Finder, waiting: [Need]) -> List<Call> {
 
   // If another call could be over before this one starts, that one may as well go first.
   soon = places.filter(place => places.all(other => place.span.start < other.span.end))
+  @in_fewer_rooms(finder, soon, places)
+}
 
-  // A call's room only matters to calls that overlap it. If none can, one room is enough to try.
+// A call's room only matters to the calls that overlap it. So if a call leaves no bandwidth for the
+// others in `rivals`, this keeps just the room in which it can start first.
+fn Draft.in_fewer_rooms(self, finder: Finder, places: [Call], rivals: [Call]) -> List<Call> {
+  proved require every place in places { place.request < finder.week.requests.size }
+  claim every place in result { places.has(place) }
+
   var next = List<Call>()
-  for rooms in soon.chunks_by(place => (place.request, place.mode)) {
+  for rooms in places.chunks_by(place => (place.request, place.mode)) {
+    invariant every place in next { places.has(place) }
+
     if rooms.size > 1
         and rooms.min_by(place => place.span.start) is some(earliest)
-        and @fills_link(finder, earliest, places) {
+        and @fills_link(finder, earliest, rivals) {
       next.push(earliest)
     } else {
       next.extend(rooms)
@@ -101,11 +110,11 @@ fn Draft.next_places(self, finder: Finder, waiting: [Need]) -> List<Call> {
 }
 
 // Whether `place` would leave too little bandwidth, throughout, for any mode that the other
-// requests have among `places`.
-fn Draft.fills_link(self, finder: Finder, place: Call, places: [Call]) -> Bool {
+// requests have among `rivals`.
+fn Draft.fills_link(self, finder: Finder, place: Call, rivals: [Call]) -> Bool {
   require place.request < finder.week.requests.size
 
-  others = places.filter(other => other.request != place.request)
+  others = rivals.filter(other => other.request != place.request)
   lightest = others.min_by(other => bandwidth.kbps(finder.week, other.mode)) else return false
   not finder.can_share_link(@calls, place, lightest.mode)
 }

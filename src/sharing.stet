@@ -151,7 +151,17 @@ fn keep_stand_ins(finder: Finder) -> List<Call> {
   proved require rules.has_sound_promises(week) and are_firm(week, firm)
   claim are_safe(week, firm + result) and are_made_or_kept(week, firm + result)
 
-  promises.keep_first_calls(finder, promises.next_choices(finder))
+  kept = promises.keep_first_calls(finder, promises.next_choices(finder))
+
+  prove favor.firm_calls(week, firm) == firm
+  prove every call in kept { favor.is_stand_in(week, firm, call) }
+  prove every call in kept { not is_booked(firm, call.request) }
+  proof joining_keeps_requests_apart(firm, kept)
+  proof added_calls_are_not_firm(week, firm, firm + kept)
+  proof favor.stand_ins_are_the_same(week, firm, firm + kept)
+  proof promises_stay_kept(week, firm, firm + kept)
+  proof stand_ins_are_kept(week, firm, kept)
+  kept
 }
 
 // The calls are firm or are stand-ins, and no other of those could be kept.
@@ -196,7 +206,12 @@ fn settle_first_requests(
     is_first(week, call.request) and not is_booked(finder.standing, call.request)
   }
 
-  proof promises_stay_kept(week, finder.standing, finder.standing + seconds + calls)
+  spec all = finder.standing + seconds + calls
+  prove are_for_different_requests(all)
+  proof added_calls_are_not_firm(week, finder.standing, all)
+  proof favor.stand_ins_are_the_same(week, finder.standing, all)
+  proof promises_stay_kept(week, finder.standing, all)
+  proof stand_ins_stay_kept(week, finder.standing, all)
   proof second_promises_are_kept(week, finder.standing, seconds, calls)
   proof nobody_is_passed_over(week, finder.standing, seconds, calls)
   proof nobody_can_gain(week, finder.standing + seconds, calls)

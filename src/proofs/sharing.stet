@@ -26,17 +26,88 @@ proof fn promises_stay_kept(week: Week, few: [Call], many: [Call]) {
   }
 }
 
+proof fn stand_ins_are_kept(week: Week, firm: [Call], kept: [Call]) {
+  spec all = firm + kept
+
+  require are_firm(week, firm),
+    are_for_different_requests(kept),
+    favor.have_the_same_stand_ins(week, firm, all)
+  require every call in kept {
+    favor.is_stand_in(week, firm, call) and not is_booked(firm, call.request)
+  }
+
+  require every promise in week.promised_calls {
+    if favor.is_stand_in(week, firm, promise)
+        and rules.fits(week, firm, promise)
+        and not kept.has(promise) {
+      not rules.fits(week, firm + favor.favored_over(week, kept, promise.request), promise)
+    }
+  }
+
+  claim favor.keeps_stand_ins(week, all)
+
+  prove every promise in week.promised_calls {
+    if favor.is_stand_in(week, all, promise) and not all.has(promise) {
+      not rules.fits(week, favor.ahead_of_stand_in(week, all, promise.request), promise)
+    }
+  } by {
+    spec favored = favor.favored_over(week, kept, promise.request)
+    spec ahead = favor.ahead_of_stand_in(week, all, promise.request)
+    favor.fewer_calls_are_no_obstacle(week, firm, kept, promise.request)
+    prove every call in favored { kept.has(call) }
+    joining_keeps_requests_apart(firm, favored)
+    prove every call in firm { ahead.has(call) }
+    prove every call in favored { ahead.has(call) }
+    rules.part_is_no_obstacle(week, firm, ahead)
+    rules.part_is_no_obstacle(week, firm + favored, ahead)
+  }
+}
+
+proof fn stand_ins_stay_kept(week: Week, few: [Call], many: [Call]) {
+  require rules.is_part_of(few, many),
+    favor.have_the_same_stand_ins(week, few, many),
+    favor.keeps_stand_ins(week, few)
+  claim favor.keeps_stand_ins(week, many)
+
+  prove every promise in week.promised_calls {
+    if rules.fits(week, favor.ahead_of_stand_in(week, many, promise.request), promise) {
+      rules.fits(week, favor.ahead_of_stand_in(week, few, promise.request), promise)
+    }
+  } by {
+    rules.part_is_no_obstacle(
+      week,
+      favor.ahead_of_stand_in(week, few, promise.request),
+      favor.ahead_of_stand_in(week, many, promise.request),
+    )
+  }
+}
+
+// A first call that's added later can't be as it was promised, or it would have been kept.
+proof fn added_calls_are_not_firm(week: Week, standing: [Call], all: [Call]) {
+  require rules.is_part_of(standing, all),
+    favor.keeps_first_promises(week, standing),
+    are_safe(week, all)
+  require every call in all { standing.has(call) or rules.is_allowed(week, call) }
+  claim every call in all {
+    if not standing.has(call) { not favor.is_firm(week, call) }
+  } by {
+    if not standing.has(call) {
+      spec ahead = favor.ahead_of_promise(week, standing, call.request)
+      prove not is_made(week, call)
+      prove are_for_different_requests(ahead)
+      prove every other in ahead { standing.has(other) and all.has(other) }
+      rules.fits_beside_the_rest(week, all, ahead, call)
+    }
+  }
+}
+
 proof fn second_promises_are_kept(week: Week, standing: [Call], seconds: [Call], calls: [Call]) {
   spec all = standing + seconds + calls
 
-  require are_made_or_kept(week, standing),
-    are_safe(week, all),
-    are_for_different_requests(standing + seconds)
+  require are_made_or_kept(week, standing), are_for_different_requests(standing + seconds)
   require every call in seconds { week.promised_calls.has(call) }
   require every call in calls {
-    is_first(week, call.request)
-      and rules.is_allowed(week, call)
-      and not is_booked(standing, call.request)
+    is_first(week, call.request) and not favor.is_firm(week, call)
   }
 
   require if calls.is_empty() {
@@ -49,14 +120,8 @@ proof fn second_promises_are_kept(week: Week, standing: [Call], seconds: [Call],
 
   claim favor.keeps_second_promises(week, all)
 
-  // A first call that was arranged can't be as it was promised, or it would have been kept.
   if calls.first() is some(call) {
-    spec ahead = favor.ahead_of_promise(week, standing, call.request)
-    prove all.has(call) and not is_made(week, call) and not standing.has(call)
-    prove are_for_different_requests(ahead)
-    prove every other in ahead { standing.has(other) and all.has(other) }
-    rules.fits_beside_the_rest(week, all, ahead, call)
-    prove not week.promised_calls.has(call)
+    prove all.has(call) and not rules.is_made_or_kept(week, call)
   } else {
     rules.part_is_no_obstacle(week, standing + seconds, favor.kept_calls(week, all))
   }
@@ -66,6 +131,7 @@ proof fn nobody_is_passed_over(week: Week, standing: [Call], seconds: [Call], ca
   spec all = standing + seconds + calls
 
   require are_made_or_kept(week, standing), are_for_different_requests(calls)
+  require favor.have_the_same_stand_ins(week, standing, all)
   require every call in calls {
     is_first(week, call.request) and not is_booked(standing, call.request)
   }
@@ -117,14 +183,16 @@ proof fn nobody_can_gain(week: Week, promised: [Call], calls: [Call]) {
 }
 
 proof fn later_calls_change_nothing(week: Week, few: [Call], many: [Call]) {
-  require rules.is_part_of(few, many), are_fair(week, few)
+  require rules.is_part_of(few, many), are_fair(week, few), are_for_different_requests(many)
   require every call in many {
-    if is_first(week, call.request) { few.has(call) }
+    if is_made(week, call) or is_first(week, call.request) { few.has(call) }
   }
 
   claim are_fair(week, many)
 
   promises_stay_kept(week, few, many)
+  favor.stand_ins_are_the_same(week, few, many)
+  stand_ins_stay_kept(week, few, many)
   second_promises_stay_kept(week, few, many)
   still_nobody_is_passed_over(week, few, many)
   still_nobody_can_gain(week, few, many)
@@ -139,6 +207,7 @@ proof fn second_promises_stay_kept(week: Week, few: [Call], many: [Call]) {
 
 proof fn still_nobody_is_passed_over(week: Week, few: [Call], many: [Call]) {
   require rules.is_part_of(few, many), favor.passes_over_nobody(week, few)
+  require favor.have_the_same_stand_ins(week, few, many)
   claim favor.passes_over_nobody(week, many)
 
   prove every request in 0..week.requests.size {
