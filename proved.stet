@@ -135,10 +135,7 @@ proof fn stand_ins_still_count(week: Week, again: Week) {
       fits(week, firm, call) and rules.is_possible(week, call.request)
     }
   } by {
-    if not firm.has(call) {
-      rules.fits_beside_the_rest(week, calls, firm, call)
-      rules.fits_beside_the_rest(week, calls, [], call)
-    }
+    if not firm.has(call) { rules.fits_beside_the_rest(week, calls, firm, call) }
   }
 }
 

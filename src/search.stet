@@ -95,8 +95,6 @@ fn Draft.in_fewer_rooms(self, finder: Finder, places: [Call], rivals: [Call]) ->
 
   var next = List<Call>()
   for rooms in places.chunks_by(place => (place.request, place.mode)) {
-    invariant every place in next { places.has(place) }
-
     if rooms.size > 1
         and rooms.min_by(place => place.span.start) is some(earliest)
         and @fills_link(finder, earliest, rivals) {

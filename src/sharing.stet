@@ -154,9 +154,6 @@ fn keep_stand_ins(finder: Finder) -> List<Call> {
   kept = promises.keep_first_calls(finder, promises.next_choices(finder))
 
   prove favor.firm_calls(week, firm) == firm
-  prove every call in kept { favor.is_stand_in(week, firm, call) }
-  prove every call in kept { not is_booked(firm, call.request) }
-  proof joining_keeps_requests_apart(firm, kept)
   proof added_calls_are_not_firm(week, firm, firm + kept)
   proof favor.stand_ins_are_the_same(week, firm, firm + kept)
   proof promises_stay_kept(week, firm, firm + kept)
@@ -207,7 +204,6 @@ fn settle_first_requests(
   }
 
   spec all = finder.standing + seconds + calls
-  prove are_for_different_requests(all)
   proof added_calls_are_not_firm(week, finder.standing, all)
   proof favor.stand_ins_are_the_same(week, finder.standing, all)
   proof promises_stay_kept(week, finder.standing, all)

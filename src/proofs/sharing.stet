@@ -93,7 +93,6 @@ proof fn added_calls_are_not_firm(week: Week, standing: [Call], all: [Call]) {
   } by {
     if not standing.has(call) {
       spec ahead = favor.ahead_of_promise(week, standing, call.request)
-      prove not is_made(week, call)
       prove are_for_different_requests(ahead)
       prove every other in ahead { standing.has(other) and all.has(other) }
       rules.fits_beside_the_rest(week, all, ahead, call)
@@ -120,9 +119,7 @@ proof fn second_promises_are_kept(week: Week, standing: [Call], seconds: [Call],
 
   claim favor.keeps_second_promises(week, all)
 
-  if calls.first() is some(call) {
-    prove all.has(call) and not rules.is_made_or_kept(week, call)
-  } else {
+  if calls.is_empty() {
     rules.part_is_no_obstacle(week, standing + seconds, favor.kept_calls(week, all))
   }
 }
@@ -152,7 +149,6 @@ proof fn nobody_is_passed_over(week: Week, standing: [Call], seconds: [Call], ca
     }
   } by {
     spec favored = favor.favored_over(week, calls, request)
-    joining_keeps_requests_apart(standing, favored)
     prove every call in standing { favor.ahead_of_first(week, all, request).has(call) }
     prove every call in favored { favor.ahead_of_first(week, all, request).has(call) }
     rules.part_is_no_obstacle(week, standing + favored, favor.ahead_of_first(week, all, request))
