@@ -30,7 +30,8 @@ A "stand-in" is a promise for a later request that's kept in place of a first ca
 
 ## Other rules
 - An empty plan is the same week from now on, with no other call or backup, not even a made one. A first request that's missed as `taken` is still its crew member's first. Someone with no request that would fit in an empty plan has no first request.
-- A second call is one for a later request, whichever is earlier by the clock.
+- A second call is one for a later request, whichever is earlier by the clock, unless it's a stand-in.
+- Someone who has a stand-in still has their first request, which is missed as `taken`.
 - A first request doesn't give way because its crew member has made a second call.
 - The caller lists the rooms, and may list just one.
 - A favored call may be moved off its birthday or dropped to voice so that another first request gets a call.

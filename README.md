@@ -147,7 +147,7 @@ Hard stops aren't promises. Each plan works them out afresh, even for a call tha
 
 ## When a search gives up
 
-Finding an arrangement can take exponential time, so each search stops after 20,000 steps. That's enough to try every order of seven first requests in one room. If the link carries only one of their calls at a time, more empty rooms take no more steps, and serve the same people. It's often not enough for an overbooked week for 13, and sometimes not for seven whose calls can overlap in several rooms. The plan's `gave_up` lists the first requests for which a search stopped, by their positions in `requests`. The plan is safe to use either way.
+Finding an arrangement can take exponential time, so each search stops after 20,000 steps. That's enough to try every order of seven first requests in one room. If the link carries only one of their calls at a time, several empty rooms give first calls to the same people as one does, and a search only gives up if it would with one. The steps often aren't enough for an overbooked week for 13, and sometimes aren't for seven whose calls can overlap in several rooms. The plan's `gave_up` lists the first requests for which a search stopped, by their positions in `requests`. The plan is safe to use either way.
 
 - **If the list is empty,** a first request that's `taken` has no room however the more favored first calls are arranged around the made calls and the kept first calls, and you can tell the family so.
 - **If a listed request has no call,** its reason is still `taken`, but that only means that no time was found. Look by hand before you tell the family that there's none.
@@ -179,7 +179,7 @@ About promises:
 - A made call is returned unchanged, and has no backup once it has ended.
 - A lost call's backup that's in use is returned as a made call, and its request is listed as changed. Nobody is given its room or bandwidth.
 - A promised first call is kept if it still fits beside the made calls and the more favored kept ones.
-- If that leaves someone with no call, and none of their earlier requests has room beside those calls, their promise is kept if it fits beside those and the more favored stand-ins. So it never gives way to a new call.
+- If that leaves someone with no call, and none of their earlier requests has room beside the made calls and the kept calls for first requests, their promise is kept if it fits beside those and the more favored stand-ins. So it never gives way to a new call.
 - A promised second call that fits beside the made and kept calls is kept, if there's no new first call to arrange. When it gives way to one is only tested.
 - Keeping second calls and taking fallbacks costs no first request its call, even if a search gives up. This is proved of those steps, and not of the plan as a whole.
 - A promised backup is kept if it follows a call that hasn't ended, and fits beside the calls and the other kept backups.
@@ -224,6 +224,8 @@ These have only examples:
 - In step 4, the less favored calls move before a more favored one does.
 - A request is listed in `gave_up` under its own position.
 - In step 3, calls that aren't in the way usually stay put, though one may change its time or room when it needn't.
+- Bookings and other entries outside the period change nothing in a plan, and hardly slow it. hosts/c/long_schedule.c tries a year of them: the bookings add a few milliseconds, and all the lists together about 50.
+- A promise that's also in the bookings, a timeline or the bandwidth figures clashes with itself.
 - The C interface, including what happens to a heap, and the program at the top of this page.
 
 Input from C is checked at run time, on every call. Bad input aborts a plain form, and is refused by a `homecall_try_` form. A list's pointer and size aren't checked, so a wrong one can crash either form.
