@@ -66,3 +66,26 @@ test "someone who is using their backup still has the favor for a lost call" {
   week.families[1].available.push(cases.evening(:tuesday))
   expect planned(week).backups == [call_on(week, 0, :tuesday)]
 }
+
+// The same, but B's family is available until 20:30.
+fn with_a_longer_evening() -> Week {
+  var week = during_the_backup()
+  week.families[1].available[0].end = at(:monday, 20, 30)
+  week
+}
+
+test "a backup that was used and has ended is a made call if it's passed as the promised one" {
+  var week = Week { ..with_a_longer_evening(), now: at(:monday, 19, 40), lost: [] }
+  week.promised_calls = replace(edit week.promised_backups, [])
+  plan = planned(week)
+  expect plan.calls == [call_at(week, 0, at(:monday, 19)), call_at(week, 1, at(:monday, 19, 40))]
+  expect plan.backups.is_empty() and plan.misses.is_empty() and plan.changes.is_empty()
+}
+
+test "a call that's listed as lost twice has one backup in use, and is changed once" {
+  week = Week { ..with_a_longer_evening(), lost: [0, 0] }
+  plan = planned(week)
+  expect plan.calls == [call_at(week, 0, at(:monday, 19)), call_at(week, 1, at(:monday, 19, 30))]
+  expect plan.backups == [call_on(week, 0, :tuesday), call_at(week, 1, at(:monday, 20))]
+  expect plan.misses.is_empty() and plan.changes == [0]
+}

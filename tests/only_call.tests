@@ -70,3 +70,18 @@ test "someone can still lose their only call if their earlier request's room goe
   plan = planned(week)
   expect plan.calls.map(call => call.member) == [1, 2, 3] and plan.changes == [1]
 }
+
+test "a stand-in keeps its backup, and takes it up if its own time is lost" {
+  var week = monday_is_kept()
+  week.families[1].available.push(evening(:thursday))
+  week.promised_backups = [call_on(week, 1, :thursday)]
+  plan = planned(week)
+  expect plan.calls == week.promised_calls and plan.backups == week.promised_backups
+  expect plan.misses == taken([0, 3]) and plan.changes.is_empty()
+
+  week.outages = [evening(:tuesday)]
+  changed = planned(week)
+  expect changed.calls == [call_on(week, 1, :thursday), call_on(week, 2, :monday)]
+  expect changed.misses == taken([0]) + [Miss { request: 3, reason: :no_link }]
+  expect changed.backups.is_empty() and changed.changes == [1]
+}
