@@ -5,7 +5,7 @@ import ./calls as rules {
 }
 import ./favor { is_fair_backup }
 import ./finder { Finder }
-import ./promises { call_for }
+import ./lookup { call_for, without_calls }
 import ./spans { Span, all_time }
 import ./turns
 
@@ -38,8 +38,7 @@ pub fn hold(finder: Finder, calls: [Call]) -> List<Call> {
   unfinished = calls.filter(call => call.span.end > finder.week.now)
   var backups = keep_promised(finder, calls, unfinished), held = calls + backups
   spec kept = backups
-  var waiting =
-    unfinished.map(call => call.request).filter(request => call_for(backups, request) is none)
+  var waiting = without_calls(unfinished.map(call => call.request), backups)
   while not waiting.is_empty() {
     invariant held == calls + backups
     invariant are_safe(week, held) and are_for_different_requests(backups)

@@ -1,6 +1,7 @@
 // Tells the planner whose promises weren't kept.
 
 import ./calls { Call, is_made, is_rising }
+import ./lookup { has_call, with_calls }
 import ./week { Week }
 
 // The request's promised call or backup isn't in the plan. A backup doesn't count if its made call
@@ -29,10 +30,8 @@ pub fn list(week: Week, calls: [Call], backups: [Call]) -> List<Size> {
 
   ended = calls.filter(call => call.span.end <= week.now)
   broken = week.promised_calls.filter(call => not calls.has(call)) + week.promised_backups.filter(
-    backup => not backups.has(backup) and ended.all(call => call.request != backup.request)
+    backup => not backups.has(backup) and not has_call(ended, backup.request)
   )
 
-  List
-    .filled_by(week.requests.size, request => Size(request))
-    .filter(request => broken.any(promise => promise.request == request))
+  with_calls(List.filled_by(week.requests.size, request => Size(request)), broken)
 }

@@ -3,8 +3,8 @@
 import ./calls as rules { Call, are_for_different_requests, are_safe, is_booked }
 import ./favor { is_fallback }
 import ./finder { Finder }
+import ./lookup { call_for, has_call, with_calls }
 import ./moves
-import ./promises { call_for }
 import ./search { Limit }
 import ./spans { Span, Time }
 import ./turns
@@ -41,8 +41,8 @@ pub fn take_for_first_calls(
       (is_booked(taken, listed) or is_booked(calls, listed)) == is_booked(old calls, listed)
     }
 
-    if call_for(calls, request) is none { continue }
-    others = order.filter(other => other != request and calls.any(call => call.request == other))
+    if not has_call(calls, request) { continue }
+    others = order.filter(other => other != request and has_call(calls, other))
     (place, moved) =
       find_fallback(finder.around(taken), request, others, calls, edit limit) else continue
 
@@ -94,14 +94,13 @@ pub fn book_in_turn(finder: Finder, requests: [Size], edit calls: List<Call>) {
     requests.has(calls[i].request) and is_fallback(week, calls[i])
   }
 
-  var waiting =
-    requests.filter(request => call_for(finder.week.promised_calls, request) is not none)
+  var waiting = with_calls(requests, finder.week.promised_calls)
   while not waiting.is_empty() {
     invariant every request in waiting { requests.has(request) }
     decreases waiting.size
 
     request = turns.take_next(finder, calls, edit waiting)
-    if call_for(calls, request) is not none { continue }
+    if has_call(calls, request) { continue }
     for place in places_for(finder.week, request) {
       if not finder.can_add(calls, place) { continue }
       proof rules.adding_is_safe(week, calls, place)

@@ -3,6 +3,7 @@
 import ./bandwidth
 import ./calls { Call, can_spare, fits_nowhere, is_booked, rate }
 import ./finder { Finder }
+import ./lookup { has_call }
 import ./spans { Span, are_apart, is_inside }
 import ./week { Mode, Week }
 
@@ -92,7 +93,7 @@ pub fn explain(finder: Finder, calls: [Call]) -> List<Miss> {
   for request in 0..finder.week.requests.size {
     invariant every miss in misses { miss.request < request }
 
-    if calls.any(call => call.request == request) { continue }
+    if has_call(calls, request) { continue }
     misses.push(Miss { request, reason: reason_for(finder, request) })
   }
 

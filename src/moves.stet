@@ -4,6 +4,7 @@
 import ./calls as rules { Call, are_safe, is_booked }
 import ./favor { cannot_gain, has_no_better_place, is_in_order }
 import ./finder { Finder, exact_shortfall }
+import ./lookup { call_for, has_call }
 import ./search { Limit, Need }
 import ./spans { all_time }
 import ./turns
@@ -65,8 +66,7 @@ pub fn make_room(finder: Finder, wanted: [Size], calls: [Call], edit limit: Limi
 
   claim if every request in wanted { is_booked(calls, request) } { result is not none }
 
-  lacking =
-    wanted.first_where(request => calls.all(call => call.request != request)) else return copy calls
+  lacking = wanted.first_where(request => not has_call(calls, request)) else return copy calls
 
   var start = Attempt { pinned: [], calls: copy calls }
   turns.book_in_turn(finder, wanted, edit start.calls)
@@ -76,7 +76,7 @@ pub fn make_room(finder: Finder, wanted: [Size], calls: [Call], edit limit: Limi
     invariant every attempt in attempts { attempt.is_sound(finder, wanted) }
     decreases (wanted.count(request => not pinned_before.has(request)), attempts.size)
 
-    finished = attempts.filter(attempt => wanted.all(request => attempt.has(request)))
+    finished = attempts.filter(attempt => wanted.all(request => has_call(attempt.calls, request)))
     if finished.min_by(attempt => attempt.shortfalls(finder, wanted)) is some(best) {
       return best.calls
     }
@@ -88,7 +88,8 @@ pub fn make_room(finder: Finder, wanted: [Size], calls: [Call], edit limit: Limi
       invariant next.is_empty()
         or wanted.count(request => not pinned_before.has(request)) < unpinned
 
-      stuck = wanted.first_where(request => not attempt.has(request)) else panic("none is finished")
+      stuck = wanted.first_where(request => not has_call(attempt.calls, request))
+        else panic("none is finished")
       if pinned_before.has(stuck) { continue }
       pinned_before.push(stuck)
       places = finder.options(attempt.pinned, stuck, all_time)
@@ -160,7 +161,7 @@ fn find_unmet(finder: Finder, wanted: [Size], protected: [Call], moved: [Call]) 
     }
   }
 
-  request = try wanted.first_where(request => not moved.any(call => call.request == request))
+  request = try wanted.first_where(request => not has_call(moved, request))
   Need { request }
 }
 
@@ -235,18 +236,12 @@ spec fn Attempt.is_sound(self, finder: Finder, wanted: [Size]) -> Bool {
     and @pinned.is_prefix_of(@calls)
 }
 
-fn Attempt.has(self, request: Size) -> Bool { @calls.any(call => call.request == request) }
-
 // Lists the calls' shortfalls in the order of `wanted`, so that the most favored gives up the
 // least.
 fn Attempt.shortfalls(self, finder: Finder, wanted: [Size]) -> List<u8> {
   proved require every call in @calls { call.request < finder.week.requests.size }
 
-  wanted.filter_map(
-    request => @calls
-      .first_where(call => call.request == request)
-      .map(call => finder.shortfall(call))
-  )
+  wanted.filter_map(request => call_for(@calls, request).map(call => finder.shortfall(call)))
 }
 
 // Returns the attempt with `place` forced in.
@@ -274,7 +269,7 @@ pub fn fit_around(finder: Finder, wanted: [Size], pinned: [Call], before: [Call]
   for call in before {
     invariant finder.is_sound(wanted, calls) and pinned.is_prefix_of(calls)
 
-    if calls.any(other => other.request == call.request) { continue }
+    if has_call(calls, call.request) { continue }
     kept = finder.best(calls, call.request, call.span) else continue
     if finder.shortfall(kept) > finder.shortfall(call) { continue }
 

@@ -3,6 +3,7 @@
 import ./calls as rules { Call, are_for_different_requests, fits_nowhere, is_booked, is_made }
 import ./favor
 import ./finder { Finder }
+import ./lookup { call_for, with_calls }
 import ./moves
 import ./search { Limit }
 import ./turns
@@ -143,7 +144,7 @@ pub fn keep_second_calls(
 
   promised = finder.week.promised_calls
   var kept = List<Call>()
-  var waiting = requests.filter(request => call_for(promised, request) is not none)
+  var waiting = with_calls(requests, promised)
 
   // Turns only go by who has calls, so it doesn't matter that these may since have moved.
   var counted = finder.standing + first_calls
@@ -180,8 +181,4 @@ pub spec fn keeps_all_that_fit(finder: Finder, requests: [Size], kept: [Call]) -
   every promise in finder.week.promised_calls {
     if requests.has(promise.request) { kept.has(promise) or not finder.fits(kept, promise) }
   }
-}
-
-pub fn call_for(calls: [Call], request: Size) -> Call? {
-  calls.first_where(call => call.request == request)
 }

@@ -8,6 +8,7 @@ import ./calls as rules {
 import ./fallbacks
 import ./favor { favored_over, is_favored, is_in_order }
 import ./finder { Finder }
+import ./lookup { has_call, with_calls }
 import ./moves
 import ./promises
 import ./search { Limit, Need }
@@ -96,14 +97,14 @@ fn choose_windows(
   claim if calls.is_empty() { promises.keeps_all_that_fit(finder, later, result) }
   claim every request: Int { is_booked(calls, request) == is_booked(old calls, request) }
 
-  served = order.filter(request => calls.any(call => call.request == request))
+  served = with_calls(order, calls)
   seconds = promises.keep_second_calls(finder, later, served, edit calls, edit limit)
   prove finder.is_sound_beside(seconds, order, calls)
   prove every request: Int { is_booked(calls, request) == is_booked(old calls, request) }
   taken = fallbacks.take_for_first_calls(finder.around(seconds), order, edit calls, edit limit)
 
   left = finder.around(seconds + taken)
-  others = order.filter(request => calls.any(call => call.request == request))
+  others = with_calls(order, calls)
   spec rest = calls
   prove left.standing == finder.standing + seconds + taken
   prove left.is_sound(others, calls)
@@ -139,7 +140,7 @@ fn choose_again(finder: Finder, served: [Size], edit calls: List<Call>, edit lim
   claim finder.is_sound(served, calls) and every request in served { is_booked(calls, request) }
 
   chosen = moves.arrange(finder, served, edit limit)
-  if served.all(request => chosen.any(call => call.request == request)) { calls = chosen }
+  if served.all(request => has_call(chosen, request)) { calls = chosen }
 }
 
 // A request only loses its call if a more favored one gains one.
@@ -160,7 +161,7 @@ fn reclaim(finder: Finder, order: [Size], edit calls: List<Call>, edit limit: Li
   claim finder.is_sound(order, calls)
   claim every request: Int { is_booked(calls, request) == is_booked(old calls, request) }
 
-  served = order.filter(request => calls.any(call => call.request == request))
+  served = with_calls(order, calls)
   settled = calls
   for request in served {
     invariant finder.is_sound(served, calls) and every listed in served { is_booked(calls, listed) }
@@ -242,7 +243,7 @@ fn find_passed_over(finder: Finder, order: [Size], calls: [Call]) -> Call? {
   }
 
   for request in order {
-    if calls.any(call => call.request == request) { continue }
+    if has_call(calls, request) { continue }
     if finder.best(calls_above(finder, calls, request), request) is some(place) { return place }
   }
 

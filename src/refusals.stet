@@ -3,6 +3,7 @@
 // reasons that it's given.
 
 import ./calls { Call }
+import ./lookup { has_call }
 import ./week { Week }
 
 pub fn name_listed_requests(promises: [Call], week: Week) -> Bool {
@@ -28,13 +29,11 @@ pub fn name_no_request_twice(promises: [Call]) -> Bool {
 }
 
 pub fn backups_have_calls(week: Week) -> Bool {
-  week.promised_backups.all(
-    backup => week.promised_calls.any(call => call.request == backup.request)
-  )
+  week.promised_backups.all(backup => has_call(week.promised_calls, backup.request))
 }
 
 pub fn lost_calls_were_promised(week: Week) -> Bool {
-  week.lost.all(request => week.promised_calls.any(call => call.request == request))
+  week.lost.all(request => has_call(week.promised_calls, request))
 }
 
 pub fn lost_calls_began_before_now(week: Week) -> Bool {

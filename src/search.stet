@@ -7,6 +7,7 @@
 import ./bandwidth
 import ./calls as rules { Call, are_for_different_requests, are_safe, fits }
 import ./finder { Finder }
+import ./lookup { has_call }
 import ./spans { Span, Time, all_time }
 import ./week { Mode, Week }
 
@@ -44,7 +45,7 @@ pub fn fit_together(
     invariant every listed in drafts { adds_safely(finder, fixed, needs, listed.calls) }
     decreases steps_left
 
-    waiting = needs.filter(need => not draft.calls.any(call => call.request == need.request))
+    waiting = needs.filter(need => not has_call(draft.calls, need.request))
     if waiting.is_empty() { return draft.calls }
     if steps_left < waiting.size { fail OutOfSteps {} }
     steps_left -= waiting.size

@@ -8,13 +8,13 @@ import ./calls as rules {
 import ./fallbacks
 import ./favor
 import ./finder { Finder }
-import ./spans { Time }
-import ./week { Week }
+import ./lookup { has_call, without_calls }
 import ./moves
 import ./promises
 import ./redress
 import ./search { Limit }
 import ./turns
+import ./week { Week }
 
 pub data Shares {
   calls: List<Call>,
@@ -214,14 +214,6 @@ fn settle_first_requests(
   finder.standing + seconds + calls
 }
 
-fn without_calls(requests: [Size], calls: [Call]) -> List<Size> {
-  claim every request: Size {
-    result.has(request) == (requests.has(request) and not is_booked(calls, request))
-  }
-
-  requests.filter(request => calls.all(call => call.request != request))
-}
-
 fn with_first_calls_first(calls: [Call], first_requests: [Size]) -> List<Call> {
   proved require are_for_different_requests(calls)
   claim rules.is_part_of(result, calls) and every call in calls { result.has(call) }
@@ -250,7 +242,7 @@ fn split_requests(finder: Finder, made: [Call]) -> (List<Size>, List<Size>) {
     }
 
     has_first = first.any(earlier => requests[earlier].member == request.member)
-    if not has_first and (made.any(call => call.request == at) or finder.best([], at) is not none) {
+    if not has_first and (has_call(made, at) or finder.best([], at) is not none) {
       first.push(at)
     } else {
       later.push(at)

@@ -3,6 +3,7 @@
 import ./calls as rules { Call, are_for_different_requests, are_safe, fits_nowhere, is_booked }
 import ./favor { is_ahead, is_favored, is_in_order, is_in_turn }
 import ./finder { Finder }
+import ./lookup { has_call }
 import ./spans { Time }
 
 // Gives each of `requests` that has no call yet the best window that's left, if there is one.
@@ -38,7 +39,7 @@ pub fn book_in_turn(finder: Finder, requests: [Size], edit calls: List<Call>) {
     decreases waiting.size
 
     request = take_next(finder, calls, edit waiting)
-    if calls.any(call => call.request == request) { continue }
+    if has_call(calls, request) { continue }
     call = finder.best(calls, request) else continue
 
     proof rules.adding_opens_nothing(week, standing + calls, [call])

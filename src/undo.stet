@@ -3,6 +3,7 @@
 
 import ./calls as rules { Call, are_for_different_requests, are_safe, is_booked }
 import ./finder { Finder, exact_shortfall }
+import ./lookup { has_call }
 import ./moves { are_no_worse }
 
 // Returns `moved`, but with each call back where it was in `before`, unless it has gained by moving
@@ -56,7 +57,7 @@ fn without_requests_of(finder: Finder, calls: [Call], others: [Call]) -> List<Ca
   claim every call in result { calls.has(call) and not is_booked(others, call.request) }
   claim every call in calls { result.has(call) or is_booked(others, call.request) }
 
-  calls.filter(call => others.all(other => other.request != call.request))
+  calls.filter(call => not has_call(others, call.request))
 }
 
 // Adds each of `places` in turn, and returns the position of the first that doesn't fit.
