@@ -130,15 +130,15 @@ export fn plan(week: Week) -> Plan {
     is_booked(result.calls, request) or fits_nowhere(week, result.calls, request)
   }
 
-  // A first request that has no call wouldn't fit even if all second calls were given up, but for
-  // the made ones.
+  // A first request that has no call wouldn't fit even if all the calls for later requests were
+  // given up, but for the made ones and the stand-ins.
   claim every request in 0..week.requests.size {
     if is_first(week, request) and not is_booked(result.calls, request) {
-      fits_nowhere(week, favor.made_or_first(week, result.calls), request)
+      fits_nowhere(week, favor.made_first_or_stand_ins(week, result.calls), request)
     }
   }
 
-  // Nor would it fit if the less favored first requests gave up their calls too, but for the kept
+  // Nor would it fit if the less favored first requests gave up their calls too, but for the firm
   // ones.
   claim every request in 0..week.requests.size {
     if is_first(week, request) and not is_booked(result.calls, request) {

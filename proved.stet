@@ -67,7 +67,7 @@ spec fn is_full(week: Week, calls: [Call], backups: [Call]) -> Bool {
     })
     and (every request in 0..week.requests.size {
       if is_first(week, request) and not is_booked(calls, request) {
-        fits_nowhere(week, favor.made_or_first(week, calls), request)
+        fits_nowhere(week, favor.made_first_or_stand_ins(week, calls), request)
       }
     })
     and every call in calls {
@@ -97,7 +97,7 @@ proof fn nothing_else_differs(week: Week, again: Week) {
   the_same_calls_fit(week, again, [])
   the_same_calls_fit(week, again, calls)
   the_same_calls_fit(week, again, held)
-  the_same_calls_fit(week, again, favor.made_or_first(week, calls))
+  the_same_calls_fit(week, again, favor.made_first_or_stand_ins(week, calls))
   prove every request: Int {
     rules.is_possible(again, request) == rules.is_possible(week, request)
   }
@@ -106,8 +106,8 @@ proof fn nothing_else_differs(week: Week, again: Week) {
   stand_ins_still_count(week, again)
   rules.part_is_no_obstacle(
     again,
-    favor.made_or_first(week, calls),
-    favor.made_or_first(again, calls),
+    favor.made_first_or_stand_ins(week, calls),
+    favor.made_first_or_stand_ins(again, calls),
   )
 }
 
@@ -206,7 +206,7 @@ proof fn first_calls_stay(week: Week, calls: [Call]) {
   } by {
     if not promised.has(call) {
       prove not is_booked(promised, call.request)
-      rules.fits_beside_the_rest(week, calls, favor.made_or_first(week, promised), call)
+      rules.fits_beside_the_rest(week, calls, favor.made_first_or_stand_ins(week, promised), call)
     }
   }
 }
@@ -231,7 +231,7 @@ proof fn later_calls_stay(week: Week, calls: [Call]) {
   rules.leaving_out_is_safe(week, promised, week.promised_backups, [])
   prove every call in promised { calls.has(call) } by {
     if not calls.has(call) {
-      rules.fits_beside_the_rest(week, promised, favor.kept_calls(week, calls), call)
+      rules.fits_beside_the_rest(week, promised, favor.made_or_kept_calls(week, calls), call)
     }
   }
 

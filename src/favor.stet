@@ -88,7 +88,7 @@ pub spec fn favored_over(week: Week, calls: [Call], request: Int) -> [Call] {
 }
 
 // Returns the made calls, those for first requests, and the stand-ins.
-pub spec fn made_or_first(week: Week, calls: [Call]) -> [Call] {
+pub spec fn made_first_or_stand_ins(week: Week, calls: [Call]) -> [Call] {
   calls.filter(
     call => is_made(week, call) or is_first(week, call.request) or is_stand_in(week, calls, call)
   )
@@ -113,14 +113,11 @@ pub spec fn passes_over_nobody(week: Week, calls: [Call]) -> Bool {
   }
 }
 
-// Returns the calls that a promised first call has to fit beside: those that are made, and the kept
-// first calls that are more favored.
+// Returns the calls that a first request's promise has to fit beside: the made ones, and the other
+// firm ones that are more favored.
 pub spec fn ahead_of_promise(week: Week, calls: [Call], request: Int) -> [Call] {
   calls.filter(
-    call => is_made(week, call)
-      or (is_first(week, call.request)
-        and week.promised_calls.has(call)
-        and is_favored(week, call.request, request))
+    call => is_made(week, call) or (is_firm(week, call) and is_favored(week, call.request, request))
   )
 }
 
@@ -177,7 +174,7 @@ pub spec fn keeps_stand_ins(week: Week, calls: [Call]) -> Bool {
 }
 
 // Returns the calls that are made or kept.
-pub spec fn kept_calls(week: Week, calls: [Call]) -> [Call] {
+pub spec fn made_or_kept_calls(week: Week, calls: [Call]) -> [Call] {
   calls.filter(call => is_made_or_kept(week, call))
 }
 
@@ -190,7 +187,7 @@ pub spec fn keeps_second_promises(week: Week, calls: [Call]) -> Bool {
     every promise in week.promised_calls {
       is_first(week, promise.request)
         or calls.has(promise)
-        or not fits(week, kept_calls(week, calls), promise)
+        or not fits(week, made_or_kept_calls(week, calls), promise)
     }
   } else {
     true
@@ -210,7 +207,7 @@ pub spec fn is_carried_over(week: Week, call: Call) -> Bool {
 }
 
 // No first call could be on a birthday, or on video, by moving to time that's left by the other
-// first calls and those that are carried over. That isn't asked of one that's carried over itself.
+// first calls and the made or kept ones. That isn't asked of one that's carried over.
 pub spec fn first_calls_cannot_gain(week: Week, calls: [Call]) -> Bool {
   every call in calls {
     if is_first(week, call.request) and not is_carried_over(week, call) {

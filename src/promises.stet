@@ -26,7 +26,7 @@ pub fn made_calls(week: Week) -> List<Call> {
 }
 
 // Returns the promised calls for `requests` that still fit, taken in order of favor.
-pub fn keep_first_calls(finder: Finder, requests: [Size]) -> List<Call> {
+pub fn keep_in_order_of_favor(finder: Finder, requests: [Size]) -> List<Call> {
   spec week = finder.week
   proved require every request in requests { request < week.requests.size }
   proved require rules.has_sound_promises(week)

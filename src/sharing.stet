@@ -22,7 +22,8 @@ pub data Shares {
   gave_up: List<Size>,
 }
 
-// Returns calls for as many requests as fit. Every first request is settled before any other.
+// Returns calls for as many requests as fit. The firm calls and the stand-ins are settled first,
+// then the other first requests, and then the later ones.
 pub fn share(finder: Finder, max_steps: Size = search.max_steps) -> Shares {
   spec week = finder.week
   proved require finder.standing.is_empty() and rules.has_sound_promises(week)
@@ -38,7 +39,7 @@ pub fn share(finder: Finder, max_steps: Size = search.max_steps) -> Shares {
 
   claim every request in 0..week.requests.size {
     if is_first(week, request) and not is_booked(result.calls, request) {
-      fits_nowhere(week, favor.made_or_first(week, result.calls), request)
+      fits_nowhere(week, favor.made_first_or_stand_ins(week, result.calls), request)
     }
   }
 
@@ -61,7 +62,7 @@ pub fn share(finder: Finder, max_steps: Size = search.max_steps) -> Shares {
   made = promises.made_calls(finder.week)
   (first_requests, later_requests) = split_requests(finder, made)
   var limit = Limit { steps: max_steps }
-  firm = add_kept_calls(finder, made, first_requests)
+  firm = keep_firm_calls(finder, made, first_requests)
   stand_ins = keep_stand_ins(finder.around(firm))
   standing = firm + stand_ins
   settled =
@@ -71,7 +72,7 @@ pub fn share(finder: Finder, max_steps: Size = search.max_steps) -> Shares {
     if is_made(week, call) { settled.has(call) }
   }
 
-  var calls = with_first_calls_first(settled, first_requests + stand_ins.map(call => call.request))
+  var calls = move_to_front(settled, first_requests + stand_ins.map(call => call.request))
   proof rules.part_is_no_obstacle(week, calls, settled)
   fallbacks.book_in_turn(finder, later_requests, edit calls)
 
@@ -94,50 +95,24 @@ pub fn share(finder: Finder, max_steps: Size = search.max_steps) -> Shares {
   Shares { calls, gave_up: first_requests.filter(request => limit.reached_by.has(request)) }
 }
 
-// Returns the made calls, and the promised first calls that are kept beside them.
-fn add_kept_calls(finder: Finder, made: [Call], first_requests: [Size]) -> List<Call> {
+// Returns the made calls, and the first requests' promises that are kept beside them.
+fn keep_firm_calls(finder: Finder, made: [Call], first_requests: [Size]) -> List<Call> {
   spec week = finder.week
   proved require finder.standing.is_empty() and rules.has_sound_promises(week)
   proved require are_for_different_requests(made)
     and every call: Call { made.has(call) == is_made(week, call) }
   proved require every request: Size { first_requests.has(request) == is_first(week, request) }
-  claim are_safe(week, result) and are_firm(week, result)
+  claim are_safe(week, result) and are_the_firm_calls(week, result)
   claim every call in made { result.has(call) }
 
   prove every call in made { is_made(week, call) }
-  kept = promises.keep_first_calls(finder.around(made), first_requests)
-
-  prove every call in kept { not made.has(call) }
-  prove are_for_different_requests(made + kept)
-  prove every promise in week.promised_calls {
-    if is_first(week, promise.request) and not (made + kept).has(promise) {
-      not rules.fits(week, favor.ahead_of_promise(week, made + kept, promise.request), promise)
-    }
-  } by {
-    spec favored = favor.favored_over(week, kept, promise.request)
-    prove first_requests.has(promise.request) and not kept.has(promise)
-    prove favor.ahead_of_promise(week, made, promise.request) == made
-    prove every call in kept {
-      not is_made(week, call) and is_first(week, call.request) and week.promised_calls.has(call)
-    }
-
-    filter_same(
-      kept,
-      call => is_made(week, call)
-        or (is_first(week, call.request)
-          and week.promised_calls.has(call)
-          and favor.is_favored(week, call.request, promise.request)),
-      call => favor.is_favored(week, call.request, promise.request),
-    )
-    prove favor.ahead_of_promise(week, kept, promise.request) == favored
-    prove favor.ahead_of_promise(week, made + kept, promise.request) == made + favored
-  }
-
+  kept = promises.keep_in_order_of_favor(finder.around(made), first_requests)
+  proof firm_calls_are_kept(week, made, kept)
   made + kept
 }
 
-// The calls are made or are promised first calls, and no other of those could be kept.
-spec fn are_firm(week: Week, calls: [Call]) -> Bool {
+// The calls are all firm, and no other promise for a first request could be kept.
+spec fn are_the_firm_calls(week: Week, calls: [Call]) -> Bool {
   are_for_different_requests(calls)
     and favor.keeps_first_promises(week, calls)
     and every call in calls { favor.is_firm(week, call) }
@@ -148,10 +123,10 @@ spec fn are_firm(week: Week, calls: [Call]) -> Bool {
 fn keep_stand_ins(finder: Finder) -> List<Call> {
   spec week = finder.week
   spec firm = finder.standing
-  proved require rules.has_sound_promises(week) and are_firm(week, firm)
-  claim are_safe(week, firm + result) and are_made_or_kept(week, firm + result)
+  proved require rules.has_sound_promises(week) and are_the_firm_calls(week, firm)
+  claim are_safe(week, firm + result) and are_the_firm_calls_and_stand_ins(week, firm + result)
 
-  kept = promises.keep_first_calls(finder, promises.next_choices(finder))
+  kept = promises.keep_in_order_of_favor(finder, promises.next_choices(finder))
 
   prove favor.firm_calls(week, firm) == firm
   proof added_calls_are_not_firm(week, firm, firm + kept)
@@ -162,7 +137,7 @@ fn keep_stand_ins(finder: Finder) -> List<Call> {
 }
 
 // The calls are firm or are stand-ins, and no other of those could be kept.
-spec fn are_made_or_kept(week: Week, calls: [Call]) -> Bool {
+spec fn are_the_firm_calls_and_stand_ins(week: Week, calls: [Call]) -> Bool {
   are_for_different_requests(calls)
     and favor.keeps_first_promises(week, calls)
     and favor.keeps_stand_ins(week, calls)
@@ -180,7 +155,8 @@ fn settle_first_requests(
   edit limit: Limit,
 ) -> List<Call> {
   spec week = finder.week
-  proved require rules.has_sound_promises(week) and are_made_or_kept(week, finder.standing)
+  proved require rules.has_sound_promises(week)
+    and are_the_firm_calls_and_stand_ins(week, finder.standing)
   proved require every request: Size { first_requests.has(request) == is_first(week, request) }
   proved require every request: Size {
     later_requests.has(request) == (request < week.requests.size and not is_first(week, request))
@@ -214,13 +190,14 @@ fn settle_first_requests(
   finder.standing + seconds + calls
 }
 
-fn with_first_calls_first(calls: [Call], first_requests: [Size]) -> List<Call> {
+// Returns the calls for `requests`, and then the rest.
+fn move_to_front(calls: [Call], requests: [Size]) -> List<Call> {
   proved require are_for_different_requests(calls)
   claim rules.is_part_of(result, calls) and every call in calls { result.has(call) }
 
-  first = calls.filter(call => first_requests.has(call.request))
-  later = calls.filter(call => not first_requests.has(call.request))
-  first + later
+  front = calls.filter(call => requests.has(call.request))
+  back = calls.filter(call => not requests.has(call.request))
+  front + back
 }
 
 // Returns each crew member's first request, and then all the others.

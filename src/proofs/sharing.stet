@@ -9,6 +9,42 @@ proof fn joining_keeps_requests_apart(a: [Call], b: [Call]) {
   claim are_for_different_requests(a + b)
 }
 
+proof fn firm_calls_are_kept(week: Week, made: [Call], kept: [Call]) {
+  require are_for_different_requests(made), are_for_different_requests(kept)
+  require rules.has_sound_promises(week), every call in made { is_made(week, call) }
+  require every call in kept {
+    is_first(week, call.request) and week.promised_calls.has(call) and rules.is_allowed(week, call)
+  }
+
+  require every promise in week.promised_calls {
+    if is_first(week, promise.request) and not kept.has(promise) {
+      not rules.fits(week, made + favor.favored_over(week, kept, promise.request), promise)
+    }
+  }
+
+  claim are_the_firm_calls(week, made + kept)
+
+  prove every call in kept { not made.has(call) }
+  prove are_for_different_requests(made + kept)
+  prove every promise in week.promised_calls {
+    if is_first(week, promise.request) and not (made + kept).has(promise) {
+      not rules.fits(week, favor.ahead_of_promise(week, made + kept, promise.request), promise)
+    }
+  } by {
+    spec favored = favor.favored_over(week, kept, promise.request)
+    prove favor.ahead_of_promise(week, made, promise.request) == made
+    prove every call in kept { not is_made(week, call) and favor.is_firm(week, call) }
+    filter_same(
+      kept,
+      call => is_made(week, call)
+        or (favor.is_firm(week, call) and favor.is_favored(week, call.request, promise.request)),
+      call => favor.is_favored(week, call.request, promise.request),
+    )
+    prove favor.ahead_of_promise(week, kept, promise.request) == favored
+    prove favor.ahead_of_promise(week, made + kept, promise.request) == made + favored
+  }
+}
+
 proof fn promises_stay_kept(week: Week, few: [Call], many: [Call]) {
   require rules.is_part_of(few, many), favor.keeps_first_promises(week, few)
   claim favor.keeps_first_promises(week, many)
@@ -29,7 +65,7 @@ proof fn promises_stay_kept(week: Week, few: [Call], many: [Call]) {
 proof fn stand_ins_are_kept(week: Week, firm: [Call], kept: [Call]) {
   spec all = firm + kept
 
-  require are_firm(week, firm),
+  require are_the_firm_calls(week, firm),
     are_for_different_requests(kept),
     favor.have_the_same_stand_ins(week, firm, all)
   require every call in kept {
@@ -103,7 +139,8 @@ proof fn added_calls_are_not_firm(week: Week, standing: [Call], all: [Call]) {
 proof fn second_promises_are_kept(week: Week, standing: [Call], seconds: [Call], calls: [Call]) {
   spec all = standing + seconds + calls
 
-  require are_made_or_kept(week, standing), are_for_different_requests(standing + seconds)
+  require are_the_firm_calls_and_stand_ins(week, standing),
+    are_for_different_requests(standing + seconds)
   require every call in seconds { week.promised_calls.has(call) }
   require every call in calls {
     is_first(week, call.request) and not favor.is_firm(week, call)
@@ -120,14 +157,14 @@ proof fn second_promises_are_kept(week: Week, standing: [Call], seconds: [Call],
   claim favor.keeps_second_promises(week, all)
 
   if calls.is_empty() {
-    rules.part_is_no_obstacle(week, standing + seconds, favor.kept_calls(week, all))
+    rules.part_is_no_obstacle(week, standing + seconds, favor.made_or_kept_calls(week, all))
   }
 }
 
 proof fn nobody_is_passed_over(week: Week, standing: [Call], seconds: [Call], calls: [Call]) {
   spec all = standing + seconds + calls
 
-  require are_made_or_kept(week, standing), are_for_different_requests(calls)
+  require are_the_firm_calls_and_stand_ins(week, standing), are_for_different_requests(calls)
   require favor.have_the_same_stand_ins(week, standing, all)
   require every call in calls {
     is_first(week, call.request) and not is_booked(standing, call.request)
@@ -155,15 +192,15 @@ proof fn nobody_is_passed_over(week: Week, standing: [Call], seconds: [Call], ca
   }
 }
 
-proof fn nobody_can_gain(week: Week, promised: [Call], calls: [Call]) {
-  spec all = promised + calls
+proof fn nobody_can_gain(week: Week, made_or_kept: [Call], calls: [Call]) {
+  spec all = made_or_kept + calls
 
   require are_for_different_requests(all)
-  require every call in promised { rules.is_made_or_kept(week, call) }
+  require every call in made_or_kept { rules.is_made_or_kept(week, call) }
   require every call in calls { is_first(week, call.request) }
   require every at, call in calls {
     favor.is_fallback(week, call)
-      or favor.has_no_better_place(week, promised + calls.without(at), call)
+      or favor.has_no_better_place(week, made_or_kept + calls.without(at), call)
   }
 
   claim favor.first_calls_cannot_gain(week, all)
@@ -173,7 +210,7 @@ proof fn nobody_can_gain(week: Week, promised: [Call], calls: [Call]) {
       favor.has_no_better_place(week, favor.beside_first(week, all, call), call)
     }
   } by {
-    spec others = all.without(promised.size + at)
+    spec others = all.without(made_or_kept.size + at)
     rules.part_is_no_obstacle(week, others, favor.beside_first(week, all, call))
   }
 }
@@ -198,7 +235,11 @@ proof fn second_promises_stay_kept(week: Week, few: [Call], many: [Call]) {
   require rules.is_part_of(few, many), favor.keeps_second_promises(week, few)
   claim favor.keeps_second_promises(week, many)
 
-  rules.part_is_no_obstacle(week, favor.kept_calls(week, few), favor.kept_calls(week, many))
+  rules.part_is_no_obstacle(
+    week,
+    favor.made_or_kept_calls(week, few),
+    favor.made_or_kept_calls(week, many),
+  )
 }
 
 proof fn still_nobody_is_passed_over(week: Week, few: [Call], many: [Call]) {
@@ -244,15 +285,15 @@ proof fn unmet_requests_fit_nowhere(week: Week, calls: [Call]) {
   require are_for_different_requests(calls), favor.passes_over_nobody(week, calls)
   claim every request in 0..week.requests.size {
     if is_first(week, request) and not is_booked(calls, request) {
-      fits_nowhere(week, favor.made_or_first(week, calls), request)
+      fits_nowhere(week, favor.made_first_or_stand_ins(week, calls), request)
         and fits_nowhere(week, calls, request)
     }
   } by {
     rules.part_is_no_obstacle(
       week,
       favor.ahead_of_first(week, calls, request),
-      favor.made_or_first(week, calls),
+      favor.made_first_or_stand_ins(week, calls),
     )
-    rules.part_is_no_obstacle(week, favor.made_or_first(week, calls), calls)
+    rules.part_is_no_obstacle(week, favor.made_first_or_stand_ins(week, calls), calls)
   }
 }
