@@ -9,8 +9,10 @@ import ./src/backups
 import ./src/calls as rules {
   are_for_different_requests, are_safe, backs_up, fits_nowhere, is_booked, is_first, is_made,
 }
+import ./src/carryover
 import ./src/changes
 import ./src/family
+import ./src/favor
 import ./src/finder { Finder }
 import ./src/misses
 import ./src/overtime
@@ -18,30 +20,27 @@ import ./src/refusals
 import ./src/sharing
 import ./src/spans { covers, overlap }
 import ./src/week as input
-import ./src/favor
-
-pub type Rate = input.Rate
-
-pub type Day = family.Day
-
-pub type Month = family.Month
-
-pub type Offset = family.Offset
 
 pub type Time = spans.Time
 pub type Span = spans.Span
+
 pub type Week = input.Week
 pub type CrewMember = input.CrewMember
 pub type Activity = input.Activity
 pub type ActivityKind = input.ActivityKind
 pub type Family = family.Family
+pub type Offset = family.Offset
 pub type ClockChange = family.ClockChange
 pub type Birthday = family.Birthday
+pub type Month = family.Month
+pub type Day = family.Day
 pub type Request = input.Request
 pub type Preference = input.Preference
 pub type Room = input.Room
 pub type Bandwidth = input.Bandwidth
+pub type Rate = input.Rate
 pub type Mode = input.Mode
+
 pub type Call = rules.Call
 pub type Miss = misses.Miss
 pub type Reason = misses.Reason
@@ -151,7 +150,7 @@ export fn plan(week: Week) -> Plan {
 
   // Later requests take turns, and each gets the best window that's left.
   claim every i, call in result.calls {
-    if not is_first(week, call.request) and not favor.is_carried_over(week, call) {
+    if not is_first(week, call.request) and not carryover.is_carried_over(week, call) {
       favor.is_fair_second(week, result.calls[..i], call)
     }
   }

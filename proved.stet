@@ -8,6 +8,7 @@ import ./src/calls as rules {
   Call, are_for_different_requests, are_safe, backs_up, fits, fits_nowhere, has_no_later_place,
   is_booked, is_first, is_made, is_part_of,
 }
+import ./src/carryover
 import ./src/favor
 import ./src/refusals
 import ./src/week { Week }
@@ -114,22 +115,22 @@ proof fn nothing_else_differs(week: Week, again: Week) {
 // There are more firm calls the second time, but none is for someone who had a stand-in.
 proof fn stand_ins_still_count(week: Week, again: Week) {
   spec calls = again.promised_calls
-  spec firm = favor.firm_calls(week, calls)
+  spec firm = carryover.firm_calls(week, calls)
 
   require follows(week, again), are_safe(week, calls), are_for_different_requests(calls)
   require every call: Call { is_made(again, call) == is_made(week, call) }
   require every request: Int { is_first(again, request) == is_first(week, request) }
 
   claim every call in calls {
-    if favor.is_stand_in(week, calls, call)
+    if carryover.is_stand_in(week, calls, call)
         and not is_made(week, call)
         and not is_first(week, call.request) {
-      favor.is_stand_in(again, calls, call)
+      carryover.is_stand_in(again, calls, call)
     }
   }
 
   the_same_calls_fit(week, again, firm)
-  rules.part_is_no_obstacle(again, firm, favor.firm_calls(again, calls))
+  rules.part_is_no_obstacle(again, firm, carryover.firm_calls(again, calls))
   prove every call in calls {
     if not firm.has(call) {
       fits(week, firm, call) and rules.is_possible(week, call.request)
@@ -187,9 +188,9 @@ proof fn first_calls_stay(week: Week, calls: [Call]) {
     }
   }
 
-  favor.stand_ins_are_the_same(week, promised, calls)
+  carryover.stand_ins_are_the_same(week, promised, calls)
   prove every call in promised {
-    if favor.is_stand_in(week, promised, call) { calls.has(call) }
+    if carryover.is_stand_in(week, promised, call) { calls.has(call) }
   } by {
     if not calls.has(call) {
       rules.fits_beside_the_rest(
@@ -231,7 +232,7 @@ proof fn later_calls_stay(week: Week, calls: [Call]) {
   rules.leaving_out_is_safe(week, promised, week.promised_backups, [])
   prove every call in promised { calls.has(call) } by {
     if not calls.has(call) {
-      rules.fits_beside_the_rest(week, promised, favor.made_or_kept_calls(week, calls), call)
+      rules.fits_beside_the_rest(week, promised, carryover.made_or_kept_calls(week, calls), call)
     }
   }
 

@@ -72,8 +72,7 @@ pub spec fn fits(week: Week, calls: [Call], call: Call) -> Bool {
     }
 }
 
-// The call began before now. Either it was promised and wasn't lost, or it's a lost call's promised
-// backup and hasn't ended.
+// The top of carryover.stet explains this term, along with the others for promised calls.
 pub spec fn is_made(week: Week, call: Call) -> Bool {
   call.span.start < week.now
     and if week.lost.has(call.request) {
@@ -81,10 +80,6 @@ pub spec fn is_made(week: Week, call: Call) -> Bool {
     } else {
       week.promised_calls.has(call)
     }
-}
-
-pub spec fn is_made_or_kept(week: Week, call: Call) -> Bool {
-  is_made(week, call) or week.promised_calls.has(call)
 }
 
 // The calls can all take place together. Nothing is asked of a made one, but the others have to

@@ -1,7 +1,7 @@
 // Finds the next best thing to a promise that can't be kept.
 
 import ./calls as rules { Call, are_for_different_requests, are_safe, is_booked }
-import ./favor { is_fallback }
+import ./carryover { is_fallback }
 import ./finder { Finder }
 import ./lookup { call_for, has_call, with_calls }
 import ./moves

@@ -3,8 +3,9 @@
 
 import ./calls {
   Call, are_safe, are_for_different_requests, load, fits, fits_nowhere, has_no_later_place,
-  is_booked, is_first, is_made, is_made_or_kept, part_is_no_obstacle,
+  is_booked, is_first, is_made,
 }
+import ./carryover { is_carried_over, is_firm, is_made_or_kept, is_stand_in, made_or_kept_calls }
 import ./week { Week }
 
 // It's a birthday in the period, for the family that the request names.
@@ -130,31 +131,6 @@ pub spec fn keeps_first_promises(week: Week, calls: [Call]) -> Bool {
   }
 }
 
-// The call is made, or is as its first request was promised.
-pub spec fn is_firm(week: Week, call: Call) -> Bool {
-  is_made(week, call) or (is_first(week, call.request) and week.promised_calls.has(call))
-}
-
-pub spec fn firm_calls(week: Week, calls: [Call]) -> [Call] {
-  calls.filter(call => is_firm(week, call))
-}
-
-// The request's crew member has none of `calls`, and no earlier request that has room beside them.
-pub spec fn is_next_choice(week: Week, calls: [Call], request: Int) -> Bool {
-  0 <= request < week.requests.size
-    and (every call in calls { call.member != week.requests[request].member })
-    and every earlier in 0..request {
-      week.requests[earlier].member != week.requests[request].member
-        or fits_nowhere(week, calls, earlier)
-    }
-}
-
-// The call was promised, and is for its crew member's next choice beside the firm ones among
-// `calls`. If it's kept, it counts as a kept first call.
-pub spec fn is_stand_in(week: Week, calls: [Call], call: Call) -> Bool {
-  week.promised_calls.has(call) and is_next_choice(week, firm_calls(week, calls), call.request)
-}
-
 // Returns the calls that a stand-in has to fit beside: the firm ones, and the more favored
 // stand-ins.
 pub spec fn ahead_of_stand_in(week: Week, calls: [Call], request: Int) -> [Call] {
@@ -173,11 +149,6 @@ pub spec fn keeps_stand_ins(week: Week, calls: [Call]) -> Bool {
   }
 }
 
-// Returns the calls that are made or kept.
-pub spec fn made_or_kept_calls(week: Week, calls: [Call]) -> [Call] {
-  calls.filter(call => is_made_or_kept(week, call))
-}
-
 // If all the first calls are made or kept, so is each promised second call that fits beside those
 // that are.
 pub spec fn keeps_second_promises(week: Week, calls: [Call]) -> Bool {
@@ -192,18 +163,6 @@ pub spec fn keeps_second_promises(week: Week, calls: [Call]) -> Bool {
   } else {
     true
   }
-}
-
-// The call starts when its request was promised, or is its promised backup.
-pub spec fn is_fallback(week: Week, call: Call) -> Bool {
-  week.promised_backups.has(call) or any promise in week.promised_calls {
-    promise.request == call.request and promise.span.start == call.span.start
-  }
-}
-
-// The call is made, kept or a fallback.
-pub spec fn is_carried_over(week: Week, call: Call) -> Bool {
-  is_made_or_kept(week, call) or is_fallback(week, call)
 }
 
 // No first call could be on a birthday, or on video, by moving to time that's left by the other
@@ -296,21 +255,4 @@ pub proof fn fewer_calls_are_no_obstacle(
   }
 
   prove every call in standing + favored { (standing + calls).has(call) }
-}
-
-// Which promises are stand-ins only depends on the firm calls.
-pub proof fn stand_ins_are_the_same(week: Week, a: [Call], b: [Call]) {
-  require are_for_different_requests(a), are_for_different_requests(b)
-  require every call: Call {
-    if is_firm(week, call) { a.has(call) == b.has(call) }
-  }
-
-  claim have_the_same_stand_ins(week, a, b)
-
-  part_is_no_obstacle(week, firm_calls(week, a), firm_calls(week, b))
-  part_is_no_obstacle(week, firm_calls(week, b), firm_calls(week, a))
-}
-
-pub spec fn have_the_same_stand_ins(week: Week, a: [Call], b: [Call]) -> Bool {
-  every call: Call { is_stand_in(week, a, call) == is_stand_in(week, b, call) }
 }

@@ -111,7 +111,7 @@ fn Prospect.can_start_on_birthday(self, week: Week, request: Size) -> Bool {
 
 pub type Finder {
   pub readonly week: read Week,
-  // Calls that can't be moved. Every place that's found is beside these too.
+  // The standing calls, as carryover.stet has it. Every place that's found is beside these too.
   pub readonly standing: List<Call>,
   prospects: Frozen<List<Prospect>>,
   birthday_favors: List<Bool>,

@@ -1,6 +1,7 @@
 // Keeps what an earlier plan promised, as far as the week still allows.
 
 import ./calls as rules { Call, are_for_different_requests, fits_nowhere, is_booked, is_made }
+import ./carryover
 import ./favor
 import ./finder { Finder }
 import ./lookup { call_for, with_calls }
@@ -95,7 +96,7 @@ pub fn next_choices(finder: Finder) -> List<Size> {
   spec week = finder.week
   claim every request: Size {
     result.has(request)
-      == (favor.is_next_choice(week, finder.standing, request)
+      == (carryover.is_next_choice(week, finder.standing, request)
         and not fits_nowhere(week, finder.standing, request))
   }
 
@@ -105,7 +106,7 @@ pub fn next_choices(finder: Finder) -> List<Size> {
     invariant every earlier: Size {
       choices.has(earlier)
         == (earlier < at
-          and favor.is_next_choice(week, finder.standing, earlier)
+          and carryover.is_next_choice(week, finder.standing, earlier)
           and not fits_nowhere(week, finder.standing, earlier))
     }
 

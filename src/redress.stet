@@ -5,6 +5,7 @@
 import ./calls as rules {
   Call, are_for_different_requests, are_safe, fits, fits_nowhere, is_booked,
 }
+import ./carryover
 import ./fallbacks
 import ./favor { favored_over, is_favored, is_in_order }
 import ./finder { Finder }
@@ -70,7 +71,7 @@ pub spec fn are_placed(
     and (every call in seconds { finder.week.promised_calls.has(call) })
     and finder.is_sound_beside(seconds, order, calls)
     and every at, call in calls {
-      favor.is_fallback(finder.week, call)
+      carryover.is_fallback(finder.week, call)
         or favor.has_no_better_place(
           finder.week,
           finder.standing + seconds + calls.without(at),
@@ -297,7 +298,7 @@ proof fn fallbacks_join_in(
   require every call in taken {
     order.has(call.request)
       and rules.is_allowed(week, call)
-      and favor.is_fallback(week, call)
+      and carryover.is_fallback(week, call)
       and not is_booked(rest, call.request)
   }
 

@@ -5,6 +5,7 @@ part proofs/sharing
 import ./calls as rules {
   Call, are_for_different_requests, are_safe, fits_nowhere, is_booked, is_first, is_made, is_rising,
 }
+import ./carryover
 import ./fallbacks
 import ./favor
 import ./finder { Finder }
@@ -51,7 +52,7 @@ pub fn share(finder: Finder, max_steps: Size = search.max_steps) -> Shares {
   claim favor.keeps_second_promises(week, result.calls)
   claim favor.first_calls_cannot_gain(week, result.calls)
   claim every i, call in result.calls {
-    if not is_first(week, call.request) and not favor.is_carried_over(week, call) {
+    if not is_first(week, call.request) and not carryover.is_carried_over(week, call) {
       favor.is_fair_second(week, result.calls[..i], call)
     }
   }
@@ -78,7 +79,11 @@ pub fn share(finder: Finder, max_steps: Size = search.max_steps) -> Shares {
 
   spec carried = calls
   prove every call in carried {
-    if is_first(week, call.request) { settled.has(call) } else { favor.is_carried_over(week, call) }
+    if is_first(week, call.request) {
+      settled.has(call)
+    } else {
+      carryover.is_carried_over(week, call)
+    }
   }
 
   turns.book_in_turn(finder, later_requests, edit calls)
@@ -115,7 +120,7 @@ fn keep_firm_calls(finder: Finder, made: [Call], first_requests: [Size]) -> List
 spec fn are_the_firm_calls(week: Week, calls: [Call]) -> Bool {
   are_for_different_requests(calls)
     and favor.keeps_first_promises(week, calls)
-    and every call in calls { favor.is_firm(week, call) }
+    and every call in calls { carryover.is_firm(week, call) }
 }
 
 // Returns the promised calls that are kept in place of a first call, for crew members who have no
@@ -128,9 +133,9 @@ fn keep_stand_ins(finder: Finder) -> List<Call> {
 
   kept = promises.keep_in_order_of_favor(finder, promises.next_choices(finder))
 
-  prove favor.firm_calls(week, firm) == firm
+  prove carryover.firm_calls(week, firm) == firm
   proof added_calls_are_not_firm(week, firm, firm + kept)
-  proof favor.stand_ins_are_the_same(week, firm, firm + kept)
+  proof carryover.stand_ins_are_the_same(week, firm, firm + kept)
   proof promises_stay_kept(week, firm, firm + kept)
   proof stand_ins_are_kept(week, firm, kept)
   kept
@@ -142,7 +147,7 @@ spec fn are_the_firm_calls_and_stand_ins(week: Week, calls: [Call]) -> Bool {
     and favor.keeps_first_promises(week, calls)
     and favor.keeps_stand_ins(week, calls)
     and every call in calls {
-      favor.is_firm(week, call) or favor.is_stand_in(week, calls, call)
+      carryover.is_firm(week, call) or carryover.is_stand_in(week, calls, call)
     }
 }
 
@@ -165,7 +170,7 @@ fn settle_first_requests(
   claim are_safe(week, result) and are_for_different_requests(result) and are_fair(week, result)
   claim every call in finder.standing { result.has(call) }
   claim every call in result {
-    is_first(week, call.request) or rules.is_made_or_kept(week, call)
+    is_first(week, call.request) or carryover.is_made_or_kept(week, call)
   }
 
   order = turns.in_order(finder, without_calls(first_requests, finder.standing))
@@ -181,7 +186,7 @@ fn settle_first_requests(
 
   spec all = finder.standing + seconds + calls
   proof added_calls_are_not_firm(week, finder.standing, all)
-  proof favor.stand_ins_are_the_same(week, finder.standing, all)
+  proof carryover.stand_ins_are_the_same(week, finder.standing, all)
   proof promises_stay_kept(week, finder.standing, all)
   proof stand_ins_stay_kept(week, finder.standing, all)
   proof second_promises_are_kept(week, finder.standing, seconds, calls)

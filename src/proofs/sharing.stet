@@ -33,11 +33,12 @@ proof fn firm_calls_are_kept(week: Week, made: [Call], kept: [Call]) {
   } by {
     spec favored = favor.favored_over(week, kept, promise.request)
     prove favor.ahead_of_promise(week, made, promise.request) == made
-    prove every call in kept { not is_made(week, call) and favor.is_firm(week, call) }
+    prove every call in kept { not is_made(week, call) and carryover.is_firm(week, call) }
     filter_same(
       kept,
       call => is_made(week, call)
-        or (favor.is_firm(week, call) and favor.is_favored(week, call.request, promise.request)),
+        or (carryover.is_firm(week, call)
+          and favor.is_favored(week, call.request, promise.request)),
       call => favor.is_favored(week, call.request, promise.request),
     )
     prove favor.ahead_of_promise(week, kept, promise.request) == favored
@@ -67,13 +68,13 @@ proof fn stand_ins_are_kept(week: Week, firm: [Call], kept: [Call]) {
 
   require are_the_firm_calls(week, firm),
     are_for_different_requests(kept),
-    favor.have_the_same_stand_ins(week, firm, all)
+    carryover.have_the_same_stand_ins(week, firm, all)
   require every call in kept {
-    favor.is_stand_in(week, firm, call) and not is_booked(firm, call.request)
+    carryover.is_stand_in(week, firm, call) and not is_booked(firm, call.request)
   }
 
   require every promise in week.promised_calls {
-    if favor.is_stand_in(week, firm, promise)
+    if carryover.is_stand_in(week, firm, promise)
         and rules.fits(week, firm, promise)
         and not kept.has(promise) {
       not rules.fits(week, firm + favor.favored_over(week, kept, promise.request), promise)
@@ -83,7 +84,7 @@ proof fn stand_ins_are_kept(week: Week, firm: [Call], kept: [Call]) {
   claim favor.keeps_stand_ins(week, all)
 
   prove every promise in week.promised_calls {
-    if favor.is_stand_in(week, all, promise) and not all.has(promise) {
+    if carryover.is_stand_in(week, all, promise) and not all.has(promise) {
       not rules.fits(week, favor.ahead_of_stand_in(week, all, promise.request), promise)
     }
   } by {
@@ -101,7 +102,7 @@ proof fn stand_ins_are_kept(week: Week, firm: [Call], kept: [Call]) {
 
 proof fn stand_ins_stay_kept(week: Week, few: [Call], many: [Call]) {
   require rules.is_part_of(few, many),
-    favor.have_the_same_stand_ins(week, few, many),
+    carryover.have_the_same_stand_ins(week, few, many),
     favor.keeps_stand_ins(week, few)
   claim favor.keeps_stand_ins(week, many)
 
@@ -125,7 +126,7 @@ proof fn added_calls_are_not_firm(week: Week, standing: [Call], all: [Call]) {
     are_safe(week, all)
   require every call in all { standing.has(call) or rules.is_allowed(week, call) }
   claim every call in all {
-    if not standing.has(call) { not favor.is_firm(week, call) }
+    if not standing.has(call) { not carryover.is_firm(week, call) }
   } by {
     if not standing.has(call) {
       spec ahead = favor.ahead_of_promise(week, standing, call.request)
@@ -143,7 +144,7 @@ proof fn second_promises_are_kept(week: Week, standing: [Call], seconds: [Call],
     are_for_different_requests(standing + seconds)
   require every call in seconds { week.promised_calls.has(call) }
   require every call in calls {
-    is_first(week, call.request) and not favor.is_firm(week, call)
+    is_first(week, call.request) and not carryover.is_firm(week, call)
   }
 
   require if calls.is_empty() {
@@ -157,7 +158,7 @@ proof fn second_promises_are_kept(week: Week, standing: [Call], seconds: [Call],
   claim favor.keeps_second_promises(week, all)
 
   if calls.is_empty() {
-    rules.part_is_no_obstacle(week, standing + seconds, favor.made_or_kept_calls(week, all))
+    rules.part_is_no_obstacle(week, standing + seconds, carryover.made_or_kept_calls(week, all))
   }
 }
 
@@ -165,7 +166,7 @@ proof fn nobody_is_passed_over(week: Week, standing: [Call], seconds: [Call], ca
   spec all = standing + seconds + calls
 
   require are_the_firm_calls_and_stand_ins(week, standing), are_for_different_requests(calls)
-  require favor.have_the_same_stand_ins(week, standing, all)
+  require carryover.have_the_same_stand_ins(week, standing, all)
   require every call in calls {
     is_first(week, call.request) and not is_booked(standing, call.request)
   }
@@ -196,17 +197,17 @@ proof fn nobody_can_gain(week: Week, made_or_kept: [Call], calls: [Call]) {
   spec all = made_or_kept + calls
 
   require are_for_different_requests(all)
-  require every call in made_or_kept { rules.is_made_or_kept(week, call) }
+  require every call in made_or_kept { carryover.is_made_or_kept(week, call) }
   require every call in calls { is_first(week, call.request) }
   require every at, call in calls {
-    favor.is_fallback(week, call)
+    carryover.is_fallback(week, call)
       or favor.has_no_better_place(week, made_or_kept + calls.without(at), call)
   }
 
   claim favor.first_calls_cannot_gain(week, all)
 
   prove every at, call in calls {
-    if not favor.is_fallback(week, call) {
+    if not carryover.is_fallback(week, call) {
       favor.has_no_better_place(week, favor.beside_first(week, all, call), call)
     }
   } by {
@@ -224,7 +225,7 @@ proof fn later_calls_change_nothing(week: Week, few: [Call], many: [Call]) {
   claim are_fair(week, many)
 
   promises_stay_kept(week, few, many)
-  favor.stand_ins_are_the_same(week, few, many)
+  carryover.stand_ins_are_the_same(week, few, many)
   stand_ins_stay_kept(week, few, many)
   second_promises_stay_kept(week, few, many)
   still_nobody_is_passed_over(week, few, many)
@@ -237,14 +238,14 @@ proof fn second_promises_stay_kept(week: Week, few: [Call], many: [Call]) {
 
   rules.part_is_no_obstacle(
     week,
-    favor.made_or_kept_calls(week, few),
-    favor.made_or_kept_calls(week, many),
+    carryover.made_or_kept_calls(week, few),
+    carryover.made_or_kept_calls(week, many),
   )
 }
 
 proof fn still_nobody_is_passed_over(week: Week, few: [Call], many: [Call]) {
   require rules.is_part_of(few, many), favor.passes_over_nobody(week, few)
-  require favor.have_the_same_stand_ins(week, few, many)
+  require carryover.have_the_same_stand_ins(week, few, many)
   claim favor.passes_over_nobody(week, many)
 
   prove every request in 0..week.requests.size {
