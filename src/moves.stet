@@ -1,8 +1,9 @@
-// Books a first request, moving earlier ones out of its way if it has to. Without this, someone who
-// can call at any time could take the only window that another family has.
+// Moves first calls out of the way of something else: another first request, a promised second
+// call, a fallback or a better window. Without this, someone who can call at any time could take
+// the only window that another family has.
 
 import ./calls as rules { Call, are_safe, is_booked }
-import ./favor { cannot_gain, has_no_better_place, is_in_order }
+import ./favor { is_in_order }
 import ./finder { Finder, exact_shortfall }
 import ./lookup { call_for, has_call }
 import ./search { Limit, Need }
@@ -20,7 +21,7 @@ type Attempt {
 
 // Accepts each request in turn, if the ones before it can be arranged to leave it a place. So an
 // accepted call may be moved, but is never lost to a less favored one.
-pub fn arrange(finder: Finder, requests: [Size], edit limit: Limit) -> List<Call> {
+pub fn book_first_requests(finder: Finder, requests: [Size], edit limit: Limit) -> List<Call> {
   spec week = finder.week
   proved require every request in requests { request < week.requests.size }
   proved require is_in_order(week, requests)
@@ -172,62 +173,6 @@ pub spec fn are_no_worse(week: Week, before: [Call], after: [Call]) -> Bool {
       call.request == was.request and exact_shortfall(week, call) <= exact_shortfall(week, was)
     }
   }
-}
-
-// Moves calls into better windows that other moves have left empty, until none can gain.
-pub fn upgrade(finder: Finder, wanted: [Size], edit calls: List<Call>) {
-  spec week = finder.week
-  proved require finder.is_sound(wanted, calls)
-  claim finder.is_sound(wanted, calls) and cannot_gain(week, finder.standing, calls)
-  claim every request: Int { is_booked(calls, request) == is_booked(old calls, request) }
-  claim terminates
-
-  while find_upgrade(finder, calls) is some((at, better)) {
-    decreases total_shortfall(week, calls)
-
-    proof upgrading_is_progress(week, calls, at, better)
-
-    // Taking a call away breaks no rule, and the better one fits among the rest.
-    proof finder.removing_is_safe(calls, at)
-    _ = calls.remove(at)
-    proof finder.adding_is_safe(calls, better)
-    calls.push(better)
-  }
-}
-
-spec fn total_shortfall(week: Week, calls: [Call]) -> Int {
-  claim result >= 0
-
-  calls.sum(call => exact_shortfall(week, call))
-}
-
-proof fn upgrading_is_progress(week: Week, calls: [Call], at: Size, better: Call) {
-  require at < calls.size and exact_shortfall(week, better) < exact_shortfall(week, calls[at])
-  claim total_shortfall(week, calls.without(at) + [better]) < total_shortfall(week, calls)
-}
-
-// Returns the position of a call that has a better place, and that place.
-fn find_upgrade(finder: Finder, calls: [Call]) -> (Size, Call)? {
-  proved require finder.are_safe(calls)
-  claim if result is none { cannot_gain(finder.week, finder.standing, calls) }
-  claim if result is some((at, better)) {
-    at < calls.size
-      and better.request == calls[at].request
-      and finder.fits(calls.without(at), better)
-      and exact_shortfall(finder.week, better) < exact_shortfall(finder.week, calls[at])
-  }
-
-  for at, call in calls {
-    invariant every done in 0..at {
-      has_no_better_place(finder.week, finder.standing + calls.without(done), calls[done])
-    }
-
-    others = calls[..at] + calls[at + 1..]
-    best = finder.best(others, call.request) else panic("it fits where it is")
-    if finder.shortfall(best) < finder.shortfall(call) { return (at, best) }
-  }
-
-  none
 }
 
 spec fn Attempt.is_sound(self, finder: Finder, wanted: [Size]) -> Bool {

@@ -12,10 +12,10 @@ import ./finder { Finder }
 import ./lookup { has_call, with_calls }
 import ./moves
 import ./promises
-import ./search { Limit, Need }
+import ./search { Limit }
 import ./turns
-import ./undo
 import ./week { Week }
+import ./windows
 
 // Upgrades calls and admits requests, until any of `order` that has no call wouldn't fit even if
 // all the less favored ones gave theirs up. `order` has the most favored first. It returns the
@@ -111,13 +111,13 @@ fn choose_windows(
   prove left.is_sound(others, calls)
   prove is_in_order(week, others)
   if not (seconds.is_empty() and taken.is_empty()) {
-    choose_again(left, others, edit calls, edit limit)
+    windows.book_from_scratch(left, others, edit calls, edit limit)
   }
 
-  reclaim(left, others, edit calls, edit limit)
+  windows.gain_by_moving_others(left, others, edit calls, edit limit)
 
   // This only finds a window if one of those searches ran out of steps.
-  moves.upgrade(left, others, edit calls)
+  windows.gain_in_unused_time(left, others, edit calls)
   prove every request: Int { is_booked(calls, request) == is_booked(rest, request) }
   proof fallbacks_join_in(finder, order, later, seconds, taken, calls)
   calls = taken + calls
@@ -129,21 +129,6 @@ fn choose_windows(
   seconds
 }
 
-// Lets calls that were only moved aside choose from what's left. They stay as they are if a search
-// gives up, since that would lose one of them.
-fn choose_again(finder: Finder, served: [Size], edit calls: List<Call>, edit limit: Limit) {
-  spec week = finder.week
-  proved require every request in served {
-    request < week.requests.size and is_booked(calls, request)
-  }
-
-  proved require is_in_order(week, served) and finder.is_sound(served, calls)
-  claim finder.is_sound(served, calls) and every request in served { is_booked(calls, request) }
-
-  chosen = moves.arrange(finder, served, edit limit)
-  if served.all(request => has_call(chosen, request)) { calls = chosen }
-}
-
 // A request only loses its call if a more favored one gains one.
 spec fn only_gives_way(week: Week, before: [Call], after: [Call]) -> Bool {
   every lost in before {
@@ -151,77 +136,6 @@ spec fn only_gives_way(week: Week, before: [Call], after: [Call]) -> Bool {
       is_favored(week, gained.request, lost.request) and not is_booked(before, gained.request)
     }
   }
-}
-
-// Gives each call in turn its birthday or video, if the other calls can be moved to allow it at no
-// loss to the more favored ones.
-fn reclaim(finder: Finder, order: [Size], edit calls: List<Call>, edit limit: Limit) {
-  spec week = finder.week
-  proved require every request in order { request < week.requests.size }
-  proved require finder.is_sound(order, calls)
-  claim finder.is_sound(order, calls)
-  claim every request: Int { is_booked(calls, request) == is_booked(old calls, request) }
-
-  served = with_calls(order, calls)
-  settled = calls
-  for request in served {
-    invariant finder.is_sound(served, calls) and every listed in served { is_booked(calls, listed) }
-
-    moved = improve(finder, served, calls, request, edit limit) else continue
-    calls = undo.put_back(finder, served, calls, moved)
-  }
-
-  // A call may have made way for one that has since moved on.
-  calls = undo.put_back(finder, served, settled, calls)
-}
-
-// Returns `calls` with the best place that `request` can have at no loss to the more favored ones,
-// or none if no better one was found.
-fn improve(
-  finder: Finder,
-  served: [Size],
-  calls: [Call],
-  request: Size,
-  edit limit: Limit,
-) -> List<Call>? {
-  spec week = finder.week
-  proved require every listed in served { listed < week.requests.size and is_booked(calls, listed) }
-  proved require finder.is_sound(served, calls) and served.has(request)
-  claim if result is some(moved) {
-    finder.is_sound(served, moved) and every listed in served { is_booked(moved, listed) }
-  }
-
-  claim if result is some(moved) {
-    moves.are_no_worse(week, favored_over(week, calls, request), moved)
-  }
-
-  at = calls.find_where(call => call.request == request) else panic("it has a call")
-  others = calls[..at] + calls[at + 1..]
-  proof finder.removing_is_safe(calls, at)
-  prove finder.fits(others, calls[at])
-  best_free = finder.best(others, request) else panic("it fits where it is")
-  favored = calls_above(finder, calls, request)
-
-  proof finder.adding_is_safe(others, best_free)
-  proof favor.fewer_calls_are_no_obstacle(week, finder.standing, calls, request)
-  for max_shortfall in 0..finder.shortfall(calls[at]) {
-    // Nobody is moved if a free window is as good.
-    if finder.shortfall(best_free) <= max_shortfall {
-      prove every call in favored { (others + [best_free]).has(call) }
-      return others + [best_free]
-    }
-
-    // The more favored calls only move if it isn't enough for the others to.
-    need = Need { request, max_shortfall }
-    var moved = moves.rearrange(finder, served, calls, need, edit limit, fixed: favored)
-    if moved is none and not favored.is_empty() {
-      moved = moves.rearrange(finder, served, calls, need, edit limit, protected: favored)
-    }
-
-    if moved is not none { return moved }
-  }
-
-  none
 }
 
 // Returns a place for the first of `order` that has no call, but fits beside the more favored
@@ -245,7 +159,9 @@ fn find_passed_over(finder: Finder, order: [Size], calls: [Call]) -> Call? {
 
   for request in order {
     if has_call(calls, request) { continue }
-    if finder.best(calls_above(finder, calls, request), request) is some(place) { return place }
+    if finder.best(turns.calls_above(finder, calls, request), request) is some(place) {
+      return place
+    }
   }
 
   none
@@ -271,15 +187,7 @@ fn admit(finder: Finder, order: [Size], calls: [Call], place: Call) -> List<Call
 
   proof favor.fewer_calls_are_no_obstacle(week, finder.standing, calls, place.request)
   proof finder.adding_is_safe(favored, place)
-  moves.fit_around(finder, order, calls_above(finder, calls, place.request) + [place], calls)
-}
-
-fn calls_above(finder: Finder, calls: [Call], request: Size) -> List<Call> {
-  require request < finder.week.requests.size
-  proved require every call in calls { call.request < finder.week.requests.size }
-  claim result == favored_over(finder.week, calls, request)
-
-  calls.filter(call => turns.outranks(finder, call.request, request))
+  moves.fit_around(finder, order, turns.calls_above(finder, calls, place.request) + [place], calls)
 }
 
 proof fn fallbacks_join_in(

@@ -175,7 +175,7 @@ fn settle_first_requests(
 
   order = turns.in_order(finder, without_calls(first_requests, finder.standing))
   later = without_calls(later_requests, finder.standing)
-  var calls = moves.arrange(finder, order, edit limit)
+  var calls = moves.book_first_requests(finder, order, edit limit)
 
   // A request that was turned down may fit after all, now that calls have moved.
   seconds = redress.settle(finder, order, later, edit calls, edit limit)

@@ -1,7 +1,7 @@
 // Whose turn it is to choose a window.
 
 import ./calls as rules { Call, are_for_different_requests, are_safe, fits_nowhere, is_booked }
-import ./favor { is_ahead, is_favored, is_in_order, is_in_turn }
+import ./favor { favored_over, is_ahead, is_favored, is_in_order, is_in_turn }
 import ./finder { Finder }
 import ./lookup { has_call }
 import ./spans { Time }
@@ -68,11 +68,20 @@ pub fn positions_in_order(finder: Finder, calls: [Call]) -> List<Size> {
 }
 
 // Whether request `a` goes before `b`, if nobody has a call yet.
-pub fn outranks(finder: Finder, a: Size, b: Size) -> Bool {
+fn outranks(finder: Finder, a: Size, b: Size) -> Bool {
   require a < finder.week.requests.size and b < finder.week.requests.size
   claim result == is_favored(finder.week, a, b)
 
   turn(finder, [], a) < turn(finder, [], b)
+}
+
+// Returns the calls whose requests go before `request`, if nobody has a call yet.
+pub fn calls_above(finder: Finder, calls: [Call], request: Size) -> List<Call> {
+  require request < finder.week.requests.size
+  proved require every call in calls { call.request < finder.week.requests.size }
+  claim result == favored_over(finder.week, calls, request)
+
+  calls.filter(call => outranks(finder, call.request, request))
 }
 
 // Removes and returns the request whose turn is next.
