@@ -1,4 +1,5 @@
 // Finds private times for a spacecraft's crew to call their families.
+// To follow the steps of planning, start at `share` in src/sharing.stet.
 
 pub module
 

@@ -1,4 +1,5 @@
-// Decides who gets which window.
+// Decides who gets which window. The steps have the numbers that README.md gives them, in "How
+// calls are chosen", and carryover.stet explains the terms. Step 10 is in backups.stet.
 
 part proofs/sharing
 
@@ -9,13 +10,14 @@ import ./carryover
 import ./fallbacks
 import ./favor
 import ./finder { Finder }
-import ./lookup { has_call, without_calls }
+import ./lookup { has_call, with_calls, without_calls }
 import ./moves
 import ./promises
 import ./redress
 import ./search { Limit }
 import ./turns
 import ./week { Week }
+import ./windows
 
 pub data Shares {
   calls: List<Call>,
@@ -63,146 +65,110 @@ pub fn share(finder: Finder, max_steps: Size = search.max_steps) -> Shares {
   made = promises.made_calls(finder.week)
   (first_requests, later_requests) = split_requests(finder, made)
   var limit = Limit { steps: max_steps }
+
+  // Steps 1 and 2.
   firm = keep_firm_calls(finder, made, first_requests)
   stand_ins = keep_stand_ins(finder.around(firm))
-  standing = firm + stand_ins
-  settled =
-    settle_first_requests(finder.around(standing), first_requests, later_requests, edit limit)
+  left = finder.around(firm + stand_ins)
 
+  // Step 3.
+  order = turns.in_order(left, without_calls(first_requests, left.standing))
+  var first_calls = moves.book_first_requests(left, order, edit limit)
+
+  // Steps 4 to 7.
+  later = without_calls(later_requests, left.standing)
+  second_calls = settle_first_calls(left, order, later, edit first_calls, edit limit)
+  proof settling_is_fair(left, order, later, first_calls, second_calls)
+  settled = left.standing + second_calls + first_calls
   prove every call: Call {
     if is_made(week, call) { settled.has(call) }
   }
 
   var calls = move_to_front(settled, first_requests + stand_ins.map(call => call.request))
   proof rules.part_is_no_obstacle(week, calls, settled)
+
+  // Step 8.
   fallbacks.book_in_turn(finder, later_requests, edit calls)
-
   spec carried = calls
-  prove every call in carried {
-    if is_first(week, call.request) {
-      settled.has(call)
-    } else {
-      carryover.is_carried_over(week, call)
-    }
-  }
 
+  // Step 9.
   turns.book_in_turn(finder, later_requests, edit calls)
-
-  proof later_calls_change_nothing(week, settled, calls)
-  proof unmet_requests_fit_nowhere(week, calls)
-  prove every i in carried.size..calls.size {
-    favor.is_fair_second(week, calls[..i], calls[i])
-  } by {
-    later_calls_change_nothing(week, settled, calls[..i])
-    unmet_requests_fit_nowhere(week, calls[..i])
-  }
+  proof later_turns_are_fair(week, later_requests, settled, carried, calls)
 
   Shares { calls, gave_up: first_requests.filter(request => limit.reached_by.has(request)) }
 }
 
-// Returns the made calls, and the first requests' promises that are kept beside them.
-fn keep_firm_calls(finder: Finder, made: [Call], first_requests: [Size]) -> List<Call> {
-  spec week = finder.week
-  proved require finder.standing.is_empty() and rules.has_sound_promises(week)
-  proved require are_for_different_requests(made)
-    and every call: Call { made.has(call) == is_made(week, call) }
-  proved require every request: Size { first_requests.has(request) == is_first(week, request) }
-  claim are_safe(week, result) and are_the_firm_calls(week, result)
-  claim every call in made { result.has(call) }
-
-  prove every call in made { is_made(week, call) }
-  kept = promises.keep_in_order_of_favor(finder.around(made), first_requests)
-  proof firm_calls_are_kept(week, made, kept)
-  made + kept
-}
-
-// The calls are all firm, and no other promise for a first request could be kept.
-spec fn are_the_firm_calls(week: Week, calls: [Call]) -> Bool {
-  are_for_different_requests(calls)
-    and favor.keeps_first_promises(week, calls)
-    and every call in calls { carryover.is_firm(week, call) }
-}
-
-// Returns the promised calls that are kept in place of a first call, for crew members who have no
-// standing call and no room for an earlier request.
-fn keep_stand_ins(finder: Finder) -> List<Call> {
-  spec week = finder.week
-  spec firm = finder.standing
-  proved require rules.has_sound_promises(week) and are_the_firm_calls(week, firm)
-  claim are_safe(week, firm + result) and are_the_firm_calls_and_stand_ins(week, firm + result)
-
-  kept = promises.keep_in_order_of_favor(finder, promises.next_choices(finder))
-
-  prove carryover.firm_calls(week, firm) == firm
-  proof added_calls_are_not_firm(week, firm, firm + kept)
-  proof carryover.stand_ins_are_the_same(week, firm, firm + kept)
-  proof promises_stay_kept(week, firm, firm + kept)
-  proof stand_ins_are_kept(week, firm, kept)
-  kept
-}
-
-// The calls are firm or are stand-ins, and no other of those could be kept.
-spec fn are_the_firm_calls_and_stand_ins(week: Week, calls: [Call]) -> Bool {
-  are_for_different_requests(calls)
-    and favor.keeps_first_promises(week, calls)
-    and favor.keeps_stand_ins(week, calls)
-    and every call in calls {
-      carryover.is_firm(week, call) or carryover.is_stand_in(week, calls, call)
-    }
-}
-
-// Returns the standing calls, the promised second calls that are kept, and calls for as many of the
-// other first requests as fit.
-fn settle_first_requests(
+// Settles where `calls` go, which are for the first requests in `order`, with the most favored
+// first. It returns the promised calls for `later` that are kept beside them.
+fn settle_first_calls(
   finder: Finder,
-  first_requests: [Size],
-  later_requests: [Size],
+  order: [Size],
+  later: [Size],
+  edit calls: List<Call>,
   edit limit: Limit,
 ) -> List<Call> {
   spec week = finder.week
+  proved require every request in order { request < week.requests.size }
+  proved require favor.is_in_order(week, order) and finder.is_sound(order, calls)
+  proved require every request in later { request < week.requests.size }
   proved require rules.has_sound_promises(week)
-    and are_the_firm_calls_and_stand_ins(week, finder.standing)
-  proved require every request: Size { first_requests.has(request) == is_first(week, request) }
-  proved require every request: Size {
-    later_requests.has(request) == (request < week.requests.size and not is_first(week, request))
+  claim are_placed(finder, order, later, calls, result)
+  claim if calls.is_empty() { promises.keeps_all_that_fit(finder, later, result) }
+  claim redress.only_gives_way(week, old calls, calls)
+  claim terminates
+  claim every request in order {
+    is_booked(calls, request)
+      or fits_nowhere(week, finder.standing + favor.favored_over(week, calls, request), request)
   }
 
-  claim are_safe(week, result) and are_for_different_requests(result) and are_fair(week, result)
-  claim every call in finder.standing { result.has(call) }
-  claim every call in result {
-    is_first(week, call.request) or carryover.is_made_or_kept(week, call)
+  loop {
+    // Each pass admits a request, and only less favored ones give way to it.
+    invariant finder.is_sound(order, calls) and redress.only_gives_way(week, old calls, calls)
+    decreases redress.unserved(order, calls)
+
+    spec before = calls
+
+    // Step 4.
+    served = with_calls(order, calls)
+    second_calls = promises.keep_second_calls(finder, later, served, edit calls, edit limit)
+    prove finder.is_sound_beside(second_calls, order, calls)
+    prove every request: Int { is_booked(calls, request) == is_booked(before, request) }
+
+    // Step 5.
+    taken =
+      fallbacks.take_for_first_calls(finder.around(second_calls), order, edit calls, edit limit)
+
+    // Step 6. Its last part only finds a window if a search ran out of steps.
+    left = finder.around(second_calls + taken)
+    choosing = with_calls(order, calls)
+    spec rest = calls
+    prove left.standing == finder.standing + second_calls + taken
+    prove left.is_sound(choosing, calls)
+    prove favor.is_in_order(week, choosing)
+    if not (second_calls.is_empty() and taken.is_empty()) {
+      windows.book_from_scratch(left, choosing, edit calls, edit limit)
+    }
+
+    windows.gain_by_moving_others(left, choosing, edit calls, edit limit)
+    windows.gain_in_unused_time(left, choosing, edit calls)
+    prove every request: Int { is_booked(calls, request) == is_booked(rest, request) }
+    proof fallbacks_join_in(finder, order, later, second_calls, taken, calls)
+    calls = taken + calls
+
+    // Steps 4 to 6 cost no request its call.
+    prove every request: Int { is_booked(calls, request) == is_booked(before, request) }
+    proof redress.moving_costs_no_call(week, old calls, before, calls)
+    prove if calls.is_empty() { served.is_empty() } by {
+      if not served.is_empty() { prove is_booked(calls, served[0]) }
+    }
+
+    // Step 7.
+    place = redress.find_passed_over(finder, order, calls) else return second_calls
+    admitted = redress.admit(finder, order, calls, place)
+    proof redress.giving_way_adds_up(week, old calls, calls, admitted, place.request)
+    proof redress.admitting_is_progress(week, order, before, admitted, place.request)
+    calls = admitted
   }
-
-  order = turns.in_order(finder, without_calls(first_requests, finder.standing))
-  later = without_calls(later_requests, finder.standing)
-  var calls = moves.book_first_requests(finder, order, edit limit)
-
-  // A request that was turned down may fit after all, now that calls have moved.
-  seconds = redress.settle(finder, order, later, edit calls, edit limit)
-
-  prove every call in calls {
-    is_first(week, call.request) and not is_booked(finder.standing, call.request)
-  }
-
-  spec all = finder.standing + seconds + calls
-  proof added_calls_are_not_firm(week, finder.standing, all)
-  proof carryover.stand_ins_are_the_same(week, finder.standing, all)
-  proof promises_stay_kept(week, finder.standing, all)
-  proof stand_ins_stay_kept(week, finder.standing, all)
-  proof second_promises_are_kept(week, finder.standing, seconds, calls)
-  proof nobody_is_passed_over(week, finder.standing, seconds, calls)
-  proof nobody_can_gain(week, finder.standing + seconds, calls)
-  finder.standing + seconds + calls
-}
-
-// Returns the calls for `requests`, and then the rest.
-fn move_to_front(calls: [Call], requests: [Size]) -> List<Call> {
-  proved require are_for_different_requests(calls)
-  claim rules.is_part_of(result, calls) and every call in calls { result.has(call) }
-
-  front = calls.filter(call => requests.has(call.request))
-  back = calls.filter(call => not requests.has(call.request))
-  front + back
 }
 
 // Returns each crew member's first request, and then all the others.
@@ -234,11 +200,46 @@ fn split_requests(finder: Finder, made: [Call]) -> (List<Size>, List<Size>) {
   (first, later)
 }
 
-// The calls give each first request what it's due.
-spec fn are_fair(week: Week, calls: [Call]) -> Bool {
-  favor.keeps_first_promises(week, calls)
-    and favor.keeps_stand_ins(week, calls)
-    and favor.keeps_second_promises(week, calls)
-    and favor.passes_over_nobody(week, calls)
-    and favor.first_calls_cannot_gain(week, calls)
+// Returns the made calls, and the first requests' promises that are kept beside them.
+fn keep_firm_calls(finder: Finder, made: [Call], first_requests: [Size]) -> List<Call> {
+  spec week = finder.week
+  proved require finder.standing.is_empty() and rules.has_sound_promises(week)
+  proved require are_for_different_requests(made)
+    and every call: Call { made.has(call) == is_made(week, call) }
+  proved require every request: Size { first_requests.has(request) == is_first(week, request) }
+  claim are_safe(week, result) and are_the_firm_calls(week, result)
+  claim every call in made { result.has(call) }
+
+  prove every call in made { is_made(week, call) }
+  kept = promises.keep_in_order_of_favor(finder.around(made), first_requests)
+  proof firm_calls_are_kept(week, made, kept)
+  made + kept
+}
+
+// Returns the promised calls that are kept in place of a first call, for crew members who have no
+// standing call and no room for an earlier request.
+fn keep_stand_ins(finder: Finder) -> List<Call> {
+  spec week = finder.week
+  spec firm = finder.standing
+  proved require rules.has_sound_promises(week) and are_the_firm_calls(week, firm)
+  claim are_safe(week, firm + result) and are_the_firm_calls_and_stand_ins(week, firm + result)
+
+  kept = promises.keep_in_order_of_favor(finder, promises.next_choices(finder))
+
+  prove carryover.firm_calls(week, firm) == firm
+  proof added_calls_are_not_firm(week, firm, firm + kept)
+  proof carryover.stand_ins_are_the_same(week, firm, firm + kept)
+  proof promises_stay_kept(week, firm, firm + kept)
+  proof stand_ins_are_kept(week, firm, kept)
+  kept
+}
+
+// Returns the calls for `requests`, and then the rest.
+fn move_to_front(calls: [Call], requests: [Size]) -> List<Call> {
+  proved require are_for_different_requests(calls)
+  claim rules.is_part_of(result, calls) and every call in calls { result.has(call) }
+
+  front = calls.filter(call => requests.has(call.request))
+  back = calls.filter(call => not requests.has(call.request))
+  front + back
 }

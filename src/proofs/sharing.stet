@@ -1,7 +1,55 @@
-// Each step of sharing is proved of the calls that it's given. These lemmas show that what it
-// settled still holds once the calls have been joined, reordered and added to.
+// Each step of sharing is proved of the calls that it's given. This file says what the steps
+// settle, and shows that it still holds once the calls have been joined, reordered and added to.
 
 part of sharing
+
+// The calls are all firm, and no other promise for a first request could be kept.
+spec fn are_the_firm_calls(week: Week, calls: [Call]) -> Bool {
+  are_for_different_requests(calls)
+    and favor.keeps_first_promises(week, calls)
+    and every call in calls { carryover.is_firm(week, call) }
+}
+
+// The calls are firm or are stand-ins, and no other of those could be kept.
+spec fn are_the_firm_calls_and_stand_ins(week: Week, calls: [Call]) -> Bool {
+  are_for_different_requests(calls)
+    and favor.keeps_first_promises(week, calls)
+    and favor.keeps_stand_ins(week, calls)
+    and every call in calls {
+      carryover.is_firm(week, call) or carryover.is_stand_in(week, calls, call)
+    }
+}
+
+// The calls are sound beside `second_calls`, which are promised calls for `later`, and none but a
+// fallback could gain by moving.
+spec fn are_placed(
+  finder: Finder,
+  order: [Size],
+  later: [Size],
+  calls: [Call],
+  second_calls: [Call],
+) -> Bool {
+  finder.is_sound(later, second_calls)
+    and (every call in second_calls { finder.week.promised_calls.has(call) })
+    and finder.is_sound_beside(second_calls, order, calls)
+    and every at, call in calls {
+      carryover.is_fallback(finder.week, call)
+        or favor.has_no_better_place(
+          finder.week,
+          finder.standing + second_calls + calls.without(at),
+          call,
+        )
+    }
+}
+
+// The calls give each first request what it's due.
+spec fn are_fair(week: Week, calls: [Call]) -> Bool {
+  favor.keeps_first_promises(week, calls)
+    and favor.keeps_stand_ins(week, calls)
+    and favor.keeps_second_promises(week, calls)
+    and favor.passes_over_nobody(week, calls)
+    and favor.first_calls_cannot_gain(week, calls)
+}
 
 proof fn joining_keeps_requests_apart(a: [Call], b: [Call]) {
   require are_for_different_requests(a), are_for_different_requests(b)
@@ -137,12 +185,96 @@ proof fn added_calls_are_not_firm(week: Week, standing: [Call], all: [Call]) {
   }
 }
 
-proof fn second_promises_are_kept(week: Week, standing: [Call], seconds: [Call], calls: [Call]) {
-  spec all = standing + seconds + calls
+proof fn fallbacks_join_in(
+  finder: Finder,
+  order: [Size],
+  later: [Size],
+  second_calls: [Call],
+  taken: [Call],
+  rest: [Call],
+) {
+  spec week = finder.week
+
+  require finder.is_sound(later, second_calls),
+    every call in second_calls { week.promised_calls.has(call) }
+  require are_safe(week, finder.standing + second_calls + taken + rest)
+  require are_for_different_requests(taken), are_for_different_requests(rest)
+  require every call in taken {
+    order.has(call.request)
+      and rules.is_allowed(week, call)
+      and carryover.is_fallback(week, call)
+      and not is_booked(rest, call.request)
+  }
+
+  require every call in rest { order.has(call.request) and rules.is_allowed(week, call) }
+  require favor.cannot_gain(week, finder.standing + second_calls + taken, rest)
+
+  claim finder.is_sound(order, taken + rest)
+  claim are_placed(finder, order, later, taken + rest, second_calls)
+
+  rules.leaving_out_is_safe(week, finder.standing, second_calls, taken + rest)
+}
+
+// Once steps 1 to 7 are done, each first request has what it's due.
+proof fn settling_is_fair(
+  finder: Finder,
+  order: [Size],
+  later: [Size],
+  calls: [Call],
+  second_calls: [Call],
+) {
+  spec week = finder.week
+  spec standing = finder.standing
+  spec all = standing + second_calls + calls
+
+  require rules.has_sound_promises(week), are_the_firm_calls_and_stand_ins(week, standing)
+  require every request: Size {
+    order.has(request) == (is_first(week, request) and not is_booked(standing, request))
+  }
+
+  require every request: Size {
+    later.has(request)
+      == (request < week.requests.size
+        and not is_first(week, request)
+        and not is_booked(standing, request))
+  }
+
+  require are_placed(finder, order, later, calls, second_calls)
+  require if calls.is_empty() { promises.keeps_all_that_fit(finder, later, second_calls) }
+  require every request in order {
+    is_booked(calls, request)
+      or fits_nowhere(week, standing + favor.favored_over(week, calls, request), request)
+  }
+
+  claim are_safe(week, all) and are_for_different_requests(all) and are_fair(week, all)
+  claim every call in all {
+    is_first(week, call.request) or carryover.is_made_or_kept(week, call)
+  }
+
+  prove every call in calls {
+    is_first(week, call.request) and not is_booked(standing, call.request)
+  }
+
+  added_calls_are_not_firm(week, standing, all)
+  carryover.stand_ins_are_the_same(week, standing, all)
+  promises_stay_kept(week, standing, all)
+  stand_ins_stay_kept(week, standing, all)
+  second_promises_are_kept(week, standing, second_calls, calls)
+  nobody_is_passed_over(week, standing, second_calls, calls)
+  nobody_can_gain(week, standing + second_calls, calls)
+}
+
+proof fn second_promises_are_kept(
+  week: Week,
+  standing: [Call],
+  second_calls: [Call],
+  calls: [Call],
+) {
+  spec all = standing + second_calls + calls
 
   require are_the_firm_calls_and_stand_ins(week, standing),
-    are_for_different_requests(standing + seconds)
-  require every call in seconds { week.promised_calls.has(call) }
+    are_for_different_requests(standing + second_calls)
+  require every call in second_calls { week.promised_calls.has(call) }
   require every call in calls {
     is_first(week, call.request) and not carryover.is_firm(week, call)
   }
@@ -151,19 +283,23 @@ proof fn second_promises_are_kept(week: Week, standing: [Call], seconds: [Call],
     every promise in week.promised_calls {
       is_first(week, promise.request)
         or all.has(promise)
-        or not rules.fits(week, standing + seconds, promise)
+        or not rules.fits(week, standing + second_calls, promise)
     }
   }
 
   claim favor.keeps_second_promises(week, all)
 
   if calls.is_empty() {
-    rules.part_is_no_obstacle(week, standing + seconds, carryover.made_or_kept_calls(week, all))
+    rules.part_is_no_obstacle(
+      week,
+      standing + second_calls,
+      carryover.made_or_kept_calls(week, all),
+    )
   }
 }
 
-proof fn nobody_is_passed_over(week: Week, standing: [Call], seconds: [Call], calls: [Call]) {
-  spec all = standing + seconds + calls
+proof fn nobody_is_passed_over(week: Week, standing: [Call], second_calls: [Call], calls: [Call]) {
+  spec all = standing + second_calls + calls
 
   require are_the_firm_calls_and_stand_ins(week, standing), are_for_different_requests(calls)
   require carryover.have_the_same_stand_ins(week, standing, all)
@@ -213,6 +349,60 @@ proof fn nobody_can_gain(week: Week, made_or_kept: [Call], calls: [Call]) {
   } by {
     spec others = all.without(made_or_kept.size + at)
     rules.part_is_no_obstacle(week, others, favor.beside_first(week, all, call))
+  }
+}
+
+// Steps 8 and 9 add to `settled`, to give `carried` and then `calls`.
+proof fn later_turns_are_fair(
+  week: Week,
+  later: [Size],
+  settled: [Call],
+  carried: [Call],
+  calls: [Call],
+) {
+  require every request: Size {
+    later.has(request) == (request < week.requests.size and not is_first(week, request))
+  }
+
+  require are_fair(week, settled), rules.is_part_of(settled, carried)
+  require every call: Call {
+    if is_made(week, call) { settled.has(call) }
+  }
+
+  require every call in carried {
+    if is_first(week, call.request) {
+      settled.has(call)
+    } else {
+      carryover.is_carried_over(week, call)
+    }
+  }
+
+  require carried.is_prefix_of(calls), are_for_different_requests(calls)
+  require every i in carried.size..calls.size {
+    later.has(calls[i].request) and favor.is_in_turn(week, later, calls[..i], calls[i])
+  }
+
+  claim are_fair(week, calls)
+  claim every request in 0..week.requests.size {
+    if is_first(week, request) and not is_booked(calls, request) {
+      fits_nowhere(week, favor.made_first_or_stand_ins(week, calls), request)
+        and fits_nowhere(week, calls, request)
+    }
+  }
+
+  claim every i, call in calls {
+    if not is_first(week, call.request) and not carryover.is_carried_over(week, call) {
+      favor.is_fair_second(week, calls[..i], call)
+    }
+  }
+
+  later_calls_change_nothing(week, settled, calls)
+  unmet_requests_fit_nowhere(week, calls)
+  prove every i in carried.size..calls.size {
+    favor.is_fair_second(week, calls[..i], calls[i])
+  } by {
+    later_calls_change_nothing(week, settled, calls[..i])
+    unmet_requests_fit_nowhere(week, calls[..i])
   }
 }
 
