@@ -1,10 +1,10 @@
 # homecall
 
-A library for C that finds private times for a spacecraft's crew to call their families. You pass in the crew's timelines, relay coverage, spare bandwidth, the private rooms, and each family's hours and clock offsets. It returns calls, a backup time and a hard stop for each, a reason for each request that didn't fit, and a list of any that its search gave up on. In midweek you can pass an earlier plan back in, and it keeps what it can of that and lists the changes. It keeps no state and does no input or output, so the master schedule stays yours.
+homecall is a library for C that finds private times for a spacecraft's crew to call their families. You pass in the crew's timelines, relay coverage, spare bandwidth, the private rooms and each family's hours. It returns calls, a backup time and a hard stop for each, and a reason for each request that didn't fit. When the week changes, you pass the plan back in, and it keeps what it can and lists the changes. It keeps no state and does no input or output, so the master schedule stays yours.
 
-## Using it
+## Planning a week
 
-Save this as example.c:
+This program plans one call, and then plans again after an outage. Save it as example.c in this folder, and run the commands below it.
 
 ```c
 #include <stdio.h>
@@ -13,19 +13,17 @@ Save this as example.c:
 #define LIST(array) {.data = (array), .size = sizeof(array) / sizeof *(array)}
 enum { HOUR = 3600 };
 
-static bool print_plan(const homecall_Week *week) {
-  homecall_Heap heap = {0};  // Each plan gets a new heap, since a freed one can't be used again.
-  homecall_Plan plan;
-  homecall_TryStatus status = homecall_try_plan(&heap, week, &plan);
-  if (status == homecall_RETURNED) {
-    for (size_t i = 0; i < plan.calls.size; i++) {
-      printf("A call at %d:00 UTC\n", (int)(plan.calls.data[i].span.start / HOUR % 24));
-    }
-  } else {
+static bool plan_and_print(homecall_Heap *heap, const homecall_Week *week, homecall_Plan *plan) {
+  homecall_TryStatus status = homecall_try_plan(heap, week, plan);
+  if (status != homecall_RETURNED) {
     fprintf(stderr, "%s\n", status == homecall_HEAP_LOST ? "the heap was lost" : homecall_stopped());
+    return false;
   }
-  homecall_free_heap(&heap);  // This frees the plan.
-  return status == homecall_RETURNED;
+  for (size_t i = 0; i < plan->calls.size; i++) {
+    printf("A call at %d:00 UTC\n", (int)(plan->calls.data[i].span.start / HOUR % 24));
+  }
+  for (size_t i = 0; i < plan->changes.size; i++) printf("Request %d has changed\n", (int)plan->changes.data[i]);
+  return true;
 }
 
 int main(void) {
@@ -44,12 +42,22 @@ int main(void) {
     .bandwidth = LIST(bandwidth), .video_kbps = 1500, .voice_kbps = 64, .spacing = HOUR,
   };
 
-  if (!print_plan(&week)) return 1;
+  homecall_Heap first_heap = {0}, second_heap = {0};  // Each plan has its own.
+  homecall_Plan first, second;
+  bool is_planned = plan_and_print(&first_heap, &week, &first);
+  if (is_planned) {
+    // At noon we learn that the link will be down for an hour, so we plan again.
+    homecall_Span outages[] = {{day + 18 * HOUR, day + 19 * HOUR}};
+    week.outages = (homecall_SpanList)LIST(outages);
+    week.now = day + 12 * HOUR;
+    week.promised_calls = (homecall_CallList){.data = first.calls.data, .size = first.calls.size};
+    week.promised_backups = (homecall_CallList){.data = first.backups.data, .size = first.backups.size};
+    is_planned = plan_and_print(&second_heap, &week, &second);
+  }
 
-  // The link will be down for an hour, so plan again.
-  homecall_Span outages[] = {{day + 18 * HOUR, day + 19 * HOUR}};
-  week.outages = (homecall_SpanList)LIST(outages);
-  if (!print_plan(&week)) return 1;
+  homecall_free_heap(&first_heap);  // These free the plans too.
+  homecall_free_heap(&second_heap);
+  return is_planned ? 0 : 1;
 }
 ```
 ```sh
@@ -60,174 +68,125 @@ out/example
 ```text
 A call at 18:00 UTC
 A call at 19:00 UTC
+Request 0 has changed
 ```
 
-hosts/c/planner.c is a fuller caller, which builds the same way and plans again in midweek, and hosts/c/planner.expected is what it prints. out/homecall.h describes every field.
+out/homecall.h describes every field. hosts/c/planner.c is a fuller caller that builds the same way, and hosts/c/planner.expected is what it prints. If you only need to join relay passes and take out the outages, call `homecall_usable_coverage`.
 
-- Times are whole seconds since 1970. A span includes its start and not its end. Only a family's `available` is in local time.
-- Leave `capacity` 0 in your own lists. The library only reads them.
-- Bad input, such as a span that ends before it starts, is refused with the rule that it broke. For a bad enum or bool, the reason is just "Where at the boundary". Use the `homecall_try_` forms, since the plain ones abort the process instead.
-- **A heap can't be used again once you've freed it, or once a call with it has stopped.** Each later call gives `homecall_HEAP_LOST`, and plans nothing, until you set the heap to `(homecall_Heap){0}`. To keep one heap for many plans, free each with `homecall_try_drop_Plan` instead.
-- A call that stops, as it does for bad input, frees everything in its heap, including earlier plans. So give a plan that you have to keep a heap of its own.
-- `homecall_stopped()` says why this thread's last stopped call did. After `homecall_HEAP_LOST`, it's NULL or an older call's reason, so look at the status first.
-- `homecall_usable_coverage` joins relay passes and takes out the outages, if that's all you need.
+Times are whole seconds since 1970, and a span includes its start but not its end. Only a family's `available` is in local time. Leave `capacity` 0 in your own lists, which the library only reads.
 
-## How calls are chosen
+Use the `homecall_try_` forms. They refuse bad input, such as a span that ends before it starts, where the plain forms abort the process. `homecall_stopped()` then names the rule that was broken, though for a bad enum or bool it only says "Where at the boundary". A list's pointer and size aren't checked, so a wrong one can crash either form.
 
-With no promises, a plan is made like this.
+### Warning: a heap can be lost
 
-1. Each crew member's first request is settled before any other. That's the earliest of theirs in the list that would fit in an empty plan, with no other call or backup. Birthdays go first, then people whose last call was lost, and then the longest wait. A birthday only counts if the call could start on it in an empty plan.
-2. A request takes its best window: on the birthday if there is one, then video before voice, and then the earliest.
-3. If a first request finds no window, earlier calls are moved to make room, but never dropped for it. If those moves open a window for a more favored request that was turned down, it gets that window, even if a less favored one then loses its call.
-4. In order of favor, a first call that's off its birthday or on voice gets a better window, if the other first calls can be moved to allow it and no more favored one loses its own birthday or video. A more favored call only moves if moving the less favored ones isn't enough, and that can cost it its backup. Calls that aren't in the way stay put.
-5. Later requests get what's left, starting with whoever has the fewest calls. No call moves for one, or for a backup.
-6. Each call gets a later backup time if one is left. Backups hold their rooms and bandwidth, so all of them can be used.
+- **A heap can't be used again once you've freed it, or once a call with it has stopped.** Each later call gives `homecall_HEAP_LOST` until you set the heap to `(homecall_Heap){0}`. To keep one heap for many plans, free each with `homecall_try_drop_Plan` instead.
+- A call that stops, as it does for bad input, frees everything in its heap. So give a plan that you have to keep a heap of its own.
+- After `homecall_HEAP_LOST`, `homecall_stopped()` is NULL or the reason for this thread's last stopped call, so look at the status first.
 
 ## Planning again
 
 Keep the requests in their positions, and set these fields of the week. Left as zero, they have no effect.
 
-- `now` is the present time. Nothing new starts before it, and earlier time counts as not shared.
-- `promised_calls` and `promised_backups` are the last plan's `calls` and `backups`.
-- `lost` has the positions of the requests whose promised calls began and were lost. Those calls hold nothing, and their crew members have the favor for a lost call. Clear it once the new plan becomes the promises, and set `last_call_was_lost` if the favor should last.
+- `now` is the present time. Earlier time counts as not shared.
+- `promised_calls` and `promised_backups` are the last plan's `calls` and `backups`, which are now its *promises*.
+- `lost` has the positions of the requests whose promised calls began and were lost. Those calls hold nothing, and their crew members are favored. Clear it once the new plan becomes the promises, and set `last_call_was_lost` if the favor should last.
 
-**Leave the promised calls and backups out of the bookings, the timelines and the bandwidth figures,** even once they're in your master schedule. The library counts what they hold, and can't tell their entries from anyone else's. Otherwise:
+The plan's `changes` says whom to tell. It lists the requests whose promised call or backup wasn't kept, in order and each once. A backup that's freed because its call has ended doesn't count, and nor does a call or backup that's new.
 
-- A promise clashes with its own booking, or with its own time if that's no longer marked as free. It's moved, or else canceled, which for a call is a miss such as `no_room` or `no_shared_time`. Its request is listed in `changes`.
-- Its bandwidth counts twice, so it or another call may be dropped to voice, moved or canceled.
+Promises are refused if they name a request or room that isn't listed, name other people than their request does, give a request two calls or two backups, or have a backup without a call. So is a lost call that wasn't promised, or didn't begin before now. The reason is the name of a check in src/refusals.stet.
 
-A promised call that began before now, and wasn't lost, is *made*. It's returned unchanged, whatever the week now says. It holds its room, people and bandwidth until it ends, and then has no backup. It counts for spacing and turns, and its request counts as fitting an empty plan.
+### Warning: keep the promises out of the master schedule that you pass in
 
-If a lost call's promised backup began before now and hasn't ended, it's taken as in use, and is that request's made call. The request is listed in `changes`, and keeps the favor for a lost call. **The input can't show whether a backup was taken up,** so:
+**Leave the promised calls and backups out of the bookings, the timelines and the bandwidth figures.** The library counts what they hold, and can't tell their entries from anyone else's. Otherwise a promise clashes with its own entry, and is moved or canceled. Its bandwidth also counts twice, so it or another call may be dropped to voice, moved or canceled.
+
+### Warning: say whether a backup was used
+
+If a lost call's promised backup began before now and hasn't ended, it's taken as in use. It becomes that request's call, and the request is listed in `changes` and keeps its favor. **The input can't show whether a backup was taken up,** so you have to say:
 
 - If it wasn't, leave it out of `promised_backups`. Otherwise it counts as their call while it lasts, and they aren't given another.
 - If it was used and has ended, pass it as the promised call in place of the lost one, and leave the request out of `lost`. Otherwise the call is planned again.
 
-To *keep* a promise is to keep its time, room and mode, even if a better window has opened. A *fallback* is the promised start in any mode and room (video first, then its own room), or else the promised backup exactly. The rest of the plan follows in this order:
+## How calls are chosen
 
-- Promised first calls that still fit are kept, in order of favor.
-- For each crew member who then has no made or kept call, the earliest-listed of their requests that has any room beside those calls is found. Then, in order of favor, each such request's promised call is kept, if it has one that still fits. This *stand-in* counts as a kept first call from here on, and not as a second call.
-- Who else gets a first call is settled as above, around the made and kept calls.
-- Promised second calls that still fit are kept in turn, if all those first calls can still be arranged. So they give way for a call, but never for a birthday or video.
-- In order of favor, each of those first calls takes a fallback, if the others can still be arranged. The others then get their best windows in what's left.
-- Later requests without calls take fallbacks in turn, and then the rest are served as above.
-- Promised backups that still fit after their calls are kept in turn, and then others are given.
+- A crew member's *first request* is the earliest of theirs in the list that would fit in an empty plan, or whose call is made. Its call is a *first call*, and a call for a later request is a *second call*.
+- *Favor* goes to a request that could start on a birthday in an empty plan, then to someone whose last call was lost, then to the longest wait, and then to the request that's listed first. When requests go *in turn*, whoever has the fewest calls goes first, and then the most favored.
+- A window is *better* if it's on a birthday, or failing that, on video. The *best* is the earliest of those that can't be bettered, and a tie goes to the room that's listed first.
+- A call is *made* if it was promised, began before now and wasn't lost, or if it's a backup in use. It's returned unchanged, and holds its room, people and bandwidth until it ends. It counts for spacing and turns.
+- To *keep* a promise is to keep its time, room and mode, even if a better window has opened. A *fallback* is the promised start in any mode and room, or else the promised backup exactly. A call that's made, kept or a fallback is *carried over*.
 
-**This can still leave someone who had a promise with no call.** If an earlier request of theirs has room when stand-ins are found, their promise is a second call. That room may then go to someone else, and the promise may give way too.
+A plan is made in these steps, which `share` in src/sharing.stet follows. With no promises, only steps 3, 6, 7, 9 and 10 do anything.
 
-The plan's `changes` says whom to tell. It lists the requests whose promised call or backup wasn't kept, by position and each once. A backup that's freed because its made call has ended doesn't count, and nor does a call or backup that's new.
+1. Promised first calls that still fit beside the made calls are kept, in order of favor.
+2. For everyone who then has no call, the earliest of their requests that has any room is found. Once all are found, their promised calls are kept in order of favor, if they still fit. Such a *stand-in* counts as a kept first call, and not as a second call.
+3. The other first requests take their best windows, in order of favor. If one finds none, the calls from this step are moved to make room, but are never dropped for it.
+4. Promised second calls that still fit are kept in turn, if the calls from step 3 can all be arranged around them. So they give way for a call, but never for a birthday or video.
+5. In order of favor, each call from step 3 takes a fallback, if the others can still be arranged.
+6. The rest take their best windows in what's left. Then, in order of favor, each gets a better one if the others can be moved to allow it, and no more favored one loses its birthday or video. A more favored call only moves if moving the less favored ones isn't enough, which can cost it its backup. Calls that aren't in the way stay put.
+7. If the moves in steps 3 to 6 have opened a window for a first request that was turned down, it gets a call, even if a less favored one loses its own. Planning then goes back to step 4.
+8. Later requests that have no call take fallbacks in turn. From here on, no call moves.
+9. The remaining later requests take their best windows in turn.
+10. Each call that hasn't ended gets a later time as its backup, if one is left. Promised backups that still fit are kept first, and then the others take their best windows. Both go in turn, by who has the fewest backups. Backups hold their rooms and bandwidth, so all of them can be used.
 
-Promises that make no sense are refused, and `homecall_stopped()` names the check that failed:
+### Running over
 
-| Check | It refuses |
-|-|-|
-| `name_listed_requests`, `name_listed_rooms` | a promise whose request or room isn't listed |
-| `name_their_requests_people` | a promise whose crew member or family isn't its request's |
-| `name_no_request_twice` | two promised calls, or two backups, for one request |
-| `backups_have_calls` | a backup without a call |
-| `lost_calls_were_promised`, `lost_calls_began_before_now` | a lost call that wasn't promised, or didn't begin before now |
-
-## Running over
-
-Set the week's `overtime` to the most seconds that a call may run over. Left as zero, there's none. The plan's `hard_stops` says when each call has to hang up, in the order of `calls`. Overtime changes nothing else in the plan.
-
-Every call may go on until its hard stop, in its own room and mode. That's its booked end plus the overtime, or the first moment from its booked end on at which one of these happens, if that's sooner:
+Set the week's `overtime` to the most seconds that a call may run over. The plan's `hard_stops` then says when each of `calls` has to hang up. That's its booked end plus the overtime, or the first moment from its booked end on at which one of these happens, if that's sooner:
 
 - The period is over, the crew member isn't free, or the family isn't available.
-- There's an outage, or no relay coverage.
-- Its room is booked.
+- There's an outage or no relay coverage, or its room is booked.
 - Another call or any backup, including its own, needs its room, crew member or family.
 - The link can't spare its bandwidth, beside the other calls and the backups.
 
-Calls take their overtime in order of favor, as in step 1, whether they're first or second calls. So if there's only bandwidth for one of two to go on, the less favored one stops. Spacing goes by booked times, and doesn't shorten overtime. Backups have no hard stops.
+First and second calls alike take their overtime in order of favor. Spacing doesn't shorten it, and backups have no hard stops. Each plan works hard stops out afresh, and one that moves isn't listed in `changes`.
 
-Hard stops aren't promises. Each plan works them out afresh, even for a call that's under way, and one that moves isn't in `changes`.
+### When a search gives up
 
-**A plan doesn't know that a call is running over.** Once a call's booked end has come, it counts as ended, and that end is its hard stop. So if you plan again during its overtime, its room, people and bandwidth may go to another call at once.
+Finding an arrangement can take exponential time, so each search stops after 20,000 steps. The plan is still safe, and its `gave_up` lists the first requests for which any search stopped.
 
-## When a search gives up
+If the list is empty, a first request that's `taken` has no room however the more favored first calls are arranged around the made calls and the kept first calls, and you can tell the family so. Otherwise check the listed requests by hand. There may be a call or a better window for them, or a promised second call or a fallback may have given way to them needlessly. A first request that isn't listed may then have missed out too.
 
-Finding an arrangement can take exponential time, so each search stops after 20,000 steps. That's enough to try every order of seven first requests in one room. If the link carries only one of their calls at a time, several empty rooms give first calls to the same people as one does, and a search only gives up if it would with one. The steps often aren't enough for an overbooked week for 13, and sometimes aren't for seven whose calls can overlap in several rooms. The plan's `gave_up` lists the first requests for which a search stopped, by their positions in `requests`. The plan is safe to use either way.
+## Known limits
 
-- **If the list is empty,** a first request that's `taken` has no room however the more favored first calls are arranged around the made calls and the kept first calls, and you can tell the family so.
-- **If a listed request has no call,** its reason is still `taken`, but that only means that no time was found. Look by hand before you tell the family that there's none.
-- **If a listed request has a call** that's off its birthday or on voice, there may be a better window for it.
-- **If a search for room beside a promised second call or a fallback gives up,** the first calls win, and one of them is listed. That promise might have been kept.
-- What one request gets affects the others, so while the list isn't empty, a first request that isn't on it may have missed out too. Start with the listed ones.
+- **One person can have two calls while another has none.** A first call doesn't give way just because its crew member has a second.
+- **A later request can miss a birthday** for a first call that could have been on another day, since no call moves for it.
+- **A family's second birthday in a week may get no call.** Two requests both take the first birthday if they fit there.
+- **Someone who had a promise can be left with no call.** If an earlier request of theirs has room in step 2, their promise is only a second call. That room may go to someone else, even to a stand-in, and the promise may give way too.
+- **Nothing warns of a clash in a made call,** even if it now runs into sleep, an outage or a booking. Its hard stop only looks at the time from its booked end on.
+- **A plan doesn't know that a call is running over.** Once its booked end has come, that's its hard stop, and its room, people and bandwidth may go to another call at once.
+- **Hard stops can swap though the schedule hasn't changed.** A call that's under way loses its birthday favor once its request could no longer start on that day, and clearing `lost` ends a favor too.
+- **Searches often give up on an overbooked week for 13,** and sometimes for seven whose calls can overlap in several rooms. They can try every order of seven first requests in one room, or in several empty ones if the link carries one call at a time.
+- **Crowded weeks are slow.** In hosts/c/large.c, an ordinary week for 7 takes a few milliseconds, and overbooked ones take about 0.3 s for 13 and 7 s for 40. Planning again can take seconds too, if many first calls are disturbed.
+- **A long period is slow, and so is one with no end.** Time grows with the cube of the period's length, so plan in parts: six months of daily calls for 7 take 40 s. Every birthday in the period costs time, even if nobody is free then.
 
 ## What's proved
 
-These hold for every week that's accepted. But a made call's booked time isn't checked again, so the plan doesn't warn you if it now runs into sleep, an outage or a booking.
+These hold for every week that's accepted.
 
-About all the other calls and the backups, even if every backup is used, and counting what the made calls hold:
-- Each starts no earlier than now, and is as long as was asked, in a mode that was allowed, inside the crew member's free time and relay coverage, and inside the family's hours by their own clock.
-- None overlaps sleep, work, an outage, or another booking or call in its room. No crew member or family is in two at once, and those between the same people keep the spacing.
-- Together they never exceed the spare bandwidth, at any second that one of them is under way.
+- **Calls are safe.** Each backup, and each call that isn't made, starts no earlier than now, is as long as was asked, and is in a mode that was allowed. It's inside the crew member's free time, relay coverage and the family's hours, and overlaps no sleep, work, outage or other use of its room. Its crew member and family are in no other call then, and it keeps the `spacing` from others between the same two. The spare bandwidth is never exceeded during it. All this counts the made calls, and holds even if every backup is used.
+- **Each request has either one call or a miss.** A missed request fits nowhere beside the plan's calls, and its reason is the first thing that's in the way: shared time, the link, bandwidth, the rooms, and then other calls.
+- **First requests come first.** One that's missed wouldn't fit even if every call were given up but the made ones, the kept first calls and the more favored first calls. A first call that isn't carried over has no better window in the time that's left by the other first calls and the made and kept calls.
+- **Promises are kept.** Made calls are returned, and steps 1 and 2 keep all that they should. So does step 4 if there's no new first call to arrange. A promised backup is kept if it follows a call that hasn't ended, and fits beside the calls and the other kept backups. `changes` is exact.
+- **Planning again with nothing changed changes nothing.** If you pass a plan back as the promises, clear `lost` and leave even `now` as it was, you get the same calls and backups, perhaps in another order, even if a search gave up.
+- **Later requests and backups are shared fairly.** The calls of step 9 and the new backups of step 10 go in turn, and each is the best that's left. A backup is later than its call. A call that has ended has none, and any other only goes without if no later time is left.
+- **Hard stops follow "Running over",** even if every call goes on until its own, except that the order of favor is only tested.
+- **Moves cost no call needlessly.** In steps 3 and 7, a first request only loses its call if a more favored one gains one, and in steps 4 to 6 none does. No move for a better window makes a more favored call worse. These are proved of those steps, and not of the plan as a whole.
+- **Birthdays go by the family's clock,** from 1970 to 9999, with February 29 kept on the 28th in other years.
+- `gave_up` has only first requests, in order and each once. `homecall_usable_coverage` gives exactly the covered time that has no outage, joined and in order.
+- Both functions end, and neither panics on input that it accepts. There's no proved limit on time or memory, and running out of memory aborts a plain form.
 
-About who gets what. The steps are those of "How calls are chosen". A better window is one on a birthday, or if that's the same, one on video.
-- Each request has either one call or a miss, and a miss means that it fits nowhere beside the plan's calls. Its reason is the first thing that's in the way: shared time, the link, bandwidth, the rooms, and then other calls.
-- A first request that got no call wouldn't fit anywhere, even if all later requests and all less favored first requests gave up their calls. Made calls, kept first calls and more favored first calls stay where they are for this. That moving the more favored ones wouldn't help is only tested, and only holds if `gave_up` is empty.
-- Once a first request is accepted, it only loses its call if a more favored request gains one. This is proved of the two steps that move calls, and not of the plan as a whole.
-- No first call has a better window in the time that's left by the other first calls and the made and kept calls. So none misses a birthday or video for the sake of a backup or a new second call. This isn't promised of a call that's made, kept or a fallback.
-- When a first call is moved to a better window in step 4, nobody loses their first call, and no more favored one is made worse. This is proved of each such move, and not of the plan as a whole.
-- `gave_up` has only first requests, in order and each once. That it has all that it should is only tested.
-- Later requests take turns, by fewest calls and then by favor. Each gets the best window that's left at its turn, and nobody who could use a turn is skipped. This isn't promised of a call that's made, kept or a fallback.
-- A backup is later than its call, and a call only goes without one if it has ended or no later time is left. Backups that weren't promised are given in turn too, by fewest backups and then by favor, and each is the best that's left.
-- It's a birthday exactly when the family's own clock shows that date, with February 29 kept on the 28th in other years. That holds for clocks from 1970 to 9999.
-
-About promises:
-- A made call is returned unchanged, and has no backup once it has ended.
-- A lost call's backup that's in use is returned as a made call, and its request is listed as changed. Nobody is given its room or bandwidth.
-- A promised first call is kept if it still fits beside the made calls and the more favored kept ones.
-- If that leaves someone with no call, and none of their earlier requests has room beside the made calls and the kept calls for first requests, their promise is kept if it fits beside those and the more favored stand-ins. So it never gives way to a new call.
-- A promised second call that fits beside the made and kept calls is kept, if there's no new first call to arrange. When it gives way to one is only tested.
-- Keeping second calls and taking fallbacks costs no first request its call, even if a search gives up. This is proved of those steps, and not of the plan as a whole.
-- A promised backup is kept if it follows a call that hasn't ended, and fits beside the calls and the other kept backups.
-- `changes` has exactly the requests that "Planning again" says it lists.
-- If you pass the last plan back as the promises, clear `lost` and change nothing else, not even `now`, you get the same calls and backups, and no changes. That holds even if a search gave up. They may come in another order, and hard stops may move once a lost call's favor is gone.
-
-About hard stops, including those of made calls:
-- Each call has one. It's never before the booked end, nor more than the overtime after it, and it's the booked end if that has come.
-- Even if every call goes on until its hard stop and every backup is used, nothing on the list in "Running over" happens in anyone's overtime. So overtime never runs into sleep, work, an outage or another use of the room, and never exceeds the spare bandwidth.
-- A call that hasn't ended only gets less than the full overtime if something on that list happens at its hard stop, counting the other calls' overtime. Whose overtime goes first is only tested.
-
-About the library's two functions:
-- `homecall_usable_coverage` gives exactly the covered time that has no outage, joined and in order.
-- Both end, and neither panics on input that it accepts. There's no proved limit on their time or memory, and running out of memory still aborts a plain form.
-
-The proofs rely on what Stet's standard library says of itself, including its calendar, and on the C caller keeping to the header's rules. The claims on `plan` are in homecall.stet, the one on planning twice is in proved.stet, and most of their terms are defined in src/calls.stet and src/favor.stet.
+The proofs rely on what Stet's standard library says of itself, including its calendar, and on the caller keeping to the header's rules. The claims are in homecall.stet and proved.stet, and most of their terms are in src/calls.stet, src/carryover.stet and src/favor.stet.
 
 ## What's only tested
 
-Whole plans are compared with a second-by-second model on thousands of small, crowded weeks, on dates up to the year 9998 and in real time zones. That checks most of the rules above again, and is the only check, beside examples, of these:
-- When no call has to move, each first request gets just the window that it would choose in order of favor, which is the earliest of its best.
-- A tie between rooms goes to the one that's listed first, unless calls have had to move.
-- If `gave_up` is empty, a first request is only turned down if no arrangement of the more favored calls has room for it.
-- If it's empty, a first call only misses a birthday or video if having it would cost someone their first call, or a more favored call its birthday or video. A birthday on voice counts as better than video on another day. Both of these rules are also tried with searches that are cut short after a few steps.
-- No call that moved in step 4 could go back at no loss, alone or with others. That's checked in weeks where nobody moved in step 3.
-- Asking for a call that no plan could hold changes nobody's calls or backups.
+Thousands of small, crowded weeks are planned and planned again, and compared with the second-by-second model in tests/model.tests. That checks most of what's proved again, and is the only check, beside examples, of these:
 
-Those weeks are also planned again, after time has passed, calls are lost and things have changed, and with promises that clash. That checks the rules on first calls and their windows around whatever is made, kept or a fallback, and is the only check, beside examples, of these:
-- If `gave_up` is empty, a promised second call or a first call's fallback only gives way if the first calls can't be arranged around it.
-- Which fallback a request takes, and the order in which second calls, fallbacks and promised backups have their turns.
-- Calls for first requests and stand-ins are listed before the others.
+- If `gave_up` is empty, steps 3 to 6 find an arrangement whenever there is one. That's also tried with searches that are cut short.
+- When no call has to move, each first request gets the earliest of its best windows, and ties between rooms go as described. No call that moved in step 6 could go back at no loss, in weeks where none moved in step 3.
+- Each request takes the right fallback, and second calls, fallbacks, promised backups and overtime are given in the right order.
+- First calls and stand-ins are listed before the other calls.
+- Overtime changes nothing in a plan but its hard stops, and asking for an impossible call changes nobody's calls or backups.
 
-Both kinds of week are also planned with overtime, which is the only check, beside examples, of these:
-- Overtime changes nothing in a plan but its hard stops. That's also tried on weeks that are drawn freely.
-- Calls take their overtime in order of favor.
+Drawn evenings for seven check that several empty rooms give the same plan as one, if the link carries one call at a time.
 
-Full evenings for seven are drawn, on links that carry one call at a time. That's the only check that several empty rooms give the same plan as one, and that a search only gives up there if it would with one.
+The rest has only examples. That includes which requests `gave_up` lists, which calls move in steps 3 and 6, the refusals, the heaps and the program above. In step 3, a call may change its time or room when it needn't. hosts/c/long_schedule.c checks that a year of entries outside the period neither changes a plan nor slows it much.
 
-These have only examples:
-- If a search for room beside a promise gives up, one of the first calls is listed.
-- Each kind of bad promise is refused, with its reason.
-- In step 4, the less favored calls move before a more favored one does.
-- A request is listed in `gave_up` under its own position.
-- In step 3, calls that aren't in the way usually stay put, though one may change its time or room when it needn't.
-- Bookings and other entries outside the period change nothing in a plan, and hardly slow it. hosts/c/long_schedule.c tries a year of them: the bookings add a few milliseconds, and all the lists together about 50.
-- A promise that's also in the bookings, a timeline or the bandwidth figures clashes with itself.
-- The C interface, including what happens to a heap, and the program at the top of this page.
-
-Input from C is checked at run time, on every call. Bad input aborts a plain form, and is refused by a `homecall_try_` form. A list's pointer and size aren't checked, so a wrong one can crash either form.
-
-hosts/c/large.c times it, with ten minutes of overtime. Its week for 7 crew takes a few milliseconds to plan or to plan again, its overbooked one for 13 about 0.3 s, and its overbooked one for 40 about 7 s. Other weeks have taken 0.1 s for 7 crew who compete for video, and 3 s for 13 with a bandwidth figure for each minute. Planning again is usually quicker than the first time, but has taken 0.2 s for a tight week for 7 in which every first call was disturbed. Time grows with the cube of the period's length, so plan a long one in parts: a year of weekly calls for 7 takes 2 s, and six months of daily ones 40 s.
+To run every check, use `stet prove --thorough` and then `stet test --thorough --scripts`.
