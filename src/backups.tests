@@ -1,4 +1,4 @@
-import ./helpers { asks, call_at, span, week_of }
+import ./helpers { asks, short_call, span, week_of }
 import ./sharing
 import ./week { Bandwidth, Week }
 
@@ -41,29 +41,33 @@ test "everyone gets one backup before anyone gets two" {
 
 test "a made call has a backup until it ends" {
   var week = week_of([[span(0, 100)]])
-  week.promised_calls = [call_at(week, 0, 0)]
+  week.promised_calls = [short_call(week, 0, 0)]
   expect backups_in(Week { ..week, now: 9 }) == [(0, 10)]
   expect backups_in(Week { ..week, now: 10 }).is_empty()
 }
 
 test "a promised backup comes before a more favored call's new one" {
   var week = week_of([[span(0, 30)], [span(0, 30)]])
-  week.promised_calls = [call_at(week, 1, 10)]
-  week.promised_backups = [call_at(week, 1, 20)]
+  week.promised_calls = [short_call(week, 1, 10)]
+  week.promised_backups = [short_call(week, 1, 20)]
   expect backups_in(week) == [(1, 20)]
 }
 
 test "a promised backup isn't kept if its call now comes after it" {
   var week = week_of([[span(0, 100)]])
-  week.promised_calls = [call_at(week, 0, 50)]
-  week.promised_backups = [call_at(week, 0, 20)]
+  week.promised_calls = [short_call(week, 0, 50)]
+  week.promised_backups = [short_call(week, 0, 20)]
   expect backups_in(week) == [(0, 60)]
 }
 
 test "everyone keeps one promised backup before anyone keeps two" {
   var week = week_of([[span(0, 50)], [span(0, 50)]])
   week.requests = [asks(0, 0), asks(0, 0), asks(1, 1)]
-  week.promised_calls = [call_at(week, 0, 0), call_at(week, 1, 10), call_at(week, 2, 20)]
-  week.promised_backups = [call_at(week, 0, 30), call_at(week, 1, 40), call_at(week, 2, 40)]
+  week.promised_calls = [short_call(week, 0, 0), short_call(week, 1, 10), short_call(week, 2, 20)]
+  week.promised_backups = [
+    short_call(week, 0, 30),
+    short_call(week, 1, 40),
+    short_call(week, 2, 40),
+  ]
   expect backups_in(week) == [(0, 30), (2, 40)]
 }

@@ -4,10 +4,10 @@ fn call(mode: Mode, time: Span) -> Call {
   Call { request: 0, member: 0, family: 0, room: 0, mode, span: time }
 }
 
-fn week_with(take bandwidth: List<Bandwidth>) -> Week { Week { ..week_of([]), bandwidth } }
+fn week_with_figures(take bandwidth: List<Bandwidth>) -> Week { Week { ..week_of([]), bandwidth } }
 
 test "calls that overlap add up, and may use the very last kbps" {
-  week = week_with([Bandwidth { span: span(0, 100), kbps: 200 }])
+  week = week_with_figures([Bandwidth { span: span(0, 100), kbps: 200 }])
   calls = [call(:video, span(10, 40)), call(:voice, span(30, 60))]
   expect spare_time(week, week.bandwidth, calls, week.period, :video)
     == [span(0, 30), span(40, 100)]
@@ -15,7 +15,7 @@ test "calls that overlap add up, and may use the very last kbps" {
 }
 
 test "the lowest of two figures counts, and time with no figure has nothing spare" {
-  week = week_with([
+  week = week_with_figures([
     Bandwidth { span: span(20, 30), kbps: 99 },
     Bandwidth { span: span(10, 50), kbps: 500 },
     Bandwidth { span: span(50, 60), kbps: 100 },
@@ -26,13 +26,17 @@ test "the lowest of two figures counts, and time with no figure has nothing spar
 }
 
 test "only the time that's asked about is returned, even if it's outside the period" {
-  week = Week { ..week_with([Bandwidth { span: span(0, 100), kbps: 100 }]), period: span(50, 100) }
+  week = Week {
+    ..week_with_figures([Bandwidth { span: span(0, 100), kbps: 100 }]),
+    period: span(50, 100),
+  }
+
   expect spare_time(week, week.bandwidth, [call(:video, span(0, 20))], span(10, 30), :video)
     == [span(20, 30)]
 }
 
 test "the largest rates don't overflow" {
-  var week = week_with([Bandwidth { span: span(0, 100), kbps: u32.max_value() }])
+  var week = week_with_figures([Bandwidth { span: span(0, 100), kbps: u32.max_value() }])
   week.video_kbps = u32.max_value()
   expect spare_time(week, week.bandwidth, [call(:video, span(0, 50))], week.period, :video)
     == [span(50, 100)]

@@ -1,6 +1,12 @@
-import ./helpers { at, between }
-
 const hour = 3600
+
+// Reads a time such as "2027-03-14 09:30".
+fn parse_time(text: Str) -> Time {
+  moment = time.parse("{text.replace(" ", "T")}:00Z") else panic("not a time")
+  moment.seconds()
+}
+
+fn between(start: Str, end: Str) -> Span { Span { start: parse_time(start), end: parse_time(end) } }
 
 fn living_at(utc_offset: Offset) -> Family {
   Family { available: [], utc_offset, clock_changes: [], birthdays: [] }
@@ -14,7 +20,7 @@ test "an evening west of Greenwich is the next day in UTC" {
 
 test "the same local hours are an hour earlier in UTC once summer time begins" {
   var family = living_at(-6 * hour)
-  family.clock_changes = [ClockChange { at: at("2027-03-14 08:00"), utc_offset: -5 * hour }]
+  family.clock_changes = [ClockChange { at: parse_time("2027-03-14 08:00"), utc_offset: -5 * hour }]
   family.available = [
     between("2027-03-13 09:00", "2027-03-13 10:00"),
     between("2027-03-14 02:00", "2027-03-14 03:00"),  // The clock skips this hour.
@@ -29,7 +35,7 @@ test "the same local hours are an hour earlier in UTC once summer time begins" {
 
 test "a local time that the clock repeats is available both times" {
   var family = living_at(-5 * hour)
-  family.clock_changes = [ClockChange { at: at("2027-11-07 07:00"), utc_offset: -6 * hour }]
+  family.clock_changes = [ClockChange { at: parse_time("2027-11-07 07:00"), utc_offset: -6 * hour }]
   family.available = [between("2027-11-07 01:00", "2027-11-07 01:30")]
   expect spans.all_time.join(family.available_in(spans.all_time), []) == [
     between("2027-11-07 06:00", "2027-11-07 06:30"),

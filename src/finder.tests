@@ -1,5 +1,5 @@
 import ./family { Birthday }
-import ./helpers { asks, call_at, span, week_of }
+import ./helpers { asks, short_call, span, week_of }
 import ./week { Room }
 
 // Returns the best place for the last request, after giving each earlier one its own best place.
@@ -87,7 +87,7 @@ test "a place is found beside the standing calls and the others together" {
   var week = week_of(List.filled(3, [span(0, 10)]))
   week.rooms = List.filled(3, week.rooms[0])
   week.bandwidth[0].kbps = 210
-  finder = Finder.new(week).around([call_at(week, 0, 0)])
+  finder = Finder.new(week).around([short_call(week, 0, 0)])
   second = finder.best([], 1) else panic("there's room")
   expect second.room == 1 and second.mode == :video
   expect finder.best([second], 2) is some(third) and third.room == 2 and third.mode == :voice
@@ -96,6 +96,6 @@ test "a place is found beside the standing calls and the others together" {
 test "a standing call that takes the birthday doesn't take its favor" {
   var week = week_of(List.filled(2, [span(0, 10)]))
   week.families[1].birthdays = [Birthday { month: 1, day: 1 }]
-  finder = Finder.new(week).around([call_at(week, 0, 0)])
+  finder = Finder.new(week).around([short_call(week, 0, 0)])
   expect finder.best([], 1) is none and finder.has_birthday(1)
 }

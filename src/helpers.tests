@@ -1,23 +1,16 @@
-// What the tests share.
+// What all the tests share, and small weeks for the tests in this folder. The weeks for the tests
+// of whole plans are in tests/example_weeks.tests.
 
-import time
+import /homecall
 import ./calls { Call }
 import ./family { Family }
 import ./spans { Span, Time }
 import ./week { Activity, Bandwidth, CrewMember, Request, Room, Week }
 
-// Reads a time such as "2027-03-14 09:30".
-pub fn at(text: Str) -> Time {
-  moment = time.parse("{text.replace(" ", "T")}:00Z") else panic("not a time")
-  moment.seconds()
-}
-
-pub fn between(start: Str, end: Str) -> Span { Span { start: at(start), end: at(end) } }
-
 pub fn span(start: Time, end: Time) -> Span { Span { start, end } }
 
 // The first two days of 1970, so that a test's times can be small numbers.
-pub const period = Span { start: 0, end: 2 * 86_400 }
+const two_days = Span { start: 0, end: 2 * 86_400 }
 
 pub fn family_free(take available: List<Span>) -> Family {
   Family { available, utc_offset: 0, clock_changes: [], birthdays: [] }
@@ -28,7 +21,7 @@ pub fn asks(member: Size, family: Size) -> Request {
 }
 
 // Ten seconds of video in the first room.
-pub fn call_at(week: Week, request: Size, start: Time) -> Call {
+pub fn short_call(week: Week, request: Size, start: Time) -> Call {
   Request { member, family, .. } = week.requests[request]
   Call { request, member, family, room: 0, mode: :video, span: span(start, start + 10) }
 }
@@ -37,22 +30,41 @@ pub fn call_at(week: Week, request: Size, start: Time) -> Call {
 // at the times given. There's one room, and nothing else is in the way.
 pub fn week_of(available: [List<Span>]) -> Week {
   member = CrewMember {
-    timeline: [Activity { span: period, kind: :free }],
+    timeline: [Activity { span: two_days, kind: :free }],
     last_call_was_lost: false,
     last_spoke: 0,
   }
 
   Week {
-    period,
+    period: two_days,
     crew: List.filled(available.size, member),
     families: available.map(times => family_free(times)),
     requests: List.filled_by(available.size, i => asks(i, i)),
     rooms: [Room { bookings: [] }],
-    coverage: [period],
+    coverage: [two_days],
     outages: [],
-    bandwidth: [Bandwidth { span: period, kbps: 1000 }],
+    bandwidth: [Bandwidth { span: two_days, kbps: 1000 }],
     video_kbps: 100,
     voice_kbps: 10,
     spacing: 0,
   }
+}
+
+// Returns the plan, with its calls and their hard stops in the order of their requests. No search
+// may give up.
+pub fn planned(week: Week) -> homecall.Plan {
+  plan = homecall.plan(week)
+  expect plan.gave_up.is_empty()
+  order = List.filled_by(plan.calls.size, i => i).sorted_by(i => plan.calls[i].request)
+  homecall.Plan {
+    ..plan,
+    calls: order.map(i => plan.calls[i]),
+    hard_stops: order.map(i => plan.hard_stops[i]),
+  }
+}
+
+// Returns when each request's call starts, in the order of the requests. No search may give up.
+pub fn starts(week: Week) -> List<Int?> {
+  calls = planned(week).calls
+  List.filled_by(week.requests.size, i => calls.first_where(call => call.request == i)?.span.start)
 }

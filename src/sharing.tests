@@ -1,14 +1,8 @@
 import random
 import ./family { Birthday }
-import ./helpers { asks, call_at, span, week_of }
+import ./helpers { asks, short_call, span, starts, week_of }
 import ./spans { Span }
 import ./week { Bandwidth, Room }
-
-// Returns when each request's call starts, in the order of the requests.
-fn starts(week: Week) -> List<Int?> {
-  calls = share(Finder.new(week)).calls
-  List.filled_by(week.requests.size, i => calls.first_where(call => call.request == i)?.span.start)
-}
 
 test "a first request comes before a second one that's listed earlier" {
   var week = week_of([[span(0, 20)], [span(0, 20)]])
@@ -210,7 +204,7 @@ test "a request whose time has passed isn't the first, and a birthday that's ove
 test "a lost call gives its crew member the favor, for their other requests too" {
   var week = week_of([[span(50, 60)], [span(50, 60)], [span(0, 10)]])
   week.requests[2].member = 1
-  week.promised_calls = [call_at(week, 2, 0)]
+  week.promised_calls = [short_call(week, 2, 0)]
   week.lost = [2]
   week.now = 5
   expect starts(week) == [none, 50, none]

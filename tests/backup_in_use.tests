@@ -1,13 +1,13 @@
-// The owner's examples of planning again while a lost call's backup is under way.
+// Examples of planning again while a lost call's backup is under way.
 
-import homecall { Call, Room, Span, Week }
-import ./cases { at, week_of }
-import ./midweek { call_at, call_on, planned }
+import homecall { Room, Span, Week }
+import /src/helpers { planned }
+import ./example_weeks { at, call_at, call_on, evening, example_week }
 
 // A was promised Monday with a backup at 19:00, and that call was lost. It's now 19:10, which is
 // when B's family becomes available.
 fn during_the_backup() -> Week {
-  var week = week_of([(0, [:monday, :tuesday]), (1, [])])
+  var week = example_week([(0, [:monday, :tuesday]), (1, [])])
   week.bandwidth[0].kbps = 4000
   week.families[0].available.push(Span { start: at(:monday, 19), end: at(:monday, 19, 30) })
   week.families[1].available = [Span { start: at(:monday, 19, 10), end: at(:monday, 20) }]
@@ -63,7 +63,7 @@ test "a backup that's in use is returned whatever the week now says, and may run
 test "someone who is using their backup still has the favor for a lost call" {
   var week = during_the_backup()
   week.crew[0].last_spoke = 1
-  week.families[1].available.push(cases.evening(:tuesday))
+  week.families[1].available.push(evening(:tuesday))
   expect planned(week).backups == [call_on(week, 0, :tuesday)]
 }
 

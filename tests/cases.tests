@@ -1,80 +1,26 @@
-// The owner's examples, in the week from Monday 2027-01-04.
+// Examples of who gets which call, in plans that have no promises.
 
-import homecall {
-  Activity, Bandwidth, Birthday, CrewMember, Family, Miss, Mode, Request, Room, Span, Week,
-}
-
-const minute = 60
-const period = Span { start: 1_799_020_800, end: 1_799_020_800 + 7 * 86_400 }
-
-pub type Weekday = monday | tuesday | wednesday | thursday | friday
-
-pub fn at(day: Weekday, hour: Int, minutes: Int = 0) -> Int {
-  period.start + Int(day) * 86_400 + (hour * 60 + minutes) * minute
-}
-
-pub fn evening(day: Weekday) -> Span { Span { start: at(day, 18), end: at(day, 18, 30) } }
-
-// Each request is a crew member, and the evenings on which its own family is available. It's for 30
-// minutes in either mode. There's one room, and nothing else is in the way.
-pub fn week_of(requests: [(Size, List<Weekday>)]) -> Week {
-  member = CrewMember {
-    timeline: [Activity { span: period, kind: :free }],
-    last_call_was_lost: false,
-    last_spoke: 0,
-  }
-
-  Week {
-    period,
-    crew: List.filled(requests.size, member),
-    families: requests.map(((_, days)) => Family {
-      available: days.map(day => evening(day)),
-      utc_offset: 0,
-      clock_changes: [],
-      birthdays: [],
-    }),
-    requests: List.filled_by(requests.size, i => Request {
-      member: requests[i].0,
-      family: i,
-      seconds: 30 * minute,
-      preference: :video_or_voice,
-    }),
-    rooms: [Room { bookings: [] }],
-    coverage: [period],
-    outages: [],
-    bandwidth: [Bandwidth { span: period, kbps: 2000 }],
-    video_kbps: 1500,
-    voice_kbps: 64,
-    spacing: 0,
-  }
-}
-
-// Returns when each request's call starts, in the order of the requests. No search may give up.
-fn starts(week: Week) -> List<Int?> {
-  plan = homecall.plan(week)
-  expect plan.gave_up.is_empty()
-  List.filled_by(
-    week.requests.size,
-    i => plan.calls.first_where(call => call.request == i)?.span.start,
-  )
-}
+import homecall { Bandwidth, Birthday, Miss, Mode, Span, Week }
+import /src/helpers { starts }
+import ./example_weeks { Weekday, at, evening, example_week, minute }
 
 test "if a first family can't be reached, a crewmate moves for the next" {
-  week = week_of([(0, [:monday, :tuesday]), (0, [:wednesday]), (1, []), (1, [:monday])])
+  week = example_week([(0, [:monday, :tuesday]), (0, [:wednesday]), (1, []), (1, [:monday])])
   expect starts(week) == [at(:tuesday, 18), at(:wednesday, 18), none, at(:monday, 18)]
   expect homecall.plan(week).misses == [Miss { request: 2, reason: :no_shared_time }]
 }
 
 test "if the room is booked for a first family's hours, a crewmate moves for the next" {
   var week =
-    week_of([(0, [:monday, :tuesday]), (0, [:wednesday]), (1, [:thursday]), (1, [:monday])])
+    example_week([(0, [:monday, :tuesday]), (0, [:wednesday]), (1, [:thursday]), (1, [:monday])])
   week.rooms[0].bookings = [evening(:thursday)]
   expect starts(week) == [at(:tuesday, 18), at(:wednesday, 18), none, at(:monday, 18)]
   expect homecall.plan(week).misses == [Miss { request: 2, reason: :no_room }]
 }
 
 test "a first request that's taken is still the first, so nobody moves for the next" {
-  week = week_of([(0, [:monday]), (1, [:tuesday, :wednesday]), (2, [:monday]), (2, [:tuesday])])
+  week =
+    example_week([(0, [:monday]), (1, [:tuesday, :wednesday]), (2, [:monday]), (2, [:tuesday])])
   expect starts(week) == [at(:monday, 18), at(:tuesday, 18), none, none]
   expect homecall.plan(week).misses
     == [Miss { request: 2, reason: :taken }, Miss { request: 3, reason: :taken }]
@@ -82,7 +28,7 @@ test "a first request that's taken is still the first, so nobody moves for the n
 
 // The first family has a birthday on Friday, and the second crew member's last call was lost.
 fn birthday_or_lost_call(first: [Weekday], second: [Weekday]) -> Week {
-  var week = week_of([(0, first), (1, second)])
+  var week = example_week([(0, first), (1, second)])
   week.families[0].birthdays = [Birthday { month: 1, day: 8 }]
   week.crew[1].last_call_was_lost = true
   week
@@ -121,7 +67,7 @@ fn modes(week: Week) -> List<Mode> {
 }
 
 test "a favored call moves so that another has video, unless it would lose its own" {
-  var week = week_of([(0, [:tuesday, :wednesday]), (1, [:monday, :tuesday])])
+  var week = example_week([(0, [:tuesday, :wednesday]), (1, [:monday, :tuesday])])
   week.crew[0].last_call_was_lost = true
   week.bandwidth.push(Bandwidth { span: evening(:monday), kbps: 200 })
   expect starts(week) == [at(:wednesday, 18), at(:tuesday, 18)]
@@ -133,7 +79,7 @@ test "a favored call moves so that another has video, unless it would lose its o
 }
 
 test "a birthday call moves later in the day so that another has the birthday too" {
-  var week = week_of([(0, []), (1, [:monday, :tuesday])])
+  var week = example_week([(0, []), (1, [:monday, :tuesday])])
   week.families[0].available = [Span { start: at(:tuesday, 18), end: at(:tuesday, 19) }]
   for edit family in week.families { family.birthdays = [Birthday { month: 1, day: 5 }] }
   expect starts(week) == [at(:tuesday, 18, 30), at(:tuesday, 18)]
@@ -142,7 +88,7 @@ test "a birthday call moves later in the day so that another has the birthday to
 
 // Each crew member asks for a call of one of `lengths`, in minutes, and every family has `hours`.
 fn crowded_week(lengths: [Int], hours: [Span]) -> Week {
-  var week = week_of(List.filled_by(lengths.size, member => (Size(member), List<Weekday>())))
+  var week = example_week(List.filled_by(lengths.size, member => (Size(member), List<Weekday>())))
   for edit family in week.families { family.available = hours }
   for i, length in lengths { week.requests[i].seconds = length * minute }
   week
@@ -170,7 +116,7 @@ test "seven calls that can't all have video don't make the search give up" {
   var week =
     crowded_week(List.filled(7, 30), [Span { start: at(:monday, 18), end: at(:monday, 23) }])
   week.bandwidth.push(Bandwidth {
-    span: Span { start: at(:monday, 21, 29), end: period.end },
+    span: Span { start: at(:monday, 21, 29), end: week.period.end },
     kbps: 200,
   })
 

@@ -1,13 +1,13 @@
 // Examples of the known limits that README.md lists. Each follows the rules, but may surprise a
 // planner.
 
-import homecall { Activity, Bandwidth, Birthday, Call, Miss, Room, Span, Week }
-import ./cases { Weekday, at, week_of }
-import ./midweek { call_at, call_on, planned }
+import homecall { Activity, Bandwidth, Birthday, Call, Miss, Room, Span, Time, Week }
+import /src/helpers { planned }
+import ./example_weeks { Weekday, at, call_at, call_on, example_week }
 
 // It's the start of the week, and the link can carry two video calls at once.
 fn unhurried_week(requests: [(Size, List<Weekday>)]) -> Week {
-  var week = week_of(requests)
+  var week = example_week(requests)
   week.bandwidth[0].kbps = 4000
   week.now = week.period.start
   week
@@ -58,13 +58,12 @@ fn one_window_each(people: Size) -> Week {
   week
 }
 
-// The week's plan has to be just its promised calls, in any order.
-fn hard_stops_of_promises(week: Week) -> List<Int> {
-  plan = homecall.plan(week)
-  expect plan.calls.sorted_by(call => call.request) == week.promised_calls
-  expect plan.backups.is_empty() and plan.misses.is_empty()
-  expect plan.changes.is_empty() and plan.gave_up.is_empty()
-  week.promised_calls.filter_map(call => plan.calls.find(call).map(i => Int(plan.hard_stops[i])))
+// The week's plan has to be just its promised calls.
+fn hard_stops_of_promises(week: Week) -> List<Time> {
+  plan = planned(week)
+  expect plan.calls == week.promised_calls and plan.backups.is_empty()
+  expect plan.misses.is_empty() and plan.changes.is_empty()
+  plan.hard_stops
 }
 
 test "nothing warns of a clash in a call that's under way" {

@@ -1,29 +1,12 @@
-// The owner's examples of planning again, in the week from Monday 2027-01-04.
+// Examples of planning again.
 
-import homecall { Activity, Bandwidth, Call, Miss, Reason, Request, Room, Span, Week }
-import ./cases { Weekday, at, evening, week_of }
-
-// Half an hour of video in the first room.
-pub fn call_at(week: Week, request: Size, start: Int) -> Call {
-  Request { member, family, .. } = week.requests[request]
-  Call { request, member, family, room: 0, mode: :video, span: Span { start, end: start + 1800 } }
-}
-
-pub fn call_on(week: Week, request: Size, day: Weekday) -> Call {
-  call_at(week, request, at(day, 18))
-}
-
-// Returns the plan, with its calls in the order of their requests. No search may give up.
-pub fn planned(week: Week) -> homecall.Plan {
-  var plan = homecall.plan(week)
-  expect plan.gave_up.is_empty()
-  plan.calls.sort_by(call => call.request)
-  plan
-}
+import homecall { Activity, Bandwidth, Call, Miss, Reason, Room, Span, Week }
+import /src/helpers { planned }
+import ./example_weeks { at, call_at, call_on, evening, example_week }
 
 // The first crew member's last call was lost, and Monday, which they were promised, has an outage.
 fn favored_but_displaced() -> Week {
-  var week = week_of([(0, [:monday, :tuesday]), (1, [:tuesday, :wednesday])])
+  var week = example_week([(0, [:monday, :tuesday]), (1, [:tuesday, :wednesday])])
   week.crew[0].last_call_was_lost = true
   week.promised_calls = [call_on(week, 0, :monday)]
   week.outages = [evening(:monday)]
@@ -50,7 +33,7 @@ test "a kept first call doesn't move, even so that a more favored request gets a
 // The request is for any day from Monday to Thursday, and was promised Monday with a backup on
 // Wednesday.
 fn promised_monday() -> Week {
-  var week = week_of([(0, [:monday, :tuesday, :wednesday, :thursday])])
+  var week = example_week([(0, [:monday, :tuesday, :wednesday, :thursday])])
   week.promised_calls = [call_on(week, 0, :monday)]
   week.promised_backups = [call_on(week, 0, :wednesday)]
   week
@@ -96,7 +79,7 @@ test "a call whose only room is booked takes up its backup" {
 }
 
 test "a backup isn't taken up if that would cost someone their first call" {
-  var week = week_of([(0, [:monday, :wednesday, :thursday]), (1, [:tuesday, :wednesday])])
+  var week = example_week([(0, [:monday, :wednesday, :thursday]), (1, [:tuesday, :wednesday])])
   week.crew[0].last_call_was_lost = true
   week.promised_calls = [call_on(week, 0, :monday), call_on(week, 1, :tuesday)]
   week.promised_backups = [call_on(week, 0, :wednesday)]
@@ -107,7 +90,7 @@ test "a backup isn't taken up if that would cost someone their first call" {
 }
 
 test "a call that's under way keeps its room and its backup, and earlier time isn't shared" {
-  var week = week_of([(0, []), (1, []), (2, [])])
+  var week = example_week([(0, []), (1, []), (2, [])])
   for i, end in [at(:monday, 20), at(:monday, 19), at(:monday, 18, 30)] {
     week.families[i].available = [Span { start: at(:monday, 18), end }]
   }
@@ -123,7 +106,7 @@ test "a call that's under way keeps its room and its backup, and earlier time is
 
 // Both requests are for the same family, and the first was promised 18:00, which has passed.
 fn asked_twice() -> Week {
-  var week = week_of([(0, [])])
+  var week = example_week([(0, [])])
   week.spacing = 3600
   week.families[0].available = [Span { start: at(:monday, 18), end: at(:monday, 21) }]
   week.requests.push(week.requests[0])
@@ -150,7 +133,7 @@ test "a lost call holds nothing" {
 // The second crew member was promised Friday, and a second call on Tuesday. The first was promised
 // Monday, which has an outage.
 fn second_call_in_the_way() -> Week {
-  var week = week_of([(0, [:monday, :tuesday]), (1, [:friday]), (1, [:tuesday])])
+  var week = example_week([(0, [:monday, :tuesday]), (1, [:friday]), (1, [:tuesday])])
   week.promised_calls = [
     call_on(week, 0, :monday),
     call_on(week, 1, :friday),
@@ -179,7 +162,7 @@ test "a promised second call doesn't give way so that someone has video" {
 }
 
 test "a promise that's put in the master schedule clashes with its own entry" {
-  var week = week_of([(0, [:monday])])
+  var week = example_week([(0, [:monday])])
   week.bandwidth[0].kbps = 4000
   week.promised_calls = [call_on(week, 0, :monday)]
 

@@ -1,9 +1,9 @@
-// The owner's examples of a promised call that's someone's only one, but isn't for their first
+// Examples of stand-ins: promised calls that are someone's only one, but aren't for their first
 // request.
 
 import homecall { Miss, Week }
-import ./cases { Weekday, evening, week_of }
-import ./midweek { call_on, planned }
+import /src/helpers { planned }
+import ./example_weeks { Weekday, call_on, evening, example_week }
 
 // A asks for Monday and then Tuesday, B for Monday and C for Tuesday, and `more` follow. A was
 // promised Tuesday, and B Monday.
@@ -14,7 +14,7 @@ fn monday_is_kept(more: [(Size, List<Weekday>)] = []) -> Week {
     (1, [:monday]),
     (2, [:tuesday]),
   ]
-  var week = week_of(requests + more)
+  var week = example_week(requests + more)
   week.bandwidth[0].kbps = 4000
   week.promised_calls = [call_on(week, 1, :tuesday), call_on(week, 2, :monday)]
   week

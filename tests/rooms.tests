@@ -4,12 +4,11 @@ import homecall { Activity, Bandwidth, Call, Room, Span, Week }
 import random
 import /src/finder { Finder }
 import /src/sharing
-import ./cases { Weekday, at, week_of }
-import ./midweek { call_at }
+import ./example_weeks { Weekday, at, call_at, evening, example_week }
 
 // Each crew member asks for some minutes of video, while their family is available.
 fn evening_of(requests: [(Int, Span)]) -> Week {
-  var week = week_of(List.filled_by(requests.size, member => (Size(member), List<Weekday>())))
+  var week = example_week(List.filled_by(requests.size, member => (Size(member), List<Weekday>())))
   week.bandwidth[0].kbps = 1600
   for i, (minutes, hours) in requests {
     week.requests[i].seconds = minutes * 60
@@ -76,7 +75,7 @@ fn some_evening(seed: u64) -> Week {
     }
     2 => {
       week.voice_kbps = 1000
-      week.bandwidth.push(Bandwidth { span: cases.evening(:monday), kbps: 1000 })
+      week.bandwidth.push(Bandwidth { span: evening(:monday), kbps: 1000 })
       for edit request in week.requests { request.preference = :video_or_voice }
     }
     else => {}
