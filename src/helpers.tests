@@ -1,6 +1,7 @@
 // What all the tests share, and small weeks for the tests in this folder. The weeks for the tests
 // of whole plans are in tests/example_weeks.tests.
 
+import random
 import /homecall
 import ./calls { Call }
 import ./family { Family }
@@ -47,6 +48,40 @@ pub fn week_of(available: [List<Span>]) -> Week {
     video_kbps: 100,
     voice_kbps: 10,
     spacing: 0,
+  }
+}
+
+// How `pack` draws a week. The lengths and the slack are numbers of ticks.
+pub data Packing {
+  start: Time,
+  seconds_a_tick: Int,
+  shortest: Int,
+  longest: Int,
+  // The most that a family's hours reach past each end of its call.
+  max_slack: Int,
+  // Whether the link may drop for a second between two calls.
+  has_gaps: Bool = false,
+}
+
+// Lays the week's calls end to end in some order, with a relay pass for each and no other coverage.
+// Each request's own family is available at its call's time and more, so they only just fit.
+pub fn pack(edit rng: random.Rng, edit week: Week, packing: Packing) {
+  Packing { seconds_a_tick, shortest, longest, max_slack, .. } = packing
+  var calls = List<(Time, Span)>(), start = packing.start
+  week.coverage = []
+  for _ in 0..week.requests.size {
+    end = start + seconds_a_tick * (shortest + rng.below(longest - shortest + 1))
+    before = seconds_a_tick * rng.below(max_slack + 1)
+    after = seconds_a_tick * rng.below(max_slack + 1)
+    calls.push((end - start, span(start - before, end + after)))
+    week.coverage.push(span(start, end))
+    start = if packing.has_gaps { end + rng.below(2) } else { end }
+  }
+
+  rng.shuffle(edit calls)
+  for i, (seconds, hours) in calls {
+    week.requests[i].seconds = seconds
+    week.families[i].available = [hours]
   }
 }
 

@@ -1,6 +1,6 @@
 import random
 import ./family { Birthday }
-import ./helpers { asks, short_call, span, starts, week_of }
+import ./helpers { Packing, asks, pack, short_call, span, starts, week_of }
 import ./spans { Span }
 import ./week { Bandwidth, Room }
 
@@ -146,27 +146,20 @@ test "a birthday call that's moved doesn't lose the day to someone who has no bi
   expect starts(week) == [86_410, 86_420, 86_400]
 }
 
-// Lays seven calls end to end in some order, and gives each family its own call's time and more.
-fn packed_week(seed: u64) -> Week {
-  var rng = random.new(seed), week = week_of(List.filled(7, [])), start = 100
-  var order = [0, 1, 2, 3, 4, 5, 6]
-  rng.shuffle(edit order)
-
-  week.coverage = []
-  for i in order {
-    end = start + 10 + rng.below(20)
-    week.requests[i].seconds = end - start
-    week.families[i].available = [span(start - rng.below(100), end + rng.below(100))]
-    week.coverage.push(span(start, end))
-    start = end + rng.below(2)
+test "seven first requests that only just fit in one room all get calls" {
+  packing = Packing {
+    start: 100,
+    seconds_a_tick: 1,
+    shortest: 10,
+    longest: 29,
+    max_slack: 99,
+    has_gaps: true,
   }
 
-  week
-}
-
-test "seven first requests that only just fit in one room all get calls" {
   for seed in 0..300 {
-    expect starts(packed_week(u64(seed))).all(start => start is not none)
+    var rng = random.new(u64(seed)), week = week_of(List.filled(7, []))
+    pack(edit rng, edit week, packing)
+    expect starts(week).all(start => start is not none)
   }
 }
 

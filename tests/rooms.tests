@@ -3,6 +3,7 @@
 import homecall { Activity, Bandwidth, Call, Room, Span, Week }
 import random
 import /src/finder { Finder }
+import /src/helpers { Packing, pack }
 import /src/sharing
 import ./example_weeks { Weekday, at, call_at, evening, example_week }
 
@@ -44,26 +45,19 @@ test "seven crew all get calls, however many empty rooms there are" {
   expect plan.calls.size == 7 and plan.gave_up.is_empty()
 }
 
-// Lays seven calls end to end in some order, and gives each family its own call's time and more.
+// Seven calls of 20 to 45 minutes just fill the link's time, from 18:00 on.
 fn full_evening(edit rng: random.Rng) -> Week {
-  var requests = List<(Int, Span)>(), end = at(:monday, 18)
-  for _ in 0..7 {
-    minutes = 20 + 5 * rng.below(6)
-    start = end
-    end += minutes * 60
-    requests.push(
-      (minutes, Span { start: start - 300 * rng.below(40), end: end + 300 * rng.below(40) })
-    )
-  }
-
-  rng.shuffle(edit requests)
-  Week { ..evening_of(requests), coverage: [Span { start: at(:monday, 18), end }] }
+  var week = evening_of(List.filled(7, (30, evening(:monday))))
+  start = at(:monday, 18)
+  packing = Packing { start, seconds_a_tick: 300, shortest: 4, longest: 9, max_slack: 39 }
+  pack(edit rng, edit week, packing)
+  week
 }
 
 // Returns an evening that may be too short, with one of several links that carry a single call.
 fn some_evening(seed: u64) -> Week {
   var rng = random.new(seed), week = full_evening(edit rng)
-  if rng.below(4) == 0 { week.coverage[0].end -= 1 }
+  if rng.below(4) == 0 { week.coverage[6].end -= 1 }
   match rng.below(4) {
     0 => {
       week.bandwidth[0].kbps = 127
@@ -105,7 +99,7 @@ test "no search gives up with an empty room beside one that's partly booked" {
   set_time_limit(120s)
   for seed in 0..300 {
     var rng = random.new(u64(seed)), week = with_rooms(full_evening(edit rng), 2)
-    week.coverage[0].end -= seed % 2
+    week.coverage[6].end -= seed % 2
     week.rooms[0].bookings = List.filled_by(3, _ => {
       start = at(:monday, 18, 5 * rng.below(36))
       Span { start, end: start + 300 }
