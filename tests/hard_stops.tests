@@ -1,8 +1,8 @@
 // Checks hard stops against the model.
 
 import homecall { Bandwidth, Call, Plan, Week }
-import ./model { can_run_over, run_over, some_dated_week, some_week }
-import ./replan { later_in, tight_week }
+import ./drawn_weeks { later_in, some_dated_week, some_roomier_week, some_week }
+import ./model { can_run_over, run_over }
 
 // What became of a week's overtime. It's cut short if the ticket's list alone would do harm.
 type Outcome = unused | as_listed | cut_short
@@ -40,7 +40,7 @@ fn week_with_overtime(seed: u64) -> Week {
   week = match seed % 3 {
     0 => some_week(seed)
     1 => some_dated_week(seed)
-    else => tight_week(seed)
+    else => some_roomier_week(seed)
   }
 
   Week { ..if seed % 4 < 2 { week } else { later_in(week, seed) }, overtime: 1 + Int(seed % 7) }

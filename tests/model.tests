@@ -1,196 +1,14 @@
-// The spec's rules, tried a second at a time on small, crowded weeks. It calls nothing of the
-// library's.
+// The rules of README.md and NOTES.md, tried a second at a time. This calls nothing of the
+// library's, even where it looks the same, so that one slip can't change both.
 
-import homecall {
-  Activity, Bandwidth, Birthday, Call, ClockChange, CrewMember, Family, Mode, Preference, Reason,
-  Request, Room, Span, Week,
-}
-import random
-
-// The weeks are 40 seconds long, around the midnight that begins January 2.
-const midnight = 86_400
-const period = Span { start: midnight - 20, end: midnight + 20 }
-
-fn some_span(edit rng: random.Rng, longest: Int) -> Span {
-  start = period.start - 4 + rng.below(40)
-  Span { start, end: start + rng.below(longest) }
-}
-
-fn some_spans(edit rng: random.Rng, most: Int, longest: Int) -> List<Span> {
-  List.filled_by(rng.below(most + 1), _ => some_span(edit rng, longest))
-}
-
-fn some_member(edit rng: random.Rng) -> CrewMember {
-  var timeline = some_spans(edit rng, 2, 8)
-    .map(span => Activity { span, kind: if span.start % 2 == 0 { :sleep } else { :work } })
-  for span in [
-    some_span(edit rng, 40),
-    Span { start: period.start, end: midnight + rng.below(30) },
-  ] {
-    timeline.push(Activity { span, kind: :free })
-  }
-
-  CrewMember { timeline, last_call_was_lost: rng.below(4) == 0, last_spoke: rng.below(2) }
-}
-
-fn some_family(edit rng: random.Rng) -> Family {
-  Family {
-    available: some_spans(edit rng, 2, 14) + [some_span(edit rng, 30)],
-    utc_offset: rng.below(7) - 3,
-    clock_changes: List.filled_by(rng.below(3), i => ClockChange {
-      at: period.start + 15 * i + rng.below(15),
-      utc_offset: rng.below(7) - 3,
-    }),
-    birthdays: if rng.below(3) == 0 { [Birthday { month: 1, day: 1 + rng.below(3) }] } else { [] },
-  }
-}
-
-pub fn some_week(seed: u64) -> Week {
-  var rng = random.new(seed)
-  people = 2 + rng.below(4)
-  requests = List.filled_by(people + rng.below(5), _ => {
-    member = rng.below(people)
-    Request {
-      member,
-      family: if rng.below(4) == 0 { rng.below(people) } else { member },
-      seconds: 2 + rng.below(6),
-      preference: if rng.below(2) == 0 { :video_or_voice } else { Preference.all[rng.below(3)] },
-    }
-  })
-
-  figures =
-    some_spans(edit rng, 3, 20) + [Span { start: period.start + rng.below(4), end: period.end }]
-  Week {
-    period,
-    crew: List.filled_by(people, _ => some_member(edit rng)),
-    families: List.filled_by(people, _ => some_family(edit rng)),
-    requests,
-    rooms: List.filled_by(1 + rng.below(2), _ => Room { bookings: some_spans(edit rng, 2, 6) }),
-    coverage: some_spans(edit rng, 4, 30)
-      + [Span { start: period.start, end: midnight + rng.below(20) }],
-    outages: some_spans(edit rng, 2, 4),
-    bandwidth: figures.map(span => Bandwidth { span, kbps: u32(1 + rng.below(7)) }),
-    video_kbps: 3,
-    voice_kbps: 1,
-    spacing: rng.below(6),
-  }
-}
-
-// Returns a week of 12 seconds, in which three to five crew members have so few windows that calls
-// often have to move. Each asks for two calls.
-pub fn some_tight_week(seed: u64) -> Week {
-  var rng = random.new(seed)
-  tight = Span { start: midnight - 6, end: midnight + 6 }
-  requests = List.filled_by(3 + rng.below(3), i => Request {
-    member: i,
-    family: i,
-    seconds: 1 + rng.below(3),
-    preference: if rng.below(4) == 0 { Preference.all[rng.below(3)] } else { :video_or_voice },
-  })
-
-  Week {
-    period: tight,
-    crew: requests.map(_ => CrewMember {
-      timeline: [Activity { span: tight, kind: :free }],
-      last_call_was_lost: rng.below(4) == 0,
-      last_spoke: rng.below(2),
-    }),
-    families: requests.map(request => Family {
-      available: List.filled_by(1 + rng.below(2), _ => {
-        start = tight.start + rng.below(9)
-        Span { start, end: start + request.seconds + rng.below(4) }
-      }),
-      utc_offset: 0,
-      clock_changes: [],
-      birthdays: if rng.below(4) == 0 {
-        [Birthday { month: 1, day: 1 + rng.below(2) }]
-      } else {
-        []
-      },
-    }),
-    requests: requests + requests,
-    rooms: List.filled_by(1 + rng.below(4) / 3, _ => Room { bookings: some_spans(edit rng, 2, 3) }),
-    coverage: [tight],
-    outages: [],
-    bandwidth: List.filled_by(4, i => Bandwidth {
-      span: Span { start: tight.start + 3 * i, end: tight.start + 3 * i + 3 },
-      kbps: u32(2 + rng.below(4)),
-    }),
-    video_kbps: 3,
-    voice_kbps: if rng.below(8) == 0 { u32(2 + rng.below(3)) } else { 1 },
-    spacing: 0,
-  }
-}
-
-fn later(span: Span, seconds: Int) -> Span {
-  Span { start: span.start + seconds, end: span.end + seconds }
-}
-
-// Returns a day's number since 1970. Most are at the end of a year or of February.
-fn some_day(edit rng: random.Rng) -> Int {
-  year = rng.choice([1972, 2000, 2027, 2028, 2100, 9998, 1971 + rng.below(8028)]) else 2027
-  day_of_year = rng.choice([0, 58, 59, 60, rng.below(365)]) else 0
-  leap_days = (year - 1969) / 4 - (year - 1901) / 100 + (year - 1601) / 400
-  (year - 1970) * 365 + leap_days + day_of_year
-}
-
-// Returns the same week as `some_week`, but on any date and in real time zones. Most families reach
-// midnight during it, some from across the date line, and some clocks jump by an hour.
-pub fn some_dated_week(seed: u64) -> Week {
-  var week = some_week(seed), rng = random.new(~seed)
-  (day, zone) = (some_day(edit rng), some_zone(edit rng))
-  shift = day * 86_400 - zone - midnight
-
-  week.period = later(week.period, shift)
-  week.coverage = week.coverage.map(span => later(span, shift))
-  week.outages = week.outages.map(span => later(span, shift))
-  for edit figure in week.bandwidth { figure.span = later(figure.span, shift) }
-  for edit room in week.rooms {
-    room.bookings = room.bookings.map(span => later(span, shift))
-  }
-
-  for edit member in week.crew {
-    for edit activity in member.timeline { activity.span = later(activity.span, shift) }
-  }
-
-  across = if zone > 0 { zone - 86_400 } else { zone + 86_400 }
-  week.families = week.families.map(family => {
-    home = match rng.below(4) {
-      0 => some_zone(edit rng)
-      1 if zone.abs() > 2 * 3600 => across
-      else => zone
-    }
-
-    jump = 3600 * (rng.below(3) - 1)
-    Family {
-      available: family.available.map(span => later(span, shift + home))
-        + family.available.map(span => later(span, shift + home + jump)),
-      utc_offset: family.utc_offset + home,
-      clock_changes: family.clock_changes.map(change => ClockChange {
-        at: change.at + shift,
-        utc_offset: change.utc_offset + home + jump,
-      }),
-      birthdays: List.filled_by(rng.below(3), _ => some_birthday(edit rng, day)),
-    }
-  })
-
-  week
-}
-
-// Returns an offset from -12 to +14 hours, in quarters of an hour.
-fn some_zone(edit rng: random.Rng) -> Int { (rng.below(105) - 48) * 900 }
-
-fn some_birthday(edit rng: random.Rng, near: Int) -> Birthday {
-  if rng.below(5) == 0 { return Birthday { month: 2, day: 29 } }
-  birthdays_on(near - 2 + rng.below(4))[0]
-}
+import homecall { Bandwidth, Birthday, Call, Family, Mode, Reason, Room, Span, Week }
 
 fn is_leap(year: Int) -> Bool {
   if year % 100 == 0 { year % 400 == 0 } else { year % 4 == 0 }
 }
 
 // Returns the birthdays that are kept on a day, by counting off years and months from 1970.
-fn birthdays_on(day: Int) -> List<Birthday> {
+pub fn birthdays_on(day: Int) -> List<Birthday> {
   var year = 1970, left = day % 146_097  // The calendar repeats after 400 years.
   while left >= 366 or (left == 365 and not is_leap(year)) {
     left -= if is_leap(year) { 366 } else { 365 }

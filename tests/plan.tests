@@ -3,9 +3,10 @@
 import homecall { Call, Reason, Week }
 import /src/finder { Finder }
 import /src/sharing
+import ./drawn_weeks { some_dated_week, some_tight_week, some_week }
 import ./model {
   backups_for, best_place, take_turns, can_all_fit, can_any_go_back, first_requests, places,
-  possible_requests, quality, reason, some_dated_week, some_tight_week, some_week,
+  possible_requests, quality, reason,
 }
 
 fn has_call(calls: [Call], request: Size) -> Bool { calls.any(call => call.request == request) }

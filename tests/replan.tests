@@ -1,65 +1,13 @@
 // Checks plans that have promises against the model, in the order of the ticket's steps.
 
-import homecall { Bandwidth, Call, Mode, Span, Week }
-import random
+import homecall { Call, Week }
 import /src/backups
 import /src/finder { Finder }
 import /src/sharing
+import ./drawn_weeks { later_in, opened_up, some_dated_week, some_roomier_week, some_week }
 import ./model {
   backups_for, call_for, can_all_fit, can_any_go_back, fallbacks, first_requests, fits, made_calls,
-  next_in_line, places, quality, reason, requests_of, some_dated_week, some_tight_week, some_week,
-  take_turns,
-}
-
-fn some_moment(edit rng: random.Rng, week: Week) -> Span {
-  start = week.period.start + rng.below(week.period.end - week.period.start)
-  Span { start, end: start + 1 + rng.below(3) }
-}
-
-// Changes one thing about the week.
-fn disturb(edit rng: random.Rng, edit week: Week) {
-  span = some_moment(edit rng, week)
-  request = rng.below(week.requests.size)
-  match rng.below(8) {
-    0 | 1 => week.outages.push(span)
-    2 => week.rooms[rng.below(week.rooms.size)].bookings.push(span)
-    3 => week.bandwidth.push(Bandwidth { span, kbps: u32(1 + rng.below(3)) })
-    4 => week.requests[request].seconds = 1 + rng.below(4)
-    5 => week.families[week.requests[request].family].available.push(span)
-    6 => week.crew[week.requests[request].member].last_call_was_lost = true
-    else => week.outages = []
-  }
-}
-
-// Returns the week with its own plan as the promises, after some time has passed and a few things
-// have changed. In some, the promises are nudged so that they clash or make no sense.
-pub fn later_in(start: Week, seed: u64) -> Week {
-  var week = copy start, rng = random.new(seed +% 1)
-  plan = homecall.plan(week)
-  is_nudged = rng.below(3) == 0
-  week.promised_calls =
-    plan.calls.map(call => if is_nudged { nudged(edit rng, call) } else { call })
-  week.promised_backups =
-    plan.backups.map(call => if is_nudged { nudged(edit rng, call) } else { call })
-  rng.shuffle(edit week.promised_calls)
-  rng.shuffle(edit week.promised_backups)
-
-  if rng.below(2) == 0 {
-    week.now = min(some_moment(edit rng, week).start, some_moment(edit rng, week).start)
-  }
-
-  for call in copy week.promised_calls {
-    if call.span.start < week.now and rng.below(2) == 0 { week.lost.push(call.request) }
-  }
-
-  for _ in 0..rng.below(5) { disturb(edit rng, edit week) }
-  week
-}
-
-fn nudged(edit rng: random.Rng, call: Call) -> Call {
-  by = rng.below(7) - 3
-  span = Span { start: call.span.start + by, end: call.span.end + by }
-  Call { ..call, span, mode: if rng.below(4) == 0 { Mode.voice } else { call.mode } }
+  next_in_line, places, quality, reason, requests_of, take_turns,
 }
 
 fn in_order(calls: [Call]) -> List<Call> { calls.sorted_by(call => call.request) }
@@ -218,18 +166,11 @@ fn check_plan(week: Week) {
   expect plan.changes == changes
 }
 
-// Half of these have a second room.
-pub fn tight_week(seed: u64) -> Week {
-  var week = some_tight_week(seed)
-  if seed % 2 == 0 { week.rooms.push(week.rooms[0]) }
-  week
-}
-
 test "planning again agrees with the model" (seed: u64) {
   week = match each(0..3) {
     0 => some_week(seed)
     1 => some_dated_week(seed)
-    else => tight_week(seed)
+    else => some_roomier_week(seed)
   }
 
   check_plan(later_in(week, seed))
@@ -242,14 +183,16 @@ test "planning 3,000 fixed weeks again agrees with the model" {
 
 test "planning 5,000 fixed tight weeks again agrees with the model" {
   set_time_limit(120s)
-  for seed in 0..5000 { check_plan(later_in(tight_week(u64(seed)), u64(seed))) }
+  for seed in 0..5000 {
+    check_plan(later_in(some_roomier_week(u64(seed)), u64(seed)))
+  }
 }
 
 test "planning again agrees with the model, at each second of a lost call's backup" {
   set_time_limit(120s)
   var in_use = 0
   for seed in 0..700 {
-    start = if seed % 3 == 0 { tight_week(u64(seed)) } else { some_week(u64(seed)) }
+    start = if seed % 3 == 0 { some_roomier_week(u64(seed)) } else { some_week(u64(seed)) }
     var week = later_in(start, u64(seed))
     backup = week.promised_backups.first() else continue
     for now in backup.span.start..=backup.span.end {
@@ -261,24 +204,6 @@ test "planning again agrees with the model, at each second of a lost call's back
   }
 
   expect in_use > 500
-}
-
-// Returns a week whose promises were made while about half of its requests were impossible. Each
-// crew member's first request is a longer call, and their second is to another family.
-fn opened_up(seed: u64) -> Week {
-  var start = tight_week(seed), rng = random.new(~seed)
-  people = start.crew.size
-  for i in 0..people {
-    start.requests[i].seconds += rng.below(3)
-    start.requests[people + i].family = rng.below(people)
-  }
-
-  requests = start.requests
-  for edit request in start.requests {
-    if rng.below(2) == 0 { request.seconds = start.period.end - start.period.start + 1 }
-  }
-
-  Week { ..later_in(start, seed), requests }
 }
 
 test "planning again once more requests are possible agrees with the model" (seed: u64) {
@@ -305,7 +230,9 @@ test "searches that have few steps keep the promises that the model does, or say
   set_time_limit(120s)
   var cut_short = 0
   for seed in 0..5000 {
-    if check_short_searches(later_in(tight_week(u64(seed)), u64(seed)), seed % 7) { cut_short += 1 }
+    if check_short_searches(later_in(some_roomier_week(u64(seed)), u64(seed)), seed % 7) {
+      cut_short += 1
+    }
   }
 
   expect 500 < cut_short < 4500
@@ -313,7 +240,7 @@ test "searches that have few steps keep the promises that the model does, or say
 
 test "first calls aren't lost if a search gives up as they choose again" {
   seed = u64(each(11_048, 25_968, 32_397))
-  week = later_in(tight_week(seed), seed)
+  week = later_in(some_roomier_week(seed), seed)
   expect check_short_searches(week, 1)
 
   calls = sharing.share(Finder.new(week), 1).calls
@@ -323,5 +250,5 @@ test "first calls aren't lost if a search gives up as they choose again" {
 
 test "a kept second call gives way if moves open a window for a request that was given up on" {
   seed = u64(each(32_559, 96_656, 159_221))
-  expect check_short_searches(later_in(tight_week(seed), seed), 1)
+  expect check_short_searches(later_in(some_roomier_week(seed), seed), 1)
 }
