@@ -4,8 +4,9 @@ import homecall { Bandwidth, Call, Plan, Week }
 import ./drawn_weeks { later_in, some_dated_week, some_roomier_week, some_week }
 import ./model { can_run_over, run_over }
 
-// What became of a week's overtime. It's cut short if the ticket's list alone would do harm.
-type Outcome = unused | as_listed | cut_short
+// What became of a week's overtime. It's cut short if the calls couldn't all go on for as long as
+// each could with bandwidth and the others' overtime left aside.
+type Outcome = unused | in_full | cut_short
 
 fn check_hard_stops(week: Week) -> Outcome {
   plan = homecall.plan(week)
@@ -15,7 +16,8 @@ fn check_hard_stops(week: Week) -> Outcome {
   ends = plan.calls.map(call => call.span.end)
   expect homecall.plan(Week { ..week, overtime: 0 }) == Plan { ..plan, hard_stops: ends }
 
-  // The ticket's list has no bandwidth, and goes by the other calls' booked times.
+  // Find how long each call could go on if only the week and the others' booked times stopped it,
+  // and bandwidth never did. If it's safe for all of them to, those have to be their hard stops.
   unlimited = Week {
     ..week,
     bandwidth: [
@@ -23,16 +25,16 @@ fn check_hard_stops(week: Week) -> Outcome {
     ],
   }
 
-  listed = plan.calls.map(call => run_over(unlimited, plan.calls + plan.backups, call))
+  longest = plan.calls.map(call => run_over(unlimited, plan.calls + plan.backups, call))
   for i, call in plan.calls {
-    others = listed[..i] + listed[i + 1..] + plan.backups
-    for time in call.span.end..listed[i].span.end {
+    others = longest[..i] + longest[i + 1..] + plan.backups
+    for time in call.span.end..longest[i].span.end {
       if not can_run_over(week, others, call, time) { return :cut_short }
     }
   }
 
-  expect plan.hard_stops == listed.map(call => call.span.end)
-  if plan.hard_stops == ends { :unused } else { :as_listed }
+  expect plan.hard_stops == longest.map(call => call.span.end)
+  if plan.hard_stops == ends { :unused } else { :in_full }
 }
 
 // Half of these are planned again, with calls that are made or lost.

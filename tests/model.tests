@@ -1,5 +1,6 @@
 // The rules of README.md and NOTES.md, tried a second at a time. This calls nothing of the
-// library's, even where it looks the same, so that one slip can't change both.
+// library's, even where it looks the same, so that one slip can't change both. The step
+// numbers are README.md's.
 
 import homecall { Bandwidth, Birthday, Call, Family, Mode, Reason, Room, Span, Week }
 
@@ -104,6 +105,8 @@ pub fn call_for(calls: [Call], request: Size) -> Call? {
   calls.first_where(call => call.request == request)
 }
 
+pub fn has_call(calls: [Call], request: Size) -> Bool { calls.any(call => call.request == request) }
+
 pub fn requests_of(calls: [Call]) -> List<Size> { calls.map(call => call.request) }
 
 pub fn made_calls(week: Week) -> List<Call> {
@@ -117,7 +120,7 @@ pub fn made_calls(week: Week) -> List<Call> {
 }
 
 // Returns a request's fallbacks that fit beside `others`, with the one that it wants most first.
-pub fn fallbacks(week: Week, others: [Call], request: Size) -> List<Call> {
+fn fallbacks(week: Week, others: [Call], request: Size) -> List<Call> {
   promise = call_for(week.promised_calls, request) else return []
   found = places(week, others, request)
   found
@@ -151,7 +154,7 @@ pub fn quality(week: Week, call: Call) -> (Bool, Bool) {
 pub fn possible_requests(week: Week) -> List<Size> {
   List
     .filled_by(week.requests.size, i => Size(i))
-    .filter(i => not places(week, [], i).is_empty() or call_for(made_calls(week), i) is not none)
+    .filter(i => not places(week, [], i).is_empty() or has_call(made_calls(week), i))
 }
 
 // Returns the earliest possible request of each crew member, with the most favored first.
@@ -163,6 +166,10 @@ pub fn first_requests(week: Week) -> List<Size> {
   }
 
   requests.sorted_by(request => rank(week, request))
+}
+
+pub fn later_requests(week: Week, firsts: [Size]) -> List<Size> {
+  List.filled_by(week.requests.size, i => Size(i)).filter(i => not firsts.has(i))
 }
 
 // The lowest is the most favored.
@@ -182,7 +189,7 @@ pub fn best_place(week: Week, choices: [Call]) -> Call? {
 
 // Removes and returns the most favored request among those whose crew members have the fewest of
 // the requests in `held`.
-pub fn next_in_line(week: Week, held: [Size], edit waiting: List<Size>) -> Size? {
+fn next_in_line(week: Week, held: [Size], edit waiting: List<Size>) -> Size? {
   waiting.sort_by(
     request => (
       held.count(other => week.requests[other].member == week.requests[request].member),
@@ -203,13 +210,84 @@ pub fn take_turns(week: Week, calls: [Call], requests: [Size]) -> List<Call> {
   booked
 }
 
-// Returns the backups that `calls` get by taking turns, first to keep promised ones and then to
-// choose.
+// Returns `calls`, and the promised calls for `requests` that fit in turn.
+fn with_kept(week: Week, calls: [Call], requests: [Size]) -> List<Call> {
+  var kept = copy calls, waiting = copy requests
+  while next_in_line(week, [], edit waiting) is some(request) {
+    promise = call_for(week.promised_calls, request) else continue
+    if fits(week, kept, promise) { kept.push(promise) }
+  }
+
+  kept
+}
+
+// Step 2. It returns the promises for later requests that count as kept first calls.
+pub fn stand_ins(week: Week, firsts: [Size]) -> List<Call> {
+  kept = with_kept(week, made_calls(week), firsts)
+  var seen = kept.map(call => call.member), requests = List<Size>()
+  for request, asked in week.requests {
+    if seen.has(asked.member) or places(week, kept, request).is_empty() { continue }
+    seen.push(asked.member)
+    requests.push(request)
+  }
+
+  with_kept(week, kept, requests)[kept.size..]
+}
+
+// Steps 1 and 2.
+pub fn firm_calls_and_stand_ins(week: Week, firsts: [Size]) -> List<Call> {
+  with_kept(week, made_calls(week), firsts) + stand_ins(week, firsts)
+}
+
+// Steps 1 to 5. It returns the calls that are carried over so far, and the other first requests
+// that get calls.
+pub fn carried_over(week: Week, firsts: [Size]) -> (List<Call>, List<Size>) {
+  var fixed = firm_calls_and_stand_ins(week, firsts), served = List<Size>()
+  for request in firsts.filter(request => not has_call(fixed, request)) {
+    if can_all_fit(week, fixed, [request] + served) { served.push(request) }
+  }
+
+  var waiting = later_requests(week, firsts)
+  while next_in_line(week, requests_of(fixed) + served, edit waiting) is some(request) {
+    promise = call_for(week.promised_calls, request) else continue
+    if fits(week, fixed, promise) and can_all_fit(week, fixed + [promise], served) {
+      fixed.push(promise)
+    }
+  }
+
+  for request in copy served {
+    others = served.filter(other => other != request)
+    place = fallbacks(week, fixed, request)
+        .first_where(place => can_all_fit(week, fixed + [place], others))
+      else continue
+    fixed.push(place)
+    served = others
+  }
+
+  (fixed, served)
+}
+
+// Steps 8 and 9. It returns `settled`, and then the calls for the later requests that it lacks.
+pub fn with_later_calls(week: Week, firsts: [Size], settled: [Call]) -> List<Call> {
+  var calls = copy settled, rest = List<Size>()
+  var waiting = later_requests(week, firsts).filter(request => not has_call(settled, request))
+  while next_in_line(week, requests_of(calls), edit waiting) is some(request) {
+    match fallbacks(week, calls, request).first() {
+      some(place) => calls.push(place)
+      none => rest.push(request)
+    }
+  }
+
+  take_turns(week, calls, rest)
+}
+
+// Step 10. It returns the backups that `calls` get by taking turns, first to keep promised ones and
+// then to choose.
 pub fn backups_for(week: Week, calls: [Call]) -> List<Call> {
   var backups = List<Call>()
   for is_keeping in [true, false] {
     var waiting = requests_of(
-      calls.filter(call => week.now < call.span.end and call_for(backups, call.request) is none)
+      calls.filter(call => week.now < call.span.end and not has_call(backups, call.request))
     )
     while next_in_line(week, requests_of(backups), edit waiting) is some(request) {
       var afterward = places(week, calls + backups, request).filter(
@@ -221,6 +299,22 @@ pub fn backups_for(week: Week, calls: [Call]) -> List<Call> {
   }
 
   backups
+}
+
+// Returns the requests whose promises aren't kept by `calls` and `backups`.
+pub fn changes(week: Week, calls: [Call], backups: [Call]) -> List<Size> {
+  var changed = List<Size>()
+  for request in 0..week.requests.size {
+    promise = call_for(week.promised_calls, request) else continue
+    backup = call_for(week.promised_backups, request)
+    has_ended = made_calls(week).has(promise) and promise.span.end <= week.now
+    if call_for(calls, request) != promise
+        or (backup is not none and not has_ended and backup != call_for(backups, request)) {
+      changed.push(request)
+    }
+  }
+
+  changed
 }
 
 // Whether a call could go on at `time`, when spacing doesn't count.

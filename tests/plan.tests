@@ -1,15 +1,13 @@
-// Checks whole plans against the model.
+// Checks plans that have no promises against the model.
 
 import homecall { Call, Reason, Week }
 import /src/finder { Finder }
 import /src/sharing
 import ./drawn_weeks { some_dated_week, some_tight_week, some_week }
 import ./model {
-  backups_for, best_place, take_turns, can_all_fit, can_any_go_back, first_requests, places,
-  possible_requests, quality, reason,
+  backups_for, best_place, can_all_fit, can_any_go_back, first_requests, has_call, later_requests,
+  places, possible_requests, quality, reason, take_turns,
 }
-
-fn has_call(calls: [Call], request: Size) -> Bool { calls.any(call => call.request == request) }
 
 fn check_plan(week: Week) {
   plan = homecall.plan(week)
@@ -62,8 +60,7 @@ fn check_fairness(week: Week, calls: [Call]) {
   )
   if unmoved.size == firsts.size and not has_gain { expect first_calls == unmoved }
 
-  later = List.filled_by(week.requests.size, i => Size(i)).filter(i => not firsts.has(i))
-  expect calls == take_turns(week, first_calls, later)
+  expect calls == take_turns(week, first_calls, later_requests(week, firsts))
 
   // Someone with no call at all couldn't have used the time of anyone's second call, for any
   // request.
