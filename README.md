@@ -71,7 +71,7 @@ A call at 19:00 UTC
 Request 0 has changed
 ```
 
-out/homecall.h describes every field. hosts/c/planner.c is a fuller caller that builds the same way, and hosts/c/planner.expected is what it prints. If you only need to join relay passes and take out the outages, call `homecall_usable_coverage`.
+out/homecall.h describes every field. hosts/c/planner.c is a fuller caller that builds the same way. It prints with report.h, which is beside it, and hosts/c/planner.expected is its output. If you only need to join relay passes and take out the outages, call `homecall_usable_coverage`.
 
 Times are whole seconds since 1970, and a span includes its start but not its end. Only a family's `available` is in local time. Leave `capacity` 0 in your own lists, which the library only reads.
 

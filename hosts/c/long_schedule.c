@@ -1,10 +1,12 @@
 // Checks that the parts of a master schedule that are outside the period neither change a plan nor
 // slow it.
-#define main time_large_weeks
-#include "large.c"
-#undef main
-
+#include <stdio.h>
+#include <stdlib.h>
 #include <string.h>
+#include <time.h>
+
+#include "homecall.h"
+#include "scenarios.h"
 
 enum { OTHER_DAYS = 358 };
 

@@ -1,10 +1,11 @@
 // A ground planner's program, which plans a weekend of calls for a crew of three and prints them.
-// Then the schedule changes, so it plans again and says whom to tell.
+// Then the schedule changes, so it plans again and says whom to tell. The printing is in report.h.
 #define _DEFAULT_SOURCE
 #include <stdio.h>
 #include <time.h>
 
 #include "homecall.h"
+#include "report.h"
 
 // Lends an array to the library. The capacity stays 0, which says that the memory is ours.
 #define LIST(array) {.data = (array), .size = sizeof(array) / sizeof *(array)}
@@ -21,82 +22,7 @@ static homecall_Span hours(int day, int from, int to) { return (homecall_Span){a
 static const char *crew_names[] = {"Amara", "Kenji", "Lucia"};
 static const char *family_names[] = {"Houston", "Tsukuba", "Madrid", "Honolulu"};
 static const char *room_names[] = {"the cabin", "the cupola"};
-
-static const char *reasons[] = {
-  [homecall_Reason_no_shared_time] = "they're never free together for long enough",
-  [homecall_Reason_no_link] = "the link is down when they're free",
-  [homecall_Reason_no_bandwidth] = "there's too little bandwidth when they're free",
-  [homecall_Reason_no_room] = "the rooms are booked when they're free",
-  [homecall_Reason_taken] = "the time went to other calls",
-};
-
-static void print_moment(time_t moment) {
-  char text[32];
-  strftime(text, sizeof text, "%a %H:%M:%S", gmtime(&moment));
-  printf("%s UTC", text);
-}
-
-static void print_time(const homecall_Call *call) {
-  print_moment(call->span.start);
-  printf(", %s in %s\n", call->mode == homecall_Mode_video ? "video" : "voice", room_names[call->room]);
-}
-
-static const homecall_Call *find(homecall_CallList calls, size_t request) {
-  for (size_t i = 0; i < calls.size; i++) {
-    if ((size_t)calls.data[i].request == request) return &calls.data[i];
-  }
-  return NULL;
-}
-
-static void print_plan(const homecall_Week *week, const homecall_Plan *plan) {
-  for (size_t i = 0; i < week->requests.size; i++) {
-    const homecall_Call *call = find(plan->calls, i), *backup = find(plan->backups, i);
-    if (!call) continue;
-    printf("%s calls %s: ", crew_names[call->member], family_names[call->family]);
-    print_time(call);
-    printf("  hard stop: ");
-    print_moment(plan->hard_stops.data[call - plan->calls.data]);
-    printf("\n  backup: ");
-    if (backup) print_time(backup);
-    else puts("none");
-  }
-
-  for (size_t i = 0; i < plan->misses.size; i++) {
-    homecall_Miss miss = plan->misses.data[i];
-    homecall_Request request = week->requests.data[miss.request];
-    printf("%s can't call %s: %s\n", crew_names[request.member], family_names[request.family], reasons[miss.reason]);
-  }
-
-  if (plan->gave_up.size > 0) puts("The search gave up on these requests, so check them by hand:");
-  for (size_t i = 0; i < plan->gave_up.size; i++) {
-    int64_t position = plan->gave_up.data[i];
-    homecall_Request request = week->requests.data[position];
-    printf("  request %lld, from %s to %s\n", (long long)position, crew_names[request.member], family_names[request.family]);
-  }
-}
-
-static void print_change(const char *what, const homecall_Call *was, const homecall_Call *is) {
-  if (!was) return;
-  if (is && is->span.start == was->span.start && is->span.end == was->span.end && is->room == was->room &&
-      is->mode == was->mode) return;
-
-  printf("  the %s was ", what);
-  print_time(was);
-  printf("    and is now ");
-  if (is) print_time(is);
-  else puts("off");
-}
-
-static void print_changes(const homecall_Week *week, const homecall_Plan *plan) {
-  if (plan->changes.size == 0) puts("Every promise was kept.");
-  for (size_t i = 0; i < plan->changes.size; i++) {
-    size_t position = plan->changes.data[i];
-    homecall_Request request = week->requests.data[position];
-    printf("Tell %s and %s:\n", crew_names[request.member], family_names[request.family]);
-    print_change("call", find(week->promised_calls, position), find(plan->calls, position));
-    print_change("backup", find(week->promised_backups, position), find(plan->backups, position));
-  }
-}
+static const Names names = {crew_names, family_names, room_names};
 
 // Lends one of an earlier plan's lists back to the library.
 static homecall_CallList lend(homecall_CallList calls) { return (homecall_CallList){.data = calls.data, .size = calls.size}; }
@@ -169,7 +95,7 @@ int main(void) {
   homecall_Plan first, second;
   bool is_planned = homecall_try_plan(&first_heap, &week, &first) == homecall_RETURNED;
   if (is_planned) {
-    print_plan(&week, &first);
+    print_plan(&names, &week, &first);
 
     // Kenji's call dropped, and another downlink now takes most of the bandwidth from 14:00.
     int64_t lost[] = {2};
@@ -184,8 +110,8 @@ int main(void) {
 
   if (is_planned) {
     puts("\nPlanned again on Saturday at 13:00 UTC:");
-    print_plan(&week, &second);
-    print_changes(&week, &second);
+    print_plan(&names, &week, &second);
+    print_changes(&names, &week, &second);
   } else {
     fprintf(stderr, "can't plan: %s\n", homecall_stopped());
   }
