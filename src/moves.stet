@@ -37,6 +37,7 @@ pub fn book_first_requests(finder: Finder, requests: [Size], edit limit: Limit) 
   var accepted = List<Size>(), calls = List<Call>()
   for request in requests {
     invariant every earlier in accepted { requests.has(earlier) }
+    invariant finder.is_sound(accepted, calls)
 
     wanted = accepted + [request]
     calls = make_room(finder, wanted, calls, edit limit) else continue
@@ -78,6 +79,12 @@ pub fn make_room(finder: Finder, wanted: [Size], calls: [Call], edit limit: Limi
     decreases (wanted.count(request => not pinned_before.has(request)), attempts.size)
 
     finished = attempts.filter(attempt => wanted.all(request => has_call(attempt.calls, request)))
+
+    // Without this step, the proof that `shortfalls` can be called takes too long.
+    prove every attempt in finished {
+      every call in attempt.calls { call.request < week.requests.size }
+    }
+
     if finished.min_by(attempt => attempt.shortfalls(finder, wanted)) is some(best) {
       return best.calls
     }
