@@ -131,7 +131,6 @@ fn settle_first_calls(
     // Step 4.
     served = with_calls(order, calls)
     second_calls = promises.keep_second_calls(finder, later, served, edit calls, edit limit)
-    prove finder.is_sound_beside(second_calls, order, calls)
     prove every request: Int { is_booked(calls, request) == is_booked(before, request) }
 
     // Step 5.
@@ -158,9 +157,7 @@ fn settle_first_calls(
     // Steps 4 to 6 cost no request its call.
     prove every request: Int { is_booked(calls, request) == is_booked(before, request) }
     proof redress.moving_costs_no_call(week, old calls, before, calls)
-    prove if calls.is_empty() { served.is_empty() } by {
-      if not served.is_empty() { prove is_booked(calls, served[0]) }
-    }
+    prove if calls.is_empty() { served.is_empty() }
 
     // Step 7.
     place = redress.find_passed_over(finder, order, calls) else return second_calls
@@ -210,7 +207,6 @@ fn keep_firm_calls(finder: Finder, made: [Call], first_requests: [Size]) -> List
   claim are_safe(week, result) and are_the_firm_calls(week, result)
   claim every call in made { result.has(call) }
 
-  prove every call in made { is_made(week, call) }
   kept = promises.keep_in_order_of_favor(finder.around(made), first_requests)
   proof firm_calls_are_kept(week, made, kept)
   made + kept

@@ -81,7 +81,6 @@ fn find_moves_for_gain(
   at = calls.find_where(call => call.request == request) else panic("it has a call")
   others = calls[..at] + calls[at + 1..]
   proof finder.removing_is_safe(calls, at)
-  prove finder.fits(others, calls[at])
   best_free = finder.best(others, request) else panic("it fits where it is")
   favored = turns.calls_above(finder, calls, request)
 
