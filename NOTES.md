@@ -30,7 +30,7 @@ A made call is returned whatever the week now says, so rules 1 to 6 are about ev
 - A call keeps one mode and one room throughout, and may start at any second. Its backup may use another room or mode.
 - An empty span is accepted, and has no effect.
 - A local hour that a clock change repeats is available both times, and one that it skips isn't available. Clock changes that are out of order are refused.
-- A call is on a birthday if it starts on it. A request has the birthday favor if it could start on one in any mode that it allows, and that goes for later requests and backups too. A made call's request only has it while it could still start on the birthday.
+- A call is on a birthday if it starts on it. A request has the birthday favor if it could start on one in any mode that it allows, and that goes for later requests and for backups too, even a made call's.
 - A clock that shows a time before 1970, or the last second of 9999 or later, shows no birthday.
 - A call that starts exactly now hasn't begun, and one that ends exactly now has ended.
 - A promise doesn't fit if its request now asks for another length, or rules out its mode. Its start can still be a fallback.

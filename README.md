@@ -154,8 +154,8 @@ If the list is empty, a first request that's `taken` has no room however the mor
 - **A plan doesn't know that a call is running over.** Once its booked end has come, that's its hard stop, and its room, people and bandwidth may go to another call at once.
 - **Hard stops can swap though the schedule hasn't changed.** A call that's under way loses its birthday favor once its request could no longer start on that day, and clearing `lost` ends a favor too.
 - **Searches often give up on an overbooked week for 13,** and sometimes for seven whose calls can overlap in several rooms. They can try every order of seven first requests in one room, or in several empty ones if the link carries one call at a time.
-- **Crowded weeks are slow.** In hosts/c/large.c, an ordinary week for 7 takes a few milliseconds, and overbooked ones take about 0.3 s for 13 and 7 s for 40. Planning again can take seconds too, if many first calls are disturbed.
-- **A long period is slow, and so is one with no end.** Time grows with the cube of the period's length, so plan in parts: six months of daily calls for 7 take 40 s. Every birthday in the period costs time, even if nobody is free then.
+- **Crowded weeks are slow.** In hosts/c/large.c, an ordinary week for 7 takes a few milliseconds, and overbooked ones take about 0.3 s for 13 and 10 s for 40. Planning again can take seconds too, if many first calls are disturbed.
+- **A long period is slow, and so is one with no end.** Time grows with the cube of the period's length, so plan in parts: six months of daily calls for 7 take 40 s. With no end to its period, that overbooked week for 13 takes 1 s, or 19 s if each family has four more birthdays a year.
 
 ## What's proved
 
@@ -168,7 +168,7 @@ These hold for every week that's accepted.
 - **Planning again with nothing changed changes nothing.** If you pass a plan back as the promises, clear `lost` and leave even `now` as it was, you get the same calls and backups, perhaps in another order, even if a search gave up.
 - **Later requests and backups are shared fairly.** The calls of step 9 and the new backups of step 10 go in turn, and each is the best that's left. A backup is later than its call. A call that has ended has none, and any other only goes without if no later time is left.
 - **Hard stops follow "Running over",** even if every call goes on until its own, except that the order of favor is only tested.
-- **Moves cost no call needlessly.** In steps 3 and 7, a first request only loses its call if a more favored one gains one, and in steps 4 to 6 none does. No move for a better window makes a more favored call worse. These are proved of those steps, and not of the plan as a whole.
+- **Moves cost no call needlessly.** In steps 3 and 7, a first request only loses its call if a more favored one gains one, and in steps 4 to 6 none does. When others move so that a call gets a better window, no more favored one is made worse. These are proved of those steps, and not of the plan as a whole.
 - **Birthdays go by the family's clock,** from 1970 to 9999, with February 29 kept on the 28th in other years.
 - `gave_up` has only first requests, in order and each once. `homecall_usable_coverage` gives exactly the covered time that has no outage, joined and in order.
 - Both functions end, and neither panics on input that it accepts. There's no proved limit on time or memory, and running out of memory aborts a plain form.
